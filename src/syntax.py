@@ -1,0 +1,311 @@
+"""The Python side of syntax.stet: reads a script with ast, and never runs it."""
+import ast
+import bisect
+import importlib.util
+import io
+import sys
+import tokenize
+import warnings
+
+from stet import (Action, Argument, Clause, Comprehension, ComprehensionLoop, Entry, Expr, Import,
+                  InvalidPython, Parameter, ParameterKind, Product, Script, Signature, Step, WithItem)
+
+LAYOUT = (tokenize.NL, tokenize.INDENT, tokenize.DEDENT, tokenize.ENDMARKER)
+
+
+def parse(source):
+    try:
+        with warnings.catch_warnings():
+            warnings.simplefilter("ignore")
+            text = importlib.util.decode_source(source)
+            tree = ast.parse(text)
+            # Some mistakes, such as a `nonlocal` with nothing to refer to, only show in compiling.
+            compile(text, "script", "exec", dont_inherit=True)
+    except SyntaxError as error:
+        raise InvalidPython(error.lineno or None, error.msg) from None
+    except (ValueError, LookupError) as error:
+        raise InvalidPython(None, str(error)) from None
+    except (RecursionError, MemoryError):
+        raise InvalidPython(None, "it's nested too deeply for Python") from None
+
+    # The converter takes a few calls for each level that Python allows.
+    limit = sys.getrecursionlimit()
+    sys.setrecursionlimit(limit * 20)
+    try:
+        converter = Converter(Source(text))
+        body = converter.block(tree.body, None, Clause.body)
+        return Script(converter.steps, converter.expressions, body)
+    finally:
+        sys.setrecursionlimit(limit)
+
+
+class Source:
+    """Finds a statement's own text. A position is a line from 1 and a character in it from 0."""
+
+    def __init__(self, text):
+        self.lines = text.split("\n")
+        self.comments = {}
+        self.logical_lines = [[]]
+        for token in tokenize.generate_tokens(io.StringIO(text).readline):
+            if token.type == tokenize.COMMENT:
+                self.comments[token.start[0]] = token.string[1:].strip()
+            elif token.type == tokenize.NEWLINE:
+                self.logical_lines.append([])
+            elif token.type not in LAYOUT:
+                self.logical_lines[-1].append(token)
+        self.logical_lines = [tokens for tokens in self.logical_lines if tokens]
+        self.first_lines = [tokens[0].start[0] for tokens in self.logical_lines]
+
+    def position(self, line, byte_offset):
+        return line, len(self.lines[line - 1].encode()[:byte_offset].decode())
+
+    def between(self, start, end):
+        lines = self.lines[start[0] - 1:end[0]]
+        lines[-1] = lines[-1][:end[1]]
+        lines[0] = lines[0][start[1]:]
+        return "\n".join(lines)
+
+    def logical_line(self, node):
+        return self.logical_lines[bisect.bisect_right(self.first_lines, node.lineno) - 1]
+
+    def header_span(self, node):
+        """The span up to the colon that opens the block."""
+        tokens = self.logical_line(node.pattern if isinstance(node, ast.match_case) else node)
+        depth = lambdas = 0
+        for token in tokens:
+            if token.type == tokenize.OP:
+                depth += (token.string in ("(", "[", "{")) - (token.string in (")", "]", "}"))
+            if depth == 0 and token.string == "lambda":
+                lambdas += 1
+            elif depth == 0 and token.string == ":":
+                if lambdas == 0:
+                    return tokens[0].start, token.end
+                lambdas -= 1
+        raise AssertionError("a header ends with a colon")
+
+    def spans(self, node):
+        if not hasattr(node, "body") and not isinstance(node, ast.Match):
+            return [(self.position(node.lineno, node.col_offset),
+                     self.position(node.end_lineno, node.end_col_offset))]
+        decorators = [self.logical_line(each) for each in getattr(node, "decorator_list", [])]
+        return [(tokens[0].start, tokens[-1].end) for tokens in decorators] + [self.header_span(node)]
+
+    def is_elif(self, node):
+        return isinstance(node, ast.If) and self.logical_line(node)[0].string == "elif"
+
+
+class Converter:
+    def __init__(self, source):
+        self.source = source
+        self.steps = []
+        self.expressions = []
+
+    def block(self, nodes, parent, clause):
+        return [self.step(node, parent, clause) for node in nodes]
+
+    def step(self, node, parent, clause):
+        index = len(self.steps)
+        self.steps.append(None)  # A parent comes before its children.
+        action = self.action(node)
+        children = []
+        for field, part in [("body", Clause.body), ("cases", Clause.body), ("handlers", Clause.handlers),
+                            ("orelse", Clause.otherwise), ("finalbody", Clause.cleanup)]:
+            children += self.block(getattr(node, field, []), index, part)
+
+        spans = self.source.spans(node)
+        line, last_line = spans[0][0][0], spans[-1][1][0]
+        self.steps[index] = Step(
+            action, parent, Clause.else_if if self.source.is_elif(node) else clause, children, line, last_line,
+            [self.source.between(*span) for span in spans], self.source.comments.get(last_line, ""))
+        return index
+
+    def action(self, node):
+        one, each, maybe = self.expression, self.each, self.maybe
+        match node:
+            case ast.Expr():
+                return Action.evaluate(one(node.value))
+            case ast.Assign():
+                return Action.assign(each(node.targets), one(node.value))
+            case ast.AugAssign():
+                return Action.update(one(node.target), type(node.op).__name__, one(node.value))
+            case ast.AnnAssign():
+                return Action.annotate(one(node.target), one(node.annotation), maybe(node.value))
+            case ast.Delete():
+                return Action.delete(each(node.targets))
+            case ast.Import():
+                return Action.imports([self.module_import(alias) for alias in node.names])
+            case ast.ImportFrom():
+                return self.import_from(node)
+            case ast.Global():
+                return Action.declare_global(node.names)
+            case ast.Nonlocal():
+                return Action.declare_nonlocal(node.names)
+            case ast.If():
+                return Action.branch(one(node.test))
+            case ast.While():
+                return Action.while_loop(one(node.test))
+            case ast.For() | ast.AsyncFor():
+                return Action.for_loop(one(node.target), one(node.iter))
+            case ast.With() | ast.AsyncWith():
+                return Action.with_block([WithItem(one(item.context_expr), maybe(item.optional_vars))
+                                          for item in node.items])
+            case ast.Try() | ast.TryStar():
+                return Action.try_block
+            case ast.ExceptHandler():
+                return Action.handler(maybe(node.type), self.name(node.name) if node.name else None)
+            case ast.Match():
+                return Action.match_block(one(node.subject))
+            case ast.match_case():
+                return self.match_case(node)
+            case ast.FunctionDef() | ast.AsyncFunctionDef():
+                return Action.define_function(self.name(node.name), self.signature(node), each(node.decorator_list))
+            case ast.ClassDef():
+                return Action.define_class(self.name(node.name), self.arguments(node.bases, node.keywords),
+                                           each(node.decorator_list))
+            case ast.Return():
+                return Action.return_value(maybe(node.value))
+            case ast.Raise():
+                return Action.raise_error(each([node.exc, node.cause]))
+            case ast.Assert():
+                return Action.assertion(each([node.test, node.msg]))
+            case ast.Break():
+                return Action.break_loop
+            case ast.Continue():
+                return Action.continue_loop
+            case ast.Pass():
+                return Action.nothing
+        raise unsupported(node)
+
+    def module_import(self, alias):
+        binds = alias.name if alias.asname else alias.name.partition(".")[0]
+        return Import(self.name(alias.asname or binds), alias.name, binds)
+
+    def import_from(self, node):
+        module = node.module or "__package__"
+        if node.names[0].name == "*":
+            return Action.import_all(module)
+        return Action.imports([Import(self.name(alias.asname or alias.name), module, f"{module}.{alias.name}")
+                               for alias in node.names])
+
+    def match_case(self, node):
+        captures, tests = [], []
+        for pattern in ast.walk(node.pattern):
+            match pattern:
+                case ast.MatchAs(name=str(name)) | ast.MatchStar(name=str(name)) | ast.MatchMapping(rest=str(name)):
+                    captures.append(self.name(name))
+            if isinstance(pattern, ast.pattern):
+                tests += [part for part in ast.iter_child_nodes(pattern) if isinstance(part, ast.expr)]
+        return Action.match_case(captures, self.each(tests + [node.guard]))
+
+    def signature(self, node):
+        declared = node.args
+        positional = declared.posonlyargs + declared.args
+        defaults = [None] * (len(positional) - len(declared.defaults)) + declared.defaults
+        rows = [(each, ParameterKind.positional, default) for each, default in zip(positional, defaults)]
+        rows += [(each, ParameterKind.keyword_only, default)
+                 for each, default in zip(declared.kwonlyargs, declared.kw_defaults)]
+        rows += [(each, kind, None) for each, kind in [(declared.vararg, ParameterKind.other_positional),
+                                                       (declared.kwarg, ParameterKind.other_keywords)] if each]
+        return Signature(
+            [Parameter(self.name(each.arg), kind, self.maybe(default)) for each, kind, default in rows],
+            self.each([each.annotation for each, _, _ in rows] + [getattr(node, "returns", None)]),
+            isinstance(node, ast.AsyncFunctionDef))
+
+    def arguments(self, positional, keywords):
+        return ([Argument(self.expression(each), None, isinstance(each, ast.Starred)) for each in positional]
+                + [Argument(self.expression(each.value), each.arg, each.arg is None) for each in keywords])
+
+    def add(self, expression):
+        self.expressions.append(expression)
+        return len(self.expressions) - 1
+
+    def name(self, text):
+        return self.add(Expr.name_(text))
+
+    def maybe(self, node):
+        return None if node is None else self.expression(node)
+
+    def each(self, nodes):
+        return [self.expression(node) for node in nodes if node is not None]
+
+    def expression(self, node):
+        return self.add(self.convert(node))
+
+    def convert(self, node):
+        one, each, maybe = self.expression, self.each, self.maybe
+        match node:
+            case ast.Name():
+                return Expr.name_(node.id)
+            case ast.Constant(value=str(text)):
+                return Expr.string(text.encode(errors="backslashreplace").decode())
+            case ast.Constant(value=int(number)) if number.bit_length() > 64:
+                return Expr.constant(hex(number))  # Python refuses to print a huge one in decimal.
+            case ast.Constant():
+                return Expr.constant(repr(node.value))
+            case ast.JoinedStr():
+                return Expr.formatted(each(node.values))
+            case ast.FormattedValue(conversion=-1, format_spec=None):
+                return self.convert(node.value)
+            case ast.FormattedValue():
+                return Expr.operator("Format", each([node.value, node.format_spec]))
+            case ast.Attribute():
+                return Expr.attribute(one(node.value), node.attr)
+            case ast.Subscript():
+                return Expr.subscript(one(node.value), one(node.slice))
+            case ast.Slice():
+                return Expr.slice(each([node.lower, node.upper, node.step]))
+            case ast.Call():
+                return Expr.call(one(node.func), self.arguments(node.args, node.keywords))
+            case ast.BinOp():
+                return Expr.operator(type(node.op).__name__, each([node.left, node.right]))
+            case ast.UnaryOp():
+                return Expr.operator(type(node.op).__name__, [one(node.operand)])
+            case ast.Compare():
+                return Expr.operator(comparison_name(node.ops), each([node.left, *node.comparators]))
+            case ast.BoolOp():
+                return Expr.choice(None, each(node.values))
+            case ast.IfExp():
+                return Expr.choice(one(node.test), each([node.body, node.orelse]))
+            case ast.Tuple():
+                return Expr.tuple(each(node.elts))
+            case ast.List(ctx=ast.Store() | ast.Del()):
+                return Expr.tuple(each(node.elts))
+            case ast.List() | ast.Set():
+                return Expr.sequence(each(node.elts))
+            case ast.Dict():
+                return Expr.mapping([Entry(maybe(key), one(value)) for key, value in zip(node.keys, node.values)])
+            case ast.Starred():
+                return Expr.starred(one(node.value))
+            case ast.NamedExpr():
+                return Expr.named(one(node.target), one(node.value))
+            case ast.Lambda():
+                return Expr.lambda_(self.signature(node), one(node.body))
+            case ast.ListComp() | ast.SetComp():
+                return self.comprehension(node, Product.sequence, [node.elt])
+            case ast.DictComp():
+                return self.comprehension(node, Product.mapping, [node.key, node.value])
+            case ast.GeneratorExp():
+                return self.comprehension(node, Product.generator, [node.elt])
+            case ast.Yield():
+                return Expr.yielded(maybe(node.value))
+            case ast.YieldFrom():
+                return Expr.yielded(self.add(Expr.awaited(one(node.value))))
+            case ast.Await():
+                return Expr.awaited(one(node.value))
+        raise unsupported(node)
+
+    def comprehension(self, node, makes, results):
+        loops = [ComprehensionLoop(self.expression(each.target), self.expression(each.iter), self.each(each.ifs))
+                 for each in node.generators]
+        return Expr.comprehension(Comprehension(makes, self.each(results), loops))
+
+
+def comparison_name(operators):
+    """One name for a chain such as `a < b in c`: that of the link which does the most."""
+    if any(isinstance(each, (ast.In, ast.NotIn)) for each in operators):
+        return "In"
+    return "Is" if all(isinstance(each, (ast.Is, ast.IsNot)) for each in operators) else "Compare"
+
+
+def unsupported(node):
+    return InvalidPython(node.lineno, f"{type(node).__name__} is newer than the Python 3.11 syntax that's supported")

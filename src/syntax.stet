@@ -1,0 +1,94 @@
+// A Python script as Python's ast module reads it. syntax.py answers the port.
+//
+// Statements and expressions are in two flat lists, and refer to each other by position. Kinds of
+// syntax that influence a value in the same way share a case.
+
+pub type StepId = Int
+pub type ExprId = Int
+
+// `steps` is in the order of the source, and `body` lists those at the top level.
+pub data Script { steps: List<Step>, expressions: List<Expr>, body: List<StepId> }
+
+// A simple statement, or the header of a block. An `except` or a `case` is a step too.
+pub data Step {
+  action: Action,
+  parent: StepId?,
+  clause: Clause,  // which part of the parent it's in
+  children: List<StepId>,
+  line: Int,
+  last_line: Int,      // where its own text ends, leaving out its children
+  source: List<Text>,  // a logical line for each decorator, and then its own
+  comment: Text,       // the comment that follows it on its last line, without the #
+}
+
+pub type Clause = body | handlers | otherwise | else_if | cleanup
+
+pub type Action =
+  | evaluate(ExprId)
+  | assign(List<ExprId>, ExprId)       // the targets and the value
+  | update(ExprId, Text, ExprId)       // as in `a += b`
+  | annotate(ExprId, ExprId, ExprId?)  // as in `a: int = b`
+  | delete(List<ExprId>)
+  | imports(List<Import>)
+  | import_all(Text)
+  | declare_global(List<Text>)
+  | declare_nonlocal(List<Text>)
+  | branch(ExprId)
+  | while_loop(ExprId)
+  | for_loop(ExprId, ExprId)  // the target and what's looped over
+  | with_block(List<WithItem>)
+  | try_block
+  | handler(ExprId?, ExprId?)  // the type, and the name after `as`
+  | match_block(ExprId)
+  | match_case(List<ExprId>, List<ExprId>)  // the names that it captures, and what it tests
+  | define_function(ExprId, Signature, List<ExprId>)  // the name first and the decorators last
+  | define_class(ExprId, List<Argument>, List<ExprId>)  // the same, around the bases
+  | return_value(ExprId?)
+  | raise_error(List<ExprId>)
+  | assertion(List<ExprId>)
+  | break_loop
+  | continue_loop
+  | nothing
+
+pub type Expr =
+  | name(Text)
+  | constant(Text)  // any literal but a string, as Python prints it
+  | string(Text)
+  | formatted(List<ExprId>)  // the pieces of an f-string
+  | attribute(ExprId, Text)
+  | subscript(ExprId, ExprId)
+  | slice(List<ExprId>)
+  | call(ExprId, List<Argument>)
+  | operator(Text, List<ExprId>)   // named as in ast, or In, Is, Compare or Format
+  | choice(ExprId?, List<ExprId>)  // `and`, `or`, or with a test, `a if test else b`
+  | tuple(List<ExprId>)
+  | sequence(List<ExprId>)  // a list or a set
+  | mapping(List<Entry>)
+  | starred(ExprId)
+  | named(ExprId, ExprId)  // as in `a := b`
+  | lambda(Signature, ExprId)
+  | comprehension(Comprehension)
+  | yielded(ExprId?)
+  | awaited(ExprId)
+
+// `binds` is what the name refers to, which for `import a.b` is just a.
+pub data Import { target: ExprId, path: Text, binds: Text }
+pub data WithItem { manager: ExprId, target: ExprId? }
+pub data Argument { value: ExprId, keyword: Text?, is_spread: Bool }
+pub data Entry { key: ExprId?, value: ExprId }  // There's no key in `**other`.
+
+pub data Signature { parameters: List<Parameter>, annotations: List<ExprId>, is_async: Bool }
+pub data Parameter { target: ExprId, kind: ParameterKind, fallback: ExprId? }
+pub type ParameterKind = positional | keyword_only | other_positional | other_keywords
+
+pub data Comprehension { makes: Product, results: List<ExprId>, loops: List<ComprehensionLoop> }
+pub data ComprehensionLoop { target: ExprId, source: ExprId, tests: List<ExprId> }
+pub type Product = sequence | mapping | generator
+
+pub data InvalidPython { line: Int?, message: Text }
+
+pub port Python {
+  // Fails unless Python can compile the source, which it never runs. The source is in UTF-8, or in
+  // the encoding that it declares.
+  parse(source: [u8]) readonly -> Script fails InvalidPython
+}

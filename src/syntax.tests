@@ -1,0 +1,38 @@
+fn sources(text: Str) -> List<Text> { Python.parse(text).steps.map(step => step.source.join("\n")) }
+
+test "steps are in the order of the source, each with its own text" {
+  expect sources("a = 'ñ'; b = 2\nif a: c = (1,\n  2)\nelif b:\n  pass\n")
+    == ["a = 'ñ'", "b = 2", "if a:", "c = (1,\n  2)", "elif b:", "pass"]
+}
+
+test "a header ends at its own colon" {
+  expect sources("if lambda: x[1:2]: pass")[0] == "if lambda: x[1:2]:"
+  expect sources("@(\n a)\n# b: c\n@d\ndef f(x: int) -> ':': pass")[0]
+    == "@(\n a)\n@d\ndef f(x: int) -> ':':"
+  expect sources("match a:\n  case (\n  [b]) if b: pass")[1] == "case (\n  [b]) if b:"
+}
+
+test "a step knows its place, its lines and its comment" {
+  steps = Python.parse("if a:\n  b = [\n  ]  # dry\nelif c: pass\nelse:\n  if d: pass\n").steps
+  expect steps.map(step => step.clause) == [:body, :body, :else_if, :body, :otherwise, :body]
+  expect steps[0].children == [1, 2] and steps[4].parent == 2
+  expect (steps[1].line, steps[1].last_line) == (2, 3) and steps[1].comment == "dry"
+}
+
+test "a declared encoding, a byte-order mark and Windows line ends are read" {
+  latin = concat(["# coding: latin-1\r\na", [0xf1], "o = 1\r\n"])
+  expect Python.parse(latin).steps[0].source == ["año = 1"]
+  expect Python.parse(concat([[0xef, 0xbb, 0xbf], "a = 1"])).steps[0].source == ["a = 1"]
+}
+
+test "what Python can't compile is refused" {
+  expect Python.parse("a = 1\nb = (") fails InvalidPython { line: some(2), .. }
+  expect Python.parse("def f():\n  nonlocal a") fails InvalidPython { line: some(2), .. }
+  expect Python.parse(concat(["a = 1\nb = 1\nc = '", [0xf1], "'"])) fails InvalidPython { .. }
+  expect Python.parse(concat(["a", [0]])) fails InvalidPython { .. }
+  expect Python.parse("# coding: hex\na = 1") fails InvalidPython { .. }
+}
+
+test "odd constants are read" {
+  expect sources(`a = '\ud800', 0x` + "f".repeat(5000)).size == 1
+}

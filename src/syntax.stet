@@ -8,6 +8,9 @@ pub type ExprId = Int
 
 // `steps` is in the order of the source, and `body` lists those at the top level.
 pub data Script { steps: List<Step>, expressions: List<Expr>, body: List<StepId> }
+  where every id, step in steps {
+    if step.parent is some(parent) { 0 <= parent < id }
+  }
 
 // A simple statement, or the header of a block. An `except` or a `case` is a step too.
 pub data Step {
@@ -84,6 +87,10 @@ pub type ParameterKind = positional | keyword_only | other_positional | other_ke
 pub data Comprehension { makes: Product, results: List<ExprId>, loops: List<ComprehensionLoop> }
 pub data ComprehensionLoop { target: ExprId, source: ExprId, tests: List<ExprId> }
 pub type Product = sequence | mapping | generator
+
+pub fn Script.block(self, parent: StepId, clause: Clause) -> List<StepId> {
+  @steps[parent].children.filter(child => @steps[child].clause == clause)
+}
 
 pub data InvalidPython { line: Int?, message: Text }
 

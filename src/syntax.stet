@@ -92,6 +92,32 @@ pub fn Script.block(self, parent: StepId, clause: Clause) -> List<StepId> {
   @steps[parent].children.filter(child => @steps[child].clause == clause)
 }
 
+// The expressions directly inside this one that run in the same scope as it does.
+pub fn Expr.parts(self) -> List<ExprId> {
+  match self {
+    :name(_) | :constant(_) | :string(_) => []
+    :formatted(parts) | :slice(parts) | :operator(_, parts) | :tuple(parts) | :sequence(parts) =>
+      parts
+    :attribute(part, _) | :starred(part) | :awaited(part) => [part]
+    :subscript(first, second) | :named(first, second) => [first, second]
+    :call(callee, arguments) => [callee] + arguments.map(argument => argument.value)
+    :choice(test, options) => listed(test) + options
+    :mapping(entries) => entries.flat_map(entry => listed(entry.key) + [entry.value])
+    :lambda(signature, _) => signature.parts()
+    :comprehension(inner) => [inner.loops[0].source]
+    :yielded(part) => listed(part)
+  }
+}
+
+// The expressions that run when the function is defined.
+pub fn Signature.parts(self) -> List<ExprId> {
+  @parameters.filter_map(parameter => parameter.fallback) + @annotations
+}
+
+pub fn listed(id: ExprId?) -> List<ExprId> {
+  if id is some(only) { [only] } else { [] }
+}
+
 pub data InvalidPython { line: Int?, message: Text }
 
 pub port Python {

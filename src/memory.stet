@@ -1,0 +1,121 @@
+// The script's objects: what each may hold, and which statements may have changed it.
+//
+// One object here stands for all that one expression makes in one call. Nothing is ever taken out
+// of an object, and a read relies on every write that was traced before it.
+import ./ledger { Ledger, no_fact }
+import ./needs { Fact }
+
+pub type ObjectId = Int
+
+// The objects that an expression may evaluate to.
+pub type Value = Set<ObjectId>
+
+pub fn only(id: ObjectId) -> Value { Set.of([id]) }
+
+pub const scalar_id = 0
+pub fn scalar() -> Value { only(scalar_id) }
+
+pub type Kind =
+  | scalar      // a number, a date, None or any other value that can't change
+  | text(Text)  // this very string
+  | sequence    // a list, a set or a deque
+  | tuple
+  | mapping
+
+pub fn Kind.is_immutable(self) -> Bool { self is :scalar | :text(_) }
+
+// What an object was made by, which tells it apart from others of its kind.
+pub type Origin =
+  | anywhere
+  | expression(Int, Int)  // in one call
+  | derived(ObjectId)     // from another object
+
+data Slot { id: Int, history: Fact = no_fact, holds: Value = Set() }
+
+// `fields` has what's stored under a known name or key, and `rest` has everything else.
+data Object { kind: Kind, rest: Slot, fields: Map<Text, Slot> = Map() }
+
+pub type Memory {
+  pub ledger: Ledger,
+  objects: List<Object> = [],
+  by_origin: Map<(Kind, Origin), ObjectId> = Map(),
+  slot_count: Int = 0,
+  growth: Int = 0,
+}
+
+pub fn Memory.new(step_count: Size) -> Memory {
+  var memory = Memory { ledger: Ledger.new(step_count) }
+  _ = memory.make(:scalar, :anywhere)
+  memory
+}
+
+// Grows whenever anything is learned. A loop is traced until this stays the same.
+pub fn Memory.version(self) -> Int { @growth + @ledger.rule_count() }
+pub fn Memory.note_growth(edit self) { @growth += 1 }
+
+pub fn Memory.make(edit self, kind: Kind, origin: Origin) -> ObjectId {
+  id = @by_origin.get_or_insert((kind, origin), @objects.size)
+  if id == @objects.size { @objects.push(Object { kind, rest: @new_slot() }) }
+  id
+}
+
+fn Memory.new_slot(edit self) -> Slot {
+  @slot_count += 1
+  Slot { id: @slot_count }
+}
+
+pub fn Memory.kind(self, id: ObjectId) -> Kind { @objects[id].kind }
+
+// Gives a new object its contents. Whoever has the object already relies on the statement that
+// made it, so this isn't a change.
+pub fn Memory.fill(edit self, id: ObjectId, key: Text?, value: Value) {
+  if key is some(name) and not @objects[id].fields.has(name) {
+    slot = @new_slot()
+    @objects[id].fields[name] = slot
+  }
+
+  edit slot = @objects[id].slot(key)
+  before = slot.holds.size
+  slot.holds.add_all(value)
+  @growth += slot.holds.size - before
+}
+
+fn Object.slot(self, key: Text?) -> edit Slot {
+  if key is some(name) { @fields[name] } else { @rest }
+}
+
+// Notes that the current statement changes the object, under any key if none is given.
+pub fn Memory.store(edit self, id: ObjectId, key: Text?, value: Value) {
+  @fill(id, key, value)
+  edit slot = @objects[id].slot(key)
+  if not @ledger.has_fact(:write, slot.id, @ledger.current) {
+    slot.history = @ledger.chain(:write, slot.id, slot.history)
+  }
+}
+
+// Reads what may be under a key, or under any if none is given.
+pub fn Memory.load(edit self, id: ObjectId, key: Text?) -> Value {
+  var found = @load_rest(id)
+  if key is some(name) {
+    found.add_all(@load_field(id, name))
+    return found
+  }
+
+  for _, slot in @objects[id].fields {
+    @ledger.rely_on(slot.history)
+    found.add_all(slot.holds)
+  }
+
+  found
+}
+
+pub fn Memory.load_rest(edit self, id: ObjectId) -> Value {
+  @ledger.rely_on(@objects[id].rest.history)
+  @objects[id].rest.holds
+}
+
+pub fn Memory.load_field(edit self, id: ObjectId, name: Str) -> Value {
+  slot = @objects[id].fields.get(name) else return Set()
+  @ledger.rely_on(slot.history)
+  slot.holds
+}

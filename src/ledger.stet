@@ -6,11 +6,12 @@ pub const no_fact: Fact = -1
 
 // What a fact stands for. Its two numbers are given in that order.
 pub type Role =
-  | run       // a statement, in one call
-  | figure    // the look at the figure, at one run of its line
-  | merge     // a place where paths meet, and a variable there
-  | loop_end  // a run of a loop, as a place where paths meet
-  | write     // a part of an object, and a run that changed it
+  | call    // one call of a function, or the run of the whole script
+  | run     // a statement, in one call
+  | figure  // the look at the figure, at one run of its line
+  | merge   // a place where paths meet, and a variable there
+  | exit    // the end of a loop or of one of its turns, as a place where paths meet
+  | write   // a part of an object, and a run that changed it
 
 // The first facts are the script's statements, by their ids: each means "this one is kept".
 pub type Ledger {

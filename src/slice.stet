@@ -1,0 +1,53 @@
+// Chooses the statements that can influence a figure.
+import ./needs { Fact, Rule }
+import ./syntax { Script, StepId }
+import ./trace/trace { Question }
+
+// A variable, just after the statement on a line has run.
+pub data Figure { name: Text, line: Int }
+
+pub data Slice { figure: Figure, step: StepId, kept: Set<StepId> }
+
+pub type Problem = no_statement | never_reached | no_value
+pub data BadFigure { figure: Figure, problem: Problem }
+
+pub spec fn keeps_headers(script: Script, kept: Set<StepId>) -> Bool {
+  every id, step in script.steps {
+    if kept.has(id) and step.parent is some(parent) { kept.has(parent) }
+  }
+}
+
+pub fn of(script: Script, figure: Figure) -> Slice {
+  // Every `if`, loop or other block around a kept statement is kept too.
+  claim if succeeds { keeps_headers(script, result.kept) }
+
+  // Of several statements on one line, the last has the line's final value.
+  step = script.steps.find_last_where(each => each.line <= figure.line <= each.last_line)
+    else fail BadFigure { figure, problem: :no_statement }
+
+  traced = trace.of(script, Question { name: figure.name, step })
+  match traced.outcome {
+    :answered => {}
+    :never_reached => fail BadFigure { figure, problem: :never_reached }
+    :no_value => fail BadFigure { figure, problem: :no_value }
+  }
+
+  facts = needed_facts(script, traced.goal, traced.rules)
+  Slice { figure, step, kept: facts.filter(fact => fact < script.steps.size) }
+}
+
+fn needed_facts(script: Script, goal: Fact, take rules: List<Rule>) -> Set<Fact> {
+  claim keeps_headers(script, result)
+
+  for id, step in script.steps {
+    invariant every done in 0..id {
+      if script.steps[done].parent is some(parent) {
+        rules.has(Rule { when: done, also: done, then: parent })
+      }
+    }
+
+    if step.parent is some(parent) { rules.push(Rule { when: id, also: id, then: parent }) }
+  }
+
+  needs.needed(goal, rules)
+}

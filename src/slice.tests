@@ -1,0 +1,21 @@
+import ./syntax { Python }
+
+test "a figure that isn't in the script is refused" {
+  script = Python.parse("a = 1\n\nwhile a:\n  break\n  b = 2\nc = 3\n")
+  for (name, line, problem) in [
+    ("a", 2, Problem.no_statement),
+    ("a", 7, Problem.no_statement),
+    ("b", 5, Problem.never_reached),
+    ("c", 1, Problem.no_value),
+    ("d", 6, Problem.no_value),
+  ] {
+    figure = Figure { name, line }
+    expect of(script, figure) fails BadFigure { problem: found, .. } and found == problem
+  }
+}
+
+test "any line of a statement names it, and a line's last statement is the one meant" {
+  script = Python.parse("a = (1 +\n  2)\nb = 1; b = a\n")
+  expect of(script, Figure { name: "a", line: 2 }).kept == Set.of([0])
+  expect of(script, Figure { name: "b", line: 3 }).kept == Set.of([0, 2])
+}

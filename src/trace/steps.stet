@@ -1,0 +1,149 @@
+// Traces statements, and the conditions and jumps that decide whether they run.
+part of trace
+
+type RegionKind = whole_loop | turn
+
+// A stretch of code that a jump can leave early. Whatever is traced after that jump, and before the
+// region ends, only runs if the jump wasn't taken, so it relies on it.
+data Region {
+  kind: RegionKind,
+  place: Fact,
+  latest_jump: Fact = no_fact,  // which relies on the ones before it
+  arrivals: State = State {},   // the variables, as the jumps left them
+}
+
+fn Tracer.open_region(edit self, kind: RegionKind, run: Fact) {
+  place = @memory.ledger.fact(:exit, run, Int(kind))
+  @regions.push(Region { kind, place })
+}
+
+fn Tracer.close_region(edit self) -> Region { @regions.pop() else panic("a region is open") }
+
+fn Tracer.rely_on_jumps(edit self) {
+  for region in @regions { @memory.ledger.rely_on(region.latest_jump) }
+}
+
+fn Tracer.jump_out_of(edit self, kind: RegionKind) {
+  at = @regions.find_last_where(region => region.kind == kind) else panic("Python compiled it")
+  state = replace(edit @frame().state, State {})
+  edit region = @regions[at]
+  region.latest_jump = @memory.ledger.current
+  region.arrivals.join(edit @memory, state, region.place)
+}
+
+fn Tracer.run_block(edit self, ids: [StepId]) {
+  for id in ids {
+    if @frame().state.is_reachable { @run_step(id) }
+  }
+}
+
+fn Tracer.run_clause(edit self, id: StepId, clause: Clause) {
+  @run_block(@script.block(id, clause))
+}
+
+// Starts on a statement, and returns the fact for this run of it.
+fn Tracer.begin(edit self, id: StepId) -> ignorable Fact {
+  call = @frame().call
+  run = @memory.ledger.fact(:run, id, call)
+  @switch_to(run)
+  @memory.ledger.rely_on(id)
+  @memory.ledger.rely_on(@calls[call].fact)
+
+  // A kept statement runs in every call that's kept, so it has to work in all of them.
+  @memory.ledger.need_if_both(id, @calls[call].fact, run)
+  @rely_on_jumps()
+  run
+}
+
+// Ends a statement's own part, which for a block is its header.
+fn Tracer.finish(edit self, id: StepId) { @look_at_figure(id) }
+
+fn Tracer.run_step(edit self, id: StepId) {
+  run = @begin(id)
+  match @script.steps[id].action {
+    :branch(test) => @run_branch(id, run, test)
+    :while_loop(test) => @run_while(id, run, test)
+    :break_loop => {
+      @finish(id)
+      @jump_out_of(:whole_loop)
+    }
+    :continue_loop => {
+      @finish(id)
+      @jump_out_of(:turn)
+    }
+    else => {
+      @run_simple(id)
+      @finish(id)
+    }
+  }
+}
+
+fn Tracer.run_simple(edit self, id: StepId) {
+  match @script.steps[id].action {
+    :evaluate(value) => _ = @evaluate(value)
+    :assign(targets, source) => {
+      value = @evaluate(source)
+      for target in targets { @assign(target, value) }
+    }
+    :update(target, _, source) => @assign(target, @evaluate_all([target, source]))
+    :annotate(target, annotation, source) => {
+      _ = @evaluate(annotation)
+      if source is some(given) { @assign(target, @evaluate(given)) }
+    }
+    :declare_global(_) | :declare_nonlocal(_) | :nothing => {}
+    else => panic("this statement isn't traced yet")
+  }
+}
+
+fn Tracer.run_branch(edit self, id: StepId, run: Fact, test: ExprId) {
+  @test(test)
+  @finish(id)
+  before = @frame().state
+  @run_clause(id, :body)
+  after_body = replace(edit @frame().state, before)
+  @run_clause(id, :else_if)
+  @run_clause(id, :otherwise)
+  @join_into_frame(after_body, run)
+}
+
+fn Tracer.run_while(edit self, id: StepId, run: Fact, test: ExprId) {
+  is_endless = @script.expressions[test] is :constant("True" | "1")
+  @run_loop(id, run, (edit tracer) => {
+    tracer.test(test)
+    if is_endless { State {} } else { tracer.frame().state }
+  })
+}
+
+// Traces a loop until another turn would teach nothing. `advance` traces its header, and returns
+// the variables as they are when the loop runs out.
+fn Tracer.run_loop(edit self, id: StepId, run: Fact, advance: fn(edit Tracer) -> State) {
+  @open_region(:whole_loop, run)
+  var ran_out = State {}
+  @return_to_head(run)
+  loop {
+    version = @memory.version()
+    @begin(id)
+    ran_out = advance(edit self)
+    @finish(id)
+    @open_region(:turn, run)
+    @run_clause(id, :body)
+    turn = @close_region()
+    @join_into_frame(turn.arrivals, turn.place)
+    @return_to_head(run)
+    if @memory.version() == version { break }
+  }
+
+  whole = @close_region()
+  @frame().state = ran_out
+  @run_clause(id, :otherwise)
+  @join_into_frame(whole.arrivals, whole.place)
+}
+
+// What's known at a loop's head is kept for the next time that it's entered, so that nested loops
+// don't multiply the work.
+fn Tracer.return_to_head(edit self, run: Fact) {
+  edit state = @frames[@frames.size - 1].state
+  edit head = @loop_heads.get_or_insert(run, State {})
+  if head.join(edit @memory, state, run) { @memory.note_growth() }
+  state = copy head
+}

@@ -1,0 +1,72 @@
+// Follows every path through a script without running it, and notes what each statement needs.
+part variables, steps, expressions
+
+import ../ledger { no_fact }
+import ../memory { Memory, Value, only, scalar }
+import ../needs { Fact, Rule }
+import ../scopes { Scopes, ScopeId, VariableId, module_scope }
+import ../syntax { Clause, ExprId, Script, StepId }
+
+// The variable that's asked about, just after a statement.
+pub data Question { name: Text, step: StepId }
+
+pub type Outcome = answered | never_reached | no_value
+
+// The statements that the figure needs are those that `rules` lead to from `goal`.
+pub data Trace { outcome: Outcome, goal: Fact, rules: List<Rule> }
+
+type CallId = Int
+
+// All the runs of a scope that come from one chain of call sites.
+data Call { scope: ScopeId, fact: Fact }
+
+data Frame { call: CallId, state: State }
+
+type Tracer {
+  script: read Script,
+  scopes: read Scopes,
+  question: Question,
+  memory: Memory,
+  outcome: Outcome = :never_reached,
+  calls: List<Call> = [],
+  frames: List<Frame> = [],
+  regions: List<Region> = [],
+  loop_heads: Map<Fact, State> = Map(),
+}
+
+pub fn of(script: Script, question: Question) -> Trace {
+  found = scopes.of(script)
+  var tracer = Tracer { script, scopes: found, question, memory: Memory.new(script.steps.size) }
+  goal = tracer.memory.ledger.fact(:call, 0)
+  tracer.calls.push(Call { scope: module_scope, fact: goal })
+  tracer.frames.push(Frame { call: 0, state: tracer.empty_state(module_scope) })
+  for (step, other) in found.ties { tracer.memory.ledger.need(step, other) }
+  tracer.run_block(script.body)
+  Trace { outcome: tracer.outcome, goal, rules: tracer.memory.ledger.all_rules() }
+}
+
+fn Tracer.frame(self) -> edit Frame { @frames[@frames.size - 1] }
+fn Tracer.current(self) -> Fact { @memory.ledger.current }
+fn Tracer.switch_to(edit self, fact: Fact) { @memory.ledger.current = fact }
+
+// Reads the figure, if this is its statement. The statement itself is only kept if it has a part in
+// the value, or else `print(copper, moly)` would bring all of moly into copper's script.
+fn Tracer.look_at_figure(edit self, id: StepId) {
+  if id != @question.step { return }
+  run = @current()
+  look = @memory.ledger.fact(:figure, run)
+  @memory.ledger.need(@calls[0].fact, look)
+  @switch_to(look)
+  @memory.ledger.rely_on(@calls[@frame().call].fact)
+
+  // A header can't be replaced by `pass`.
+  step = @script.steps[id]
+  @memory.ledger.rely_on(if step.children.is_empty() { step.parent else no_fact } else { id })
+  @rely_on_jumps()
+
+  if @outcome is :never_reached { @outcome = :no_value }
+  (known, declarations) = @scopes.look_up(@script, @question.name, @scopes.around_step[id])
+  for declaration in declarations { @memory.ledger.rely_on(declaration) }
+  if known is some(variable) and not @read_variable(variable).is_empty() { @outcome = :answered }
+  @switch_to(run)
+}

@@ -1,21 +1,75 @@
-// wherefrom SCRIPT
+// wherefrom SCRIPT NAME:LINE [-o FILE]
 import cli
 import io
 import system
-import ./syntax { Python }
+import ./report
+import ./slice { Figure }
+import ./syntax { Python, Script }
 
-// Reads a Python script, and counts its statements.
-data Options { script: cli.File }
+// The script is never changed: the one file that's written has been found to be another.
+claim never uses files except [io.read, io.is_same_file, io.save_or_print]
 
-Options is cli.Cli { script as "SCRIPT" }
+claim before io.save_or_print(out, _) {
+  if out is not none { last io.is_same_file returned false }
+}
+
+// Cuts a Python script down to the statements that can influence one figure, such as tonnage:120,
+// which is the variable tonnage just after line 120. The script isn't run.
+data Options {
+  script: cli.File,
+  figure: Figure,
+  out: cli.File?,  // write to FILE, and not to standard output
+}
+
+Options is cli.Cli {
+  script as "SCRIPT", figure as "NAME:LINE", out as "-o --out FILE"
+}
+
+table Cause    | exit_code: u8 {
+  bad_question | 1
+  bad_file     | 2
+  lost_output  | 3
+}
+
+data Failure { cause: Cause, message: Text }
+
+fn read_script(file: cli.File) -> Script {
+  source = io.read(file.path()) catch e { fail Failure { cause: :bad_file, message: "{e}" } }
+  Python.parse(source) catch e {
+    place = if e.line is some(line) { "{file}, line {line}" } else { "{file}" }
+    fail Failure { cause: :bad_question, message: "{place}: {e.message}" }
+  }
+}
+
+fn answer(options: Options) -> Text {
+  script = read_script(options.script)
+  cut = slice.of(script, options.figure) catch e {
+    fail Failure { cause: :bad_question, message: "{e.figure}: {e.problem.message}" }
+  }
+
+  report.shortened(script, "{options.script}", cut)
+}
+
+fn deliver(text: Str, script: Path, out: Path?) {
+  if out is some(path) and io.is_same_file(path, script) {
+    fail Failure { cause: :bad_file, message: "--out would overwrite the script" }
+  }
+
+  io.save_or_print(out, add => add(text))
+}
+
+fn run(options: Options) {
+  text = answer(options)
+  deliver(text, options.script.path(), options.out?.path()) catch io.Error(e) {
+    fail Failure { cause: :lost_output, message: "the output wasn't written: {e}" }
+  }
+}
 
 fn main() -> u8 {
   options = cli.read<Options>("wherefrom") catch e { return cli.report(e) }
-  source = io.read(options.script.path()) catch e { return io.report(2, "wherefrom: {e}") }
-  script = Python.parse(source) catch e {
-    return io.report(1, "wherefrom: {system.unquoted_line(e.message)}")
+  run(options) catch failure {
+    return io.report(failure.cause.exit_code, "wherefrom: {system.unquoted_line(failure.message)}")
   }
 
-  Console.print("{script.steps.size} statements")
   0
 }

@@ -1,8 +1,54 @@
 // These tests run the real main on a simulated machine.
-import server/scenarios { CommandResult, run_command }
+import server/scenarios { CommandResult, read_file, run_command }
 
-test "a script is read" with scenarios {
-  scenarios.run(main, autostart: false, files: [("in.py", "a = 1\nb = 2\n")], () => {
-    expect run_command("in.py") == CommandResult { stdout: "2 statements\n" }
+const source = "ore = 900  # t\nmoly = 2\ncopper = ore * 0.01\nboth = copper + moly\n"
+
+const shortened = """
+  # Where copper comes from
+  #
+  # Its value after line 4 of in.py needs 2 of the 4 statements.
+
+  ore = 900  # line 1: t
+  copper = ore * 0.01  # line 3
+  pass  # line 4 <- copper
+
+  """
+
+fn with_tool(scene: fn()) {
+  files = [("in.py", source), ("bad.py", "a = 1\nb = )\n"), ("coding=ascii", "año = 1\n")]
+  scenarios.run(main, autostart: false, files: files.map(x => (x.0, x.1.bytes)), scene)
+}
+
+fn refusal(exit_code: u8, message: Str) -> CommandResult {
+  CommandResult { exit_code, stderr: "wherefrom: {message}\n" }
+}
+
+test "the shortened script is printed or saved" with scenarios {
+  with_tool(() => {
+    expect run_command("in.py copper:4") == CommandResult { stdout: shortened }
+    expect run_command("in.py copper:4 -o out.py") == CommandResult {}
+    expect read_file("out.py") == shortened
+    expect run_command("./coding=ascii año:1").stdout.contains("año = 1")
+  })
+}
+
+test "the script is never overwritten" with scenarios {
+  with_tool(() => {
+    expect run_command("in.py copper:4 -o ./in.py")
+      == refusal(2, "--out would overwrite the script")
+    expect read_file("in.py") == source
+  })
+}
+
+test "each mistake has a message and an exit code" with scenarios {
+  with_tool(() => {
+    expect run_command("bad.py a:1") == refusal(1, "bad.py, line 2: unmatched ')'")
+    expect run_command("in.py ore:5") == refusal(1, "ore:5: there's no statement on that line")
+    expect run_command("in.py moly:1")
+      == refusal(1, "moly:1: no variable of that name has a value on that line")
+    expect run_command("gone.py a:1") == refusal(2, `"gone.py": no such file or folder`)
+    expect run_command("in.py ore:1 -o gone/out.py").exit_code == 3
+    no_line = run_command("in.py copper")
+    expect no_line.exit_code == 2 and no_line.stderr.contains("as in tonnage:120")
   })
 }

@@ -6,9 +6,28 @@ import ./trace/trace { Question }
 // A variable, just after the statement on a line has run.
 pub data Figure { name: Text, line: Int }
 
+pub Figure is Shown {
+  fn text(self) -> Text { "{@name}:{@line}" }
+}
+
+pub Figure is FromText {
+  misfit = "must be a variable and a line, as in tonnage:120"
+
+  fn read(text: Str) -> Figure? {
+    (name, digits) = text.cut(':')
+    line = try (try digits).to_int()
+    if name.is_empty() { none } else { Figure { name, line } }
+  }
+}
+
 pub data Slice { figure: Figure, step: StepId, kept: Set<StepId> }
 
-pub type Problem = no_statement | never_reached | no_value
+pub table Problem | message: Str {
+  no_statement    | "there's no statement on that line"
+  never_reached   | "the script never reaches that line"
+  no_value        | "no variable of that name has a value on that line"
+}
+
 pub data BadFigure { figure: Figure, problem: Problem }
 
 pub spec fn keeps_headers(script: Script, kept: Set<StepId>) -> Bool {

@@ -42,7 +42,7 @@ fn State.admit(
   merge = memory.ledger.fact(:merge, place, position)
   memory.ledger.need(merge, own.source)
   memory.ledger.need(merge, other.source)
-  @variables[position] = Frozen.of(Binding { source: merge, holds: own.holds.union(other.holds) })
+  @variables[position] = Frozen.of(Binding { source: merge, holds: other.holds.union(own.holds) })
   has_grown
 }
 

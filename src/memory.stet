@@ -12,6 +12,12 @@ pub type Value = Set<ObjectId>
 
 pub fn only(id: ObjectId) -> Value { Set.of([id]) }
 
+pub fn union_of(values: [Value]) -> Value {
+  var all = Value()
+  for value in values { all.add_all(value) }
+  all
+}
+
 pub const scalar_id = 0
 pub fn scalar() -> Value { only(scalar_id) }
 
@@ -23,6 +29,7 @@ pub type Kind =
   | mapping
 
 pub fn Kind.is_immutable(self) -> Bool { self is :scalar | :text(_) }
+pub fn Kind.is_container(self) -> Bool { self is :sequence | :tuple | :mapping }
 
 // What an object was made by, which tells it apart from others of its kind.
 pub type Origin =

@@ -2,18 +2,27 @@
 part of trace
 
 fn Tracer.evaluate(edit self, id: ExprId) -> Value {
+  origin = @origin(id)
   match @script.expressions[id] {
     :name(_) => @read_variable(@scopes.variable_at[id])
     :constant(_) => scalar()
     :string(text) => only(@memory.make(:text(text), :anywhere))
-    :formatted(parts) | :operator(_, parts) => {
-      _ = @evaluate_all(parts)
-      scalar()
+    :formatted(parts) | :slice(parts) => @operate("Format", @evaluate_each(parts), origin)
+    :operator(operator, parts) => @operate(operator, @evaluate_each(parts), origin)
+    :subscript(container, key) => {
+      (held, keys) = (@evaluate(container), @evaluate(key))
+      if @is_slice(key) { @load_slice(held, origin) } else { @load_item(held, keys) }
     }
     :choice(test, options) => {
-      if test is some(condition) { @test(condition) }
-      @evaluate_all(options)
+      value = @evaluate_all(options)
+      if test is some(condition) { @test(condition) } else { @glance(value) }
+      value
     }
+    :tuple(parts) if @has_star(parts) => @new_object(:tuple, origin, @evaluate_all(parts))
+    :tuple(parts) => @new_positioned(:tuple, origin, @evaluate_each(parts))
+    :sequence(parts) => @new_object(:sequence, origin, @evaluate_all(parts))
+    :mapping(entries) => @evaluate_mapping(entries, origin)
+    :starred(part) => @items(@evaluate(part))
     :named(target, source) => {
       value = @evaluate(source)
       @maybe_write_variable(@scopes.variable_at[target], value)  // `a and (b := c)` may skip it.
@@ -23,14 +32,63 @@ fn Tracer.evaluate(edit self, id: ExprId) -> Value {
   }
 }
 
-fn Tracer.evaluate_all(edit self, ids: [ExprId]) -> Value {
-  var found = Value()
-  for id in ids { found.add_all(@evaluate(id)) }
-  found
+fn Tracer.evaluate_each(edit self, ids: [ExprId]) -> List<Value> {
+  var values = List<Value>()
+  for id in ids { values.push(@evaluate(id)) }
+  values
 }
 
-fn Tracer.test(edit self, id: ExprId) { _ = @evaluate(id) }
+fn Tracer.evaluate_all(edit self, ids: [ExprId]) -> Value { union_of(@evaluate_each(ids)) }
+fn Tracer.test(edit self, id: ExprId) { @glance(@evaluate(id)) }
+fn Tracer.is_slice(self, id: ExprId) -> Bool { @script.expressions[id] is :slice(_) }
+
+fn Tracer.has_star(self, ids: [ExprId]) -> Bool {
+  ids.any(id => @script.expressions[id] is :starred(_))
+}
+
+fn Tracer.evaluate_mapping(edit self, entries: [Entry], origin: Origin) -> Value {
+  id = @memory.make(:mapping, origin)
+  for entry in entries {
+    if entry.key is some(given) {
+      (key, value) = (@evaluate(given), @evaluate(entry.value))
+      held = @mutable_part(key).union(value)
+      for name in @keys_of(key) { @memory.fill(id, name, held) }
+    } else {
+      @memory.fill(id, none, @items(@evaluate(entry.value)))
+    }
+  }
+
+  only(id)
+}
 
 fn Tracer.assign(edit self, target: ExprId, value: Value) {
-  @write_variable(@scopes.variable_at[target], value)
+  match @script.expressions[target] {
+    :name(_) =>
+      @write_variable(@scopes.variable_at[target], if value.is_empty() { scalar() } else { value })
+    :tuple(parts) => for position, part in parts {
+      @assign(part, if @has_star(parts) { @items(value) } else { @item_at(value, position) })
+    }
+    :starred(part) => @assign(part, @new_object(:sequence, @origin(target), value))
+    :subscript(container, key) => {
+      stored = if @is_slice(key) { @items(value) } else { value }
+      @store_item(@evaluate(container), @evaluate(key), stored)
+    }
+    else => panic("this target isn't traced yet")
+  }
+}
+
+// Deleting something needs it to be there, and changes it as an assignment does.
+fn Tracer.delete(edit self, target: ExprId) {
+  expression = @script.expressions[target]
+  if expression is :tuple(parts) {
+    for part in parts { @delete(part) }
+    return
+  }
+
+  _ = @evaluate(target)
+  if expression is :name(_) {
+    @write_variable(@scopes.variable_at[target], Set())
+  } else {
+    @assign(target, Set())
+  }
 }

@@ -63,6 +63,7 @@ fn Tracer.run_step(edit self, id: StepId) {
   match @script.steps[id].action {
     :branch(test) => @run_branch(id, run, test)
     :while_loop(test) => @run_while(id, run, test)
+    :for_loop(target, source) => @run_for(id, run, target, source)
     :break_loop => {
       @finish(id)
       @jump_out_of(:whole_loop)
@@ -85,7 +86,11 @@ fn Tracer.run_simple(edit self, id: StepId) {
       value = @evaluate(source)
       for target in targets { @assign(target, value) }
     }
-    :update(target, _, source) => @assign(target, @evaluate_all([target, source]))
+    :update(target, operator, source) => {
+      (left, right) = (@evaluate(target), @evaluate(source))
+      @assign(target, @operate_in_place(operator, left, right, @origin(target)))
+    }
+    :delete(targets) => for target in targets { @delete(target) }
     :annotate(target, annotation, source) => {
       _ = @evaluate(annotation)
       if source is some(given) { @assign(target, @evaluate(given)) }
@@ -111,6 +116,15 @@ fn Tracer.run_while(edit self, id: StepId, run: Fact, test: ExprId) {
   @run_loop(id, run, (edit tracer) => {
     tracer.test(test)
     if is_endless { State {} } else { tracer.frame().state }
+  })
+}
+
+fn Tracer.run_for(edit self, id: StepId, run: Fact, target: ExprId, source: ExprId) {
+  value = @evaluate(source)
+  @run_loop(id, run, (edit tracer) => {
+    ran_out = tracer.frame().state
+    tracer.assign(target, tracer.items(value))
+    ran_out
   })
 }
 

@@ -1,11 +1,11 @@
 // Follows every path through a script without running it, and notes what each statement needs.
-part variables, steps, expressions
+part variables, steps, expressions, objects
 
 import ../ledger { no_fact }
-import ../memory { Memory, Value, only, scalar }
+import ../memory { Kind, Memory, Origin, Value, only, scalar, scalar_id, union_of }
 import ../needs { Fact, Rule }
 import ../scopes { Scopes, ScopeId, VariableId, module_scope }
-import ../syntax { Clause, ExprId, Script, StepId }
+import ../syntax { Clause, Entry, ExprId, Script, StepId }
 
 // The variable that's asked about, just after a statement.
 pub data Question { name: Text, step: StepId }
@@ -67,6 +67,11 @@ fn Tracer.look_at_figure(edit self, id: StepId) {
   if @outcome is :never_reached { @outcome = :no_value }
   (known, declarations) = @scopes.look_up(@script, @question.name, @scopes.around_step[id])
   for declaration in declarations { @memory.ledger.rely_on(declaration) }
-  if known is some(variable) and not @read_variable(variable).is_empty() { @outcome = :answered }
+  if known is some(variable) {
+    value = @read_variable(variable)
+    @inspect(value)
+    if not value.is_empty() { @outcome = :answered }
+  }
+
   @switch_to(run)
 }

@@ -1,0 +1,159 @@
+// What reading, indexing, looping over and combining do to each kind of object.
+part of trace
+
+// With more possible keys than this, a subscript is treated as if its key were unknown.
+const most_keys_told_apart = 16
+
+fn Tracer.origin(self, id: ExprId) -> Origin { :expression(id, @frame().call) }
+
+fn Tracer.new_object(edit self, kind: Kind, origin: Origin, contents: Value) -> Value {
+  id = @memory.make(kind, origin)
+  @memory.fill(id, none, contents)
+  only(id)
+}
+
+fn position_key(position: Int) -> Text { "#{position}" }
+
+// Makes an object that keeps its parts apart.
+fn Tracer.new_positioned(edit self, kind: Kind, origin: Origin, parts: [Value]) -> Value {
+  id = @memory.make(kind, origin)
+  for position, value in parts { @memory.fill(id, position_key(position), value) }
+  only(id)
+}
+
+fn Tracer.mutable_part(self, value: Value) -> Value {
+  value.filter(id => not @memory.kind(id).is_immutable())
+}
+
+// The strings that a value may be, or a single none if it may be anything else.
+fn Tracer.keys_of(self, value: Value) -> List<Text?> {
+  if not 1 <= value.size <= most_keys_told_apart { return [none] }
+  var keys = List<Text?>()
+  for id in value {
+    :text(text) = @memory.kind(id) else return [none]
+    keys.push(text)
+  }
+
+  keys
+}
+
+// Reads the objects themselves, as `len` or `if` does, and not what's inside their items.
+fn Tracer.glance(edit self, value: Value) {
+  for id in value { _ = @memory.load(id, none) }
+}
+
+// Reads everything that a value leads to, and returns all of it.
+fn Tracer.inspect(edit self, value: Value) -> ignorable Value {
+  var seen = Value(), waiting = value.keys()
+  while waiting.pop() is some(id) {
+    if not seen.add(id) or @memory.kind(id).is_immutable() { continue }
+    waiting.extend(@memory.load(id, none).keys())
+  }
+
+  seen
+}
+
+// What a loop over the value may get.
+fn Tracer.items(edit self, value: Value) -> Value {
+  var found = Value()
+  for id in value {
+    found.add_all(match @memory.kind(id) {
+      :scalar | :text(_) => scalar()
+      :sequence | :tuple => @memory.load(id, none)
+      :mapping => @memory.load(id, none).union(scalar())
+    })
+  }
+
+  found
+}
+
+// What the target at one position gets, when a value is unpacked.
+fn Tracer.item_at(edit self, value: Value, position: Int) -> Value {
+  var found = @items(value.filter(id => @memory.kind(id) is not :tuple))
+  for id in value {
+    if @memory.kind(id) is :tuple { found.add_all(@memory.load(id, position_key(position))) }
+  }
+
+  found
+}
+
+fn Tracer.load_item(edit self, container: Value, key: Value) -> Value {
+  @inspect(key)
+  var found = Value()
+  for id in container {
+    match @memory.kind(id) {
+      :scalar | :text(_) => found.add(scalar_id)
+      :mapping => for name in @keys_of(key) { found.add_all(@memory.load(id, name)) }
+      :sequence | :tuple => found.add_all(@memory.load(id, none))
+    }
+  }
+
+  found
+}
+
+fn Tracer.load_slice(edit self, container: Value, origin: Origin) -> Value {
+  var found = Value()
+  for id in container {
+    found.add_all(match @memory.kind(id) {
+      :sequence | :tuple => @new_object(:sequence, origin, @items(only(id)))
+      else => @load_item(only(id), scalar())
+    })
+  }
+
+  found
+}
+
+fn Tracer.store_item(edit self, container: Value, key: Value, value: Value) {
+  @inspect(key)
+  for id in container {
+    match @memory.kind(id) {
+      :scalar | :text(_) | :tuple => {}
+      :mapping => {
+        held = @mutable_part(key).union(value)
+        for name in @keys_of(key) { @memory.store(id, name, held) }
+      }
+      :sequence => {
+        _ = @memory.load_rest(id)  // It has to be long enough.
+        @memory.store(id, none, value)
+      }
+    }
+  }
+}
+
+fn Tracer.operate(edit self, operator: Str, operands: [Value], origin: Origin) -> Value {
+  if operator == "Is" { return scalar() }
+  for operand in operands {
+    if operator == "Not" { @glance(operand) } else { @inspect(operand) }
+  }
+
+  var found = scalar()
+  if operator is "Not" | "In" | "Format" { return found }
+  containers = operands.map(operand => operand.filter(id => @memory.kind(id).is_container()))
+  is_joined = if operator == "Mult" { true } else { containers.all(each => not each.is_empty()) }
+  if is_joined and operator != "Compare" { found.add_all(@copy_of(union_of(containers), origin)) }
+  found
+}
+
+// A new container with the items of these ones.
+fn Tracer.copy_of(edit self, containers: Value, origin: Origin) -> Value {
+  if containers.is_empty() { return Set() }
+  kind: Kind = if containers.any(id => @memory.kind(id) is :mapping) { :mapping } else { :sequence }
+  @new_object(kind, origin, @items(containers))
+}
+
+// As in `a += b`, which changes a list but replaces a number.
+fn Tracer.operate_in_place(
+  edit self,
+  operator: Str,
+  left: Value,
+  right: Value,
+  origin: Origin,
+) -> Value {
+  changed = left.filter(id => @memory.kind(id) is :sequence | :mapping)
+  for id in changed {
+    _ = @memory.load(id, none)
+    @memory.store(id, none, @items(right))
+  }
+
+  changed.union(@operate(operator, [left.difference(changed), right], origin))
+}

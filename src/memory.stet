@@ -27,6 +27,10 @@ pub type Kind =
   | sequence    // a list, a set or a deque
   | tuple
   | mapping
+  | cell  // a variable, or a call's arguments or result, which the script can't get hold of
+  | function(Code, Int)  // with the call that defined it
+
+pub type Code = step(Int) | expression(Int)
 
 pub fn Kind.is_immutable(self) -> Bool { self is :scalar | :text(_) }
 pub fn Kind.is_container(self) -> Bool { self is :sequence | :tuple | :mapping }
@@ -35,7 +39,12 @@ pub fn Kind.is_container(self) -> Bool { self is :sequence | :tuple | :mapping }
 pub type Origin =
   | anywhere
   | expression(Int, Int)  // in one call
-  | derived(ObjectId)     // from another object
+  | decoration(Int, Int)  // a decorator's expression, applied in one call
+  | statement(Fact)
+  | variable(Int, Int)  // in one call
+  | arguments(Int)      // of one call
+  | result(Int)         // of one call
+  | derived(ObjectId)   // from another object
 
 data Slot { id: Int, history: Fact = no_fact, holds: Value = Set() }
 

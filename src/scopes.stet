@@ -20,6 +20,7 @@ pub data Variable {
   scope: ScopeId,
   position: Size,              // among its scope's variables
   binders: List<StepId> = [],  // the statements that assign it
+  is_captured: Bool = false,   // another scope mentions it
   is_shared: Bool = false,     // another scope assigns it
 }
 
@@ -94,25 +95,21 @@ pub fn of(script: Script) -> Scopes {
   resolve(script, survey.mentions, survey.scopes)
 }
 
-fn name_at(script: Script, id: ExprId) -> Str {
-  :name(name) = script.expressions[id] else panic("only names are mentioned")
-  name
-}
-
 fn resolve(script: Script, mentions: [Mention], take found: Scopes) -> Scopes {
   // An assignment makes a name local to its whole scope, even to the lines above it.
   for mention in mentions {
     scope = mention.binds_in else continue
-    name = name_at(script, mention.id)
+    name = script.name_at(mention.id)
     if not found.all[scope].declarations.has(name) { found.declare(name, scope) }
   }
 
   for mention in mentions {
-    name = name_at(script, mention.id)
+    name = script.name_at(mention.id)
     (known, declarations) = found.look_up(script, name, mention.place.scope)
     id = known else found.declare(name, module_scope)
     found.variable_at[mention.id] = id
     for declaration in declarations { found.ties.push((mention.place.step, declaration)) }
+    if found.variables[id].scope != mention.place.scope { found.variables[id].is_captured = true }
     if mention.binds_in is none { continue }
 
     edit variable = found.variables[id]

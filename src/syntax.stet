@@ -92,6 +92,11 @@ pub fn Script.block(self, parent: StepId, clause: Clause) -> List<StepId> {
   @steps[parent].children.filter(child => @steps[child].clause == clause)
 }
 
+pub fn Script.name_at(self, id: ExprId) -> Str {
+  :name(name) = @expressions[id] else panic("the expression is a name")
+  name
+}
+
 // The expressions directly inside this one that run in the same scope as it does.
 pub fn Expr.parts(self) -> List<ExprId> {
   match self {

@@ -28,6 +28,9 @@ fn Tracer.evaluate(edit self, id: ExprId) -> Value {
       @maybe_write_variable(@scopes.variable_at[target], value)  // `a and (b := c)` may skip it.
       value
     }
+    :call(_, _) => @evaluate_call(id, is_result_used: true)
+    :lambda(_, _) => @make_function(:expression(id))
+    :comprehension(comprehension) => @evaluate_comprehension(id, comprehension)
     else => panic("this expression isn't traced yet")
   }
 }

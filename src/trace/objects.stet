@@ -61,6 +61,7 @@ fn Tracer.items(edit self, value: Value) -> Value {
       :scalar | :text(_) => scalar()
       :sequence | :tuple => @memory.load(id, none)
       :mapping => @memory.load(id, none).union(scalar())
+      :cell | :function(_, _) => Value()
     })
   }
 
@@ -85,6 +86,7 @@ fn Tracer.load_item(edit self, container: Value, key: Value) -> Value {
       :scalar | :text(_) => found.add(scalar_id)
       :mapping => for name in @keys_of(key) { found.add_all(@memory.load(id, name)) }
       :sequence | :tuple => found.add_all(@memory.load(id, none))
+      :cell | :function(_, _) => {}
     }
   }
 
@@ -107,7 +109,7 @@ fn Tracer.store_item(edit self, container: Value, key: Value, value: Value) {
   @inspect(key)
   for id in container {
     match @memory.kind(id) {
-      :scalar | :text(_) | :tuple => {}
+      :scalar | :text(_) | :tuple | :cell | :function(_, _) => {}
       :mapping => {
         held = @mutable_part(key).union(value)
         for name in @keys_of(key) { @memory.store(id, name, held) }

@@ -1,7 +1,7 @@
 // Traces statements, and the conditions and jumps that decide whether they run.
 part of trace
 
-type RegionKind = whole_loop | turn
+type RegionKind = whole_loop | turn | function
 
 // A stretch of code that a jump can leave early. Whatever is traced after that jump, and before the
 // region ends, only runs if the jump wasn't taken, so it relies on it.
@@ -43,6 +43,7 @@ fn Tracer.run_clause(edit self, id: StepId, clause: Clause) {
 
 // Starts on a statement, and returns the fact for this run of it.
 fn Tracer.begin(edit self, id: StepId) -> ignorable Fact {
+  @frame().step = id
   call = @frame().call
   run = @memory.ledger.fact(:run, id, call)
   @switch_to(run)
@@ -64,6 +65,11 @@ fn Tracer.run_step(edit self, id: StepId) {
     :branch(test) => @run_branch(id, run, test)
     :while_loop(test) => @run_while(id, run, test)
     :for_loop(target, source) => @run_for(id, run, target, source)
+    :return_value(value) => {
+      @give_result(if value is some(given) { @evaluate(given) } else { scalar() })
+      @finish(id)
+      @jump_out_of(:function)
+    }
     :break_loop => {
       @finish(id)
       @jump_out_of(:whole_loop)
@@ -81,7 +87,7 @@ fn Tracer.run_step(edit self, id: StepId) {
 
 fn Tracer.run_simple(edit self, id: StepId) {
   match @script.steps[id].action {
-    :evaluate(value) => _ = @evaluate(value)
+    :evaluate(value) => _ = @evaluate_call(value, is_result_used: false)
     :assign(targets, source) => {
       value = @evaluate(source)
       for target in targets { @assign(target, value) }
@@ -95,6 +101,8 @@ fn Tracer.run_simple(edit self, id: StepId) {
       _ = @evaluate(annotation)
       if source is some(given) { @assign(target, @evaluate(given)) }
     }
+    :define_function(target, _, decorators) =>
+      @assign(target, @decorate(@make_function(:step(id)), decorators))
     :declare_global(_) | :declare_nonlocal(_) | :nothing => {}
     else => panic("this statement isn't traced yet")
   }

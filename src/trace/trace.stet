@@ -1,11 +1,11 @@
 // Follows every path through a script without running it, and notes what each statement needs.
-part variables, steps, expressions, objects
+part variables, steps, expressions, objects, calls
 
 import ../ledger { no_fact }
-import ../memory { Kind, Memory, Origin, Value, only, scalar, scalar_id, union_of }
+import ../memory { Code, Kind, Memory, ObjectId, Origin, Value, only, scalar, scalar_id, union_of }
 import ../needs { Fact, Rule }
 import ../scopes { Scopes, ScopeId, VariableId, module_scope }
-import ../syntax { Clause, Entry, ExprId, Script, StepId }
+import ../syntax { Argument, Clause, Comprehension, Entry, ExprId, Script, Signature, StepId }
 
 // The variable that's asked about, just after a statement.
 pub data Question { name: Text, step: StepId }
@@ -15,12 +15,7 @@ pub type Outcome = answered | never_reached | no_value
 // The statements that the figure needs are those that `rules` lead to from `goal`.
 pub data Trace { outcome: Outcome, goal: Fact, rules: List<Rule> }
 
-type CallId = Int
-
-// All the runs of a scope that come from one chain of call sites.
-data Call { scope: ScopeId, fact: Fact }
-
-data Frame { call: CallId, state: State }
+data Frame { call: CallId, state: State, step: StepId = 0 }
 
 type Tracer {
   script: read Script,
@@ -29,7 +24,9 @@ type Tracer {
   memory: Memory,
   outcome: Outcome = :never_reached,
   calls: List<Call> = [],
+  calls_by_site: Map<(Origin, ObjectId?), CallId> = Map(),
   frames: List<Frame> = [],
+  top_level_writes: Int = 0,
   regions: List<Region> = [],
   loop_heads: Map<Fact, State> = Map(),
 }

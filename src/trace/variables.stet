@@ -50,15 +50,60 @@ fn Tracer.join_into_frame(edit self, other: State, place: Fact) {
   @frames[@frames.size - 1].state.join(edit @memory, other, place)
 }
 
+// The call, around the running one, that a variable belongs to.
+fn Tracer.owner_of(self, id: VariableId) -> CallId {
+  var call = @frame().call
+  while @calls[call].scope != @scopes.variables[id].scope {
+    call = @calls[call].enclosing else panic("a variable is in a scope around its use")
+  }
+
+  call
+}
+
+// Every assignment to a variable that other scopes use is also stored here.
+fn Tracer.cell_of(edit self, id: VariableId) -> ObjectId {
+  @memory.make(:cell, :variable(id, @owner_of(id)))
+}
+
+// The frame that has the very variables which the running code sees of this call. There's none if
+// the code may be a closure that's left over from an earlier run of it.
+fn Tracer.frame_of(self, owner: CallId) -> Size? {
+  is_only_run = owner == 0 or (@calls[owner].run_count == 1 and @calls.size < most_separate_calls)
+  for at in reverse 0..@frames.size {
+    frame = @frames[at]
+    if frame.call == owner {
+      return if frame.state.is_reachable { at } else { none }
+    }
+
+    if not is_only_run and not @calls[frame.call].is_inline { break }
+  }
+
+  none
+}
+
 fn Tracer.read_variable(edit self, id: VariableId) -> Value {
-  binding = @frame().state.variables[@scopes.variables[id].position]
-  @memory.ledger.rely_on(binding.source)
-  binding.holds
+  variable = @scopes.variables[id]
+  if not variable.is_shared and @frame_of(@owner_of(id)) is some(at) {
+    binding = @frames[at].state.variables[variable.position]
+    @memory.ledger.rely_on(binding.source)
+    return binding.holds
+  }
+
+  @memory.load(@cell_of(id), none)
 }
 
 fn Tracer.write_variable(edit self, id: VariableId, value: Value) {
+  variable = @scopes.variables[id]
+
+  // The figure may be looked at from a helper that doesn't mention it.
+  if variable.is_captured or variable.name == @question.name {
+    @memory.store(@cell_of(id), none, value)
+  }
+
+  if variable.is_shared { return }
+  if @frames.size == 1 { @top_level_writes += 1 }
   binding = Frozen.of(Binding { source: @current(), holds: value })
-  position = @scopes.variables[id].position
+  position = variable.position
   @frame().state.variables[position] = binding
 }
 

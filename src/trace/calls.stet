@@ -1,0 +1,293 @@
+// Traces the script's own functions. Each chain of call sites is traced by itself, so that one use
+// of a helper doesn't bring in all the others.
+part of trace
+
+// Helpers that each call the next one twice make a number of chains that doubles at each level.
+// Past this many, new calls of a function from one top-level statement are traced as one.
+const most_separate_calls = 20_000
+
+type CallId = Int
+
+// All the runs of a scope that come from one chain of call sites.
+data Call {
+  scope: ScopeId,
+  fact: Fact,
+  caller: CallId? = none,
+  enclosing: CallId? = none,  // the call whose variables it can see
+  function: ObjectId? = none,
+  is_inline: Bool = false,  // it runs where it's written, as a list comprehension does
+  is_shared: Bool = false,  // see most_separate_calls
+  is_running: Bool = false,
+  is_recursive: Bool = false,
+  run_count: Int = 0,
+  last_start: (Int, Int)? = none,
+}
+
+data Invocation {
+  origin: Origin,
+  positional: List<Value> = [],
+  keywords: Map<Text, Value> = Map(),
+  spread: Value = Set(),  // what may go to any parameter, as from `*args`
+  is_result_used: Bool = true,
+}
+
+fn Tracer.evaluate_arguments(edit self, arguments: [Argument], origin: Origin) -> Invocation {
+  var invocation = Invocation { origin }, has_spread = false
+  for argument in arguments {
+    value = @evaluate(argument.value)
+    if argument.is_spread { has_spread = true }
+    if argument.keyword is some(name) {
+      invocation.keywords[name] = value
+    } else if argument.is_spread and not @has_star([argument.value]) {
+      invocation.spread.add_all(@items(value))
+    } else if has_spread {
+      invocation.spread.add_all(value)
+    } else {
+      invocation.positional.push(value)
+    }
+  }
+
+  invocation
+}
+
+fn Tracer.evaluate_call(edit self, id: ExprId, is_result_used: Bool) -> Value {
+  :call(callee, arguments) = @script.expressions[id] else return @evaluate(id)
+  function = @evaluate(callee)
+  @invoke(function, Invocation { ..@evaluate_arguments(arguments, @origin(id)), is_result_used })
+}
+
+fn Tracer.invoke(edit self, callee: Value, invocation: Invocation) -> Value {
+  var found = Value()
+  for id in callee {
+    found.add_all(match @memory.kind(id) {
+      :function(code, enclosing) => @call_function(id, code, enclosing, invocation)
+      else => Value()  // Python would refuse to call it.
+    })
+  }
+
+  found
+}
+
+fn Tracer.signature(self, code: Code) -> Signature {
+  if code is :step(id) and @script.steps[id].action is :define_function(_, signature, _) {
+    return signature
+  }
+
+  if code is :expression(id) and @script.expressions[id] is :lambda(signature, _) {
+    return signature
+  }
+
+  panic("a function comes from a def or a lambda")
+}
+
+fn Tracer.scope_of(self, code: Code) -> ScopeId {
+  match code {
+    :step(id) => @scopes.inside_step[id]
+    :expression(id) => @scopes.inside_expression[id]
+  }
+}
+
+fn Tracer.make_function(edit self, code: Code) -> Value {
+  signature = @signature(code)
+  function = @memory.make(:function(code, @frame().call), :anywhere)
+  for position, parameter in signature.parameters {
+    fallback = parameter.fallback else continue
+    @memory.fill(function, position_key(position), @evaluate(fallback))
+  }
+
+  _ = @evaluate_all(signature.annotations)
+  only(function)
+}
+
+fn Tracer.decorate(edit self, take value: Value, decorators: [ExprId]) -> Value {
+  for decorator in reverse decorators {
+    invocation = Invocation { origin: :decoration(decorator, @frame().call), positional: [value] }
+    value = @invoke(@evaluate(decorator), invocation)
+  }
+
+  value
+}
+
+// Returns the call that's known by this key, and adds it if it's new.
+fn Tracer.find_call(edit self, key: (Origin, ObjectId?), call: Call) -> CallId {
+  id = @calls_by_site.get_or_insert(key, @calls.size)
+  if id == @calls.size {
+    fact = @memory.ledger.fact(:call, id)
+    @calls.push(Call { ..call, fact, caller: @frame().call })
+  }
+
+  id
+}
+
+fn Tracer.inline_call(edit self, code: Code, origin: Origin) -> CallId {
+  enclosing = @frame().call
+  @find_call((origin, none), Call {
+    scope: @scope_of(code),
+    fact: no_fact,
+    enclosing,
+    is_inline: true,
+  })
+}
+
+fn Tracer.call_of(
+  edit self,
+  function: ObjectId,
+  scope: ScopeId,
+  enclosing: CallId,
+  origin: Origin,
+) -> CallId {
+  if @calls_by_site.get((origin, function)) is some(known) { return known }
+
+  // A recursive call is folded into the one that led to it.
+  var chain: CallId? = @frame().call
+  while chain is some(id) {
+    if @calls[id].function == function { return id }
+    chain = @calls[id].caller
+  }
+
+  is_shared = @calls.size >= most_separate_calls
+  site: Origin = if is_shared { :statement(@frames[0].step) } else { origin }
+  @find_call((site, function), Call { scope, fact: no_fact, enclosing, function, is_shared })
+}
+
+// An object that holds a call's arguments by their parameters' positions.
+fn Tracer.arguments_of(edit self, call: CallId) -> ObjectId {
+  @memory.make(:cell, :arguments(call))
+}
+
+fn Tracer.result_of(edit self, call: CallId) -> ObjectId { @memory.make(:cell, :result(call)) }
+
+fn Tracer.give_result(edit self, value: Value) {
+  @memory.store(@result_of(@frame().call), none, value)
+}
+
+fn Tracer.call_function(
+  edit self,
+  function: ObjectId,
+  code: Code,
+  enclosing: CallId,
+  invocation: Invocation,
+) -> Value {
+  call = @call_of(function, @scope_of(code), enclosing, invocation.origin)
+  @pass_arguments(function, @signature(code), call, invocation)
+  @run_call(call, code)
+  if invocation.is_result_used { @memory.load(@result_of(call), none) } else { Set() }
+}
+
+fn Tracer.pass_arguments(
+  edit self,
+  function: ObjectId,
+  signature: Signature,
+  call: CallId,
+  invocation: Invocation,
+) {
+  for position, parameter in signature.parameters {
+    origin = Origin.expression(parameter.target, call)
+    by_name = invocation.keywords.get(@script.name_at(parameter.target))
+    value = match parameter.kind {
+      :positional if position < invocation.positional.size => invocation.positional[position]
+      :positional | :keyword_only => {
+        fallback = @memory.load_field(function, position_key(position))
+        by_name else fallback.union(invocation.spread)
+      }
+      :other_positional => {
+        others = invocation.positional.last_items(max(invocation.positional.size - position, 0))
+        @new_object(:tuple, origin, union_of(others).union(invocation.spread))
+      }
+      :other_keywords => @new_object(
+        :mapping,
+        origin,
+        union_of(invocation.keywords.values()).union(invocation.spread),
+      )
+    }
+
+    @memory.fill(@arguments_of(call), position_key(position), value)
+  }
+}
+
+fn Tracer.run_call(edit self, id: CallId, code: Code) {
+  // A kept statement makes its calls, and what's kept inside a call needs the call to be made.
+  caller = @current()
+  @memory.ledger.need(caller, @calls[id].fact)
+  @memory.ledger.need(@calls[id].fact, caller)
+  if @calls[id].is_running {
+    @calls[id].is_recursive = true
+    return
+  }
+
+  if @calls[id].is_shared and @calls[id].last_start == (@memory.version(), @top_level_writes) {
+    return
+  }
+
+  @calls[id].is_running = true
+  loop {
+    version = @memory.version()
+    @calls[id].last_start = (version, @top_level_writes)
+    @enter(id)
+    @switch_to(@calls[id].fact)
+    @run_body(id, code)
+    @leave()
+    if not @calls[id].is_recursive or @memory.version() == version { break }
+  }
+
+  @calls[id].is_running = false
+  @switch_to(caller)
+}
+
+fn Tracer.enter(edit self, call: CallId) {
+  @calls[call].run_count += 1
+  @frames.push(Frame { call, state: @empty_state(@calls[call].scope), step: @frame().step })
+}
+
+fn Tracer.leave(edit self) { _ = @frames.pop() }
+
+fn Tracer.run_body(edit self, call: CallId, code: Code) {
+  for position, parameter in @signature(code).parameters {
+    @assign(parameter.target, @memory.load_field(@arguments_of(call), position_key(position)))
+  }
+
+  if code is :step(id) {
+    @open_region(:function, @calls[call].fact)
+    @run_clause(id, :body)
+    _ = @close_region()
+    if @frame().state.is_reachable { @memory.fill(@result_of(call), none, scalar()) }
+  } else if code is :expression(id) and @script.expressions[id] is :lambda(_, body) {
+    @give_result(@evaluate(body))
+  }
+}
+
+// Repeats code that the script may run many times, until another run would teach nothing.
+fn Tracer.until_stable(edit self, work: fn(edit Tracer)) {
+  loop {
+    version = @memory.version()
+    work(edit self)
+    if @memory.version() == version { return }
+  }
+}
+
+fn Tracer.evaluate_comprehension(edit self, id: ExprId, comprehension: Comprehension) -> Value {
+  origin = @origin(id)
+  source = @evaluate(comprehension.loops[0].source)
+  made = @memory.make(if comprehension.makes is :mapping { :mapping } else { :sequence }, origin)
+  @enter(@inline_call(:expression(id), origin))
+  @run_comprehension(comprehension, source, made)
+  @leave()
+  only(made)
+}
+
+fn Tracer.run_comprehension(
+  edit self,
+  comprehension: Comprehension,
+  source: Value,
+  made: ObjectId,
+) {
+  @until_stable((edit tracer) => {
+    for at, each in comprehension.loops {
+      looped = if at == 0 { source } else { tracer.evaluate(each.source) }
+      tracer.assign(each.target, tracer.items(looped))
+      for test in each.tests { tracer.test(test) }
+    }
+
+    tracer.memory.fill(made, none, tracer.evaluate_all(comprehension.results))
+  })
+}

@@ -28,6 +28,8 @@ pub type Kind =
   | tuple
   | mapping
   | cell  // a variable, or a call's arguments or result, which the script can't get hold of
+  | library(Text)  // a module, or something in one, by its dotted name
+  | opaque  // anything that unknown code made or has had
   | function(Code, Int)  // with the call that defined it
 
 pub type Code = step(Int) | expression(Int)
@@ -41,6 +43,7 @@ pub type Origin =
   | expression(Int, Int)  // in one call
   | decoration(Int, Int)  // a decorator's expression, applied in one call
   | statement(Fact)
+  | library(Text)
   | variable(Int, Int)  // in one call
   | arguments(Int)      // of one call
   | result(Int)         // of one call
@@ -49,7 +52,13 @@ pub type Origin =
 data Slot { id: Int, history: Fact = no_fact, holds: Value = Set() }
 
 // `fields` has what's stored under a known name or key, and `rest` has everything else.
-data Object { kind: Kind, rest: Slot, fields: Map<Text, Slot> = Map() }
+data Object {
+  kind: Kind,
+  rest: Slot,
+  fields: Map<Text, Slot> = Map(),
+  merged_into: ObjectId? = none,
+  callbacks: Value = Set(),  // the script's code that an opaque object may run
+}
 
 pub type Memory {
   pub ledger: Ledger,
@@ -80,30 +89,74 @@ fn Memory.new_slot(edit self) -> Slot {
   Slot { id: @slot_count }
 }
 
-pub fn Memory.kind(self, id: ObjectId) -> Kind { @objects[id].kind }
+// The object that this one is now a part of, which is usually itself.
+pub fn Memory.root(self, id: ObjectId) -> ObjectId {
+  var at = id
+  while @objects[at].merged_into is some(next) { at = next }
+  at
+}
 
-// Gives a new object its contents. Whoever has the object already relies on the statement that
-// made it, so this isn't a change.
-pub fn Memory.fill(edit self, id: ObjectId, key: Text?, value: Value) {
-  if key is some(name) and not @objects[id].fields.has(name) {
+pub fn Memory.roots(self, value: Value) -> Value { Set.of(value.map(id => @root(id))) }
+pub fn Memory.kind(self, id: ObjectId) -> Kind { @objects[@root(id)].kind }
+
+// Makes `other` one with an opaque object, and returns that. The caller has to read `other` first,
+// merge what it holds, and then store to the result, which carries its history over.
+pub fn Memory.merge(edit self, opaque: ObjectId, other: ObjectId) -> ObjectId {
+  var whole = @root(opaque), part = @root(other)
+  if whole == part { return whole }
+
+  // The older one stays the root, which keeps the way to it short.
+  if @objects[part].kind is :opaque and part < whole { swap(edit whole, edit part) }
+  @ledger.rely_on(@objects[part].rest.history)
+  callbacks = replace(edit @objects[part].callbacks, Set())
+  @objects[whole].callbacks.add_all(callbacks)
+  @objects[part].merged_into = whole
+  @growth += 1
+  whole
+}
+
+pub fn Memory.callbacks(self, id: ObjectId) -> Value { @objects[@root(id)].callbacks }
+
+pub fn Memory.has_callbacks(self, id: ObjectId) -> Bool {
+  not @objects[@root(id)].callbacks.is_empty()
+}
+
+pub fn Memory.add_callback(edit self, id: ObjectId, callback: ObjectId) {
+  root = @root(id)
+  if @objects[root].callbacks.add(callback) { @growth += 1 }
+}
+
+// Returns the slot's object and key. An opaque object has no fields of its own.
+fn Memory.make_slot(edit self, id: ObjectId, key: Text?) -> (ObjectId, Text?) {
+  root = @root(id)
+  if @objects[root].kind is :opaque { return (root, none) }
+  if key is some(name) and not @objects[root].fields.has(name) {
     slot = @new_slot()
-    @objects[id].fields[name] = slot
+    @objects[root].fields[name] = slot
   }
 
-  edit slot = @objects[id].slot(key)
-  before = slot.holds.size
-  slot.holds.add_all(value)
-  @growth += slot.holds.size - before
+  (root, key)
 }
 
 fn Object.slot(self, key: Text?) -> edit Slot {
   if key is some(name) { @fields[name] } else { @rest }
 }
 
+// Gives a new object its contents. Whoever has the object already relies on the statement that
+// made it, so this isn't a change.
+pub fn Memory.fill(edit self, id: ObjectId, key: Text?, value: Value) {
+  (root, name) = @make_slot(id, key)
+  edit slot = @objects[root].slot(name)
+  before = slot.holds.size
+  slot.holds.add_all(value)
+  @growth += slot.holds.size - before
+}
+
 // Notes that the current statement changes the object, under any key if none is given.
 pub fn Memory.store(edit self, id: ObjectId, key: Text?, value: Value) {
   @fill(id, key, value)
-  edit slot = @objects[id].slot(key)
+  (root, name) = @make_slot(id, key)
+  edit slot = @objects[root].slot(name)
   if not @ledger.has_fact(:write, slot.id, @ledger.current) {
     slot.history = @ledger.chain(:write, slot.id, slot.history)
   }
@@ -117,7 +170,7 @@ pub fn Memory.load(edit self, id: ObjectId, key: Text?) -> Value {
     return found
   }
 
-  for _, slot in @objects[id].fields {
+  for _, slot in @objects[@root(id)].fields {
     @ledger.rely_on(slot.history)
     found.add_all(slot.holds)
   }
@@ -125,13 +178,17 @@ pub fn Memory.load(edit self, id: ObjectId, key: Text?) -> Value {
   found
 }
 
+pub fn Memory.rely_on_changes(edit self, id: ObjectId) {
+  @ledger.rely_on(@objects[@root(id)].rest.history)
+}
+
 pub fn Memory.load_rest(edit self, id: ObjectId) -> Value {
-  @ledger.rely_on(@objects[id].rest.history)
-  @objects[id].rest.holds
+  @rely_on_changes(id)
+  @objects[@root(id)].rest.holds
 }
 
 pub fn Memory.load_field(edit self, id: ObjectId, name: Str) -> Value {
-  slot = @objects[id].fields.get(name) else return Set()
+  slot = @objects[@root(id)].fields.get(name) else return Set()
   @ledger.rely_on(slot.history)
   slot.holds
 }

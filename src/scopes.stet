@@ -61,6 +61,10 @@ pub fn Scopes.look_up(
   (@all[module_scope].variables.get(name), declarations)
 }
 
+pub fn Scopes.is_unassigned(self, id: VariableId) -> Bool {
+  @variables[id].binders.is_empty() and not @variables[id].is_shared
+}
+
 fn Scopes.declare(edit self, name: Str, scope: ScopeId) -> ignorable VariableId {
   if @all[scope].variables.get(name) is some(known) { return known }
   id = @variables.size

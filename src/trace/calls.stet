@@ -31,6 +31,8 @@ data Invocation {
   is_result_used: Bool = true,
 }
 
+fn Invocation.all(self) -> Value { union_of(@positional + @keywords.values() + [@spread]) }
+
 fn Tracer.evaluate_arguments(edit self, arguments: [Argument], origin: Origin) -> Invocation {
   var invocation = Invocation { origin }, has_spread = false
   for argument in arguments {
@@ -58,9 +60,11 @@ fn Tracer.evaluate_call(edit self, id: ExprId, is_result_used: Bool) -> Value {
 
 fn Tracer.invoke(edit self, callee: Value, invocation: Invocation) -> Value {
   var found = Value()
-  for id in callee {
+  for id in @memory.roots(callee) {
     found.add_all(match @memory.kind(id) {
       :function(code, enclosing) => @call_function(id, code, enclosing, invocation)
+      :library(name) => @call_library(name, invocation)
+      :opaque => @call_unknown(invocation.all().union(only(id)), invocation.origin)
       else => Value()  // Python would refuse to call it.
     })
   }

@@ -28,6 +28,7 @@ fn Tracer.evaluate(edit self, id: ExprId) -> Value {
       @maybe_write_variable(@scopes.variable_at[target], value)  // `a and (b := c)` may skip it.
       value
     }
+    :attribute(owner, name) => @load_attribute(@evaluate(owner), name)
     :call(_, _) => @evaluate_call(id, is_result_used: true)
     :lambda(_, _) => @make_function(:expression(id))
     :comprehension(comprehension) => @evaluate_comprehension(id, comprehension)
@@ -74,9 +75,10 @@ fn Tracer.assign(edit self, target: ExprId, value: Value) {
     :starred(part) => @assign(part, @new_object(:sequence, @origin(target), value))
     :subscript(container, key) => {
       stored = if @is_slice(key) { @items(value) } else { value }
-      @store_item(@evaluate(container), @evaluate(key), stored)
+      @store_item(@evaluate(container), @evaluate(key), stored, @origin(target))
     }
-    else => panic("this target isn't traced yet")
+    :attribute(owner, name) => @store_attribute(@evaluate(owner), name, value, @origin(target))
+    else => panic("Python compiled the assignment")
   }
 }
 

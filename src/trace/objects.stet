@@ -37,17 +37,25 @@ fn Tracer.keys_of(self, value: Value) -> List<Text?> {
   keys
 }
 
+// Reads an object, and returns what it leads to.
+fn Tracer.contents(edit self, id: ObjectId) -> Value {
+  match @memory.kind(id) {
+    :scalar | :text(_) | :library(_) | :cell | :function(_, _) => Value()
+    :sequence | :tuple | :mapping => @memory.load(id, none)
+    :opaque => @touch(id)
+  }
+}
+
 // Reads the objects themselves, as `len` or `if` does, and not what's inside their items.
 fn Tracer.glance(edit self, value: Value) {
-  for id in value { _ = @memory.load(id, none) }
+  for id in @as_data(value) { _ = @contents(id) }
 }
 
 // Reads everything that a value leads to, and returns all of it.
 fn Tracer.inspect(edit self, value: Value) -> ignorable Value {
-  var seen = Value(), waiting = value.keys()
+  var seen = Value(), waiting = @as_data(value).keys()
   while waiting.pop() is some(id) {
-    if not seen.add(id) or @memory.kind(id).is_immutable() { continue }
-    waiting.extend(@memory.load(id, none).keys())
+    if seen.add(id) { waiting.extend(@as_data(@contents(id)).keys()) }
   }
 
   seen
@@ -55,13 +63,20 @@ fn Tracer.inspect(edit self, value: Value) -> ignorable Value {
 
 // What a loop over the value may get.
 fn Tracer.items(edit self, value: Value) -> Value {
+  roots = @memory.roots(value)
   var found = Value()
-  for id in value {
+  for id in @as_data(value) {
     found.add_all(match @memory.kind(id) {
       :scalar | :text(_) => scalar()
       :sequence | :tuple => @memory.load(id, none)
       :mapping => @memory.load(id, none).union(scalar())
-      :cell | :function(_, _) => Value()
+      :opaque => {
+        // It may be an iterator, which the loop uses up, unless a library keeps it under a name.
+        if roots.has(id) { @memory.store(id, none, Set()) }
+
+        @touch(id)
+      }
+      :cell | :function(_, _) | :library(_) => Value()
     })
   }
 
@@ -81,12 +96,13 @@ fn Tracer.item_at(edit self, value: Value, position: Int) -> Value {
 fn Tracer.load_item(edit self, container: Value, key: Value) -> Value {
   @inspect(key)
   var found = Value()
-  for id in container {
+  for id in @as_data(container) {
     match @memory.kind(id) {
       :scalar | :text(_) => found.add(scalar_id)
       :mapping => for name in @keys_of(key) { found.add_all(@memory.load(id, name)) }
       :sequence | :tuple => found.add_all(@memory.load(id, none))
-      :cell | :function(_, _) => {}
+      :opaque => found.add_all(@touch(id))
+      :cell | :function(_, _) | :library(_) => {}
     }
   }
 
@@ -95,7 +111,7 @@ fn Tracer.load_item(edit self, container: Value, key: Value) -> Value {
 
 fn Tracer.load_slice(edit self, container: Value, origin: Origin) -> Value {
   var found = Value()
-  for id in container {
+  for id in @as_data(container) {
     found.add_all(match @memory.kind(id) {
       :sequence | :tuple => @new_object(:sequence, origin, @items(only(id)))
       else => @load_item(only(id), scalar())
@@ -105,11 +121,12 @@ fn Tracer.load_slice(edit self, container: Value, origin: Origin) -> Value {
   found
 }
 
-fn Tracer.store_item(edit self, container: Value, key: Value, value: Value) {
+fn Tracer.store_item(edit self, container: Value, key: Value, value: Value, origin: Origin) {
   @inspect(key)
-  for id in container {
+  for id in @as_data(container) {
     match @memory.kind(id) {
-      :scalar | :text(_) | :tuple | :cell | :function(_, _) => {}
+      :scalar | :text(_) | :tuple | :cell | :function(_, _) | :library(_) => {}
+      :opaque => _ = @call_unknown(only(id).union(key).union(value), origin)
       :mapping => {
         held = @mutable_part(key).union(value)
         for name in @keys_of(key) { @memory.store(id, name, held) }
@@ -122,14 +139,25 @@ fn Tracer.store_item(edit self, container: Value, key: Value, value: Value) {
   }
 }
 
-fn Tracer.operate(edit self, operator: Str, operands: [Value], origin: Origin) -> Value {
+fn Tracer.operate(edit self, operator: Str, given: [Value], origin: Origin) -> Value {
   if operator == "Is" { return scalar() }
+  var operands = List<Value>()
+  for operand in given { operands.push(@as_data(operand)) }
   for operand in operands {
     if operator == "Not" { @glance(operand) } else { @inspect(operand) }
   }
 
+  all = union_of(operands)
+  if all.any(id => @memory.has_callbacks(id)) { return @call_unknown(all, origin) }
+
   var found = scalar()
   if operator is "Not" | "In" | "Format" { return found }
+  if all.any(id => @memory.kind(id) is :opaque) {
+    // The result is new, but `+` on lists shares their items.
+    is_sharing = operator is "Add" | "Mult" | "BitOr" | "BitAnd"
+    found.add_all(@new_object(:opaque, origin, if is_sharing { @mutable_part(all) } else { Set() }))
+  }
+
   containers = operands.map(operand => operand.filter(id => @memory.kind(id).is_container()))
   is_joined = if operator == "Mult" { true } else { containers.all(each => not each.is_empty()) }
   if is_joined and operator != "Compare" { found.add_all(@copy_of(union_of(containers), origin)) }
@@ -151,11 +179,13 @@ fn Tracer.operate_in_place(
   right: Value,
   origin: Origin,
 ) -> Value {
-  changed = left.filter(id => @memory.kind(id) is :sequence | :mapping)
+  objects = @as_data(left)
+  changed = objects.filter(id => @memory.kind(id) is :sequence | :mapping | :opaque)
   for id in changed {
-    _ = @memory.load(id, none)
-    @memory.store(id, none, @items(right))
+    if @memory.has_callbacks(id) { _ = @call_unknown(only(id).union(right), origin) }
+    _ = @contents(id)
+    @memory.store(id, none, if @memory.kind(id) is :opaque { right } else { @items(right) })
   }
 
-  changed.union(@operate(operator, [left.difference(changed), right], origin))
+  changed.union(@operate(operator, [objects.difference(changed), right], origin))
 }

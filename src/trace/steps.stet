@@ -103,6 +103,8 @@ fn Tracer.run_simple(edit self, id: StepId) {
     }
     :define_function(target, _, decorators) =>
       @assign(target, @decorate(@make_function(:step(id)), decorators))
+    :imports(imports) => for each in imports { @run_import(each) }
+    :import_all(module) => @run_import_all(module)
     :declare_global(_) | :declare_nonlocal(_) | :nothing => {}
     else => panic("this statement isn't traced yet")
   }

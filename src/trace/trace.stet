@@ -1,11 +1,14 @@
 // Follows every path through a script without running it, and notes what each statement needs.
-part variables, steps, expressions, objects, calls
+part variables, steps, expressions, objects, calls, attributes, unknown
 
+import ../known
 import ../ledger { no_fact }
 import ../memory { Code, Kind, Memory, ObjectId, Origin, Value, only, scalar, scalar_id, union_of }
 import ../needs { Fact, Rule }
 import ../scopes { Scopes, ScopeId, VariableId, module_scope }
-import ../syntax { Argument, Clause, Comprehension, Entry, ExprId, Script, Signature, StepId }
+import ../syntax {
+  Argument, Clause, Comprehension, Entry, ExprId, Import, Script, Signature, StepId,
+}
 
 // The variable that's asked about, just after a statement.
 pub data Question { name: Text, step: StepId }
@@ -27,6 +30,7 @@ type Tracer {
   calls_by_site: Map<(Origin, ObjectId?), CallId> = Map(),
   frames: List<Frame> = [],
   top_level_writes: Int = 0,
+  calling_back: List<ObjectId> = [],
   regions: List<Region> = [],
   loop_heads: Map<Fact, State> = Map(),
 }
@@ -38,6 +42,14 @@ pub fn of(script: Script, question: Question) -> Trace {
   tracer.calls.push(Call { scope: module_scope, fact: goal })
   tracer.frames.push(Frame { call: 0, state: tracer.empty_state(module_scope) })
   for (step, other) in found.ties { tracer.memory.ledger.need(step, other) }
+  for id, step in script.steps {
+    if step.action is :imports(imports) and imports[0].path == "__future__" {
+      tracer.memory.ledger.need(goal, id)
+    }
+  }
+
+  tracer.switch_to(goal)
+  tracer.bind_builtins()
   tracer.run_block(script.body)
   Trace { outcome: tracer.outcome, goal, rules: tracer.memory.ledger.all_rules() }
 }

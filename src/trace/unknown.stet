@@ -1,0 +1,131 @@
+// Calls into code that isn't in the script, and the objects that such code has had.
+//
+// An unknown call may change anything that it can reach, store any of it in any other part, and
+// return any of it. So all of that becomes one opaque object.
+part of trace
+
+fn Tracer.library(edit self, name: Str) -> Value { only(@memory.make(:library(name), :anywhere)) }
+
+fn Tracer.library_state(edit self, name: Str) -> ObjectId {
+  @memory.make(:opaque, :library(known.state_of(name)))
+}
+
+// Looks a name up in a library, which an earlier statement may have changed.
+fn Tracer.library_member(edit self, name: Str) -> Value {
+  state = @library_state(name)
+  @memory.rely_on_changes(state)
+
+  // In a loop, `node = node.next` would make longer names without end.
+  if name.count(".") > 5 { only(state) } else { @library(name) }
+}
+
+// The distinct objects of a value that's used as data. A library's name then stands for its state.
+fn Tracer.as_data(edit self, value: Value) -> Value {
+  var found = Value()
+  for id in value {
+    found.add(@memory.root(match @memory.kind(id) {
+      :library(name) => if known.behavior_of(name) is :unknown {
+        @library_state(name)
+      } else {
+        scalar_id
+      }
+      else => id
+    }))
+  }
+
+  found
+}
+
+fn Tracer.run_import(edit self, each: Import) {
+  @inspect(only(@library_state("sys.path")))
+  value = @library_member(each.binds)
+  variable = @scopes.variable_at[each.target]
+
+  // `import a.b` adds to what `import a.c` left in a.
+  if each.path.starts_with("{each.binds}.") { _ = @read_variable(variable) }
+  @write_variable(variable, value)
+}
+
+// Any name at all may come from a `from module import *`.
+fn Tracer.run_import_all(edit self, module: Str) {
+  @inspect(only(@library_state("sys.path")))
+  for name, variable in copy @scopes.all[module_scope].variables {
+    if not known.is_builtin(name) {
+      @maybe_write_variable(variable, @library_member("{module}.{name}"))
+    } else if @scopes.is_unassigned(variable) {
+      @maybe_write_variable(variable, Set())
+    }
+  }
+}
+
+// Gives the script's variables what they have before it starts.
+fn Tracer.bind_builtins(edit self) {
+  has_import_all = @script.steps.any(step => step.action is :import_all(_))
+  for name, variable in copy @scopes.all[module_scope].variables {
+    if known.is_builtin(name) {
+      @write_variable(variable, @library("builtins.{name}"))
+    } else if @scopes.is_unassigned(variable) and not has_import_all {
+      @write_variable(variable, @library(name))
+    }
+  }
+}
+
+// Makes one opaque object of all that the value leads to, and notes that it's changed here.
+fn Tracer.entangle(edit self, value: Value, origin: Origin) -> ObjectId {
+  var whole = @memory.make(:opaque, origin), seen = Value(), waiting = @as_data(value).keys()
+  waiting.push(whole)
+  while waiting.pop() is some(id) {
+    if not seen.add(id) { continue }
+    match @memory.kind(id) {
+      :scalar | :text(_) | :library(_) | :cell => {}
+      :function(_, _) => @memory.add_callback(whole, id)
+      :sequence | :tuple | :mapping | :opaque => {
+        waiting.extend(@as_data(@memory.load(id, none)).keys())
+        whole = @memory.merge(whole, id)
+      }
+    }
+  }
+
+  @memory.store(whole, none, Set())
+  whole
+}
+
+// Reads an opaque object, and returns what any part of it may be. Any use of it may run the
+// script's functions that it has been given.
+fn Tracer.touch(edit self, id: ObjectId) -> Value {
+  is_calling_back = @calling_back.any(other => @memory.root(other) == @memory.root(id))
+  if @memory.has_callbacks(id) and not is_calling_back {
+    origin = Origin.statement(@current())
+    @calling_back.push(id)
+    @until_stable((edit tracer) => {
+      results = tracer.invoke(tracer.memory.callbacks(id), Invocation { origin, spread: only(id) })
+      _ = tracer.entangle(results.union(only(id)), :derived(id))
+    })
+
+    _ = @calling_back.pop()
+  }
+
+  @memory.load(id, none).union(only(@memory.root(id)))
+}
+
+fn Tracer.call_unknown(edit self, received: Value, origin: Origin) -> Value {
+  @touch(@entangle(received, origin))
+}
+
+fn Tracer.call_library(edit self, name: Str, invocation: Invocation) -> Value {
+  match known.behavior_of(name) {
+    :forgetful => @call_unknown(invocation.all(), invocation.origin)
+    :unknown => @call_remembering(name, invocation)
+  }
+}
+
+// The library's state changes, and later calls may read the objects that this one had.
+fn Tracer.call_remembering(edit self, name: Str, invocation: Invocation) -> Value {
+  state = @library_state(name)
+  var received = invocation.all()
+  if @memory.has_callbacks(state) { received.add(state) }  // The name may be the script's own code.
+  result = @call_unknown(received, invocation.origin)
+  @inspect(only(state))
+  @memory.store(state, none, result)
+  result
+}

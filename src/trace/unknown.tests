@@ -1,0 +1,86 @@
+import ../marked { mistakes }
+
+test "an unknown call is assumed to change the objects that it receives, however deep" {
+  expect mistakes(
+    "x",
+    """
+      import json  # drop
+      from plant import adjust
+      from lab import assay
+      from store import send  # drop
+      ore, waste = [1], [2]
+      adjust(ore)
+      assay(samples=\{"north": (ore,)})
+      send(waste)  # drop
+      x = ore[0] + 1
+      """,
+  ) == []
+}
+
+test "an unknown call can't change a number or a string" {
+  expect mistakes("x", "a = 1\nb = 't'\nmystery(a, b)  # drop\nx = a * b") == []
+}
+
+test "an unknown call may return its argument, or store one in another" {
+  expect mistakes("x", "x = [1]\nview = mystery(x)\nview.scale = 2\nx  # drop") == []
+  expect mistakes("x", "x = []\nrow = [1]\nmystery(x, row)\nrow[0] = 2\nx  # drop") == []
+}
+
+test "an unknown method is assumed to change its object" {
+  expect mistakes(
+    "x",
+    """
+      import pandas as pd
+      ore = pd.DataFrame()
+      moly = pd.DataFrame()  # drop
+      ore.dropna(inplace=True)
+      moly.dropna(inplace=True)  # drop
+      ore["dry"] = ore["wet"] * 0.9
+      x = ore["dry"].sum()
+      """,
+  ) == []
+}
+
+test "a library may remember earlier calls, but only changes what a call receives" {
+  expect mistakes(
+    "x",
+    """
+      import sys
+      sys.path.append("lib")
+      import plant
+      plant.set_rate(3)
+      plant.moisture = 0.1
+      ore = plant.weigh()
+      plant.send([1])  # drop
+      x = ore[0]
+      """,
+  ) == []
+}
+
+test "unknown code may call the functions that it's given, then or later" {
+  expect mistakes(
+    "x",
+    """
+      def count():
+        x[0] += rate
+      x = [0]
+      rate = 1
+      timer = Timer(count)
+      rate = 2
+      timer.run()
+      x  # drop
+      """,
+  ) == []
+}
+
+test "a star import may give any name" {
+  expect mistakes("x", "from rates import *\na = 1  # drop\nx = MOISTURE") == []
+}
+
+test "a future import changes what the rest means" {
+  expect mistakes("x", "from __future__ import annotations\nx = 1") == []
+}
+
+test "a loop that walks a library's attributes ends" {
+  expect mistakes("x", "import plant as x\nwhile x:\n  x = x.next\nx  # drop") == []
+}

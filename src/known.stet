@@ -10,9 +10,18 @@ pub table Behavior | names: Str {
   // It may change what it's given, but its library remembers nothing.
   forgetful        | """
     builtins numpy pandas scipy openpyxl xlrd sqlite3 argparse configparser io collections itertools
-    functools operator heapq bisect copy dataclasses enum abc contextlib json csv yaml tomllib pickle
+    functools operator heapq itertools.chain.from_iterable bisect copy dataclasses enum abc contextlib json csv yaml tomllib pickle
     typing __future__
     """
+
+  // Each of these makes an iterator.
+  iterating        | "builtins.iter builtins.reversed itertools.chain itertools.islice itertools.cycle"
+  numbering        | "builtins.enumerate"
+  zipping          | "builtins.zip itertools.product"
+  mapping          | "builtins.map"
+  filtering        | "builtins.filter itertools.takewhile itertools.dropwhile itertools.filterfalse"
+
+  advancing        | "builtins.next"
 }
 
 fn index_behaviors() -> Map<Text, Behavior> {

@@ -30,11 +30,15 @@ pub type Kind =
   | cell  // a variable, or a call's arguments or result, which the script can't get hold of
   | library(Text)  // a module, or something in one, by its dotted name
   | opaque  // anything that unknown code made or has had
+  | iterator(Flavor, Int)  // with its number of sources
+  | generator(Code, Int)  // with its call
   | function(Code, Int)  // with the call that defined it
 
+pub type Flavor = plain | numbered | zipped | mapped | filtered
 pub type Code = step(Int) | expression(Int)
 
 pub fn Kind.is_immutable(self) -> Bool { self is :scalar | :text(_) }
+pub fn Kind.is_lazy(self) -> Bool { self is :iterator(_, _) | :generator(_, _) }
 pub fn Kind.is_container(self) -> Bool { self is :sequence | :tuple | :mapping }
 
 // What an object was made by, which tells it apart from others of its kind.

@@ -9,7 +9,8 @@ fn Tracer.load_attribute(edit self, owner: Value, name: Str) -> Value {
       :library(library) => @library_member("{library}.{name}")
       :opaque => @touch(id)
       :function(_, _) => @memory.load_field(id, name).union(scalar())
-      :sequence | :tuple | :mapping => @call_unknown(only(id), :statement(@current()))
+      :sequence | :tuple | :mapping | :iterator(_, _) | :generator(_, _) =>
+        @call_unknown(only(id), :statement(@current()))
     })
   }
 

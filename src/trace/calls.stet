@@ -33,6 +33,8 @@ data Invocation {
 
 fn Invocation.all(self) -> Value { union_of(@positional + @keywords.values() + [@spread]) }
 
+fn Invocation.argument(self, position: Int) -> Value { @positional.get(position) else @spread }
+
 fn Tracer.evaluate_arguments(edit self, arguments: [Argument], origin: Origin) -> Invocation {
   var invocation = Invocation { origin }, has_spread = false
   for argument in arguments {
@@ -65,6 +67,11 @@ fn Tracer.invoke(edit self, callee: Value, invocation: Invocation) -> Value {
       :function(code, enclosing) => @call_function(id, code, enclosing, invocation)
       :library(name) => @call_library(name, invocation)
       :opaque => @call_unknown(invocation.all().union(only(id)), invocation.origin)
+      :generator(code, call) => {
+        // Only unknown code gets here, and it may send the generator anything that it has.
+        @memory.fill(@arguments_of(call), none, invocation.all())
+        @resume(id, code, call)
+      }
       else => Value()  // Python would refuse to call it.
     })
   }
@@ -174,6 +181,7 @@ fn Tracer.call_function(
 ) -> Value {
   call = @call_of(function, @scope_of(code), enclosing, invocation.origin)
   @pass_arguments(function, @signature(code), call, invocation)
+  if @scopes.all[@calls[call].scope].is_generator { return @new_generator(code, call) }
   @run_call(call, code)
   if invocation.is_result_used { @memory.load(@result_of(call), none) } else { Set() }
 }
@@ -246,6 +254,14 @@ fn Tracer.enter(edit self, call: CallId) {
 fn Tracer.leave(edit self) { _ = @frames.pop() }
 
 fn Tracer.run_body(edit self, call: CallId, code: Code) {
+  if code is :expression(id) and @script.expressions[id] is :comprehension(comprehension) {
+    return @run_comprehension(
+      comprehension,
+      @memory.load_rest(@arguments_of(call)),
+      @result_of(call),
+    )
+  }
+
   for position, parameter in @signature(code).parameters {
     @assign(parameter.target, @memory.load_field(@arguments_of(call), position_key(position)))
   }

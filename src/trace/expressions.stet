@@ -31,8 +31,11 @@ fn Tracer.evaluate(edit self, id: ExprId) -> Value {
     :attribute(owner, name) => @load_attribute(@evaluate(owner), name)
     :call(_, _) => @evaluate_call(id, is_result_used: true)
     :lambda(_, _) => @make_function(:expression(id))
+    :comprehension(comprehension) if comprehension.makes is :generator =>
+      @evaluate_generator(id, comprehension)
     :comprehension(comprehension) => @evaluate_comprehension(id, comprehension)
-    else => panic("this expression isn't traced yet")
+    :yielded(part) => @evaluate_yield(part)
+    :awaited(part) => @items(@evaluate(part))
   }
 }
 

@@ -41,7 +41,7 @@ fn Tracer.keys_of(self, value: Value) -> List<Text?> {
 fn Tracer.contents(edit self, id: ObjectId) -> Value {
   match @memory.kind(id) {
     :scalar | :text(_) | :library(_) | :cell | :function(_, _) => Value()
-    :sequence | :tuple | :mapping => @memory.load(id, none)
+    :sequence | :tuple | :mapping | :iterator(_, _) | :generator(_, _) => @memory.load(id, none)
     :opaque => @touch(id)
   }
 }
@@ -76,7 +76,9 @@ fn Tracer.items(edit self, value: Value) -> Value {
 
         @touch(id)
       }
-      :cell | :function(_, _) | :library(_) => Value()
+      :iterator(flavor, source_count) => @advance(id, flavor, source_count)
+      :generator(code, call) => @resume(id, code, call)
+      else => Value()  // Python would refuse to loop over it.
     })
   }
 
@@ -102,7 +104,7 @@ fn Tracer.load_item(edit self, container: Value, key: Value) -> Value {
       :mapping => for name in @keys_of(key) { found.add_all(@memory.load(id, name)) }
       :sequence | :tuple => found.add_all(@memory.load(id, none))
       :opaque => found.add_all(@touch(id))
-      :cell | :function(_, _) | :library(_) => {}
+      else => {}  // Python would refuse to index it.
     }
   }
 
@@ -125,7 +127,6 @@ fn Tracer.store_item(edit self, container: Value, key: Value, value: Value, orig
   @inspect(key)
   for id in @as_data(container) {
     match @memory.kind(id) {
-      :scalar | :text(_) | :tuple | :cell | :function(_, _) | :library(_) => {}
       :opaque => _ = @call_unknown(only(id).union(key).union(value), origin)
       :mapping => {
         held = @mutable_part(key).union(value)
@@ -135,6 +136,7 @@ fn Tracer.store_item(edit self, container: Value, key: Value, value: Value, orig
         _ = @memory.load_rest(id)  // It has to be long enough.
         @memory.store(id, none, value)
       }
+      else => {}  // Python would refuse to change it.
     }
   }
 }
@@ -145,6 +147,11 @@ fn Tracer.operate(edit self, operator: Str, given: [Value], origin: Origin) -> V
   for operand in given { operands.push(@as_data(operand)) }
   for operand in operands {
     if operator == "Not" { @glance(operand) } else { @inspect(operand) }
+  }
+
+  // `a in b` uses an iterator up.
+  if operator == "In" {
+    @inspect(@items(union_of(operands[1..]).filter(id => @memory.kind(id).is_lazy())))
   }
 
   all = union_of(operands)

@@ -1,9 +1,11 @@
 // Follows every path through a script without running it, and notes what each statement needs.
-part variables, steps, expressions, objects, calls, attributes, unknown
+part variables, steps, expressions, objects, calls, attributes, unknown, iterators
 
 import ../known
 import ../ledger { no_fact }
-import ../memory { Code, Kind, Memory, ObjectId, Origin, Value, only, scalar, scalar_id, union_of }
+import ../memory {
+  Code, Flavor, Kind, Memory, ObjectId, Origin, Value, only, scalar, scalar_id, union_of,
+}
 import ../needs { Fact, Rule }
 import ../scopes { Scopes, ScopeId, VariableId, module_scope }
 import ../syntax {
@@ -31,6 +33,7 @@ type Tracer {
   frames: List<Frame> = [],
   top_level_writes: Int = 0,
   calling_back: List<ObjectId> = [],
+  advancing: Value = Set(),
   regions: List<Region> = [],
   loop_heads: Map<Fact, State> = Map(),
 }

@@ -78,8 +78,8 @@ fn Tracer.entangle(edit self, value: Value, origin: Origin) -> ObjectId {
     if not seen.add(id) { continue }
     match @memory.kind(id) {
       :scalar | :text(_) | :library(_) | :cell => {}
-      :function(_, _) => @memory.add_callback(whole, id)
-      :sequence | :tuple | :mapping | :opaque => {
+      :function(_, _) | :generator(_, _) => @memory.add_callback(whole, id)
+      :sequence | :tuple | :mapping | :iterator(_, _) | :opaque => {
         waiting.extend(@as_data(@memory.load(id, none)).keys())
         whole = @memory.merge(whole, id)
       }
@@ -116,6 +116,15 @@ fn Tracer.call_library(edit self, name: Str, invocation: Invocation) -> Value {
   match known.behavior_of(name) {
     :forgetful => @call_unknown(invocation.all(), invocation.origin)
     :unknown => @call_remembering(name, invocation)
+    :iterating if name == "builtins.iter" and invocation.positional.size == 2 => {
+      @call_unknown(invocation.all(), invocation.origin)  // It calls its first argument.
+    }
+    :iterating => @new_iterator(:plain, invocation)
+    :numbering => @new_iterator(:numbered, invocation)
+    :zipping => @new_iterator(:zipped, invocation)
+    :mapping => @new_iterator(:mapped, invocation)
+    :filtering => @new_iterator(:filtered, invocation)
+    :advancing => @items(invocation.argument(0)).union(invocation.argument(1))
   }
 }
 

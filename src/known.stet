@@ -10,9 +10,52 @@ pub table Behavior | names: Str {
   // It may change what it's given, but its library remembers nothing.
   forgetful        | """
     builtins numpy pandas scipy openpyxl xlrd sqlite3 argparse configparser io collections itertools
-    functools operator heapq itertools.chain.from_iterable bisect copy dataclasses enum abc contextlib json csv yaml tomllib pickle
+    functools operator heapq  bisect copy dataclasses enum abc contextlib json csv yaml tomllib pickle
     typing __future__
     """
+
+  // It reads its arguments, and returns a number, a string or something else that can't change.
+  computing        | """
+    builtins.int builtins.float builtins.complex builtins.str builtins.repr builtins.ascii
+    builtins.format builtins.range builtins.chr builtins.ord builtins.bin builtins.hex builtins.oct
+    builtins.hash math cmath datetime time zoneinfo calendar.monthrange calendar.isleap
+    calendar.month_name decimal.Decimal fractions os.path os.sep pathlib string unicodedata
+    locale.atof locale.atoi locale.format_string locale.currency re.compile re.match re.search
+    re.fullmatch re.escape logging warnings.warn traceback sys.stdout sys.stderr os.getenv
+    os.environ.get operator.itemgetter pprint.pformat builtins.__name__ builtins.__file__
+    builtins.__doc__
+    """
+
+  // The same, after looping over them.
+  summarizing      | "builtins.any builtins.all builtins.bytes math.fsum math.prod math.dist statistics"
+
+  // It returns new lists and dictionaries of numbers and strings, or an iterator over them.
+  parsing          | """
+    json.load json.loads json.dumps tomllib.load tomllib.loads yaml.safe_load re textwrap calendar
+    builtins.str.split builtins.str.rsplit builtins.str.splitlines builtins.str.maketrans
+    statistics.quantiles statistics.multimode os.listdir glob.glob
+    """
+  scanning         | "re.finditer os.scandir os.walk glob.iglob"
+
+  // It changes only the file that it's told to write to.
+  printing         | "builtins.print pprint.pprint"
+  dumping          | "json.dump"
+
+  // It doesn't look inside its argument's items.
+  measuring        | "builtins.len builtins.bool builtins.isinstance builtins.callable builtins.id"
+
+  arithmetic       | "builtins.abs builtins.round builtins.pow builtins.divmod"
+  summing          | "builtins.sum"
+  choosing         | "builtins.min builtins.max"
+  listing          | "builtins.list builtins.tuple builtins.set builtins.frozenset collections.deque"
+  sorting          | "builtins.sorted"
+  tabulating       | "builtins.dict collections.OrderedDict collections.Counter"
+  defaulting       | "collections.defaultdict"
+  deep_copying     | "copy.deepcopy"
+
+  // It returns a decorator that leaves a function as it is, or is one.
+  wrapping         | "functools.wraps"
+  unchanging       | "<identity> abc.abstractmethod"
 
   // Each of these makes an iterator.
   iterating        | "builtins.iter builtins.reversed itertools.chain itertools.islice itertools.cycle"
@@ -24,16 +67,42 @@ pub table Behavior | names: Str {
   advancing        | "builtins.next"
 }
 
-fn index_behaviors() -> Map<Text, Behavior> {
-  var index = Map<Text, Behavior>()
-  for behavior in Behavior.all {
-    for name in behavior.names.words() { index[name] = behavior }
+pub const identity = "<identity>"
+
+// The methods of builtin objects, by what they do.
+pub table Method | names: Str {
+  adding         | "append appendleft add insert"
+  extending      | """
+    extend extendleft update subtract difference_update intersection_update
+    symmetric_difference_update
+    """
+  removing       | "remove discard clear"
+  reordering     | "sort reverse rotate move_to_end"
+  getting        | "get"
+  defaulting     | "setdefault"
+  popping        | "pop popleft"
+  popping_pair   | "popitem"
+  viewing        | "keys values"
+  pairing        | "items"
+  ranking        | "most_common elements"
+  copying        | "copy union intersection difference symmetric_difference"
+  joining        | "join"
+  parsing        | "split rsplit splitlines findall groupdict sub subn"
+  scanning       | "finditer"
+  other          | ""  // It only reads, and returns something that can't change.
+}
+
+fn by_name<T: Copy>(rows: [T], names: fn(T) -> Text) -> Map<Text, T> {
+  var index = Map<Text, T>()
+  for row in rows {
+    for name in names(row).words() { index[name] = row }
   }
 
   index
 }
 
-const behaviors: Map<Text, Behavior> = index_behaviors()
+const behaviors: Map<Text, Behavior> = by_name(Behavior.all, row => row.names)
+const methods: Map<Text, Method> = by_name(Method.all, row => row.names)
 
 // Looks up a dotted name, or else the longest start of it that's listed.
 fn look_up<T: Copy>(index: Map<Text, T>, name: Str) -> T? {
@@ -45,7 +114,15 @@ fn look_up<T: Copy>(index: Map<Text, T>, name: Str) -> T? {
   }
 }
 
-pub fn behavior_of(name: Str) -> Behavior { look_up(behaviors, name) else :unknown }
+pub fn behavior_of(name: Str) -> Behavior {
+  if behaviors.get(name) is some(listed) { return listed }
+
+  // What's said of `math` holds for `math.sqrt`, but what's said of `list` not for `list.append`.
+  outer = look_up(behaviors, name) else return :unknown
+  if outer is :unknown | :computing | :summarizing | :parsing { outer } else { :forgetful }
+}
+
+pub fn method_of(name: Str) -> Method { methods.get(name) else :other }
 
 // The part of a library whose hidden state a name belongs to.
 pub fn state_of(name: Str) -> Text {
@@ -75,3 +152,4 @@ expect behavior_of("numpy.linalg.norm") == :forgetful
 
 expect behavior_of("numpyro") == :unknown
 expect state_of("plant.belts.weigh") == "plant" and state_of("sys.path.append") == "sys.path"
+expect behavior_of("builtins.list.append") == :forgetful and behavior_of("math.sqrt") == :computing

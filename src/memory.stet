@@ -32,13 +32,15 @@ pub type Kind =
   | opaque  // anything that unknown code made or has had
   | iterator(Flavor, Int)  // with its number of sources
   | generator(Code, Int)  // with its call
+  | method(ObjectId, Text)  // of a builtin object
   | function(Code, Int)  // with the call that defined it
 
-pub type Flavor = plain | numbered | zipped | mapped | filtered
+pub type Flavor = plain | numbered | zipped | mapped | filtered | paired
 pub type Code = step(Int) | expression(Int)
 
 pub fn Kind.is_immutable(self) -> Bool { self is :scalar | :text(_) }
 pub fn Kind.is_lazy(self) -> Bool { self is :iterator(_, _) | :generator(_, _) }
+pub fn Kind.is_callable(self) -> Bool { self is :function(_, _) | :method(_, _) | :library(_) }
 pub fn Kind.is_container(self) -> Bool { self is :sequence | :tuple | :mapping }
 
 // What an object was made by, which tells it apart from others of its kind.
@@ -61,7 +63,8 @@ data Object {
   rest: Slot,
   fields: Map<Text, Slot> = Map(),
   merged_into: ObjectId? = none,
-  callbacks: Value = Set(),  // the script's code that an opaque object may run
+  // the script's code that an opaque object may run, or a defaultdict's factory
+  callbacks: Value = Set(),
 }
 
 pub type Memory {

@@ -9,12 +9,23 @@ fn Tracer.load_attribute(edit self, owner: Value, name: Str) -> Value {
       :library(library) => @library_member("{library}.{name}")
       :opaque => @touch(id)
       :function(_, _) => @memory.load_field(id, name).union(scalar())
-      :sequence | :tuple | :mapping | :iterator(_, _) | :generator(_, _) =>
-        @call_unknown(only(id), :statement(@current()))
+      :sequence | :tuple | :mapping => @method(id, name)
+      :iterator(_, _) | :generator(_, _) | :method(_, _) => @call_unknown(only(id), :derived(id))
     })
   }
 
   found
+}
+
+fn Tracer.method(edit self, receiver: ObjectId, name: Str) -> Value {
+  only(@memory.make(:method(receiver, name), :anywhere))
+}
+
+// Loads an attribute that's about to be called.
+fn Tracer.load_method(edit self, owner: Value, name: Str) -> Value {
+  others = @mutable_part(owner)
+  found = @load_attribute(others, name)
+  if others.size < owner.size { found.union(@method(scalar_id, name)) } else { found }
 }
 
 fn Tracer.store_attribute(edit self, owner: Value, name: Str, value: Value, origin: Origin) {

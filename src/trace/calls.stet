@@ -23,6 +23,8 @@ data Call {
   last_start: (Int, Int)? = none,
 }
 
+const any_keyword = "**"
+
 data Invocation {
   origin: Origin,
   positional: List<Value> = [],
@@ -35,6 +37,10 @@ fn Invocation.all(self) -> Value { union_of(@positional + @keywords.values() + [
 
 fn Invocation.argument(self, position: Int) -> Value { @positional.get(position) else @spread }
 
+fn Invocation.keyword(self, name: Str) -> Value {
+  @keywords.get(name) else @keywords.get(any_keyword) else Set()
+}
+
 fn Tracer.evaluate_arguments(edit self, arguments: [Argument], origin: Origin) -> Invocation {
   var invocation = Invocation { origin }, has_spread = false
   for argument in arguments {
@@ -43,7 +49,9 @@ fn Tracer.evaluate_arguments(edit self, arguments: [Argument], origin: Origin) -
     if argument.keyword is some(name) {
       invocation.keywords[name] = value
     } else if argument.is_spread and not @has_star([argument.value]) {
-      invocation.spread.add_all(@items(value))
+      values = @items(value)
+      invocation.spread.add_all(values)
+      invocation.keywords.get_or_insert(any_keyword, Set()).add_all(values)
     } else if has_spread {
       invocation.spread.add_all(value)
     } else {
@@ -56,7 +64,12 @@ fn Tracer.evaluate_arguments(edit self, arguments: [Argument], origin: Origin) -
 
 fn Tracer.evaluate_call(edit self, id: ExprId, is_result_used: Bool) -> Value {
   :call(callee, arguments) = @script.expressions[id] else return @evaluate(id)
-  function = @evaluate(callee)
+  function = if @script.expressions[callee] is :attribute(owner, name) {
+    @load_method(@evaluate(owner), name)
+  } else {
+    @evaluate(callee)
+  }
+
   @invoke(function, Invocation { ..@evaluate_arguments(arguments, @origin(id)), is_result_used })
 }
 
@@ -72,6 +85,10 @@ fn Tracer.invoke(edit self, callee: Value, invocation: Invocation) -> Value {
         @memory.fill(@arguments_of(call), none, invocation.all())
         @resume(id, code, call)
       }
+      :method(receiver, name) => @call_method(receiver, name, invocation)
+
+      // As from `operator.itemgetter`, or `"{}".format` with no call.
+      :scalar => @inspect(invocation.all()).union(@plain_data(invocation.origin))
       else => Value()  // Python would refuse to call it.
     })
   }

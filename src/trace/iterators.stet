@@ -43,6 +43,7 @@ fn Tracer.produce(edit self, id: ObjectId, flavor: Flavor, source_count: Int) ->
   all = union_of(columns).union(spread)
   match flavor {
     :plain => all
+    :paired => @pair_of(@memory.load_field(id, position_key(0)), origin)
     :numbered => @new_positioned(:tuple, origin, [scalar(), all])
     :zipped => @new_object(:tuple, origin, spread).union(@new_positioned(:tuple, origin, columns))
     :mapped =>

@@ -43,6 +43,7 @@ fn Tracer.contents(edit self, id: ObjectId) -> Value {
     :scalar | :text(_) | :library(_) | :cell | :function(_, _) => Value()
     :sequence | :tuple | :mapping | :iterator(_, _) | :generator(_, _) => @memory.load(id, none)
     :opaque => @touch(id)
+    :method(receiver, _) => only(receiver)
   }
 }
 
@@ -101,7 +102,10 @@ fn Tracer.load_item(edit self, container: Value, key: Value) -> Value {
   for id in @as_data(container) {
     match @memory.kind(id) {
       :scalar | :text(_) => found.add(scalar_id)
-      :mapping => for name in @keys_of(key) { found.add_all(@memory.load(id, name)) }
+      :mapping => {
+        if @memory.has_callbacks(id) { @add_missing_key(id, key) }
+        found.add_all(@look_up_key(id, key))
+      }
       :sequence | :tuple => found.add_all(@memory.load(id, none))
       :opaque => found.add_all(@touch(id))
       else => {}  // Python would refuse to index it.
@@ -111,11 +115,24 @@ fn Tracer.load_item(edit self, container: Value, key: Value) -> Value {
   found
 }
 
+// Reading a defaultdict may change it.
+fn Tracer.add_missing_key(edit self, id: ObjectId, key: Value) {
+  origin = Origin.statement(@current())
+  @store_item(only(id), key, @invoke(@memory.callbacks(id), Invocation { origin }), origin)
+}
+
+fn Tracer.inherit_factories(edit self, heir: ObjectId, originals: Value) {
+  for id in originals {
+    if @memory.kind(id) is not :mapping { continue }
+    for factory in @memory.callbacks(id) { @memory.add_callback(heir, factory) }
+  }
+}
+
 fn Tracer.load_slice(edit self, container: Value, origin: Origin) -> Value {
   var found = Value()
   for id in @as_data(container) {
     found.add_all(match @memory.kind(id) {
-      :sequence | :tuple => @new_object(:sequence, origin, @items(only(id)))
+      :sequence | :tuple | :mapping => @copy_of(only(id), origin)
       else => @load_item(only(id), scalar())
     })
   }
@@ -141,6 +158,11 @@ fn Tracer.store_item(edit self, container: Value, key: Value, value: Value, orig
   }
 }
 
+// Whether the script's own code may define what an operator does to this object.
+fn Tracer.runs_script_code(self, id: ObjectId) -> Bool {
+  @memory.kind(id) is :opaque and @memory.has_callbacks(id)
+}
+
 fn Tracer.operate(edit self, operator: Str, given: [Value], origin: Origin) -> Value {
   if operator == "Is" { return scalar() }
   var operands = List<Value>()
@@ -155,7 +177,7 @@ fn Tracer.operate(edit self, operator: Str, given: [Value], origin: Origin) -> V
   }
 
   all = union_of(operands)
-  if all.any(id => @memory.has_callbacks(id)) { return @call_unknown(all, origin) }
+  if all.any(id => @runs_script_code(id)) { return @call_unknown(all, origin) }
 
   var found = scalar()
   if operator is "Not" | "In" | "Format" { return found }
@@ -165,7 +187,10 @@ fn Tracer.operate(edit self, operator: Str, given: [Value], origin: Origin) -> V
     found.add_all(@new_object(:opaque, origin, if is_sharing { @mutable_part(all) } else { Set() }))
   }
 
-  containers = operands.map(operand => operand.filter(id => @memory.kind(id).is_container()))
+  containers = operands.map(operand => operand.filter(id => {
+    @memory.kind(id).is_container() or @memory.kind(id) is :iterator(:paired, _)
+  }))
+
   is_joined = if operator == "Mult" { true } else { containers.all(each => not each.is_empty()) }
   if is_joined and operator != "Compare" { found.add_all(@copy_of(union_of(containers), origin)) }
   found
@@ -175,6 +200,7 @@ fn Tracer.operate(edit self, operator: Str, given: [Value], origin: Origin) -> V
 fn Tracer.copy_of(edit self, containers: Value, origin: Origin) -> Value {
   if containers.is_empty() { return Set() }
   kind: Kind = if containers.any(id => @memory.kind(id) is :mapping) { :mapping } else { :sequence }
+  @inherit_factories(@memory.make(kind, origin), containers)
   @new_object(kind, origin, @items(containers))
 }
 
@@ -189,7 +215,7 @@ fn Tracer.operate_in_place(
   objects = @as_data(left)
   changed = objects.filter(id => @memory.kind(id) is :sequence | :mapping | :opaque)
   for id in changed {
-    if @memory.has_callbacks(id) { _ = @call_unknown(only(id).union(right), origin) }
+    if @runs_script_code(id) { _ = @call_unknown(only(id).union(right), origin) }
     _ = @contents(id)
     @memory.store(id, none, if @memory.kind(id) is :opaque { right } else { @items(right) })
   }

@@ -1,5 +1,14 @@
 // Follows every path through a script without running it, and notes what each statement needs.
-part variables, steps, expressions, objects, calls, attributes, unknown, iterators
+part variables
+part steps
+part expressions
+part objects
+part calls
+part attributes
+part unknown
+part iterators
+part builtins
+part methods
 
 import ../known
 import ../ledger { no_fact }
@@ -75,6 +84,9 @@ fn Tracer.look_at_figure(edit self, id: StepId) {
   step = @script.steps[id]
   @memory.ledger.rely_on(if step.children.is_empty() { step.parent else no_fact } else { id })
   @rely_on_jumps()
+
+  // These libraries' settings change what plain arithmetic and formatting give.
+  for library in ["decimal", "locale"] { @inspect(only(@library_state(library))) }
 
   if @outcome is :never_reached { @outcome = :no_value }
   (known, declarations) = @scopes.look_up(@script, @question.name, @scopes.around_step[id])

@@ -78,9 +78,11 @@ fn Tracer.entangle(edit self, value: Value, origin: Origin) -> ObjectId {
     if not seen.add(id) { continue }
     match @memory.kind(id) {
       :scalar | :text(_) | :library(_) | :cell => {}
+      :method(receiver, _) => waiting.push(receiver)
       :function(_, _) | :generator(_, _) => @memory.add_callback(whole, id)
       :sequence | :tuple | :mapping | :iterator(_, _) | :opaque => {
         waiting.extend(@as_data(@memory.load(id, none)).keys())
+        if @memory.kind(id) is :mapping { waiting.extend(@memory.callbacks(id).keys()) }
         whole = @memory.merge(whole, id)
       }
     }
@@ -110,22 +112,6 @@ fn Tracer.touch(edit self, id: ObjectId) -> Value {
 
 fn Tracer.call_unknown(edit self, received: Value, origin: Origin) -> Value {
   @touch(@entangle(received, origin))
-}
-
-fn Tracer.call_library(edit self, name: Str, invocation: Invocation) -> Value {
-  match known.behavior_of(name) {
-    :forgetful => @call_unknown(invocation.all(), invocation.origin)
-    :unknown => @call_remembering(name, invocation)
-    :iterating if name == "builtins.iter" and invocation.positional.size == 2 => {
-      @call_unknown(invocation.all(), invocation.origin)  // It calls its first argument.
-    }
-    :iterating => @new_iterator(:plain, invocation)
-    :numbering => @new_iterator(:numbered, invocation)
-    :zipping => @new_iterator(:zipped, invocation)
-    :mapping => @new_iterator(:mapped, invocation)
-    :filtering => @new_iterator(:filtered, invocation)
-    :advancing => @items(invocation.argument(0)).union(invocation.argument(1))
-  }
 }
 
 // The library's state changes, and later calls may read the objects that this one had.

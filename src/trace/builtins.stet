@@ -1,0 +1,127 @@
+// Calls of the library functions whose behavior is known.
+part of trace
+
+fn Tracer.call_library(edit self, name: Str, invocation: Invocation) -> Value {
+  origin = invocation.origin
+  first = invocation.argument(0)
+  match known.behavior_of(name) {
+    :unknown => @call_remembering(name, invocation)
+    :forgetful => @call_unknown(invocation.all(), origin)
+    :computing => @compute(invocation.all())
+    :summarizing => @compute(invocation.all().union(@items(invocation.all())))
+    :parsing => @parse(invocation)
+    :scanning => @scan(invocation)
+    :printing =>
+      @print(invocation.all(), invocation.keyword("file").union(invocation.keyword("stream")))
+    :dumping => @print(invocation.all(), invocation.argument(1).union(invocation.keyword("fp")))
+    :measuring => {
+      @glance(invocation.all())
+      scalar()
+    }
+    :arithmetic => @operate("Sub", [invocation.all()], origin)
+    :summing => {
+      terms = @items(first).union(invocation.argument(1)).union(invocation.keyword("start"))
+      @operate("Add", [terms], origin).union(invocation.argument(1))
+    }
+    :choosing => @choose(invocation)
+    :listing => @new_object(:sequence, origin, @items(first))
+    :sorting => @new_object(:sequence, origin, @ranked(@items(first), invocation))
+    :tabulating => @new_object(:mapping, origin, @entries(invocation).union(scalar()))
+    :defaulting => @new_defaultdict(invocation)
+    :deep_copying => @deep_copy(first, origin)
+    :iterating if name == "builtins.iter" and invocation.positional.size == 2 => {
+      @call_unknown(invocation.all(), origin)  // It calls its first argument.
+    }
+    :iterating => @new_iterator(:plain, invocation)
+    :numbering => @new_iterator(:numbered, invocation)
+    :zipping => @new_iterator(:zipped, invocation)
+    :mapping => @new_iterator(:mapped, invocation)
+    :filtering => @new_iterator(:filtered, invocation)
+    :advancing => @items(first).union(invocation.argument(1))
+    :wrapping => @library(known.identity)
+    :unchanging => first
+  }
+}
+
+// Works out a number or a string from the arguments, and changes none of them.
+fn Tracer.compute(edit self, arguments: Value) -> Value {
+  @inspect(arguments)
+  scalar()
+}
+
+// Lists and dictionaries of numbers and strings, nested in any way, as from JSON.
+fn Tracer.plain_data(edit self, origin: Origin) -> Value {
+  id = @memory.make(:mapping, origin)
+  value = only(id).union(scalar())
+  @memory.fill(id, none, value)
+  value
+}
+
+// A function among the arguments, as in `re.sub`, may be given any part of what's parsed.
+fn Tracer.parse(edit self, invocation: Invocation) -> Value {
+  arguments = invocation.all()
+  @inspect(
+    @items(arguments.filter(id => @memory.kind(id).is_lazy() or @memory.kind(id) is :opaque))
+  )
+  parsed = @plain_data(invocation.origin)
+  hooks = arguments.filter(id => @memory.kind(id).is_callable())
+  made = if hooks.is_empty() { Set() } else { @call_back(hooks, parsed.union(@inspect(arguments))) }
+  @inspect(arguments.union(made))
+  @new_object(:mapping, invocation.origin, made).union(parsed).union(made)
+}
+
+fn Tracer.scan(edit self, invocation: Invocation) -> Value {
+  @new_iterator(:plain, Invocation { origin: invocation.origin, positional: [@parse(invocation)] })
+}
+
+fn Tracer.print(edit self, arguments: Value, destination: Value) -> Value {
+  @inspect(arguments)
+  for id in @as_data(destination) {
+    if not @memory.kind(id).is_immutable() { _ = @call_unknown(only(id), :derived(id)) }
+  }
+
+  scalar()
+}
+
+// Compares items with each other, by a `key` if there is one, and returns them.
+fn Tracer.ranked(edit self, items: Value, invocation: Invocation) -> Value {
+  key = invocation.keyword("key")
+  is_keyed = not key.is_empty() and not key.has(scalar_id) and invocation.keywords.has("key")
+  @inspect(@call_back(key, items).union(if is_keyed { Set() } else { items }))
+  items
+}
+
+fn Tracer.choose(edit self, invocation: Invocation) -> Value {
+  given = union_of(invocation.positional).union(invocation.spread)
+  options = match invocation.positional.size {
+    0 | 1 if not invocation.spread.is_empty() => @items(given).union(given)
+    1 => @items(given)
+    else => given
+  }
+
+  @ranked(options, invocation).union(invocation.keyword("default"))
+}
+
+// The keys and values that `dict(…)` or `update(…)` takes from dictionaries, pairs and keywords.
+fn Tracer.entries(edit self, invocation: Invocation) -> Value {
+  items = @items(union_of(invocation.positional).union(invocation.spread))
+  pairs = items.filter(id => @memory.kind(id) is :tuple | :sequence)
+  union_of([items, @items(pairs), invocation.spread] + invocation.keywords.values())
+}
+
+fn Tracer.new_defaultdict(edit self, invocation: Invocation) -> Value {
+  others = invocation.positional.last_items(max(invocation.positional.size - 1, 0))
+  id = @memory.make(:mapping, invocation.origin)
+  @memory.fill(id, none, @entries(Invocation { ..invocation, positional: others }))
+  for factory in invocation.argument(0) { @memory.add_callback(id, factory) }
+  only(id)
+}
+
+// Only containers are really copied. Anything else inside them is taken to be shared.
+fn Tracer.deep_copy(edit self, value: Value, origin: Origin) -> Value {
+  parts = @inspect(value)
+  shared = parts.filter(id => not @memory.kind(id).is_container())
+  copied = @plain_data(origin).union(shared)
+  @inherit_factories(@memory.make(:mapping, origin), parts)
+  @new_object(:mapping, origin, copied).union(copied)
+}

@@ -1,0 +1,86 @@
+// Calls of the methods of strings, numbers, lists, sets and dictionaries.
+part of trace
+
+fn Tracer.call_method(edit self, receiver: ObjectId, name: Str, invocation: Invocation) -> Value {
+  kind = @memory.kind(receiver)
+  if kind.is_immutable() { return @call_scalar_method(name, invocation) }
+  if kind.is_container() and not name.starts_with("_") {
+    return @call_container_method(receiver, known.method_of(name), invocation)
+  }
+
+  @call_unknown(invocation.all().union(only(receiver)), invocation.origin)
+}
+
+fn Tracer.call_scalar_method(edit self, name: Str, invocation: Invocation) -> Value {
+  arguments = invocation.all()
+  match known.method_of(name) {
+    :joining => @compute(arguments.union(@items(arguments)))
+    :parsing => @parse(invocation)
+    :scanning => @scan(invocation)
+    :other | :copying => @compute(arguments)
+    else => Set()  // Only a container has it, so the receiver is something else.
+  }
+}
+
+fn Tracer.call_container_method(
+  edit self,
+  id: ObjectId,
+  method: known.Method,
+  invocation: Invocation,
+) -> Value {
+  (receiver, origin) = (only(id), invocation.origin)
+  (first, second) = (invocation.argument(0), invocation.argument(1))
+  match method {
+    :adding => @change(id, invocation.all())
+    :extending if @memory.kind(id) is :mapping => @change(id, @entries(invocation))
+    :extending => @change(id, @items(invocation.all()))
+    :removing => {
+      @inspect(@items(receiver).union(invocation.all()))
+      @change(id, Set())
+    }
+    :reordering => @change(id, @ranked(@items(receiver), invocation))
+    :getting => @look_up_key(id, first).union(second).union(scalar())
+    :defaulting => {
+      @store_item(receiver, first, second.union(scalar()), origin)
+      @look_up_key(id, first)
+    }
+    :popping => {
+      found = @look_up_key(id, first)
+      @store_item(receiver, first, Set(), origin)
+      found.union(second)
+    }
+    :viewing => receiver
+    :pairing => @new_iterator(:paired, Invocation { origin, positional: [receiver] })
+    :popping_pair => {
+      _ = @change(id, Set())
+      @pair_of(receiver, origin)
+    }
+    :ranking => @new_object(:sequence, origin, @inspect(@pair_of(receiver, origin)))
+    :copying => @copy_of(receiver.union(invocation.all()), origin)
+    :other => @compute(union_of([
+      receiver,
+      invocation.all(),
+      @items(invocation.all().filter(each => @memory.kind(each).is_lazy())),
+    ]))
+    :joining | :parsing | :scanning => Set()  // Only a string has it.
+  }
+}
+
+fn Tracer.change(edit self, id: ObjectId, added: Value) -> Value {
+  @memory.store(id, none, added)
+  scalar()
+}
+
+fn Tracer.look_up_key(edit self, id: ObjectId, key: Value) -> Value {
+  @inspect(key)
+  var found = Value()
+  for name in @keys_of(key) { found.add_all(@memory.load(id, name)) }
+  found
+}
+
+// A key and its value. A key can't be a list or a dictionary.
+fn Tracer.pair_of(edit self, mappings: Value, origin: Origin) -> Value {
+  values = @items(mappings)
+  keys = values.filter(id => @memory.kind(id) is not :sequence | :mapping).union(scalar())
+  @new_positioned(:tuple, origin, [keys, values])
+}

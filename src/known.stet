@@ -33,9 +33,9 @@ pub table Behavior | names: Str {
   parsing          | """
     json.load json.loads json.dumps tomllib.load tomllib.loads yaml.safe_load re textwrap calendar
     builtins.str.split builtins.str.rsplit builtins.str.splitlines builtins.str.maketrans
-    statistics.quantiles statistics.multimode os.listdir glob.glob
+    statistics.quantiles statistics.multimode
     """
-  scanning         | "re.finditer os.scandir os.walk glob.iglob"
+  scanning         | "re.finditer"
 
   // It changes only the file that it's told to write to.
   printing         | "builtins.print pprint.pprint"
@@ -52,6 +52,23 @@ pub table Behavior | names: Str {
   tabulating       | "builtins.dict collections.OrderedDict collections.Counter"
   defaulting       | "collections.defaultdict"
   deep_copying     | "copy.deepcopy"
+
+  // These have to do with files.
+  opening          | "builtins.open io.open codecs.open gzip.open"
+  naming           | "pathlib.Path os.path.join os.path.abspath os.path.expanduser os.fspath"
+  probing          | "os.path.exists os.path.isfile os.path.getsize os.path.getmtime os.stat"
+  browsing         | "os.listdir os.scandir os.walk glob.glob glob.iglob"
+  loading          | """
+    pandas.read_csv pandas.read_excel pandas.read_json pandas.read_table pandas.read_parquet
+    pandas.read_pickle pandas.read_fwf numpy.load numpy.loadtxt numpy.genfromtxt
+    openpyxl.load_workbook xlrd.open_workbook
+    """
+  changing_files   | """
+    os.chdir os.mkdir os.makedirs os.remove os.unlink os.rename os.replace os.system os.popen shutil
+    subprocess
+    """
+  reading_rows     | "csv.reader csv.DictReader"
+  writing_rows     | "csv.writer csv.DictWriter"
 
   // It returns a decorator that leaves a function as it is, or is one.
   wrapping         | "functools.wraps"
@@ -92,6 +109,16 @@ pub table Method | names: Str {
   other          | ""  // It only reads, and returns something that can't change.
 }
 
+pub table PathMethod | names: Str {
+  opening            | "open"
+  resolving          | "resolve absolute expanduser as_posix"
+  joining            | "joinpath"
+  listing            | "glob rglob iterdir"
+  reading            | "read_text read_bytes exists is_file stat"
+  writing            | "write_text write_bytes unlink touch"
+  renaming           | "rename mkdir rmdir"
+}
+
 fn by_name<T: Copy>(rows: [T], names: fn(T) -> Text) -> Map<Text, T> {
   var index = Map<Text, T>()
   for row in rows {
@@ -103,6 +130,8 @@ fn by_name<T: Copy>(rows: [T], names: fn(T) -> Text) -> Map<Text, T> {
 
 const behaviors: Map<Text, Behavior> = by_name(Behavior.all, row => row.names)
 const methods: Map<Text, Method> = by_name(Method.all, row => row.names)
+
+const path_methods: Map<Text, PathMethod> = by_name(PathMethod.all, row => row.names)
 
 // Looks up a dotted name, or else the longest start of it that's listed.
 fn look_up<T: Copy>(index: Map<Text, T>, name: Str) -> T? {
@@ -119,10 +148,20 @@ pub fn behavior_of(name: Str) -> Behavior {
 
   // What's said of `math` holds for `math.sqrt`, but what's said of `list` not for `list.append`.
   outer = look_up(behaviors, name) else return :unknown
-  if outer is :unknown | :computing | :summarizing | :parsing { outer } else { :forgetful }
+  if outer is :unknown | :changing_files | :computing | :summarizing | :parsing {
+    outer
+  } else {
+    :forgetful
+  }
 }
 
 pub fn method_of(name: Str) -> Method { methods.get(name) else :other }
+pub fn path_method_of(name: Str) -> PathMethod? { path_methods.get(name) }
+
+// An unknown method with such a name writes to its first argument, however that name is worked out.
+pub fn is_saving_method(name: Str) -> Bool {
+  name is "save" | "to_csv" | "to_excel" | "to_json" | "to_parquet" | "to_pickle"
+}
 
 // The part of a library whose hidden state a name belongs to.
 pub fn state_of(name: Str) -> Text {

@@ -22,24 +22,26 @@ pub const scalar_id = 0
 pub fn scalar() -> Value { only(scalar_id) }
 
 pub type Kind =
-  | scalar      // a number, a date, None or any other value that can't change
-  | text(Text)  // this very string
-  | sequence    // a list, a set or a deque
+  | scalar        // a number, a date, None or any other value that can't change
+  | text(Text)    // this very string
+  | ending(Text)  // a string or a path that ends like this
+  | sequence      // a list, a set or a deque
   | tuple
   | mapping
   | cell  // a variable, or a call's arguments or result, which the script can't get hold of
   | library(Text)  // a module, or something in one, by its dotted name
   | opaque  // anything that unknown code made or has had
+  | stream  // an open file, or a CSV writer
   | iterator(Flavor, Int)  // with its number of sources
   | generator(Code, Int)  // with its call
   | method(ObjectId, Text)  // of a builtin object
   | function(Code, Int)  // with the call that defined it
 
-pub type Flavor = plain | numbered | zipped | mapped | filtered | paired
+pub type Flavor = plain | numbered | zipped | mapped | filtered | paired | parsed
 pub type Code = step(Int) | expression(Int)
 
-pub fn Kind.is_immutable(self) -> Bool { self is :scalar | :text(_) }
-pub fn Kind.is_lazy(self) -> Bool { self is :iterator(_, _) | :generator(_, _) }
+pub fn Kind.is_immutable(self) -> Bool { self is :scalar | :text(_) | :ending(_) }
+pub fn Kind.is_lazy(self) -> Bool { self is :iterator(_, _) | :generator(_, _) | :stream }
 pub fn Kind.is_callable(self) -> Bool { self is :function(_, _) | :method(_, _) | :library(_) }
 pub fn Kind.is_container(self) -> Bool { self is :sequence | :tuple | :mapping }
 
@@ -49,6 +51,7 @@ pub type Origin =
   | expression(Int, Int)  // in one call
   | decoration(Int, Int)  // a decorator's expression, applied in one call
   | statement(Fact)
+  | file(Text)
   | library(Text)
   | variable(Int, Int)  // in one call
   | arguments(Int)      // of one call

@@ -5,11 +5,16 @@ fn Tracer.load_attribute(edit self, owner: Value, name: Str) -> Value {
   var found = Value()
   for id in @memory.roots(owner) {
     found.add_all(match @memory.kind(id) {
-      :scalar | :text(_) | :cell => scalar()
+      :scalar | :text(_) | :ending(_) | :cell => scalar()
       :library(library) => @library_member("{library}.{name}")
       :opaque => @touch(id)
       :function(_, _) => @memory.load_field(id, name).union(scalar())
       :sequence | :tuple | :mapping => @method(id, name)
+      :iterator(:parsed, _) => @items(only(id))  // A CSV reader's `fieldnames` reads a row.
+      :stream => {
+        @memory.rely_on_changes(id)
+        @method(id, name).union(scalar())
+      }
       :iterator(_, _) | :generator(_, _) | :method(_, _) => @call_unknown(only(id), :derived(id))
     })
   }
@@ -23,15 +28,27 @@ fn Tracer.method(edit self, receiver: ObjectId, name: Str) -> Value {
 
 // Loads an attribute that's about to be called.
 fn Tracer.load_method(edit self, owner: Value, name: Str) -> Value {
-  others = @mutable_part(owner)
-  found = @load_attribute(others, name)
-  if others.size < owner.size { found.union(@method(scalar_id, name)) } else { found }
+  var found = Value()
+  for id in @memory.roots(owner) {
+    kind = @memory.kind(id)
+    found.add_all(
+      if kind.is_immutable() {
+        @method(if known.path_method_of(name) is none { scalar_id } else { id }, name)
+      } else if kind is :opaque | :stream {
+        @method(id, name)
+      } else {
+        @load_attribute(only(id), name)
+      }
+    )
+  }
+
+  found
 }
 
 fn Tracer.store_attribute(edit self, owner: Value, name: Str, value: Value, origin: Origin) {
   for id in @memory.roots(owner) {
     match @memory.kind(id) {
-      :scalar | :text(_) | :cell => {}
+      :scalar | :text(_) | :ending(_) | :cell => {}
       :function(_, _) => @memory.store(id, name, value)
       :library(library) =>
         _ = @call_unknown(only(@library_state("{library}.{name}")).union(value), origin)

@@ -21,7 +21,7 @@ fn Tracer.call_library(edit self, name: Str, invocation: Invocation) -> Value {
     :arithmetic => @operate("Sub", [invocation.all()], origin)
     :summing => {
       terms = @items(first).union(invocation.argument(1)).union(invocation.keyword("start"))
-      @operate("Add", [terms], origin).union(invocation.argument(1))
+      @operate("Add", [terms], origin).union(scalar()).union(invocation.argument(1))
     }
     :choosing => @choose(invocation)
     :listing => @new_object(:sequence, origin, @items(first))
@@ -38,6 +38,36 @@ fn Tracer.call_library(edit self, name: Str, invocation: Invocation) -> Value {
     :mapping => @new_iterator(:mapped, invocation)
     :filtering => @new_iterator(:filtered, invocation)
     :advancing => @items(first).union(invocation.argument(1))
+    :opening =>
+      @open_file(first.union(invocation.keyword("file")), invocation.argument(1), invocation)
+    :naming => {
+      @inspect(invocation.all())
+      is_whole =
+        invocation.positional.size == 1 and first.all(id => @memory.kind(id).is_immutable())
+      if is_whole { first } else { @endings(invocation.last_argument()) }
+    }
+    :probing => {
+      @read_files(first)
+      @compute(invocation.all())
+    }
+    :browsing => {
+      @read_files(scalar())
+      @parse(invocation).union(@scan(invocation))
+    }
+    :loading => {
+      @read_files(first)
+      @call_unknown(invocation.all().filter(id => not @looks_like_file(id)), origin)
+    }
+    :changing_files => {
+      @read_files(scalar())
+      @write_files(scalar())
+      @call_remembering(name, invocation)
+    }
+    :reading_rows => @new_iterator(:parsed, invocation)
+    :writing_rows => {
+      @inspect(invocation.all())
+      @new_object(:stream, origin, first.union(invocation.keyword("f")))
+    }
     :wrapping => @library(known.identity)
     :unchanging => first
   }
@@ -76,9 +106,7 @@ fn Tracer.scan(edit self, invocation: Invocation) -> Value {
 
 fn Tracer.print(edit self, arguments: Value, destination: Value) -> Value {
   @inspect(arguments)
-  for id in @as_data(destination) {
-    if not @memory.kind(id).is_immutable() { _ = @call_unknown(only(id), :derived(id)) }
-  }
+  for id in @as_data(destination) { @use_stream(id) }
 
   scalar()
 }

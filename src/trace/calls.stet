@@ -41,6 +41,10 @@ fn Invocation.keyword(self, name: Str) -> Value {
   @keywords.get(name) else @keywords.get(any_keyword) else Set()
 }
 
+fn Invocation.last_argument(self) -> Value {
+  if @spread.is_empty() { @positional.last() else scalar() } else { scalar() }
+}
+
 fn Tracer.evaluate_arguments(edit self, arguments: [Argument], origin: Origin) -> Invocation {
   var invocation = Invocation { origin }, has_spread = false
   for argument in arguments {

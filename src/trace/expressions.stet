@@ -7,7 +7,12 @@ fn Tracer.evaluate(edit self, id: ExprId) -> Value {
     :name(_) => @read_variable(@scopes.variable_at[id])
     :constant(_) => scalar()
     :string(text) => only(@memory.make(:text(text), :anywhere))
-    :formatted(parts) | :slice(parts) => @operate("Format", @evaluate_each(parts), origin)
+    :slice(parts) => @compute(@evaluate_all(parts))
+    :formatted(parts) => {
+      pieces = @evaluate_each(parts)
+      _ = @compute(union_of(pieces))
+      @endings(pieces.last() else scalar())
+    }
     :operator(operator, parts) => @operate(operator, @evaluate_each(parts), origin)
     :subscript(container, key) => {
       (held, keys) = (@evaluate(container), @evaluate(key))

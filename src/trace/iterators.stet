@@ -43,6 +43,10 @@ fn Tracer.produce(edit self, id: ObjectId, flavor: Flavor, source_count: Int) ->
   all = union_of(columns).union(spread)
   match flavor {
     :plain => all
+    :parsed => {
+      @inspect(all)
+      @new_object(:mapping, origin, scalar())
+    }
     :paired => @pair_of(@memory.load_field(id, position_key(0)), origin)
     :numbered => @new_positioned(:tuple, origin, [scalar(), all])
     :zipped => @new_object(:tuple, origin, spread).union(@new_positioned(:tuple, origin, columns))

@@ -3,12 +3,24 @@ part of trace
 
 fn Tracer.call_method(edit self, receiver: ObjectId, name: Str, invocation: Invocation) -> Value {
   kind = @memory.kind(receiver)
-  if kind.is_immutable() { return @call_scalar_method(name, invocation) }
+  if kind.is_immutable() {
+    if known.path_method_of(name) is some(method) {
+      return @call_path_method(receiver, method, invocation)
+    }
+
+    return @call_scalar_method(name, invocation)
+  }
+
+  if kind is :stream and not name.starts_with("_") {
+    return @call_stream_method(receiver, name, invocation)
+  }
+
   if kind.is_container() and not name.starts_with("_") {
     return @call_container_method(receiver, known.method_of(name), invocation)
   }
 
-  @call_unknown(invocation.all().union(only(receiver)), invocation.origin)
+  files = if known.is_saving_method(name) { @files_named(invocation.argument(0)) } else { Set() }
+  @call_unknown(union_of([invocation.all(), only(receiver), files]), invocation.origin)
 }
 
 fn Tracer.call_scalar_method(edit self, name: Str, invocation: Invocation) -> Value {

@@ -40,8 +40,9 @@ fn Tracer.keys_of(self, value: Value) -> List<Text?> {
 // Reads an object, and returns what it leads to.
 fn Tracer.contents(edit self, id: ObjectId) -> Value {
   match @memory.kind(id) {
-    :scalar | :text(_) | :library(_) | :cell | :function(_, _) => Value()
-    :sequence | :tuple | :mapping | :iterator(_, _) | :generator(_, _) => @memory.load(id, none)
+    :scalar | :text(_) | :ending(_) | :library(_) | :cell | :function(_, _) => Value()
+    :sequence | :tuple | :mapping | :iterator(_, _) | :generator(_, _) | :stream =>
+      @memory.load(id, none)
     :opaque => @touch(id)
     :method(receiver, _) => only(receiver)
   }
@@ -68,7 +69,7 @@ fn Tracer.items(edit self, value: Value) -> Value {
   var found = Value()
   for id in @as_data(value) {
     found.add_all(match @memory.kind(id) {
-      :scalar | :text(_) => scalar()
+      :scalar | :text(_) | :ending(_) => scalar()
       :sequence | :tuple => @memory.load(id, none)
       :mapping => @memory.load(id, none).union(scalar())
       :opaque => {
@@ -79,6 +80,10 @@ fn Tracer.items(edit self, value: Value) -> Value {
       }
       :iterator(flavor, source_count) => @advance(id, flavor, source_count)
       :generator(code, call) => @resume(id, code, call)
+      :stream => {
+        @use_stream(id)
+        scalar()
+      }
       else => Value()  // Python would refuse to loop over it.
     })
   }
@@ -101,7 +106,7 @@ fn Tracer.load_item(edit self, container: Value, key: Value) -> Value {
   var found = Value()
   for id in @as_data(container) {
     match @memory.kind(id) {
-      :scalar | :text(_) => found.add(scalar_id)
+      :scalar | :text(_) | :ending(_) => found.add(scalar_id)
       :mapping => {
         if @memory.has_callbacks(id) { @add_missing_key(id, key) }
         found.add_all(@look_up_key(id, key))
@@ -179,7 +184,12 @@ fn Tracer.operate(edit self, operator: Str, given: [Value], origin: Origin) -> V
   all = union_of(operands)
   if all.any(id => @runs_script_code(id)) { return @call_unknown(all, origin) }
 
-  var found = scalar()
+  var found = if operator is "Add" | "Div" {
+    @endings(operands[operands.size - 1])
+  } else {
+    scalar()
+  }
+
   if operator is "Not" | "In" | "Format" { return found }
   if all.any(id => @memory.kind(id) is :opaque) {
     // The result is new, but `+` on lists shares their items.

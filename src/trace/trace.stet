@@ -9,6 +9,7 @@ part unknown
 part iterators
 part builtins
 part methods
+part files
 
 import ../known
 import ../ledger { no_fact }
@@ -43,6 +44,7 @@ type Tracer {
   top_level_writes: Int = 0,
   calling_back: List<ObjectId> = [],
   advancing: Value = Set(),
+  files: Map<Text, ObjectId> = Map(),  // those that may be written, by their names' endings
   regions: List<Region> = [],
   loop_heads: Map<Fact, State> = Map(),
 }

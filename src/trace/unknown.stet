@@ -77,10 +77,14 @@ fn Tracer.entangle(edit self, value: Value, origin: Origin) -> ObjectId {
   while waiting.pop() is some(id) {
     if not seen.add(id) { continue }
     match @memory.kind(id) {
-      :scalar | :text(_) | :library(_) | :cell => {}
+      :scalar | :library(_) | :cell => {}
+      :text(_) | :ending(_) => if @looks_like_file(id) {
+        @read_files(only(id))
+        waiting.extend(@files_named(only(id)).keys())
+      }
       :method(receiver, _) => waiting.push(receiver)
       :function(_, _) | :generator(_, _) => @memory.add_callback(whole, id)
-      :sequence | :tuple | :mapping | :iterator(_, _) | :opaque => {
+      :sequence | :tuple | :mapping | :iterator(_, _) | :stream | :opaque => {
         waiting.extend(@as_data(@memory.load(id, none)).keys())
         if @memory.kind(id) is :mapping { waiting.extend(@memory.callbacks(id).keys()) }
         whole = @memory.merge(whole, id)

@@ -1,0 +1,128 @@
+// Files, so that one which the script writes and then reads back carries influence like any object.
+//
+// A file is known only by how its name ends, and two may be the same unless their endings differ.
+part of trace
+
+// What a string may be once something unknown is put before it.
+fn Tracer.endings(edit self, value: Value) -> Value {
+  var found = Value()
+  for id in value {
+    found.add(match @memory.kind(id) {
+      :text(text) | :ending(text) => @memory.make(:ending(text), :anywhere)
+      else => scalar_id
+    })
+  }
+
+  found
+}
+
+fn Tracer.file_ending(self, id: ObjectId) -> Text {
+  (:text(name) | :ending(name)) = @memory.kind(id) else return ""
+  (name.split_in(ascii_set("/\\")).last() else "").lower_ascii()
+}
+
+fn Tracer.looks_like_file(self, id: ObjectId) -> Bool {
+  ending = @file_ending(id)
+  (_, some(extension)) = ending.cut_last('.') else return false
+  extension.get(0) is some(first)
+    and first.is_letter()
+    and extension.bytes.all(b => b.is_letter() or b.is_digit())
+}
+
+fn Tracer.read_files(edit self, names: Value) {
+  for name in if names.is_empty() { scalar() } else { names } {
+    ending = @file_ending(name)
+    for other, file in @files {
+      if other.ends_with(ending) or ending.ends_with(other) { @memory.rely_on_changes(file) }
+    }
+  }
+}
+
+// The objects to change in order to write to these names.
+fn Tracer.files_named(edit self, names: Value) -> Value {
+  var found = Value()
+  for name in if names.is_empty() { scalar() } else { names } {
+    ending = @file_ending(name)
+    file = @memory.make(:opaque, :file(ending))
+    @files[ending] = file
+    found.add(file)
+  }
+
+  found
+}
+
+fn Tracer.write_files(edit self, names: Value) {
+  for file in @files_named(names) { @use_up(file) }
+}
+
+fn Tracer.is_read_only(self, mode: Value) -> Bool {
+  mode.all(id => @memory.kind(id) is :text("r" | "rb" | "rt"))
+}
+
+fn Tracer.open_file(edit self, names: Value, mode: Value, invocation: Invocation) -> Value {
+  @inspect(invocation.all())
+  @read_files(names)
+  modes = mode.union(invocation.keyword("mode"))
+  stream = @memory.make(:stream, invocation.origin)
+  @memory.fill(stream, "name", @endings(names))
+  if not @is_read_only(modes) {
+    @memory.fill(stream, none, @files_named(names))
+    @write_files(names)
+  }
+
+  only(stream)
+}
+
+// Reads from or writes to an open file. A stream holds what it writes to.
+fn Tracer.use_stream(edit self, id: ObjectId) {
+  var seen = Value(), waiting: List<ObjectId> = [id]
+  while waiting.pop() is some(next) {
+    if not seen.add(next) or @memory.kind(next).is_immutable() { continue }
+    if @memory.kind(next) is not :stream {
+      _ = @call_unknown(only(next), :derived(next))
+      continue
+    }
+
+    @use_up(next)
+    names = @memory.load_field(next, "name")
+    if not names.is_empty() { @read_files(names) }
+    waiting.extend(@as_data(@memory.load_rest(next)).keys())
+  }
+}
+
+fn Tracer.call_stream_method(edit self, id: ObjectId, name: Str, invocation: Invocation) -> Value {
+  arguments = invocation.all()
+  @inspect(
+    if name is "writerow" | "writerows" | "writelines" {
+      arguments.union(@items(arguments))
+    } else {
+      arguments
+    }
+  )
+  @use_stream(id)
+  if name == "readlines" { @new_object(:sequence, invocation.origin, scalar()) } else { scalar() }
+}
+
+// A method of a `pathlib.Path`.
+fn Tracer.call_path_method(
+  edit self,
+  path: ObjectId,
+  method: known.PathMethod,
+  invocation: Invocation,
+) -> Value {
+  @inspect(invocation.all())
+  match method {
+    :opening => return @open_file(only(path), invocation.argument(0), invocation)
+    :resolving => return only(path)
+    :joining => return @endings(invocation.last_argument())
+    :listing => {
+      @read_files(scalar())
+      return @scan(invocation)
+    }
+    :reading => @read_files(only(path))
+    :writing => @write_files(only(path))
+    :renaming => @write_files(scalar())
+  }
+
+  scalar()
+}

@@ -70,6 +70,8 @@ pub table Behavior | names: Str {
   reading_rows     | "csv.reader csv.DictReader"
   writing_rows     | "csv.writer csv.DictWriter"
 
+  exiting          | "sys.exit os._exit builtins.exit builtins.quit"
+
   // It returns a decorator that leaves a function as it is, or is one.
   wrapping         | "functools.wraps"
   unchanging       | "<identity> abc.abstractmethod"
@@ -153,6 +155,10 @@ pub fn behavior_of(name: Str) -> Behavior {
   } else {
     :forgetful
   }
+}
+
+pub fn takes_exit_code(name: Str) -> Bool {
+  behavior_of(name) is :exiting or name == "builtins.SystemExit"
 }
 
 pub fn method_of(name: Str) -> Method { methods.get(name) else :other }

@@ -51,12 +51,16 @@ pub type Origin =
   | expression(Int, Int)  // in one call
   | decoration(Int, Int)  // a decorator's expression, applied in one call
   | statement(Fact)
+  | record(Record)
   | file(Text)
   | library(Text)
   | variable(Int, Int)  // in one call
   | arguments(Int)      // of one call
   | result(Int)         // of one call
   | derived(ObjectId)   // from another object
+
+// What's noted about the run as a whole.
+pub type Record = stops | recoveries | thrown
 
 data Slot { id: Int, history: Fact = no_fact, holds: Value = Set() }
 

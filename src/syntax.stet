@@ -97,6 +97,24 @@ pub fn Script.name_at(self, id: ExprId) -> Str {
   name
 }
 
+// Spells out an expression such as `a.b.c`.
+pub fn Script.dotted_name(self, id: ExprId) -> Text? {
+  match @expressions[id] {
+    :name(name) => name
+    :attribute(owner, name) => "{try @dotted_name(owner)}.{name}"
+    else => none
+  }
+}
+
+// Returns the `c` of `c`, `b.c` or `b.c(d)`, and nothing for any other expression.
+pub fn Script.last_name(self, id: ExprId) -> Text {
+  match @expressions[id] {
+    :name(name) | :attribute(_, name) => name
+    :call(callee, _) => @last_name(callee)
+    else => ""
+  }
+}
+
 // The expressions directly inside this one that run in the same scope as it does.
 pub fn Expr.parts(self) -> List<ExprId> {
   match self {

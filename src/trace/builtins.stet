@@ -68,6 +68,10 @@ fn Tracer.call_library(edit self, name: Str, invocation: Invocation) -> Value {
       @inspect(invocation.all())
       @new_object(:stream, origin, first.union(invocation.keyword("f")))
     }
+    :exiting => {
+      @note_stop("SystemExit")
+      scalar()
+    }
     :wrapping => @library(known.identity)
     :unchanging => first
   }

@@ -74,6 +74,15 @@ fn Tracer.evaluate_call(edit self, id: ExprId, is_result_used: Bool) -> Value {
     @evaluate(callee)
   }
 
+  // In `sys.exit(main())`, the exit code has no part in any figure.
+  if function.size == 1
+      and function.all(
+        each => @memory.kind(each) is :library(name) and known.takes_exit_code(name)
+      ) {
+    for argument in arguments { _ = @evaluate_call(argument.value, is_result_used: false) }
+    return @invoke(function, Invocation { origin: @origin(id) })
+  }
+
   @invoke(function, Invocation { ..@evaluate_arguments(arguments, @origin(id)), is_result_used })
 }
 
@@ -140,6 +149,9 @@ fn Tracer.decorate(edit self, take value: Value, decorators: [ExprId]) -> Value 
   value
 }
 
+fn Tracer.is_sharing_calls(self) -> Bool { @calls.size >= most_separate_calls }
+fn Tracer.all_runs_in(edit self, call: CallId) -> Fact { @memory.ledger.fact(:all_runs, call) }
+
 // Returns the call that's known by this key, and adds it if it's new.
 fn Tracer.find_call(edit self, key: (Origin, ObjectId?), call: Call) -> CallId {
   id = @calls_by_site.get_or_insert(key, @calls.size)
@@ -177,7 +189,7 @@ fn Tracer.call_of(
     chain = @calls[id].caller
   }
 
-  is_shared = @calls.size >= most_separate_calls
+  is_shared = @is_sharing_calls()
   site: Origin = if is_shared { :statement(@frames[0].step) } else { origin }
   @find_call((site, function), Call { scope, fact: no_fact, enclosing, function, is_shared })
 }
@@ -243,13 +255,17 @@ fn Tracer.run_call(edit self, id: CallId, code: Code) {
   caller = @current()
   @memory.ledger.need(caller, @calls[id].fact)
   @memory.ledger.need(@calls[id].fact, caller)
+  @memory.ledger.need(@all_runs_in(@frame().call), @all_runs_in(id))
   if @calls[id].is_running {
     @calls[id].is_recursive = true
     return
   }
 
   if @calls[id].is_shared and @calls[id].last_start == (@memory.version(), @top_level_writes) {
-    return
+    // Tracing it again would teach nothing, except to a `try` that's been entered since.
+    @switch_to(@all_runs_in(id))
+    @note_risk()
+    return @switch_to(caller)
   }
 
   @calls[id].is_running = true
@@ -269,6 +285,7 @@ fn Tracer.run_call(edit self, id: CallId, code: Code) {
 
 fn Tracer.enter(edit self, call: CallId) {
   @calls[call].run_count += 1
+  @memory.ledger.need(@all_runs_in(@frame().call), @all_runs_in(call))
   @frames.push(Frame { call, state: @empty_state(@calls[call].scope), step: @frame().step })
 }
 

@@ -1,26 +1,28 @@
 // Traces statements, and the conditions and jumps that decide whether they run.
 part of trace
 
-type RegionKind = whole_loop | turn | function
+type RegionKind = whole_loop | turn | function | after_risks
 
 // A stretch of code that a jump can leave early. Whatever is traced after that jump, and before the
 // region ends, only runs if the jump wasn't taken, so it relies on it.
 data Region {
   kind: RegionKind,
   place: Fact,
+  depth: Size,                  // how many frames there were when it began
   latest_jump: Fact = no_fact,  // which relies on the ones before it
   arrivals: State = State {},   // the variables, as the jumps left them
 }
 
 fn Tracer.open_region(edit self, kind: RegionKind, run: Fact) {
   place = @memory.ledger.fact(:exit, run, Int(kind))
-  @regions.push(Region { kind, place })
+  @regions.push(Region { kind, place, depth: @frames.size })
 }
 
 fn Tracer.close_region(edit self) -> Region { @regions.pop() else panic("a region is open") }
 
 fn Tracer.rely_on_jumps(edit self) {
   for region in @regions { @memory.ledger.rely_on(region.latest_jump) }
+  @rely_on_risks()
 }
 
 fn Tracer.jump_out_of(edit self, kind: RegionKind) {
@@ -52,12 +54,17 @@ fn Tracer.begin(edit self, id: StepId) -> ignorable Fact {
 
   // A kept statement runs in every call that's kept, so it has to work in all of them.
   @memory.ledger.need_if_both(id, @calls[call].fact, run)
+  @memory.ledger.need(@all_runs_in(call), run)
   @rely_on_jumps()
+  if @may_raise(id) { @note_risk() }
   run
 }
 
 // Ends a statement's own part, which for a block is its header.
-fn Tracer.finish(edit self, id: StepId) { @look_at_figure(id) }
+fn Tracer.finish(edit self, id: StepId) {
+  @rely_on_risks()  // A helper that it called may have raised.
+  @look_at_figure(id)
+}
 
 fn Tracer.run_step(edit self, id: StepId) {
   run = @begin(id)
@@ -70,6 +77,10 @@ fn Tracer.run_step(edit self, id: StepId) {
       @finish(id)
       @jump_out_of(:function)
     }
+    :try_block => @run_try(id, run)
+    :with_block(items) => @run_with(id, run, items)
+    :match_block(subject) => @run_match(id, run, subject)
+    :raise_error(parts) => @run_raise(id, parts)
     :break_loop => {
       @finish(id)
       @jump_out_of(:whole_loop)
@@ -105,6 +116,10 @@ fn Tracer.run_simple(edit self, id: StepId) {
       @assign(target, @decorate(@make_function(:step(id)), decorators))
     :imports(imports) => for each in imports { @run_import(each) }
     :import_all(module) => @run_import_all(module)
+    :assertion(parts) => {
+      for part in parts { @test(part) }
+      @note_stop("AssertionError")
+    }
     :declare_global(_) | :declare_nonlocal(_) | :nothing => {}
     else => panic("this statement isn't traced yet")
   }
@@ -119,6 +134,33 @@ fn Tracer.run_branch(edit self, id: StepId, run: Fact, test: ExprId) {
   @run_clause(id, :else_if)
   @run_clause(id, :otherwise)
   @join_into_frame(after_body, run)
+}
+
+fn Tracer.run_match(edit self, id: StepId, run: Fact, subject: ExprId) {
+  parts = @inspect(@evaluate(subject)).union(scalar())
+  captured = parts.union(@new_object(:mapping, @origin(subject), parts))
+  @finish(id)
+
+  // A `match` has to have a case, and a case is only tried if those before it fail.
+  cases = @script.steps[id].children
+  @memory.ledger.need(id, cases[0])
+  var after = State {}
+  for at, case in cases {
+    :match_case(captures, tests) = @script.steps[case].action else panic("it's in a match")
+    if at > 0 { @memory.ledger.need(case, cases[at - 1]) }
+    @begin(case)
+    for capture in captures {
+      @maybe_write_variable(@scopes.variable_at[capture], captured)
+    }
+
+    for test in tests { @test(test) }
+    @finish(case)
+    unmatched = @frame().state
+    @run_clause(case, :body)
+    after.join(edit @memory, replace(edit @frame().state, unmatched), run)
+  }
+
+  @join_into_frame(after, run)
 }
 
 fn Tracer.run_while(edit self, id: StepId, run: Fact, test: ExprId) {

@@ -10,6 +10,7 @@ part iterators
 part builtins
 part methods
 part files
+part errors
 
 import ../known
 import ../ledger { no_fact }
@@ -19,7 +20,8 @@ import ../memory {
 import ../needs { Fact, Rule }
 import ../scopes { Scopes, ScopeId, VariableId, module_scope }
 import ../syntax {
-  Argument, Clause, Comprehension, Entry, ExprId, Import, Script, Signature, StepId,
+  Argument, Clause, Comprehension, Entry, ExprId, Import, Script, Signature, StepId, WithItem,
+  listed,
 }
 
 // The variable that's asked about, just after a statement.
@@ -46,6 +48,8 @@ type Tracer {
   advancing: Value = Set(),
   files: Map<Text, ObjectId> = Map(),  // those that may be written, by their names' endings
   regions: List<Region> = [],
+  attempts: List<Attempt> = [],
+  fatal_risks: List<Fact> = [],  // what may have led to each running handler that ends the script
   loop_heads: Map<Fact, State> = Map(),
 }
 
@@ -86,6 +90,8 @@ fn Tracer.look_at_figure(edit self, id: StepId) {
   step = @script.steps[id]
   @memory.ledger.rely_on(if step.children.is_empty() { step.parent else no_fact } else { id })
   @rely_on_jumps()
+  @memory.rely_on_changes(@record_of(:recoveries))
+  @rely_on_checks()
 
   // These libraries' settings change what plain arithmetic and formatting give.
   for library in ["decimal", "locale"] { @inspect(only(@library_state(library))) }

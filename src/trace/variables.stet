@@ -68,7 +68,7 @@ fn Tracer.cell_of(edit self, id: VariableId) -> ObjectId {
 // The frame that has the very variables which the running code sees of this call. There's none if
 // the code may be a closure that's left over from an earlier run of it.
 fn Tracer.frame_of(self, owner: CallId) -> Size? {
-  is_only_run = owner == 0 or (@calls[owner].run_count == 1 and @calls.size < most_separate_calls)
+  is_only_run = owner == 0 or (@calls[owner].run_count == 1 and not @is_sharing_calls())
   for at in reverse 0..@frames.size {
     frame = @frames[at]
     if frame.call == owner {
@@ -104,6 +104,12 @@ fn Tracer.write_variable(edit self, id: VariableId, value: Value) {
   if @frames.size == 1 { @top_level_writes += 1 }
   binding = Frozen.of(Binding { source: @current(), holds: value })
   position = variable.position
+  for edit attempt in @attempts {
+    if attempt.depth == @frames.size {
+      attempt.arrivals.admit(edit @memory, position, binding, attempt.place)
+    }
+  }
+
   @frame().state.variables[position] = binding
 }
 

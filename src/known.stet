@@ -72,6 +72,15 @@ pub table Behavior | names: Str {
 
   exiting          | "sys.exit os._exit builtins.exit builtins.quit"
 
+  // These have to do with classes.
+  recording        | "dataclasses.dataclass"
+  naming_fields    | "collections.namedtuple"
+  property         | "builtins.property"
+  static_method    | "builtins.staticmethod"
+  class_method     | "builtins.classmethod"
+  super            | "builtins.super"
+  typing           | "builtins.type"
+
   // It returns a decorator that leaves a function as it is, or is one.
   wrapping         | "functools.wraps"
   unchanging       | "<identity> abc.abstractmethod"

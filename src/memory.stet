@@ -35,14 +35,24 @@ pub type Kind =
   | iterator(Flavor, Int)  // with its number of sources
   | generator(Code, Int)  // with its call
   | method(ObjectId, Text)  // of a builtin object
+  | class(Int?)  // with its statement, unless a library made it
+  | instance(ObjectId)
+  | bound(ObjectId, ObjectId)  // a function and its `self`
+  | wrapped(Wrapper, ObjectId)
+  | super(ObjectId)
   | function(Code, Int)  // with the call that defined it
 
 pub type Flavor = plain | numbered | zipped | mapped | filtered | paired | parsed
+pub type Wrapper = property | static_method | class_method
 pub type Code = step(Int) | expression(Int)
 
 pub fn Kind.is_immutable(self) -> Bool { self is :scalar | :text(_) | :ending(_) }
 pub fn Kind.is_lazy(self) -> Bool { self is :iterator(_, _) | :generator(_, _) | :stream }
-pub fn Kind.is_callable(self) -> Bool { self is :function(_, _) | :method(_, _) | :library(_) }
+
+pub fn Kind.is_callable(self) -> Bool {
+  self is :function(_, _) | :bound(_, _) | :class(_) | :method(_, _) | :library(_)
+}
+
 pub fn Kind.is_container(self) -> Bool { self is :sequence | :tuple | :mapping }
 
 // What an object was made by, which tells it apart from others of its kind.

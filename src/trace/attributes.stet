@@ -8,6 +8,11 @@ fn Tracer.load_attribute(edit self, owner: Value, name: Str) -> Value {
       :scalar | :text(_) | :ending(_) | :cell => scalar()
       :library(library) => @library_member("{library}.{name}")
       :opaque => @touch(id)
+
+      :class(_) if name is "__dict__" | "_make" => @call_unknown(only(id), :derived(id))
+      :class(_) => @class_attribute(id, id, name)
+      :instance(class) => @instance_attribute(id, class, name)
+      :super(owner_id) => @super_attribute(owner_id, name)
       :function(_, _) => @memory.load_field(id, name).union(scalar())
       :sequence | :tuple | :mapping => @method(id, name)
       :iterator(:parsed, _) => @items(only(id))  // A CSV reader's `fieldnames` reads a row.
@@ -15,7 +20,8 @@ fn Tracer.load_attribute(edit self, owner: Value, name: Str) -> Value {
         @memory.rely_on_changes(id)
         @method(id, name).union(scalar())
       }
-      :iterator(_, _) | :generator(_, _) | :method(_, _) => @call_unknown(only(id), :derived(id))
+      :iterator(_, _) | :generator(_, _) | :method(_, _) | :bound(_, _) | :wrapped(_, _) =>
+        @call_unknown(only(id), :derived(id))
     })
   }
 
@@ -49,7 +55,7 @@ fn Tracer.store_attribute(edit self, owner: Value, name: Str, value: Value, orig
   for id in @memory.roots(owner) {
     match @memory.kind(id) {
       :scalar | :text(_) | :ending(_) | :cell => {}
-      :function(_, _) => @memory.store(id, name, value)
+      :function(_, _) | :class(_) | :instance(_) => @memory.store(id, name, value)
       :library(library) =>
         _ = @call_unknown(only(@library_state("{library}.{name}")).union(value), origin)
       else => _ = @call_unknown(only(id).union(value), origin)

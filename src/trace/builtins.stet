@@ -72,6 +72,21 @@ fn Tracer.call_library(edit self, name: Str, invocation: Invocation) -> Value {
       @note_stop("SystemExit")
       scalar()
     }
+    :recording => {
+      @records.add_all(first)
+      if first.is_empty() { @library(name) } else { first }  // As in `@dataclass(frozen=True)`.
+    }
+    :naming_fields => {
+      @inspect(invocation.all())
+      class = @new_object(:class(none), origin, @items(invocation.keyword("defaults")))
+      @records.add_all(class)
+      class
+    }
+    :property => @wrap_member(:property, invocation)
+    :static_method => @wrap_member(:static_method, invocation)
+    :class_method => @wrap_member(:class_method, invocation)
+    :super => @call_super(invocation)
+    :typing => @type_of(invocation)
     :wrapping => @library(known.identity)
     :unchanging => first
   }

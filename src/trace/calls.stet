@@ -45,6 +45,10 @@ fn Invocation.last_argument(self) -> Value {
   if @spread.is_empty() { @positional.last() else scalar() } else { scalar() }
 }
 
+fn Invocation.with_self(self, owner: ObjectId) -> Invocation {
+  Invocation { ..self, positional: [only(owner)] + @positional }
+}
+
 fn Tracer.evaluate_arguments(edit self, arguments: [Argument], origin: Origin) -> Invocation {
   var invocation = Invocation { origin }, has_spread = false
   for argument in arguments {
@@ -98,6 +102,8 @@ fn Tracer.invoke(edit self, callee: Value, invocation: Invocation) -> Value {
         @memory.fill(@arguments_of(call), none, invocation.all())
         @resume(id, code, call)
       }
+      :class(_) => @instantiate(id, invocation)
+      :bound(function, owner) => @invoke(only(function), invocation.with_self(owner))
       :method(receiver, name) => @call_method(receiver, name, invocation)
 
       // As from `operator.itemgetter`, or `"{}".format` with no call.

@@ -40,8 +40,9 @@ fn Tracer.keys_of(self, value: Value) -> List<Text?> {
 // Reads an object, and returns what it leads to.
 fn Tracer.contents(edit self, id: ObjectId) -> Value {
   match @memory.kind(id) {
-    :scalar | :text(_) | :ending(_) | :library(_) | :cell | :function(_, _) => Value()
-    :sequence | :tuple | :mapping | :iterator(_, _) | :generator(_, _) | :stream =>
+    :scalar | :text(_) | :ending(_) | :library(_) | :cell => Value()
+    :function(_, _) | :class(_) | :bound(_, _) | :wrapped(_, _) | :super(_) => Value()
+    :sequence | :tuple | :mapping | :iterator(_, _) | :generator(_, _) | :stream | :instance(_) =>
       @memory.load(id, none)
     :opaque => @touch(id)
     :method(receiver, _) => only(receiver)
@@ -57,7 +58,9 @@ fn Tracer.glance(edit self, value: Value) {
 fn Tracer.inspect(edit self, value: Value) -> ignorable Value {
   var seen = Value(), waiting = @as_data(value).keys()
   while waiting.pop() is some(id) {
-    if seen.add(id) { waiting.extend(@as_data(@contents(id)).keys()) }
+    if not seen.add(id) { continue }
+    if @memory.kind(id) is :instance(class) { @describe(id, class) }
+    waiting.extend(@as_data(@contents(id)).keys())
   }
 
   seen
@@ -70,7 +73,7 @@ fn Tracer.items(edit self, value: Value) -> Value {
   for id in @as_data(value) {
     found.add_all(match @memory.kind(id) {
       :scalar | :text(_) | :ending(_) => scalar()
-      :sequence | :tuple => @memory.load(id, none)
+      :sequence | :tuple | :instance(_) => @memory.load(id, none)
       :mapping => @memory.load(id, none).union(scalar())
       :opaque => {
         // It may be an iterator, which the loop uses up, unless a library keeps it under a name.
@@ -111,7 +114,7 @@ fn Tracer.load_item(edit self, container: Value, key: Value) -> Value {
         if @memory.has_callbacks(id) { @add_missing_key(id, key) }
         found.add_all(@look_up_key(id, key))
       }
-      :sequence | :tuple => found.add_all(@memory.load(id, none))
+      :sequence | :tuple | :instance(_) => found.add_all(@memory.load(id, none))
       :opaque => found.add_all(@touch(id))
       else => {}  // Python would refuse to index it.
     }
@@ -137,7 +140,7 @@ fn Tracer.load_slice(edit self, container: Value, origin: Origin) -> Value {
   var found = Value()
   for id in @as_data(container) {
     found.add_all(match @memory.kind(id) {
-      :sequence | :tuple | :mapping => @copy_of(only(id), origin)
+      :sequence | :tuple | :mapping | :instance(_) => @copy_of(only(id), origin)
       else => @load_item(only(id), scalar())
     })
   }

@@ -120,8 +120,9 @@ fn Tracer.run_simple(edit self, id: StepId) {
       for part in parts { @test(part) }
       @note_stop("AssertionError")
     }
+    :define_class(_, _, _) => @run_class(id, @current())
     :declare_global(_) | :declare_nonlocal(_) | :nothing => {}
-    else => panic("this statement isn't traced yet")
+    else => panic("run_step has the blocks and the jumps")
   }
 }
 

@@ -11,11 +11,12 @@ part builtins
 part methods
 part files
 part errors
+part classes
 
 import ../known
 import ../ledger { no_fact }
 import ../memory {
-  Code, Flavor, Kind, Memory, ObjectId, Origin, Value, only, scalar, scalar_id, union_of,
+  Code, Flavor, Kind, Memory, ObjectId, Origin, Value, Wrapper, only, scalar, scalar_id, union_of,
 }
 import ../needs { Fact, Rule }
 import ../scopes { Scopes, ScopeId, VariableId, module_scope }
@@ -46,6 +47,7 @@ type Tracer {
   top_level_writes: Int = 0,
   calling_back: List<ObjectId> = [],
   advancing: Value = Set(),
+  records: Value = Set(),              // the classes whose constructors store their arguments
   files: Map<Text, ObjectId> = Map(),  // those that may be written, by their names' endings
   regions: List<Region> = [],
   attempts: List<Attempt> = [],

@@ -83,8 +83,14 @@ fn Tracer.entangle(edit self, value: Value, origin: Origin) -> ObjectId {
         waiting.extend(@files_named(only(id)).keys())
       }
       :method(receiver, _) => waiting.push(receiver)
-      :function(_, _) | :generator(_, _) => @memory.add_callback(whole, id)
-      :sequence | :tuple | :mapping | :iterator(_, _) | :stream | :opaque => {
+      :wrapped(_, inner) | :super(inner) => waiting.push(inner)
+      :function(_, _) | :bound(_, _) | :generator(_, _) => @memory.add_callback(whole, id)
+      :class(_) => {
+        @memory.add_callback(whole, id)
+        @memory.store(id, none, only(whole))
+      }
+      :sequence | :tuple | :mapping | :iterator(_, _) | :stream | :instance(_) | :opaque => {
+        if @memory.kind(id) is :instance(class) { @memory.add_callback(whole, class) }
         waiting.extend(@as_data(@memory.load(id, none)).keys())
         if @memory.kind(id) is :mapping { waiting.extend(@memory.callbacks(id).keys()) }
         whole = @memory.merge(whole, id)
@@ -104,7 +110,7 @@ fn Tracer.touch(edit self, id: ObjectId) -> Value {
     origin = Origin.statement(@current())
     @calling_back.push(id)
     @until_stable((edit tracer) => {
-      results = tracer.invoke(tracer.memory.callbacks(id), Invocation { origin, spread: only(id) })
+      results = tracer.run_callbacks(id, origin)
       _ = tracer.entangle(results.union(only(id)), :derived(id))
     })
 
@@ -112,6 +118,22 @@ fn Tracer.touch(edit self, id: ObjectId) -> Value {
   }
 
   @memory.load(id, none).union(only(@memory.root(id)))
+}
+
+// Returns what the callbacks give. A class gives its members, whose functions become callbacks too.
+fn Tracer.run_callbacks(edit self, id: ObjectId, origin: Origin) -> Value {
+  var results = Value()
+  for callback in @memory.callbacks(id) {
+    results.add_all(
+      if @memory.kind(callback) is :class(_) {
+        @members(@lineage(callback, ""), none)
+      } else {
+        @invoke(only(callback), Invocation { origin, spread: only(id) })
+      }
+    )
+  }
+
+  results
 }
 
 fn Tracer.call_unknown(edit self, received: Value, origin: Origin) -> Value {

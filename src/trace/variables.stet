@@ -85,6 +85,13 @@ fn Tracer.read_variable(edit self, id: VariableId) -> Value {
   variable = @scopes.variables[id]
   if not variable.is_shared and @frame_of(@owner_of(id)) is some(at) {
     binding = @frames[at].state.variables[variable.position]
+
+    // A class's body sees the global of the same name until it assigns its own.
+    if binding.source == no_fact and @scopes.all[variable.scope].kind is :class {
+      global = @scopes.all[module_scope].variables.get(variable.name) else return Set()
+      return @read_variable(global)
+    }
+
     @memory.ledger.rely_on(binding.source)
     return binding.holds
   }

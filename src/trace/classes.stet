@@ -1,0 +1,223 @@
+// The script's own classes. One that changes how Python treats its instances, as by defining
+// `__add__` or having a base from a library, is handed over to the rules for unknown code.
+part of trace
+
+const plain_special_names = ["__init__", "__post_init__", "__repr__", "__str__", "__slots__"]
+
+fn Tracer.bases_of(edit self, class: ObjectId) -> ObjectId { @memory.make(:cell, :derived(class)) }
+
+fn Tracer.run_class(edit self, id: StepId, run: Fact) {
+  :define_class(target, given, decorators) = @script.steps[id].action else panic("it's a class")
+  bases = @evaluate_arguments(given, @origin(target))
+  class = @memory.make(:class(id), @origin(target))
+  script_bases = bases.all().filter(base => @memory.kind(base) is :class(_))
+  @memory.fill(@bases_of(class), none, script_bases)
+  if bases.all().any(base => @memory.kind(base) is :library("typing.NamedTuple")) {
+    @records.add(class)
+  }
+
+  // A record's fields are its constructor's parameters.
+  if not given.is_empty() or not decorators.is_empty() {
+    for child in @script.steps[id].children {
+      if @script.steps[child].action is :annotate(_, _, _) { @memory.ledger.need(id, child) }
+    }
+  }
+
+  members = @run_class_body(id, run)
+  var is_plain = bases.keywords.is_empty() and bases.all().all(base => @is_plain_base(base))
+  for name, binding in members {
+    @switch_to(binding.source)
+    @memory.store(class, name, binding.holds)
+    is_special = name.starts_with("__")
+      and name.ends_with("__")
+      and not plain_special_names.any(each => each == name)
+    if is_special or binding.holds.any(member => @runs_script_code(member)) { is_plain = false }
+  }
+
+  @switch_to(run)
+  value = if is_plain {
+    only(class)
+  } else {
+    only(@entangle(bases.all().difference(script_bases).union(only(class)), :derived(class)))
+  }
+
+  @assign(target, @decorate(value, decorators))
+}
+
+fn Tracer.is_plain_base(self, base: ObjectId) -> Bool {
+  @memory.kind(base) is :class(_) | :library("builtins.object" | "abc.ABC" | "typing.NamedTuple")
+}
+
+fn Tracer.run_class_body(edit self, id: StepId, run: Fact) -> Map<Text, Binding> {
+  call = @inline_call(:step(id), :statement(run))
+  @memory.ledger.need(run, @calls[call].fact)
+  @memory.ledger.need(@calls[call].fact, run)
+  @enter(call)
+  @run_clause(id, :body)
+  state = @frame().state
+  @leave()
+
+  var members = Map<Text, Binding>()
+  for name, variable in @scopes.all[@calls[call].scope].variables {
+    // The body raises.
+    binding = state.variables.get(@scopes.variables[variable].position) else continue
+    if binding.source != no_fact { members[name] = binding }
+  }
+
+  members
+}
+
+fn Tracer.class_defines(self, class: ObjectId, name: Str) -> Bool {
+  :class(some(id)) = @memory.kind(class) else return false
+  @script.steps[id].children.any(child => {
+    @script.steps[child].action is :define_function(target, _, _)
+      and @script.name_at(target) == name
+  })
+}
+
+// The class and its bases, but not those above one that has a method of this name.
+fn Tracer.lineage(edit self, class: ObjectId, name: Str) -> Value {
+  var found = Value(), waiting: List<ObjectId> = [class]
+  while waiting.pop() is some(id) {
+    if found.add(id) and not @class_defines(id, name) {
+      waiting.extend(@memory.load_rest(@bases_of(id)).keys())
+    }
+  }
+
+  found
+}
+
+fn Tracer.members(edit self, classes: Value, name: Text?) -> Value {
+  var found = Value()
+  for class in classes { found.add_all(@memory.load(class, name)) }
+  found
+}
+
+// Turns members of a class into what an attribute of `owner` gives, which is it or an instance.
+fn Tracer.bind_members(edit self, members: Value, owner: ObjectId, class: ObjectId) -> Value {
+  var found = Value()
+  for member in members {
+    found.add_all(match @memory.kind(member) {
+      :function(_, _) if owner != class => only(@memory.make(:bound(member, owner), :anywhere))
+      :wrapped(:static_method, function) => only(function)
+      :wrapped(:class_method, function) => only(@memory.make(:bound(function, class), :anywhere))
+      :wrapped(:property, getter) if owner != class => {
+        @invoke(only(getter), Invocation {
+          origin: :statement(@current()),
+          positional: [only(owner)],
+        })
+      }
+      else => only(member)
+    })
+  }
+
+  found
+}
+
+fn Tracer.class_attribute(edit self, owner: ObjectId, class: ObjectId, name: Str) -> Value {
+  @bind_members(@members(@lineage(class, name), name), owner, class)
+}
+
+fn Tracer.is_record(edit self, class: ObjectId) -> Bool { @lineage(class, "").has_any(@records) }
+
+fn Tracer.instance_attribute(edit self, id: ObjectId, class: ObjectId, name: Str) -> Value {
+  if name == "__class__" { return only(class) }
+  if name is "__dict__" | "__setattr__" | "_replace" | "_asdict" {
+    return @call_unknown(only(id), :derived(id))
+  }
+
+  // A record's positional arguments may be any of its fields, but aren't its methods.
+  is_method = @lineage(class, name).any(each => @class_defines(each, name))
+  own = if is_method { @memory.load_field(id, name) } else { @memory.load(id, name) }
+  own.union(@class_attribute(id, class, name))
+}
+
+// Python's order of bases isn't worked out, so any other definition of the name may be the next.
+fn Tracer.super_attribute(edit self, owner: ObjectId, name: Str) -> Value {
+  class = match @memory.kind(owner) {
+    :instance(class) => class
+    :class(_) => owner
+    else => return @load_attribute(only(owner), name)
+  }
+
+  running = @calls[@frame().call].function
+  @bind_members(
+    @members(@lineage(class, ""), name).filter(member => member != running),
+    owner,
+    class,
+  )
+}
+
+fn Tracer.call_super(edit self, invocation: Invocation) -> Value {
+  owners = invocation.positional.get(1)
+    else @memory.load_field(@arguments_of(@frame().call), position_key(0))
+  var found = Value()
+  for owner in owners {
+    if @memory.kind(owner) is not :super(_) { found.add(@memory.make(:super(owner), :anywhere)) }
+  }
+
+  found
+}
+
+fn Tracer.instantiate(edit self, class: ObjectId, invocation: Invocation) -> Value {
+  id = @memory.make(:instance(class), invocation.origin)
+  _ = @invoke(@class_attribute(id, class, "__init__"), Invocation {
+    ..invocation,
+    is_result_used: false,
+  })
+
+  if not @is_record(class) { return only(id) }
+
+  @memory.fill(id, none, union_of(invocation.positional).union(invocation.spread))
+  for name, value in invocation.keywords { @memory.fill(id, name, value) }
+  for each in @lineage(class, "") {
+    :class(some(step)) = @memory.kind(each) else continue
+    for child in @script.steps[step].children {
+      :annotate(target, _, some(_)) = @script.steps[child].action else continue
+      name = @script.last_name(target)
+      @memory.fill(id, name, @memory.load_field(each, name))
+    }
+  }
+
+  follow_up = Invocation {
+    origin: invocation.origin,
+    spread: invocation.all(),
+    is_result_used: false,
+  }
+
+  _ = @invoke(@class_attribute(id, class, "__post_init__"), follow_up)
+  only(id)
+}
+
+// Runs what printing an instance may run.
+fn Tracer.describe(edit self, id: ObjectId, class: ObjectId) {
+  for name in ["__str__", "__repr__"] {
+    _ = @invoke(@class_attribute(id, class, name), Invocation { origin: :statement(@current()) })
+  }
+}
+
+fn Tracer.wrap_member(edit self, wrapper: Wrapper, invocation: Invocation) -> Value {
+  if invocation.positional.size != 1 or not invocation.keywords.is_empty() {
+    return @call_unknown(invocation.all(), invocation.origin)
+  }
+
+  var found = Value()
+  for function in invocation.positional[0] {
+    is_known = @memory.kind(function) is :function(_, _)
+    found.add(
+      if is_known { @memory.make(:wrapped(wrapper, function), :anywhere) } else { function }
+    )
+  }
+
+  found
+}
+
+// As `type(value)`. A builtin type is taken as a constant.
+fn Tracer.type_of(edit self, invocation: Invocation) -> Value {
+  if invocation.positional.size != 1 { return @call_unknown(invocation.all(), invocation.origin) }
+  Set.of(@memory.roots(invocation.positional[0]).map(id => match @memory.kind(id) {
+    :instance(class) => class
+    :opaque => id
+    else => scalar_id
+  }))
+}

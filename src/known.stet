@@ -81,6 +81,8 @@ pub table Behavior | names: Str {
   super            | "builtins.super"
   typing           | "builtins.type"
 
+  reflecting       | "builtins.eval builtins.exec builtins.globals builtins.locals builtins.vars"
+
   // It returns a decorator that leaves a function as it is, or is one.
   wrapping         | "functools.wraps"
   unchanging       | "<identity> abc.abstractmethod"

@@ -35,6 +35,9 @@ pub data Scopes {
   // Keeping the first statement of a pair without the second would change what a name means, or
   // turn a generator into a plain function.
   ties: List<(StepId, StepId)> = [],
+
+  // The script reaches variables by names that it works out, so any may be used from anywhere.
+  is_reflective: Bool = false,
 }
 
 // Returns the variable that a name means in a scope, and the declarations that make it so.
@@ -95,6 +98,12 @@ pub fn of(script: Script) -> Scopes {
     survey.scopes.around_step.push(scope)
     survey.visit_step(script, Place { step: id, scope })
   }
+
+  survey.scopes.is_reflective = script.expressions.any(expression => match expression {
+    :name("eval" | "exec" | "globals" | "locals") => true
+    :call(callee, []) => script.expressions[callee] is :name("vars")
+    else => false
+  })
 
   resolve(script, survey.mentions, survey.scopes)
 }

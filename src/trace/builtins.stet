@@ -87,6 +87,9 @@ fn Tracer.call_library(edit self, name: Str, invocation: Invocation) -> Value {
     :class_method => @wrap_member(:class_method, invocation)
     :super => @call_super(invocation)
     :typing => @type_of(invocation)
+    :reflecting if name == "builtins.vars" and not invocation.positional.is_empty() =>
+      @call_unknown(invocation.all(), origin)
+    :reflecting => @reflect(invocation, may_assign: name != "builtins.eval")
     :wrapping => @library(known.identity)
     :unchanging => first
   }

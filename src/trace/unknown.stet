@@ -150,3 +150,24 @@ fn Tracer.call_remembering(edit self, name: Str, invocation: Invocation) -> Valu
   @memory.store(state, none, result)
   result
 }
+
+// `eval` and its like are unknown calls that receive every variable in sight.
+fn Tracer.reflect(edit self, invocation: Invocation, may_assign: Bool) -> Value {
+  var cells = Value(), scope: ScopeId? = @calls[@frame().call].scope
+  while scope is some(at) {
+    for name, variable in copy @scopes.all[at].variables {
+      if not (known.is_builtin(name) and @scopes.is_unassigned(variable)) {
+        cells.add(@cell_of(variable))
+      }
+    }
+
+    scope = @scopes.all[at].parent
+  }
+
+  result = @call_unknown(@members(cells, none).union(invocation.all()), invocation.origin)
+  if may_assign {
+    for cell in cells { @memory.store(cell, none, result) }
+  }
+
+  result
+}

@@ -84,3 +84,10 @@ test "a future import changes what the rest means" {
 test "a loop that walks a library's attributes ends" {
   expect mistakes("x", "import plant as x\nwhile x:\n  x = x.next\nx  # drop") == []
 }
+
+test "eval may read any variable, and exec may assign any" {
+  expect mistakes("x", "a = 1\nb = 2\nx = eval('a')\nc = 3  # drop here") == []
+  expect mistakes("x", "def f():\n  exec('x = 2', globals())\nx = 1\nf()\nx  # drop") == []
+  expect mistakes("x", "x = 1\nglobals()['x'] = 2\nx  # drop") == []
+  expect mistakes("x", "a = 1  # drop\nx = vars(mystery())") == []
+}

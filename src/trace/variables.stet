@@ -83,7 +83,9 @@ fn Tracer.frame_of(self, owner: CallId) -> Size? {
 
 fn Tracer.read_variable(edit self, id: VariableId) -> Value {
   variable = @scopes.variables[id]
-  if not variable.is_shared and @frame_of(@owner_of(id)) is some(at) {
+  is_in_frame = not variable.is_shared
+    and (not @scopes.is_reflective or @scopes.all[variable.scope].kind is :class)
+  if is_in_frame and @frame_of(@owner_of(id)) is some(at) {
     binding = @frames[at].state.variables[variable.position]
 
     // A class's body sees the global of the same name until it assigns its own.
@@ -103,7 +105,7 @@ fn Tracer.write_variable(edit self, id: VariableId, value: Value) {
   variable = @scopes.variables[id]
 
   // The figure may be looked at from a helper that doesn't mention it.
-  if variable.is_captured or variable.name == @question.name {
+  if variable.is_captured or @scopes.is_reflective or variable.name == @question.name {
     @memory.store(@cell_of(id), none, value)
   }
 

@@ -1,6 +1,8 @@
 // What's known about Python's own functions and about common libraries. A builtin is named as in
 // `builtins.len`.
 
+import ./inputs { InputKind }
+
 pub table Behavior | names: Str {
   // It may change what it's given, and its library may remember the call.
   unknown          | """
@@ -83,6 +85,7 @@ pub table Behavior | names: Str {
 
   reflecting       | "builtins.eval builtins.exec builtins.globals builtins.locals builtins.vars"
 
+  prompting        | "builtins.input"
   // It returns a decorator that leaves a function as it is, or is one.
   wrapping         | "functools.wraps"
   unchanging       | "<identity> abc.abstractmethod"
@@ -132,6 +135,19 @@ pub table PathMethod | names: Str {
   renaming           | "rename mkdir rmdir"
 }
 
+// The names that bring something other than a file into the script.
+table Source   | kind: InputKind | names: Str {
+  environment  | :environment    | "os.environ os.getenv"
+  command_line | :command_line   | "sys.argv argparse.ArgumentParser"
+  keyboard     | :keyboard       | "builtins.input sys.stdin"
+  random       | :random         | "random secrets uuid numpy.random"
+  clock        | :clock          | """
+    datetime.datetime.now datetime.datetime.today datetime.datetime.utcnow datetime.date.today
+    time.time time.time_ns time.localtime time.gmtime time.strftime time.monotonic time.perf_counter
+    pandas.Timestamp.now pandas.Timestamp.today
+    """
+}
+
 fn by_name<T: Copy>(rows: [T], names: fn(T) -> Text) -> Map<Text, T> {
   var index = Map<Text, T>()
   for row in rows {
@@ -145,6 +161,8 @@ const behaviors: Map<Text, Behavior> = by_name(Behavior.all, row => row.names)
 const methods: Map<Text, Method> = by_name(Method.all, row => row.names)
 
 const path_methods: Map<Text, PathMethod> = by_name(PathMethod.all, row => row.names)
+
+const sources: Map<Text, Source> = by_name(Source.all, row => row.names)
 
 // Looks up a dotted name, or else the longest start of it that's listed.
 fn look_up<T: Copy>(index: Map<Text, T>, name: Str) -> T? {
@@ -172,6 +190,7 @@ pub fn takes_exit_code(name: Str) -> Bool {
   behavior_of(name) is :exiting or name == "builtins.SystemExit"
 }
 
+pub fn source_of(name: Str) -> InputKind? { look_up(sources, name)?.kind }
 pub fn method_of(name: Str) -> Method { methods.get(name) else :other }
 pub fn path_method_of(name: Str) -> PathMethod? { path_methods.get(name) }
 

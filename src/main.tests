@@ -7,6 +7,9 @@ const shortened = """
   # Where copper comes from
   #
   # Its value after line 4 of in.py needs 2 of the 4 statements.
+  #
+  # Inputs:
+  #   fixed in script  line 1  ore = 900
 
   ore = 900  # line 1: t
   copper = ore * 0.01  # line 3

@@ -50,7 +50,7 @@ pub fn Kind.is_immutable(self) -> Bool { self is :scalar | :text(_) | :ending(_)
 pub fn Kind.is_lazy(self) -> Bool { self is :iterator(_, _) | :generator(_, _) | :stream }
 
 pub fn Kind.is_callable(self) -> Bool {
-  self is :function(_, _) | :bound(_, _) | :class(_) | :method(_, _) | :library(_)
+  self is :function(_, _) | :bound(_, _) | :class(_) | :method(_, _)
 }
 
 pub fn Kind.is_container(self) -> Bool { self is :sequence | :tuple | :mapping }

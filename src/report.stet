@@ -1,7 +1,9 @@
 // The words that the user reads.
 import printf
+import unicode
 import ./excerpt { Mark }
-import ./slice { Slice }
+import ./inputs { Input }
+import ./slice { Slice, UnknownCall }
 import ./syntax { Python, Script }
 
 // Returns the shortened script, below a comment that says what it is.
@@ -16,6 +18,8 @@ pub fn shortened(script: Script, file_name: Str, cut: Slice) -> Text {
     "Its value after line {cut.figure.line} of {file_name} needs {cut.kept.size} of the "
       + "{script.steps.size.with_noun("statement", "statements")}.",
   ]
+    + section("Inputs", input_rows(cut.inputs))
+    + assumptions(cut.unknown_calls)
 
   body = excerpt.write(script, cut.kept, Mark { step: cut.step, name: cut.figure.name })
   text = "{as_comment(heading)}\n{body}"
@@ -25,4 +29,20 @@ pub fn shortened(script: Script, file_name: Str, cut: Slice) -> Text {
 
 fn as_comment(lines: [Text]) -> Text {
   lines.map(line => "# {printf.replace_control_chars(line)}".trim_end() + "\n").join("")
+}
+
+// A title and a table, after a blank line.
+fn section(title: Str, rows: [List<Text>]) -> List<Text> {
+  if rows.is_empty() { return ["", "{title}: none"] }
+  ["", "{title}:"] + unicode.format_table(rows, []).lines().map(line => "  {line}")
+}
+
+fn input_rows(inputs: [Input]) -> List<List<Text>> {
+  inputs.map(input => [input.kind.title, "line {input.line}", input.name])
+}
+
+fn assumptions(calls: [UnknownCall]) -> List<Text> {
+  if calls.is_empty() { return [] }
+  rows: List<List<Text>> = calls.map(call => ["line {call.line}", call.callee])
+  section("Unknown calls, assumed to change what they receive", rows)
 }

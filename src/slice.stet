@@ -1,5 +1,7 @@
 // Chooses the statements that can influence a figure.
+import ./inputs { Input }
 import ./needs { Fact, Rule }
+import ./scopes
 import ./syntax { Script, StepId }
 import ./trace/trace { Question }
 
@@ -20,7 +22,15 @@ pub Figure is FromText {
   }
 }
 
-pub data Slice { figure: Figure, step: StepId, kept: Set<StepId> }
+pub data Slice {
+  figure: Figure,
+  step: StepId,
+  kept: Set<StepId>,
+  inputs: List<Input>,
+  unknown_calls: List<UnknownCall>,  // those that were assumed to change something
+}
+
+pub data UnknownCall { line: Int, callee: Text }
 
 pub table Problem | message: Str {
   no_statement    | "there's no statement on that line"
@@ -44,7 +54,8 @@ pub fn of(script: Script, figure: Figure) -> Slice {
   step = script.steps.find_last_where(each => each.line <= figure.line <= each.last_line)
     else fail BadFigure { figure, problem: :no_statement }
 
-  traced = trace.of(script, Question { name: figure.name, step })
+  found = scopes.of(script)
+  traced = trace.of(script, found, Question { name: figure.name, step })
   match traced.outcome {
     :answered => {}
     :never_reached => fail BadFigure { figure, problem: :never_reached }
@@ -52,7 +63,23 @@ pub fn of(script: Script, figure: Figure) -> Slice {
   }
 
   facts = needed_facts(script, traced.goal, traced.rules)
-  Slice { figure, step, kept: facts.filter(fact => fact < script.steps.size) }
+  kept = facts.filter(fact => fact < script.steps.size)
+  (outside, unknown_calls) = sort_notes(script, traced.notes.filter(note => facts.has(note.fact)))
+  listed = inputs.arrange(outside + inputs.constants(script, found, kept))
+  Slice { figure, step, kept, inputs: listed, unknown_calls }
+}
+
+fn sort_notes(script: Script, notes: [trace.Note]) -> (List<Input>, List<UnknownCall>) {
+  var outside = List<Input>(), calls = Set<UnknownCall>()
+  for note in notes {
+    line = script.steps[note.step].line
+    match note.finding {
+      :input(kind, name) => outside.push(Input { kind, name, line })
+      :unknown_call(callee) => calls.add(UnknownCall { line, callee })
+    }
+  }
+
+  (outside, calls.keys().sorted_by(call => call.line))
 }
 
 fn needed_facts(script: Script, goal: Fact, take rules: List<Rule>) -> Set<Fact> {

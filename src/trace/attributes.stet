@@ -8,7 +8,6 @@ fn Tracer.load_attribute(edit self, owner: Value, name: Str) -> Value {
       :scalar | :text(_) | :ending(_) | :cell => scalar()
       :library(library) => @library_member("{library}.{name}")
       :opaque => @touch(id)
-
       :class(_) if name is "__dict__" | "_make" => @call_unknown(only(id), :derived(id))
       :class(_) => @class_attribute(id, id, name)
       :instance(class) => @instance_attribute(id, class, name)

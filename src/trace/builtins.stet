@@ -4,9 +4,10 @@ part of trace
 fn Tracer.call_library(edit self, name: Str, invocation: Invocation) -> Value {
   origin = invocation.origin
   first = invocation.argument(0)
+  @note_library_call(name, invocation)
   match known.behavior_of(name) {
     :unknown => @call_remembering(name, invocation)
-    :forgetful => @call_unknown(invocation.all(), origin)
+    :forgetful => @call_foreign(invocation, Set())
     :computing => @compute(invocation.all())
     :summarizing => @compute(invocation.all().union(@items(invocation.all())))
     :parsing => @parse(invocation)
@@ -48,14 +49,17 @@ fn Tracer.call_library(edit self, name: Str, invocation: Invocation) -> Value {
     }
     :probing => {
       @read_files(first)
+      @note_named(:file, first)
       @compute(invocation.all())
     }
     :browsing => {
       @read_files(scalar())
+      @note_named(:folder, first)
       @parse(invocation).union(@scan(invocation))
     }
     :loading => {
       @read_files(first)
+      @note_named(:file, first)
       @call_unknown(invocation.all().filter(id => not @looks_like_file(id)), origin)
     }
     :changing_files => {
@@ -90,6 +94,11 @@ fn Tracer.call_library(edit self, name: Str, invocation: Invocation) -> Value {
     :reflecting if name == "builtins.vars" and not invocation.positional.is_empty() =>
       @call_unknown(invocation.all(), origin)
     :reflecting => @reflect(invocation, may_assign: name != "builtins.eval")
+    :prompting => {
+      @inspect(invocation.all())
+      @use_up(@library_state("sys.stdin"))
+      scalar()
+    }
     :wrapping => @library(known.identity)
     :unchanging => first
   }
@@ -112,11 +121,10 @@ fn Tracer.plain_data(edit self, origin: Origin) -> Value {
 // A function among the arguments, as in `re.sub`, may be given any part of what's parsed.
 fn Tracer.parse(edit self, invocation: Invocation) -> Value {
   arguments = invocation.all()
-  @inspect(
-    @items(arguments.filter(id => @memory.kind(id).is_lazy() or @memory.kind(id) is :opaque))
-  )
+  data = @as_data(arguments)
+  @inspect(@items(data.filter(id => @memory.kind(id).is_lazy() or @memory.kind(id) is :opaque)))
   parsed = @plain_data(invocation.origin)
-  hooks = arguments.filter(id => @memory.kind(id).is_callable())
+  hooks = data.filter(id => @memory.kind(id).is_callable())
   made = if hooks.is_empty() { Set() } else { @call_back(hooks, parsed.union(@inspect(arguments))) }
   @inspect(arguments.union(made))
   @new_object(:mapping, invocation.origin, made).union(parsed).union(made)

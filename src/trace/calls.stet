@@ -27,6 +27,7 @@ const any_keyword = "**"
 
 data Invocation {
   origin: Origin,
+  callee: Text = "",  // as the script spells it, unless a library makes the call
   positional: List<Value> = [],
   keywords: Map<Text, Value> = Map(),
   spread: Value = Set(),  // what may go to any parameter, as from `*args`
@@ -87,7 +88,12 @@ fn Tracer.evaluate_call(edit self, id: ExprId, is_result_used: Bool) -> Value {
     return @invoke(function, Invocation { origin: @origin(id) })
   }
 
-  @invoke(function, Invocation { ..@evaluate_arguments(arguments, @origin(id)), is_result_used })
+  spelling = @script.dotted_name(callee) else "(...).{@script.last_name(callee)}"
+  @invoke(function, Invocation {
+    ..@evaluate_arguments(arguments, @origin(id)),
+    callee: spelling,
+    is_result_used,
+  })
 }
 
 fn Tracer.invoke(edit self, callee: Value, invocation: Invocation) -> Value {
@@ -96,7 +102,7 @@ fn Tracer.invoke(edit self, callee: Value, invocation: Invocation) -> Value {
     found.add_all(match @memory.kind(id) {
       :function(code, enclosing) => @call_function(id, code, enclosing, invocation)
       :library(name) => @call_library(name, invocation)
-      :opaque => @call_unknown(invocation.all().union(only(id)), invocation.origin)
+      :opaque => @call_foreign(invocation, only(id))
       :generator(code, call) => {
         // Only unknown code gets here, and it may send the generator anything that it has.
         @memory.fill(@arguments_of(call), none, invocation.all())

@@ -59,10 +59,15 @@ fn Tracer.is_read_only(self, mode: Value) -> Bool {
   mode.all(id => @memory.kind(id) is :text("r" | "rb" | "rt"))
 }
 
+fn Tracer.is_write_only(self, mode: Value) -> Bool {
+  not mode.is_empty() and mode.all(id => @memory.kind(id) is :text("w" | "wb" | "wt" | "x"))
+}
+
 fn Tracer.open_file(edit self, names: Value, mode: Value, invocation: Invocation) -> Value {
   @inspect(invocation.all())
   @read_files(names)
   modes = mode.union(invocation.keyword("mode"))
+  if not @is_write_only(modes) { @note_named(:file, names) }
   stream = @memory.make(:stream, invocation.origin)
   @memory.fill(stream, "name", @endings(names))
   if not @is_read_only(modes) {
@@ -117,9 +122,13 @@ fn Tracer.call_path_method(
     :joining => return @endings(invocation.last_argument())
     :listing => {
       @read_files(scalar())
+      @note_named(:folder, only(path))
       return @scan(invocation)
     }
-    :reading => @read_files(only(path))
+    :reading => {
+      @read_files(only(path))
+      @note_named(:file, only(path))
+    }
     :writing => @write_files(only(path))
     :renaming => @write_files(scalar())
   }

@@ -20,7 +20,7 @@ fn Tracer.call_method(edit self, receiver: ObjectId, name: Str, invocation: Invo
   }
 
   files = if known.is_saving_method(name) { @files_named(invocation.argument(0)) } else { Set() }
-  @call_unknown(union_of([invocation.all(), only(receiver), files]), invocation.origin)
+  @call_foreign(invocation, files.union(only(receiver)))
 }
 
 fn Tracer.call_scalar_method(edit self, name: Str, invocation: Invocation) -> Value {

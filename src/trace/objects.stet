@@ -104,10 +104,17 @@ fn Tracer.item_at(edit self, value: Value, position: Int) -> Value {
   found
 }
 
-fn Tracer.load_item(edit self, container: Value, key: Value) -> Value {
+fn Tracer.load_item(edit self, given: Value, key: Value) -> Value {
   @inspect(key)
+  environment = @library("os.environ")
+  if given == environment {
+    @note_named(:environment, key)
+    @memory.rely_on_changes(@library_state("os.environ"))
+    return scalar()
+  }
+
   var found = Value()
-  for id in @as_data(container) {
+  for id in @as_data(given) {
     match @memory.kind(id) {
       :scalar | :text(_) | :ending(_) => found.add(scalar_id)
       :mapping => {

@@ -12,7 +12,9 @@ part methods
 part files
 part errors
 part classes
+part findings
 
+import ../inputs { InputKind }
 import ../known
 import ../ledger { no_fact }
 import ../memory {
@@ -31,7 +33,7 @@ pub data Question { name: Text, step: StepId }
 pub type Outcome = answered | never_reached | no_value
 
 // The statements that the figure needs are those that `rules` lead to from `goal`.
-pub data Trace { outcome: Outcome, goal: Fact, rules: List<Rule> }
+pub data Trace { outcome: Outcome, goal: Fact, rules: List<Rule>, notes: List<Note> }
 
 data Frame { call: CallId, state: State, step: StepId = 0 }
 
@@ -53,10 +55,10 @@ type Tracer {
   attempts: List<Attempt> = [],
   fatal_risks: List<Fact> = [],  // what may have led to each running handler that ends the script
   loop_heads: Map<Fact, State> = Map(),
+  notes: Set<Note> = Set(),
 }
 
-pub fn of(script: Script, question: Question) -> Trace {
-  found = scopes.of(script)
+pub fn of(script: Script, found: Scopes, question: Question) -> Trace {
   var tracer = Tracer { script, scopes: found, question, memory: Memory.new(script.steps.size) }
   goal = tracer.memory.ledger.fact(:call, 0)
   tracer.calls.push(Call { scope: module_scope, fact: goal })
@@ -71,7 +73,12 @@ pub fn of(script: Script, question: Question) -> Trace {
   tracer.switch_to(goal)
   tracer.bind_builtins()
   tracer.run_block(script.body)
-  Trace { outcome: tracer.outcome, goal, rules: tracer.memory.ledger.all_rules() }
+  Trace {
+    outcome: tracer.outcome,
+    goal,
+    rules: tracer.memory.ledger.all_rules(),
+    notes: tracer.notes.keys(),
+  }
 }
 
 fn Tracer.frame(self) -> edit Frame { @frames[@frames.size - 1] }

@@ -23,17 +23,17 @@ fn Tracer.library_member(edit self, name: Str) -> Value {
 fn Tracer.as_data(edit self, value: Value) -> Value {
   var found = Value()
   for id in value {
-    found.add(@memory.root(match @memory.kind(id) {
-      :library(name) => if known.behavior_of(name) is :unknown {
-        @library_state(name)
-      } else {
-        scalar_id
-      }
-      else => id
-    }))
+    data = if @memory.kind(id) is :library(name) { @library_data(name) } else { id }
+    found.add(@memory.root(data))
   }
 
   found
+}
+
+fn Tracer.library_data(edit self, name: Str) -> ObjectId {
+  if known.behavior_of(name) is not :unknown { return scalar_id }
+  @note_library_data(name)
+  @library_state(name)
 }
 
 fn Tracer.run_import(edit self, each: Import) {
@@ -143,9 +143,10 @@ fn Tracer.call_unknown(edit self, received: Value, origin: Origin) -> Value {
 // The library's state changes, and later calls may read the objects that this one had.
 fn Tracer.call_remembering(edit self, name: Str, invocation: Invocation) -> Value {
   state = @library_state(name)
-  var received = invocation.all()
-  if @memory.has_callbacks(state) { received.add(state) }  // The name may be the script's own code.
-  result = @call_unknown(received, invocation.origin)
+  if not invocation.is_result_used { @note_unknown_call(invocation) }
+
+  // The name may have been given one of the script's own functions.
+  result = @call_foreign(invocation, if @memory.has_callbacks(state) { only(state) } else { Set() })
   @inspect(only(state))
   @memory.store(state, none, result)
   result

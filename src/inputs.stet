@@ -1,0 +1,92 @@
+// The things behind a figure that the kept statements don't work out for themselves.
+import ./scopes { Scopes }
+import ./syntax { ExprId, Script, StepId }
+
+// In the order that they're listed.
+pub table InputKind | title: Str {
+  file              | "file"
+  folder            | "folder listing"
+  environment       | "environment"
+  command_line      | "command line"
+  keyboard          | "standard input"
+  clock             | "clock"
+  random            | "random numbers"
+  outside           | "from elsewhere"
+  constant          | "fixed in script"
+}
+
+pub data Input { kind: InputKind, name: Text, line: Int }
+
+const longest_shown = 72
+
+// The first line of a statement, cut to a length that suits a list.
+pub fn summary(source: [Text]) -> Text {
+  text = source[source.size - 1]
+  first = text.lines()[0].first_bytes(longest_shown)
+  if first.size < text.size { "{first} ..." } else { first }
+}
+
+// Whether an expression is made only of literals, as `0.87`, `{"a": -1}` and `Decimal("0.5")` are.
+fn is_literal(script: Script, id: ExprId) -> Bool {
+  expression = script.expressions[id]
+  match expression {
+    :constant(_) | :string(_) => true
+    :operator(_, _) | :tuple(_) | :sequence(_) | :mapping(_) =>
+      expression.parts().all(part => is_literal(script, part))
+    :call(callee, arguments) => {
+      script.last_name(callee) is "Decimal" | "Fraction" | "date" | "datetime" | "timedelta"
+          | "Path" | "dict"
+        and not arguments.is_empty()
+        and arguments.all(argument => is_literal(script, argument.value))
+    }
+    else => false
+  }
+}
+
+fn is_blank(script: Script, id: ExprId) -> Bool {
+  match script.expressions[id] {
+    :constant("0" | "0.0" | "None") | :string("" | "0") | :sequence([]) | :mapping([]) => true
+    :tuple(parts) => parts.all(part => is_blank(script, part))
+    :call(_, [argument]) => is_blank(script, argument.value)
+    else => false
+  }
+}
+
+// Whether `target = value` only gives a total or a list somewhere to start.
+fn is_starting_point(script: Script, found: Scopes, target: ExprId, value: ExprId) -> Bool {
+  is_set_once = found.variable_at.get(target) is some(id)
+    and found.variables[id].binders.size == 1
+    and not found.variables[id].is_shared
+
+  is_blank(script, value) and not (is_set_once and script.expressions[value] is :constant(_))
+}
+
+// The kept statements that assign a literal.
+pub fn constants(script: Script, found: Scopes, kept: Set<StepId>) -> List<Input> {
+  var listed = List<Input>()
+  for id, step in script.steps {
+    (target, value) = match step.action {
+      :assign([first, ..], given) | :annotate(first, _, some(given)) => (first, given)
+      else => continue
+    }
+
+    if kept.has(id)
+        and is_literal(script, value)
+        and not is_starting_point(script, found, target, value) {
+      listed.push(Input { kind: :constant, name: summary(step.source), line: step.line })
+    }
+  }
+
+  listed
+}
+
+// Sorts inputs by kind and line, and lists each from outside just once, where it's first used.
+pub fn arrange(take all: List<Input>) -> List<Input> {
+  all.sort_by(input => (Int(input.kind), input.line, input.name[..]))
+  var seen = Set<(InputKind, Text)>(), listed = List<Input>()
+  for input in take all {
+    if seen.add((input.kind, input.name)) or input.kind is :constant { listed.push(input) }
+  }
+
+  listed
+}

@@ -1,0 +1,71 @@
+import ./marked { slice_of }
+import ./syntax { Python }
+
+fn listed(source: Str) -> List<Text> {
+  slice_of(Python.parse(source), "x").inputs
+    .map(input => "{input.kind.name} {input.line} {input.name}")
+}
+
+test "a helper's files are listed only for the calls that are kept" {
+  expect listed("""
+    def load(name):
+      return open(name).read()
+    moly = load("moly.csv")
+    x = load("ore.csv") + load(f"\{folder}/grades.csv") + load(folder)
+    """)
+    == [
+      "file 2 (a name worked out for line 2)",
+      "file 2 .../grades.csv",
+      "file 2 ore.csv",
+      "outside 2 folder",
+    ]
+}
+
+test "each way in from outside is listed" {
+  expect listed("""
+    import os, sys, random, glob, plant
+    import pandas as pd
+    from datetime import date
+    from settings import MOISTURE
+    a = os.environ["MONTH"] + os.getenv("PIT") + sys.argv[1] + input()
+    b = random.random() * date.today().day * MOISTURE * plant.weigh() * len(glob.glob("*.csv"))
+    x = a, b, pd.read_excel("ore.xlsx")
+    """)
+    == [
+      "file 7 ore.xlsx",
+      "folder 6 *.csv",
+      "environment 5 MONTH",
+      "environment 5 PIT",
+      "command_line 5 sys.argv",
+      "keyboard 5 input()",
+      "clock 6 datetime.date.today()",
+      "random 6 random.random()",
+      "outside 6 plant.weigh()",
+      "outside 6 settings.MOISTURE",
+    ]
+}
+
+test "constants are listed, but not where a total starts" {
+  expect listed("""
+    from decimal import Decimal
+    unused = 1
+    rate = Decimal("0.87")
+    loss = 0
+    grades = \{"north": -1,
+      "south": 2}
+    x = 0
+    rows = []
+    x += rate - loss + grades["north"] + len(rows)
+    """)
+    == [
+      `constant 3 rate = Decimal("0.87")`,
+      "constant 4 loss = 0",
+      `constant 5 grades = {"north": -1, ...`,
+    ]
+}
+
+test "the unknown calls that were assumed to change something are listed" {
+  cut = slice_of(Python.parse("x = []\nx.append(1)\nlab.adjust(x)\nother([])\nx[0].fix()\nx"), "x")
+  expect cut.unknown_calls.map(call => (call.line, call.callee))
+    == [(3, "lab.adjust"), (5, "(...).fix")]
+}

@@ -1,0 +1,54 @@
+// Notes where the script takes something in from outside, and where a call's effect was assumed.
+part of trace
+
+pub type Finding = input(InputKind, Text) | unknown_call(Text)
+
+// It counts only if `fact` turns out to be needed.
+pub data Note { fact: Fact, step: StepId, finding: Finding }
+
+fn Tracer.note(edit self, finding: Finding) {
+  @notes.add(Note { fact: @current(), step: @frame().step, finding })
+}
+
+// Notes an input for each name that a file or an environment variable may have.
+fn Tracer.note_named(edit self, kind: InputKind, names: Value) {
+  for id in if names.is_empty() { scalar() } else { names } {
+    @note(:input(kind, match @memory.kind(id) {
+      :text(name) => name
+      :ending(ending) if not ending.is_empty() => "...{ending}"
+      else => "(a name worked out for line {@script.steps[@frame().step].line})"
+    }))
+  }
+}
+
+fn Tracer.note_library_data(edit self, name: Str) {
+  @note(:input(known.source_of(name) else :outside, name))
+}
+
+fn Tracer.note_library_call(edit self, name: Str, invocation: Invocation) {
+  match known.source_of(name) {
+    some(:environment) => @note_named(:environment, invocation.argument(0))
+    some(kind) => @note(:input(kind, "{name.trim_prefix("builtins.")}()"))
+    none => if known.behavior_of(name) is :unknown | :changing_files and invocation.is_result_used {
+      @note(:input(:outside, "{name}()"))
+    }
+  }
+}
+
+// A call that the script makes of code that isn't known. It may read a file that it's given.
+fn Tracer.call_foreign(edit self, invocation: Invocation, others: Value) -> Value {
+  arguments = invocation.all()
+  files = arguments.filter(id => @looks_like_file(id))
+  if not files.is_empty()
+      and not known.is_saving_method(invocation.callee.cut_last('.').1 else "") {
+    @note_named(:file, files)
+  }
+
+  received = arguments.union(others)
+  if not @mutable_part(@as_data(received)).is_empty() { @note_unknown_call(invocation) }
+  @call_unknown(received, invocation.origin)
+}
+
+fn Tracer.note_unknown_call(edit self, invocation: Invocation) {
+  if not invocation.callee.is_empty() { @note(:unknown_call(invocation.callee)) }
+}

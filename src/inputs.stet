@@ -17,6 +17,12 @@ pub table InputKind | title: Str {
 
 pub data Input { kind: InputKind, name: Text, line: Int }
 
+// A file is the same input on whatever line it's read, but each assignment of a constant is its
+// own.
+pub fn Input.identity(self) -> (InputKind, Text, Int?) {
+  (@kind, @name, if @kind is :constant { @line } else { none })
+}
+
 const longest_shown = 72
 
 // The first line of a statement, cut to a length that suits a list.
@@ -83,9 +89,9 @@ pub fn constants(script: Script, found: Scopes, kept: Set<StepId>) -> List<Input
 // Sorts inputs by kind and line, and lists each from outside just once, where it's first used.
 pub fn arrange(take all: List<Input>) -> List<Input> {
   all.sort_by(input => (Int(input.kind), input.line, input.name[..]))
-  var seen = Set<(InputKind, Text)>(), listed = List<Input>()
+  var seen = Set<(InputKind, Text, Int?)>(), listed = List<Input>()
   for input in take all {
-    if seen.add((input.kind, input.name)) or input.kind is :constant { listed.push(input) }
+    if seen.add(input.identity()) { listed.push(input) }
   }
 
   listed

@@ -1,9 +1,9 @@
-// wherefrom SCRIPT NAME:LINE [-o FILE]
+// wherefrom SCRIPT NAME:LINE [NAME:LINE] [-o FILE]
 import cli
 import io
 import system
 import ./report
-import ./slice { Figure }
+import ./slice { Figure, Slice }
 import ./syntax { Python, Script }
 
 // The script is never changed: the one file that's written has been found to be another.
@@ -15,14 +15,16 @@ claim before io.save_or_print(out, _) {
 
 // Cuts a Python script down to the statements that can influence one figure, such as tonnage:120,
 // which is the variable tonnage just after line 120. The script isn't run.
+// Given a second figure, it lists the steps that the two share.
 data Options {
   script: cli.File,
   figure: Figure,
+  second: Figure?,
   out: cli.File?,  // write to FILE, and not to standard output
 }
 
 Options is cli.Cli {
-  script as "SCRIPT", figure as "NAME:LINE", out as "-o --out FILE"
+  script as "SCRIPT", figure as "NAME:LINE", second as "SECOND", out as "-o --out FILE"
 }
 
 table Cause    | exit_code: u8 {
@@ -41,13 +43,19 @@ fn read_script(file: cli.File) -> Script {
   }
 }
 
-fn answer(options: Options) -> Text {
-  script = read_script(options.script)
-  cut = slice.of(script, options.figure) catch e {
+fn cut(script: Script, figure: Figure) -> Slice {
+  slice.of(script, figure) catch e {
     fail Failure { cause: :bad_question, message: "{e.figure}: {e.problem.message}" }
   }
+}
 
-  report.shortened(script, "{options.script}", cut)
+fn answer(options: Options) -> Text {
+  script = read_script(options.script)
+  first = cut(script, options.figure)
+  match options.second {
+    none => report.shortened(script, "{options.script}", first)
+    some(figure) => report.compared(script, "{options.script}", first, cut(script, figure))
+  }
 }
 
 fn deliver(text: Str, script: Path, out: Path?) {

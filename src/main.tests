@@ -55,3 +55,33 @@ test "each mistake has a message and an exit code" with scenarios {
     expect no_line.exit_code == 2 and no_line.stderr.contains("as in tonnage:120")
   })
 }
+
+test "two figures' steps and inputs are sorted into shared and not" with scenarios {
+  with_tool(() => {
+    expect run_command("in.py copper:3 both:4").stdout == """
+      In in.py, copper:3 and both:4 share 2 steps.
+
+      Shared steps:
+        line 1  ore = 900
+        line 3  copper = ore * 0.01
+
+      Shared inputs:
+        fixed in script  line 1  ore = 900
+
+      Steps only for copper:3: none
+
+      Inputs only for copper:3: none
+
+      Steps only for both:4:
+        line 2  moly = 2
+        line 4  both = copper + moly
+
+      Inputs only for both:4:
+        fixed in script  line 2  moly = 2
+
+      """
+
+    expect run_command("in.py ore:1 moly:2").stdout.contains("Shared steps: none")
+    expect run_command("in.py ore:1 moly:1").exit_code == 1
+  })
+}

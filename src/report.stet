@@ -1,10 +1,11 @@
 // The words that the user reads.
 import printf
 import unicode
+import ./comparison
 import ./excerpt { Mark }
 import ./inputs { Input }
 import ./slice { Slice, UnknownCall }
-import ./syntax { Python, Script }
+import ./syntax { Python, Script, StepId }
 
 // Returns the shortened script, below a comment that says what it is.
 pub fn shortened(script: Script, file_name: Str, cut: Slice) -> Text {
@@ -25,6 +26,43 @@ pub fn shortened(script: Script, file_name: Str, cut: Slice) -> Text {
   text = "{as_comment(heading)}\n{body}"
   _ = Python.parse(text) catch e { panic("the shortened script doesn't parse: {e.message}") }
   text
+}
+
+// Returns a listing of the steps and inputs that two figures share, and then of each one's own.
+pub fn compared(script: Script, file_name: Str, first: Slice, second: Slice) -> Text {
+  steps = comparison.of(script.steps.size, first.kept, second.kept)
+  depths = excerpt.depths(script)
+  is_in = [
+    Set.of(first.inputs.map(input => input.identity())),
+    Set.of(second.inputs.map(input => input.identity())),
+  ]
+  lines = [
+    "In {file_name}, {first.figure} and {second.figure} share {steps.shared.size.with_noun("step", "steps")}.",
+  ]
+    + section("Shared steps", step_rows(script, depths, steps.shared))
+    + section(
+      "Shared inputs",
+      input_rows(first.inputs.filter(input => is_in[1].has(input.identity()))),
+    )
+    + section("Steps only for {first.figure}", step_rows(script, depths, steps.only_first))
+    + section(
+      "Inputs only for {first.figure}",
+      input_rows(first.inputs.filter(input => not is_in[1].has(input.identity()))),
+    )
+    + section("Steps only for {second.figure}", step_rows(script, depths, steps.only_second))
+    + section(
+      "Inputs only for {second.figure}",
+      input_rows(second.inputs.filter(input => not is_in[0].has(input.identity()))),
+    )
+
+  lines.map(line => printf.replace_control_chars(line) + "\n").join("")
+}
+
+fn step_rows(script: Script, depths: [Size], ids: [StepId]) -> List<List<Text>> {
+  ids.map(id => {
+    step = script.steps[id]
+    ["line {step.line}", "    ".repeat(depths[id]) + inputs.summary(step.source)]
+  })
 }
 
 fn as_comment(lines: [Text]) -> Text {

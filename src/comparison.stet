@@ -1,0 +1,48 @@
+// Sorts the steps of two figures into those that they share and those that they don't.
+import ./syntax { StepId }
+
+pub data Comparison { shared: List<StepId>, only_first: List<StepId>, only_second: List<StepId> }
+
+pub spec fn is_rising(ids: [StepId]) -> Bool {
+  every at in 1..ids.size { ids[at - 1] < ids[at] }
+}
+
+pub fn of(step_count: Size, first: Set<StepId>, second: Set<StepId>) -> Comparison {
+  claim every id: StepId {
+    result.shared.has(id) == (0 <= id < step_count and first.has(id) and second.has(id))
+  }
+
+  claim every id: StepId {
+    result.only_first.has(id) == (0 <= id < step_count and first.has(id) and not second.has(id))
+  }
+
+  claim every id: StepId {
+    result.only_second.has(id) == (0 <= id < step_count and second.has(id) and not first.has(id))
+  }
+
+  claim is_rising(result.shared) and is_rising(result.only_first) and is_rising(result.only_second)
+
+  Comparison {
+    shared: in_order(step_count, first.intersection(second)),
+    only_first: in_order(step_count, first.difference(second)),
+    only_second: in_order(step_count, second.difference(first)),
+  }
+}
+
+fn in_order(step_count: Size, ids: Set<StepId>) -> List<StepId> {
+  claim every id: StepId { result.has(id) == (0 <= id < step_count and ids.has(id)) }
+  claim is_rising(result)
+
+  var listed = List<StepId>()
+  for id in 0..step_count {
+    invariant every each: StepId { listed.has(each) == (0 <= each < id and ids.has(each)) }
+    invariant is_rising(listed) and every each in listed { each < id }
+
+    if ids.has(id) { listed.push(id) }
+  }
+
+  listed
+}
+
+expect of(5, Set.of([3, 0, 1]), Set.of([4, 3, 0]))
+  == Comparison { shared: [0, 3], only_first: [1], only_second: [4] }

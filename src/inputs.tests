@@ -69,3 +69,7 @@ test "the unknown calls that were assumed to change something are listed" {
   expect cut.unknown_calls.map(call => (call.line, call.callee))
     == [(3, "lab.adjust"), (5, "(...).fix")]
 }
+
+test "the parameters of a function that nothing calls are inputs" {
+  expect listed("def f(wet, moly):\n  x = wet * 2") == ["outside 2 parameter wet"]
+}

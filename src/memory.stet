@@ -123,6 +123,15 @@ pub fn Memory.root(self, id: ObjectId) -> ObjectId {
 pub fn Memory.roots(self, value: Value) -> Value { Set.of(value.map(id => @root(id))) }
 pub fn Memory.kind(self, id: ObjectId) -> Kind { @objects[@root(id)].kind }
 
+pub fn Memory.functions_of(self, code: Code) -> Value {
+  var found = Value()
+  for id, object in @objects {
+    if object.kind is :function(own, _) and own == code { found.add(id) }
+  }
+
+  found
+}
+
 // Makes `other` one with an opaque object, and returns that. The caller has to read `other` first,
 // merge what it holds, and then store to the result, which carries its history over.
 pub fn Memory.merge(edit self, opaque: ObjectId, other: ObjectId) -> ObjectId {

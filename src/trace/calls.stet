@@ -326,6 +326,30 @@ fn Tracer.run_body(edit self, call: CallId, code: Code) {
   }
 }
 
+// If the script never reaches a statement, calls the functions around it, outermost first, with
+// arguments that come from outside.
+fn Tracer.call_around(edit self, id: StepId) {
+  parent = @script.steps[id].parent else return
+  @call_around(parent)
+  :define_function(target, signature, _) = @script.steps[parent].action else return
+  if @outcome is not :never_reached { return }
+
+  var invocation = Invocation { origin: @origin(target) }
+  for parameter in signature.parameters {
+    name = @script.name_at(parameter.target)
+    value = @library("parameter {name}")
+    match parameter.kind {
+      :positional => invocation.positional.push(value)
+      :keyword_only => invocation.keywords[name] = value
+      :other_positional | :other_keywords => invocation.spread.add_all(value)
+    }
+  }
+
+  @switch_to(@calls[0].fact)
+  results = @invoke(@memory.functions_of(:step(parent)), invocation)
+  _ = @items(results.filter(each => @memory.kind(each) is :generator(_, _)))
+}
+
 // Repeats code that the script may run many times, until another run would teach nothing.
 fn Tracer.until_stable(edit self, work: fn(edit Tracer)) {
   loop {

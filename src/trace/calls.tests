@@ -141,3 +141,18 @@ test "a comprehension passes objects on, and has its own variable" {
       """,
   ) == []
 }
+
+test "a figure can be in a function that nothing calls" {
+  expect mistakes(
+    "x",
+    """
+      rate = 2
+      def report(wet, moly):
+        def inner(rows):
+          other = moly  # drop
+          rows.append(wet)
+          x = sum(rows) * rate  # here
+        print(moly)  # drop
+      """,
+  ) == []
+}

@@ -73,6 +73,7 @@ pub fn of(script: Script, found: Scopes, question: Question) -> Trace {
   tracer.switch_to(goal)
   tracer.bind_builtins()
   tracer.run_block(script.body)
+  tracer.call_around(question.step)
   Trace {
     outcome: tracer.outcome,
     goal,

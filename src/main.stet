@@ -1,10 +1,11 @@
-// wherefrom SCRIPT NAME:LINE [NAME:LINE] [-o FILE]
+// wherefrom SCRIPT NAME:LINE [NAME:LINE] [-o FILE] [--no-checks] [--read-only NAME]...
 import cli
 import io
 import system
 import ./report
 import ./slice { Figure, Slice }
 import ./syntax { Python, Script }
+import ./trace/trace { Assumptions }
 
 // The script is never changed: the one file that's written has been found to be another.
 claim never uses files except [io.read, io.is_same_file, io.save_or_print]
@@ -20,11 +21,17 @@ data Options {
   script: cli.File,
   figure: Figure,
   second: Figure?,
-  out: cli.File?,  // write to FILE, and not to standard output
+  out: cli.File?,         // write to FILE, and not to standard output
+  no_checks: Bool,        // leave out asserts, raises and exits that only stop the script early
+  read_only: List<Text>,  // trust that unknown calls of NAME change nothing
 }
 
 Options is cli.Cli {
-  script as "SCRIPT", figure as "NAME:LINE", second as "SECOND", out as "-o --out FILE"
+  script as "SCRIPT",
+  figure as "NAME:LINE",
+  second as "SECOND",
+  out as "-o --out FILE",
+  read_only as "--read-only NAME"
 }
 
 table Cause    | exit_code: u8 {
@@ -43,18 +50,19 @@ fn read_script(file: cli.File) -> Script {
   }
 }
 
-fn cut(script: Script, figure: Figure) -> Slice {
-  slice.of(script, figure) catch e {
+fn cut(script: Script, figure: Figure, options: Options) -> Slice {
+  assumptions = Assumptions { passes_checks: options.no_checks, read_only: options.read_only }
+  slice.of(script, figure, assumptions) catch e {
     fail Failure { cause: :bad_question, message: "{e.figure}: {e.problem.message}" }
   }
 }
 
 fn answer(options: Options) -> Text {
   script = read_script(options.script)
-  first = cut(script, options.figure)
+  first = cut(script, options.figure, options)
   match options.second {
     none => report.shortened(script, "{options.script}", first)
-    some(figure) => report.compared(script, "{options.script}", first, cut(script, figure))
+    some(figure) => report.compared(script, "{options.script}", first, cut(script, figure, options))
   }
 }
 

@@ -18,7 +18,12 @@ const shortened = """
   """
 
 fn with_tool(scene: fn()) {
-  files = [("in.py", source), ("bad.py", "a = 1\nb = )\n"), ("coding=ascii", "año = 1\n")]
+  files = [
+    ("in.py", source),
+    ("checked.py", "x = []\nassert x\nlab.show(x)\nx\n"),
+    ("bad.py", "a = 1\nb = )\n"),
+    ("coding=ascii", "año = 1\n"),
+  ]
   scenarios.run(main, autostart: false, files: files.map(x => (x.0, x.1.bytes)), scene)
 }
 
@@ -83,5 +88,14 @@ test "two figures' steps and inputs are sorted into shared and not" with scenari
 
     expect run_command("in.py ore:1 moly:2").stdout.contains("Shared steps: none")
     expect run_command("in.py ore:1 moly:1").exit_code == 1
+  })
+}
+
+test "the options shorten the script" with scenarios {
+  with_tool(() => {
+    expect run_command("checked.py x:4").stdout.contains("needs 3 of")
+    expect run_command("checked.py x:4").stdout.contains("#   line 3  lab.show\n")
+    expect run_command("checked.py x:4 --no-checks").stdout.contains("needs 2 of")
+    expect run_command("checked.py x:4 --no-checks --read-only show").stdout.contains("needs 1 of")
   })
 }

@@ -3,16 +3,17 @@
 // the last.
 import ./slice { Figure, Slice }
 import ./syntax { Python, Script }
+import ./trace/trace { Assumptions }
 
-pub fn slice_of(script: Script, name: Str) -> Slice {
+pub fn slice_of(script: Script, name: Str, assumptions: Assumptions = Assumptions {}) -> Slice {
   last = script.steps[script.steps.size - 1]
   chosen = script.steps.first_where(step => step.comment.contains("here")) else last
-  slice.of(script, Figure { name, line: chosen.line })
+  slice.of(script, Figure { name, line: chosen.line }, assumptions)
 }
 
-pub fn mistakes(name: Str, source: Str) -> List<Text> {
+pub fn mistakes(name: Str, source: Str, assumptions: Assumptions = Assumptions {}) -> List<Text> {
   script = Python.parse(source)
-  kept = slice_of(script, name).kept
+  kept = slice_of(script, name, assumptions).kept
   var found = List<Text>()
   for id, step in script.steps {
     if kept.has(id) != step.comment.contains("drop") { continue }

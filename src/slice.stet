@@ -3,7 +3,7 @@ import ./inputs { Input }
 import ./needs { Fact, Rule }
 import ./scopes
 import ./syntax { Script, StepId }
-import ./trace/trace { Question }
+import ./trace/trace { Assumptions, Question }
 
 // A variable, just after the statement on a line has run.
 pub data Figure { name: Text, line: Int }
@@ -46,7 +46,7 @@ pub spec fn keeps_headers(script: Script, kept: Set<StepId>) -> Bool {
   }
 }
 
-pub fn of(script: Script, figure: Figure) -> Slice {
+pub fn of(script: Script, figure: Figure, assumptions: Assumptions = Assumptions {}) -> Slice {
   // Every `if`, loop or other block around a kept statement is kept too.
   claim if succeeds { keeps_headers(script, result.kept) }
 
@@ -55,7 +55,7 @@ pub fn of(script: Script, figure: Figure) -> Slice {
     else fail BadFigure { figure, problem: :no_statement }
 
   found = scopes.of(script)
-  traced = trace.of(script, found, Question { name: figure.name, step })
+  traced = trace.of(script, found, Question { name: figure.name, step, assumptions })
   match traced.outcome {
     :answered => {}
     :never_reached => fail BadFigure { figure, problem: :never_reached }

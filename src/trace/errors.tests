@@ -153,3 +153,20 @@ test "a case needs those above it" {
       """,
   ) == []
 }
+
+test "checks can be left out, but not an exception that changes the figure" {
+  source = """
+    moly = 1  # drop
+    assert moly  # drop
+    x = 0
+    try:
+      if x:
+        raise ValueError()
+      x = 1
+    except ValueError:
+      pass  # drop
+    x  # drop
+    """
+
+  expect mistakes("x", source, Assumptions { passes_checks: true }) == []
+}

@@ -45,6 +45,7 @@ fn Tracer.call_foreign(edit self, invocation: Invocation, others: Value) -> Valu
   }
 
   received = arguments.union(others)
+  if @is_vouched_for(invocation) { return @call_read_only(received, invocation.origin) }
   if not @mutable_part(@as_data(received)).is_empty() { @note_unknown_call(invocation) }
   @call_unknown(received, invocation.origin)
 }

@@ -28,7 +28,13 @@ import ../syntax {
 }
 
 // The variable that's asked about, just after a statement.
-pub data Question { name: Text, step: StepId }
+pub data Question { name: Text, step: StepId, assumptions: Assumptions }
+
+// What the user vouches for, to get a shorter script.
+pub data Assumptions {
+  passes_checks: Bool = false,  // nothing raises or exits on the way to the figure
+  read_only: List<Text> = [],   // unknown functions and methods that change nothing
+}
 
 pub type Outcome = answered | never_reached | no_value
 
@@ -101,7 +107,7 @@ fn Tracer.look_at_figure(edit self, id: StepId) {
   @memory.ledger.rely_on(if step.children.is_empty() { step.parent else no_fact } else { id })
   @rely_on_jumps()
   @memory.rely_on_changes(@record_of(:recoveries))
-  @rely_on_checks()
+  if not @question.assumptions.passes_checks { @rely_on_checks() }
 
   // These libraries' settings change what plain arithmetic and formatting give.
   for library in ["decimal", "locale"] { @inspect(only(@library_state(library))) }

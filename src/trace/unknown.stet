@@ -140,9 +140,36 @@ fn Tracer.call_unknown(edit self, received: Value, origin: Origin) -> Value {
   @touch(@entangle(received, origin))
 }
 
+fn Tracer.is_vouched_for(self, invocation: Invocation) -> Bool {
+  @question.assumptions.read_only.any(name => ".{invocation.callee}".ends_with(".{name}"))
+}
+
+// The result may still be a view of what the call received, and it may run the functions among
+// that.
+fn Tracer.call_read_only(edit self, received: Value, origin: Origin) -> Value {
+  parts = @mutable_part(
+    @inspect(received.union(@items(received.filter(id => @memory.kind(id).is_lazy()))))
+  )
+  for id in received {
+    if @looks_like_file(id) { @read_files(only(id)) }
+  }
+
+  result = @new_object(:opaque, origin, parts.filter(id => not @memory.kind(id).is_callable()))
+  @until_stable((edit tracer) => {
+    functions = received.filter(id => tracer.memory.kind(id).is_callable())
+    _ = tracer.new_object(:opaque, origin, tracer.invoke(functions, Invocation {
+      origin,
+      spread: result,
+    }))
+  })
+
+  result
+}
+
 // The library's state changes, and later calls may read the objects that this one had.
 fn Tracer.call_remembering(edit self, name: Str, invocation: Invocation) -> Value {
   state = @library_state(name)
+  if @is_vouched_for(invocation) { return @call_foreign(invocation, only(state)) }
   if not invocation.is_result_used { @note_unknown_call(invocation) }
 
   // The name may have been given one of the script's own functions.

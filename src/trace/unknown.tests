@@ -91,3 +91,17 @@ test "eval may read any variable, and exec may assign any" {
   expect mistakes("x", "x = 1\nglobals()['x'] = 2\nx  # drop") == []
   expect mistakes("x", "a = 1  # drop\nx = vars(mystery())") == []
 }
+
+test "a call that the user vouches for changes nothing" {
+  source = """
+    import plant
+    ore = plant.weigh()
+    plant.show(ore)  # drop
+    ore.head()  # drop
+    ore.ahead()
+    rate = 2
+    x = ore.apply(lambda t: t * rate)
+    """
+
+  expect mistakes("x", source, Assumptions { read_only: ["plant.show", "head", "apply"] }) == []
+}

@@ -54,5 +54,5 @@ pub fn Ledger.chain(edit self, role: Role, owner: Int, earlier: Fact) -> Fact {
   link
 }
 
-pub fn Ledger.rule_count(self) -> Size { @rules.size }
+pub fn Ledger.fact_count(self) -> Size { @facts.size }
 pub fn Ledger.all_rules(self) -> List<Rule> { @rules.keys() }

@@ -72,7 +72,7 @@ pub type Origin =
 // What's noted about the run as a whole.
 pub type Record = stops | recoveries | thrown
 
-data Slot { id: Int, history: Fact = no_fact, holds: Value = Set() }
+data Slot { id: Int, history: Fact = no_fact, holds: Value = Set(), merges_seen: Int = 0 }
 
 // `fields` has what's stored under a known name or key, and `rest` has everything else.
 data Object {
@@ -90,6 +90,7 @@ pub type Memory {
   by_origin: Map<(Kind, Origin), ObjectId> = Map(),
   slot_count: Int = 0,
   growth: Int = 0,
+  merge_count: Int = 0,
 }
 
 pub fn Memory.new(step_count: Size) -> Memory {
@@ -98,8 +99,9 @@ pub fn Memory.new(step_count: Size) -> Memory {
   memory
 }
 
-// Grows whenever anything is learned. A loop is traced until this stays the same.
-pub fn Memory.version(self) -> Int { @growth + @ledger.rule_count() }
+// Grows whenever anything is learned that could change how a statement is traced, which a new rule
+// between known facts can't. A loop is traced until this stays the same.
+pub fn Memory.version(self) -> Int { @growth + @ledger.fact_count() }
 pub fn Memory.note_growth(edit self) { @growth += 1 }
 
 pub fn Memory.make(edit self, kind: Kind, origin: Origin) -> ObjectId {
@@ -144,6 +146,7 @@ pub fn Memory.merge(edit self, opaque: ObjectId, other: ObjectId) -> ObjectId {
   callbacks = replace(edit @objects[part].callbacks, Set())
   @objects[whole].callbacks.add_all(callbacks)
   @objects[part].merged_into = whole
+  @merge_count += 1
   @growth += 1
   whole
 }
@@ -175,13 +178,23 @@ fn Object.slot(self, key: Text?) -> edit Slot {
   if key is some(name) { @fields[name] } else { @rest }
 }
 
+// Replaces the objects in a slot that have been merged, which could otherwise pile up there.
+fn Memory.tidy(edit self, root: ObjectId, key: Text?) {
+  slot = @objects[root].slot(key)
+  if slot.merges_seen == @merge_count { return }
+  tidied = Slot { ..slot, holds: @roots(slot.holds), merges_seen: @merge_count }
+  @objects[root].slot(key) = tidied
+}
+
 // Gives a new object its contents. Whoever has the object already relies on the statement that
 // made it, so this isn't a change.
 pub fn Memory.fill(edit self, id: ObjectId, key: Text?, value: Value) {
   (root, name) = @make_slot(id, key)
+  added = @roots(value)
+  @tidy(root, name)
   edit slot = @objects[root].slot(name)
   before = slot.holds.size
-  slot.holds.add_all(value)
+  slot.holds.add_all(added)
   @growth += slot.holds.size - before
 }
 
@@ -217,7 +230,9 @@ pub fn Memory.rely_on_changes(edit self, id: ObjectId) {
 
 pub fn Memory.load_rest(edit self, id: ObjectId) -> Value {
   @rely_on_changes(id)
-  @objects[@root(id)].rest.holds
+  root = @root(id)
+  @tidy(root, none)
+  @objects[root].rest.holds
 }
 
 pub fn Memory.load_field(edit self, id: ObjectId, name: Str) -> Value {

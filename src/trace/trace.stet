@@ -54,6 +54,8 @@ type Tracer {
   frames: List<Frame> = [],
   top_level_writes: Int = 0,
   calling_back: List<ObjectId> = [],
+  // the version when an object last did so, by run
+  called_back: Map<(ObjectId, Fact), Int> = Map(),
   advancing: Value = Set(),
   records: Value = Set(),              // the classes whose constructors store their arguments
   files: Map<Text, ObjectId> = Map(),  // those that may be written, by their names' endings

@@ -106,7 +106,10 @@ fn Tracer.entangle(edit self, value: Value, origin: Origin) -> ObjectId {
 // script's functions that it has been given.
 fn Tracer.touch(edit self, id: ObjectId) -> Value {
   is_calling_back = @calling_back.any(other => @memory.root(other) == @memory.root(id))
-  if @memory.has_callbacks(id) and not is_calling_back {
+  use = (@memory.root(id), @current())
+  if @memory.has_callbacks(id)
+      and not is_calling_back
+      and @called_back.get(use) != @memory.version() {
     origin = Origin.statement(@current())
     @calling_back.push(id)
     @until_stable((edit tracer) => {
@@ -115,6 +118,7 @@ fn Tracer.touch(edit self, id: ObjectId) -> Value {
     })
 
     _ = @calling_back.pop()
+    @called_back[use] = @memory.version()
   }
 
   @memory.load(id, none).union(only(@memory.root(id)))

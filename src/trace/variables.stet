@@ -101,7 +101,8 @@ fn Tracer.read_variable(edit self, id: VariableId) -> Value {
   @memory.load(@cell_of(id), none)
 }
 
-fn Tracer.write_variable(edit self, id: VariableId, value: Value) {
+fn Tracer.write_variable(edit self, id: VariableId, given: Value) {
+  value = @memory.roots(given)
   variable = @scopes.variables[id]
 
   // The figure may be looked at from a helper that doesn't mention it.

@@ -17,6 +17,7 @@ pub type Role =
   | risk      // such a block, and a run in it that may raise
   | stop      // such a block, and a run in it that raises on purpose
   | all_runs  // one call, standing for every statement that runs in it
+  | maybe     // a run, and a variable that it may or may not assign
   | write     // a part of an object, and a run that changed it
 
 // The first facts are the script's statements, by their ids: each means "this one is kept".

@@ -84,7 +84,7 @@ data Mention { id: ExprId, place: Place, binds_in: ScopeId? }
 type Survey {
   scopes: Scopes,
   mentions: List<Mention> = [],
-  definitions: Map<ScopeId, StepId> = Map(),
+  definitions: Map<ScopeId, StepId> = Map(),  // of the functions with no yield so far
 }
 
 pub fn of(script: Script) -> Scopes {
@@ -232,7 +232,9 @@ fn Survey.visit(edit self, script: Script, ids: [ExprId], place: Place) {
       :comprehension(comprehension) => @visit_comprehension(script, id, comprehension, place)
       :yielded(_) => {
         @scopes.all[place.scope].is_generator = true
-        @scopes.ties.push((@definitions[place.scope], place.step))
+        if @definitions.swap_remove(place.scope) is some(step) {
+          @scopes.ties.push((step, place.step))
+        }
       }
       else => {}
     }

@@ -178,7 +178,6 @@ fn Tracer.run_handled(edit self, id: StepId, run: Fact) {
 
   place = @memory.ledger.fact(:handled, run)
   for handler in handlers {
-    @memory.ledger.need(id, handler)
     so_far = replace(edit @frame().state, attempt.arrivals)
 
     // Several `except*` may run.

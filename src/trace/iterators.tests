@@ -89,3 +89,21 @@ test "a coroutine runs when unknown code is given it" {
       """,
   ) == []
 }
+
+test "a generator that never runs keeps one yield, in blocks that are whole" {
+  expect mistakes(
+    "x",
+    """
+      def f():
+        try:
+          match 1:
+            case 1:
+              pass  # drop
+            case 2:
+              yield 1
+        except ValueError:
+          yield 2  # drop
+      x = bool(f())
+      """,
+  ) == []
+}

@@ -142,13 +142,10 @@ fn Tracer.run_match(edit self, id: StepId, run: Fact, subject: ExprId) {
   captured = parts.union(@new_object(:mapping, @origin(subject), parts))
   @finish(id)
 
-  // A `match` has to have a case, and a case is only tried if those before it fail.
-  cases = @script.steps[id].children
-  @memory.ledger.need(id, cases[0])
   var after = State {}
-  for at, case in cases {
+  for case in @script.steps[id].children {
     :match_case(captures, tests) = @script.steps[case].action else panic("it's in a match")
-    if at > 0 { @memory.ledger.need(case, cases[at - 1]) }
+
     @begin(case)
     for capture in captures {
       @maybe_write_variable(@scopes.variable_at[capture], captured)

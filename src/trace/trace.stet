@@ -71,12 +71,7 @@ pub fn of(script: Script, found: Scopes, question: Question) -> Trace {
   goal = tracer.memory.ledger.fact(:call, 0)
   tracer.calls.push(Call { scope: module_scope, fact: goal })
   tracer.frames.push(Frame { call: 0, state: tracer.empty_state(module_scope) })
-  for (step, other) in found.ties { tracer.memory.ledger.need(step, other) }
-  for id, step in script.steps {
-    if step.action is :imports(imports) and imports[0].path == "__future__" {
-      tracer.memory.ledger.need(goal, id)
-    }
-  }
+  tracer.tie_statements(goal)
 
   tracer.switch_to(goal)
   tracer.bind_builtins()
@@ -87,6 +82,26 @@ pub fn of(script: Script, found: Scopes, question: Question) -> Trace {
     goal,
     rules: tracer.memory.ledger.all_rules(),
     notes: tracer.notes.keys(),
+  }
+}
+
+// Adds the rules that hold whether or not a statement ever runs, without which the shortened script
+// wouldn't compile or would mean something else.
+fn Tracer.tie_statements(edit self, goal: Fact) {
+  edit ledger = @memory.ledger
+  for (step, other) in @scopes.ties { ledger.need(step, other) }
+  for id, step in @script.steps {
+    match step.action {
+      :imports(imports) if imports[0].path == "__future__" => ledger.need(goal, id)
+      :try_block => for handler in @script.block(id, :handlers) { ledger.need(id, handler) }
+      :match_block(_) => {
+        // A `match` has to have a case, and a case is only tried if those before it fail.
+        cases = step.children
+        ledger.need(id, cases[0])
+        for at in 1..cases.size { ledger.need(cases[at], cases[at - 1]) }
+      }
+      else => {}
+    }
   }
 }
 

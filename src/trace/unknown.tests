@@ -105,3 +105,7 @@ test "a call that the user vouches for changes nothing" {
 
   expect mistakes("x", source, Assumptions { read_only: ["plant.show", "head", "apply"] }) == []
 }
+
+test "a star import doesn't need what it may replace" {
+  expect mistakes("x", "a = 1  # drop\nx = 2\nfrom rates import *\nx  # drop") == []
+}

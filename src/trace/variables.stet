@@ -125,6 +125,10 @@ fn Tracer.write_variable(edit self, id: VariableId, given: Value) {
 
 // For an assignment that may not happen, which leaves the earlier value possible.
 fn Tracer.maybe_write_variable(edit self, id: VariableId, value: Value) {
+  run = @current()
+  @switch_to(@memory.ledger.fact(:maybe, run, id))
+  @memory.ledger.rely_on(run)
   earlier = @read_variable(id)
   @write_variable(id, earlier.union(value))
+  @switch_to(run)
 }

@@ -18,6 +18,7 @@ pub type Role =
   | stop      // such a block, and a run in it that raises on purpose
   | all_runs  // one call, standing for every statement that runs in it
   | maybe     // a run, and a variable that it may or may not assign
+  | any_use   // an object, standing for all its uses in a coarse trace
   | write     // a part of an object, and a run that changed it
 
 // The first facts are the script's statements, by their ids: each means "this one is kept".
@@ -25,7 +26,8 @@ pub type Ledger {
   step_count: Size,
   facts: Map<(Role, Int, Int), Fact> = Map(),
   rules: Set<Rule> = Set(),
-  pub current: Fact = no_fact,  // what's being traced, which needs whatever is read
+  pub readonly rules_offered: Int = 0,  // counting repeats
+  pub current: Fact = no_fact,          // what's being traced, which needs whatever is read
 }
 
 pub fn Ledger.new(step_count: Size) -> Ledger { Ledger { step_count } }
@@ -40,7 +42,9 @@ pub fn Ledger.has_fact(self, role: Role, first: Int, second: Int) -> Bool {
 }
 
 pub fn Ledger.need_if_both(edit self, when: Fact, also: Fact, then: Fact) {
-  if then != no_fact and then != when { @rules.add(Rule { when, also, then }) }
+  if then == no_fact or then == when { return }
+  @rules_offered += 1
+  @rules.add(Rule { when, also, then })
 }
 
 pub fn Ledger.need(edit self, when: Fact, then: Fact) { @need_if_both(when, when, then) }

@@ -5,20 +5,30 @@ import ./slice { Figure, Slice }
 import ./syntax { Python, Script }
 import ./trace/trace { Assumptions }
 
-pub fn slice_of(script: Script, name: Str, assumptions: Assumptions = Assumptions {}) -> Slice {
+fn figure_in(script: Script, name: Str) -> Figure {
   last = script.steps[script.steps.size - 1]
   chosen = script.steps.first_where(step => step.comment.contains("here")) else last
-  slice.of(script, Figure { name, line: chosen.line }, assumptions)
+  Figure { name, line: chosen.line }
 }
 
+pub fn slice_of(script: Script, name: Str) -> Slice { slice.of(script, figure_in(script, name)) }
+
+// A coarse trace is tried too, which has to keep at least as much.
 pub fn mistakes(name: Str, source: Str, assumptions: Assumptions = Assumptions {}) -> List<Text> {
   script = Python.parse(source)
-  kept = slice_of(script, name, assumptions).kept
+  fine = slice.of(script, figure_in(script, name), assumptions)
+  coarse = slice.of(script, figure_in(script, name), assumptions, work_limit: -1)
+  expect coarse.is_coarse and not fine.is_coarse
+
   var found = List<Text>()
   for id, step in script.steps {
-    if kept.has(id) != step.comment.contains("drop") { continue }
-    verb = if kept.has(id) { "kept" } else { "dropped" }
-    found.push("{verb} line {step.line}: {step.source.join(" ")}")
+    is_needed = not step.comment.contains("drop")
+    line = "line {step.line}: {step.source.join(" ")}"
+    if fine.kept.has(id) != is_needed {
+      found.push(if is_needed { "dropped {line}" } else { "kept {line}" })
+    }
+
+    if is_needed and not coarse.kept.has(id) { found.push("the coarse trace dropped {line}") }
   }
 
   found

@@ -91,6 +91,7 @@ pub type Memory {
   slot_count: Int = 0,
   growth: Int = 0,
   merge_count: Int = 0,
+  objects_handled: Int = 0,
 }
 
 pub fn Memory.new(step_count: Size) -> Memory {
@@ -102,6 +103,11 @@ pub fn Memory.new(step_count: Size) -> Memory {
 // Grows whenever anything is learned that could change how a statement is traced, which a new rule
 // between known facts can't. A loop is traced until this stays the same.
 pub fn Memory.version(self) -> Int { @growth + @ledger.fact_count() }
+
+// A measure of the time taken so far, which is the same on every machine.
+pub fn Memory.work(self) -> Int { @objects_handled + 4 * @ledger.rules_offered }
+
+pub fn Memory.count_work(edit self, objects: Size) { @objects_handled += objects }
 pub fn Memory.note_growth(edit self) { @growth += 1 }
 
 pub fn Memory.make(edit self, kind: Kind, origin: Origin) -> ObjectId {
@@ -191,6 +197,7 @@ fn Memory.tidy(edit self, root: ObjectId, key: Text?) {
 pub fn Memory.fill(edit self, id: ObjectId, key: Text?, value: Value) {
   (root, name) = @make_slot(id, key)
   added = @roots(value)
+  @objects_handled += 1 + value.size
   @tidy(root, name)
   edit slot = @objects[root].slot(name)
   before = slot.holds.size
@@ -218,6 +225,7 @@ pub fn Memory.load(edit self, id: ObjectId, key: Text?) -> Value {
 
   for _, slot in @objects[@root(id)].fields {
     @ledger.rely_on(slot.history)
+    @objects_handled += slot.holds.size
     found.add_all(slot.holds)
   }
 
@@ -232,6 +240,7 @@ pub fn Memory.load_rest(edit self, id: ObjectId) -> Value {
   @rely_on_changes(id)
   root = @root(id)
   @tidy(root, none)
+  @objects_handled += 1 + @objects[root].rest.holds.size
   @objects[root].rest.holds
 }
 

@@ -19,6 +19,7 @@ pub fn shortened(script: Script, file_name: Str, cut: Slice) -> Text {
     "Its value after line {cut.figure.line} of {file_name} needs {cut.kept.size} of the "
       + "{script.steps.size.with_noun("statement", "statements")}.",
   ]
+    + warning(cut.is_coarse)
     + section("Inputs", input_rows(cut.inputs))
     + assumptions(cut.unknown_calls)
 
@@ -39,6 +40,7 @@ pub fn compared(script: Script, file_name: Str, first: Slice, second: Slice) -> 
   lines = [
     "In {file_name}, {first.figure} and {second.figure} share {steps.shared.size.with_noun("step", "steps")}.",
   ]
+    + warning(first.is_coarse or second.is_coarse)
     + section("Shared steps", step_rows(script, depths, steps.shared))
     + section(
       "Shared inputs",
@@ -83,4 +85,9 @@ fn assumptions(calls: [UnknownCall]) -> List<Text> {
   if calls.is_empty() { return [] }
   rows: List<List<Text>> = calls.map(call => ["line {call.line}", call.callee])
   section("Unknown calls, assumed to change what they receive", rows)
+}
+
+fn warning(is_coarse: Bool) -> List<Text> {
+  if not is_coarse { return [] }
+  ["Its calls were too tangled to follow one by one, so more may be kept than is needed."]
 }

@@ -28,6 +28,7 @@ pub data Slice {
   kept: Set<StepId>,
   inputs: List<Input>,
   unknown_calls: List<UnknownCall>,  // those that were assumed to change something
+  is_coarse: Bool,                   // it may keep much more than is needed
 }
 
 pub data UnknownCall { line: Int, callee: Text }
@@ -46,7 +47,12 @@ pub spec fn keeps_headers(script: Script, kept: Set<StepId>) -> Bool {
   }
 }
 
-pub fn of(script: Script, figure: Figure, assumptions: Assumptions = Assumptions {}) -> Slice {
+pub fn of(
+  script: Script,
+  figure: Figure,
+  assumptions: Assumptions = Assumptions {},
+  work_limit: Int? = none,
+) -> Slice {
   // Every `if`, loop or other block around a kept statement is kept too.
   claim if succeeds { keeps_headers(script, result.kept) }
 
@@ -55,7 +61,12 @@ pub fn of(script: Script, figure: Figure, assumptions: Assumptions = Assumptions
     else fail BadFigure { figure, problem: :no_statement }
 
   found = scopes.of(script)
-  traced = trace.of(script, found, Question { name: figure.name, step, assumptions })
+  traced = trace.of(
+    script,
+    found,
+    Question { name: figure.name, step, assumptions },
+    work_limit else trace.usual_work_limit(script),
+  )
   match traced.outcome {
     :answered => {}
     :never_reached => fail BadFigure { figure, problem: :never_reached }
@@ -66,7 +77,7 @@ pub fn of(script: Script, figure: Figure, assumptions: Assumptions = Assumptions
   kept = facts.filter(fact => fact < script.steps.size)
   (outside, unknown_calls) = sort_notes(script, traced.notes.filter(note => facts.has(note.fact)))
   listed = inputs.arrange(outside + inputs.constants(script, found, kept))
-  Slice { figure, step, kept, inputs: listed, unknown_calls }
+  Slice { figure, step, kept, inputs: listed, unknown_calls, is_coarse: traced.is_coarse }
 }
 
 fn sort_notes(script: Script, notes: [trace.Note]) -> (List<Input>, List<UnknownCall>) {

@@ -1,9 +1,27 @@
 // Reading and assigning attributes.
 part of trace
 
+const most_library_names = 4
+
+// The distinct objects whose attribute is wanted. In a loop, `node = node.next` would make longer
+// names in a library without end, so past a few, each stands for its library's state.
+fn Tracer.owners(edit self, value: Value) -> Value {
+  if value.count(id => @memory.kind(id) is :library(_)) <= most_library_names {
+    return @memory.roots(value)
+  }
+
+  var found = Value()
+  for id in value {
+    owner = if @memory.kind(id) is :library(name) { @library_state(name) } else { id }
+    found.add(@memory.root(owner))
+  }
+
+  found
+}
+
 fn Tracer.load_attribute(edit self, owner: Value, name: Str) -> Value {
   var found = Value()
-  for id in @memory.roots(owner) {
+  for id in @owners(owner) {
     found.add_all(match @memory.kind(id) {
       :scalar | :text(_) | :ending(_) | :cell => scalar()
       :library(library) => @library_member("{library}.{name}")
@@ -34,7 +52,7 @@ fn Tracer.method(edit self, receiver: ObjectId, name: Str) -> Value {
 // Loads an attribute that's about to be called.
 fn Tracer.load_method(edit self, owner: Value, name: Str) -> Value {
   var found = Value()
-  for id in @memory.roots(owner) {
+  for id in @owners(owner) {
     kind = @memory.kind(id)
     found.add_all(
       if kind.is_immutable() {

@@ -2,10 +2,6 @@
 // of a helper doesn't bring in all the others.
 part of trace
 
-// Helpers that each call the next one twice make a number of chains that doubles at each level.
-// Past this many, new calls of a function from one top-level statement are traced as one.
-const most_separate_calls = 20_000
-
 type CallId = Int
 
 // All the runs of a scope that come from one chain of call sites.
@@ -16,11 +12,10 @@ data Call {
   enclosing: CallId? = none,  // the call whose variables it can see
   function: ObjectId? = none,
   is_inline: Bool = false,  // it runs where it's written, as a list comprehension does
-  is_shared: Bool = false,  // see most_separate_calls
+
   is_running: Bool = false,
   is_recursive: Bool = false,
   run_count: Int = 0,
-  last_start: (Int, Int)? = none,
 }
 
 const any_keyword = "**"
@@ -99,6 +94,7 @@ fn Tracer.evaluate_call(edit self, id: ExprId, is_result_used: Bool) -> Value {
 fn Tracer.invoke(edit self, callee: Value, invocation: Invocation) -> Value {
   var found = Value()
   for id in @memory.roots(callee) {
+    @check_work()
     found.add_all(match @memory.kind(id) {
       :function(code, enclosing) => @call_function(id, code, enclosing, invocation)
       :library(name) => @call_library(name, invocation)
@@ -161,7 +157,6 @@ fn Tracer.decorate(edit self, take value: Value, decorators: [ExprId]) -> Value 
   value
 }
 
-fn Tracer.is_sharing_calls(self) -> Bool { @calls.size >= most_separate_calls }
 fn Tracer.all_runs_in(edit self, call: CallId) -> Fact { @memory.ledger.fact(:all_runs, call) }
 
 // Returns the call that's known by this key, and adds it if it's new.
@@ -192,6 +187,8 @@ fn Tracer.call_of(
   enclosing: CallId,
   origin: Origin,
 ) -> CallId {
+  call = Call { scope, fact: no_fact, enclosing, function }
+  if @is_coarse() { return @find_call((:anywhere, function), call) }
   if @calls_by_site.get((origin, function)) is some(known) { return known }
 
   // A recursive call is folded into the one that led to it.
@@ -201,9 +198,7 @@ fn Tracer.call_of(
     chain = @calls[id].caller
   }
 
-  is_shared = @is_sharing_calls()
-  site: Origin = if is_shared { :statement(@frames[0].step) } else { origin }
-  @find_call((site, function), Call { scope, fact: no_fact, enclosing, function, is_shared })
+  @find_call((origin, function), call)
 }
 
 // An object that holds a call's arguments by their parameters' positions.
@@ -268,27 +263,17 @@ fn Tracer.run_call(edit self, id: CallId, code: Code) {
   @memory.ledger.need(caller, @calls[id].fact)
   @memory.ledger.need(@calls[id].fact, caller)
   @memory.ledger.need(@all_runs_in(@frame().call), @all_runs_in(id))
-  if @calls[id].is_running {
-    @calls[id].is_recursive = true
-    return
-  }
-
-  if @calls[id].is_shared and @calls[id].last_start == (@memory.version(), @top_level_writes) {
-    // Tracing it again would teach nothing, except to a `try` that's been entered since.
-    @switch_to(@all_runs_in(id))
-    @note_risk()
-    return @switch_to(caller)
-  }
+  if @calls[id].is_running { @calls[id].is_recursive = true }
+  if @calls[id].is_running or not @is_due(@calls[id].fact) { return @note_risks_of(id) }
 
   @calls[id].is_running = true
   loop {
     version = @memory.version()
-    @calls[id].last_start = (version, @top_level_writes)
     @enter(id)
     @switch_to(@calls[id].fact)
     @run_body(id, code)
     @leave()
-    if not @calls[id].is_recursive or @memory.version() == version { break }
+    if not @calls[id].is_recursive or @is_settled(version) { break }
   }
 
   @calls[id].is_running = false
@@ -332,7 +317,8 @@ fn Tracer.call_around(edit self, id: StepId) {
   parent = @script.steps[id].parent else return
   @call_around(parent)
   :define_function(target, signature, _) = @script.steps[parent].action else return
-  if @outcome is not :never_reached { return }
+  if @outcome is :never_reached { @called_from_outside.add(parent) }
+  if not @called_from_outside.has(parent) { return }
 
   var invocation = Invocation { origin: @origin(target) }
   for parameter in signature.parameters {
@@ -348,15 +334,6 @@ fn Tracer.call_around(edit self, id: StepId) {
   @switch_to(@calls[0].fact)
   results = @invoke(@memory.functions_of(:step(parent)), invocation)
   _ = @items(results.filter(each => @memory.kind(each) is :generator(_, _)))
-}
-
-// Repeats code that the script may run many times, until another run would teach nothing.
-fn Tracer.until_stable(edit self, work: fn(edit Tracer)) {
-  loop {
-    version = @memory.version()
-    work(edit self)
-    if @memory.version() == version { return }
-  }
 }
 
 fn Tracer.evaluate_comprehension(edit self, id: ExprId, comprehension: Comprehension) -> Value {

@@ -59,6 +59,14 @@ fn Tracer.note_risk(edit self) {
   }
 }
 
+// A call's statements matter to any `try` that's open, even when they aren't traced again here.
+fn Tracer.note_risks_of(edit self, call: CallId) {
+  caller = @current()
+  @switch_to(@all_runs_in(call))
+  @note_risk()
+  @switch_to(caller)
+}
+
 fn Tracer.may_raise(self, id: StepId) -> Bool {
   match @script.steps[id].action {
     :nothing
@@ -80,11 +88,11 @@ fn Tracer.note_stop(edit self, exception: Str) {
     name == exception or name == "BaseException" or (name == "Exception" and is_general)
   }))
 
-  // A shared call may be made outside this attempt too.
-  if catcher is some(at) and not @is_sharing_calls() {
+  // In a coarse trace, this also stands for runs that are outside the blocks which are open now.
+  if catcher is some(at) and not @is_coarse() {
     edit attempt = @attempts[at]
     attempt.stops = @memory.ledger.chain(:stop, attempt.place, attempt.stops)
-  } else if @fatal_risks.is_empty() {
+  } else if @fatal_risks.is_empty() or @is_coarse() {
     @memory.store(@record_of(:stops), none, Set())
   }
 }

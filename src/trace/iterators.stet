@@ -20,8 +20,9 @@ fn Tracer.advance(edit self, id: ObjectId, flavor: Flavor, source_count: Int) ->
 
   // After `rows = filter(f, rows)` in a loop, an iterator is among its own sources.
   if @advancing.add(id) {
-    @until_stable(
-      (edit tracer) => tracer.memory.fill(produced, none, tracer.produce(id, flavor, source_count))
+    @on_use(
+      id,
+      (edit tracer) => tracer.memory.fill(produced, none, tracer.produce(id, flavor, source_count)),
     )
     _ = @advancing.swap_remove(id)
   }

@@ -71,6 +71,7 @@ fn Tracer.items(edit self, value: Value) -> Value {
   roots = @memory.roots(value)
   var found = Value()
   for id in @as_data(value) {
+    @check_work()
     found.add_all(match @memory.kind(id) {
       :scalar | :text(_) | :ending(_) => scalar()
       :sequence | :tuple | :instance(_) => @memory.load(id, none)

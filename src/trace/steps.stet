@@ -67,6 +67,7 @@ fn Tracer.finish(edit self, id: StepId) {
 }
 
 fn Tracer.run_step(edit self, id: StepId) {
+  @check_work()
   run = @begin(id)
   match @script.steps[id].action {
     :branch(test) => @run_branch(id, run, test)
@@ -180,7 +181,12 @@ fn Tracer.run_for(edit self, id: StepId, run: Fact, target: ExprId, source: Expr
 
 // Traces a loop until another turn would teach nothing. `advance` traces its header, and returns
 // the variables as they are when the loop runs out.
-fn Tracer.run_loop(edit self, id: StepId, run: Fact, advance: fn(edit Tracer) -> State) {
+fn Tracer.run_loop(
+  edit self,
+  id: StepId,
+  run: Fact,
+  advance: fn(edit Tracer) -> State fails TooMuchWork,
+) {
   @open_region(:whole_loop, run)
   var ran_out = State {}
   @return_to_head(run)

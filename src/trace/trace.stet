@@ -13,6 +13,7 @@ part files
 part errors
 part classes
 part findings
+part effort
 
 import ../inputs { InputKind }
 import ../known
@@ -39,7 +40,13 @@ pub data Assumptions {
 pub type Outcome = answered | never_reached | no_value
 
 // The statements that the figure needs are those that `rules` lead to from `goal`.
-pub data Trace { outcome: Outcome, goal: Fact, rules: List<Rule>, notes: List<Note> }
+pub data Trace {
+  outcome: Outcome,
+  goal: Fact,
+  rules: List<Rule>,
+  notes: List<Note>,
+  is_coarse: Bool,
+}
 
 data Frame { call: CallId, state: State, step: StepId = 0 }
 
@@ -48,11 +55,13 @@ type Tracer {
   scopes: read Scopes,
   question: Question,
   memory: Memory,
+  work_limit: Int?,
+  traced_this_pass: Set<Fact> = Set(),
   outcome: Outcome = :never_reached,
   calls: List<Call> = [],
   calls_by_site: Map<(Origin, ObjectId?), CallId> = Map(),
   frames: List<Frame> = [],
-  top_level_writes: Int = 0,
+  called_from_outside: Set<StepId> = Set(),
   calling_back: List<ObjectId> = [],
   // the version when an object last did so, by run
   called_back: Map<(ObjectId, Fact), Int> = Map(),
@@ -66,23 +75,49 @@ type Tracer {
   notes: Set<Note> = Set(),
 }
 
-pub fn of(script: Script, found: Scopes, question: Question) -> Trace {
-  var tracer = Tracer { script, scopes: found, question, memory: Memory.new(script.steps.size) }
+// `work_limit` is how much the fine trace may take before it's given up for a coarse one.
+pub fn of(script: Script, found: Scopes, question: Question, work_limit: Int) -> Trace {
+  follow(script, found, question, work_limit) catch TooMuchWork(_) {
+    follow(script, found, question, none) catch TooMuchWork(_) {
+      panic("a coarse trace has no limit")
+    }
+  }
+}
+
+fn follow(script: Script, found: Scopes, question: Question, work_limit: Int?) -> Trace {
+  var tracer = Tracer {
+    script,
+    scopes: found,
+    question,
+    memory: Memory.new(script.steps.size),
+    work_limit,
+  }
+
   goal = tracer.memory.ledger.fact(:call, 0)
   tracer.calls.push(Call { scope: module_scope, fact: goal })
-  tracer.frames.push(Frame { call: 0, state: tracer.empty_state(module_scope) })
   tracer.tie_statements(goal)
+  loop {
+    version = tracer.memory.version()
+    tracer.run_script()
+    if not tracer.is_coarse() or tracer.memory.version() == version { break }
+  }
 
-  tracer.switch_to(goal)
-  tracer.bind_builtins()
-  tracer.run_block(script.body)
-  tracer.call_around(question.step)
   Trace {
     outcome: tracer.outcome,
     goal,
     rules: tracer.memory.ledger.all_rules(),
     notes: tracer.notes.keys(),
+    is_coarse: tracer.is_coarse(),
   }
+}
+
+fn Tracer.run_script(edit self) {
+  @traced_this_pass.clear()
+  @frames = [Frame { call: 0, state: @empty_state(module_scope) }]
+  @switch_to(@calls[0].fact)
+  @bind_builtins()
+  @run_block(@script.body)
+  @call_around(@question.step)
 }
 
 // Adds the rules that hold whether or not a statement ever runs, without which the shortened script

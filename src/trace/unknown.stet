@@ -12,15 +12,14 @@ fn Tracer.library_state(edit self, name: Str) -> ObjectId {
 
 // Looks a name up in a library, which an earlier statement may have changed.
 fn Tracer.library_member(edit self, name: Str) -> Value {
-  state = @library_state(name)
-  @memory.rely_on_changes(state)
+  @memory.rely_on_changes(@library_state(name))
 
-  // In a loop, `node = node.next` would make longer names without end.
-  if name.count(".") > 5 { only(state) } else { @library(name) }
+  @library(name)
 }
 
 // The distinct objects of a value that's used as data. A library's name then stands for its state.
 fn Tracer.as_data(edit self, value: Value) -> Value {
+  @memory.count_work(value.size)
   var found = Value()
   for id in value {
     data = if @memory.kind(id) is :library(name) { @library_data(name) } else { id }
@@ -31,6 +30,7 @@ fn Tracer.as_data(edit self, value: Value) -> Value {
 }
 
 fn Tracer.library_data(edit self, name: Str) -> ObjectId {
+  @memory.count_work(20)
   if known.behavior_of(name) is not :unknown { return scalar_id }
   @note_library_data(name)
   @library_state(name)
@@ -110,10 +110,9 @@ fn Tracer.touch(edit self, id: ObjectId) -> Value {
   if @memory.has_callbacks(id)
       and not is_calling_back
       and @called_back.get(use) != @memory.version() {
-    origin = Origin.statement(@current())
     @calling_back.push(id)
-    @until_stable((edit tracer) => {
-      results = tracer.run_callbacks(id, origin)
+    @on_use(id, (edit tracer) => {
+      results = tracer.run_callbacks(id, :statement(tracer.current()))
       _ = tracer.entangle(results.union(only(id)), :derived(id))
     })
 

@@ -68,7 +68,7 @@ fn Tracer.cell_of(edit self, id: VariableId) -> ObjectId {
 // The frame that has the very variables which the running code sees of this call. There's none if
 // the code may be a closure that's left over from an earlier run of it.
 fn Tracer.frame_of(self, owner: CallId) -> Size? {
-  is_only_run = owner == 0 or (@calls[owner].run_count == 1 and not @is_sharing_calls())
+  is_only_run = @calls[owner].run_count <= 1 and not @is_coarse()
   for at in reverse 0..@frames.size {
     frame = @frames[at]
     if frame.call == owner {
@@ -106,12 +106,15 @@ fn Tracer.write_variable(edit self, id: VariableId, given: Value) {
   variable = @scopes.variables[id]
 
   // The figure may be looked at from a helper that doesn't mention it.
-  if variable.is_captured or @scopes.is_reflective or variable.name == @question.name {
+  if variable.is_captured
+      or @is_coarse()
+      or @scopes.is_reflective
+      or variable.name == @question.name {
     @memory.store(@cell_of(id), none, value)
   }
 
   if variable.is_shared { return }
-  if @frames.size == 1 { @top_level_writes += 1 }
+
   binding = Frozen.of(Binding { source: @current(), holds: value })
   position = variable.position
   for edit attempt in @attempts {

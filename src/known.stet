@@ -194,6 +194,13 @@ pub fn source_of(name: Str) -> InputKind? { look_up(sources, name)?.kind }
 pub fn method_of(name: Str) -> Method { methods.get(name) else :other }
 pub fn path_method_of(name: Str) -> PathMethod? { path_methods.get(name) }
 
+// An unknown method with such a name, as in pandas, calls a function that it's given and then
+// forgets it.
+pub fn is_applying_method(name: Str) -> Bool {
+  name is "apply" | "applymap" | "map" | "agg" | "aggregate" | "transform" | "assign" | "pipe"
+    | "sort_values"
+}
+
 // An unknown method with such a name writes to its first argument, however that name is worked out.
 pub fn is_saving_method(name: Str) -> Bool {
   name is "save" | "to_csv" | "to_excel" | "to_json" | "to_parquet" | "to_pickle"

@@ -19,8 +19,37 @@ fn Tracer.call_method(edit self, receiver: ObjectId, name: Str, invocation: Invo
     return @call_container_method(receiver, known.method_of(name), invocation)
   }
 
+  if known.is_applying_method(name) and not @memory.has_callbacks(receiver) {
+    return @apply(receiver, invocation)
+  }
+
   files = if known.is_saving_method(name) { @files_named(invocation.argument(0)) } else { Set() }
   @call_foreign(invocation, files.union(only(receiver)))
+}
+
+// An unknown call, except that the functions among its arguments aren't run by later ones.
+fn Tracer.apply(edit self, receiver: ObjectId, invocation: Invocation) -> Value {
+  origin = invocation.origin
+  functions = invocation.all().filter(id => @memory.kind(id).is_callable())
+  others = Invocation {
+    origin,
+    callee: invocation.callee,
+    spread: invocation.all().difference(functions),
+  }
+
+  result = @call_foreign(others, only(receiver))
+  if functions.is_empty() { return result }
+
+  @until_stable((edit tracer) => {
+    made = tracer.invoke(functions, Invocation { origin, spread: result })
+    if tracer.is_vouched_for(invocation) {
+      _ = tracer.new_object(:opaque, origin, made)
+    } else {
+      _ = tracer.entangle(made.union(result), origin)
+    }
+  })
+
+  result
 }
 
 fn Tracer.call_scalar_method(edit self, name: Str, invocation: Invocation) -> Value {

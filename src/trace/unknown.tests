@@ -109,3 +109,17 @@ test "a call that the user vouches for changes nothing" {
 test "a star import doesn't need what it may replace" {
   expect mistakes("x", "a = 1  # drop\nx = 2\nfrom rates import *\nx  # drop") == []
 }
+
+test "a function that's applied to a table isn't run again when the table is read" {
+  expect mistakes(
+    "x",
+    """
+      ore = load()
+      rate = 1
+      ore["dry"] = ore["wet"].apply(lambda t: t * rate)
+      rate = 2  # drop
+      print(ore)  # drop
+      x = ore.sum()
+      """,
+  ) == []
+}

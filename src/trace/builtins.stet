@@ -5,6 +5,7 @@ fn Tracer.call_library(edit self, name: Str, invocation: Invocation) -> Value {
   origin = invocation.origin
   first = invocation.argument(0)
   @note_library_call(name, invocation)
+  @memory.rely_on_changes(@library_state(name))
   match known.behavior_of(name) {
     :unknown => @call_remembering(name, invocation)
     :forgetful => @call_foreign(invocation, Set())
@@ -25,7 +26,7 @@ fn Tracer.call_library(edit self, name: Str, invocation: Invocation) -> Value {
       @operate("Add", [terms], origin).union(scalar()).union(invocation.argument(1))
     }
     :choosing => @choose(invocation)
-    :listing => @new_object(:sequence, origin, @items(first))
+    :listing => @new_object(:sequence, origin, @items(first.union(invocation.keyword("iterable"))))
     :sorting => @new_object(:sequence, origin, @ranked(@items(first), invocation))
     :tabulating => @new_object(:mapping, origin, @entries(invocation).union(scalar()))
     :defaulting => @new_defaultdict(invocation)

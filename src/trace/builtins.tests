@@ -126,3 +126,18 @@ test "the precision of decimals is kept" {
       """,
   ) == []
 }
+
+test "a view of a dictionary sees later changes" {
+  view = each("items", "keys", "values")
+  expect mistakes("x", "d = \{}\nview = d.{view}()\nd['a'] = 1\nx = len(view)") == []
+}
+
+test "an object isn't lost through a keyword or a joined tuple" {
+  way = each("next(enumerate(iterable=[x]))[1]", "('a'.partition('b') + (x,))[3]")
+  expect mistakes("x", "x = []\n{way}.append(1)\nx  # drop") == []
+}
+
+test "a function that was imported early sees later changes to its library" {
+  source = "from os import environ, getenv\nenviron['A'] = '1'\nx = getenv('A')"
+  expect mistakes("x", source) == []
+}

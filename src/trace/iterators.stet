@@ -1,11 +1,12 @@
 // Iterators and generators, which do their work when they're looped over, and are used up by it.
 part of trace
 
-// The arguments are kept by position, and any from `*args` under no key.
+// The arguments are kept by position, and any others under no key.
 fn Tracer.new_iterator(edit self, flavor: Flavor, invocation: Invocation) -> Value {
-  @inspect(union_of(invocation.keywords.values()))
+  options = union_of(invocation.keywords.values())
+  @inspect(options)
   kind = Kind.iterator(flavor, invocation.positional.size)
-  @memory.fill(@memory.make(kind, invocation.origin), none, invocation.spread)
+  @memory.fill(@memory.make(kind, invocation.origin), none, invocation.spread.union(options))
   @new_positioned(kind, invocation.origin, invocation.positional)
 }
 

@@ -51,7 +51,10 @@ fn Tracer.contents(edit self, id: ObjectId) -> Value {
 
 // Reads the objects themselves, as `len` or `if` does, and not what's inside their items.
 fn Tracer.glance(edit self, value: Value) {
-  for id in @as_data(value) { _ = @contents(id) }
+  for id in @as_data(value) {
+    inside = @contents(id)
+    if @memory.kind(id) is :iterator(:paired, _) { @glance(inside) }  // as in `len(totals.items())`
+  }
 }
 
 // Reads everything that a value leads to, and returns all of it.
@@ -212,7 +215,12 @@ fn Tracer.operate(edit self, operator: Str, given: [Value], origin: Origin) -> V
     @memory.kind(id).is_container() or @memory.kind(id) is :iterator(:paired, _)
   }))
 
-  is_joined = if operator == "Mult" { true } else { containers.all(each => not each.is_empty()) }
+  // A number can't be added to a list, but some tuples, such as `partition`'s, are taken as
+  // scalars.
+  is_joined = operator == "Mult"
+    or containers.all(each => not each.is_empty())
+    or (operator == "Add" and all.any(id => @memory.kind(id) is :tuple))
+
   if is_joined and operator != "Compare" { found.add_all(@copy_of(union_of(containers), origin)) }
   found
 }

@@ -105,7 +105,9 @@ pub fn Memory.new(step_count: Size) -> Memory {
 pub fn Memory.version(self) -> Int { @growth + @ledger.fact_count() }
 
 // A measure of the time taken so far, which is the same on every machine.
-pub fn Memory.work(self) -> Int { @objects_handled + 4 * @ledger.rules_offered }
+pub fn Memory.work(self) -> Int {
+  @objects_handled + 4 * @ledger.rules_offered + 100 * @ledger.fact_count()
+}
 
 pub fn Memory.count_work(edit self, objects: Size) { @objects_handled += objects }
 pub fn Memory.note_growth(edit self) { @growth += 1 }

@@ -1,0 +1,73 @@
+#!/usr/bin/env python3
+"""Runs the built program on long, deep and tangled scripts. Give it a number to scale the long ones."""
+import os
+import subprocess
+import sys
+import time
+
+SECTIONS = 200 * int(sys.argv[1] if sys.argv[1:] else 1)
+
+
+def cut(title, lines, name):
+    """Returns the shortened script for a variable on the last line that mentions it."""
+    with open("large.py", "w") as file:
+        file.write("\n".join(lines))
+    line = max(at for at, text in enumerate(lines, 1) if name in text)
+    start = time.monotonic()
+    done = subprocess.run([os.environ["PROGRAM"], "large.py", f"{name}:{line}"], capture_output=True, text=True)
+    assert done.returncode == 0, f"{title}: {done.stderr}"
+    print(f"{title}: {len(lines)} lines in {time.monotonic() - start:.1f} s", flush=True)
+    return done.stdout
+
+
+def kept(short):
+    return short.count("  # line ") - short.count("pass  # line ")
+
+
+def value(source, name):
+    variables = {}
+    exec(source, variables)
+    return variables[name]
+
+
+HELPERS = ["import csv", "totals = {}", "def load(name):", "    with open(name) as file:",
+           "        return list(csv.DictReader(file))", "def dry(wet):", "    return wet * 0.92"]
+
+
+def section(at):
+    return [f"rows = load('pit{at}.csv')", "total = 0", "for row in rows:", "    try:",
+            "        wet = float(row['t'])", "    except ValueError:", "        continue", "    total += dry(wet)",
+            f"totals['pit{at}'] = total", "print(total)"]
+
+
+# Every section uses the same names and helpers, and only one is behind the figure.
+report = [line for at in range(SECTIONS) for line in section(at)] + ["figure = totals['pit7']"]
+short = cut("a report", HELPERS + report, "figure")
+assert kept(short) == 17 and short.count("#   file ") == 1
+short = cut("a report in main", HELPERS + ["def main():"] + ["    " + line for line in report] + ["main()"], "figure")
+assert kept(short) == 19 and short.count("#   file ") == 1
+short = cut("a report's sum", HELPERS + report + ["whole = sum(totals.values())"], "whole")
+assert short.count("#   file ") == SECTIONS
+
+frames = ["import pandas as pd", "ore = pd.read_csv('ore.csv')", "moly = pd.read_csv('moly.csv')"]
+for at in range(SECTIONS * 5 // 2):
+    for frame in ("ore", "moly"):
+        frames += [f"{frame}['a{at}'] = {frame}['t'].apply(lambda t: t * {at})", f"print({frame}['a{at}'] * 2)"]
+short = cut("data frames", frames + ["figure = ore.sum()"], "figure")
+assert "moly" not in short and "print" not in short
+
+doubling = ["x = [0]", "def f0(a): a[0] += 1"]
+doubling += [f"def f{at}(a): f{at - 1}(a); f{at - 1}(a)" for at in range(1, 41)]
+short = cut("a trillion calls", doubling + ["other = 1", "f40(x)", "figure = x[0]"], "figure")
+assert "too tangled" in short and "a[0] += 1" in short and "other" not in short
+
+chain = ["def f0(a): return a"] + [f"def f{at}(a): return f{at - 1}(a) + 1" for at in range(1, 900)]
+assert value(cut("a chain of helpers", chain + ["figure = f899(1)"], "figure"), "figure") == 900
+
+nested = ["figure = 0"] + [" " * at + f"for i{at} in [1]:" for at in range(20)] + [" " * 20 + "figure += 1"]
+assert value(cut("nested loops", nested, "figure"), "figure") == 1
+
+assert value(cut("a long sum", ["figure = " + " + ".join(["1"] * 2000)], "figure"), "figure") == 2000
+
+ladder = ["a = 700", "if not a: figure = 0"] + [f"elif a == {at}: figure = {at}" for at in range(900)]
+assert value(cut("a long elif", ladder + ["figure"], "figure"), "figure") == 700

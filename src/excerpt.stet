@@ -1,16 +1,23 @@
 // Writes some of a script's statements out as a script of their own.
-import ./syntax { Script, Step, StepId }
+import ./syntax { Clause, Script, Step, StepId }
 
 // The figure's statement, which is pointed out whether or not it's kept.
 pub data Mark { step: StepId, name: Text }
 
 type Line =
   | statement(StepId)
-  | stand_in(StepId)  // a `pass` in place of this statement
-  | opener(StepId)    // the `else:` or `finally:` above this statement
+  | stand_in(StepId)      // a `pass` in place of this statement
+  | opener(StepId, Text)  // the `else:` or `finally:` above this statement
 
 fn Line.kept_step(self) -> StepId? {
   if self is :statement(id) { id } else { none }
+}
+
+// The line that starts a clause, if it isn't a step of its own.
+pub table opener(clause: Clause) -> Str? {
+  :otherwise => "else:"
+  :cleanup   => "finally:"
+  _          => none
 }
 
 // Whether a block that's kept would be left empty without a `pass` in place of this statement.
@@ -34,14 +41,14 @@ fn lay_out(script: Script, kept: Set<StepId>, marked: StepId) -> List<Line> {
   claim result.filter_map(line => line.kept_step())
     == range_list(0, script.steps.size).filter(id => kept.has(id))
 
-  var lines = List<Line>(), opened = Set<(StepId?, syntax.Clause)>()
+  var lines = List<Line>(), opened = Set<(StepId?, Clause)>()
   for id, step in script.steps {
     invariant lines.filter_map(line => line.kept_step())
       == range_list(0, id).filter(each => kept.has(each))
 
     if not kept.has(id) and id != marked and not fills_a_gap(script, id, kept, marked) { continue }
-    if step.clause is :otherwise | :cleanup and opened.add((step.parent, step.clause)) {
-      lines.push(:opener(id))
+    if opener(step.clause) is some(keyword) and opened.add((step.parent, step.clause)) {
+      lines.push(:opener(id, keyword))
     }
 
     lines.push(if kept.has(id) { :statement(id) } else { :stand_in(id) })
@@ -64,7 +71,7 @@ pub fn depths(script: Script) -> List<Size> {
   found
 }
 
-fn indent(depth: Int) -> Text { "    ".repeat(depth) }
+pub fn indent(depth: Int) -> Text { "    ".repeat(depth) }
 
 // A statement's later lines are left as they are, since they may be inside a string.
 fn statement_text(step: Step, depth: Size) -> Text {
@@ -77,10 +84,7 @@ pub fn write(script: Script, kept: Set<StepId>, mark: Mark) -> Text {
   var text = ""
   for line in lay_out(script, kept, mark.step) {
     match line {
-      :opener(id) => {
-        keyword = if script.steps[id].clause is :cleanup { "finally" } else { "else" }
-        text.add("{indent(depth[id] - 1)}{keyword}:")
-      }
+      :opener(id, keyword) => text.add(indent(depth[id] - 1) + keyword)
       :stand_in(id) => {
         text.add("{indent(depth[id])}pass")
         if id == mark.step { text.add("  # line {script.steps[id].line} <- {mark.name}") }

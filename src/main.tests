@@ -21,6 +21,7 @@ fn with_tool(scene: fn()) {
   files = [
     ("in.py", source),
     ("checked.py", "x = []\nassert x\nlab.show(x)\nx\n"),
+    ("else.py", "if a:\n  b = 1\nelse:\n  b = 2\nb\n"),
     ("bad.py", "a = 1\nb = )\n"),
     ("coding=ascii", "año = 1\n"),
   ]
@@ -87,6 +88,7 @@ test "two figures' steps and inputs are sorted into shared and not" with scenari
       """
 
     expect run_command("in.py ore:1 moly:2").stdout.contains("Shared steps: none")
+    expect run_command("else.py b:5 b:5").stdout.contains("b = 1\n          else:\n  line 4")
     expect run_command("in.py ore:1 moly:1").exit_code == 1
   })
 }

@@ -5,7 +5,7 @@ import ./comparison
 import ./excerpt { Mark }
 import ./inputs { Input }
 import ./slice { Slice, UnknownCall }
-import ./syntax { Python, Script, StepId }
+import ./syntax { Clause, Python, Script, StepId }
 
 // Returns the shortened script, below a comment that says what it is.
 pub fn shortened(script: Script, file_name: Str, cut: Slice) -> Text {
@@ -16,7 +16,7 @@ pub fn shortened(script: Script, file_name: Str, cut: Slice) -> Text {
   heading = [
     "Where {cut.figure.name} comes from",
     "",
-    "Its value after line {cut.figure.line} of {file_name} needs {cut.kept.size} of the "
+    "Its value after line {cut.figure.line} of {file_name} needs {cut.kept.size.with_commas()} of the "
       + "{script.steps.size.with_noun("statement", "statements")}.",
   ]
     + warning(cut.is_coarse)
@@ -61,10 +61,17 @@ pub fn compared(script: Script, file_name: Str, first: Slice, second: Slice) -> 
 }
 
 fn step_rows(script: Script, depths: [Size], ids: [StepId]) -> List<List<Text>> {
-  ids.map(id => {
+  var rows = List<List<Text>>(), opened = Set<(StepId?, Clause)>()
+  for id in ids {
     step = script.steps[id]
-    ["line {step.line}", "    ".repeat(depths[id]) + inputs.summary(step.source)]
-  })
+    if excerpt.opener(step.clause) is some(keyword) and opened.add((step.parent, step.clause)) {
+      rows.push(["", excerpt.indent(depths[id] - 1) + keyword])
+    }
+
+    rows.push(["line {step.line}", excerpt.indent(depths[id]) + inputs.summary(step.source)])
+  }
+
+  rows
 }
 
 fn as_comment(lines: [Text]) -> Text {

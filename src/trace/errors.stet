@@ -15,7 +15,7 @@ data Attempt {
   stops: Fact = no_fact,     // the deliberate stops so far that it catches
 }
 
-// Needed if the figure may be looked at after this attempt has recovered. If it can't be, an
+// Needed if the figure may be looked at after an exception in this attempt. If it can't be, an
 // exception is no different from a crash, and a `try` around `main()` doesn't keep all of main.
 fn Tracer.recovery(edit self, attempt_place: Fact) -> Fact {
   @memory.ledger.fact(:recovery, attempt_place)
@@ -47,7 +47,6 @@ fn Tracer.close_attempt(edit self) -> Attempt {
 
 fn Tracer.rely_on_risks(edit self) {
   for at in 0..@attempts.size {
-    if not @attempts[at].recovers { continue }
     recovery = @recovery(@attempts[at].place)
     @memory.ledger.need_if_both(@current(), recovery, @attempts[at].risks)
   }
@@ -100,10 +99,10 @@ fn Tracer.note_stop(edit self, exception: Str) {
 // What decides whether the script gets as far as the figure, apart from conditions and jumps.
 fn Tracer.rely_on_checks(edit self) {
   @memory.rely_on_changes(@record_of(:stops))
-  for risks in @fatal_risks { @memory.ledger.rely_on(risks) }
+  for fact in @fatal_risks + @cleanups { @memory.ledger.rely_on(fact) }
   for at in 0..@attempts.size {
     @memory.ledger.rely_on(@attempts[at].stops)
-    if @attempts[at].depth == @frames.size {
+    if @attempts[at].recovers and @attempts[at].depth == @frames.size {
       @memory.ledger.rely_on(@recovery(@attempts[at].place))
     }
   }
@@ -158,7 +157,9 @@ fn Tracer.run_try(edit self, id: StepId, run: Fact) {
   goes_on = @frame().state.is_reachable
   attempt = @close_attempt()
   @frame().state = attempt.arrivals
+  @cleanups.push(@recovery(attempt.place))
   @run_block(cleanup)
+  _ = @cleanups.pop()
 
   // A `break` or a `continue` comes through here on its way.
   edit state = @frames[@frames.size - 1].state

@@ -170,3 +170,9 @@ test "checks can be left out, but not an exception that changes the figure" {
 
   expect mistakes("x", source, Assumptions { passes_checks: true }) == []
 }
+
+test "a figure in a finally may come after an exception, and one after it can't" {
+  expect mistakes("x", "x = 0\ntry:\n  int('a')\n  x = 1\nfinally:\n  print(x)  # drop") == []
+  expect mistakes("x", "try:\n  int('a')  # drop\n  x = 1\nfinally:\n  pass  # drop\nx  # drop")
+    == []
+}

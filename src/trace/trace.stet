@@ -71,6 +71,7 @@ type Tracer {
   regions: List<Region> = [],
   attempts: List<Attempt> = [],
   fatal_risks: List<Fact> = [],  // what may have led to each running handler that ends the script
+  cleanups: List<Fact> = [],     // the recovery of each running `finally`
   loop_heads: Map<Fact, State> = Map(),
   notes: Set<Note> = Set(),
 }

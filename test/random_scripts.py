@@ -71,7 +71,7 @@ EXPRESSIONS = {
     "K": ["'p'", "'q'", "'pq'[$I % 2]"],
     "C": ["$I > $I", "$I % 2", "$I in $L", "$K in $D", "not $L", "($C and $C)", "$L == $L"],
 }
-RISKY = {"I": ["7 // $I", "$L[$I]", "$D[$K]", "$L.pop()"]}
+RISKY = ["7 // ($I % 2)", "$L[$I]", "$D[$K]", "$L.pop()"]
 UNKNOWN = {"I": ["vendor.scaled($I)", "vendor.apply(fn, $I) % 9"], "L": ["vendor.same($L)"]}
 
 STATEMENTS = [
@@ -84,19 +84,22 @@ STATEMENTS = [
 ]
 UNKNOWN_STATEMENTS = ["vendor.grow($L)", "vendor.set_scale($I)", "vendor.put(grid, $L)", "vendor.poke($P)"]
 STOPS = ["raise ValueError('stop')", "assert $C, 'stop'", "sys.exit('stop')"]
-HANDLERS = ["except ValueError:", "except (LookupError, ZeroDivisionError):", "except Exception:"]
+HANDLERS = ["except ValueError:", "except (LookupError, ZeroDivisionError):", "except Exception:", "except:"]
 
 
 class Writer:
     def __init__(self, rng):
         self.rng = rng
         self.lines = list(PRELUDE)
-        self.expressions = {kind: list(forms) for kind, forms in EXPRESSIONS.items()}
-        self.statements = list(STATEMENTS)
+        # Each script uses just a few of the forms, so that those meet each other often.
+        self.expressions = {kind: forms[:3] + rng.sample(forms, 3) * 2 for kind, forms in EXPRESSIONS.items()}
+        self.statements = ["@I = $I", "@L.append($I)"] + rng.sample(STATEMENTS, 6)
+        if rng.random() < 0.2:
+            self.statements += ["next(it, 0)", "@I = next(it, 0)"] + [each for each in STATEMENTS if each[:2] == "it"]
         self.loop_count = 0
         self.has_errors = rng.random() < 0.5
-        if self.has_errors:
-            self.expressions["I"] += RISKY["I"]
+        if self.has_errors and rng.random() < 0.3:
+            self.expressions["I"] += RISKY
         if rng.random() < 0.3:
             self.statements += UNKNOWN_STATEMENTS
             for kind, forms in UNKNOWN.items():
@@ -120,6 +123,8 @@ class Writer:
     def block(self, level, header, jumps):
         self.add(level, header)
         for _ in range(self.rng.randint(1, 3)):
+            if header.startswith(("try", "with")) and self.rng.random() < 0.5:
+                self.add(level + 1, self.rng.choice(RISKY))
             self.statement(level + 1, jumps)
 
     def statement(self, level, jumps):

@@ -107,8 +107,9 @@ def check(seed):
     with tempfile.NamedTemporaryFile("w", suffix=".py", dir=".") as file:
         file.write("\n".join(lines))
         file.flush()
-        for at in [len(lines) - 1, rng.choice(simple), rng.choice(simple)]:
-            name = rng.choice(FIGURES)
+        assigned = re.findall(r"^ *(%s)\b" % "|".join(FIGURES), "\n".join(lines[len(PRELUDE):]), re.M)
+        for at in [len(lines) - 1, len(lines) - 1, rng.choice(simple), rng.choice(simple)]:
+            name = rng.choice(FIGURES + assigned * 3)
             expected, is_deliberate = run(lines, at, name)
             if not expected:
                 continue
@@ -129,7 +130,7 @@ def check(seed):
 
 
 if __name__ == "__main__":
-    first, count = map(int, sys.argv[1:] or (0, 150))
+    first, count = map(int, sys.argv[1:] or (0, 200))
     with multiprocessing.Pool(4) as pool:
         shares = sum(pool.imap(check, range(first, first + count)), [])
     average = sum(shares) / len(shares)

@@ -4,10 +4,13 @@
 - **Is the figure the value before its line, or after?** After. For a line that opens a block, it's
   the value once that header has run, and before the block does.
 - **Does a library remember things between calls?** The spec only speaks of the objects that an
-  unknown call receives. We take the library as one of them, so `plant.set_rate(3)` is kept for a
-  later `plant.convert(x)`. That can keep too much, which is safer than keeping too little.
+  unknown call receives. We take it that one may, so `plant.set_rate(3)` is kept for a later
+  `plant.convert(x)`, and so is any other earlier call of `plant`. That can keep too much, which is
+  safer than keeping too little.
 - **Is `if bad: sys.exit()` a controlling condition?** Yes, if it can come before the figure. So are
-  `assert` and `raise`.
+  `assert` and `raise`. `--no-checks` leaves them out.
+- **Is a constant an input?** Yes, if it's assigned by a statement of its own. One that's written
+  inside a formula or a call is only seen in the shortened script.
 
 ## Rules that must always hold
 1. Nothing that can change my figure is left out: the shortened script gives the same value.
@@ -17,3 +20,30 @@
 5. An unknown call that receives a relevant object is assumed to change it.
 6. A step is shown as shared exactly when both figures need it.
 7. My script is never run and never changed.
+
+## Other rules
+- A figure in a loop or a helper means all the values that it has there. One that's a list or another
+  object includes everything inside it.
+- Any line of a statement names it. Of several statements on one line, the last is meant.
+- The figure's own statement is replaced by `pass` unless it has a part in the value.
+- If nothing calls the figure's function, its parameters are inputs, and unrelated to each other.
+- A statement is kept whole, so `a = b = 0` or `print(rows.pop(), other)` brings in all that it reads.
+- The output is UTF-8, indented by four spaces. Only the comment at the end of a statement is kept.
+- `total = 0` and `rows = []` aren't listed as inputs. An input from outside is listed once, with the
+  first line that uses it.
+- Outside a `try`, an accidental error isn't a condition. The shortened script may get past a line
+  where the original would crash.
+- Inside a `try` that recovers, a kept statement needs every one before it that may raise.
+- A `with` is only taken to swallow errors if it's `suppress` or runs the script's own code.
+- An unknown call may change all that its arguments lead to, including a method's object, and may
+  call the script's functions among them, then or later. pandas's `apply` and its like only call
+  them at once.
+- Files are told apart by how their names end. Unknown code is taken to use a file if it's given a
+  name with an extension, or if it's a method such as `to_csv`.
+- `eval`, `exec`, `globals()` and `locals()` are taken to use every variable in sight.
+- A script with too many chains of calls is traced more coarsely, keeps more, and says so.
+- Syntax that's newer than Python 3.11 is refused.
+- It doesn't see a library change an object from an earlier call without being given it again, two
+  libraries share state such as a database, or a library reach into the script by itself.
+- Nor does it see output that's captured by redirecting `sys.stdout`, a log that's read back, or a
+  thread or a signal handler that runs between statements.

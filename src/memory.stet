@@ -28,14 +28,14 @@ pub type Kind =
   | sequence      // a list, a set or a deque
   | tuple
   | mapping
-  | cell  // a variable, or a call's arguments or result, which the script can't get hold of
-  | library(Text)  // a module, or something in one, by its dotted name
-  | opaque  // anything that unknown code made or has had
-  | stream  // an open file, or a CSV writer
-  | iterator(Flavor, Int)  // with its number of sources
-  | generator(Code, Int)  // with its call
+  | cell                    // a variable, or a call's arguments or result
+  | library(Text)           // a module or a part of one, by its dotted name
+  | opaque                  // anything that unknown code made or has had
+  | stream                  // an open file, or a CSV writer
+  | iterator(Flavor, Int)   // with its number of sources
+  | generator(Code, Int)    // with its call
   | method(ObjectId, Text)  // of a builtin object
-  | class(Int?)  // with its statement, unless a library made it
+  | class(Int?)             // with its statement, unless a library made it
   | instance(ObjectId)
   | bound(ObjectId, ObjectId)  // a function and its `self`
   | wrapped(Wrapper, ObjectId)

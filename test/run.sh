@@ -1,6 +1,17 @@
 #!/bin/sh
-# Runs the built program, $PROGRAM, and then the script that it writes.
+# Runs the built program, $PROGRAM, on the README's example, and then the script that it writes.
 set -eu
-printf 'ore = 900\nmoly = 1 / 0\ncopper = ore // 100\n' > in.py
-"$PROGRAM" in.py copper:3 -o out.py
-test "$(python3 -c 'import out; print(out.copper)')" = 9
+cp "$(dirname "$0")"/../example/* .
+"$PROGRAM" report.py copper:43 -o short.py
+grep -q 'needs 22 of the 34 statements' short.py
+"$PROGRAM" report.py copper:43 waste:43 | grep -q 'share 16 steps'
+
+# The figure is the same, even without the file that it doesn't come from.
+expected=$(python3 -c 'import report; print(report.copper)' | tail -n 1)
+rm shifts.csv
+test "$(python3 -c 'import short; print(short.copper)')" = "$expected"
+
+# The script that's being cut is never run.
+printf 'open("ran", "w")\nx = 1\n' > writes.py
+"$PROGRAM" writes.py x:2 > /dev/null
+test ! -e ran

@@ -1,0 +1,3 @@
+hours
+12
+11.5

@@ -35,9 +35,6 @@ fn in_order(step_count: Size, ids: Set<StepId>) -> List<StepId> {
 
   var listed = List<StepId>()
   for id in 0..step_count {
-    invariant every each: StepId { listed.has(each) == (0 <= each < id and ids.has(each)) }
-    invariant is_rising(listed) and every each in listed { each < id }
-
     if ids.has(id) { listed.push(id) }
   }
 

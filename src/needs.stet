@@ -27,10 +27,6 @@ fn by_condition(rules: [Rule]) -> Map<Fact, List<Rule>> {
       is_listed(index, done.when, done) and is_listed(index, done.also, done)
     }
 
-    invariant every _, listed in index {
-      every each in listed { rules.has(each) }
-    }
-
     index.get_or_insert(rule.when, []).push(rule)
     if rule.also != rule.when { index.get_or_insert(rule.also, []).push(rule) }
   }

@@ -1,8 +1,11 @@
-"""Makes random Python scripts that always end, for same_value.py.
+"""Makes random Python scripts that always end, and chooses figures in them.
 
 Every name keeps one type, so that most statements run, and there are few names, so that objects
 are often shared. Some statements raise for some values.
 """
+import re
+
+from harness import run
 
 PRELUDE = """\
 import sys, copy, contextlib, collections, vendor
@@ -186,3 +189,15 @@ def random_script(rng):
     for _ in range(rng.randint(4, 16)):
         writer.statement(0, [])
     return writer.lines + ["pass"]
+
+
+def random_figures(rng, lines):
+    """Yields a few figures that have a value, each with the script's run."""
+    simple = [at for at in range(len(PRELUDE), len(lines))
+              if not re.match(r" *(break|continue|return|raise|assert|sys.exit|global)|.*:$", lines[at])]
+    assigned = re.findall(r"^ *(%s)\b" % "|".join(FIGURES), "\n".join(lines[len(PRELUDE):]), re.M)
+    for at in [len(lines) - 1, len(lines) - 1, rng.choice(simple), rng.choice(simple)]:
+        name = rng.choice(FIGURES + assigned * 3)
+        original = run(lines, at, name)
+        if original.values:
+            yield at, name, original

@@ -59,7 +59,9 @@ fn Tracer.note_risk(edit self) {
 }
 
 // A call's statements matter to any `try` that's open, even when they aren't traced again here.
+// The figure may be among them, so the call also relies on the errors that it's made after.
 fn Tracer.note_risks_of(edit self, call: CallId) {
+  if not @question.assumptions.passes_checks { @rely_on_pending_errors() }
   caller = @current()
   @switch_to(@all_runs_in(call))
   @note_risk()
@@ -96,10 +98,15 @@ fn Tracer.note_stop(edit self, exception: Str) {
   }
 }
 
+// In a `finally`, or a handler that ends the script, the figure has a value despite a crash.
+fn Tracer.rely_on_pending_errors(edit self) {
+  for fact in @fatal_risks + @cleanups { @memory.ledger.rely_on(fact) }
+}
+
 // What decides whether the script gets as far as the figure, apart from conditions and jumps.
 fn Tracer.rely_on_checks(edit self) {
   @memory.rely_on_changes(@record_of(:stops))
-  for fact in @fatal_risks + @cleanups { @memory.ledger.rely_on(fact) }
+  @rely_on_pending_errors()
   for at in 0..@attempts.size {
     @memory.ledger.rely_on(@attempts[at].stops)
     if @attempts[at].recovers and @attempts[at].depth == @frames.size {

@@ -176,3 +176,20 @@ test "a figure in a finally may come after an exception, and one after it can't"
   expect mistakes("x", "try:\n  int('a')  # drop\n  x = 1\nfinally:\n  pass  # drop\nx  # drop")
     == []
 }
+
+test "a figure in a helper needs what may raise before a finally calls it again" {
+  expect mistakes(
+    "x",
+    """
+      def show():
+        x  # drop here
+      x = 1
+      show()
+      try:
+        1 / 0
+        x = 2
+      finally:
+        show()
+      """,
+  ) == []
+}

@@ -3,6 +3,7 @@ import ast
 import bisect
 import importlib.util
 import io
+import re
 import sys
 import tokenize
 import warnings
@@ -17,7 +18,8 @@ def parse(source):
     try:
         with warnings.catch_warnings():
             warnings.simplefilter("ignore")
-            text = importlib.util.decode_source(source)
+            # Python lets a lone CR end a line, but decode_source doesn't when it looks for the encoding.
+            text = importlib.util.decode_source(re.sub(rb"\r\n?", b"\n", source))
             tree = ast.parse(text)
             # Some mistakes, such as a `nonlocal` with nothing to refer to, only show in compiling.
             compile(text, "script", "exec", dont_inherit=True)

@@ -25,6 +25,11 @@ test "a declared encoding, a byte-order mark and Windows line ends are read" {
   expect Python.parse(concat([[0xef, 0xbb, 0xbf], "a = 1"])).steps[0].source == ["a = 1"]
 }
 
+test "a declared encoding is found where a lone CR ends each line" {
+  latin = concat(["# coding: latin-1\ra", [0xf1], "o = 1\r"])
+  expect Python.parse(latin).steps[0].source == ["año = 1"]
+}
+
 test "what Python can't compile is refused" {
   expect Python.parse("a = 1\nb = (") fails InvalidPython { line: some(2), .. }
   expect Python.parse("def f():\n  nonlocal a") fails InvalidPython { line: some(2), .. }

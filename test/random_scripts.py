@@ -3,6 +3,7 @@
 Every name keeps one type, so that most statements run, and there are few names, so that objects
 are often shared. Some statements raise for some values.
 """
+import collections
 import re
 
 from harness import run
@@ -89,11 +90,15 @@ UNKNOWN_STATEMENTS = ["vendor.grow($L)", "vendor.set_scale($I)", "vendor.put(gri
 STOPS = ["raise ValueError('stop')", "assert $C, 'stop'", "sys.exit('stop')"]
 HANDLERS = ["except ValueError:", "except (LookupError, ZeroDivisionError):", "except Exception:", "except:"]
 
+# More forms, for a test of one subject. The headers sometimes take the place of an `if`.
+Topic = collections.namedtuple("Topic", "prelude expressions statements headers", defaults=([], {}, [], []))
+
 
 class Writer:
-    def __init__(self, rng):
+    def __init__(self, rng, topic):
         self.rng = rng
-        self.lines = list(PRELUDE)
+        self.lines = PRELUDE + topic.prelude
+        self.headers = topic.headers
         # Each script uses just a few of the forms, so that those meet each other often.
         self.expressions = {kind: forms[:3] + rng.sample(forms, 3) * 2 for kind, forms in EXPRESSIONS.items()}
         self.statements = ["@I = $I", "@L.append($I)"] + rng.sample(STATEMENTS, 6)
@@ -107,6 +112,10 @@ class Writer:
             self.statements += UNKNOWN_STATEMENTS
             for kind, forms in UNKNOWN.items():
                 self.expressions[kind] += forms
+        for kind, forms in topic.expressions.items():
+            self.expressions[kind] = self.expressions.get(kind, []) + rng.choices(forms, k=6)
+        if topic.statements:
+            self.statements += rng.choices(topic.statements, k=10)
 
     def fill(self, form, depth=0):
         text, characters = "", iter(form)
@@ -138,6 +147,8 @@ class Writer:
             self.add(level + 1, rng.choice(jumps * 3 + (STOPS if self.has_errors else [])))
         elif level > 2 or kind in ("simple", "jump") or (kind in ("try", "with") and not self.has_errors):
             self.add(level, rng.choice(self.statements))
+        elif kind == "if" and self.headers and rng.random() < 0.5:
+            self.block(level, rng.choice(self.headers), jumps)
         elif kind == "if":
             for header in ["if $C:"] + rng.choice([[], ["else:"], ["elif $C:", "else:"]]):
                 self.block(level, header, jumps)
@@ -178,9 +189,9 @@ class Writer:
         self.statements += [f"{name}($I, $L, $L)", f"{name}(*[$I, $L])"]
 
 
-def random_script(rng):
+def random_script(rng, topic=Topic()):
     """Returns the script's lines. Half assign no global in a function, which is traced differently."""
-    writer = Writer(rng)
+    writer = Writer(rng, topic)
     for index in range(rng.randint(0, 3)):
         writer.function(f"helper{index}")
     if rng.random() < 0.5:

@@ -6,6 +6,7 @@ import ast
 import collections
 import contextlib
 import io
+import itertools
 import multiprocessing
 import os
 import pickle
@@ -164,7 +165,20 @@ def shorten(lines, at, name, *options):
 def kept_lines(short):
     """The numbers of the original lines that were kept, leaving out a `pass` that stands for the figure's."""
     found = [re.fullmatch(r" *([^ #].*)  # line (\d+)( <- \w+)?", line) for line in short]
-    return {int(each[2]) for each in found if each and each[1] != "pass"}
+    return {int(each[2]) for each in found if each and not (each[1] == "pass" and each[3])}
+
+
+def table(printed, title):
+    """The rows below a title, each as the kind of input if it is one, its line and its text."""
+    if f"{title}: none" in printed:
+        return []
+    rows = itertools.takewhile(bool, printed[printed.index(f"{title}:") + 1:])
+    found = [re.fullmatch(r"  (.*?) *line (\d+) +(.*)", row) for row in rows if row.strip() not in ("else:", "finally:")]
+    return [(each[1], int(each[2]), each[3]) for each in found]
+
+
+def inputs_of(short):
+    return table([line[2:] for line in short], "Inputs")
 
 
 def rerun(short, name):

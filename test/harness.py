@@ -87,8 +87,8 @@ def wherefrom(source, *arguments):
     return done.stdout.decode().removesuffix("\n").split("\n")
 
 
-# A figure's values, and whether nothing raised by accident.
-Run = collections.namedtuple("Run", "values is_deliberate")
+# A figure's values, whether anything raised, and whether nothing did so by accident.
+Run = collections.namedtuple("Run", "values has_raised is_deliberate")
 
 
 def run(lines, at, name):
@@ -98,14 +98,14 @@ def run(lines, at, name):
 def run_here(lines, at, name):
     indent = re.match(" *", lines[at]).group()
     source = "\n".join(lines[:at + 1] + [f"{indent}record({name})"] + lines[at + 1:])
-    values, accidents = [], []
+    values, errors = [], []
     sys.modules["vendor"] = types.ModuleType("vendor")
     exec(VENDOR, vars(sys.modules["vendor"]))
 
     def watch(frame, event, details):
         if event == "exception" and frame.f_code.co_filename == "script":
-            if str(details[1]) != "stop" and details[0] not in (StopIteration, GeneratorExit):
-                accidents.append(details[1])
+            if details[0] not in (StopIteration, GeneratorExit):
+                errors.append(str(details[1]))
         return watch
 
     code = compile(source, "script", "exec")
@@ -113,7 +113,7 @@ def run_here(lines, at, name):
     with contextlib.suppress(Exception, SystemExit), contextlib.redirect_stdout(io.StringIO()):
         exec(code, {"record": lambda value: values.append(shown(value)), "__name__": "__main__"})
     sys.settrace(None)
-    return Run(values, not accidents)
+    return Run(values, bool(errors), set(errors) <= {"stop"})
 
 
 def shown(value):

@@ -244,7 +244,7 @@ fn Tracer.operate_in_place(
   objects = @as_data(left)
   changed = objects.filter(id => @memory.kind(id) is :sequence | :mapping | :opaque)
   for id in changed {
-    if @runs_script_code(id) { _ = @call_unknown(only(id).union(right), origin) }
+    if @runs_script_code(id) or @views.has(id) { _ = @call_unknown(only(id).union(right), origin) }
     _ = @contents(id)
     @memory.store(id, none, if @memory.kind(id) is :opaque { right } else { @items(right) })
   }

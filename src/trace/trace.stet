@@ -67,6 +67,7 @@ type Tracer {
   called_back: Map<(ObjectId, Fact), Int> = Map(),
   advancing: Value = Set(),
   records: Value = Set(),              // the classes whose constructors store their arguments
+  views: Value = Set(),                // the results of calls that the user vouched for
   files: Map<Text, ObjectId> = Map(),  // those that may be written, by their names' endings
   regions: List<Region> = [],
   attempts: List<Attempt> = [],

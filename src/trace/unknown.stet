@@ -147,8 +147,8 @@ fn Tracer.is_vouched_for(self, invocation: Invocation) -> Bool {
   @question.assumptions.read_only.any(name => ".{invocation.callee}".ends_with(".{name}"))
 }
 
-// The result may still be a view of what the call received, and it may run the functions among
-// that.
+// The result may still be a part of what the call received, or a view of it, and the call may run
+// the functions among that.
 fn Tracer.call_read_only(edit self, received: Value, origin: Origin) -> Value {
   parts = @mutable_part(
     @inspect(received.union(@items(received.filter(id => @memory.kind(id).is_lazy()))))
@@ -166,7 +166,8 @@ fn Tracer.call_read_only(edit self, received: Value, origin: Origin) -> Value {
     }))
   })
 
-  result
+  @views.add_all(result)
+  result.union(parts.filter(id => @memory.kind(id) is not :opaque))
 }
 
 // The library's state changes, and later calls may read the objects that this one had.

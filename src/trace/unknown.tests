@@ -106,6 +106,16 @@ test "a call that the user vouches for changes nothing" {
   expect mistakes("x", source, Assumptions { read_only: ["plant.show", "head", "apply"] }) == []
 }
 
+test "what a vouched call returns may be what it received" {
+  source = each(
+    "x = []\nview = same(x)\nview += [1]",
+    "x = load()\nview = same(x)\nview += [1]",
+    "x = []\nrows = same(x.append(n) for _ in 'a')\nn = 1\nnext(rows)",
+    "class A:\n  @property\n  def total(self):\n    return 1\nx = same(A()).total",
+  )
+  expect mistakes("x", "{source}\nx  # drop", Assumptions { read_only: ["same"] }) == []
+}
+
 test "a star import doesn't need what it may replace" {
   expect mistakes("x", "a = 1  # drop\nx = 2\nfrom rates import *\nx  # drop") == []
 }

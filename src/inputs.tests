@@ -73,3 +73,8 @@ test "the unknown calls that were assumed to change something are listed" {
 test "the parameters of a function that nothing calls are inputs" {
   expect listed("def f(wet, moly):\n  x = wet * 2") == ["outside 2 parameter wet"]
 }
+
+test "a file that unknown code only writes isn't an input" {
+  expect listed("import pandas\nx = pandas.DataFrame()\nx.to_csv('out.csv')") == []
+  expect listed("import pickle\nx = []\npickle.dump(x, open('out.bin', 'wb'))") == []
+}

@@ -66,8 +66,12 @@ pub table Behavior | names: Str {
     openpyxl.load_workbook xlrd.open_workbook
     """
   changing_files   | """
-    os.chdir os.mkdir os.makedirs os.remove os.unlink os.rename os.replace os.system os.popen shutil
-    subprocess
+    os.chdir os.mkdir os.makedirs os.rmdir os.removedirs os.remove os.unlink os.truncate os.utime
+    os.system os.popen shutil subprocess
+    """
+  moving_files     | """
+    os.rename os.renames os.replace os.link os.symlink shutil.copy shutil.copy2 shutil.copyfile
+    shutil.move
     """
   reading_rows     | "csv.reader csv.DictReader"
   writing_rows     | "csv.writer csv.DictWriter"
@@ -131,8 +135,11 @@ pub table PathMethod | names: Str {
   joining            | "joinpath"
   listing            | "glob rglob iterdir"
   reading            | "read_text read_bytes exists is_file stat"
-  writing            | "write_text write_bytes unlink touch"
-  renaming           | "rename mkdir rmdir"
+  writing            | "write_text write_bytes touch"
+  removing           | "unlink"
+  moving             | "rename replace symlink_to hardlink_to"
+  making_folder      | "mkdir"
+  removing_folder    | "rmdir"
 }
 
 // The names that bring something other than a file into the script.

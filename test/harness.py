@@ -30,7 +30,13 @@ def grow(rows): rows.append(scale)
 def put(grid, rows): grid.insert(0, rows)
 def poke(pit): pit.add(1)
 def apply(function, n): return function(n)
+def load(name): return open(name).read()
+def load_all(names): return "".join(map(load, names))
+def save(name, n): open(name, "w").write(str(n))
 """
+
+# These are in the folder when a script starts.
+FILES = {"ore.csv": "1,2\n3,4\n", "more.csv": "5\n", "wet.txt": "66", "dry.txt": "777", "spare.txt": "8888"}
 
 
 def in_parallel(check, cases):
@@ -54,8 +60,8 @@ def showing(title, *texts):
         raise AssertionError(f"{title}: {error}") from None
 
 
-def apart(work):
-    """Returns work(), from a new process in an empty folder, so that nothing it changes is seen later."""
+def apart(work, files=FILES):
+    """Returns work(), from a new process in a new folder, so that nothing it changes is seen later."""
     reader, writer = os.pipe()
     with tempfile.TemporaryDirectory(dir=".") as folder:
         child = os.fork()
@@ -63,6 +69,9 @@ def apart(work):
             try:
                 signal.alarm(120)
                 os.chdir(folder)
+                for name in files:
+                    with open(name, "w") as file:
+                        file.write(FILES[name])
                 with open(writer, "wb") as pipe:
                     pickle.dump(work(), pipe)
             except BaseException:
@@ -87,18 +96,19 @@ def wherefrom(source, *arguments):
     return done.stdout.decode().removesuffix("\n").split("\n")
 
 
-# A figure's values, whether anything raised, and whether nothing did so by accident.
-Run = collections.namedtuple("Run", "values has_raised is_deliberate")
+# A figure's values, whether anything raised, whether nothing did so by accident, and each file that
+# was opened for reading, with the position of the line that did it.
+Run = collections.namedtuple("Run", "values has_raised is_deliberate files_read")
 
 
-def run(lines, at, name):
-    return apart(lambda: run_here(lines, at, name))
+def run(lines, at, name, files=FILES):
+    return apart(lambda: run_here(lines, at, name), files)
 
 
 def run_here(lines, at, name):
     indent = re.match(" *", lines[at]).group()
     source = "\n".join(lines[:at + 1] + [f"{indent}record({name})"] + lines[at + 1:])
-    values, errors = [], []
+    values, errors, files_read = [], [], set()
     sys.modules["vendor"] = types.ModuleType("vendor")
     exec(VENDOR, vars(sys.modules["vendor"]))
 
@@ -108,12 +118,18 @@ def run_here(lines, at, name):
                 errors.append(str(details[1]))
         return watch
 
+    def audit(event, details):
+        if event == "open" and details[2] & os.O_ACCMODE != os.O_WRONLY and not os.path.isabs(str(details[0])):
+            callers = [line for frame, line in traceback.walk_stack(sys._getframe()) if frame.f_code.co_filename == "script"]
+            files_read.update((os.path.normpath(str(details[0])), line - 1 - (line > at + 1)) for line in callers[:1])
+
     code = compile(source, "script", "exec")
+    sys.addaudithook(audit)
     sys.settrace(watch)
     with contextlib.suppress(Exception, SystemExit), contextlib.redirect_stdout(io.StringIO()):
         exec(code, {"record": lambda value: values.append(shown(value)), "__name__": "__main__"})
     sys.settrace(None)
-    return Run(values, bool(errors), set(errors) <= {"stop"})
+    return Run(values, bool(errors), set(errors) <= {"stop"}, files_read)
 
 
 def shown(value):
@@ -181,14 +197,61 @@ def inputs_of(short):
     return table([line[2:] for line in short], "Inputs")
 
 
-def rerun(short, name):
-    return run(short, next(at for at, line in enumerate(short) if line.endswith(f" <- {name}")), name)
+def rerun(short, name, files=FILES):
+    return run(short, next(at for at, line in enumerate(short) if line.endswith(f" <- {name}")), name, files)
 
 
-def check_values(original, short, name):
-    values = rerun(short, name).values
+def check_values(original, short, name, files=FILES):
+    values = rerun(short, name, files).values
 
     # After an accident that the original didn't get past, the shortened script may go on.
     compared = values if original.is_deliberate else values[:len(original.values)]
     with showing(name, "\n".join(short)):
         assert compared == original.values, f"{values} != {original.values}"
+
+
+def is_listed(name, inputs):
+    return any(name.endswith(listed[3:].lstrip("/")) if listed.startswith("...") else os.path.normpath(listed) == name
+               for listed in inputs)
+
+
+def check_inputs(original, short, name):
+    """Returns how many files the shortened script read."""
+    rows = inputs_of(short)
+    inputs = [listed for kind, _, listed in rows if kind == "file"]
+    opened = rerun(short, name).files_read
+    for file, at in opened:
+        line = re.search(r"  # line (\d+)", short[at])[1]
+        assert is_listed(file, inputs) or f"(a name worked out for line {line})" in inputs, f"{file} isn't listed"
+
+    # Someone who is given just the listed files can work the figure out.
+    if not any(kind == "folder listing" or "worked out" in listed for kind, _, listed in rows):
+        check_values(original, short, name, [file for file in FILES if is_listed(file, inputs)])
+    return len(opened)
+
+
+def check_case(source):
+    """Checks the figure `t` at the end of a small script, to which a statement that has to go is added."""
+    lines = source.splitlines() + ["unrelated = 0", "pass"]
+    at = len(lines) - 1
+    original = run(lines, at, "t")
+    assert original.values, "the script itself fails"
+    short = shorten(lines, at, "t")
+    check_values(original, short, "t")
+    check_inputs(original, short, "t")
+    assert at not in kept_lines(short), "an unrelated statement was kept"
+
+
+def failure_of(source):
+    try:
+        with contextlib.redirect_stderr(io.StringIO()):
+            check_case(source)
+    except AssertionError as error:
+        return f"{source}\n=> {error}"
+
+
+def check_cases(sources):
+    failures = list(filter(None, in_parallel(failure_of, sources)))
+    if failures:
+        sys.exit("\n\n".join(failures + [f"{len(failures)} of {len(sources)} scripts failed"]))
+    print(f"{len(sources)} small scripts kept their values")

@@ -23,6 +23,7 @@ fn Tracer.load_attribute(edit self, owner: Value, name: Str) -> Value {
   var found = Value()
   for id in @owners(owner) {
     found.add_all(match @memory.kind(id) {
+      :scalar | :text(_) | :ending(_) if known.path_method_of(name) is not none => @method(id, name)
       :scalar | :text(_) | :ending(_) | :cell => scalar()
       :library(library) => @library_member("{library}.{name}")
       :opaque => @touch(id)

@@ -53,11 +53,7 @@ fn Tracer.call_library(edit self, name: Str, invocation: Invocation) -> Value {
       @note_named(:file, first)
       @compute(invocation.all())
     }
-    :browsing => {
-      @read_files(scalar())
-      @note_named(:folder, first)
-      @parse(invocation).union(@scan(invocation))
-    }
+    :browsing => @parse(invocation).union(@browse(first, invocation))
     :loading => {
       @read_files(first)
       @note_named(:file, first)
@@ -68,9 +64,15 @@ fn Tracer.call_library(edit self, name: Str, invocation: Invocation) -> Value {
       @write_files(scalar())
       @call_remembering(name, invocation)
     }
+    :moving_files => {
+      @move_file(first, invocation.argument(1), origin)
+      @call_remembering(name, invocation)
+    }
     :reading_rows => @new_iterator(:parsed, invocation)
     :writing_rows => {
       @inspect(invocation.all())
+      columns = invocation.argument(1).union(invocation.keyword("fieldnames"))
+      @memory.fill(@memory.make(:stream, origin), "columns", columns)
       @new_object(:stream, origin, first.union(invocation.keyword("f")))
     }
     :exiting => {

@@ -29,13 +29,21 @@ fn Tracer.looks_like_file(self, id: ObjectId) -> Bool {
     and extension.bytes.all(b => b.is_letter() or b.is_digit())
 }
 
-fn Tracer.read_files(edit self, names: Value) {
+// The files that may have been written, and may have one of these names.
+fn Tracer.files_like(self, names: Value) -> Value {
+  var found = Value()
   for name in if names.is_empty() { scalar() } else { names } {
     ending = @file_ending(name)
     for other, file in @files {
-      if other.ends_with(ending) or ending.ends_with(other) { @memory.rely_on_changes(file) }
+      if other.ends_with(ending) or ending.ends_with(other) { found.add(file) }
     }
   }
+
+  found
+}
+
+fn Tracer.read_files(edit self, names: Value) {
+  for file in @files_like(names) { @memory.rely_on_changes(file) }
 }
 
 // The objects to change in order to write to these names.
@@ -51,8 +59,29 @@ fn Tracer.files_named(edit self, names: Value) -> Value {
   found
 }
 
-fn Tracer.write_files(edit self, names: Value) {
-  for file in @files_named(names) { @use_up(file) }
+// Unknown code may already have the file by another spelling, so those are changed too.
+fn Tracer.write_files(edit self, names: Value) -> ignorable Value {
+  files = @files_named(names).union(@files_like(names).intersection(@files_given_away))
+  for file in files { @use_up(file) }
+  files
+}
+
+// Renames, copies or links a file. Writing to either name may then change what the other has.
+fn Tracer.move_file(edit self, from: Value, to: Value, origin: Origin) {
+  @note_named(:file, from)
+  @read_files(scalar())
+  @write_files(scalar())
+  _ = @entangle(@files_named(from).union(@files_named(to)), origin)
+}
+
+// An iterator over a folder, which may not look there until it's used.
+fn Tracer.browse(edit self, folder: Value, invocation: Invocation) -> Value {
+  @read_files(scalar())
+  @note_named(:folder, folder)
+  any_file = @memory.make(:stream, invocation.origin)
+  @memory.fill(any_file, "name", scalar())
+  sources: List<Value> = [@parse(invocation), only(any_file)]
+  @new_iterator(:plain, Invocation { origin: invocation.origin, positional: sources })
 }
 
 fn Tracer.is_read_only(self, mode: Value) -> Bool {
@@ -71,11 +100,38 @@ fn Tracer.open_file(edit self, names: Value, mode: Value, invocation: Invocation
   stream = @memory.make(:stream, invocation.origin)
   @memory.fill(stream, "name", @endings(names))
   if not @is_read_only(modes) {
-    @memory.fill(stream, none, @files_named(names))
-    @write_files(names)
+    @memory.fill(stream, none, @write_files(names))
+    @unclosed[stream] = @frame().step
   }
 
   only(stream)
+}
+
+// A file is only taken to be closed by the block that opened it, since another may be skipped.
+fn Tracer.note_closed(edit self, stream: ObjectId) {
+  opened_at = @unclosed.get(stream) else return
+  (opener, closer) = (@script.steps[opened_at], @script.steps[@frame().step])
+  if opener.parent == closer.parent and opener.clause == closer.clause {
+    _ = @unclosed.swap_remove(stream)
+  }
+}
+
+// Python closes a file once no variable has it, which writes out what was still in its buffer.
+fn Tracer.release_files(edit self, variable: VariableId) {
+  if @unclosed.is_empty() { return }
+
+  // Finding what the variable had doesn't make this statement rely on it.
+  run = @current()
+  @switch_to(no_fact)
+  var held = @memory.roots(@read_variable(variable))
+  for writer in held.filter(id => @memory.kind(id) is :stream) {
+    held.add_all(@memory.load_rest(writer))
+  }
+
+  @switch_to(run)
+  for stream in @unclosed.keys() {
+    if held.has(@memory.root(stream)) { @use_stream(stream) }
+  }
 }
 
 // Reads from or writes to an open file. A stream holds what it writes to.
@@ -89,6 +145,7 @@ fn Tracer.use_stream(edit self, id: ObjectId) {
     }
 
     @use_up(next)
+    @inspect(@memory.load_field(next, "columns"))
     names = @memory.load_field(next, "name")
     if not names.is_empty() { @read_files(names) }
     waiting.extend(@as_data(@memory.load_rest(next)).keys())
@@ -105,6 +162,7 @@ fn Tracer.call_stream_method(edit self, id: ObjectId, name: Str, invocation: Inv
     }
   )
   @use_stream(id)
+  if name == "close" { @note_closed(id) }
   if name == "readlines" { @new_object(:sequence, invocation.origin, scalar()) } else { scalar() }
 }
 
@@ -120,17 +178,23 @@ fn Tracer.call_path_method(
     :opening => return @open_file(only(path), invocation.argument(0), invocation)
     :resolving => return only(path)
     :joining => return @endings(invocation.last_argument())
-    :listing => {
-      @read_files(scalar())
-      @note_named(:folder, only(path))
-      return @scan(invocation)
-    }
+    :listing => return @browse(only(path), invocation)
     :reading => {
       @read_files(only(path))
       @note_named(:file, only(path))
     }
     :writing => @write_files(only(path))
-    :renaming => @write_files(scalar())
+
+    // A string's or a date's `replace` has other arguments.
+    :moving => if invocation.positional.size == 1 or invocation.keywords.has("target") {
+      @move_file(only(path).union(invocation.all()), invocation.all(), invocation.origin)
+    }
+    :making_folder => @write_files(scalar())
+    :removing | :removing_folder => {
+      removed = if method is :removing { only(path) } else { scalar() }
+      @read_files(removed)
+      @write_files(removed)
+    }
   }
 
   scalar()

@@ -72,3 +72,18 @@ test "unknown code may write a file whose name it's given" {
 test "another program may change any file" {
   expect mistakes("x", "import subprocess\nsubprocess.run('fetch')\nx = open('a.csv').read()") == []
 }
+
+test "a file's variable can be used again once the file is closed" {
+  closing =
+    each("with open('a.txt', 'w') as f:\n  f.write('5')", "f = open('a.txt', 'w')\nf.close()")
+  expect mistakes("x", "{closing}\nf = open('b.txt', 'w')  # drop\nx = open('a.txt').read()") == []
+}
+
+test "a string's replace doesn't move a file" {
+  expect mistakes("x", "'a.txt'.replace('a', 'b')  # drop\nx = open('a.txt').read()") == []
+}
+
+test "making a folder doesn't join the files that are written later" {
+  source = "import os\nos.mkdir('out')\nopen('out/b.txt', 'w')  # drop\nx = open('a.txt').read()"
+  expect mistakes("x", source) == []
+}

@@ -29,7 +29,8 @@ fn Tracer.note_library_call(edit self, name: Str, invocation: Invocation) {
   match known.source_of(name) {
     some(:environment) => @note_named(:environment, invocation.argument(0))
     some(kind) => @note(:input(kind, "{name.trim_prefix("builtins.")}()"))
-    none => if known.behavior_of(name) is :unknown | :changing_files and invocation.is_result_used {
+    none => if known.behavior_of(name) is :unknown | :changing_files | :moving_files
+        and invocation.is_result_used {
       @note(:input(:outside, "{name}()"))
     }
   }
@@ -37,14 +38,12 @@ fn Tracer.note_library_call(edit self, name: Str, invocation: Invocation) {
 
 // A call that the script makes of code that isn't known. It may read a file that it's given.
 fn Tracer.call_foreign(edit self, invocation: Invocation, others: Value) -> Value {
-  arguments = invocation.all()
-  files = arguments.filter(id => @looks_like_file(id))
-  if not files.is_empty()
-      and not known.is_saving_method(invocation.callee.cut_last('.').1 else "") {
-    @note_named(:file, files)
+  var received = invocation.all().union(others)
+  names = received.filter(id => @looks_like_file(id))
+  if not names.is_empty() and known.is_saving_method(invocation.callee.cut_last('.').1 else "") {
+    received = received.difference(names).union(@files_named(names))  // These aren't inputs.
   }
 
-  received = arguments.union(others)
   if @is_vouched_for(invocation) { return @call_read_only(received, invocation.origin) }
   if not @mutable_part(@as_data(received)).is_empty() { @note_unknown_call(invocation) }
   @call_unknown(received, invocation.origin)

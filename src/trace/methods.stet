@@ -11,7 +11,7 @@ fn Tracer.call_method(edit self, receiver: ObjectId, name: Str, invocation: Invo
     return @call_scalar_method(name, invocation)
   }
 
-  if kind is :stream and not name.starts_with("_") {
+  if kind is :stream and not name.starts_with("_") and not name.starts_with("readinto") {
     return @call_stream_method(receiver, name, invocation)
   }
 

@@ -73,6 +73,7 @@ fn Tracer.bind_builtins(edit self) {
 // Makes one opaque object of all that the value leads to, and notes that it's changed here.
 fn Tracer.entangle(edit self, value: Value, origin: Origin) -> ObjectId {
   var whole = @memory.make(:opaque, origin), seen = Value(), waiting = @as_data(value).keys()
+  var opened = Value()  // The names of open files, which `open` has listed if they're inputs.
   waiting.push(whole)
   while waiting.pop() is some(id) {
     if not seen.add(id) { continue }
@@ -80,7 +81,10 @@ fn Tracer.entangle(edit self, value: Value, origin: Origin) -> ObjectId {
       :scalar | :library(_) | :cell => {}
       :text(_) | :ending(_) => if @looks_like_file(id) {
         @read_files(only(id))
-        waiting.extend(@files_named(only(id)).keys())
+        if not opened.has(id) { @note_named(:file, only(id)) }
+        files = @files_named(only(id))
+        @files_given_away.add_all(files)
+        waiting.extend(files.keys())
       }
       :method(receiver, _) => waiting.push(receiver)
       :wrapped(_, inner) | :super(inner) => waiting.push(inner)
@@ -91,6 +95,7 @@ fn Tracer.entangle(edit self, value: Value, origin: Origin) -> ObjectId {
       }
       :sequence | :tuple | :mapping | :iterator(_, _) | :stream | :instance(_) | :opaque => {
         if @memory.kind(id) is :instance(class) { @memory.add_callback(whole, class) }
+        if @memory.kind(id) is :stream { opened.add_all(@memory.load_field(id, "name")) }
         waiting.extend(@as_data(@memory.load(id, none)).keys())
         if @memory.kind(id) is :mapping { waiting.extend(@memory.callbacks(id).keys()) }
         whole = @memory.merge(whole, id)
@@ -150,13 +155,13 @@ fn Tracer.is_vouched_for(self, invocation: Invocation) -> Bool {
 // The result may still be a part of what the call received, or a view of it, and the call may run
 // the functions among that.
 fn Tracer.call_read_only(edit self, received: Value, origin: Origin) -> Value {
-  parts = @mutable_part(
-    @inspect(received.union(@items(received.filter(id => @memory.kind(id).is_lazy()))))
-  )
-  for id in received {
-    if @looks_like_file(id) { @read_files(only(id)) }
+  reached = @inspect(received.union(@items(received.filter(id => @memory.kind(id).is_lazy()))))
+  for name in reached.filter(id => @looks_like_file(id)) {
+    @read_files(only(name))
+    @note_named(:file, only(name))
   }
 
+  parts = @mutable_part(reached)
   result = @new_object(:opaque, origin, parts.filter(id => not @memory.kind(id).is_callable()))
   @until_stable((edit tracer) => {
     functions = received.filter(id => tracer.memory.kind(id).is_callable())

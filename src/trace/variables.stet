@@ -102,6 +102,7 @@ fn Tracer.read_variable(edit self, id: VariableId) -> Value {
 }
 
 fn Tracer.write_variable(edit self, id: VariableId, given: Value) {
+  @release_files(id)
   value = @memory.roots(given)
   variable = @scopes.variables[id]
 

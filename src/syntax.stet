@@ -115,6 +115,14 @@ pub fn Script.last_name(self, id: ExprId) -> Text {
   }
 }
 
+// Whether an attribute of this name is used anywhere, or may be by `getattr`.
+pub fn Script.mentions_attribute(self, name: Str) -> Bool {
+  @expressions.any(expression => match expression {
+    :attribute(_, found) | :string(found) => found == name
+    else => false
+  })
+}
+
 // The expressions directly inside this one that run in the same scope as it does.
 pub fn Expr.parts(self) -> List<ExprId> {
   match self {

@@ -164,8 +164,10 @@ def check_structure(lines, short):
             assert found[1] == lines[origin - 1] or found[1].strip() == "pass" and found[3], f"{line} was reworded"
             assert origin > max(origins.values()), f"{line} is out of order"
             origins[at] = origin
+        elif line.lstrip().startswith("@"):
+            assert line in lines, f"{line} is new"
         else:
-            assert re.fullmatch(r"#.*| *(pass|else:|finally:|@\w+|)", line), f"{line} is new"
+            assert re.fullmatch(r"#.*| *(pass|else:|finally:|)", line), f"{line} is new"
     before, after = blocks_around("\n".join(lines)), blocks_around("\n".join(short))
     for at, (parent, field) in after.items():
         assert at not in origins or before[origins[at]] == (origins[parent], field), f"{short[at - 1]} has moved"

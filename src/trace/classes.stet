@@ -4,6 +4,12 @@ part of trace
 
 const plain_special_names = ["__init__", "__post_init__", "__repr__", "__str__", "__slots__"]
 
+fn is_special(name: Str) -> Bool {
+  name.starts_with("__")
+    and name.ends_with("__")
+    and not plain_special_names.any(each => each == name)
+}
+
 fn Tracer.bases_of(edit self, class: ObjectId) -> ObjectId { @memory.make(:cell, :derived(class)) }
 
 fn Tracer.run_class(edit self, id: StepId, run: Fact) {
@@ -24,24 +30,46 @@ fn Tracer.run_class(edit self, id: StepId, run: Fact) {
   }
 
   members = @run_class_body(id, run)
-  var is_plain = bases.keywords.is_empty() and bases.all().all(base => @is_plain_base(base))
+  var is_plain = bases.all().all(base => @is_plain_base(base))
+  var is_watched =
+    @lists_subclasses or not bases.keywords.is_empty() or bases.all().any(base => @may_watch(base))
   for name, binding in members {
     @switch_to(binding.source)
     @memory.store(class, name, binding.holds)
-    is_special = name.starts_with("__")
-      and name.ends_with("__")
-      and not plain_special_names.any(each => each == name)
-    if is_special or binding.holds.any(member => @runs_script_code(member)) { is_plain = false }
+    if is_special(name) { is_plain = false }
+    if binding.holds.any(member => @runs_script_code(member)) { is_watched = true }
   }
 
   @switch_to(run)
-  value = if is_plain {
+  parts = bases.all().difference(script_bases).union(only(class))
+  value = if is_watched {
+    // A metaclass, `__init_subclass__` or `__set_name__` gets the class as soon as it's made.
+    @call_unknown(parts.union(@subclass_lists(bases.all())), :derived(class))
+  } else if is_plain {
     only(class)
   } else {
-    only(@entangle(bases.all().difference(script_bases).union(only(class)), :derived(class)))
+    only(@entangle(parts, :derived(class)))
   }
 
   @assign(target, @decorate(value, decorators))
+}
+
+// Whether a base may run some code for each of its subclasses.
+fn Tracer.may_watch(self, base: ObjectId) -> Bool {
+  is_builtin = @memory.kind(base) is :library(name) and name.starts_with("builtins.")
+  not is_builtin and not @is_plain_base(base)
+}
+
+// Where the bases that come from libraries keep their subclasses, if the script ever asks.
+fn Tracer.subclass_lists(edit self, bases: Value) -> Value {
+  var found = Value()
+  for base in bases {
+    if @lists_subclasses and @memory.kind(base) is :library(name) {
+      found.add(@library_state(name))
+    }
+  }
+
+  found
 }
 
 fn Tracer.is_plain_base(self, base: ObjectId) -> Bool {

@@ -112,3 +112,20 @@ test "unknown code may call any method of an instance that it's given" {
 test "printing an instance runs its __str__" {
   expect mistakes("x", "class A:\n  def __str__(self):\n    return u\nu = 't'\nx = str(A())") == []
 }
+
+test "a subclass that nothing watches or uses is dropped" {
+  expect mistakes(
+    "x",
+    """
+      x = []
+      class Pit:
+        rate = 1
+      class North(Pit):  # drop
+        rate = 2  # drop
+      class Fault(Exception):  # drop
+        def note(self):  # drop
+          x.append(0)  # drop
+      x.append(Pit.rate)
+      """,
+  ) == []
+}

@@ -56,6 +56,7 @@ type Tracer {
   question: Question,
   memory: Memory,
   work_limit: Int?,
+  lists_subclasses: Bool,  // so a class is changed by each that's made from it
   traced_this_pass: Set<Fact> = Set(),
   outcome: Outcome = :never_reached,
   calls: List<Call> = [],
@@ -95,6 +96,7 @@ fn follow(script: Script, found: Scopes, question: Question, work_limit: Int?) -
     question,
     memory: Memory.new(script.steps.size),
     work_limit,
+    lists_subclasses: script.mentions_attribute("__subclasses__"),
   }
 
   goal = tracer.memory.ledger.fact(:call, 0)

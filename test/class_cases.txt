@@ -1,0 +1,107 @@
+# A class statement can change something just by running.
+rates = []
+class Base:
+    def __init_subclass__(cls):
+        rates.append(cls.rate)
+class North(Base):
+    rate = 2
+t = sum(rates)
+
+t = {}
+class Base:
+    def __init_subclass__(cls, code=0):
+        t[cls.__name__] = code
+class Middle(Base):
+    pass
+class North(Middle, code=2):
+    pass
+
+t = []
+class Registered(type):
+    def __init__(cls, name, bases, members):
+        t.append(name)
+class Base(metaclass=Registered):
+    pass
+class North(Base):
+    pass
+
+t = []
+def note(name, bases, members):
+    t.append(members["rate"])
+class North(metaclass=note):
+    rate = 2
+
+t = []
+class Column:
+    def __set_name__(self, owner, name):
+        t.append(name)
+column = Column()
+t.append("between")
+class Shift:
+    wet = column
+
+import enum
+t = []
+class Grade(enum.Enum):
+    low = 1
+    high = 2
+    def __init__(self, value):
+        t.append(value)
+
+t = []
+class North:
+    for rate in (1, 2):
+        t.append(rate)
+
+t = []
+def register(kind):
+    t.append(kind.rate)
+@register
+class North:
+    rate = 2
+
+# A class leads to its subclasses.
+class Base:
+    pass
+class North(Base):
+    rate = 2
+t = 0
+for kind in Base.__subclasses__():
+    t += kind.rate
+
+class Base:
+    @classmethod
+    def count(cls):
+        return 1 + sum(kind.count() for kind in cls.__subclasses__())
+class Middle(Base):
+    pass
+class North(Middle):
+    def __len__(self):
+        return 0
+class Deep(North):
+    pass
+t = Base.count()
+
+class Base:
+    pass
+kinds = getattr(Base, "__subclasses__")
+class North(Base):
+    def rate(self):
+        return 2
+t = kinds()[0]().rate()
+
+class Base:
+    pass
+class North(Base):
+    rate = 2
+t = type.__subclasses__(Base)[0].rate
+
+class Fault(Exception):
+    pass
+class Wet(Fault):
+    pass
+t = [kind.__name__ for kind in Fault.__subclasses__()]
+
+class Wet(FloatingPointError):
+    pass
+t = len(FloatingPointError.__subclasses__())

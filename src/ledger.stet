@@ -6,20 +6,21 @@ pub const no_fact: Fact = -1
 
 // What a fact stands for. Its two numbers are given in that order.
 pub type Role =
-  | call      // one call of a function, or the run of the whole script
-  | run       // a statement, in one call
-  | figure    // the look at the figure, at one run of its line
-  | merge     // a place where paths meet, and a variable there
-  | exit      // the end of a loop or of one of its turns, as a place where paths meet
-  | cleanup   // a run of a `try`, as the way into its `finally`
-  | handled   // a run of a `try`, as the place where its handlers end
-  | recovery  // a block that may go on after an exception
-  | risk      // such a block, and a run in it that may raise
-  | stop      // such a block, and a run in it that raises on purpose
-  | all_runs  // one call, standing for every statement that runs in it
-  | maybe     // a run, and a variable that it may or may not assign
-  | any_use   // an object, standing for all its uses in a coarse trace
-  | write     // a part of an object, and a run that changed it
+  | call       // one call of a function, or the run of the whole script
+  | run        // a statement, in one call
+  | figure     // the look at the figure, at one run of its line
+  | merge      // a place where paths meet, and a variable there
+  | exit       // the end of a loop or of one of its turns, as a place where paths meet
+  | cleanup    // a run of a `try`, as the way into its `finally`
+  | handled    // a run of a `try`, as the place where its handlers end
+  | recovery   // a block that may go on after an exception
+  | risk       // such a block, and a run in it that may raise
+  | stop       // such a block, and a run in it that raises on purpose
+  | all_runs   // one call, standing for every statement that runs in it
+  | maybe      // a run, and a variable that it may or may not assign
+  | any_use    // an object, standing for all its uses in a coarse trace
+  | described  // a look at docstrings or annotations, and whether they are the module's own
+  | write      // a part of an object, and a run that changed it
 
 // The first facts are the script's statements, by their ids: each means "this one is kept".
 pub type Ledger {

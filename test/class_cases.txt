@@ -105,3 +105,76 @@ t = [kind.__name__ for kind in Fault.__subclasses__()]
 class Wet(FloatingPointError):
     pass
 t = len(FloatingPointError.__subclasses__())
+
+# A docstring or an annotation can be read.
+def dry():
+    "Tonnes."
+    return 1
+t = dry.__doc__
+
+"The report."
+t = __doc__
+
+class Pit:
+    "A pit."
+    @property
+    def total(self):
+        "Tonnes."
+    def add(self):
+        "Adds."
+t = Pit.__doc__, Pit().__doc__, Pit.total.__doc__, Pit().add.__doc__
+
+class Pit:
+    "A pit."
+    title = __doc__
+t = Pit.title
+
+import functools
+def logged(function):
+    @functools.wraps(function)
+    def wrapper():
+        return function()
+    return wrapper
+@logged
+def dry():
+    "Tonnes."
+t = dry.__doc__
+
+t = []
+class Base:
+    def __init_subclass__(cls):
+        t.append(cls.__doc__)
+class North(Base):
+    "The north pit."
+
+import inspect
+class Base:
+    def add(self):
+        "Adds."
+class North(Base):
+    pass
+t = inspect.getdoc(North().add)
+
+import pydoc
+def dry():
+    "Tonnes."
+t = "Tonnes" in pydoc.render_doc(dry)
+
+class Pit:
+    "A pit."
+t = vars(Pit)["__doc__"], getattr(Pit(), "__doc__")
+
+class Shift:
+    wet: int
+    dry: int = 0
+t = list(Shift.__annotations__)
+
+import typing
+class Shift:
+    wet: int
+t = list(typing.get_type_hints(Shift))
+
+wet: int
+if True:
+    dry: int = 0
+t = list(__annotations__)

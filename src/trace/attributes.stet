@@ -20,6 +20,7 @@ fn Tracer.owners(edit self, value: Value) -> Value {
 }
 
 fn Tracer.load_attribute(edit self, owner: Value, name: Str) -> Value {
+  @rely_on_descriptions(name)
   var found = Value()
   for id in @owners(owner) {
     found.add_all(match @memory.kind(id) {

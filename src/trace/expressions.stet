@@ -4,9 +4,15 @@ part of trace
 fn Tracer.evaluate(edit self, id: ExprId) -> Value {
   origin = @origin(id)
   match @script.expressions[id] {
-    :name(_) => @read_variable(@scopes.variable_at[id])
+    :name(name) => {
+      @rely_on_own_description(name)
+      @read_variable(@scopes.variable_at[id])
+    }
     :constant(_) => scalar()
-    :string(text) => only(@memory.make(:text(text), :anywhere))
+    :string(text) => {
+      @rely_on_descriptions(text)
+      only(@memory.make(:text(text), :anywhere))
+    }
     :slice(parts) => @compute(@evaluate_all(parts))
     :formatted(parts) => {
       pieces = @evaluate_each(parts)

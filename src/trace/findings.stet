@@ -38,6 +38,7 @@ fn Tracer.note_library_call(edit self, name: Str, invocation: Invocation) {
 
 // A call that the script makes of code that isn't known. It may read a file that it's given.
 fn Tracer.call_foreign(edit self, invocation: Invocation, others: Value) -> Value {
+  @give_descriptions(invocation.all())
   var received = invocation.all().union(others)
   names = received.filter(id => @looks_like_file(id))
   if not names.is_empty() and known.is_saving_method(invocation.callee.cut_last('.').1 else "") {

@@ -12,6 +12,7 @@ part methods
 part files
 part errors
 part classes
+part descriptions
 part findings
 part effort
 
@@ -102,6 +103,7 @@ fn follow(script: Script, found: Scopes, question: Question, work_limit: Int?) -
   goal = tracer.memory.ledger.fact(:call, 0)
   tracer.calls.push(Call { scope: module_scope, fact: goal })
   tracer.tie_statements(goal)
+  tracer.tie_descriptions()
   loop {
     version = tracer.memory.version()
     tracer.run_script()
@@ -133,7 +135,12 @@ fn Tracer.tie_statements(edit self, goal: Fact) {
   for (step, other) in @scopes.ties { ledger.need(step, other) }
   for id, step in @script.steps {
     match step.action {
-      :imports(imports) if imports[0].path == "__future__" => ledger.need(goal, id)
+      :imports(imports) if imports[0].path == "__future__" => {
+        ledger.need(goal, id)
+
+        // A `pass` for the figure's statement can't come before it.
+        if @question.step < id { ledger.need(id, @question.step) }
+      }
       :try_block => for handler in @script.block(id, :handlers) { ledger.need(id, handler) }
       :match_block(_) => {
         // A `match` has to have a case, and a case is only tried if those before it fail.
@@ -174,6 +181,7 @@ fn Tracer.look_at_figure(edit self, id: StepId) {
   (known, declarations) = @scopes.look_up(@script, @question.name, @scopes.around_step[id])
   for declaration in declarations { @memory.ledger.rely_on(declaration) }
   if known is some(variable) {
+    @rely_on_own_description(@question.name)
     value = @read_variable(variable)
     @inspect(value)
     if not value.is_empty() { @outcome = :answered }

@@ -124,6 +124,7 @@ pub table Method | names: Str {
   ranking        | "most_common elements"
   copying        | "copy union intersection difference symmetric_difference"
   joining        | "join"
+  formatting     | "format format_map"
   parsing        | "split rsplit splitlines findall groupdict sub subn"
   scanning       | "finditer"
   other          | ""  // It only reads, and returns something that can't change.

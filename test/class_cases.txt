@@ -178,3 +178,74 @@ wet: int
 if True:
     dry: int = 0
 t = list(__annotations__)
+
+# A member can matter though nothing seems to name it.
+import abc
+class Base(abc.ABC):
+    size = 3
+    @abc.abstractmethod
+    def rate(self):
+        return 1
+class North(Base):
+    def rate(self):
+        return super().rate()
+class South(Base):
+    def rate(self):
+        return 2
+t = North().rate() + South().size
+
+class Base:
+    def __rate(self):
+        return 1
+    def total(self):
+        return self.__rate()
+class North(Base):
+    def __rate(self):
+        return 2
+t = North().total()
+
+class Pit:
+    def __init__(self):
+        self.__wet = 1
+    def total(self):
+        return self.__wet
+pit = Pit()
+pit._Pit__wet = 2
+t = pit.total()
+
+class Pit:
+    unit = "t"
+    @property
+    def total(self):
+        return 5
+t = "{0.total} {0.unit}".format(Pit())
+
+class Pit:
+    rows = []
+    @property
+    def total(self):
+        return 5
+match Pit():
+    case Pit(total=5, rows=rows):
+        rows.append(1)
+t = Pit.rows
+
+class Pit:
+    def __init__(self):
+        self.wet = 0
+    @property
+    def dry(self):
+        return self.wet
+    @dry.setter
+    def dry(self, value):
+        self.wet = value * 2
+pit = Pit()
+pit.dry = 2
+t = pit.wet
+
+import collections
+Shift = collections.namedtuple("Shift", "day night")
+rows = [1]
+shift = Shift(rows, [1, 2])
+rows.append(2)
+t = shift.count([1, 2])

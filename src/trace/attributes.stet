@@ -19,7 +19,15 @@ fn Tracer.owners(edit self, value: Value) -> Value {
   found
 }
 
-fn Tracer.load_attribute(edit self, owner: Value, name: Str) -> Value {
+// Inside a class Pit, `__wet` is short for `_Pit__wet`, so both are known by the short name.
+fn short_name(name: Str) -> Text {
+  if not name.starts_with("_") or name.starts_with("__") or name.ends_with("__") { return name }
+  (_, some(rest)) = name.cut_text("__") else return name
+  "__{rest}"
+}
+
+fn Tracer.load_attribute(edit self, owner: Value, spelling: Str) -> Value {
+  name = short_name(spelling)
   @rely_on_descriptions(name)
   var found = Value()
   for id in @owners(owner) {
@@ -56,6 +64,12 @@ fn Tracer.load_method(edit self, owner: Value, name: Str) -> Value {
   var found = Value()
   for id in @owners(owner) {
     kind = @memory.kind(id)
+
+    // A named tuple has a tuple's methods.
+    if kind is :instance(class) and name is "count" | "index" and @is_record(class) {
+      found.add_all(@method(id, name))
+    }
+
     found.add_all(
       if kind.is_immutable() {
         @method(if known.path_method_of(name) is none { scalar_id } else { id }, name)
@@ -74,7 +88,7 @@ fn Tracer.store_attribute(edit self, owner: Value, name: Str, value: Value, orig
   for id in @memory.roots(owner) {
     match @memory.kind(id) {
       :scalar | :text(_) | :ending(_) | :cell => {}
-      :function(_, _) | :class(_) | :instance(_) => @memory.store(id, name, value)
+      :function(_, _) | :class(_) | :instance(_) => @memory.store(id, short_name(name), value)
       :library(library) =>
         _ = @call_unknown(only(@library_state("{library}.{name}")).union(value), origin)
       else => _ = @call_unknown(only(id).union(value), origin)

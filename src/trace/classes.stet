@@ -35,7 +35,7 @@ fn Tracer.run_class(edit self, id: StepId, run: Fact) {
     @lists_subclasses or not bases.keywords.is_empty() or bases.all().any(base => @may_watch(base))
   for name, binding in members {
     @switch_to(binding.source)
-    @memory.store(class, name, binding.holds)
+    @memory.store(class, short_name(name), binding.holds)
     if is_special(name) { is_plain = false }
     if binding.holds.any(member => @runs_script_code(member)) { is_watched = true }
   }
@@ -95,6 +95,22 @@ fn Tracer.run_class_body(edit self, id: StepId, run: Fact) -> Map<Text, Binding>
   members
 }
 
+// A class can't have instances unless it overrides each abstract method, even one that's never
+// used.
+fn Tracer.tie_overrides(edit self) {
+  for id, step in @script.steps {
+    :define_function(target, _, decorators) = step.action else continue
+    if not decorators.any(each => @script.last_name(each).starts_with("abstract")) { continue }
+    for class, scope in @scopes.inside_step {
+      if @scopes.all[scope].kind is not :class { continue }
+      member = @scopes.all[scope].variables.get(@script.name_at(target)) else continue
+      for binder in @scopes.variables[member].binders {
+        @memory.ledger.need_if_both(id, class, binder)
+      }
+    }
+  }
+}
+
 fn Tracer.class_defines(self, class: ObjectId, name: Str) -> Bool {
   :class(some(id)) = @memory.kind(class) else return false
   @script.steps[id].children.any(child => {
@@ -103,11 +119,12 @@ fn Tracer.class_defines(self, class: ObjectId, name: Str) -> Bool {
   })
 }
 
-// The class and its bases, but not those above one that has a method of this name.
+// The class and its bases, but not those above one that overrides a method of this name.
 fn Tracer.lineage(edit self, class: ObjectId, name: Str) -> Value {
+  is_private = name.starts_with("__") and not name.ends_with("__")  // Each class has its own.
   var found = Value(), waiting: List<ObjectId> = [class]
   while waiting.pop() is some(id) {
-    if found.add(id) and not @class_defines(id, name) {
+    if found.add(id) and (is_private or not @class_defines(id, name)) {
       waiting.extend(@memory.load_rest(@bases_of(id)).keys())
     }
   }
@@ -222,6 +239,26 @@ fn Tracer.describe(edit self, id: ObjectId, class: ObjectId) {
   for name in ["__str__", "__repr__"] {
     _ = @invoke(@class_attribute(id, class, name), Invocation { origin: :statement(@current()) })
   }
+}
+
+// As `inspect`, for a pattern or a format that may name any attribute, such as a property.
+fn Tracer.inspect_attributes(edit self, value: Value) -> ignorable Value {
+  var reached = @inspect(value), done = Value()
+  while done.size < reached.size {
+    for id in reached.difference(done) {
+      done.add(id)
+      class = match @memory.kind(id) {
+        :instance(class) => class
+        :class(_) => id
+        else => continue
+      }
+
+      members = @members(@lineage(class, ""), none)
+      reached.add_all(@inspect(@bind_members(members, id, class)))
+    }
+  }
+
+  reached
 }
 
 fn Tracer.wrap_member(edit self, wrapper: Wrapper, invocation: Invocation) -> Value {

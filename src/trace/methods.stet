@@ -56,6 +56,7 @@ fn Tracer.call_scalar_method(edit self, name: Str, invocation: Invocation) -> Va
   arguments = invocation.all()
   match known.method_of(name) {
     :joining => @compute(arguments.union(@items(arguments)))
+    :formatting => @compute(@inspect_attributes(arguments))
     :parsing => @parse(invocation)
     :scanning => @scan(invocation)
     :other | :copying => @compute(arguments)
@@ -103,7 +104,7 @@ fn Tracer.call_container_method(
       invocation.all(),
       @items(invocation.all().filter(each => @memory.kind(each).is_lazy())),
     ]))
-    :joining | :parsing | :scanning => Set()  // Only a string has it.
+    :joining | :formatting | :parsing | :scanning => Set()  // Only a string has it.
   }
 }
 

@@ -104,6 +104,7 @@ fn follow(script: Script, found: Scopes, question: Question, work_limit: Int?) -
   tracer.calls.push(Call { scope: module_scope, fact: goal })
   tracer.tie_statements(goal)
   tracer.tie_descriptions()
+  tracer.tie_overrides()
   loop {
     version = tracer.memory.version()
     tracer.run_script()

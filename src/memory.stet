@@ -70,7 +70,7 @@ pub type Origin =
   | derived(ObjectId)   // from another object
 
 // What's noted about the run as a whole.
-pub type Record = stops | recoveries | thrown
+pub type Record = stops | recoveries | thrown | wrapped
 
 data Slot { id: Int, history: Fact = no_fact, holds: Value = Set(), merges_seen: Int = 0 }
 
@@ -159,6 +159,7 @@ pub fn Memory.merge(edit self, opaque: ObjectId, other: ObjectId) -> ObjectId {
   whole
 }
 
+pub fn Memory.field_names(self, id: ObjectId) -> List<Text> { @objects[@root(id)].fields.keys() }
 pub fn Memory.callbacks(self, id: ObjectId) -> Value { @objects[@root(id)].callbacks }
 
 pub fn Memory.has_callbacks(self, id: ObjectId) -> Bool {

@@ -249,3 +249,94 @@ rows = [1]
 shift = Shift(rows, [1, 2])
 rows.append(2)
 t = shift.count([1, 2])
+
+# A class leads to its bases too.
+class Base:
+    rate = 1
+class North(Base):
+    pass
+North.__bases__[0].rate = 2
+t = Base.rate
+
+class Base:
+    def rate():
+        return 1
+class North(Base):
+    def rate():
+        return 2
+t = [kind.rate() for kind in North.mro()[:2]]
+
+# A class or a function can be changed after it's defined.
+class Pit:
+    pass
+def add(self, wet):
+    self.wet = wet
+setattr(Pit, "add", add)
+pit = Pit()
+pit.add(2)
+t = pit.wet
+
+class Pit:
+    pass
+pit = Pit()
+Pit.__len__ = lambda self: 3
+t = len(pit)
+
+class North:
+    rate = 1
+class South:
+    rate = 2
+pit = North()
+pit.__class__ = South
+t = pit.rate
+
+class Base:
+    def rate(self):
+        return 1
+class North(Base):
+    def rate(self):
+        return 2
+del North.rate
+t = North().rate()
+
+def dry(wet=1):
+    return wet
+dry.__defaults__ = (2,)
+t = dry()
+
+def dry(rows=[]):
+    return len(rows)
+dry.__defaults__[0].append(1)
+t = dry.__call__()
+
+import functools
+def dry():
+    return 1
+dry.unit = "t"
+@functools.wraps(dry)
+def wrapper():
+    return 2
+t = wrapper.__wrapped__(), wrapper.unit, wrapper.__name__
+
+import vendor
+class Pit:
+    count = 0
+    @classmethod
+    def add(cls, n):
+        cls.count += n
+pit = vendor.same(Pit())
+pit.add(2)
+t = Pit.count
+
+class Pit:
+    def __init__(self):
+        super().__setattr__("wet", 2)
+t = Pit().wet
+
+import vendor
+def dry():
+    return 1
+dry.rows = []
+vendor.same(dry).rows.append(1)
+setattr(dry, "unit", "t")
+t = dry.rows, dry.unit

@@ -26,6 +26,13 @@ fn short_name(name: Str) -> Text {
   "__{rest}"
 }
 
+// Whether an attribute of a class, an instance or a function leads into Python's own workings, as
+// `__dict__` and `__bases__` do. Its owner is then handed over to the rules for unknown code.
+fn exposes_workings(name: Str) -> Bool {
+  if name is "mro" | "_make" | "_replace" | "_asdict" { return true }
+  is_special(name) and name is not "__name__" | "__qualname__" | "__module__" | "__doc__"
+}
+
 fn Tracer.load_attribute(edit self, owner: Value, spelling: Str) -> Value {
   name = short_name(spelling)
   @rely_on_descriptions(name)
@@ -36,11 +43,14 @@ fn Tracer.load_attribute(edit self, owner: Value, spelling: Str) -> Value {
       :scalar | :text(_) | :ending(_) | :cell => scalar()
       :library(library) => @library_member("{library}.{name}")
       :opaque => @touch(id)
-      :class(_) if name is "__dict__" | "_make" => @call_unknown(only(id), :derived(id))
+      :instance(class) if name == "__class__" => only(class)
+      :function(_, _) if name == "__wrapped__" => @wrapped_functions().union(@memory.load(id, name))
+      :class(_) | :instance(_) | :super(_) | :function(_, _) if exposes_workings(name) =>
+        @call_unknown(only(id), :derived(id))
       :class(_) => @class_attribute(id, id, name)
       :instance(class) => @instance_attribute(id, class, name)
       :super(owner_id) => @super_attribute(owner_id, name)
-      :function(_, _) => @memory.load_field(id, name).union(scalar())
+      :function(_, _) => @members(@wrapped_functions().union(only(id)), name).union(scalar())
       :sequence | :tuple | :mapping => @method(id, name)
       :iterator(:parsed, _) => @items(only(id))  // A CSV reader's `fieldnames` reads a row.
       :stream => {
@@ -54,6 +64,9 @@ fn Tracer.load_attribute(edit self, owner: Value, spelling: Str) -> Value {
 
   found
 }
+
+// Those that `functools.wraps` has had. Any function may have been given their attributes.
+fn Tracer.wrapped_functions(edit self) -> Value { @memory.load_rest(@record_of(:wrapped)) }
 
 fn Tracer.method(edit self, receiver: ObjectId, name: Str) -> Value {
   only(@memory.make(:method(receiver, name), :anywhere))
@@ -88,7 +101,8 @@ fn Tracer.store_attribute(edit self, owner: Value, name: Str, value: Value, orig
   for id in @memory.roots(owner) {
     match @memory.kind(id) {
       :scalar | :text(_) | :ending(_) | :cell => {}
-      :function(_, _) | :class(_) | :instance(_) => @memory.store(id, short_name(name), value)
+      :function(_, _) | :class(_) | :instance(_) if not exposes_workings(name) =>
+        @memory.store(id, short_name(name), value)
       :library(library) =>
         _ = @call_unknown(only(@library_state("{library}.{name}")).union(value), origin)
       else => _ = @call_unknown(only(id).union(value), origin)

@@ -102,7 +102,10 @@ fn Tracer.call_library(edit self, name: Str, invocation: Invocation) -> Value {
       @use_up(@library_state("sys.stdin"))
       scalar()
     }
-    :wrapping => @library(known.identity)
+    :wrapping => {
+      @memory.fill(@record_of(:wrapped), none, first)
+      @library(known.identity)
+    }
     :unchanging => first
   }
 }

@@ -239,7 +239,12 @@ fn Tracer.pass_arguments(
     value = match parameter.kind {
       :positional if position < invocation.positional.size => invocation.positional[position]
       :positional | :keyword_only => {
-        fallback = @memory.load_field(function, position_key(position))
+        fallback = if parameter.fallback is none {
+          Value()
+        } else {
+          @memory.load(function, position_key(position))
+        }
+
         by_name else fallback.union(invocation.spread)
       }
       :other_positional => {

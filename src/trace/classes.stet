@@ -10,6 +10,25 @@ fn is_special(name: Str) -> Bool {
     and not plain_special_names.any(each => each == name)
 }
 
+// Whether the script adds a special method to a class, or takes a method away, after it's defined.
+fn reshapes_classes(script: Script) -> Bool {
+  script.steps.any(step => match step.action {
+    :assign(targets, _) => targets.any(target => {
+      script.expressions[target] is :attribute(_, name) and exposes_workings(name)
+    })
+    :delete(targets) => targets.any(target => {
+      script.expressions[target] is :attribute(_, name) and defines_function(script, name)
+    })
+    else => false
+  })
+}
+
+fn defines_function(script: Script, name: Str) -> Bool {
+  script.steps.any(step => {
+    step.action is :define_function(target, _, _) and script.name_at(target) == name
+  })
+}
+
 fn Tracer.bases_of(edit self, class: ObjectId) -> ObjectId { @memory.make(:cell, :derived(class)) }
 
 fn Tracer.run_class(edit self, id: StepId, run: Fact) {
@@ -30,7 +49,7 @@ fn Tracer.run_class(edit self, id: StepId, run: Fact) {
   }
 
   members = @run_class_body(id, run)
-  var is_plain = bases.all().all(base => @is_plain_base(base))
+  var is_plain = not @reshapes_classes and bases.all().all(base => @is_plain_base(base))
   var is_watched =
     @lists_subclasses or not bases.keywords.is_empty() or bases.all().any(base => @may_watch(base))
   for name, binding in members {
@@ -166,11 +185,6 @@ fn Tracer.class_attribute(edit self, owner: ObjectId, class: ObjectId, name: Str
 fn Tracer.is_record(edit self, class: ObjectId) -> Bool { @lineage(class, "").has_any(@records) }
 
 fn Tracer.instance_attribute(edit self, id: ObjectId, class: ObjectId, name: Str) -> Value {
-  if name == "__class__" { return only(class) }
-  if name is "__dict__" | "__setattr__" | "_replace" | "_asdict" {
-    return @call_unknown(only(id), :derived(id))
-  }
-
   // A record's positional arguments may be any of its fields, but aren't its methods.
   is_method = @lineage(class, name).any(each => @class_defines(each, name))
   own = if is_method { @memory.load_field(id, name) } else { @memory.load(id, name) }

@@ -58,6 +58,7 @@ type Tracer {
   memory: Memory,
   work_limit: Int?,
   lists_subclasses: Bool,  // so a class is changed by each that's made from it
+  reshapes_classes: Bool,  // so none is followed field by field
   traced_this_pass: Set<Fact> = Set(),
   outcome: Outcome = :never_reached,
   calls: List<Call> = [],
@@ -98,6 +99,7 @@ fn follow(script: Script, found: Scopes, question: Question, work_limit: Int?) -
     memory: Memory.new(script.steps.size),
     work_limit,
     lists_subclasses: script.mentions_attribute("__subclasses__"),
+    reshapes_classes: reshapes_classes(script),
   }
 
   goal = tracer.memory.ledger.fact(:call, 0)

@@ -88,13 +88,23 @@ fn Tracer.entangle(edit self, value: Value, origin: Origin) -> ObjectId {
       }
       :method(receiver, _) => waiting.push(receiver)
       :wrapped(_, inner) | :super(inner) => waiting.push(inner)
-      :function(_, _) | :bound(_, _) | :generator(_, _) => @memory.add_callback(whole, id)
-      :class(_) => {
+      :bound(_, _) | :generator(_, _) => @memory.add_callback(whole, id)
+      :function(_, _) => {
         @memory.add_callback(whole, id)
+
+        // These are its defaults and its attributes.
+        for name in @memory.field_names(id) {
+          waiting.extend(@as_data(@memory.load_field(id, name)).keys())
+        }
+
         @memory.store(id, none, only(whole))
       }
+      :class(_) => {
+        @memory.add_callback(whole, id)
+        for class in @lineage(id, "") { @memory.store(class, none, only(whole)) }
+      }
       :sequence | :tuple | :mapping | :iterator(_, _) | :stream | :instance(_) | :opaque => {
-        if @memory.kind(id) is :instance(class) { @memory.add_callback(whole, class) }
+        if @memory.kind(id) is :instance(class) { @share_class(class, whole) }
         if @memory.kind(id) is :stream { opened.add_all(@memory.load_field(id, "name")) }
         waiting.extend(@as_data(@memory.load(id, none)).keys())
         if @memory.kind(id) is :mapping { waiting.extend(@memory.callbacks(id).keys()) }
@@ -105,6 +115,16 @@ fn Tracer.entangle(edit self, value: Value, origin: Origin) -> ObjectId {
 
   @memory.store(whole, none, Set())
   whole
+}
+
+// Whatever has an instance may run its methods, and they may assign its class's variables.
+fn Tracer.share_class(edit self, class: ObjectId, opaque: ObjectId) {
+  @memory.add_callback(opaque, class)
+  for each in @lineage(class, "") {
+    for name in @memory.field_names(each) {
+      if not @class_defines(each, name) { @memory.store(each, name, only(opaque)) }
+    }
+  }
 }
 
 // Reads an opaque object, and returns what any part of it may be. Any use of it may run the

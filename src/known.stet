@@ -6,14 +6,25 @@ import ./inputs { InputKind }
 pub table Behavior | names: Str {
   // It may change what it's given, and its library may remember the call.
   unknown          | """
-    numpy.random numpy.seterr pandas.set_option pandas.reset_option
+    numpy.random numpy.seterr numpy.set_printoptions pandas.set_option pandas.reset_option
+    calendar.setfirstweekday calendar.mdays csv.register_dialect csv.unregister_dialect
+    zoneinfo.reset_tzpath yaml.add_constructor yaml.add_multi_constructor yaml.add_representer
+    yaml.add_implicit_resolver
+    """
+
+  // The same, and it reaches code that doesn't name its library, so every later figure needs it.
+  configuring      | """
+    time.tzset csv.field_size_limit sqlite3.register_adapter sqlite3.register_converter copyreg.pickle
+    sys.setrecursionlimit sys.set_int_max_str_digits warnings.simplefilter warnings.filterwarnings
+    warnings.resetwarnings
     """
 
   // It may change what it's given, but its library remembers nothing.
   forgetful        | """
     builtins numpy pandas scipy openpyxl xlrd sqlite3 argparse configparser io collections itertools
     functools operator heapq  bisect copy dataclasses enum abc contextlib json csv yaml tomllib pickle
-    typing __future__
+    typing __future__ calendar string.Template string.Formatter textwrap.TextWrapper traceback
+    statistics.NormalDist os.path.commonprefix zoneinfo.available_timezones
     """
 
   // It reads its arguments, and returns a number, a string or something else that can't change.
@@ -21,20 +32,22 @@ pub table Behavior | names: Str {
     builtins.int builtins.float builtins.complex builtins.str builtins.repr builtins.ascii
     builtins.format builtins.range builtins.chr builtins.ord builtins.bin builtins.hex builtins.oct
     builtins.hash math cmath datetime time zoneinfo calendar.monthrange calendar.isleap
-    calendar.month_name decimal.Decimal fractions os.path os.sep pathlib string unicodedata
+    calendar.month_name decimal.Decimal fractions os.path os.sep pathlib string
     locale.atof locale.atoi locale.format_string locale.currency re.compile re.match re.search
-    re.fullmatch re.escape logging warnings.warn traceback sys.stdout sys.stderr os.getenv
-    os.environ.get operator.itemgetter pprint.pformat builtins.__name__ builtins.__file__
-    builtins.__doc__
+    re.fullmatch re.escape logging warnings.warn sys.stdout sys.stderr operator.itemgetter
+    pprint.pformat builtins.__name__ builtins.__file__ builtins.__doc__
     """
 
-  // The same, after looping over them.
+  // The same, or else it returns the default that it's given.
+  looking_up       | "os.getenv os.environ.get unicodedata"
+
+  // It computes after looping over its arguments, or returns one of their items.
   summarizing      | "builtins.any builtins.all builtins.bytes math.fsum math.prod math.dist statistics"
+  picking          | "statistics.median statistics.median_low statistics.median_high statistics.mode"
 
   // It returns new lists and dictionaries of numbers and strings, or an iterator over them.
   parsing          | """
-    json.load json.loads json.dumps tomllib.load tomllib.loads yaml.safe_load re textwrap calendar
-    builtins.str.split builtins.str.rsplit builtins.str.splitlines builtins.str.maketrans
+    json.load json.loads json.dumps tomllib.load tomllib.loads yaml.safe_load re textwrap
     statistics.quantiles statistics.multimode
     """
   scanning         | "re.finditer"
@@ -58,7 +71,10 @@ pub table Behavior | names: Str {
   // These have to do with files.
   opening          | "builtins.open io.open codecs.open gzip.open"
   naming           | "pathlib.Path os.path.join os.path.abspath os.path.expanduser os.fspath"
-  probing          | "os.path.exists os.path.isfile os.path.getsize os.path.getmtime os.stat"
+  probing          | """
+    os.path.exists os.path.lexists os.path.isfile os.path.isdir os.path.islink os.path.getsize
+    os.path.getmtime os.path.getctime os.path.getatime os.stat os.lstat os.access
+    """
   browsing         | "os.listdir os.scandir os.walk glob.glob glob.iglob"
   loading          | """
     pandas.read_csv pandas.read_excel pandas.read_json pandas.read_table pandas.read_parquet
@@ -121,12 +137,14 @@ pub table Method | names: Str {
   popping_pair   | "popitem"
   viewing        | "keys values"
   pairing        | "items"
-  ranking        | "most_common elements"
+  ranking        | "most_common"
   copying        | "copy union intersection difference symmetric_difference"
-  joining        | "join"
-  formatting     | "format format_map"
-  parsing        | "split rsplit splitlines findall groupdict sub subn"
+  comparing      | "isdisjoint issubset issuperset"
+  joining        | "join from_bytes writelines commonpath"
+  formatting     | "format format_map translate"
+  parsing        | "split rsplit splitlines readlines findall groupdict sub subn"
   scanning       | "finditer"
+  unknown        | "fromkeys elements default_factory maketrans detach readinto readinto1"
   other          | ""  // It only reads, and returns something that can't change.
 }
 
@@ -135,7 +153,7 @@ pub table PathMethod | names: Str {
   resolving          | "resolve absolute expanduser as_posix"
   joining            | "joinpath"
   listing            | "glob rglob iterdir"
-  reading            | "read_text read_bytes exists is_file stat"
+  reading            | "read_text read_bytes exists is_file is_dir is_symlink stat lstat"
   writing            | "write_text write_bytes touch"
   removing           | "unlink"
   moving             | "rename replace symlink_to hardlink_to"
@@ -187,7 +205,7 @@ pub fn behavior_of(name: Str) -> Behavior {
 
   // What's said of `math` holds for `math.sqrt`, but what's said of `list` not for `list.append`.
   outer = look_up(behaviors, name) else return :unknown
-  if outer is :unknown | :changing_files | :computing | :summarizing | :parsing {
+  if outer is :unknown | :changing_files | :computing | :looking_up | :summarizing | :parsing {
     outer
   } else {
     :forgetful
@@ -216,7 +234,8 @@ pub fn is_saving_method(name: Str) -> Bool {
 
 // The part of a library whose hidden state a name belongs to.
 pub fn state_of(name: Str) -> Text {
-  if name is "os.getenv" | "os.putenv" { return "os.environ" }
+  if name is "os.getenv" | "os.putenv" | "os.unsetenv" { return "os.environ" }
+  if name == "pathlib.Path.cwd" { return "os" }
   parts = name.split('.').list()
   is_apart = parts[0] is "sys" | "builtins"
     or name.starts_with("os.environ")

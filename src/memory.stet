@@ -70,7 +70,7 @@ pub type Origin =
   | derived(ObjectId)   // from another object
 
 // What's noted about the run as a whole.
-pub type Record = stops | recoveries | thrown | wrapped
+pub type Record = stops | recoveries | thrown | wrapped | settings
 
 data Slot { id: Int, history: Fact = no_fact, holds: Value = Set(), merges_seen: Int = 0 }
 

@@ -81,7 +81,8 @@ def apart(work, files=FILES):
         os.close(writer)
         with open(reader, "rb") as pipe:
             answer = pipe.read()
-        os.waitpid(child, 0)
+        _, status = os.waitpid(child, 0)
+    assert answer, f"Python ended with {os.waitstatus_to_exitcode(status)}, and gave no answer"
     return pickle.loads(answer)
 
 
@@ -119,14 +120,19 @@ def run_here(lines, at, name):
         return watch
 
     def audit(event, details):
-        if event == "open" and details[2] & os.O_ACCMODE != os.O_WRONLY and not os.path.isabs(str(details[0])):
-            callers = [line for frame, line in traceback.walk_stack(sys._getframe()) if frame.f_code.co_filename == "script"]
-            files_read.update((os.path.normpath(str(details[0])), line - 1 - (line > at + 1)) for line in callers[:1])
+        if event != "open" or details[2] & os.O_ACCMODE == os.O_WRONLY:
+            return
+        file = os.path.normpath(str(details[0]))
+        if os.path.isfile(file) and not os.path.isabs(file):
+            stack = traceback.walk_stack(sys._getframe())
+            callers = [line for frame, line in stack if frame.f_code.co_filename == "script"]
+            files_read.update((file, line - 1 - (line > at + 1)) for line in callers[:1])
 
     code = compile(source, "script", "exec")
     sys.addaudithook(audit)
     sys.settrace(watch)
-    with contextlib.suppress(Exception, SystemExit), contextlib.redirect_stdout(io.StringIO()):
+    sys.stdout, sys.stderr = io.StringIO(), io.StringIO()
+    with contextlib.suppress(Exception, SystemExit):
         exec(code, {"record": lambda value: values.append(shown(value)), "__name__": "__main__"})
     sys.settrace(None)
     return Run(values, bool(errors), set(errors) <= {"stop"}, files_read)

@@ -6,16 +6,25 @@ fn Tracer.call_library(edit self, name: Str, invocation: Invocation) -> Value {
   first = invocation.argument(0)
   @note_library_call(name, invocation)
   @memory.rely_on_changes(@library_state(name))
+  if not name.starts_with("builtins.") { @rely_on_environment() }
   match known.behavior_of(name) {
     :unknown => @call_remembering(name, invocation)
+    :configuring => @configure(name, invocation)
     :forgetful => @call_foreign(invocation, Set())
-    :computing => @compute(invocation.all())
+    :computing => @call_computing(name, invocation)
+    :looking_up => @compute(invocation.all()).union(@mutable_part(invocation.all()))
+    :picking => @ranked(@items(invocation.all()), invocation).union(scalar())
     :summarizing => @compute(invocation.all().union(@items(invocation.all())))
     :parsing => @parse(invocation)
     :scanning => @scan(invocation)
+    :printing if name == "pprint.pprint" and invocation.positional.size > 1 =>
+      @print(invocation.all(), invocation.argument(1))
     :printing =>
       @print(invocation.all(), invocation.keyword("file").union(invocation.keyword("stream")))
-    :dumping => @print(invocation.all(), invocation.argument(1).union(invocation.keyword("fp")))
+    :dumping => {
+      @inspect(@call_back(invocation.keyword("default"), @inspect(invocation.all())))
+      @print(invocation.all(), invocation.argument(1).union(invocation.keyword("fp")))
+    }
     :measuring => {
       @glance(invocation.all())
       scalar()
@@ -30,13 +39,17 @@ fn Tracer.call_library(edit self, name: Str, invocation: Invocation) -> Value {
     :sorting => @new_object(:sequence, origin, @ranked(@items(first), invocation))
     :tabulating => @new_object(:mapping, origin, @entries(invocation).union(scalar()))
     :defaulting => @new_defaultdict(invocation)
+    :deep_copying if invocation.all() != first => @call_foreign(invocation, Set())
     :deep_copying => @deep_copy(first, origin)
     :iterating if name == "builtins.iter" and invocation.positional.size == 2 => {
       @call_unknown(invocation.all(), origin)  // It calls its first argument.
     }
     :iterating => @new_iterator(:plain, invocation)
     :numbering => @new_iterator(:numbered, invocation)
-    :zipping => @new_iterator(:zipped, invocation)
+    :zipping => {
+      if name == "itertools.product" { _ = @items(invocation.all()) }  // It reads them at once.
+      @new_iterator(:zipped, invocation)
+    }
     :mapping => @new_iterator(:mapped, invocation)
     :filtering => @new_iterator(:filtered, invocation)
     :advancing => @items(first).union(invocation.argument(1))
@@ -53,6 +66,8 @@ fn Tracer.call_library(edit self, name: Str, invocation: Invocation) -> Value {
       @note_named(:file, first)
       @compute(invocation.all())
     }
+    :browsing if invocation.all().any(id => @memory.kind(id).is_callable()) =>
+      @call_foreign(invocation, @browse(first, invocation))
     :browsing => @parse(invocation).union(@browse(first, invocation))
     :loading => {
       @read_files(first)
@@ -84,7 +99,7 @@ fn Tracer.call_library(edit self, name: Str, invocation: Invocation) -> Value {
       if first.is_empty() { @library(name) } else { first }  // As in `@dataclass(frozen=True)`.
     }
     :naming_fields => {
-      @inspect(invocation.all())
+      @inspect(invocation.all().union(@items(invocation.all())))
       class = @new_object(:class(none), origin, @items(invocation.keyword("defaults")))
       @records.add_all(class)
       class
@@ -110,10 +125,35 @@ fn Tracer.call_library(edit self, name: Str, invocation: Invocation) -> Value {
   }
 }
 
+fn Tracer.configure(edit self, name: Str, invocation: Invocation) -> Value {
+  result = @call_remembering(name, invocation)
+  settings = @record_of(:settings)
+
+  // Many scripts ignore warnings, which only matters if an earlier setting made them errors.
+  is_ignoring = invocation.argument(0) == only(@memory.make(:text("ignore"), :anywhere))
+  if not is_ignoring or not @memory.load_rest(settings).is_empty() {
+    @memory.store(settings, none, result)
+  }
+
+  result
+}
+
 // Works out a number or a string from the arguments, and changes none of them.
 fn Tracer.compute(edit self, arguments: Value) -> Value {
   @inspect(arguments)
   scalar()
+}
+
+// A name such as `str.join` or `os.sep.split` is really a method.
+fn Tracer.call_computing(edit self, name: Str, invocation: Invocation) -> Value {
+  method = name.cut_last('.').1 else name
+  if known.method_of(method) is :joining | :formatting | :parsing | :unknown {
+    return @call_scalar_method(method, invocation)
+  }
+
+  // As in `locale.atof(text, convert)`.
+  functions = invocation.all().filter(id => @memory.kind(id) is :function(_, _) | :bound(_, _))
+  @compute(invocation.all()).union(@call_back(functions, scalar()))
 }
 
 // Lists and dictionaries of numbers and strings, nested in any way, as from JSON.
@@ -128,7 +168,7 @@ fn Tracer.plain_data(edit self, origin: Origin) -> Value {
 fn Tracer.parse(edit self, invocation: Invocation) -> Value {
   arguments = invocation.all()
   data = @as_data(arguments)
-  @inspect(@items(data.filter(id => @memory.kind(id).is_lazy() or @memory.kind(id) is :opaque)))
+  @inspect(@items(@iterators_among(data)))
   parsed = @plain_data(invocation.origin)
   hooks = data.filter(id => @memory.kind(id).is_callable())
   made = if hooks.is_empty() { Set() } else { @call_back(hooks, parsed.union(@inspect(arguments))) }

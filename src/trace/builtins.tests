@@ -141,3 +141,16 @@ test "a function that was imported early sees later changes to its library" {
   source = "from os import environ, getenv\nenviron['A'] = '1'\nx = getenv('A')"
   expect mistakes("x", source) == []
 }
+
+test "a library's own setting is dropped for a figure that doesn't use that library" {
+  setting =
+    each("csv.register_dialect('cl')", "calendar.setfirstweekday(6)", "os.environ['A'] = ''")
+  expect mistakes("x", "import csv, calendar, os  # drop\n{setting}  # drop\nx = len('a')") == []
+}
+
+test "ignoring warnings only matters once they're errors" {
+  expect mistakes("x", "import warnings  # drop\nwarnings.simplefilter('ignore')  # drop\nx = 1")
+    == []
+  expect mistakes("x", "from warnings import simplefilter as f\nf('error')\nf('ignore')\nx = 1")
+    == []
+}

@@ -109,7 +109,10 @@ fn Tracer.invoke(edit self, callee: Value, invocation: Invocation) -> Value {
       :method(receiver, name) => @call_method(receiver, name, invocation)
 
       // As from `operator.itemgetter`, or `"{}".format` with no call.
-      :scalar => @inspect(invocation.all()).union(@plain_data(invocation.origin))
+      :scalar => {
+        looped = @items(invocation.all().filter(each => @memory.kind(each).is_lazy()))
+        @inspect(invocation.all().union(looped)).union(@plain_data(invocation.origin))
+      }
       else => Value()  // Python would refuse to call it.
     })
   }

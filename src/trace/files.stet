@@ -176,7 +176,11 @@ fn Tracer.call_path_method(
   @inspect(invocation.all())
   match method {
     :opening => return @open_file(only(path), invocation.argument(0), invocation)
-    :resolving => return only(path)
+    :resolving => {
+      @rely_on_environment()
+      @memory.rely_on_changes(@library_state("os.chdir"))
+      return only(path)
+    }
     :joining => return @endings(invocation.last_argument())
     :listing => return @browse(only(path), invocation)
     :reading => {

@@ -11,7 +11,7 @@ fn Tracer.call_method(edit self, receiver: ObjectId, name: Str, invocation: Invo
     return @call_scalar_method(name, invocation)
   }
 
-  if kind is :stream and not name.starts_with("_") and not name.starts_with("readinto") {
+  if kind is :stream and not name.starts_with("_") and known.method_of(name) is not :unknown {
     return @call_stream_method(receiver, name, invocation)
   }
 
@@ -21,6 +21,10 @@ fn Tracer.call_method(edit self, receiver: ObjectId, name: Str, invocation: Invo
 
   if known.is_applying_method(name) and not @memory.has_callbacks(receiver) {
     return @apply(receiver, invocation)
+  }
+
+  if name.starts_with("parse_") and name.ends_with("_args") {
+    @inspect(only(@library_state("sys.argv")))  // argparse reads it.
   }
 
   files = if known.is_saving_method(name) { @files_named(invocation.argument(0)) } else { Set() }
@@ -56,7 +60,11 @@ fn Tracer.call_scalar_method(edit self, name: Str, invocation: Invocation) -> Va
   arguments = invocation.all()
   match known.method_of(name) {
     :joining => @compute(arguments.union(@items(arguments)))
-    :formatting => @compute(@inspect_attributes(arguments))
+    :formatting => {
+      @add_missing_keys(arguments)
+      @compute(@inspect_attributes(arguments))
+    }
+    :unknown => @call_foreign(invocation, Set())
     :parsing => @parse(invocation)
     :scanning => @scan(invocation)
     :other | :copying => @compute(arguments)
@@ -99,11 +107,9 @@ fn Tracer.call_container_method(
     }
     :ranking => @new_object(:sequence, origin, @inspect(@pair_of(receiver, origin)))
     :copying => @copy_of(receiver.union(invocation.all()), origin)
-    :other => @compute(union_of([
-      receiver,
-      invocation.all(),
-      @items(invocation.all().filter(each => @memory.kind(each).is_lazy())),
-    ]))
+    :comparing => @compute(receiver.union(@items(invocation.all())))
+    :other => @compute(receiver.union(invocation.all()))
+    :unknown => @call_foreign(invocation, receiver)
     :joining | :formatting | :parsing | :scanning => Set()  // Only a string has it.
   }
 }

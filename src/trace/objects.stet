@@ -98,6 +98,10 @@ fn Tracer.items(edit self, value: Value) -> Value {
   found
 }
 
+fn Tracer.iterators_among(self, value: Value) -> Value {
+  value.filter(id => @memory.kind(id).is_lazy() or @memory.kind(id) is :opaque)
+}
+
 // What the target at one position gets, when a value is unpacked.
 fn Tracer.item_at(edit self, value: Value, position: Int) -> Value {
   var found = @items(value.filter(id => @memory.kind(id) is not :tuple))
@@ -113,7 +117,7 @@ fn Tracer.load_item(edit self, given: Value, key: Value) -> Value {
   environment = @library("os.environ")
   if given == environment {
     @note_named(:environment, key)
-    @memory.rely_on_changes(@library_state("os.environ"))
+    @rely_on_environment()
     return scalar()
   }
 
@@ -138,6 +142,13 @@ fn Tracer.load_item(edit self, given: Value, key: Value) -> Value {
 fn Tracer.add_missing_key(edit self, id: ObjectId, key: Value) {
   origin = Origin.statement(@current())
   @store_item(only(id), key, @invoke(@memory.callbacks(id), Invocation { origin }), origin)
+}
+
+// For a format, which may look up any key.
+fn Tracer.add_missing_keys(edit self, value: Value) {
+  for id in value {
+    if @memory.kind(id) is :mapping and @memory.has_callbacks(id) { @add_missing_key(id, scalar()) }
+  }
 }
 
 fn Tracer.inherit_factories(edit self, heir: ObjectId, originals: Value) {
@@ -191,9 +202,9 @@ fn Tracer.operate(edit self, operator: Str, given: [Value], origin: Origin) -> V
   }
 
   // `a in b` uses an iterator up.
-  if operator == "In" {
-    @inspect(@items(union_of(operands[1..]).filter(id => @memory.kind(id).is_lazy())))
-  }
+  if operator == "In" { @inspect(@items(@iterators_among(union_of(given[1..])))) }
+
+  if operator == "Mod" { @add_missing_keys(operands[operands.size - 1]) }
 
   all = union_of(operands)
   if all.any(id => @runs_script_code(id)) { return @call_unknown(all, origin) }

@@ -179,6 +179,7 @@ fn Tracer.look_at_figure(edit self, id: StepId) {
 
   // These libraries' settings change what plain arithmetic and formatting give.
   for library in ["decimal", "locale"] { @inspect(only(@library_state(library))) }
+  @inspect(@memory.load_rest(@record_of(:settings)))
 
   if @outcome is :never_reached { @outcome = :no_value }
   (known, declarations) = @scopes.look_up(@script, @question.name, @scopes.around_step[id])

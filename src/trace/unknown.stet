@@ -10,6 +10,9 @@ fn Tracer.library_state(edit self, name: Str) -> ObjectId {
   @memory.make(:opaque, :library(known.state_of(name)))
 }
 
+// Any library may read the environment's variables, when it's imported or called.
+fn Tracer.rely_on_environment(edit self) { @memory.rely_on_changes(@library_state("os.environ")) }
+
 // Looks a name up in a library, which an earlier statement may have changed.
 fn Tracer.library_member(edit self, name: Str) -> Value {
   @memory.rely_on_changes(@library_state(name))
@@ -38,6 +41,7 @@ fn Tracer.library_data(edit self, name: Str) -> ObjectId {
 
 fn Tracer.run_import(edit self, each: Import) {
   @inspect(only(@library_state("sys.path")))
+  @rely_on_environment()
   value = @library_member(each.binds)
   variable = @scopes.variable_at[each.target]
 
@@ -49,6 +53,7 @@ fn Tracer.run_import(edit self, each: Import) {
 // Any name at all may come from a `from module import *`.
 fn Tracer.run_import_all(edit self, module: Str) {
   @inspect(only(@library_state("sys.path")))
+  @rely_on_environment()
   for name, variable in copy @scopes.all[module_scope].variables {
     if not known.is_builtin(name) {
       @maybe_write_variable(variable, @library_member("{module}.{name}"))

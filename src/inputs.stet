@@ -23,6 +23,10 @@ pub fn Input.identity(self) -> (InputKind, Text, Int?) {
   (@kind, @name, if @kind is :constant { @line } else { none })
 }
 
+pub spec fn lists(listed: [Input], kind: InputKind, name: Str) -> Bool {
+  any input in listed { input.kind == kind and input.name == name }
+}
+
 const longest_shown = 72
 
 // The first line of a statement, cut to a length that suits a list.
@@ -88,9 +92,21 @@ pub fn constants(script: Script, found: Scopes, kept: Set<StepId>) -> List<Input
 
 // Sorts inputs by kind and line, and lists each from outside just once, where it's first used.
 pub fn arrange(take all: List<Input>) -> List<Input> {
+  // None is lost, and none is made up.
+  claim every input in old all {
+    any listed in result { listed.identity() == input.identity() }
+  }
+
+  claim every input in result { (old all).has(input) }
+
   all.sort_by(input => (Int(input.kind), input.line, input.name[..]))
   var seen = Set<(InputKind, Text, Int?)>(), listed = List<Input>()
-  for input in take all {
+  for at, input in all {
+    invariant every done in all[..at] { seen.has(done.identity()) }
+    invariant every identity in seen {
+      any each in listed { each.identity() == identity }
+    }
+
     if seen.add(input.identity()) { listed.push(input) }
   }
 

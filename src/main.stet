@@ -14,6 +14,13 @@ claim before io.save_or_print(out, _) {
   if out is not none { last io.is_same_file returned false }
 }
 
+// Those two are the very file that's written and the very file that was read.
+claim before io.save_or_print(out, _) {
+  if out is some(written) {
+    every io.read(script, _) returned _ { io.is_same_file(written, script) returned false }
+  }
+}
+
 // Cuts a Python script down to the statements that can influence one figure, such as tonnage:120,
 // which is the variable tonnage just after line 120. The script isn't run.
 // Given a second figure, it lists the steps that the two share.

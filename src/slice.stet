@@ -1,9 +1,9 @@
 // Chooses the statements that can influence a figure.
 import ./inputs { Input }
 import ./needs { Fact, Rule }
-import ./scopes
+import ./scopes { Scopes }
 import ./syntax { Script, StepId }
-import ./trace/trace { Assumptions, Question }
+import ./trace/trace { Assumptions, Question, Trace }
 
 // A variable, just after the statement on a line has run.
 pub data Figure { name: Text, line: Int }
@@ -47,14 +47,33 @@ pub spec fn keeps_headers(script: Script, kept: Set<StepId>) -> Bool {
   }
 }
 
+// Whether these facts have all that the trace says the figure needs, and every block around it.
+spec fn is_enough(facts: Set<Fact>, script: Script, step: StepId, traced: Trace) -> Bool {
+  facts.has(traced.goal)
+    and needs.obeys(facts, traced.rules)
+    and keeps_headers(script, facts)
+    and keeps_header_of(script, step, facts)
+}
+
+pub spec fn keeps_header_of(script: Script, id: StepId, kept: Set<StepId>) -> Bool {
+  if script.steps.get(id)?.parent is some(parent) { kept.has(parent) } else { true }
+}
+
+spec fn is_needed(fact: Fact, script: Script, step: StepId, traced: Trace) -> Bool {
+  every facts: Set<Fact> {
+    if is_enough(facts, script, step, traced) { facts.has(fact) }
+  }
+}
+
 pub fn of(
   script: Script,
   figure: Figure,
   assumptions: Assumptions = Assumptions {},
   work_limit: Int? = none,
 ) -> Slice {
-  // Every `if`, loop or other block around a kept statement is kept too.
+  // Every `if`, loop or other block around a kept statement is kept too, or around the figure's.
   claim if succeeds { keeps_headers(script, result.kept) }
+  claim if succeeds { keeps_header_of(script, result.step, result.kept) }
 
   // Of several statements on one line, the last has the line's final value.
   step = script.steps.find_last_where(each => each.line <= figure.line <= each.last_line)
@@ -73,7 +92,26 @@ pub fn of(
     :no_value => fail BadFigure { figure, problem: :no_value }
   }
 
-  facts = needed_facts(script, traced.goal, traced.rules)
+  from_trace(script, found, figure, step, traced)
+}
+
+fn from_trace(script: Script, found: Scopes, figure: Figure, step: StepId, traced: Trace) -> Slice {
+  claim result.step == step
+  claim keeps_headers(script, result.kept) and keeps_header_of(script, step, result.kept)
+
+  // A statement is kept exactly when the figure can't do without it.
+  claim every id in 0..script.steps.size {
+    result.kept.has(id) == is_needed(id, script, step, traced)
+  }
+
+  // No input that the trace saw behind the figure is missing from the list.
+  claim every note in traced.notes {
+    if is_needed(note.fact, script, step, traced) and note.finding is :input(kind, name) {
+      inputs.lists(result.inputs, kind, name)
+    }
+  }
+
+  facts = needed_facts(script, step, traced)
   kept = facts.filter(fact => fact < script.steps.size)
   (outside, unknown_calls) = sort_notes(script, traced.notes.filter(note => facts.has(note.fact)))
   listed = inputs.arrange(outside + inputs.constants(script, found, kept))
@@ -81,6 +119,10 @@ pub fn of(
 }
 
 fn sort_notes(script: Script, notes: [trace.Note]) -> (List<Input>, List<UnknownCall>) {
+  claim every note in notes {
+    if note.finding is :input(kind, name) { inputs.lists(result.0, kind, name) }
+  }
+
   var outside = List<Input>(), calls = Set<UnknownCall>()
   for note in notes {
     line = script.steps[note.step].line
@@ -93,18 +135,38 @@ fn sort_notes(script: Script, notes: [trace.Note]) -> (List<Input>, List<Unknown
   (outside, calls.keys().sorted_by(call => call.line))
 }
 
-fn needed_facts(script: Script, goal: Fact, take rules: List<Rule>) -> Set<Fact> {
-  claim keeps_headers(script, result)
+fn needed_facts(script: Script, step: StepId, traced: Trace) -> Set<Fact> {
+  claim is_enough(result, script, step, traced)
+  claim every fact in result { is_needed(fact, script, step, traced) }
+
+  needs.needed(traced.goal, traced.rules + header_rules(script, step, traced.goal))
+}
+
+fn header_rules(script: Script, figure_step: StepId, goal: Fact) -> List<Rule> {
+  claim every facts: Set<Fact> {
+    if facts.has(goal) {
+      needs.obeys(facts, result)
+        == (keeps_headers(script, facts) and keeps_header_of(script, figure_step, facts))
+    }
+  }
+
+  var rules = List<Rule>()
+  if script.steps[figure_step].parent is some(parent) {
+    rules.push(Rule { when: goal, also: goal, then: parent })
+  }
 
   for id, step in script.steps {
-    invariant every done in 0..id {
-      if script.steps[done].parent is some(parent) {
-        rules.has(Rule { when: done, also: done, then: parent })
+    invariant every facts: Set<Fact> {
+      if facts.has(goal) {
+        needs.obeys(facts, rules)
+          == (keeps_header_of(script, figure_step, facts) and every done in 0..id {
+            if facts.has(done) { keeps_header_of(script, done, facts) }
+          })
       }
     }
 
     if step.parent is some(parent) { rules.push(Rule { when: id, also: id, then: parent }) }
   }
 
-  needs.needed(goal, rules)
+  rules
 }

@@ -1,4 +1,5 @@
-// Sorts the steps of two figures into those that they share and those that they don't.
+// Sorts the steps and inputs of two figures into those that they share and those that they don't.
+import ./inputs { Input }
 import ./syntax { StepId }
 
 pub data Comparison { shared: List<StepId>, only_first: List<StepId>, only_second: List<StepId> }
@@ -39,6 +40,36 @@ fn in_order(step_count: Size, ids: Set<StepId>) -> List<StepId> {
   }
 
   listed
+}
+
+pub data SortedInputs { shared: List<Input>, only_first: List<Input>, only_second: List<Input> }
+
+// The same file on two lines is one input, but two constants that are spelled alike aren't.
+pub spec fn is_among(input: Input, others: [Input]) -> Bool {
+  any other in others {
+    other.kind == input.kind
+      and other.name == input.name
+      and (input.kind is not :constant or other.line == input.line)
+  }
+}
+
+pub fn of_inputs(first: [Input], second: [Input]) -> SortedInputs {
+  claim result.shared == first.filter(input => is_among(input, second))
+  claim result.only_first == first.filter(input => not is_among(input, second))
+  claim result.only_second == second.filter(input => not is_among(input, first))
+
+  (in_first, in_second) = (identities(first), identities(second))
+  SortedInputs {
+    shared: first.filter(input => in_second.has(input.identity())),
+    only_first: first.filter(input => not in_second.has(input.identity())),
+    only_second: second.filter(input => not in_first.has(input.identity())),
+  }
+}
+
+fn identities(all: [Input]) -> Set<(inputs.InputKind, Text, Int?)> {
+  claim every input: Input { result.has(input.identity()) == is_among(input, all) }
+
+  Set.of(all.map(input => input.identity()))
 }
 
 expect of(5, Set.of([3, 0, 1]), Set.of([4, 3, 0]))

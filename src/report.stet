@@ -33,29 +33,17 @@ pub fn shortened(script: Script, file_name: Str, cut: Slice) -> Text {
 pub fn compared(script: Script, file_name: Str, first: Slice, second: Slice) -> Text {
   steps = comparison.of(script.steps.size, first.kept, second.kept)
   depths = excerpt.depths(script)
-  is_in = [
-    Set.of(first.inputs.map(input => input.identity())),
-    Set.of(second.inputs.map(input => input.identity())),
-  ]
+  sorted = comparison.of_inputs(first.inputs, second.inputs)
   lines = [
     "In {file_name}, {first.figure} and {second.figure} share {steps.shared.size.with_noun("step", "steps")}.",
   ]
     + warning(first.is_coarse or second.is_coarse)
     + section("Shared steps", step_rows(script, depths, steps.shared))
-    + section(
-      "Shared inputs",
-      input_rows(first.inputs.filter(input => is_in[1].has(input.identity()))),
-    )
+    + section("Shared inputs", input_rows(sorted.shared))
     + section("Steps only for {first.figure}", step_rows(script, depths, steps.only_first))
-    + section(
-      "Inputs only for {first.figure}",
-      input_rows(first.inputs.filter(input => not is_in[1].has(input.identity()))),
-    )
+    + section("Inputs only for {first.figure}", input_rows(sorted.only_first))
     + section("Steps only for {second.figure}", step_rows(script, depths, steps.only_second))
-    + section(
-      "Inputs only for {second.figure}",
-      input_rows(second.inputs.filter(input => not is_in[0].has(input.identity()))),
-    )
+    + section("Inputs only for {second.figure}", input_rows(sorted.only_second))
 
   lines.map(line => printf.replace_control_chars(line) + "\n").join("")
 }

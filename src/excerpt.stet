@@ -75,30 +75,42 @@ pub fn indent(depth: Int) -> Text { "    ".repeat(depth) }
 
 // A statement's later lines are left as they are, since they may be inside a string.
 fn statement_text(step: Step, depth: Size) -> Text {
+  claim is_quoted(step, result)
+
   step.source.map(line => indent(depth) + line).join("\n")
+}
+
+// Whether the text has this statement and each of its decorators, word for word.
+pub spec fn is_quoted(step: Step, text: Str) -> Bool {
+  every line in step.source { text.contains(line) }
+}
+
+fn line_text(script: Script, depth: [Size], mark: Mark, line: Line) -> Text {
+  claim if line is :statement(id) { is_quoted(script.steps[id], result) }
+
+  pointer = " <- {mark.name}"
+  match line {
+    :opener(id, keyword) => indent(depth[id] - 1) + keyword
+    :stand_in(id) if id == mark.step =>
+      "{indent(depth[id])}pass  # line {script.steps[id].line}{pointer}"
+    :stand_in(id) => "{indent(depth[id])}pass"
+    :statement(id) => {
+      step = script.steps[id]
+      var remark = "  # line {step.line}"
+      if id == mark.step { remark.add(pointer) }
+      if not step.comment.is_empty() { remark.add(": {step.comment}") }
+      statement_text(step, depth[id]) + remark
+    }
+  }
 }
 
 // `kept` has to hold the parent of each of its statements, and of the marked one.
 pub fn write(script: Script, kept: Set<StepId>, mark: Mark) -> Text {
-  depth = depths(script)
-  var text = ""
-  for line in lay_out(script, kept, mark.step) {
-    match line {
-      :opener(id, keyword) => text.add(indent(depth[id] - 1) + keyword)
-      :stand_in(id) => {
-        text.add("{indent(depth[id])}pass")
-        if id == mark.step { text.add("  # line {script.steps[id].line} <- {mark.name}") }
-      }
-      :statement(id) => {
-        step = script.steps[id]
-        text.add("{statement_text(step, depth[id])}  # line {step.line}")
-        if id == mark.step { text.add(" <- {mark.name}") }
-        if not step.comment.is_empty() { text.add(": {step.comment}") }
-      }
-    }
-
-    text.add("\n")
+  claim every id, step in script.steps {
+    if kept.has(id) { is_quoted(step, result) }
   }
 
-  text
+  depth = depths(script)
+  lay_out(script, kept, mark.step).map(line => line_text(script, depth, mark, line)).join("\n")
+    + "\n"
 }

@@ -12,6 +12,10 @@ pub fn shortened(script: Script, file_name: Str, cut: Slice) -> Text {
   // Python has compiled exactly this text.
   claim any Python.parse(source) returned _ { source == result.bytes }
 
+  claim every id, step in script.steps {
+    if cut.kept.has(id) { excerpt.is_quoted(step, result) }
+  }
+
   // Python takes `coding:` in the first two lines for an encoding, so the file's name comes later.
   heading = [
     "Where {cut.figure.name} comes from",

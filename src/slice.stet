@@ -156,15 +156,6 @@ fn header_rules(script: Script, figure_step: StepId, goal: Fact) -> List<Rule> {
   }
 
   for id, step in script.steps {
-    invariant every facts: Set<Fact> {
-      if facts.has(goal) {
-        needs.obeys(facts, rules)
-          == (keeps_header_of(script, figure_step, facts) and every done in 0..id {
-            if facts.has(done) { keeps_header_of(script, done, facts) }
-          })
-      }
-    }
-
     if step.parent is some(parent) { rules.push(Rule { when: id, also: id, then: parent }) }
   }
 

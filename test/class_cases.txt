@@ -40,6 +40,21 @@ t.append("between")
 class Shift:
     wet = column
 
+import abc
+t = []
+class Registered(abc.ABCMeta):
+    def __init__(cls, name, bases, members):
+        t.append(name)
+class North(metaclass=Registered):
+    pass
+
+t = []
+class Note:
+    def __init__(self, name, bases, members):
+        t.append(name)
+class North(metaclass=Note):
+    pass
+
 import enum
 t = []
 class Grade(enum.Enum):

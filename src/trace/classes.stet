@@ -49,14 +49,28 @@ fn Tracer.run_class(edit self, id: StepId, run: Fact) {
   }
 
   members = @run_class_body(id, run)
-  var is_plain = not @reshapes_classes and bases.all().all(base => @is_plain_base(base))
-  var is_watched =
-    @lists_subclasses or not bases.keywords.is_empty() or bases.all().any(base => @may_watch(base))
+  var is_plain = not @reshapes_classes
+    and bases.keywords.is_empty()
+    and bases.all().all(base => @is_plain_base(base))
+  var is_watched = @lists_subclasses
+    or bases.keyword("metaclass").has_any(script_bases)
+    or bases.all().any(base => @may_watch(base))
   for name, binding in members {
     @switch_to(binding.source)
     @memory.store(class, short_name(name), binding.holds)
-    if is_special(name) { is_plain = false }
-    if binding.holds.any(member => @runs_script_code(member)) { is_watched = true }
+    if is_special(name) or binding.holds.any(member => @runs_script_code(member)) {
+      is_plain = false
+    }
+
+    if binding.holds.any(member => @has_watcher(member)) { is_watched = true }
+  }
+
+  if is_watched
+      or members.has("__init_subclass__")
+      or members.has("__set_name__")
+      or bases.all().any(base => @memory.kind(base) is :library("builtins.type"))
+      or union_of(bases.positional).any(base => @memory.kind(base) is :library("abc.ABCMeta")) {
+    if @watchers.add(class) { @memory.note_growth() }
   }
 
   @switch_to(run)
@@ -73,11 +87,18 @@ fn Tracer.run_class(edit self, id: StepId, run: Fact) {
   @assign(target, @decorate(value, decorators))
 }
 
-// Whether a base may run some code for each of its subclasses.
+// Whether a base or a metaclass may run some code for each class that's made from it.
 fn Tracer.may_watch(self, base: ObjectId) -> Bool {
-  is_builtin = @memory.kind(base) is :library(name) and name.starts_with("builtins.")
-  not is_builtin and not @is_plain_base(base)
+  match @memory.kind(base) {
+    :library(name) => known.behavior_of(name) is :unknown or name.starts_with("enum.")
+    :opaque =>
+      @has_watcher(base) or not @memory.callbacks(base).any(id => @memory.kind(id) is :class(_))
+    :function(_, _) | :bound(_, _) => true
+    else => false
+  }
 }
+
+fn Tracer.has_watcher(self, id: ObjectId) -> Bool { @memory.callbacks(id).has_any(@watchers) }
 
 // Where the bases that come from libraries keep their subclasses, if the script ever asks.
 fn Tracer.subclass_lists(edit self, bases: Value) -> Value {

@@ -129,3 +129,17 @@ test "a subclass that nothing watches or uses is dropped" {
       """,
   ) == []
 }
+
+test "a subclass's methods aren't run by its class statement, unless its base watches" {
+  expect mistakes(
+    "x",
+    """
+      class Pit:  # drop
+        def __len__(self):  # drop
+          raise Fault  # drop
+      class North(Pit):  # drop
+        pass  # drop
+      x = 1
+      """,
+  ) == []
+}

@@ -70,6 +70,7 @@ type Tracer {
   called_back: Map<(ObjectId, Fact), Int> = Map(),
   advancing: Value = Set(),
   records: Value = Set(),                   // the classes whose constructors store their arguments
+  watchers: Value = Set(),                  // the classes that may run code when another is made
   views: Value = Set(),                     // the results of calls that the user vouched for
   files: Map<Text, ObjectId> = Map(),       // those that may be written, by their names' endings
   unclosed: Map<ObjectId, StepId> = Map(),  // the streams that write, and where each was opened

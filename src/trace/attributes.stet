@@ -45,7 +45,9 @@ fn Tracer.load_attribute(edit self, owner: Value, spelling: Str) -> Value {
       :opaque => @touch(id)
       :instance(class) if name == "__class__" => only(class)
       :function(_, _) if name == "__wrapped__" => @wrapped_functions().union(@memory.load(id, name))
-      :class(_) | :instance(_) | :super(_) | :function(_, _) if exposes_workings(name) =>
+      :function(_, _) if exposes_workings(name) =>
+        @call_unknown(@memory.load(id, none).union(only(id)), :derived(id))
+      :class(_) | :instance(_) | :super(_) if exposes_workings(name) =>
         @call_unknown(only(id), :derived(id))
       :class(_) => @class_attribute(id, id, name)
       :instance(class) => @instance_attribute(id, class, name)

@@ -129,8 +129,9 @@ fn Tracer.release_files(edit self, variable: VariableId) {
   }
 
   @switch_to(run)
-  for stream in @unclosed.keys() {
-    if held.has(@memory.root(stream)) { @use_stream(stream) }
+  for id in held.intersection(@memory.roots(Set.of(@unclosed.keys()))) {
+    // One that unknown code has had is the same object as its file.
+    if @memory.kind(id) is :stream { @use_stream(id) } else { @use_up(id) }
   }
 }
 

@@ -97,12 +97,10 @@ fn Tracer.entangle(edit self, value: Value, origin: Origin) -> ObjectId {
       :function(_, _) => {
         @memory.add_callback(whole, id)
 
-        // These are its defaults and its attributes.
-        for name in @memory.field_names(id) {
+        // Its attributes come with it. Its defaults, which are kept by position, don't.
+        for name in @memory.field_names(id).filter(each => not each.starts_with("#")) {
           waiting.extend(@as_data(@memory.load_field(id, name)).keys())
         }
-
-        @memory.store(id, none, only(whole))
       }
       :class(_) => {
         @memory.add_callback(whole, id)
@@ -115,6 +113,13 @@ fn Tracer.entangle(edit self, value: Value, origin: Origin) -> ObjectId {
         if @memory.kind(id) is :mapping { waiting.extend(@memory.callbacks(id).keys()) }
         whole = @memory.merge(whole, id)
       }
+    }
+  }
+
+  // Any attribute of a function may now be a part of the whole, which has the later changes.
+  for id in seen {
+    if @memory.kind(id) is :function(_, _) and not @memory.load_rest(id).has(@memory.root(whole)) {
+      @memory.store(id, none, only(whole))
     }
   }
 

@@ -100,7 +100,14 @@ fn Tracer.load_method(edit self, owner: Value, name: Str) -> Value {
 }
 
 fn Tracer.store_attribute(edit self, owner: Value, name: Str, value: Value, origin: Origin) {
-  for id in @memory.roots(owner) {
+  // A function that unknown code has had keeps its attributes in that opaque object.
+  var holders = Value()
+  for id in owner {
+    opaque = if @memory.kind(id) is :function(_, _) { @memory.load_rest(id) } else { Value() }
+    holders.add_all(if opaque.is_empty() { only(id) } else { opaque })
+  }
+
+  for id in @memory.roots(holders) {
     match @memory.kind(id) {
       :scalar | :text(_) | :ending(_) | :cell => {}
       :function(_, _) | :class(_) | :instance(_) if not exposes_workings(name) =>

@@ -143,3 +143,17 @@ test "a subclass's methods aren't run by its class statement, unless its base wa
       """,
   ) == []
 }
+
+test "a coarse trace goes on until it has run the methods that unknown code has" {
+  expect mistakes(
+    "x",
+    """
+      pits = mystery(lambda: 0)
+      class North:
+        def rate(self):
+          return 2
+      pits.add(North)
+      x = pits.total()
+      """,
+  ) == []
+}

@@ -142,9 +142,10 @@ fn Tracer.share_class(edit self, class: ObjectId, opaque: ObjectId) {
 fn Tracer.touch(edit self, id: ObjectId) -> Value {
   is_calling_back = @calling_back.any(other => @memory.root(other) == @memory.root(id))
   use = (@memory.root(id), @current())
-  if @memory.has_callbacks(id)
-      and not is_calling_back
-      and @called_back.get(use) != @memory.version() {
+
+  // A coarse trace doesn't run them until they teach nothing, so it can't skip its next pass.
+  is_done = not @is_coarse() and @called_back.get(use) == @memory.version()
+  if @memory.has_callbacks(id) and not is_calling_back and not is_done {
     @calling_back.push(id)
     @on_use(id, (edit tracer) => {
       results = tracer.run_callbacks(id, :statement(tracer.current()))

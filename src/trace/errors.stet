@@ -122,13 +122,19 @@ fn Tracer.run_raise(edit self, id: StepId, parts: [ExprId]) {
   @frame().state = State {}
 }
 
-// Whether a `return`, a `break` or a `continue` is among these statements or inside them.
-fn Tracer.has_jump(self, ids: [StepId]) -> Bool {
-  ids.any(id => {
-    step = @script.steps[id]
-    step.action is :return_value(_) | :break_loop | :continue_loop or @has_jump(step.children)
-  })
+// Each `return`, `break` or `continue` that's among these statements or inside them.
+fn jumps_in(script: Script, ids: [StepId]) -> List<StepId> {
+  var found = List<StepId>()
+  for id in ids {
+    step = script.steps[id]
+    if step.action is :return_value(_) | :break_loop | :continue_loop { found.push(id) }
+    found.append(jumps_in(script, step.children))
+  }
+
+  found
 }
+
+fn Tracer.has_jump(self, ids: [StepId]) -> Bool { not jumps_in(@script, ids).is_empty() }
 
 fn Tracer.ends_script(self, id: StepId) -> Bool {
   action = @script.steps[id].action

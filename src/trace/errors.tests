@@ -193,3 +193,17 @@ test "a figure in a helper needs what may raise before a finally calls it again"
       """,
   ) == []
 }
+
+test "a jump in a finally is kept with its try, since it swallows the error" {
+  expect mistakes(
+    "x",
+    """
+      for x in [1]:
+        try:
+          assert not x
+        finally:
+          continue
+      x  # drop
+      """,
+  ) == []
+}

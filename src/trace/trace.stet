@@ -145,7 +145,11 @@ fn Tracer.tie_statements(edit self, goal: Fact) {
         // A `pass` for the figure's statement can't come before it.
         if @question.step < id { ledger.need(id, @question.step) }
       }
-      :try_block => for handler in @script.block(id, :handlers) { ledger.need(id, handler) }
+      :try_block => {
+        // A jump in a `finally` stops an exception, just as a handler does.
+        stoppers = @script.block(id, :handlers) + jumps_in(@script, @script.block(id, :cleanup))
+        for stopper in stoppers { ledger.need(id, stopper) }
+      }
       :match_block(_) => {
         // A `match` has to have a case, and a case is only tried if those before it fail.
         cases = step.children

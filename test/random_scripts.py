@@ -199,7 +199,9 @@ def random_script(rng, topic=Topic()):
         writer.lines = [locals_ if line.startswith("    global") else line for line in writer.lines]
     for _ in range(rng.randint(4, 16)):
         writer.statement(0, [])
-    return writer.lines + ["pass"]
+
+    # A `pass` here couldn't be told from the one that stands in for a figure's statement.
+    return writer.lines + ["None"]
 
 
 def random_figures(rng, lines):

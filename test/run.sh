@@ -15,3 +15,13 @@ test "$(python3 -c 'import short; print(short.copper)')" = "$expected"
 printf 'open("ran", "w")\nx = 1\n' > writes.py
 "$PROGRAM" writes.py x:2 > /dev/null
 test ! -e ran
+
+# Nor is it overwritten through a link.
+cp writes.py before.py
+ln writes.py hard.py
+ln -s writes.py soft.py
+for link in hard.py soft.py; do
+  "$PROGRAM" writes.py x:2 -o $link 2>&1 | grep -q 'would overwrite the script'
+  "$PROGRAM" $link x:2 -o writes.py 2>&1 | grep -q 'would overwrite the script'
+done
+cmp writes.py before.py

@@ -49,7 +49,6 @@ def check_lists(lines, printed, figures, shorts):
 def check(seed):
     rng = random.Random(f"two {seed}")
     lines = random_script(rng, OUTSIDE)
-    lines[-1] = "None"  # A `pass` on a figure's line looks the same whether or not it's kept.
     chosen = sorted({(at, name) for at, name, _ in random_figures(rng, lines)})
     if len(chosen) < 2:
         return []

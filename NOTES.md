@@ -7,6 +7,9 @@
   unknown call receives. We take it that one may, so `plant.set_rate(3)` is kept for a later
   `plant.convert(x)`, and so is any other earlier call of `plant`. That can keep too much, which is
   safer than keeping too little.
+- **Is a setting for all of Python behind every figure?** Yes, behind every later one. So
+  `time.tzset()`, `sys.setrecursionlimit(…)`, decimal's precision and the locale are kept even for a
+  figure that doesn't use them. A change to `os.environ` is kept for any later import or library call.
 - **Is `if bad: sys.exit()` a controlling condition?** Yes, if it can come before the figure. So are
   `assert` and `raise`. `--no-checks` leaves them out.
 - **Is a constant an input?** Yes, if it's assigned by a statement of its own. One that's written
@@ -20,6 +23,7 @@
 5. An unknown call that receives a relevant object is assumed to change it.
 6. A step is shown as shared exactly when both figures need it.
 7. My script is never run and never changed.
+8. Every file that the shortened script reads is in the list of inputs.
 
 ## Other rules
 - A figure in a loop or a helper means all the values that it has there. One that's a list or another
@@ -39,11 +43,22 @@
   call the script's functions among them, then or later. pandas's `apply` and its like only call
   them at once.
 - Files are told apart by how their names end. Unknown code is taken to use a file if it's given a
-  name with an extension, or if it's a method such as `to_csv`.
+  name with an extension, even inside a list, or if it's a method such as `to_csv`. A file that it
+  finds in any other way isn't seen, or listed.
+- Assigning or deleting a variable that has a file open for writing is taken to close that file.
+- A class statement is an unknown call of that class if `__init_subclass__`, `__set_name__`, a
+  metaclass or a base from an unknown library may run for it, or if the script uses `__subclasses__`.
+- Docstrings and bare annotations are left out, unless a kept statement names `__doc__` or
+  `__annotations__`, or gives unknown code a function or a class. Every kept definition then keeps its own.
+- `--no-checks` may let the script reach the figure more often than the original did.
+- What a `--read-only` call returns may be a part of what it received or of its library, so the option
+  can keep a statement that's left out without it.
 - `eval`, `exec`, `globals()` and `locals()` are taken to use every variable in sight.
 - A script with too many chains of calls is traced more coarsely, keeps more, and says so.
 - Syntax that's newer than Python 3.11 is refused.
 - It doesn't see a library change an object from an earlier call without being given it again, two
   libraries share state such as a database, or a library reach into the script by itself.
-- Nor does it see output that's captured by redirecting `sys.stdout`, a log that's read back, or a
-  thread or a signal handler that runs between statements.
+- Nor does it see output that's captured by redirecting `sys.stdout`, a log or its settings being read
+  back, or a thread or a signal handler that runs between statements.
+- Nor a file that's closed only because a list or an attribute lets go of it, a `__del__` that runs
+  when an object is dropped, or a figure that reads the script's own source, line numbers or stack.

@@ -45,26 +45,49 @@ When in doubt it keeps a statement. [NOTES.md](NOTES.md) says what it assumes an
 
 ## How sure it is
 **Proved**
-- Working backward through the dependencies that were found reaches all that the figure needs, and
-  nothing else. Finding the dependencies is only tested.
-- The header of every `if`, loop or other block around a kept statement is kept. Reading those blocks
-  from the script is only tested.
-- The kept statements are laid out once each, in their original order. Turning that into text is
-  only tested.
-- A step is sorted as shared exactly when it's kept for both figures. Printing the lists is only
-  tested.
+- A statement is kept exactly when the figure needs it, by the dependencies that were found. Finding
+  them, which is most of the code, is only tested.
+- The header of every `if`, loop or other block around a kept statement, or around the figure's, is
+  kept. Reading those blocks from the script is only tested.
+- The kept statements are laid out once each, in their original order, and the text of each is in the
+  shortened script word for word. Cutting that text out of the script, and writing the lines in that
+  order with their indents, are only tested.
+- Every input from outside that was found behind the figure is in its list. Finding the inputs, and
+  printing the list, are only tested.
+- A step is sorted as shared exactly when it's kept for both figures, and an input when it's listed
+  for both. Printing the lists is only tested.
 
 **Checked on every run**
 - Python compiles the shortened script before it's written.
-- The output file isn't the script.
+- The output file isn't the script. It's proved that no file is written without this check.
 
 **Only tested**
-- That the shortened script gives the figure the same value. test/same_value.py runs random scripts
-  and their shortened forms in Python, and compares them.
-- That `break`, `continue`, `return`, exceptions and exits are kept where they control the figure.
-- That an unknown call is assumed to change what it receives. The tests name pandas, but don't run it.
-- The list of inputs.
-- Speed: a plain 2,000-line report takes under a second (test/large.py).
+
+That the shortened script gives the figure the same value is only tested, and so is all that goes into
+it: jumps, exceptions and exits that control a figure, and what an unknown call may change. The
+scripts in test/ run an original and its shortened form in Python, and compare them.
+
+| Script | What it tries |
+|-|-|
+| same_value.py | Random scripts. The kept statements also have to stay in their order and their blocks. |
+| coarse.py | The same, made so tangled that the coarser trace is used. |
+| files.py | Random scripts that write files and read them back. Each file that the shortened script reads has to be listed as an input, and the listed ones have to be enough. |
+| layouts.py | Random scripts with statements and strings of several lines, semicolons, one-line blocks, tabs, comments and other encodings. Every character below the heading is checked. |
+| two_figures.py | That the lists for two random figures agree with their two shortened scripts. |
+| options.py | That `--no-checks` loses no value, and that a truthful `--read-only` changes none. |
+| known_table.py | The table in src/known.stet. It calls about 1,200 functions and 600 methods, and writes a script for each effect that it sees. |
+| cases.py | The small scripts in test/*_cases.txt, on classes, docstrings, files and libraries' settings. |
+
+The first six take a first seed and a count, for a longer search:
+
+    stet build
+    PROGRAM=$PWD/tmp/main test/files.py 1000 5000
+
+known_table.py only sees what a call does with up to three simple arguments, and a setting only if
+another call of the same module shows it. It doesn't call logging, or anything that runs a program or
+ends one. The entries for pandas, numpy, scipy, openpyxl, xlrd and yaml have never been run.
+
+test/large.py times long and tangled scripts. A plain 2,000-line report takes under a second.
 
 ## The code
 src/syntax.py is all the Python. src/trace/ follows the script and notes what needs what, helped by

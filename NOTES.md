@@ -23,7 +23,8 @@
 5. An unknown call that receives a relevant object is assumed to change it.
 6. A step is shown as shared exactly when both figures need it.
 7. My script is never run and never changed.
-8. Every file that the shortened script reads is in the list of inputs.
+8. Every file that the shortened script reads is in the list of inputs, unless unknown code finds it
+   without being given its name.
 
 ## Other rules
 - A figure in a loop or a helper means all the values that it has there. One that's a list or another

@@ -71,7 +71,7 @@ scripts in test/ run an original and its shortened form in Python, and compare t
 |-|-|
 | same_value.py | Random scripts. The kept statements also have to stay in their order and their blocks. |
 | coarse.py | The same, made so tangled that the coarser trace is used. |
-| files.py | Random scripts that write files and read them back. Each file that the shortened script reads has to be listed as an input, and the listed ones have to be enough. |
+| files.py | Random scripts that write files and read them back. Each file that the shortened script reads has to be listed as an input, by its name or its line. Where all have names, those files alone have to be enough. |
 | layouts.py | Random scripts with statements and strings of several lines, semicolons, one-line blocks, tabs, comments and other encodings. Every character below the heading is checked. |
 | two_figures.py | That the lists for two random figures agree with their two shortened scripts. |
 | options.py | That `--no-checks` loses no value, and that a truthful `--read-only` changes none. |

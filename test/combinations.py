@@ -1,0 +1,58 @@
+#!/usr/bin/env python3
+"""Has Python judge families of small scripts, each of which tries one rule in every combination.
+
+    combinations.py [FAMILY]...
+"""
+import itertools
+import sys
+
+sys.dont_write_bytecode = True
+from harness import check_cases, in_parallel, run
+
+FAMILIES = {}
+
+
+def family(scripts):
+    FAMILIES[scripts.__name__] = scripts
+
+
+def filled(*lines, **choices):
+    """Returns a script for each way to put a choice in place of each $name. A choice may use later names."""
+    scripts = []
+    for chosen in itertools.product(*choices.values()):
+        source = "\n".join(lines)
+        for name, text in zip(choices, chosen):
+            source = source.replace(f"${name}", text)
+        scripts.append(source)
+    return scripts
+
+
+@family
+def order():
+    """One part of a statement makes a list, and another, which Python may run later, uses it."""
+    forms = ["{} if {} else {}", "{} if not {} else {}", "{} and {} and {}", "not {} or not {} or {}",
+             "{} <= {} <= {}", "{} + {} * {}", "[{}, *[{}], {}]", "{{{}: {}, 2: {}}}", "[{}][{}:{}]",
+             "f'{{{}}}{{{}:{{{}}}}}'", "({} and dict)(a={}, *[[({}, 1)]])", "[{} for _ in [{}] if {}]",
+             "[0, {}][{}] = {}", "[0, {}][{}] += {}", "[0, 0][{}]: {} = {}", "del [0, {}][{}], [0, 0][{}]",
+             "@{} and id\n@{} and id\ndef f(a={}):\n    None", "def f(a: {} = {}, *, b={}):\n    None",
+             "@{} and id\nclass A({} and object):\n    a = {}"]
+    statements = [form.format(*parts) for form in forms for parts in itertools.permutations(["make()", "use()", "1"])]
+    return filled("t = []", "made = []", "def make():", "    made.append(t)", "    return 1",
+                  "def use():", "    for rows in made:", "        rows.append(5)", "    return 1",
+                  "$statement", statement=statements)
+
+
+def runs(source):
+    """Python refuses some combinations."""
+    lines = source.splitlines() + ["pass"]
+    return bool(run(lines, len(lines) - 1, "t").values)
+
+
+if __name__ == "__main__":
+    scripts = []
+    for name in sys.argv[1:] or FAMILIES:
+        made = FAMILIES[name]()
+        working = list(itertools.compress(made, in_parallel(runs, made)))
+        assert len(working) > len(made) / 2, f"only {len(working)} of {len(made)} scripts of {name} run"
+        scripts += working
+    check_cases(scripts)

@@ -151,10 +151,11 @@ fn Tracer.make_function(edit self, code: Code) -> Value {
   only(function)
 }
 
-fn Tracer.decorate(edit self, take value: Value, decorators: [ExprId]) -> Value {
-  for decorator in reverse decorators {
+// `wrappers` has the decorators' values, which Python works out before the definition.
+fn Tracer.decorate(edit self, take value: Value, decorators: [ExprId], wrappers: [Value]) -> Value {
+  for at, decorator in reverse decorators {
     invocation = Invocation { origin: :decoration(decorator, @frame().call), positional: [value] }
-    value = @invoke(@evaluate(decorator), invocation)
+    value = @invoke(wrappers[at], invocation)
   }
 
   value

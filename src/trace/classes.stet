@@ -33,6 +33,7 @@ fn Tracer.bases_of(edit self, class: ObjectId) -> ObjectId { @memory.make(:cell,
 
 fn Tracer.run_class(edit self, id: StepId, run: Fact) {
   :define_class(target, given, decorators) = @script.steps[id].action else panic("it's a class")
+  wrappers = @evaluate_each(decorators)
   bases = @evaluate_arguments(given, @origin(target))
   class = @memory.make(:class(id), @origin(target))
   script_bases = bases.all().filter(base => @memory.kind(base) is :class(_))
@@ -84,7 +85,7 @@ fn Tracer.run_class(edit self, id: StepId, run: Fact) {
     only(@entangle(parts, :derived(class)))
   }
 
-  @assign(target, @decorate(value, decorators))
+  @assign(target, @decorate(value, decorators, wrappers))
 }
 
 // Whether a base or a metaclass may run some code for each class that's made from it.

@@ -25,8 +25,9 @@ fn Tracer.evaluate(edit self, id: ExprId) -> Value {
       if @is_slice(key) { @load_slice(held, origin) } else { @load_item(held, keys) }
     }
     :choice(test, options) => {
+      if test is some(condition) { @test(condition) }
       value = @evaluate_all(options)
-      if test is some(condition) { @test(condition) } else { @glance(value) }
+      if test is none { @glance(value) }
       value
     }
     :tuple(parts) if @has_star(parts) => @new_object(:tuple, origin, @evaluate_all(parts))

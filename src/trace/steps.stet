@@ -110,11 +110,15 @@ fn Tracer.run_simple(edit self, id: StepId) {
     }
     :delete(targets) => for target in targets { @delete(target) }
     :annotate(target, annotation, source) => {
+      // Python works the annotation out last, but `date: date = None` reads badly with no import.
       _ = @evaluate(annotation)
       if source is some(given) { @assign(target, @evaluate(given)) }
+      _ = @evaluate(annotation)
     }
-    :define_function(target, _, decorators) =>
-      @assign(target, @decorate(@make_function(:step(id)), decorators))
+    :define_function(target, _, decorators) => {
+      wrappers = @evaluate_each(decorators)
+      @assign(target, @decorate(@make_function(:step(id)), decorators, wrappers))
+    }
     :imports(imports) => for each in imports { @run_import(each) }
     :import_all(module) => @run_import_all(module)
     :assertion(parts) => {

@@ -131,7 +131,7 @@ def run_here(lines, at, name):
     code = compile(source, "script", "exec")
     sys.addaudithook(audit)
     sys.settrace(watch)
-    sys.stdout, sys.stderr = io.StringIO(), io.StringIO()
+    sys.stdin, sys.stdout, sys.stderr = io.StringIO("1\n2\n3\n"), io.StringIO(), io.StringIO()
     with contextlib.suppress(Exception, SystemExit):
         exec(code, {"record": lambda value: values.append(shown(value)), "__name__": "__main__"})
     sys.settrace(None)

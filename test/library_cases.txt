@@ -118,3 +118,8 @@ t = next(numbers)
 join = ",".join
 unit = "t"
 t = join(each + unit for each in "12")
+
+# Skipping a heading uses a line up.
+import sys
+next(sys.stdin)
+t = sum(int(line) for line in sys.stdin)

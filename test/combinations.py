@@ -42,6 +42,18 @@ def order():
                   "$statement", statement=statements)
 
 
+@family
+def used_up():
+    """Taking from an iterator changes what's left, wherever the iterator is kept."""
+    return filled("import csv, itertools, sys, vendor", "from sys import stdin", "held = [sys.stdin]",
+                  "own, given, file = iter('123'), vendor.same(iter('123')), open('ore.csv')",
+                  "$take", "t = list($source)",
+                  take=["next($source)", "next(iter($source))", "for line in $source:\n    break", "list($source)",
+                        "first, *others = $source", "next(csv.reader($source))", "'1' in $source", "''.join($source)",
+                        "list(itertools.islice($source, 1))", "next(line for line in $source)"],
+                  source=["sys.stdin", "stdin", "held[0]", "vendor.feed", "own", "given", "file"])
+
+
 def runs(source):
     """Python refuses some combinations."""
     lines = source.splitlines() + ["pass"]

@@ -21,6 +21,7 @@ import types
 # Code that the program knows nothing about.
 VENDOR = """
 scale = 1
+feed = iter("123")
 def set_scale(n):
     global scale
     scale = n

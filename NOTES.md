@@ -43,6 +43,7 @@
 - An unknown call may change all that its arguments lead to, including a method's object, and may
   call the script's functions among them, then or later. pandas's `apply` and its like only call
   them at once.
+- A loop over a library's data, such as `sys.stdin`, may use it up, unless its name is in capitals.
 - Files are told apart by how their names end. Unknown code is taken to use a file if it's given a
   name with an extension, even inside a list, or if it's a method such as `to_csv`. A file that it
   finds in any other way isn't seen, or listed.

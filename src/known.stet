@@ -216,6 +216,12 @@ pub fn takes_exit_code(name: Str) -> Bool {
   behavior_of(name) is :exiting or name == "builtins.SystemExit"
 }
 
+// Whether a library's data may be used up, as `sys.stdin` is. A name in capitals is a constant.
+pub fn may_be_iterator(name: Str) -> Bool {
+  last = name.cut_last('.').1 else name
+  last != last.upper_ascii() and source_of(name) is not some(:environment | :command_line)
+}
+
 pub fn source_of(name: Str) -> InputKind? { look_up(sources, name)?.kind }
 pub fn method_of(name: Str) -> Method { methods.get(name) else :other }
 pub fn path_method_of(name: Str) -> PathMethod? { path_methods.get(name) }

@@ -107,3 +107,8 @@ test "a generator that never runs keeps one yield, in blocks that are whole" {
       """,
   ) == []
 }
+
+test "a loop doesn't use up a library's constant, or the command line" {
+  source = each("settings.PITS", "sys.argv")
+  expect mistakes("x", "import settings, sys\nlist({source})  # drop\nx = list({source})") == []
+}

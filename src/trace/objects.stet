@@ -71,7 +71,7 @@ fn Tracer.inspect(edit self, value: Value) -> ignorable Value {
 
 // What a loop over the value may get.
 fn Tracer.items(edit self, value: Value) -> Value {
-  roots = @memory.roots(value)
+  iterators = @as_data(@iterators_among(value))
   var found = Value()
   for id in @as_data(value) {
     @check_work()
@@ -80,9 +80,7 @@ fn Tracer.items(edit self, value: Value) -> Value {
       :sequence | :tuple | :instance(_) => @memory.load(id, none)
       :mapping => @memory.load(id, none).union(scalar())
       :opaque => {
-        // It may be an iterator, which the loop uses up, unless a library keeps it under a name.
-        if roots.has(id) { @memory.store(id, none, Set()) }
-
+        if iterators.has(id) { @memory.store(id, none, Set()) }
         @touch(id)
       }
       :iterator(flavor, source_count) => @advance(id, flavor, source_count)
@@ -98,8 +96,13 @@ fn Tracer.items(edit self, value: Value) -> Value {
   found
 }
 
+// What a loop may use up.
 fn Tracer.iterators_among(self, value: Value) -> Value {
-  value.filter(id => @memory.kind(id).is_lazy() or @memory.kind(id) is :opaque)
+  value.filter(id => match @memory.kind(id) {
+    :opaque => true
+    :library(name) => known.may_be_iterator(name)
+    else => @memory.kind(id).is_lazy()
+  })
 }
 
 // What the target at one position gets, when a value is unpacked.

@@ -8,3 +8,16 @@ t = cache.get("north") if fetch("north") else 0
 t = {"north": [1]}
 rows = found if (found := t.get("north")) else []
 rows.append(2)
+
+# A list that unknown code has had is still extended by `+=`, and shares its items with a sum.
+import vendor
+def dry(wet):
+    return wet * 2
+t = vendor.same([])
+t += (dry(wet) for wet in [1, 2])
+
+import vendor
+trips = []
+rows = vendor.same([]) + [trips]
+trips.append(1)
+t = len(rows[0])

@@ -24,7 +24,7 @@ def filled(*lines, **choices):
         for name, text in zip(choices, chosen):
             source = source.replace(f"${name}", text)
         scripts.append(source)
-    return scripts
+    return list(dict.fromkeys(scripts))
 
 
 @family
@@ -52,6 +52,24 @@ def used_up():
                         "first, *others = $source", "next(csv.reader($source))", "'1' in $source", "''.join($source)",
                         "list(itertools.islice($source, 1))", "next(line for line in $source)"],
                   source=["sys.stdin", "stdin", "held[0]", "vendor.feed", "own", "given", "file"])
+
+
+@family
+def joined():
+    """A container that's made from others has their very items, whoever made those others."""
+    return filled("import collections, itertools, vendor", "Pair = collections.namedtuple('Pair', 'key value')",
+                  "box = vendor.Meter()", "def pick():", "    return box", "$join", "$look",
+                  join=["made = $own([]) + $boxes", "made = $boxes + $own([])", "made = $own([box]) * 2",
+                        "made = $own([])\nmade += $boxes", "made = sum([$boxes], $own([]))",
+                        "made = $own(set()) | {box}", "made = $own(set()) ^ {box}", "made = {box} - $own(set())",
+                        "made = $own({box}) - {1}", "made = $own({}).keys() | $boxes",
+                        "made = $own({box: 1}).keys() - iter([1])", "made = $own({box: 1}).keys() - 'a'",
+                        "made = $own({})\nmade |= [(1, box)]\nmade = [made[1]]",
+                        "made = [dict($own([Pair(1, box)]))[1]]",
+                        "made = [second for _, second in itertools.product($boxes, repeat=2)]"],
+                  boxes=["[box]", "(pick() for _ in 'a')"], own=["", "vendor.same"],
+                  look=["for each in made:\n    each.rate = 5\nt = box.rate",
+                        "box.rate = 5\nt = [each.rate for each in made]"])
 
 
 def runs(source):

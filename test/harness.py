@@ -34,6 +34,8 @@ def apply(function, n): return function(n)
 def load(name): return open(name).read()
 def load_all(names): return "".join(map(load, names))
 def save(name, n): open(name, "w").write(str(n))
+class Meter:
+    rate = 1
 """
 
 # These are in the folder when a script starts.

@@ -48,7 +48,8 @@ fn Tracer.call_library(edit self, name: Str, invocation: Invocation) -> Value {
     :numbering => @new_iterator(:numbered, invocation)
     :zipping => {
       if name == "itertools.product" { _ = @items(invocation.all()) }  // It reads them at once.
-      @new_iterator(:zipped, invocation)
+      repeated = if invocation.keyword("repeat").is_empty() { Value() } else { invocation.all() }
+      @new_iterator(:zipped, Invocation { ..invocation, spread: invocation.spread.union(repeated) })
     }
     :mapping => @new_iterator(:mapped, invocation)
     :filtering => @new_iterator(:filtered, invocation)
@@ -209,7 +210,7 @@ fn Tracer.choose(edit self, invocation: Invocation) -> Value {
 // The keys and values that `dict(…)` or `update(…)` takes from dictionaries, pairs and keywords.
 fn Tracer.entries(edit self, invocation: Invocation) -> Value {
   items = @items(union_of(invocation.positional).union(invocation.spread))
-  pairs = items.filter(id => @memory.kind(id) is :tuple | :sequence)
+  pairs = items.filter(id => @memory.kind(id) is :tuple | :sequence | :instance(_))
   union_of([items, @items(pairs), invocation.spread] + invocation.keywords.values())
 }
 

@@ -219,15 +219,22 @@ fn Tracer.operate(edit self, operator: Str, given: [Value], origin: Origin) -> V
   }
 
   if operator is "Not" | "In" | "Format" { return found }
-  if all.any(id => @memory.kind(id) is :opaque) {
-    // The result is new, but `+` on lists shares their items.
-    is_sharing = operator is "Add" | "Mult" | "BitOr" | "BitAnd"
-    found.add_all(@new_object(:opaque, origin, if is_sharing { @mutable_part(all) } else { Set() }))
-  }
 
+  // A dictionary's keys can be combined with anything that can be looped over.
+  is_for_sets = operator is "Sub" | "BitOr" | "BitAnd" | "BitXor"
   containers = operands.map(operand => operand.filter(id => {
-    @memory.kind(id).is_container() or @memory.kind(id) is :iterator(:paired, _)
+    kind = @memory.kind(id)
+    kind.is_container() or (is_for_sets and (kind.is_lazy() or kind is :text(_)))
   }))
+
+  if all.any(id => @memory.kind(id) is :opaque) {
+    // The result is new, but `+` on lists shares their items, and so does `-` on sets.
+    is_sharing = operator is "Add" | "Mult" | "BitOr" | "BitAnd"
+      or (is_for_sets and union_of(containers).any(id => @memory.kind(id) is not :mapping))
+
+    shared = if is_sharing { all.union(@items(union_of(containers))) } else { Value() }
+    found.add_all(@new_object(:opaque, origin, @mutable_part(shared)))
+  }
 
   // A number can't be added to a list, but some tuples, such as `partition`'s, are taken as
   // scalars.
@@ -260,7 +267,15 @@ fn Tracer.operate_in_place(
   for id in changed {
     if @runs_script_code(id) or @views.has(id) { _ = @call_unknown(only(id).union(right), origin) }
     _ = @contents(id)
-    @memory.store(id, none, if @memory.kind(id) is :opaque { right } else { @items(right) })
+    @memory.store(id, none, match @memory.kind(id) {
+      :sequence => @items(right)
+      :mapping => @entries(Invocation { origin, positional: [right] })
+      else => {
+        // An opaque operand is usually a number or a column, which adding doesn't use up.
+        looped = right.filter(each => @memory.kind(each) is not :opaque | :library(_))
+        right.union(@mutable_part(@entries(Invocation { origin, positional: [looped] })))
+      }
+    })
   }
 
   changed.union(@operate(operator, [objects.difference(changed), right], origin))

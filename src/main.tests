@@ -22,6 +22,7 @@ fn with_tool(scene: fn()) {
     ("in.py", source),
     ("checked.py", "x = []\nassert x\nlab.show(x)\nx\n"),
     ("else.py", "if a:\n  b = 1\nelse:\n  b = 2\nb\n"),
+    ("pits.py", "a = open(north / 'trips.csv')\nb = open(south / 'trips.csv')\nc = a, b\n"),
     ("bad.py", "a = 1\nb = )\n"),
     ("coding=ascii", "año = 1\n"),
   ]
@@ -90,6 +91,13 @@ test "two figures' steps and inputs are sorted into shared and not" with scenari
     expect run_command("in.py ore:1 moly:2").stdout.contains("Shared steps: none")
     expect run_command("else.py b:5 b:5").stdout.contains("b = 1\n          else:\n  line 4")
     expect run_command("in.py ore:1 moly:1").exit_code == 1
+  })
+}
+
+test "two files whose names end alike aren't taken for one input" with scenarios {
+  with_tool(() => {
+    expect run_command("pits.py a:1 b:2").stdout.contains("Shared inputs: none")
+    expect run_command("pits.py c:3").stdout.count("...trips.csv") == 2
   })
 }
 

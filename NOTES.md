@@ -35,7 +35,9 @@
 - A statement is kept whole, so `a = b = 0` or `print(rows.pop(), other)` brings in all that it reads.
 - The output is UTF-8, indented by four spaces. Only the comment at the end of a statement is kept.
 - `total = 0` and `rows = []` aren't listed as inputs. An input from outside is listed once, with the
-  first line that uses it.
+  first line that uses it. One whose name is worked out is listed for each line.
+- Of two figures' files, folders and environment variables, only those that both name in full, and
+  alike, are shown as shared. Others whose names could end alike "may or may not be shared".
 - Outside a `try`, an accidental error isn't a condition. The shortened script may get past a line
   where the original would crash.
 - Inside a `try` that recovers, a kept statement needs every one before it that may raise.

@@ -42,32 +42,44 @@ fn in_order(step_count: Size, ids: Set<StepId>) -> List<StepId> {
   listed
 }
 
-pub data SortedInputs { shared: List<Input>, only_first: List<Input>, only_second: List<Input> }
+// One figure's inputs, by whether the other figure has them too.
+pub data SortedInputs { shared: List<Input>, unsure: List<Input>, own: List<Input> }
 
-// The same file on two lines is one input, but two constants that are spelled alike aren't.
+// The same file on two lines is one input, but two constants that are spelled alike aren't. A name
+// that's worked out may be another for each figure, even on the same line.
 pub spec fn is_among(input: Input, others: [Input]) -> Bool {
-  any other in others {
+  input.name is :whole(_) and any other in others {
     other.kind == input.kind
       and other.name == input.name
       and (input.kind is not :constant or other.line == input.line)
   }
 }
 
-pub fn of_inputs(first: [Input], second: [Input]) -> SortedInputs {
-  claim result.shared == first.filter(input => is_among(input, second))
-  claim result.only_first == first.filter(input => not is_among(input, second))
-  claim result.only_second == second.filter(input => not is_among(input, first))
+fn may_be_among(input: Input, others: [Input]) -> Bool { others.any(other => input.may_be(other)) }
 
-  (in_first, in_second) = (identities(first), identities(second))
+pub fn of_inputs(all: [Input], others: [Input]) -> SortedInputs {
+  claim result.shared == all.filter(input => is_among(input, others))
+  claim result.unsure
+    == all.filter(input => not is_among(input, others) and may_be_among(input, others))
+  claim result.own
+    == all.filter(input => not is_among(input, others) and not may_be_among(input, others))
+
+  known = identities(others)
   SortedInputs {
-    shared: first.filter(input => in_second.has(input.identity())),
-    only_first: first.filter(input => not in_second.has(input.identity())),
-    only_second: second.filter(input => not in_first.has(input.identity())),
+    shared: all.filter(input => is_in(input, known)),
+    unsure: all.filter(input => not is_in(input, known) and may_be_among(input, others)),
+    own: all.filter(input => not is_in(input, known) and not may_be_among(input, others)),
   }
 }
 
-fn identities(all: [Input]) -> Set<(inputs.InputKind, Text, Int?)> {
-  claim every input: Input { result.has(input.identity()) == is_among(input, all) }
+type Identities = Set<(inputs.InputKind, inputs.Name, Int?)>
+
+fn is_in(input: Input, known: Identities) -> Bool {
+  input.name is :whole(_) and known.has(input.identity())
+}
+
+fn identities(all: [Input]) -> Identities {
+  claim every input: Input { is_in(input, result) == is_among(input, all) }
 
   Set.of(all.map(input => input.identity()))
 }

@@ -15,15 +15,45 @@ pub table InputKind | title: Str {
   constant          | "fixed in script"
 }
 
-pub data Input { kind: InputKind, name: Text, line: Int }
+// Of a name that the script works out, only the ending is known, and that may be empty.
+pub type Name = whole(Text) | ending(Text)
 
-// A file is the same input on whatever line it's read, but each assignment of a constant is its
-// own.
-pub fn Input.identity(self) -> (InputKind, Text, Int?) {
-  (@kind, @name, if @kind is :constant { @line } else { none })
+pub data Input { kind: InputKind, name: Name, line: Int }
+
+pub fn Input.label(self) -> Text {
+  match @name {
+    :whole(name) => name
+    :ending("") => "(a name worked out for line {@line})"
+    :ending(ending) => "...{ending}"
+  }
 }
 
-pub spec fn lists(listed: [Input], kind: InputKind, name: Str) -> Bool {
+// A file that's named in full is the same input on whatever line it's read. Each assignment of a
+// constant is its own, and so is each line's use of a name that's worked out.
+pub fn Input.identity(self) -> (InputKind, Name, Int?) {
+  (@kind, @name, if @kind is :constant or @name is :ending(_) { @line } else { none })
+}
+
+// Whether two inputs may be one thing under two spellings, as `./ore.csv` and `....csv` may.
+pub fn Input.may_be(self, other: Input) -> Bool {
+  if @kind != other.kind or @kind is not :file | :folder | :environment { return false }
+  (own, theirs) = (@name.tail(), other.name.tail())
+  own.ends_with(theirs) or theirs.ends_with(own)
+}
+
+// How a file's full path is sure to end.
+fn Name.tail(self) -> Text {
+  path = match self {
+    :whole(name) => "/{name}"
+    :ending(ending) => ending
+  }
+
+  parts = path.split_in(ascii_set("/\\")).list()
+  dots = parts.find_last_where(part => part is "." | "..") else return parts.join("/")
+  "/" + parts[dots + 1..].join("/")
+}
+
+pub spec fn lists(listed: [Input], kind: InputKind, name: Name) -> Bool {
   any input in listed { input.kind == kind and input.name == name }
 }
 
@@ -83,7 +113,7 @@ pub fn constants(script: Script, found: Scopes, kept: Set<StepId>) -> List<Input
     if kept.has(id)
         and is_literal(script, value)
         and not is_starting_point(script, found, target, value) {
-      listed.push(Input { kind: :constant, name: summary(step.source), line: step.line })
+      listed.push(Input { kind: :constant, name: :whole(summary(step.source)), line: step.line })
     }
   }
 
@@ -99,8 +129,8 @@ pub fn arrange(take all: List<Input>) -> List<Input> {
 
   claim every input in result { (old all).has(input) }
 
-  all.sort_by(input => (Int(input.kind), input.line, input.name[..]))
-  var seen = Set<(InputKind, Text, Int?)>(), listed = List<Input>()
+  all.sort_by(input => (Int(input.kind), input.line, input.label()))
+  var seen = Set<(InputKind, Name, Int?)>(), listed = List<Input>()
   for at, input in all {
     invariant every done in all[..at] { seen.has(done.identity()) }
     invariant every identity in seen {

@@ -3,7 +3,7 @@ import ./syntax { Python }
 
 fn listed(source: Str) -> List<Text> {
   slice_of(Python.parse(source), "x").inputs
-    .map(input => "{input.kind.name} {input.line} {input.name}")
+    .map(input => "{input.kind.name} {input.line} {input.label()}")
 }
 
 test "a helper's files are listed only for the calls that are kept" {
@@ -77,4 +77,18 @@ test "the parameters of a function that nothing calls are inputs" {
 test "a file that unknown code only writes isn't an input" {
   expect listed("import pandas\nx = pandas.DataFrame()\nx.to_csv('out.csv')") == []
   expect listed("import pickle\nx = []\npickle.dump(x, open('out.bin', 'wb'))") == []
+}
+
+test "two names may be one file's only if they can end alike" {
+  for (name, is_possible) in [
+    (Name.whole("../north/ore.csv"), true),
+    (Name.whole(`C:\mine\north\ore.csv`), true),
+    (Name.ending(".csv"), true),
+    (Name.whole("south/ore.csv"), false),
+    (Name.whole("re.csv"), false),
+    (Name.ending(".xlsx"), false),
+  ] {
+    ore = Input { kind: :file, name: :whole("north/ore.csv"), line: 1 }
+    expect ore.may_be(Input { ..ore, name }) == is_possible
+  }
 }

@@ -97,6 +97,8 @@ test "two figures' steps and inputs are sorted into shared and not" with scenari
 test "two files whose names end alike aren't taken for one input" with scenarios {
   with_tool(() => {
     expect run_command("pits.py a:1 b:2").stdout.contains("Shared inputs: none")
+    expect run_command("pits.py a:1 b:2").stdout
+      .contains("Inputs for b:2 that may or may not be shared:\n  file  line 2  ")
     expect run_command("pits.py c:3").stdout.count("...trips.csv") == 2
   })
 }

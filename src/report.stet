@@ -37,17 +37,20 @@ pub fn shortened(script: Script, file_name: Str, cut: Slice) -> Text {
 pub fn compared(script: Script, file_name: Str, first: Slice, second: Slice) -> Text {
   steps = comparison.of(script.steps.size, first.kept, second.kept)
   depths = excerpt.depths(script)
-  sorted = comparison.of_inputs(first.inputs, second.inputs)
+  of_first = comparison.of_inputs(first.inputs, second.inputs)
+  of_second = comparison.of_inputs(second.inputs, first.inputs)
   lines = [
     "In {file_name}, {first.figure} and {second.figure} share {steps.shared.size.with_noun("step", "steps")}.",
   ]
     + warning(first.is_coarse or second.is_coarse)
     + section("Shared steps", step_rows(script, depths, steps.shared))
-    + section("Shared inputs", input_rows(sorted.shared))
+    + section("Shared inputs", input_rows(of_first.shared))
     + section("Steps only for {first.figure}", step_rows(script, depths, steps.only_first))
-    + section("Inputs only for {first.figure}", input_rows(sorted.only_first))
+    + section("Inputs only for {first.figure}", input_rows(of_first.own))
+    + unsure_inputs(first, of_first.unsure)
     + section("Steps only for {second.figure}", step_rows(script, depths, steps.only_second))
-    + section("Inputs only for {second.figure}", input_rows(sorted.only_second))
+    + section("Inputs only for {second.figure}", input_rows(of_second.own))
+    + unsure_inputs(second, of_second.unsure)
 
   lines.map(line => printf.replace_control_chars(line) + "\n").join("")
 }
@@ -77,7 +80,12 @@ fn section(title: Str, rows: [List<Text>]) -> List<Text> {
 }
 
 fn input_rows(inputs: [Input]) -> List<List<Text>> {
-  inputs.map(input => [input.kind.title, "line {input.line}", input.name])
+  inputs.map(input => [input.kind.title, "line {input.line}", input.label()])
+}
+
+fn unsure_inputs(cut: Slice, unsure: [Input]) -> List<Text> {
+  if unsure.is_empty() { return [] }
+  section("Inputs for {cut.figure} that may or may not be shared", input_rows(unsure))
 }
 
 fn assumptions(calls: [UnknownCall]) -> List<Text> {

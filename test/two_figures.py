@@ -26,16 +26,26 @@ def identity(row):
     return row if kind == "fixed in script" else (kind, name)
 
 
+def may_be(row, other):
+    """Nothing at all is known of the names that these scripts work out."""
+    return row[0] == other[0] and "worked out" in row[2] + other[2]
+
+
 def check_lists(lines, printed, figures, shorts):
     """Returns which of the six lists had rows."""
     first, second = map(kept_lines, shorts)
     inputs = [inputs_of(short) for short in shorts]
     both = set(map(identity, inputs[0])) & set(map(identity, inputs[1]))
+    both = {each for each in both if "worked out" not in each[-1]}
     assert re.fullmatch(rf"In script.py, {figures[0]} and {figures[1]} share {len(first & second)} steps?\.", printed[0])
 
     expected = {"Shared inputs": [row for row in inputs[0] if identity(row) in both]}
-    for figure, rows in zip(figures, inputs):
-        expected[f"Inputs only for {figure}"] = [row for row in rows if identity(row) not in both]
+    for figure, rows, others in zip(figures, inputs, reversed(inputs)):
+        unshared = [row for row in rows if identity(row) not in both]
+        unsure = [row for row in unshared if any(may_be(row, other) for other in others)]
+        expected[f"Inputs only for {figure}"] = [row for row in unshared if row not in unsure]
+        title = f"Inputs for {figure} that may or may not be shared"
+        assert table(printed, title) == unsure if unsure else f"{title}:" not in printed, f"{title} should be {unsure}"
     for title, kept in [("Shared steps", first & second), (f"Steps only for {figures[0]}", first - second),
                         (f"Steps only for {figures[1]}", second - first)]:
         texts = [(line, lines[line - 1].strip()) for line in sorted(kept)]

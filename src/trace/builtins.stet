@@ -209,9 +209,14 @@ fn Tracer.choose(edit self, invocation: Invocation) -> Value {
 
 // The keys and values that `dict(…)` or `update(…)` takes from dictionaries, pairs and keywords.
 fn Tracer.entries(edit self, invocation: Invocation) -> Value {
-  items = @items(union_of(invocation.positional).union(invocation.spread))
+  found = @entries_in(union_of(invocation.positional).union(invocation.spread))
+  union_of([found, invocation.spread] + invocation.keywords.values())
+}
+
+fn Tracer.entries_in(edit self, sources: Value) -> Value {
+  items = @items(sources)
   pairs = items.filter(id => @memory.kind(id) is :tuple | :sequence | :instance(_))
-  union_of([items, @items(pairs), invocation.spread] + invocation.keywords.values())
+  items.union(@items(pairs))
 }
 
 fn Tracer.new_defaultdict(edit self, invocation: Invocation) -> Value {

@@ -1,7 +1,7 @@
 // Notes where the script takes something in from outside, and where a call's effect was assumed.
 part of trace
 
-pub type Finding = input(InputKind, Text) | unknown_call(Text)
+pub type Finding = input(InputKind, inputs.Name) | unknown_call(Text)
 
 // It counts only if `fact` turns out to be needed.
 pub data Note { fact: Fact, step: StepId, finding: Finding }
@@ -14,24 +14,24 @@ fn Tracer.note(edit self, finding: Finding) {
 fn Tracer.note_named(edit self, kind: InputKind, names: Value) {
   for id in if names.is_empty() { scalar() } else { names } {
     @note(:input(kind, match @memory.kind(id) {
-      :text(name) => name
-      :ending(ending) if not ending.is_empty() => "...{ending}"
-      else => "(a name worked out for line {@script.steps[@frame().step].line})"
+      :text(name) => :whole(name)
+      :ending(ending) => :ending(ending)
+      else => :ending("")
     }))
   }
 }
 
 fn Tracer.note_library_data(edit self, name: Str) {
-  @note(:input(known.source_of(name) else :outside, name))
+  @note(:input(known.source_of(name) else :outside, :whole(name)))
 }
 
 fn Tracer.note_library_call(edit self, name: Str, invocation: Invocation) {
   match known.source_of(name) {
     some(:environment) => @note_named(:environment, invocation.argument(0))
-    some(kind) => @note(:input(kind, "{name.trim_prefix("builtins.")}()"))
+    some(kind) => @note(:input(kind, :whole("{name.trim_prefix("builtins.")}()")))
     none => if known.behavior_of(name) is :unknown | :changing_files | :moving_files
         and invocation.is_result_used {
-      @note(:input(:outside, "{name}()"))
+      @note(:input(:outside, :whole("{name}()")))
     }
   }
 }

@@ -269,11 +269,11 @@ fn Tracer.operate_in_place(
     _ = @contents(id)
     @memory.store(id, none, match @memory.kind(id) {
       :sequence => @items(right)
-      :mapping => @entries(Invocation { origin, positional: [right] })
+      :mapping => @entries_in(right)
       else => {
         // An opaque operand is usually a number or a column, which adding doesn't use up.
         looped = right.filter(each => @memory.kind(each) is not :opaque | :library(_))
-        right.union(@mutable_part(@entries(Invocation { origin, positional: [looped] })))
+        @mutable_part(@entries_in(looped)).union(right)
       }
     })
   }

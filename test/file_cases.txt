@@ -130,3 +130,22 @@ Path("pit/a.txt").touch()
 Path("pit/A.txt".lower()).unlink()
 Path("pit").rmdir()
 t = open("ore.csv").read()
+
+# Unknown code uses a file that it's given, however the name is put together.
+import configparser
+open("june.ini", "w").write("[pit]")
+settings = configparser.ConfigParser()
+settings.read("{}.ini".format("june"))
+t = settings.sections()
+
+import os, sqlite3
+os.environ["DATABASE"] = "plant"
+name = os.environ["DATABASE"]
+sqlite3.connect(name).execute("create table trips(tons)")
+t = sqlite3.connect(name).execute("select name from sqlite_master").fetchall()
+
+import zipfile
+with zipfile.ZipFile("june.zip", "w") as archive:
+    archive.writestr("wet.txt"[:], "5")
+zipfile.ZipFile("june.zip").extractall()
+t = open("wet.txt").read()

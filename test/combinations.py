@@ -72,6 +72,29 @@ def joined():
                         "box.rate = 5\nt = [each.rate for each in made]"])
 
 
+@family
+def file_names():
+    """A file is written and then read, and one of the two spells its name in another way."""
+    names = ["'%s.txt' % 'wet'", "'{}.txt'.format('wet')", "'{a}.txt'.format_map({'a': 'wet'})", "'%s/wet.txt' % '.'",
+             "str(Path('.') / 'wet.txt')", "Path('wet').with_suffix('.txt')", "Path('a').with_name('wet.txt')",
+             "'WET.TXT'.lower()", "' wet.txt'.strip()", "'wet.csv'.replace('.csv', '.txt')",
+             "'dry.txt'.replace('dry', 'wet')", "'/'.join(['.', 'wet.txt'])", "os.getenv('PIT', 'wet.txt')",
+             "os.path.normpath('./wet.txt')", "os.path.basename('a/wet.txt')", "os.path.realpath('wet.txt')",
+             "datetime.date.min.strftime('wet.txt')", "f\"{'wet.txt'!s}\"", "Path('a/wet.txt').name"]
+    start = "import datetime, io, os, tarfile, vendor\nfrom pathlib import Path"
+    write, read = "open('wet.txt', 'w').write('5')", "t = open('wet.txt').read()"
+    return (filled(start, "$use", use=[f"{write}\nt = vendor.load($name)", f"vendor.save($name, 5)\n{read}",
+                                       f"{write}\nt = open($name).read()", f"open($name, 'w').write('5')\n{read}"],
+                   name=names)
+            + filled(start, "path = vendor.same(Path('wet.txt'[:]))", "$use",
+                     use=[f"{write}\nt = path.read_text()", f"{write}\nt = path.open().read()",
+                          f"{write}\nt = path.stat().st_size", f"path.write_text('5')\n{read}",
+                          f"path.open('w').write('5')\n{read}", f"{write}\nt = io.FileIO(str(path)).read()",
+                          f"out = open(path, 'w')\nout.write('5')\nwith out:\n    None\n{read}",
+                          f"with tarfile.open('a', 'w') as tar:\n    tar.add('wet.txt'[:])\n{write}\n"
+                          f"tarfile.open('a').extractall()\n{read}"]))
+
+
 def runs(source):
     """Python refuses some combinations."""
     lines = source.splitlines() + ["pass"]

@@ -23,8 +23,8 @@
 5. An unknown call that receives a relevant object is assumed to change it.
 6. A step is shown as shared exactly when both figures need it.
 7. My script is never run and never changed.
-8. Every file that the shortened script reads is in the list of inputs, unless unknown code finds it
-   without being given its name.
+8. Every file that the shortened script reads is in the list of inputs, unless only unknown code
+   opens it, and the script doesn't spell out its extension.
 
 ## Other rules
 - A figure in a loop or a helper means all the values that it has there. One that's a list or another
@@ -47,8 +47,9 @@
   them at once.
 - A loop over a library's data, such as `sys.stdin`, may use it up, unless its name is in capitals.
 - Files are told apart by how their names end. Unknown code is taken to use a file if it's given a
-  name with an extension, even inside a list, or if it's a method such as `to_csv`. A file that it
-  finds in any other way isn't seen, or listed.
+  name with an extension, even inside a list or through `format`, or if it's a method such as `to_csv`
+  or `read_text`. Any text that ends like a name counts, even an e-mail address or `order by t.day`.
+- Unpacking a zip or tar archive may write any file.
 - Assigning or deleting a variable that has a file open for writing is taken to close that file.
 - A class statement is an unknown call of that class if `__init_subclass__`, `__set_name__`, a
   metaclass or a base from an unknown library may run for it, or if the script uses `__subclasses__`.

@@ -69,7 +69,7 @@ pub table Behavior | names: Str {
   deep_copying     | "copy.deepcopy"
 
   // These have to do with files.
-  opening          | "builtins.open io.open codecs.open gzip.open"
+  opening          | "builtins.open io.open io.FileIO codecs.open gzip.open"
   naming           | "pathlib.Path os.path.join os.path.abspath os.path.expanduser os.fspath"
   probing          | """
     os.path.exists os.path.lexists os.path.isfile os.path.isdir os.path.islink os.path.getsize
@@ -79,8 +79,11 @@ pub table Behavior | names: Str {
   loading          | """
     pandas.read_csv pandas.read_excel pandas.read_json pandas.read_table pandas.read_parquet
     pandas.read_pickle pandas.read_fwf numpy.load numpy.loadtxt numpy.genfromtxt
+    pandas.read_feather pandas.read_hdf pandas.read_xml pandas.ExcelFile numpy.fromfile
     openpyxl.load_workbook xlrd.open_workbook
     """
+  connecting       | "sqlite3.connect"
+  archiving        | "zipfile.ZipFile tarfile.open tarfile.TarFile"
   changing_files   | """
     os.chdir os.mkdir os.makedirs os.rmdir os.removedirs os.remove os.unlink os.truncate os.utime
     os.system os.popen shutil subprocess
@@ -236,6 +239,13 @@ pub fn is_applying_method(name: Str) -> Bool {
 // An unknown method with such a name writes to its first argument, however that name is worked out.
 pub fn is_saving_method(name: Str) -> Bool {
   name is "save" | "to_csv" | "to_excel" | "to_json" | "to_parquet" | "to_pickle"
+}
+
+// A builtin function or method with such a name may make one file's name out of another's.
+pub fn may_respell_file(name: Str) -> Bool {
+  name is "str" | "format" | "format_map" | "strftime" | "join" | "replace" | "lower" | "upper"
+    | "strip" | "with_name" | "with_stem" | "with_suffix" | "basename" | "normpath" | "realpath"
+    | "relpath" | "expandvars"
 }
 
 // The part of a library whose hidden state a name belongs to.

@@ -40,6 +40,7 @@ fn Tracer.load_attribute(edit self, owner: Value, spelling: Str) -> Value {
   for id in @owners(owner) {
     found.add_all(match @memory.kind(id) {
       :scalar | :text(_) | :ending(_) if known.path_method_of(name) is not none => @method(id, name)
+      :text(_) | :ending(_) if name == "name" => @respelled(only(id))
       :scalar | :text(_) | :ending(_) | :cell => scalar()
       :library(library) => @library_member("{library}.{name}")
       :opaque => @touch(id)
@@ -87,7 +88,8 @@ fn Tracer.load_method(edit self, owner: Value, name: Str) -> Value {
 
     found.add_all(
       if kind.is_immutable() {
-        @method(if known.path_method_of(name) is none { scalar_id } else { id }, name)
+        is_path = known.path_method_of(name) is not none or @looks_like_file(id)
+        @method(if is_path { id } else { scalar_id }, name)
       } else if kind is :opaque | :stream {
         @method(id, name)
       } else {

@@ -12,7 +12,9 @@ fn Tracer.call_library(edit self, name: Str, invocation: Invocation) -> Value {
     :configuring => @configure(name, invocation)
     :forgetful => @call_foreign(invocation, Set())
     :computing => @call_computing(name, invocation)
-    :looking_up => @compute(invocation.all()).union(@mutable_part(invocation.all()))
+    :looking_up => @compute(invocation.all())
+      .union(@mutable_part(invocation.all()))
+      .union(invocation.all().filter(id => @looks_like_file(id)))
     :picking => @ranked(@items(invocation.all()), invocation).union(scalar())
     :summarizing => @compute(invocation.all().union(@items(invocation.all())))
     :parsing => @parse(invocation)
@@ -75,6 +77,8 @@ fn Tracer.call_library(edit self, name: Str, invocation: Invocation) -> Value {
       @note_named(:file, first)
       @call_unknown(invocation.all().filter(id => not @looks_like_file(id)), origin)
     }
+    :connecting => @connect(name, invocation)
+    :archiving => @open_archive(name, invocation)
     :changing_files => {
       @read_files(scalar())
       @write_files(scalar())
@@ -145,16 +149,24 @@ fn Tracer.compute(edit self, arguments: Value) -> Value {
   scalar()
 }
 
+// The same, for a function or a method that may give a file's name.
+fn Tracer.compute_text(edit self, function: Str, arguments: Value) -> Value {
+  result = @compute(arguments)
+  is_one_name = arguments.size == 1 and arguments.all(id => @looks_like_file(id))
+  if function == "str" and is_one_name { return @endings(arguments) }
+  if known.may_respell_file(function) { @respelled(arguments) } else { result }
+}
+
 // A name such as `str.join` or `os.sep.split` is really a method.
 fn Tracer.call_computing(edit self, name: Str, invocation: Invocation) -> Value {
   method = name.cut_last('.').1 else name
   if known.method_of(method) is :joining | :formatting | :parsing | :unknown {
-    return @call_scalar_method(method, invocation)
+    return @call_scalar_method(scalar_id, method, invocation)
   }
 
   // As in `locale.atof(text, convert)`.
   functions = invocation.all().filter(id => @memory.kind(id) is :function(_, _) | :bound(_, _))
-  @compute(invocation.all()).union(@call_back(functions, scalar()))
+  @compute_text(method, invocation.all()).union(@call_back(functions, scalar()))
 }
 
 // Lists and dictionaries of numbers and strings, nested in any way, as from JSON.

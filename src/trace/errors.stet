@@ -242,7 +242,11 @@ fn Tracer.run_with(edit self, id: StepId, run: Fact, items: [WithItem]) {
   var scripted = Value()
   for item in items {
     manager = @as_data(@evaluate(item.manager))
-    for each in manager { @note_closed(each) }
+    for each in manager {
+      if @unclosed.has(each) { @use_stream(each) }
+      @note_closed(each)
+    }
+
     unknown = manager.filter(each => @memory.kind(each) is :opaque)
     entered = if unknown.is_empty() {
       manager

@@ -29,6 +29,18 @@ fn Tracer.looks_like_file(self, id: ObjectId) -> Bool {
     and extension.bytes.all(b => b.is_letter() or b.is_digit())
 }
 
+// A string that's made from these. If one is a file's name, or a pattern for it, the result may be
+// a name with the same extension.
+fn Tracer.respelled(edit self, strings: Value) -> Value {
+  var found = scalar()
+  for id in strings.filter(each => @looks_like_file(each)) {
+    extension = @file_ending(id).cut_last('.').1 else panic("it looks like a file")
+    found.add(@memory.make(:ending(".{extension}"), :anywhere))
+  }
+
+  found
+}
+
 // The files that may have been written, and may have one of these names.
 fn Tracer.files_like(self, names: Value) -> Value {
   var found = Value()
@@ -72,6 +84,29 @@ fn Tracer.move_file(edit self, from: Value, to: Value, origin: Origin) {
   @read_files(scalar())
   @write_files(scalar())
   _ = @entangle(@files_named(from).union(@files_named(to)), origin)
+}
+
+// Connections to databases whose names aren't known may all be to the same one.
+fn Tracer.connect(edit self, library: Str, invocation: Invocation) -> Value {
+  names = invocation.argument(0).union(invocation.keyword("database"))
+  unclear =
+    names.filter(id => not @looks_like_file(id) and @memory.kind(id) is not :text(":memory:"))
+  if unclear.is_empty() { return @call_foreign(invocation, Set()) }
+  @read_files(unclear)
+  @note_named(:file, unclear)
+  @call_foreign(invocation, only(@library_state(library)))
+}
+
+// Unpacking an archive may write any file.
+fn Tracer.open_archive(edit self, library: Str, invocation: Invocation) -> Value {
+  if not @is_write_only(invocation.argument(1).union(invocation.keyword("mode"))) {
+    @read_files(invocation.argument(0))
+    @note_named(:file, invocation.argument(0))
+  }
+
+  archive = @call_remembering(library, invocation)
+  if not ["extract", "extractall"].any(name => @script.mentions_attribute(name)) { return archive }
+  @call_unknown(archive.union(@write_files(scalar())), invocation.origin)
 }
 
 // An iterator over a folder, which may not look there until it's used.
@@ -191,8 +226,13 @@ fn Tracer.call_path_method(
     :writing => @write_files(only(path))
 
     // A string's or a date's `replace` has other arguments.
-    :moving => if invocation.positional.size == 1 or invocation.keywords.has("target") {
-      @move_file(only(path).union(invocation.all()), invocation.all(), invocation.origin)
+    :moving => {
+      names = only(path).union(invocation.all())
+      if invocation.positional.size != 1 and not invocation.keywords.has("target") {
+        return @respelled(names)
+      }
+
+      @move_file(names, invocation.all(), invocation.origin)
     }
     :making_folder => @write_files(scalar())
     :removing | :removing_folder => {
@@ -203,4 +243,16 @@ fn Tracer.call_path_method(
   }
 
   scalar()
+}
+
+// What a method does to files if its opaque object is a path, as one from argparse may be.
+fn Tracer.call_as_path(edit self, name: Str, invocation: Invocation) -> Value {
+  method = known.path_method_of(name) else return Set()
+
+  // Other things have an `open` too, which takes a name and not a mode.
+  is_path_like = method is :reading | :writing | :listing | :removing
+    or (method is :opening
+      and invocation.argument(0).all(id => { @memory.kind(id) is :text(mode) and mode.size <= 3 }))
+
+  if is_path_like { @call_path_method(scalar_id, method, invocation) } else { Set() }
 }

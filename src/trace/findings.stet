@@ -15,7 +15,8 @@ fn Tracer.note_named(edit self, kind: InputKind, names: Value) {
   for id in if names.is_empty() { scalar() } else { names } {
     @note(:input(kind, match @memory.kind(id) {
       :text(name) => :whole(name)
-      :ending(ending) => :ending(ending)
+      // Beside a name that may be anything, a guess at its extension says nothing more.
+      :ending(ending) if not (names.has(scalar_id) and ending.starts_with(".")) => :ending(ending)
       else => :ending("")
     }))
   }

@@ -8,7 +8,7 @@ fn Tracer.call_method(edit self, receiver: ObjectId, name: Str, invocation: Invo
       return @call_path_method(receiver, method, invocation)
     }
 
-    return @call_scalar_method(name, invocation)
+    return @call_scalar_method(receiver, name, invocation)
   }
 
   if kind is :stream and not name.starts_with("_") and known.method_of(name) is not :unknown {
@@ -28,7 +28,7 @@ fn Tracer.call_method(edit self, receiver: ObjectId, name: Str, invocation: Invo
   }
 
   files = if known.is_saving_method(name) { @files_named(invocation.argument(0)) } else { Set() }
-  @call_foreign(invocation, files.union(only(receiver)))
+  @call_as_path(name, invocation).union(@call_foreign(invocation, files.union(only(receiver))))
 }
 
 // An unknown call, except that the functions among its arguments aren't run by later ones.
@@ -56,18 +56,23 @@ fn Tracer.apply(edit self, receiver: ObjectId, invocation: Invocation) -> Value 
   result
 }
 
-fn Tracer.call_scalar_method(edit self, name: Str, invocation: Invocation) -> Value {
-  arguments = invocation.all()
+fn Tracer.call_scalar_method(
+  edit self,
+  receiver: ObjectId,
+  name: Str,
+  invocation: Invocation,
+) -> Value {
+  arguments = invocation.all().union(only(receiver))
   match known.method_of(name) {
-    :joining => @compute(arguments.union(@items(arguments)))
+    :joining => @compute_text(name, arguments.union(@items(arguments)))
     :formatting => {
       @add_missing_keys(arguments)
-      @compute(@inspect_attributes(arguments))
+      @compute_text(name, @inspect_attributes(arguments))
     }
     :unknown => @call_foreign(invocation, Set())
     :parsing => @parse(invocation)
     :scanning => @scan(invocation)
-    :other | :copying => @compute(arguments)
+    :other | :copying => @compute_text(name, arguments)
     else => Set()  // Only a container has it, so the receiver is something else.
   }
 }

@@ -214,6 +214,8 @@ fn Tracer.operate(edit self, operator: Str, given: [Value], origin: Origin) -> V
 
   var found = if operator is "Add" | "Div" {
     @endings(operands[operands.size - 1])
+  } else if operator is "Mod" | "Format" {
+    @respelled(@inspect(all))
   } else {
     scalar()
   }

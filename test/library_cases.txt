@@ -123,3 +123,11 @@ t = join(each + unit for each in "12")
 import sys
 next(sys.stdin)
 t = sum(int(line) for line in sys.stdin)
+
+# It's still `suppress` by another name.
+import contextlib
+quietly = contextlib.suppress(ValueError)
+t = 1
+with quietly:
+    float("n/a")
+    t = 2

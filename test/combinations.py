@@ -95,6 +95,20 @@ def file_names():
                           f"tarfile.open('a').extractall()\n{read}"]))
 
 
+@family
+def managers():
+    """A `with` swallows an error or runs code as it ends, however the script came by its manager."""
+    return filled("import contextlib, vendor", "from contextlib import suppress as ignoring",
+                  "def quietly():", "    return ignoring(ValueError)", "held = [quietly()]", "t = []",
+                  "$header", "    float('n/a')", "    t.append(1)",
+                  header=["with $manager:", "with open('wet.txt'), $manager:",
+                          "with contextlib.ExitStack() as stack:\n    stack.enter_context($manager)",
+                          "with $manager, contextlib.ExitStack() as stack:\n"
+                          "    stack.callback(lambda: t.append(late))\n    late = 5"],
+                  manager=["contextlib.suppress(ValueError)", "ignoring(ValueError)", "quietly()", "held[0]",
+                           "vendor.same(quietly())"])
+
+
 def runs(source):
     """Python refuses some combinations."""
     lines = source.splitlines() + ["pass"]

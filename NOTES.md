@@ -41,7 +41,8 @@
 - Outside a `try`, an accidental error isn't a condition. The shortened script may get past a line
   where the original would crash.
 - Inside a `try` that recovers, a kept statement needs every one before it that may raise.
-- A `with` is only taken to swallow errors if it's `suppress` or runs the script's own code.
+- A `with` is only taken to swallow errors if it's `suppress` or an `ExitStack`, or runs the script's
+  own code.
 - An unknown call may change all that its arguments lead to, including a method's object, and may
   call the script's functions among them, then or later. pandas's `apply` and its like only call
   them at once.

@@ -95,6 +95,7 @@ pub table Behavior | names: Str {
   reading_rows     | "csv.reader csv.DictReader"
   writing_rows     | "csv.writer csv.DictWriter"
 
+  swallowing       | "contextlib.suppress contextlib.ExitStack contextlib.AsyncExitStack"
   exiting          | "sys.exit os._exit builtins.exit builtins.quit"
 
   // These have to do with classes.

@@ -95,6 +95,11 @@ fn Tracer.call_library(edit self, name: Str, invocation: Invocation) -> Value {
       @memory.fill(@memory.make(:stream, origin), "columns", columns)
       @new_object(:stream, origin, first.union(invocation.keyword("f")))
     }
+    :swallowing => {
+      manager = @call_unknown(invocation.all(), origin)
+      @swallowers.add_all(manager)
+      manager
+    }
     :exiting => {
       @note_stop("SystemExit")
       scalar()

@@ -239,7 +239,7 @@ fn Tracer.run_after_risks(edit self, ids: [StepId], run: Fact, risks: Fact) {
 }
 
 fn Tracer.run_with(edit self, id: StepId, run: Fact, items: [WithItem]) {
-  var scripted = Value()
+  var active = Value()  // the managers that may do something as the block ends
   for item in items {
     manager = @as_data(@evaluate(item.manager))
     for each in manager {
@@ -254,13 +254,17 @@ fn Tracer.run_with(edit self, id: StepId, run: Fact, items: [WithItem]) {
       @call_unknown(unknown, @origin(item.manager)).union(manager)
     }
 
-    scripted.add_all(unknown.filter(each => @memory.has_callbacks(each)))
+    swallowers = @memory.roots(@swallowers)
+    active.add_all(unknown.filter(each => {
+      @memory.has_callbacks(each) or swallowers.has(@memory.root(each))
+    }))
+
     if item.target is some(target) { @assign(target, entered) }
   }
 
   @finish(id)
   may_swallow =
-    not scripted.is_empty() or items.any(item => @script.last_name(item.manager) == "suppress")
+    not active.is_empty() or items.any(item => @script.last_name(item.manager) == "suppress")
   if not may_swallow { return @run_clause(id, :body) }
 
   @open_attempt(run, true, [])
@@ -268,5 +272,5 @@ fn Tracer.run_with(edit self, id: StepId, run: Fact, items: [WithItem]) {
   attempt = @close_attempt()
   @frame().state = attempt.arrivals
   @switch_to(run)
-  @glance(scripted)  // This runs the code that leaves the block.
+  @glance(active)  // This runs the code that leaves the block.
 }

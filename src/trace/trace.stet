@@ -69,12 +69,13 @@ type Tracer {
   // the version when an object last did so, by run
   called_back: Map<(ObjectId, Fact), Int> = Map(),
   advancing: Value = Set(),
-  records: Value = Set(),                   // the classes whose constructors store their arguments
-  watchers: Value = Set(),                  // the classes that may run code when another is made
-  views: Value = Set(),                     // the results of calls that the user vouched for
-  files: Map<Text, ObjectId> = Map(),       // those that may be written, by their names' endings
+  records: Value = Set(),  // the classes whose constructors store their arguments
+  watchers: Value = Set(),  // the classes that may run code when another is made
+  swallowers: Value = Set(),  // the managers from contextlib that may swallow an error
+  views: Value = Set(),  // the results of calls that the user vouched for
+  files: Map<Text, ObjectId> = Map(),  // those that may be written, by their names' endings
   unclosed: Map<ObjectId, StepId> = Map(),  // the streams that write, and where each was opened
-  files_given_away: Value = Set(),          // those whose names unknown code has had
+  files_given_away: Value = Set(),  // those whose names unknown code has had
   regions: List<Region> = [],
   attempts: List<Attempt> = [],
   fatal_risks: List<Fact> = [],  // what may have led to each running handler that ends the script

@@ -36,6 +36,7 @@ def load_all(names): return "".join(map(load, names))
 def save(name, n): open(name, "w").write(str(n))
 class Meter:
     rate = 1
+    def weigh(self): return scale
 """
 
 # These are in the folder when a script starts.

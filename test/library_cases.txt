@@ -131,3 +131,13 @@ t = 1
 with quietly:
     float("n/a")
     t = 2
+
+# An object from a library sees that library's later settings.
+import vendor
+meter = vendor.Meter()
+vendor.set_scale(3)
+t = meter.weigh()
+
+import random, statistics
+random.seed(1)
+t = statistics.NormalDist().samples(1)

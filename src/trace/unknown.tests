@@ -133,3 +133,12 @@ test "a function that's applied to a table isn't run again when the table is rea
       """,
   ) == []
 }
+
+test "a setting is kept for the other libraries that are known to see it" {
+  source = each(
+    "import os, dotenv\ndotenv.load_dotenv()\nx = os.getenv('RATE')",
+    "import numpy\nore = load()\nnumpy.random.seed(1)\nx = ore.sample(5)",
+    "import yaml\nyaml.SafeLoader.add_constructor('!t', lambda *_: 5)\nx = yaml.safe_load('!t 1')",
+  )
+  expect mistakes("x", source) == []
+}

@@ -109,6 +109,17 @@ def managers():
                            "vendor.same(quietly())"])
 
 
+@family
+def settings():
+    """A library's setting reaches whatever came from that library, by whatever name it's set."""
+    return filled("import importlib, vendor", "from vendor import set_scale", "$make", "$set", "t = weigh()",
+                  make=["weigh = vendor.Meter().weigh", "weigh = vendor.meters()[0].weigh", "weigh = vendor.weigher()",
+                        "held = []\nvendor.install(held)\nweigh = held[0].weigh", "weigh = lambda: vendor.scaled(1)",
+                        "class Belt(vendor.Meter):\n    None\nweigh = Belt().weigh"],
+                  set=["vendor.set_scale(3)", "set_scale(n=3)", "vendor.scale = 3", "setattr(vendor, 'scale', 3)",
+                       "importlib.import_module('vendor').set_scale(3)"])
+
+
 def runs(source):
     """Python refuses some combinations."""
     lines = source.splitlines() + ["pass"]

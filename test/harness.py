@@ -34,6 +34,9 @@ def apply(function, n): return function(n)
 def load(name): return open(name).read()
 def load_all(names): return "".join(map(load, names))
 def save(name, n): open(name, "w").write(str(n))
+def meters(): return [Meter()]
+def weigher(): return Meter().weigh
+def install(rows): rows.append(Meter())
 class Meter:
     rate = 1
     def weigh(self): return scale

@@ -9,7 +9,8 @@ pub table Behavior | names: Str {
     numpy.random numpy.seterr numpy.set_printoptions pandas.set_option pandas.reset_option
     calendar.setfirstweekday calendar.mdays csv.register_dialect csv.unregister_dialect
     zoneinfo.reset_tzpath yaml.add_constructor yaml.add_multi_constructor yaml.add_representer
-    yaml.add_implicit_resolver
+    yaml.add_implicit_resolver yaml.YAMLObject yaml.Loader yaml.SafeLoader yaml.FullLoader yaml.Dumper
+    yaml.SafeDumper
     """
 
   // The same, and it reaches code that doesn't name its library, so every later figure needs it.
@@ -109,6 +110,7 @@ pub table Behavior | names: Str {
 
   reflecting       | "builtins.eval builtins.exec builtins.globals builtins.locals builtins.vars"
 
+  importing        | "importlib.import_module"
   prompting        | "builtins.input"
   // It returns a decorator that leaves a function as it is, or is one.
   wrapping         | "functools.wraps"
@@ -242,6 +244,13 @@ pub fn is_saving_method(name: Str) -> Bool {
   name is "save" | "to_csv" | "to_excel" | "to_json" | "to_parquet" | "to_pickle"
 }
 
+// The library whose random numbers an unknown method with such a name may draw.
+pub table drawn_by(method: Str) -> Str? {
+  "sample" or "rvs" => "numpy.random"
+  "samples"         => "random"
+  _                 => none
+}
+
 // A builtin function or method with such a name may make one file's name out of another's.
 pub fn may_respell_file(name: Str) -> Bool {
   name is "str" | "format" | "format_map" | "strftime" | "join" | "replace" | "lower" | "upper"
@@ -251,7 +260,10 @@ pub fn may_respell_file(name: Str) -> Bool {
 
 // The part of a library whose hidden state a name belongs to.
 pub fn state_of(name: Str) -> Text {
-  if name is "os.getenv" | "os.putenv" | "os.unsetenv" { return "os.environ" }
+  if name is "os.getenv" | "os.putenv" | "os.unsetenv" | "dotenv.load_dotenv" {
+    return "os.environ"
+  }
+
   if name == "pathlib.Path.cwd" { return "os" }
   parts = name.split('.').list()
   is_apart = parts[0] is "sys" | "builtins"

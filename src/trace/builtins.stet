@@ -122,6 +122,7 @@ fn Tracer.call_library(edit self, name: Str, invocation: Invocation) -> Value {
     :reflecting if name == "builtins.vars" and not invocation.positional.is_empty() =>
       @call_unknown(invocation.all(), origin)
     :reflecting => @reflect(invocation, may_assign: name != "builtins.eval")
+    :importing => @import_by_name(name, invocation)
     :prompting => {
       @inspect(invocation.all())
       @use_up(@library_state("sys.stdin"))

@@ -27,6 +27,11 @@ fn Tracer.call_method(edit self, receiver: ObjectId, name: Str, invocation: Invo
     @inspect(only(@library_state("sys.argv")))  // argparse reads it.
   }
 
+  if known.drawn_by(name) is some(generator) {
+    @note_library_data(generator)
+    @use_up(@library_state(generator))
+  }
+
   files = if known.is_saving_method(name) { @files_named(invocation.argument(0)) } else { Set() }
   @call_as_path(name, invocation).union(@call_foreign(invocation, files.union(only(receiver))))
 }

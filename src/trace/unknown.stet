@@ -50,6 +50,20 @@ fn Tracer.run_import(edit self, each: Import) {
   @write_variable(variable, value)
 }
 
+// As `importlib.import_module(name)`.
+fn Tracer.import_by_name(edit self, function: Str, invocation: Invocation) -> Value {
+  var found = Value()
+  for name in @keys_of(invocation.argument(0)) {
+    found.add_all(match name {
+      some(module) => @library_member(module)
+      none => @call_remembering(function, invocation)
+    })
+  }
+
+  @inspect(only(@library_state("sys.path")))
+  found
+}
+
 // Any name at all may come from a `from module import *`.
 fn Tracer.run_import_all(edit self, module: Str) {
   @inspect(only(@library_state("sys.path")))
@@ -214,7 +228,13 @@ fn Tracer.call_remembering(edit self, name: Str, invocation: Invocation) -> Valu
 
   // The name may have been given one of the script's own functions.
   result = @call_foreign(invocation, if @memory.has_callbacks(state) { only(state) } else { Set() })
-  @inspect(only(state))
+  earlier = @inspect(only(state))
+
+  // A call that's given nothing to change, and whose result isn't used, is there to set something.
+  if not invocation.is_result_used and @mutable_part(invocation.all()).is_empty() {
+    for id in earlier.filter(each => @memory.kind(each) is :opaque) { @use_up(id) }
+  }
+
   @memory.store(state, none, result)
   result
 }

@@ -142,3 +142,8 @@ test "a setting is kept for the other libraries that are known to see it" {
   )
   expect mistakes("x", source) == []
 }
+
+test "pandas's query reads the variables that it names" {
+  source = "cutoff = 0.25\ncut = 1  # drop\nore = load()\nx = ore.query('grade > @cutoff')"
+  expect mistakes("x", source) == []
+}

@@ -120,6 +120,19 @@ def settings():
                        "importlib.import_module('vendor').set_scale(3)"])
 
 
+@family
+def queries():
+    """As in pandas, `@name` in a query is a variable of its caller."""
+    return filled("import vendor", "ore = vendor.Meter()", "$place",
+                  place=["$define\nt = $query", "$define\ndef pick():\n    return $query\nt = pick()",
+                         "$define\ndef pick(ley_mín):\n    return $query\nt = pick(ley_mín)",
+                         "def pick():\n    ley_mín = [3]\n    return $query\nt = pick()"],
+                  define=["ley_mín = []\nley_mín.append(5)"],
+                  query=["ore.query($text)", "ore.eval(expr=$text)"],
+                  text=["'1+@ley_mín[0]'", "f'@ley_mín[0] + {1}'", "'+'.join(['1', '@ley_mín[0]'])",
+                        "'@ley_mín[%d]' % 0"])
+
+
 def runs(source):
     """Python refuses some combinations."""
     lines = source.splitlines() + ["pass"]

@@ -40,6 +40,10 @@ def install(rows): rows.append(Meter())
 class Meter:
     rate = 1
     def weigh(self): return scale
+    def query(self, expr):
+        caller = __import__("sys")._getframe(1)
+        return eval(expr.replace("@", ""), caller.f_globals, caller.f_locals)
+    eval = query
 """
 
 # These are in the folder when a script starts.

@@ -123,6 +123,10 @@ pub fn Script.mentions_attribute(self, name: Str) -> Bool {
   })
 }
 
+pub fn Script.strings(self) -> List<Text> {
+  @expressions.filter_map(expression => if expression is :string(text) { text } else { none })
+}
+
 // The expressions directly inside this one that run in the same scope as it does.
 pub fn Expr.parts(self) -> List<ExprId> {
   match self {

@@ -33,7 +33,29 @@ fn Tracer.call_method(edit self, receiver: ObjectId, name: Str, invocation: Invo
   }
 
   files = if known.is_saving_method(name) { @files_named(invocation.argument(0)) } else { Set() }
-  @call_as_path(name, invocation).union(@call_foreign(invocation, files.union(only(receiver))))
+  queried = if name is "query" | "eval" { @queried(invocation) } else { Set() }
+  others = union_of([files, queried, only(receiver)])
+  @call_as_path(name, invocation).union(@call_foreign(invocation, others))
+}
+
+// Reads the variables that a pandas query names, as in `grade > @cutoff`. One that's put together
+// may have any of the script's strings in it.
+fn Tracer.queried(edit self, invocation: Invocation) -> Value {
+  keys = @keys_of(invocation.argument(0).union(invocation.keyword("expr")))
+  texts = if keys.has(none) { @script.strings() } else { keys.filter_map(key => key) }
+  var found = Value()
+  for name in texts.flat_map(text => names_after_at(text)) {
+    (some(variable), _) = @scopes.look_up(@script, name, @calls[@frame().call].scope) else continue
+    found.add_all(@read_variable(variable))
+  }
+
+  found
+}
+
+const name_enders = ascii_set_where(c => not (c.is_letter() or c.is_digit() or c == '_'))
+
+fn names_after_at(text: Str) -> List<Text> {
+  text.split('@').list()[1..].map(rest => rest.split_in(name_enders).first() else "")
 }
 
 // An unknown call, except that the functions among its arguments aren't run by later ones.

@@ -141,3 +141,8 @@ t = meter.weigh()
 import random, statistics
 random.seed(1)
 t = statistics.NormalDist().samples(1)
+
+# Only the first import loads the submodule.
+import xml.dom.minidom
+import xml
+t = xml.dom.minidom.parseString("<ore/>").toxml()

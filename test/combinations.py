@@ -133,6 +133,18 @@ def queries():
                         "'@ley_mín[%d]' % 0"])
 
 
+@family
+def submodules():
+    """One import loads a package's submodule, and another gives the name that it's reached by."""
+    return filled("$imports", "t = wsgiref.util.is_hop_by_hop('te')",
+                  imports=["$load\n$name", "$name\n$load"],
+                  load=["import wsgiref.util", "import wsgiref.util as util", "from wsgiref import util",
+                        "from wsgiref.util import FileWrapper", "from wsgiref.util import *",
+                        "def load():\n    import wsgiref.util\nload()",
+                        "import importlib\nimportlib.import_module('wsgiref.util')"],
+                  name=["import wsgiref", "import wsgiref.headers", "import wsgiref as web\nwsgiref = web"])
+
+
 def runs(source):
     """Python refuses some combinations."""
     lines = source.splitlines() + ["pass"]

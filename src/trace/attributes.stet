@@ -42,7 +42,10 @@ fn Tracer.load_attribute(edit self, owner: Value, spelling: Str) -> Value {
       :scalar | :text(_) | :ending(_) if known.path_method_of(name) is not none => @method(id, name)
       :text(_) | :ending(_) if name == "name" => @respelled(only(id))
       :scalar | :text(_) | :ending(_) | :cell => scalar()
-      :library(library) => @library_member("{library}.{name}")
+      :library(library) => {
+        @memory.rely_on_changes(@imports_of("{library}.{name}"))
+        @library_member("{library}.{name}")
+      }
       :opaque => @touch(id)
       :instance(class) if name == "__class__" => only(class)
       :function(_, _) if name == "__wrapped__" => @wrapped_functions().union(@memory.load(id, name))

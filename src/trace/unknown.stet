@@ -39,9 +39,27 @@ fn Tracer.library_data(edit self, name: Str) -> ObjectId {
   @library_state(name)
 }
 
-fn Tracer.run_import(edit self, each: Import) {
+// What each import of a submodule changes, and each use of it through its package relies on.
+fn Tracer.imports_of(edit self, module: Str) -> ObjectId { @memory.make(:cell, :library(module)) }
+
+fn Tracer.load_module(edit self, path: Str) {
   @inspect(only(@library_state("sys.path")))
   @rely_on_environment()
+  var module = path
+  while module.cut_last('.') is (package, some(_)) {
+    @memory.store(@imports_of(module), none, Set())
+    module = package
+  }
+}
+
+fn Tracer.run_import(edit self, each: Import) {
+  @load_module(each.path)
+
+  // In `from a import b`, b may be a module too.
+  if each.binds != each.path and known.behavior_of(each.binds) is :unknown | :forgetful {
+    @load_module(each.binds)
+  }
+
   value = @library_member(each.binds)
   variable = @scopes.variable_at[each.target]
 
@@ -55,19 +73,20 @@ fn Tracer.import_by_name(edit self, function: Str, invocation: Invocation) -> Va
   var found = Value()
   for name in @keys_of(invocation.argument(0)) {
     found.add_all(match name {
-      some(module) => @library_member(module)
+      some(module) => {
+        @load_module(module)
+        @library_member(module)
+      }
       none => @call_remembering(function, invocation)
     })
   }
 
-  @inspect(only(@library_state("sys.path")))
   found
 }
 
 // Any name at all may come from a `from module import *`.
 fn Tracer.run_import_all(edit self, module: Str) {
-  @inspect(only(@library_state("sys.path")))
-  @rely_on_environment()
+  @load_module(module)
   for name, variable in copy @scopes.all[module_scope].variables {
     if not known.is_builtin(name) {
       @maybe_write_variable(variable, @library_member("{module}.{name}"))

@@ -146,3 +146,9 @@ t = statistics.NormalDist().samples(1)
 import xml.dom.minidom
 import xml
 t = xml.dom.minidom.parseString("<ore/>").toxml()
+
+# What's printed can be read back.
+import contextlib
+with open("report.txt", "w") as report, contextlib.redirect_stdout(report):
+    print(5)
+t = open("report.txt").read()

@@ -145,6 +145,18 @@ def submodules():
                   name=["import wsgiref", "import wsgiref.headers", "import wsgiref as web\nwsgiref = web"])
 
 
+@family
+def redirected():
+    """What's sent to a standard stream goes wherever the script has pointed that."""
+    return filled("import contextlib, csv, io, json, pprint, sys", "$target",
+                  target=["out = io.StringIO()\n$redirect\nt = out.getvalue()",
+                          "out = open('wet.txt', 'w')\n$redirect\nout.close()\nt = open('wet.txt').read()"],
+                  redirect=["with contextlib.redirect_$stream(out):\n    $send", "sys.$stream = out\n$send"],
+                  send=["print(5)", "pprint.pprint(5)", "print(5, file=sys.$stream)", "print(5, file=None)",
+                        "sys.$stream.write('5')", "csv.writer(sys.$stream).writerow([5])", "json.dump(5, sys.$stream)"],
+                  stream=["stdout", "stderr"])
+
+
 def runs(source):
     """Python refuses some combinations."""
     lines = source.splitlines() + ["pass"]

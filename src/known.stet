@@ -57,6 +57,8 @@ pub table Behavior | names: Str {
   printing         | "builtins.print pprint.pprint"
   dumping          | "json.dump"
 
+  redirecting      | "contextlib.redirect_stdout contextlib.redirect_stderr"
+
   // It doesn't look inside its argument's items.
   measuring        | "builtins.len builtins.bool builtins.isinstance builtins.callable builtins.id"
 

@@ -235,6 +235,10 @@ pub fn Memory.load(edit self, id: ObjectId, key: Text?) -> Value {
   found
 }
 
+pub fn Memory.has_changes(self, id: ObjectId) -> Bool {
+  @objects[@root(id)].rest.history != no_fact
+}
+
 pub fn Memory.rely_on_changes(edit self, id: ObjectId) {
   @ledger.rely_on(@objects[@root(id)].rest.history)
 }

@@ -11,6 +11,8 @@ fn Tracer.call_library(edit self, name: Str, invocation: Invocation) -> Value {
     :unknown => @call_remembering(name, invocation)
     :configuring => @configure(name, invocation)
     :forgetful => @call_foreign(invocation, Set())
+    :computing if @is_redirected(name) =>
+      @call_stream_method(@library_state(name), name.cut_last('.').1 else name, invocation)
     :computing => @call_computing(name, invocation)
     :looking_up => @compute(invocation.all())
       .union(@mutable_part(invocation.all()))
@@ -21,8 +23,15 @@ fn Tracer.call_library(edit self, name: Str, invocation: Invocation) -> Value {
     :scanning => @scan(invocation)
     :printing if name == "pprint.pprint" and invocation.positional.size > 1 =>
       @print(invocation.all(), invocation.argument(1))
-    :printing =>
-      @print(invocation.all(), invocation.keyword("file").union(invocation.keyword("stream")))
+    :printing => {
+      file = invocation.keyword("file").union(invocation.keyword("stream"))
+      is_usual = file.is_empty() or file.has(scalar_id)
+      @print(invocation.all(), if is_usual { file.union(@library("sys.stdout")) } else { file })
+    }
+    :redirecting => {
+      stream = @library_state(name.replace("contextlib.redirect_", "sys."))
+      @call_unknown(invocation.all().union(only(stream)), origin)
+    }
     :dumping => {
       @inspect(@call_back(invocation.keyword("default"), @inspect(invocation.all())))
       @print(invocation.all(), invocation.argument(1).union(invocation.keyword("fp")))

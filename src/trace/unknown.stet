@@ -32,8 +32,15 @@ fn Tracer.as_data(edit self, value: Value) -> Value {
   found
 }
 
+// Whether this is a standard stream, or a part of one, that the script has pointed elsewhere.
+fn Tracer.is_redirected(edit self, name: Str) -> Bool {
+  (name.starts_with("sys.stdout") or name.starts_with("sys.stderr"))
+    and @memory.has_changes(@library_state(name))
+}
+
 fn Tracer.library_data(edit self, name: Str) -> ObjectId {
   @memory.count_work(20)
+  if @is_redirected(name) { return @library_state(name) }
   if known.behavior_of(name) is not :unknown { return scalar_id }
   @note_library_data(name)
   @library_state(name)

@@ -152,3 +152,18 @@ import contextlib
 with open("report.txt", "w") as report, contextlib.redirect_stdout(report):
     print(5)
 t = open("report.txt").read()
+
+# A known function runs the script's own code if it's given a class.
+import json
+class Pit:
+    def total(self):
+        return 5
+class Encoder(json.JSONEncoder):
+    def default(self, pit):
+        return pit.total()
+t = json.dumps(Pit(), cls=Encoder)
+
+import csv
+class Chilean:
+    delimiter = ";"
+t = list(csv.reader(["1;2"], dialect=Chilean))

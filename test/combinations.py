@@ -157,6 +157,23 @@ def redirected():
                   stream=["stdout", "stderr"])
 
 
+@family
+def own_objects():
+    """A reader or a writer is given one of the script's objects, in place of a file or as an option."""
+    return filled("import csv, io, json, pprint, tomllib", "t = []", "class Source$base:",
+                  "    delimiter = ';'", "    def read(self):", "        t.append(1)", "        return text",
+                  "    def write(self, text):", "        t.append(text)",
+                  "class Encoder(json.JSONEncoder):", "    def default(self, source):", "        return source.read()[0]",
+                  "text, out = b'[1]', io.StringIO()", "$call", "t.append(out.getvalue())",
+                  base=["", "(csv.excel)"],
+                  call=["json.load(Source())", "json.load(fp=Source())", "tomllib.load(Source())",
+                        "json.dump(5, Source())", "pprint.pprint(5, Source())", "csv.writer(Source()).writerow('ab')",
+                        "json.dumps([Source()], cls=Encoder)", "json.dump([Source()], out, cls=Encoder)",
+                        "json.dumps([Source()], default=Encoder().default)", "t += csv.reader(['1;2'], Source)",
+                        "t += csv.DictReader(['a;b', '1;2'], dialect=Source())", "csv.writer(out, Source).writerow('ab')",
+                        "csv.DictWriter(out, 'ab', dialect=Source()).writeheader()"])
+
+
 def runs(source):
     """Python refuses some combinations."""
     lines = source.splitlines() + ["pass"]

@@ -19,6 +19,8 @@ fn Tracer.call_library(edit self, name: Str, invocation: Invocation) -> Value {
       .union(invocation.all().filter(id => @looks_like_file(id)))
     :picking => @ranked(@items(invocation.all()), invocation).union(scalar())
     :summarizing => @compute(invocation.all().union(@items(invocation.all())))
+    :parsing | :dumping | :reading_rows | :writing_rows if @has_own_object(invocation) =>
+      @call_foreign(invocation, Set())
     :parsing => @parse(invocation)
     :scanning => @scan(invocation)
     :printing if name == "pprint.pprint" and invocation.positional.size > 1 =>
@@ -143,6 +145,16 @@ fn Tracer.call_library(edit self, name: Str, invocation: Invocation) -> Value {
     }
     :unchanging => first
   }
+}
+
+// Whether a call is given one of the script's classes or instances, and so may use any member of
+// it.
+fn Tracer.has_own_object(self, invocation: Invocation) -> Bool {
+  invocation.all().any(id => {
+    @memory.kind(id) is :class(_) | :instance(_)
+      or (@runs_script_code(id)
+        and @memory.callbacks(id).any(each => @memory.kind(each) is :class(_)))
+  })
 }
 
 fn Tracer.configure(edit self, name: Str, invocation: Invocation) -> Value {

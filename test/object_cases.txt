@@ -21,3 +21,11 @@ trips = []
 rows = vendor.same([]) + [trips]
 trips.append(1)
 t = len(rows[0])
+
+# A key may be a class's name.
+class North:
+    None
+tons = {}
+for pit in ["South", North.__name__]:
+    tons[pit] = 5
+t = tons.get("North")

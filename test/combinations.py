@@ -174,6 +174,17 @@ def own_objects():
                         "csv.DictWriter(out, 'ab', dialect=Source()).writeheader()"])
 
 
+@family
+def keys():
+    """A key that may be a known string, or may be worked out, reaches its entry either way."""
+    return filled("import collections, os", "from pathlib import Path", "class a:", "    'a'",
+                  "Row = collections.namedtuple('a', 'a', defaults=[1])", "tons = {}",
+                  "for key in ['b', $key]:", "    tons[key] = 5", "t = tons.get('a'), tons.get(Path('a'))",
+                  key=["a.__name__", "a.__qualname__", "a.__doc__", "a.__module__[3]", "a().__doc__",
+                       "type(a()).__name__", "Row.__name__", "*Row._fields", "*Row()._fields", "*Row._field_defaults",
+                       "'A'.lower()", "'' + 'a'", "*{'a': 1}", "os.getenv('PIT', 'a')", "Path('./a')", "Path('a/')"])
+
+
 def runs(source):
     """Python refuses some combinations."""
     lines = source.splitlines() + ["pass"]

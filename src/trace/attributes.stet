@@ -30,13 +30,18 @@ fn short_name(name: Str) -> Text {
 // `__dict__` and `__bases__` do. Its owner is then handed over to the rules for unknown code.
 fn exposes_workings(name: Str) -> Bool {
   if name is "mro" | "_make" | "_replace" | "_asdict" { return true }
-  is_special(name) and name is not "__name__" | "__qualname__" | "__module__" | "__doc__"
+  is_special(name) and not is_label(name)
+}
+
+// Whether Python itself gives a class this attribute, which only has strings that describe it.
+fn is_label(name: Str) -> Bool {
+  name is "__name__" | "__qualname__" | "__module__" | "__doc__" | "_fields" | "_field_defaults"
 }
 
 fn Tracer.load_attribute(edit self, owner: Value, spelling: Str) -> Value {
   name = short_name(spelling)
   @rely_on_descriptions(name)
-  var found = Value()
+  var found = if is_label(name) { scalar() } else { Value() }
   for id in @owners(owner) {
     found.add_all(match @memory.kind(id) {
       :scalar | :text(_) | :ending(_) if known.path_method_of(name) is not none => @method(id, name)

@@ -73,7 +73,8 @@ fn Tracer.call_library(edit self, name: Str, invocation: Invocation) -> Value {
       @inspect(invocation.all())
       is_whole =
         invocation.positional.size == 1 and first.all(id => @memory.kind(id).is_immutable())
-      if is_whole { first } else { @endings(invocation.last_argument()) }
+      if not is_whole { return @endings(invocation.last_argument()) }
+      if name == "pathlib.Path" { @as_paths(first) } else { first }
     }
     :probing => {
       @read_files(first)

@@ -16,6 +16,19 @@ fn Tracer.endings(edit self, value: Value) -> Value {
   found
 }
 
+// Spells these strings as `Path` does, to which `./a` and `a/` are both `a`.
+fn Tracer.as_paths(edit self, value: Value) -> Value {
+  var found = value.filter(id => @memory.kind(id) is not :text(_))
+  for id in value {
+    :text(text) = @memory.kind(id) else continue
+    parts = text.split('/').filter(part => part is not "" | ".").join("/")
+    path = if text.starts_with("/") { "/{parts}" } else if parts.is_empty() { "." } else { parts }
+    found.add(@memory.make(:text(path), :anywhere))
+  }
+
+  found
+}
+
 fn Tracer.file_ending(self, id: ObjectId) -> Text {
   (:text(name) | :ending(name)) = @memory.kind(id) else return ""
   (name.split_in(ascii_set("/\\")).last() else "").lower_ascii()

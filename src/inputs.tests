@@ -92,3 +92,14 @@ test "two names may be one file's only if they can end alike" {
     expect ore.may_be(Input { ..ore, name }) == is_possible
   }
 }
+
+test "a setting is an input even if it's only compared with None" {
+  expect listed("import settings\nx = 1 if settings.CUTOFF is None else 2")
+    == ["outside 2 settings.CUTOFF"]
+}
+
+test "pandas and numpy read the clock when they're asked for today" {
+  call = each("pandas.to_datetime", "pandas.Timestamp", "numpy.datetime64")
+  expect listed("import numpy, pandas\nx = {call}('{each("today", "now")}')")
+    == ["clock 2 {call}()"]
+}

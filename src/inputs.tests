@@ -103,3 +103,31 @@ test "pandas and numpy read the clock when they're asked for today" {
   expect listed("import numpy, pandas\nx = {call}('{each("today", "now")}')")
     == ["clock 2 {call}()"]
 }
+
+test "a setting is an input however it arrives, and whatever looks at it" {
+  setting = each("settings.CUTOFF", "CUTOFF", "[CUTOFF][0]", "(lambda a=CUTOFF: a)()")
+  look = each(
+    "$",
+    "$ is None",
+    "None is not $",
+    "$ == 1",
+    "not $",
+    "-$",
+    "1 in $",
+    "$ and 1",
+    "1 if $ else 2",
+    "type($)",
+    "isinstance($, int)",
+    "len($)",
+    "$[0]",
+    "[1][$]",
+    "[1][$:]",
+    "[1 for _ in $]",
+    `f"{$}"`,
+    `len({$, 1})`,
+    `len({$: 1, 1: 1})`,
+    "len(set([$, 1]))",
+  )
+  source = "import settings\nfrom settings import CUTOFF\nx = {look.replace("$", setting)}"
+  expect listed(source).has("outside 3 settings.CUTOFF")
+}

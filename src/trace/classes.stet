@@ -316,7 +316,8 @@ fn Tracer.wrap_member(edit self, wrapper: Wrapper, invocation: Invocation) -> Va
 // As `type(value)`. A builtin type is taken as a constant.
 fn Tracer.type_of(edit self, invocation: Invocation) -> Value {
   if invocation.positional.size != 1 { return @call_unknown(invocation.all(), invocation.origin) }
-  Set.of(@memory.roots(invocation.positional[0]).map(id => match @memory.kind(id) {
+  objects = @as_data(invocation.positional[0])
+  Set.of(objects.map(id => match @memory.kind(id) {
     :instance(class) => class
     :opaque => id
     else => scalar_id

@@ -27,7 +27,11 @@ fn Tracer.note_library_data(edit self, name: Str) {
 }
 
 fn Tracer.note_library_call(edit self, name: Str, invocation: Invocation) {
-  match known.source_of(name) {
+  is_for_today = known.state_of(name) is "pandas" | "numpy"
+    and invocation.all().any(id => @memory.kind(id) is :text("today" | "now"))
+
+  source: InputKind? = if is_for_today { :clock } else { known.source_of(name) }
+  match source {
     some(:environment) => @note_named(:environment, invocation.argument(0))
     some(kind) => @note(:input(kind, :whole("{name.trim_prefix("builtins.")}()")))
     none => if known.behavior_of(name) is :unknown | :changing_files | :moving_files

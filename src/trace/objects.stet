@@ -52,7 +52,7 @@ fn Tracer.contents(edit self, id: ObjectId) -> Value {
 // Reads the objects themselves, as `len` or `if` does, and not what's inside their items.
 fn Tracer.glance(edit self, value: Value) {
   for id in @as_data(value) {
-    inside = @contents(id)
+    inside = @as_data(@contents(id))  // A set's size turns on any input that's in it.
     if @memory.kind(id) is :iterator(:paired, _) { @glance(inside) }  // as in `len(totals.items())`
   }
 }
@@ -197,9 +197,9 @@ fn Tracer.runs_script_code(self, id: ObjectId) -> Bool {
 }
 
 fn Tracer.operate(edit self, operator: Str, given: [Value], origin: Origin) -> Value {
-  if operator == "Is" { return scalar() }
   var operands = List<Value>()
   for operand in given { operands.push(@as_data(operand)) }
+  if operator == "Is" { return scalar() }
   for operand in operands {
     if operator == "Not" { @glance(operand) } else { @inspect(operand) }
   }

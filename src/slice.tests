@@ -19,3 +19,9 @@ test "any line of a statement names it, and a line's last statement is the one m
   expect of(script, Figure { name: "a", line: 2 }).kept == Set.of([0])
   expect of(script, Figure { name: "b", line: 3 }).kept == Set.of([0, 2])
 }
+
+test "a figure can be named as the script spells it, and by a decorator's line" {
+  script = Python.parse("nº_viajes = 1\n@cache\ndef f(): pass\n")
+  expect of(script, Figure { name: "nº_viajes", line: 1 }).kept == Set.of([0])
+  expect of(script, Figure { name: "f", line: 2 }).step == 1
+}

@@ -25,3 +25,23 @@ test "a figure can be named as the script spells it, and by a decorator's line" 
   expect of(script, Figure { name: "nº_viajes", line: 1 }).kept == Set.of([0])
   expect of(script, Figure { name: "f", line: 2 }).step == 1
 }
+
+test "each line of each kind of statement names it" {
+  for (before, statement, after) in [
+    ("", "b = \\\n'''\n'''", ""),
+    ("", "@(\nf\n)\n\n@f\nasync def g(\n):", " pass"),
+    ("", "@f\nclass A(\n):", " pass"),
+    ("if a: pass\n", "elif (\na\n):", " pass"),
+    ("", "for b in (\na\n):", " pass"),
+    ("", "with (\nf as b\n):", " pass"),
+    ("try: f()\n", "except (\nE\n):", " pass"),
+    ("match a:\n", " case (\n1\n):", "  pass"),
+  ] {
+    script = Python.parse("a = 1\n{before}{statement}\n{after}")
+    first = 2 + before.count("\n")
+    last = first + statement.count("\n")
+    for line in first..=last {
+      expect script.steps[of(script, Figure { name: "a", line }).step].last_line == last
+    }
+  }
+}

@@ -1,4 +1,5 @@
 // Chooses the statements that can influence a figure.
+import unicode
 import ./inputs { Input }
 import ./needs { Fact, Rule }
 import ./scopes { Scopes }
@@ -76,14 +77,15 @@ pub fn of(
   claim if succeeds { keeps_header_of(script, result.step, result.kept) }
 
   // Of several statements on one line, the last has the line's final value.
-  step = script.steps.find_last_where(each => each.line <= figure.line <= each.last_line)
+  step = script.steps.find_last_where(each => each.first_line <= figure.line <= each.last_line)
     else fail BadFigure { figure, problem: :no_statement }
 
+  name = unicode.nfkc(figure.name)  // Python reads `nº` as `no`.
   found = scopes.of(script)
   traced = trace.of(
     script,
     found,
-    Question { name: figure.name, step, assumptions },
+    Question { name, step, assumptions },
     work_limit else trace.usual_work_limit(script),
   )
   match traced.outcome {

@@ -115,9 +115,10 @@ class Converter:
             children += self.block(getattr(node, field, []), index, part)
 
         spans = self.source.spans(node)
-        line, last_line = spans[-1][0][0], spans[-1][1][0]
+        first_line, line, last_line = spans[0][0][0], spans[-1][0][0], spans[-1][1][0]
         self.steps[index] = Step(
-            action, parent, Clause.else_if if self.source.is_elif(node) else clause, children, line, last_line,
+            action, parent, Clause.else_if if self.source.is_elif(node) else clause, children,
+            first_line, line, last_line,
             [self.source.between(*span) for span in spans], self.source.comments.get(last_line, ""))
         return index
 

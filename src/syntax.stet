@@ -18,6 +18,7 @@ pub data Step {
   parent: StepId?,
   clause: Clause,  // which part of the parent it's in
   children: List<StepId>,
+  first_line: Int,
   line: Int,           // after any decorators
   last_line: Int,      // where its own text ends, leaving out its children
   source: List<Text>,  // a logical line for each decorator, and then its own

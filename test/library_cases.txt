@@ -167,3 +167,8 @@ import csv
 class Chilean:
     delimiter = ";"
 t = list(csv.reader(["1;2"], dialect=Chilean))
+
+# A slice of a library's table is a list like any other.
+import calendar
+t = calendar.month_name[1:]
+t.append("Total")

@@ -147,3 +147,7 @@ test "pandas's query reads the variables that it names" {
   source = "cutoff = 0.25\ncut = 1  # drop\nore = load()\nx = ore.query('grade > @cutoff')"
   expect mistakes("x", source) == []
 }
+
+test "an array that numpy makes from a subscript can change" {
+  expect mistakes("x", "import numpy\nx = numpy.r_[1, 2]\nx[0] = 5") == []
+}

@@ -185,6 +185,18 @@ def keys():
                        "'A'.lower()", "'' + 'a'", "*{'a': 1}", "os.getenv('PIT', 'a')", "Path('./a')", "Path('a/')"])
 
 
+@family
+def new_lists():
+    """A list that comes from a known library, in a way that known_table.py doesn't try, can change."""
+    return filled("import calendar, collections, csv, operator, sys", "from pathlib import Path",
+                  "groups = collections.defaultdict(list)", "rows = $rows", "alias = rows", "$change", "t = rows, groups",
+                  rows=["calendar.month_name[1:]", "calendar.day_abbr[:5]", "calendar.mdays[1:]", "sys.path[:0]",
+                        "Path('a.csv').suffixes", "next(csv.DictReader(['1,2'], 'a', restkey='more'))['more']",
+                        "next(csv.DictReader(['1,2'], 'a', 'more'))['more']", "csv.DictReader(['a']).fieldnames",
+                        "operator.itemgetter('a')(groups)"],
+                  change=["alias.append('b')", "alias[0:1] = 'b'", "alias += 'b'"])
+
+
 def runs(source):
     """Python refuses some combinations."""
     lines = source.splitlines() + ["pass"]

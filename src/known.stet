@@ -7,6 +7,7 @@ pub table Behavior | names: Str {
   // It may change what it's given, and its library may remember the call.
   unknown          | """
     numpy.random numpy.seterr numpy.set_printoptions pandas.set_option pandas.reset_option
+    numpy.r_ numpy.c_ numpy.mgrid numpy.ogrid
     calendar.setfirstweekday calendar.mdays csv.register_dialect csv.unregister_dialect
     zoneinfo.reset_tzpath yaml.add_constructor yaml.add_multi_constructor yaml.add_representer
     yaml.add_implicit_resolver yaml.YAMLObject yaml.Loader yaml.SafeLoader yaml.FullLoader yaml.Dumper

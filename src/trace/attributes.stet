@@ -45,6 +45,8 @@ fn Tracer.load_attribute(edit self, owner: Value, spelling: Str) -> Value {
   for id in @owners(owner) {
     found.add_all(match @memory.kind(id) {
       :scalar | :text(_) | :ending(_) if known.path_method_of(name) is not none => @method(id, name)
+      :scalar | :text(_) | :ending(_) if name == "suffixes" =>
+        @new_object(:sequence, :statement(@current()), scalar())
       :text(_) | :ending(_) if name == "name" => @respelled(only(id))
       :scalar | :text(_) | :ending(_) | :cell => scalar()
       :library(library) => {

@@ -100,6 +100,9 @@ fn Tracer.call_library(edit self, name: Str, invocation: Invocation) -> Value {
       @move_file(first, invocation.argument(1), origin)
       @call_remembering(name, invocation)
     }
+    :reading_rows if invocation.keywords.has("restkey") or invocation.positional.size > 2 => {
+      @call_foreign(invocation, Set())  // A row may then hold a list.
+    }
     :reading_rows => @new_iterator(:parsed, invocation)
     :writing_rows => {
       @inspect(invocation.all())

@@ -110,6 +110,7 @@ fn Tracer.invoke(edit self, callee: Value, invocation: Invocation) -> Value {
 
       // As from `operator.itemgetter`, or `"{}".format` with no call.
       :scalar => {
+        @add_missing_keys(invocation.all())
         looped = @items(invocation.all().filter(each => @memory.kind(each).is_lazy()))
         @inspect(invocation.all().union(looped)).union(@plain_data(invocation.origin))
       }

@@ -162,7 +162,12 @@ fn Tracer.inherit_factories(edit self, heir: ObjectId, originals: Value) {
 }
 
 fn Tracer.load_slice(edit self, container: Value, origin: Origin) -> Value {
-  var found = Value()
+  // A known library's table, such as `calendar.month_name`, can't change, but a slice of it can.
+  is_table = container.any(id => {
+    @memory.kind(id) is :library(name) and known.behavior_of(name) is not :unknown
+  })
+
+  var found = if is_table { @new_object(:sequence, origin, scalar()) } else { Value() }
   for id in @as_data(container) {
     found.add_all(match @memory.kind(id) {
       :sequence | :tuple | :mapping | :instance(_) => @copy_of(only(id), origin)

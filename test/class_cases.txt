@@ -355,3 +355,11 @@ dry.rows = []
 vendor.same(dry).rows.append(1)
 setattr(dry, "unit", "t")
 t = dry.rows, dry.unit
+
+# A class's body sees the global if it skips its own assignment.
+rate = 2
+class Pit:
+    if False:
+        rate = 3
+    tons = rate
+t = Pit.tons

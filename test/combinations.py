@@ -197,6 +197,16 @@ def new_lists():
                   change=["alias.append('b')", "alias[0:1] = 'b'", "alias += 'b'"])
 
 
+@family
+def class_variables():
+    """In a class's body a name is its own variable if that has a value, and otherwise the global."""
+    return filled("rate = 2", "class Pit:", "    $assign", "    tons = rate", "t = Pit.tons",
+                  assign=["rate = 3", "rate: int", "rate += 1", "rate = 3\n    del rate", "$n and (rate := 3)",
+                          "if $n:\n        rate = 3", "for rate in range($n):\n        None",
+                          "try:\n        rate = 1 / $n\n    except ZeroDivisionError:\n        None"],
+                  n=["0", "1"])
+
+
 def runs(source):
     """Python refuses some combinations."""
     lines = source.splitlines() + ["pass"]

@@ -110,8 +110,6 @@ fn Tracer.run_simple(edit self, id: StepId) {
     }
     :delete(targets) => for target in targets { @delete(target) }
     :annotate(target, annotation, source) => {
-      // Python works the annotation out last, but `date: date = None` reads badly with no import.
-      _ = @evaluate(annotation)
       if source is some(given) { @assign(target, @evaluate(given)) }
       _ = @evaluate(annotation)
     }

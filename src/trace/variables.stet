@@ -87,14 +87,14 @@ fn Tracer.read_variable(edit self, id: VariableId) -> Value {
     and (not @scopes.is_reflective or @scopes.all[variable.scope].kind is :class)
   if is_in_frame and @frame_of(@owner_of(id)) is some(at) {
     binding = @frames[at].state.variables[variable.position]
+    @memory.ledger.rely_on(binding.source)
 
-    // A class's body sees the global of the same name until it assigns its own.
-    if binding.source == no_fact and @scopes.all[variable.scope].kind is :class {
-      global = @scopes.all[module_scope].variables.get(variable.name) else return Set()
-      return @read_variable(global)
+    // A class's body sees the global of the same name whenever its own has no value.
+    if @scopes.all[variable.scope].kind is :class
+        and @scopes.all[module_scope].variables.get(variable.name) is some(global) {
+      return binding.holds.union(@read_variable(global))
     }
 
-    @memory.ledger.rely_on(binding.source)
     return binding.holds
   }
 

@@ -363,3 +363,10 @@ class Pit:
         rate = 3
     tons = rate
 t = Pit.tons
+
+# `dataclass` reads the annotations even when it isn't written as a decorator.
+from dataclasses import dataclass
+class Shift:
+    tons: int
+Shift = dataclass(Shift)
+t = Shift(5).tons

@@ -207,6 +207,15 @@ def class_variables():
                   n=["0", "1"])
 
 
+@family
+def records():
+    """A dataclass has its fields however it's made one."""
+    return filled("from dataclasses import dataclass", "def tabulate(kind):", "    return dataclass(kind)",
+                  "$define", "t = []", "Shift(t).loads.append(5)",
+                  define=["@$maker\n$shift", "$shift\nShift = $maker(Shift)", "$shift\n$maker(Shift)"],
+                  maker=["dataclass", "dataclass(order=True)", "tabulate"], shift=["class Shift:\n    loads: list"])
+
+
 def runs(source):
     """Python refuses some combinations."""
     lines = source.splitlines() + ["pass"]

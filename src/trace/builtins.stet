@@ -120,7 +120,7 @@ fn Tracer.call_library(edit self, name: Str, invocation: Invocation) -> Value {
       scalar()
     }
     :recording => {
-      @records.add_all(first)
+      for class in first { @make_record(class) }
       if first.is_empty() { @library(name) } else { first }  // As in `@dataclass(frozen=True)`.
     }
     :naming_fields => {

@@ -42,12 +42,7 @@ fn Tracer.run_class(edit self, id: StepId, run: Fact) {
     @records.add(class)
   }
 
-  // A record's fields are its constructor's parameters.
-  if not given.is_empty() or not decorators.is_empty() {
-    for child in @script.steps[id].children {
-      if @script.steps[child].action is :annotate(_, _, _) { @memory.ledger.need(id, child) }
-    }
-  }
+  if not given.is_empty() or not decorators.is_empty() { @tie_fields(id) }
 
   members = @run_class_body(id, run)
   var is_plain = not @reshapes_classes
@@ -86,6 +81,22 @@ fn Tracer.run_class(edit self, id: StepId, run: Fact) {
   }
 
   @assign(target, @decorate(value, decorators, wrappers))
+}
+
+// A record's fields are its constructor's parameters.
+fn Tracer.tie_fields(edit self, class: StepId) {
+  for child in @script.steps[class].children {
+    if @script.steps[child].action is :annotate(_, _, _) { @memory.ledger.need(class, child) }
+  }
+}
+
+// As `dataclass` does, which gives the class a constructor.
+fn Tracer.make_record(edit self, class: ObjectId) {
+  @records.add(class)
+  if @memory.kind(class) is :class(some(step)) {
+    @tie_fields(step)
+    @memory.store(class, "__init__", Set())
+  }
 }
 
 // Whether a base or a metaclass may run some code for each class that's made from it.

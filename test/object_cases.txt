@@ -29,3 +29,10 @@ tons = {}
 for pit in ["South", North.__name__]:
     tons[pit] = 5
 t = tons.get("North")
+
+# A keyword doesn't go to a parameter that's before the `/`.
+def count(seen=[], /, **others):
+    seen.append(1)
+    return len(seen)
+count(seen=2)
+t = count()

@@ -216,6 +216,15 @@ def records():
                   maker=["dataclass", "dataclass(order=True)", "tabulate"], shift=["class Shift:\n    loads: list"])
 
 
+@family
+def arguments():
+    """Each argument or default reaches the parameter that Python gives it to."""
+    return filled("t = []", "def add($parameters):", "    $target.append(5)", "add($given)",
+                  parameters=["a=t, b=[], *more, **named", "a=t, /, b=[], *more, **named", "a=[], *more, b=t, **named"],
+                  given=["", "t", "[], t", "[], [], t", "a=[]", "b=t", "c=t", "*[[], t]", "**{'a': []}", "[], **{'b': t}"],
+                  target=["a", "b", "[*more, *named.values(), []][0]"])
+
+
 def runs(source):
     """Python refuses some combinations."""
     lines = source.splitlines() + ["pass"]

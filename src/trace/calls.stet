@@ -250,10 +250,17 @@ fn Tracer.pass_arguments(
           @memory.load(function, position_key(position))
         }
 
-        by_name else fallback.union(invocation.spread)
+        // The keyword goes to `**others` instead if this parameter is before a `/`.
+        is_sure = signature.parameters.all(each => each.kind is not :other_keywords)
+        if by_name is some(given) and is_sure {
+          given
+        } else {
+          fallback.union(invocation.spread).union(by_name else Set())
+        }
       }
       :other_positional => {
-        others = invocation.positional.last_items(max(invocation.positional.size - position, 0))
+        taken = signature.parameters.count(each => each.kind is :positional)
+        others = invocation.positional.last_items(max(invocation.positional.size - taken, 0))
         @new_object(:tuple, origin, union_of(others).union(invocation.spread))
       }
       :other_keywords => @new_object(

@@ -36,7 +36,7 @@ NEVER_CALLED = """
 """.split()
 
 # The program assumes the worst of these rows, or they can't be called here.
-SKIPPED_ROWS = "unknown configuring changing_files moving_files exiting reflecting prompting".split()
+SKIPPED_ROWS = "unknown configuring changing_files moving_files archiving importing exiting reflecting prompting".split()
 
 # What a call may be given. Each of these can show that it was changed, used up or called.
 WATCHED = {

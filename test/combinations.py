@@ -213,7 +213,8 @@ def records():
     return filled("from dataclasses import dataclass", "def tabulate(kind):", "    return dataclass(kind)",
                   "$define", "t = []", "Shift(t).loads.append(5)",
                   define=["@$maker\n$shift", "$shift\nShift = $maker(Shift)", "$shift\n$maker(Shift)"],
-                  maker=["dataclass", "dataclass(order=True)", "tabulate"], shift=["class Shift:\n    loads: list"])
+                  maker=["dataclass", "dataclass(order=True)", "tabulate"],
+                  shift=["class Shift:\n    loads: list", "class Shift:\n    loads: list\n    __hash__ = None"])
 
 
 @family

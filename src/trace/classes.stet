@@ -93,7 +93,10 @@ fn Tracer.tie_fields(edit self, class: StepId) {
 // As `dataclass` does, which gives the class a constructor.
 fn Tracer.make_record(edit self, class: ObjectId) {
   @records.add(class)
-  if @memory.kind(class) is :class(some(step)) {
+
+  // A class that's been handed over to the rules for unknown code is its opaque object's callback.
+  for each in @memory.callbacks(class).union(only(class)) {
+    :class(some(step)) = @memory.kind(each) else continue
     @tie_fields(step)
     @memory.store(class, "__init__", Set())
   }

@@ -35,8 +35,8 @@ fn Tracer.file_ending(self, id: ObjectId) -> Text {
 }
 
 fn Tracer.looks_like_file(self, id: ObjectId) -> Bool {
-  ending = @file_ending(id)
-  (_, some(extension)) = ending.cut_last('.') else return false
+  (:text(name) | :ending(name)) = @memory.kind(id) else return false
+  (_, some(extension)) = name.cut_last('.') else return false
   extension.get(0) is some(first)
     and first.is_letter()
     and extension.bytes.all(b => b.is_letter() or b.is_digit())

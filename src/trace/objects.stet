@@ -205,8 +205,10 @@ fn Tracer.operate(edit self, operator: Str, given: [Value], origin: Origin) -> V
   var operands = List<Value>()
   for operand in given { operands.push(@as_data(operand)) }
   if operator == "Is" { return scalar() }
+
+  var reached = List<Value>()
   for operand in operands {
-    if operator == "Not" { @glance(operand) } else { @inspect(operand) }
+    if operator == "Not" { @glance(operand) } else { reached.push(@inspect(operand)) }
   }
 
   // `a in b` uses an iterator up.
@@ -220,7 +222,7 @@ fn Tracer.operate(edit self, operator: Str, given: [Value], origin: Origin) -> V
   var found = if operator is "Add" | "Div" {
     @endings(operands[operands.size - 1])
   } else if operator is "Mod" | "Format" {
-    @respelled(@inspect(all))
+    @respelled(union_of(reached))
   } else {
     scalar()
   }

@@ -1,6 +1,24 @@
 # Notes
 
 ## Open questions about the spec
+- **Should these be followed too?** Each can give a wrong figure with no warning. Following the first
+  three would keep nearly every earlier library call for every figure.
+  - Two libraries that share state, as in `config.RATE = 2` and then `calc.run()`, or `random.seed(1)`
+    and then `plant.simulate()`. It does know `load_dotenv()`, and the seed behind `sample`.
+  - A library that changes an object without being given it again. After `meter = plant.Meter()`,
+    `plant.set_rate(3)` is kept for `meter.read()`, but `plant.set_rate(args.rate)` and
+    `old = plant.set_rate(3)` aren't.
+  - A file that only unknown code opens, if no extension is seen in its name, as in
+    `plant.load(sys.argv[1])` or a name from JSON or `split`. The file isn't listed, and an earlier
+    write to it is left out. So is the writing of a module that's then imported.
+  - A log, a log's handler or recorded warnings that are read back, or what unknown code prints.
+    Following them would keep every logging call for such a figure.
+  - Code that runs by itself: `__del__`, a thread or a signal handler between statements, and the
+    closing of a file that a list or an attribute lets go of.
+  - A library that reaches into the script, other than by pandas's `@name`, a name that's put into
+    `builtins`, and a figure that reads the script's own source, line numbers or stack.
+  - `a += b` using b up, or `a - b` sharing a set's items, where both come from unknown code.
+    Following them would tie together all the columns in a formula.
 - **Is the figure the value before its line, or after?** After. For a line that opens a block, it's
   the value once that header has run, and before the block does.
 - **Does a library remember things between calls?** The spec only speaks of the objects that an
@@ -24,7 +42,7 @@
 6. A step is shown as shared exactly when both figures need it.
 7. My script is never run and never changed.
 8. Every file that the shortened script reads is in the list of inputs, unless only unknown code
-   opens it, and the script doesn't spell out its extension.
+   opens it, and no extension is seen in its name.
 
 ## Other rules
 - A figure in a loop or a helper means all the values that it has there. One that's a list or another
@@ -62,9 +80,7 @@
 - `eval`, `exec`, `globals()` and `locals()` are taken to use every variable in sight.
 - A script with too many chains of calls is traced more coarsely, keeps more, and says so.
 - Syntax that's newer than Python 3.11 is refused.
-- It doesn't see a library change an object from an earlier call without being given it again, two
-  libraries share state such as a database, or a library reach into the script by itself.
-- Nor does it see output that's captured by redirecting `sys.stdout`, a log or its settings being read
-  back, or a thread or a signal handler that runs between statements.
-- Nor a file that's closed only because a list or an attribute lets go of it, a `__del__` that runs
-  when an object is dropped, or a figure that reads the script's own source, line numbers or stack.
+- A library's call that's given only numbers and strings, and whose result isn't used, may change any
+  object that the library has had. That includes `utils.log("done")`, unless `--read-only` names it.
+- Once the script redirects `sys.stdout` or `sys.stderr`, what it prints there is followed.
+- A figure's name is read as Python reads it, so `nº` and `no` are one variable.

@@ -32,16 +32,20 @@ With a second figure, it lists the steps and inputs that they share, and then ea
 
     out/wherefrom example/report.py copper:43 waste:43
 
+Where the script works a file's name out, only its ending is known, as in `...trips.csv`. If the other
+figure could have the same file, it's listed as one that "may or may not be shared".
+
 | Option | |
 |-|-|
 | `-o FILE` | Writes to FILE. |
 | `--no-checks` | Leaves out what only decides whether the script gets as far as the figure, such as an `assert` or an `if bad: sys.exit()`. It helps most when all the work is inside one `try`. |
-| `--read-only NAME` | Trusts that unknown calls of NAME, such as `head` or `plant.show`, change nothing. The output lists the calls that were assumed to. It can be repeated. |
+| `--read-only NAME` | Trusts that unknown calls of NAME, such as `head` or `plant.show`, change nothing. A shortened script's heading lists the calls that were assumed to change something. It can be repeated. |
 
 It exits with 1 if the script isn't valid Python or has no such figure, 2 for a bad command line or a
 file that can't be read, and 3 if the output couldn't be written.
 
-When in doubt it keeps a statement. [NOTES.md](NOTES.md) says what it assumes and what it can't see.
+When in doubt it keeps a statement. But it can't see everything that libraries do out of sight, and
+gives no warning of that. [NOTES.md](NOTES.md) starts with those cases, and says what it assumes.
 
 ## How sure it is
 **Proved**
@@ -55,7 +59,7 @@ When in doubt it keeps a statement. [NOTES.md](NOTES.md) says what it assumes an
 - Every input from outside that was found behind the figure is in its list. Finding the inputs, and
   printing the list, are only tested.
 - A step is sorted as shared exactly when it's kept for both figures, and an input when it's listed
-  for both. Printing the lists is only tested.
+  for both under the same full name. Which others may be shared, and printing the lists, are only tested.
 
 **Checked on every run**
 - Python compiles the shortened script before it's written.
@@ -76,7 +80,9 @@ scripts in test/ run an original and its shortened form in Python, and compare t
 | two_figures.py | That the lists for two random figures agree with their two shortened scripts. |
 | options.py | That `--no-checks` loses no value, and that a truthful `--read-only` changes none. |
 | known_table.py | The table in src/known.stet. It calls about 1,200 functions and 600 methods, and writes a script for each effect that it sees. |
-| cases.py | The small scripts in test/*_cases.txt, on classes, docstrings, files and libraries' settings. |
+| cases.py | The small scripts in test/*_cases.txt, on objects, classes, docstrings, files and libraries' settings. |
+| combinations.py | Families of small scripts, such as each spelling of a file's name with each reader and writer. |
+| shared_files.py | That what's said of two figures' files agrees with the files that Python opens. |
 
 The first six take a first seed and a count, for a longer search:
 
@@ -85,7 +91,8 @@ The first six take a first seed and a count, for a longer search:
 
 known_table.py only sees what a call does with up to three simple arguments, and a setting only if
 another call of the same module shows it. It doesn't call logging, or anything that runs a program or
-ends one. The entries for pandas, numpy, scipy, openpyxl, xlrd and yaml have never been run.
+ends one. The entries for pandas, numpy, scipy, openpyxl, xlrd and yaml aren't run by any test.
+pandas's `query` is tried on a stand-in.
 
 test/large.py times long and tangled scripts. A plain 2,000-line report takes under a second.
 

@@ -151,3 +151,17 @@ test "pandas's query reads the variables that it names" {
 test "an array that numpy makes from a subscript can change" {
   expect mistakes("x", "import numpy\nx = numpy.r_[1, 2]\nx[0] = 5") == []
 }
+
+test "finishing a chart doesn't change what was plotted" {
+  expect mistakes(
+    "x",
+    """
+      import matplotlib.pyplot as plt
+      ore = load()
+      plt.plot(ore)
+      plt.title("Ore")  # drop
+      plt.savefig("ore.png")  # drop
+      x = ore.sum()
+      """,
+  ) == []
+}

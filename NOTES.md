@@ -81,6 +81,7 @@
 - A script with too many chains of calls is traced more coarsely, keeps more, and says so.
 - Syntax that's newer than Python 3.11 is refused.
 - A library's call that's given only numbers and strings, and whose result isn't used, may change any
-  object that the library has had. That includes `utils.log("done")`, unless `--read-only` names it.
+  object that the library has had. That includes `utils.log("done")`, unless `--read-only` names it,
+  but not matplotlib's or seaborn's calls.
 - Once the script redirects `sys.stdout` or `sys.stderr`, what it prints there is followed.
 - A figure's name is read as Python reads it, so `nº` and `no` are one variable.

@@ -247,8 +247,11 @@ pub fn is_saving_method(name: Str) -> Bool {
   name is "save" | "to_csv" | "to_excel" | "to_json" | "to_parquet" | "to_pickle"
 }
 
+// Whether a library's settings only affect its charts.
+pub fn only_draws(name: Str) -> Bool { state_of(name) is "matplotlib" | "seaborn" }
+
 // The library whose random numbers an unknown method with such a name may draw.
-pub table drawn_by(method: Str) -> Str? {
+pub table random_source_of(method: Str) -> Str? {
   "sample" or "rvs" => "numpy.random"
   "samples"         => "random"
   _                 => none

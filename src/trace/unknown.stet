@@ -257,7 +257,8 @@ fn Tracer.call_remembering(edit self, name: Str, invocation: Invocation) -> Valu
   earlier = @inspect(only(state))
 
   // A call that's given nothing to change, and whose result isn't used, is there to set something.
-  if not invocation.is_result_used and @mutable_part(invocation.all()).is_empty() {
+  is_setting = not invocation.is_result_used and @mutable_part(invocation.all()).is_empty()
+  if is_setting and not known.only_draws(name) {
     for id in earlier.filter(each => @memory.kind(each) is :opaque) { @use_up(id) }
   }
 

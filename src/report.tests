@@ -1,0 +1,117 @@
+import ./trace/trace { Assumptions }
+
+// All that's printed for `t` on a script's last line.
+fn printed(source: Str, read_only: List<Text> = []) -> Text {
+  script = Python.parse(source)
+  figure = slice.Figure { name: "t", line: source.lines().size }
+  shortened(script, "report.py", slice.of(script, figure, Assumptions { read_only }))
+}
+
+test "a value that's set in one library is kept for another" {
+  source = """
+    import config
+    import calc
+    config.RATE = 2
+    waste = 7 * 3
+    t = calc.run(100)
+    """
+
+  expect printed(source) == """
+    # Where t comes from
+    #
+    # Its value after line 5 of report.py needs 4 of the 5 statements.
+    #
+    # Inputs:
+    #   from elsewhere   line 5  calc.run()
+    #   fixed in script  line 3  config.RATE = 2
+
+    import config  # line 1
+    import calc  # line 2
+    config.RATE = 2  # line 3
+    t = calc.run(100)  # line 5 <- t
+
+    """
+}
+
+test "a call that loads settings is kept with its file, but not one whose result is used" {
+  source = """
+    import config
+    import calc
+    import fuel
+    config.load("site.ini")
+    diesel = fuel.load("diesel.csv")
+    t = calc.run(100)
+    """
+
+  expect printed(source) == """
+    # Where t comes from
+    #
+    # Its value after line 6 of report.py needs 4 of the 6 statements.
+    #
+    # Inputs:
+    #   file            line 4  site.ini
+    #   from elsewhere  line 6  calc.run()
+    #
+    # Unknown calls, assumed to change what they receive:
+    #   line 4  config.load
+
+    import config  # line 1
+    import calc  # line 2
+    config.load("site.ini")  # line 4
+    t = calc.run(100)  # line 6 <- t
+
+    """
+}
+
+test "a read-only call and a chart's option aren't settings" {
+  source = """
+    import utils
+    import calc
+    import matplotlib.pyplot as plt
+    utils.log("start")
+    plt.rcParams["font.size"] = 9
+    t = calc.run(100)
+    """
+
+  expect printed(source, read_only: ["utils.log"]) == """
+    # Where t comes from
+    #
+    # Its value after line 6 of report.py needs 2 of the 6 statements.
+    #
+    # Inputs:
+    #   from elsewhere  line 6  calc.run()
+
+    import calc  # line 2
+    t = calc.run(100)  # line 6 <- t
+
+    """
+}
+
+test "a figure that only uses familiar libraries keeps no setting" {
+  source = """
+    import config
+    import utils
+    import pandas as pd
+    config.RATE = 2
+    utils.log("start")
+    trips = pd.read_csv("trips.csv")
+    t = trips["wet_t"].sum()
+    """
+
+  expect printed(source) == """
+    # Where t comes from
+    #
+    # Its value after line 7 of report.py needs 3 of the 7 statements.
+    #
+    # Inputs:
+    #   file  line 6  trips.csv
+    #
+    # Unknown calls, assumed to change what they receive:
+    #   line 7  (...).sum
+
+    import pandas as pd  # line 3
+    trips = pd.read_csv("trips.csv")  # line 6
+    t = trips["wet_t"].sum()  # line 7 <- t
+
+    """
+}

@@ -5,6 +5,7 @@ A script is a list of lines, and a figure is a variable just after lines[at].
 import ast
 import collections
 import contextlib
+import importlib.util
 import io
 import itertools
 import multiprocessing
@@ -16,7 +17,6 @@ import subprocess
 import sys
 import tempfile
 import traceback
-import types
 
 # Code that the program knows nothing about.
 VENDOR = """
@@ -45,6 +45,46 @@ class Meter:
         return eval(expr.replace("@", ""), caller.f_globals, caller.f_locals)
     eval = query
 """
+
+# Two more, of which one has the settings and the other does the sums.
+CONFIG = """
+class Site:
+    rate = 1
+    def set(self, n): self.rate = n
+RATE, RATES, SITE, SITES, PITS = 1, {"a": 1}, Site(), {"north": Site()}, [Site()]
+def set_rate(n): globals().update(RATE=n)
+def configure(options): set_rate(options["rate"])
+def load(name): set_rate(len(open(name).read()))
+async def fetch(n): set_rate(n)
+def total():
+    return globals().get("RATE", 0) + sum(RATES.values()) + sum(each.rate for each in [SITE, *SITES.values(), *PITS])
+"""
+CALC = """
+import config
+AT_IMPORT = config.total()
+def __getattr__(name):
+    if name == "LIVE": return config.total()
+    raise AttributeError(name)
+def run(n): return n * config.total()
+class Totals:
+    def __getitem__(self, n): return run(n)
+TOTALS = Totals()
+"""
+
+
+class Libraries:
+    """Runs each library's code when it's first imported."""
+    sources = {"vendor": VENDOR, "config": CONFIG, "calc": CALC}
+
+    def find_spec(self, name, path, target=None):
+        return importlib.util.spec_from_loader(name, self) if name in self.sources else None
+
+    def create_module(self, spec):
+        return None
+
+    def exec_module(self, module):
+        exec(self.sources[module.__name__], vars(module))
+
 
 # These are in the folder when a script starts.
 FILES = {"ore.csv": "1,2\n3,4\n", "more.csv": "5\n", "wet.txt": "66", "dry.txt": "777", "spare.txt": "8888"}
@@ -121,8 +161,7 @@ def run_here(lines, at, name):
     indent = re.match(" *", lines[at]).group()
     source = "\n".join(lines[:at + 1] + [f"{indent}record({name})"] + lines[at + 1:])
     values, errors, files_read = [], [], set()
-    sys.modules["vendor"] = types.ModuleType("vendor")
-    exec(VENDOR, vars(sys.modules["vendor"]))
+    sys.meta_path.insert(0, Libraries())
 
     def watch(frame, event, details):
         if event == "exception" and frame.f_code.co_filename == "script":

@@ -1,0 +1,103 @@
+#!/usr/bin/env python3
+"""Has Python judge what's kept of the settings of unfamiliar libraries.
+
+    settings.py [FIRST_SEED COUNT]
+"""
+import random
+import sys
+
+sys.dont_write_bytecode = True
+from combinations import filled
+from harness import check_cases, check_values, in_parallel, kept_lines, run, seeds, shorten, showing
+from random_scripts import Topic, random_figures, random_script
+
+START = "import asyncio, copy, functools, importlib, operator, config, vendor"
+SETTINGS = [
+    # An attribute or an item is assigned or deleted.
+    "config.RATE = 2", "config.RATE += 1", "config.RATE: int = 2", "a, config.RATE = 1, 2", "del config.RATE",
+    "for config.RATE in [2]:\n    None", "config.SITE.rate = 2", "config.RATES['a'] = 2", "del config.RATES['a']",
+    "config.PITS[:] = []", "setattr(config, 'RATE', 2)", "delattr(config, 'RATE')", "vars(config)['RATE'] = 2",
+    "config.__dict__['RATE'] = 2", "operator.setitem(config.RATES, 'a', 2)", "operator.delitem(config.RATES, 'a')",
+    "importlib.import_module('config').RATE = 2", "importlib.import_module('CONFIG'.lower()).RATE = 2",
+    "from config import RATES\nRATES['a'] = 2", "def put(rates):\n    rates['a'] = 2\nput(config.RATES)",
+
+    # A function or a method is called, and its result isn't used.
+    "config.set_rate(2)", "config.set_rate(len([1, 2]))", "config.configure({'rate': 2})", "config.load('wet.txt')",
+    "config.RATES.update(a=2)", "config.SITE.set(2)", "from config import set_rate as put\nput(2)",
+    "from config import *\nset_rate(2)", "def setup():\n    config.set_rate(2)\nsetup()",
+    "1 and config.set_rate(2)", "config.set_rate(2) if 1 else None", "config.set_rate(2), None",
+    "[config.set_rate(n) for n in [2]]", "async def setup():\n    await config.fetch(2)\nasyncio.run(setup())",
+    "getattr(config, 'set_rate')(2)", "functools.partial(config.set_rate, 2)()",
+    "for each in [config.SITE, config.Site, config.PITS, config.RATES, config.SITES][:1]:\n    each.set(2)",
+]
+
+# The same is done to a part of a library's data, however the script came by that.
+PART_SETTINGS = filled(
+    "$reach", reach=[
+        "site = config.SITES['north']\n$set", "site = config.SITES.get('north')\n$set", "site, = config.PITS\n$set",
+        "for site in config.PITS[:1]:\n    $set", "for _, site in config.SITES.items():\n    $set",
+        "site = list(config.SITES.values())[0]\n$set", "site = (config.PITS + [])[0]\n$set",
+        "pits = config.PITS\npits += []\nsite = pits[0]\n$set", "site = copy.copy(config.PITS)[0]\n$set",
+        "site = getattr(config, 'SITES').get('north')\n$set", "held = [config.SITE]\nn = vendor.same(held)\nsite = held[0]\n$set"],
+    set=["site.rate = 2", "site.set(2)"])
+
+USES = [
+    "import calc\n$set\nt = calc.run(100)", "from calc import run\n$set\nt = run(100)",
+    "from calc import *\n$set\nt = run(100)", "import calc\n$set\nt = calc.LIVE",
+    "from calc import TOTALS\n$set\nt = TOTALS[1]", "from calc import run\n$set\nt = list(map(run, [1]))",
+    "from calc import run\n$set\nt = functools.partial(run, 1)()", "$set\nfrom calc import AT_IMPORT as t",
+    "$set\nimport calc\nt = calc.AT_IMPORT", "$set\nt = importlib.import_module('calc').AT_IMPORT",
+    "$set\nt = importlib.import_module('CALC'.lower()).AT_IMPORT",
+    "import calc\ndef work():\n    return calc.run(1)\n$set\nt = work()",
+    "import calc\nruns = (calc.run(n) for n in [1])\n$set\nt = list(runs)",
+    "import calc\nfor _ in 'ab':\n    t = calc.run(1)\n    $set",
+]
+
+# Each pair is what's around a setting, and the setting.
+PAIRS = ([(USES[0], setting) for setting in SETTINGS + PART_SETTINGS]
+         + [(use, setting) for use in USES for setting in ["config.RATE = 2", "config.configure({'rate': 2})"]])
+
+
+def script_of(use, setting):
+    return f"{START}\n{use.replace('$set', setting)}"
+
+
+def has_effect(pair):
+    scripts = [script_of(pair[0], setting).splitlines() + ["pass"] for setting in (pair[1], "None")]
+    with_it, without = (run(lines, len(lines) - 1, "t").values for lines in scripts)
+    return with_it != without
+
+
+SETTING_AND_SUMS = Topic(
+    prelude=["import config", "import calc", "site = config.SITE"],
+    expressions={"I": ["calc.run($I) % 11", "calc.LIVE % 11", "calc.TOTALS[$I] % 11"]},
+    statements=["config.RATE = $I", "config.RATES[$K] = $I", "config.set_rate(len($L))", "config.RATES.update($D)",
+                "config.configure({'rate': $I})", "site = config.PITS[0]", "site = config.SITES.get('north')",
+                "site.rate = $I", "site.set($I)", "@I = calc.run($I) % 11", "@L.append(calc.run(1))"])
+
+
+def check_random(seed):
+    rng = random.Random(f"settings {seed}")
+    lines = random_script(rng, SETTING_AND_SUMS)
+    with showing(f"seed {seed}", "\n".join(lines)):
+        for at, name, original in list(random_figures(rng, lines))[:3]:
+            check_values(original, shorten(lines, at, name), name)
+
+
+def check_part_of_python():
+    """No module of Python's own sees a setting, or makes one."""
+    modules = sorted(sys.stdlib_module_names - {"__future__"})
+    imports, calls = [f"import {each}" for each in modules], [f"{each}.work()" for each in modules]
+    lines = ["import config", "config.RATE = 2", *imports, f"t = [{', '.join(calls)}]"]
+    assert not kept_lines(shorten(lines, len(lines) - 1, "t")) & {1, 2}, "a part of Python sees a setting"
+    for_calc, for_numpy = (kept_lines(shorten([*imports, *calls, f"import {library}", f"t = {library}.sum(1)"],
+                                              2 * len(modules) + 1, "t")) for library in ("calc", "numpy"))
+    assert for_calc == for_numpy, "a part of Python makes a setting"
+
+
+if __name__ == "__main__":
+    check_part_of_python()
+    idle = [pair for pair, matters in zip(PAIRS, in_parallel(has_effect, PAIRS)) if not matters]
+    assert not idle, f"these settings don't change the figure: {idle}"
+    check_cases([script_of(*pair) for pair in PAIRS])
+    print(f"{len(in_parallel(check_random, seeds(60)))} random scripts kept their values")

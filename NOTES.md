@@ -3,8 +3,7 @@
 ## Open questions about the spec
 - **Should these be followed too?** Each can give a wrong figure with no warning. Following the first
   three would keep nearly every earlier library call for every figure.
-  - Two libraries that share state, as in `config.RATE = 2` and then `calc.run()`, or `random.seed(1)`
-    and then `plant.simulate()`. It does know `load_dotenv()`, and the seed behind `sample`.
+  - `random.seed(1)` and then `plant.simulate()`. It does know the seed behind `sample`.
   - A library that changes an object without being given it again. After `meter = plant.Meter()`,
     `plant.set_rate(3)` is kept for `meter.read()`, but `plant.set_rate(args.rate)` and
     `old = plant.set_rate(3)` aren't.
@@ -43,6 +42,9 @@
 7. My script is never run and never changed.
 8. Every file that the shortened script reads is in the list of inputs, unless only unknown code
    opens it, and no extension is seen in its name.
+9. A setting made before my figure's use of an unfamiliar library is in the shortened script,
+   whichever such library it was made through. README.md says what those words mean.
+10. A figure that uses no unfamiliar library keeps nothing on account of rule 9.
 
 ## Other rules
 - A figure in a loop or a helper means all the values that it has there. One that's a list or another
@@ -83,5 +85,11 @@
 - A library's call that's given only numbers and strings, and whose result isn't used, may change any
   object that the library has had. That includes `utils.log("done")`, unless `--read-only` names it,
   but not matplotlib's or seaborn's calls.
+- A library's data is what's reached from it by attributes, items, loops, a dictionary's methods,
+  `getattr`, `vars` or a shallow copy. `setattr` and `delattr` count as assigning and deleting.
+- A call's result also goes unused in statements such as `await f()`, `a and f()` and
+  `[f(x) for x in xs]`. One that's assigned, returned or tested is used.
+- A name that the script never defines is taken for an unfamiliar library, and so is a module that
+  `import_module` is given a worked-out name for. dotenv is in src/known.stet, so it's familiar.
 - Once the script redirects `sys.stdout` or `sys.stderr`, what it prints there is followed.
 - A figure's name is read as Python reads it, so `nº` and `no` are one variable.

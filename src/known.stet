@@ -2,6 +2,7 @@
 // `builtins.len`.
 
 import ./inputs { InputKind }
+import ./python_modules
 
 pub table Behavior | names: Str {
   // It may change what it's given, and its library may remember the call.
@@ -131,6 +132,9 @@ pub table Behavior | names: Str {
 
 pub const identity = "<identity>"
 
+// This begins the name of an argument from outside, which is traced as a library of its own.
+pub const parameter_prefix = "parameter "
+
 // The methods of builtin objects, by what they do.
 pub table Method | names: Str {
   adding         | "append appendleft add insert"
@@ -249,6 +253,37 @@ pub fn is_saving_method(name: Str) -> Bool {
 
 // Whether a library's settings only affect its charts.
 pub fn only_draws(name: Str) -> Bool { state_of(name) is "matplotlib" | "seaborn" }
+
+// dotenv is known to `state_of`. The rest are Python's, but `is_builtin` doesn't list them.
+const also_familiar =
+  "dotenv __main__ BaseExceptionGroup StopAsyncIteration copyright credits license"
+
+const familiar: Set<Text> =
+  libraries_of("{python_modules.names} {behaviors.keys().join(" ")} {also_familiar}")
+
+fn libraries_of(names: Str) -> Set<Text> {
+  var found = Set<Text>()
+  for name in names.words() { found.add(name.cut('.').0) }
+  found
+}
+
+// Whether a name is from a library that isn't part of Python, and that nothing is known of here.
+pub fn is_unfamiliar(name: Str) -> Bool {
+  not (familiar.has(name.cut('.').0) or only_draws(name) or name.starts_with(parameter_prefix))
+}
+
+// Whether a function assigns or deletes an attribute or an item of its first argument.
+pub fn assigns_to_argument(name: Str) -> Bool {
+  name is "builtins.setattr" | "builtins.delattr" | "operator.setitem" | "operator.delitem"
+}
+
+// Whether one of Python's functions that's traced as unknown code is likely to give back a part of
+// an argument.
+pub fn may_give_part(name: Str) -> Bool {
+  name is "builtins.vars" | "copy.copy"
+    or (behavior_of(name) is :forgetful
+      and name.cut('.').0 is "builtins" | "collections" | "functools" | "itertools" | "operator")
+}
 
 // The library whose random numbers an unknown method with such a name may draw.
 pub table random_source_of(method: Str) -> Str? {

@@ -30,6 +30,7 @@ pub type Kind =
   | mapping
   | cell                    // a variable, or a call's arguments or result
   | library(Text)           // a module or a part of one, by its dotted name
+  | data_mark               // it says that the rest of the value is an unfamiliar library's data
   | opaque                  // anything that unknown code made or has had
   | stream                  // an open file, or a CSV writer
   | iterator(Flavor, Int)   // with its number of sources
@@ -70,7 +71,7 @@ pub type Origin =
   | derived(ObjectId)   // from another object
 
 // What's noted about the run as a whole.
-pub type Record = stops | recoveries | thrown | wrapped | settings
+pub type Record = stops | recoveries | thrown | wrapped | settings | unfamiliar_settings
 
 data Slot { id: Int, history: Fact = no_fact, holds: Value = Set(), merges_seen: Int = 0 }
 

@@ -16,7 +16,8 @@ SETTINGS = [
     # An attribute or an item is assigned or deleted.
     "config.RATE = 2", "config.RATE += 1", "config.RATE: int = 2", "a, config.RATE = 1, 2", "del config.RATE",
     "for config.RATE in [2]:\n    None", "config.SITE.rate = 2", "config.RATES['a'] = 2", "del config.RATES['a']",
-    "config.PITS[:] = []", "setattr(config, 'RATE', 2)", "delattr(config, 'RATE')", "vars(config)['RATE'] = 2",
+    "config.PITS[:] = []", "type(config.SITE).rate = 2",
+    "setattr(config, 'RATE', 2)", "delattr(config, 'RATE')", "vars(config)['RATE'] = 2",
     "config.__dict__['RATE'] = 2", "operator.setitem(config.RATES, 'a', 2)", "operator.delitem(config.RATES, 'a')",
     "importlib.import_module('config').RATE = 2", "importlib.import_module('CONFIG'.lower()).RATE = 2",
     "from config import RATES\nRATES['a'] = 2", "def put(rates):\n    rates['a'] = 2\nput(config.RATES)",

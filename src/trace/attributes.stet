@@ -10,7 +10,7 @@ fn Tracer.owners(edit self, value: Value) -> Value {
     return @memory.roots(value)
   }
 
-  var found = Value()
+  var found = @mark_from(value)
   for id in value {
     owner = if @memory.kind(id) is :library(name) { @library_state(name) } else { id }
     found.add(@memory.root(owner))
@@ -53,6 +53,7 @@ fn Tracer.load_attribute(edit self, owner: Value, spelling: Str) -> Value {
         @memory.rely_on_changes(@imports_of("{library}.{name}"))
         @library_member("{library}.{name}")
       }
+      :data_mark => @part_of_data()
       :opaque => @touch(id)
       :instance(class) if name == "__class__" => only(class)
       :function(_, _) if name == "__wrapped__" => @wrapped_functions().union(@memory.load(id, name))
@@ -100,7 +101,7 @@ fn Tracer.load_method(edit self, owner: Value, name: Str) -> Value {
       if kind.is_immutable() {
         is_path = known.path_method_of(name) is not none or @looks_like_file(id)
         @method(if is_path { id } else { scalar_id }, name)
-      } else if kind is :opaque | :stream {
+      } else if kind is :opaque | :stream | :data_mark {
         @method(id, name)
       } else {
         @load_attribute(only(id), name)
@@ -112,6 +113,8 @@ fn Tracer.load_method(edit self, owner: Value, name: Str) -> Value {
 }
 
 fn Tracer.store_attribute(edit self, owner: Value, name: Str, value: Value, origin: Origin) {
+  @note_assigned(owner)
+
   // A function that unknown code has had keeps its attributes in that opaque object.
   var holders = Value()
   for id in owner {
@@ -121,7 +124,7 @@ fn Tracer.store_attribute(edit self, owner: Value, name: Str, value: Value, orig
 
   for id in @memory.roots(holders) {
     match @memory.kind(id) {
-      :scalar | :text(_) | :ending(_) | :cell => {}
+      :scalar | :text(_) | :ending(_) | :cell | :data_mark => {}
       :function(_, _) | :class(_) | :instance(_) if not exposes_workings(name) =>
         @memory.store(id, short_name(name), value)
       :library(library) =>

@@ -273,7 +273,7 @@ fn Tracer.new_defaultdict(edit self, invocation: Invocation) -> Value {
 // Only containers are really copied. Anything else inside them is taken to be shared.
 fn Tracer.deep_copy(edit self, value: Value, origin: Origin) -> Value {
   parts = @inspect(value)
-  shared = parts.filter(id => not @memory.kind(id).is_container())
+  shared = parts.filter(id => not @memory.kind(id).is_container()).difference(@data_mark())
   copied = @plain_data(origin).union(shared)
   @inherit_factories(@memory.make(:mapping, origin), parts)
   @new_object(:mapping, origin, copied).union(copied)

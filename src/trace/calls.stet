@@ -25,8 +25,9 @@ data Invocation {
   callee: Text = "",  // as the script spells it, unless a library makes the call
   positional: List<Value> = [],
   keywords: Map<Text, Value> = Map(),
-  spread: Value = Set(),  // what may go to any parameter, as from `*args`
-  is_result_used: Bool = true,
+  spread: Value = Set(),        // what may go to any parameter, as from `*args`
+  is_result_used: Bool = true,  // false if the call is a whole statement
+  is_discarded: Bool = false,   // true then too, and for `await f()` or `a and f()` as a statement
 }
 
 fn Invocation.all(self) -> Value { union_of(@positional + @keywords.values() + [@spread]) }
@@ -88,6 +89,7 @@ fn Tracer.evaluate_call(edit self, id: ExprId, is_result_used: Bool) -> Value {
     ..@evaluate_arguments(arguments, @origin(id)),
     callee: spelling,
     is_result_used,
+    is_discarded: @discarded_calls.has(id),
   })
 }
 
@@ -97,7 +99,8 @@ fn Tracer.invoke(edit self, callee: Value, invocation: Invocation) -> Value {
     @check_work()
     found.add_all(match @memory.kind(id) {
       :function(code, enclosing) => @call_function(id, code, enclosing, invocation)
-      :library(name) => @call_library(name, invocation)
+      :library(name) => @follow_settings(name, invocation).union(@call_library(name, invocation))
+      :data_mark => @call_unfamiliar("", invocation)
       :opaque => @call_foreign(invocation, only(id))
       :generator(code, call) => {
         // Only unknown code gets here, and it may send the generator anything that it has.
@@ -340,7 +343,7 @@ fn Tracer.call_around(edit self, id: StepId) {
   var invocation = Invocation { origin: @origin(target) }
   for parameter in signature.parameters {
     name = @script.name_at(parameter.target)
-    value = @library("parameter {name}")
+    value = @library(known.parameter_prefix + name)
     match parameter.kind {
       :positional => invocation.positional.push(value)
       :keyword_only => invocation.keywords[name] = value

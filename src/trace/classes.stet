@@ -333,7 +333,7 @@ fn Tracer.type_of(edit self, invocation: Invocation) -> Value {
   objects = @as_data(invocation.positional[0])
   Set.of(objects.map(id => match @memory.kind(id) {
     :instance(class) => class
-    :opaque => id
+    :opaque | :data_mark => id
     else => scalar_id
   }))
 }

@@ -187,8 +187,9 @@ fn Tracer.release_files(edit self, variable: VariableId) {
 fn Tracer.use_stream(edit self, id: ObjectId) {
   var seen = Value(), waiting: List<ObjectId> = [id]
   while waiting.pop() is some(next) {
-    if not seen.add(next) or @memory.kind(next).is_immutable() { continue }
-    if @memory.kind(next) is not :stream {
+    kind = @memory.kind(next)
+    if not seen.add(next) or kind.is_immutable() or kind is :data_mark { continue }
+    if kind is not :stream {
       _ = @call_unknown(only(next), :derived(next))
       continue
     }

@@ -11,6 +11,7 @@ fn Tracer.call_method(edit self, receiver: ObjectId, name: Str, invocation: Invo
     return @call_scalar_method(receiver, name, invocation)
   }
 
+  if kind is :data_mark { return @call_unfamiliar(name, invocation) }
   if kind is :stream and not name.starts_with("_") and known.method_of(name) is not :unknown {
     return @call_stream_method(receiver, name, invocation)
   }

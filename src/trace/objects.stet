@@ -40,7 +40,7 @@ fn Tracer.keys_of(self, value: Value) -> List<Text?> {
 // Reads an object, and returns what it leads to.
 fn Tracer.contents(edit self, id: ObjectId) -> Value {
   match @memory.kind(id) {
-    :scalar | :text(_) | :ending(_) | :library(_) | :cell => Value()
+    :scalar | :text(_) | :ending(_) | :library(_) | :cell | :data_mark => Value()
     :function(_, _) | :class(_) | :bound(_, _) | :wrapped(_, _) | :super(_) => Value()
     :sequence | :tuple | :mapping | :iterator(_, _) | :generator(_, _) | :stream | :instance(_) =>
       @memory.load(id, none)
@@ -79,6 +79,7 @@ fn Tracer.items(edit self, value: Value) -> Value {
       :scalar | :text(_) | :ending(_) => scalar()
       :sequence | :tuple | :instance(_) => @memory.load(id, none)
       :mapping => @memory.load(id, none).union(scalar())
+      :data_mark => @part_of_data()
       :opaque => {
         if iterators.has(id) { @memory.store(id, none, Set()) }
         @touch(id)
@@ -133,6 +134,7 @@ fn Tracer.load_item(edit self, given: Value, key: Value) -> Value {
         found.add_all(@look_up_key(id, key))
       }
       :sequence | :tuple | :instance(_) => found.add_all(@memory.load(id, none))
+      :data_mark => found.add_all(@part_of_data())
       :opaque => found.add_all(@touch(id))
       else => {}  // Python would refuse to index it.
     }
@@ -180,6 +182,7 @@ fn Tracer.load_slice(edit self, container: Value, origin: Origin) -> Value {
 
 fn Tracer.store_item(edit self, container: Value, key: Value, value: Value, origin: Origin) {
   @inspect(key)
+  @note_assigned(container)
   for id in @as_data(container) {
     match @memory.kind(id) {
       :opaque => _ = @call_unknown(only(id).union(key).union(value), origin)
@@ -287,5 +290,6 @@ fn Tracer.operate_in_place(
     })
   }
 
-  changed.union(@operate(operator, [objects.difference(changed), right], origin))
+  replaced = @operate(operator, [objects.difference(changed), right], origin)
+  union_of([changed, replaced, @mark_from(left)])
 }

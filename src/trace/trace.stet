@@ -6,6 +6,7 @@ part objects
 part calls
 part attributes
 part unknown
+part settings
 part iterators
 part builtins
 part methods
@@ -59,6 +60,7 @@ type Tracer {
   work_limit: Int?,
   lists_subclasses: Bool,  // so a class is changed by each that's made from it
   reshapes_classes: Bool,  // so none is followed field by field
+  discarded_calls: Set<ExprId>,
   traced_this_pass: Set<Fact> = Set(),
   outcome: Outcome = :never_reached,
   calls: List<Call> = [],
@@ -102,6 +104,7 @@ fn follow(script: Script, found: Scopes, question: Question, work_limit: Int?) -
     work_limit,
     lists_subclasses: script.mentions_attribute("__subclasses__"),
     reshapes_classes: reshapes_classes(script),
+    discarded_calls: discarded_calls(script),
   }
 
   goal = tracer.memory.ledger.fact(:call, 0)

@@ -6,7 +6,9 @@ part of trace
 
 fn Tracer.library(edit self, name: Str) -> Value { only(@memory.make(:library(name), :anywhere)) }
 
+// Every use of a library comes through here.
 fn Tracer.library_state(edit self, name: Str) -> ObjectId {
+  if known.is_unfamiliar(name) { @rely_on_settings() }
   @memory.make(:opaque, :library(known.state_of(name)))
 }
 
@@ -23,7 +25,7 @@ fn Tracer.library_member(edit self, name: Str) -> Value {
 // The distinct objects of a value that's used as data. A library's name then stands for its state.
 fn Tracer.as_data(edit self, value: Value) -> Value {
   @memory.count_work(value.size)
-  var found = Value()
+  var found = @mark_from(value)
   for id in value {
     data = if @memory.kind(id) is :library(name) { @library_data(name) } else { id }
     found.add(@memory.root(data))
@@ -52,6 +54,7 @@ fn Tracer.imports_of(edit self, module: Str) -> ObjectId { @memory.make(:cell, :
 fn Tracer.load_module(edit self, path: Str) {
   @inspect(only(@library_state("sys.path")))
   @rely_on_environment()
+  if known.is_unfamiliar(path) { @rely_on_settings() }
   var module = path
   while module.cut_last('.') is (package, some(_)) {
     @memory.store(@imports_of(module), none, Set())
@@ -84,7 +87,7 @@ fn Tracer.import_by_name(edit self, function: Str, invocation: Invocation) -> Va
         @load_module(module)
         @library_member(module)
       }
-      none => @call_remembering(function, invocation)
+      none => @call_remembering(function, invocation).union(@part_of_data())  // It may be any.
     })
   }
 
@@ -119,11 +122,12 @@ fn Tracer.bind_builtins(edit self) {
 fn Tracer.entangle(edit self, value: Value, origin: Origin) -> ObjectId {
   var whole = @memory.make(:opaque, origin), seen = Value(), waiting = @as_data(value).keys()
   var opened = Value()  // The names of open files, which `open` has listed if they're inputs.
+  var marks = Value()   // for any library's data that's inside an object
   waiting.push(whole)
   while waiting.pop() is some(id) {
     if not seen.add(id) { continue }
     match @memory.kind(id) {
-      :scalar | :library(_) | :cell => {}
+      :scalar | :library(_) | :cell | :data_mark => {}
       :text(_) | :ending(_) => if @looks_like_file(id) {
         @read_files(only(id))
         if not opened.has(id) { @note_named(:file, only(id)) }
@@ -149,7 +153,9 @@ fn Tracer.entangle(edit self, value: Value, origin: Origin) -> ObjectId {
       :sequence | :tuple | :mapping | :iterator(_, _) | :stream | :instance(_) | :opaque => {
         if @memory.kind(id) is :instance(class) { @share_class(class, whole) }
         if @memory.kind(id) is :stream { opened.add_all(@memory.load_field(id, "name")) }
-        waiting.extend(@as_data(@memory.load(id, none)).keys())
+        contents = @as_data(@memory.load(id, none))
+        marks.add_all(@mark_from(contents))
+        waiting.extend(contents.keys())
         if @memory.kind(id) is :mapping { waiting.extend(@memory.callbacks(id).keys()) }
         whole = @memory.merge(whole, id)
       }
@@ -163,7 +169,7 @@ fn Tracer.entangle(edit self, value: Value, origin: Origin) -> ObjectId {
     }
   }
 
-  @memory.store(whole, none, Set())
+  @memory.store(whole, none, marks)
   whole
 }
 

@@ -115,3 +115,31 @@ test "a figure that only uses familiar libraries keeps no setting" {
 
     """
 }
+
+test "a setting is kept for a method of an object that was made before it" {
+  source = """
+    import plant
+    meter = plant.Meter()
+    plant.configure(\{"rate": 3})
+    t = meter.read()
+    """
+
+  expect printed(source) == """
+    # Where t comes from
+    #
+    # Its value after line 4 of report.py needs 4 of the 4 statements.
+    #
+    # Inputs:
+    #   from elsewhere  line 2  plant.Meter()
+    #
+    # Unknown calls, assumed to change what they receive:
+    #   line 3  plant.configure
+    #   line 4  meter.read
+
+    import plant  # line 1
+    meter = plant.Meter()  # line 2
+    plant.configure(\{"rate": 3})  # line 3
+    t = meter.read()  # line 4 <- t
+
+    """
+}

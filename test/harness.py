@@ -69,6 +69,15 @@ def run(n): return n * config.total()
 class Totals:
     def __getitem__(self, n): return run(n)
 TOTALS = Totals()
+class Meter:
+    def read(self, n=1): return run(n)
+    def __call__(self): return run(1)
+    def __sub__(self, other): return Meter()
+    def twin(self): return Meter()
+METER = Meter()
+def meters(): return [Meter()]
+def install(rows): rows.append(Meter())
+def configure(options): config.configure(options)
 """
 
 

@@ -11,7 +11,7 @@ from combinations import filled
 from harness import check_cases, check_values, in_parallel, kept_lines, run, seeds, shorten, showing
 from random_scripts import Topic, random_figures, random_script
 
-START = "import asyncio, copy, functools, importlib, operator, config, vendor"
+START = "import asyncio, copy, functools, importlib, itertools, operator, config, vendor"
 SETTINGS = [
     # An attribute or an item is assigned or deleted.
     "config.RATE = 2", "config.RATE += 1", "config.RATE: int = 2", "a, config.RATE = 1, 2", "del config.RATE",
@@ -54,9 +54,24 @@ USES = [
     "import calc\nfor _ in 'ab':\n    t = calc.run(1)\n    $set",
 ]
 
+# An object is made before the setting, and one of its methods is called after it.
+METHOD_CALLS = filled(
+    "import calc\n$make\n$set\nt = meter.read()",
+    make=["meter = calc.Meter()", "meter = calc.meters()[0]", "meter = calc.Meter().twin()", "meter = calc.Meter() - 1",
+          "meter = copy.copy(calc.Meter())", "meter = copy.deepcopy(calc.Meter())", "meter = vendor.same(calc.METER)",
+          "held = []\ncalc.install(held)\nmeter = held[0]", "held = [calc.Meter()]\ncopy.copy(held)\nmeter, = held",
+          "class Belt(calc.Meter):\n    None\nmeter = Belt()", "meter = copy.copy(calc.METER)",
+          "meter = importlib.import_module('CALC'.lower()).Meter()"],
+) + filled(
+    "import calc\nmeter = calc.Meter()\nread = meter.read\n$set\nt = $call",
+    call=["meter()", "read()", "list(map(meter.read, [1]))", "getattr(meter, 'read')()",
+          "list(itertools.starmap(read, [[1]]))", "(lambda each: each.read())(meter)"],
+) + ["import calc\nmeter = calc.Meter()\nfor _ in 'ab':\n    t = meter.read()\n    $set"]
+
 # Each pair is what's around a setting, and the setting.
 PAIRS = ([(USES[0], setting) for setting in SETTINGS + PART_SETTINGS]
-         + [(use, setting) for use in USES for setting in ["config.RATE = 2", "config.configure({'rate': 2})"]])
+         + [(use, setting) for use in USES for setting in ["config.RATE = 2", "config.configure({'rate': 2})"]]
+         + [(use, setting) for use in METHOD_CALLS for setting in ["config.RATE = 2", "calc.configure({'rate': 2})"]])
 
 
 def script_of(use, setting):
@@ -70,11 +85,12 @@ def has_effect(pair):
 
 
 SETTING_AND_SUMS = Topic(
-    prelude=["import config", "import calc", "site = config.SITE"],
-    expressions={"I": ["calc.run($I) % 11", "calc.LIVE % 11", "calc.TOTALS[$I] % 11"]},
+    prelude=["import config", "import calc", "site = config.SITE", "meter = calc.Meter()"],
+    expressions={"I": ["calc.run($I) % 11", "calc.LIVE % 11", "calc.TOTALS[$I] % 11", "meter.read($I) % 11"]},
     statements=["config.RATE = $I", "config.RATES[$K] = $I", "config.set_rate(len($L))", "config.RATES.update($D)",
                 "config.configure({'rate': $I})", "site = config.PITS[0]", "site = config.SITES.get('north')",
-                "site.rate = $I", "site.set($I)", "@I = calc.run($I) % 11", "@L.append(calc.run(1))"])
+                "site.rate = $I", "site.set($I)", "@I = calc.run($I) % 11", "@L.append(calc.run(1))",
+                "@I = meter.read() % 11", "meter = meter.twin()"])
 
 
 def check_random(seed):
@@ -96,9 +112,18 @@ def check_part_of_python():
     assert for_calc == for_numpy, "a part of Python makes a setting"
 
 
+def check_read_only():
+    """A call that changes nothing still sees the settings, and so does what it returns."""
+    lines = script_of("import calc\nmeter = calc.Meter().twin()\n$set\nt = meter.read()\npass", "config.RATE = 2").splitlines()
+    at = len(lines) - 1
+    for name in ["Meter", "twin", "read"]:
+        check_values(run(lines, at, "t"), shorten(lines, at, "t", "--read-only", name), "t")
+
+
 if __name__ == "__main__":
     check_part_of_python()
     idle = [pair for pair, matters in zip(PAIRS, in_parallel(has_effect, PAIRS)) if not matters]
     assert not idle, f"these settings don't change the figure: {idle}"
     check_cases([script_of(*pair) for pair in PAIRS])
+    check_read_only()
     print(f"{len(in_parallel(check_random, seeds(60)))} random scripts kept their values")

@@ -4,9 +4,8 @@
 - **Should these be followed too?** Each can give a wrong figure with no warning. Following the first
   three would keep nearly every earlier library call for every figure.
   - `random.seed(1)` and then `plant.simulate()`. It does know the seed behind `sample`.
-  - A library that changes an object without being given it again. After `meter = plant.Meter()`,
-    `plant.set_rate(3)` is kept for `meter.read()`, but `plant.set_rate(args.rate)` and
-    `old = plant.set_rate(3)` aren't.
+  - A library that changes an object in a call whose result is used. After `meter = plant.Meter()`,
+    `old = plant.set_rate(3)` isn't kept for `meter.read()`.
   - A file that only unknown code opens, if no extension is seen in its name, as in
     `plant.load(sys.argv[1])` or a name from JSON or `split`. The file isn't listed, and an earlier
     write to it is left out. So is the writing of a module that's then imported.
@@ -87,6 +86,8 @@
   but not matplotlib's or seaborn's calls.
 - A library's data is what's reached from it by attributes, items, loops, a dictionary's methods,
   `getattr`, `vars` or a shallow copy. `setattr` and `delattr` count as assigning and deleting.
+- An object that an unfamiliar library has been given counts as one that it made, and any unknown
+  call that receives such an object counts as a call of its methods.
 - A call's result also goes unused in statements such as `await f()`, `a and f()` and
   `[f(x) for x in xs]`. One that's assigned, returned or tested is used.
 - A name that the script never defines is taken for an unfamiliar library, and so is a module that

@@ -65,7 +65,8 @@ test "constants are listed, but not where a total starts" {
 }
 
 test "the unknown calls that were assumed to change something are listed" {
-  cut = slice_of(Python.parse("x = []\nx.append(1)\nlab.adjust(x)\nother([])\nx[0].fix()\nx"), "x")
+  source = "x = []\nx.append(1)\nlab.adjust(x)\ny = other([])\nx[0].fix()\nx"
+  cut = slice_of(Python.parse(source), "x")
   expect cut.unknown_calls.map(call => (call.line, call.callee))
     == [(3, "lab.adjust"), (5, "(...).fix")]
 }

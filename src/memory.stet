@@ -83,6 +83,7 @@ data Object {
   merged_into: ObjectId? = none,
   // the script's code that an opaque object may run, or a defaultdict's factory
   callbacks: Value = Set(),
+  is_unfamiliar: Bool = false,  // an unfamiliar library may have made this opaque object, or a part
 }
 
 pub type Memory {
@@ -154,6 +155,7 @@ pub fn Memory.merge(edit self, opaque: ObjectId, other: ObjectId) -> ObjectId {
   @ledger.rely_on(@objects[part].rest.history)
   callbacks = replace(edit @objects[part].callbacks, Set())
   @objects[whole].callbacks.add_all(callbacks)
+  if @objects[part].is_unfamiliar { @objects[whole].is_unfamiliar = true }
   @objects[part].merged_into = whole
   @merge_count += 1
   @growth += 1
@@ -170,6 +172,19 @@ pub fn Memory.has_callbacks(self, id: ObjectId) -> Bool {
 pub fn Memory.add_callback(edit self, id: ObjectId, callback: ObjectId) {
   root = @root(id)
   if @objects[root].callbacks.add(callback) { @growth += 1 }
+}
+
+pub fn Memory.has_unfamiliar(self, value: Value) -> Bool {
+  value.any(id => @objects[@root(id)].is_unfamiliar)
+}
+
+pub fn Memory.make_unfamiliar(edit self, value: Value) {
+  for id in @roots(value) {
+    edit object = @objects[id]
+    if object.kind is not :opaque or object.is_unfamiliar { continue }
+    object.is_unfamiliar = true
+    @growth += 1
+  }
 }
 
 // Returns the slot's object and key. An opaque object has no fields of its own.

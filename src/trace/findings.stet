@@ -50,9 +50,16 @@ fn Tracer.call_foreign(edit self, invocation: Invocation, others: Value) -> Valu
     received = received.difference(names).union(@files_named(names))  // These aren't inputs.
   }
 
-  if @is_vouched_for(invocation) { return @call_read_only(received, invocation.origin) }
-  if not @mutable_part(@as_data(received)).is_empty() { @note_unknown_call(invocation) }
-  @call_unknown(received, invocation.origin)
+  result = if @is_vouched_for(invocation) {
+    @call_read_only(received, invocation.origin)
+  } else {
+    if not @mutable_part(@as_data(received)).is_empty() { @note_unknown_call(invocation) }
+    @call_unknown(received, invocation.origin)
+  }
+
+  // The result stands for all that the call received, and it may run a method of any of that.
+  if @memory.has_unfamiliar(result) { @rely_on_settings() }
+  result
 }
 
 fn Tracer.note_unknown_call(edit self, invocation: Invocation) {

@@ -245,7 +245,9 @@ fn Tracer.operate(edit self, operator: Str, given: [Value], origin: Origin) -> V
       or (is_for_sets and union_of(containers).any(id => @memory.kind(id) is not :mapping))
 
     shared = if is_sharing { all.union(@items(union_of(containers))) } else { Value() }
-    found.add_all(@new_object(:opaque, origin, @mutable_part(shared)))
+    made = @new_object(:opaque, origin, @mutable_part(shared))
+    if @memory.has_unfamiliar(all) { @memory.make_unfamiliar(made) }
+    found.add_all(made)
   }
 
   // A number can't be added to a list, but some tuples, such as `partition`'s, are taken as

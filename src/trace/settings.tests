@@ -50,3 +50,17 @@ test "a call that the user vouches for isn't a setting" {
   source = "import calc\nimport utils  # drop\n{call}  # drop\nx = calc.run(100)"
   expect mistakes("x", source, Assumptions { read_only: ["log", "setattr"] }) == []
 }
+
+test "a setting isn't kept for the methods of an object that no unfamiliar library has had" {
+  source = """
+    import pandas, calc
+    import config  # drop
+    rate = calc.run(100)
+    ore = pandas.read_csv("ore.csv")
+    calc.show(ore)  # drop
+    config.RATE = 2  # drop
+    x = ore.sum(), rate
+    """
+
+  expect mistakes("x", source, Assumptions { read_only: ["show"] }) == []
+}

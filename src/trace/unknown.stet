@@ -8,8 +8,13 @@ fn Tracer.library(edit self, name: Str) -> Value { only(@memory.make(:library(na
 
 // Every use of a library comes through here.
 fn Tracer.library_state(edit self, name: Str) -> ObjectId {
-  if known.is_unfamiliar(name) { @rely_on_settings() }
-  @memory.make(:opaque, :library(known.state_of(name)))
+  state = @memory.make(:opaque, :library(known.state_of(name)))
+  if known.is_unfamiliar(name) {
+    @rely_on_settings()
+    @memory.make_unfamiliar(only(state))
+  }
+
+  state
 }
 
 // Any library may read the environment's variables, when it's imported or called.
@@ -87,7 +92,11 @@ fn Tracer.import_by_name(edit self, function: Str, invocation: Invocation) -> Va
         @load_module(module)
         @library_member(module)
       }
-      none => @call_remembering(function, invocation).union(@part_of_data())  // It may be any.
+      none => {
+        module = @call_remembering(function, invocation)
+        @memory.make_unfamiliar(module)  // It may be any library.
+        module.union(@part_of_data())
+      }
     })
   }
 
@@ -249,6 +258,7 @@ fn Tracer.call_read_only(edit self, received: Value, origin: Origin) -> Value {
   })
 
   @views.add_all(result)
+  if @memory.has_unfamiliar(reached) { @memory.make_unfamiliar(result) }
   result.union(parts.filter(id => @memory.kind(id) is not :opaque))
 }
 
@@ -260,11 +270,12 @@ fn Tracer.call_remembering(edit self, name: Str, invocation: Invocation) -> Valu
 
   // The name may have been given one of the script's own functions.
   result = @call_foreign(invocation, if @memory.has_callbacks(state) { only(state) } else { Set() })
+  if known.is_unfamiliar(name) { @memory.make_unfamiliar(result) }
   earlier = @inspect(only(state))
 
-  // A call that's given nothing to change, and whose result isn't used, is there to set something.
-  is_setting = not invocation.is_result_used and @mutable_part(invocation.all()).is_empty()
-  if is_setting and not known.only_draws(name) {
+  // A call that's given nothing to change, and whose result isn't used, may change any of them.
+  is_for_effect = not invocation.is_result_used and @mutable_part(invocation.all()).is_empty()
+  if is_for_effect and not known.only_draws(name) {
     for id in earlier.filter(each => @memory.kind(each) is :opaque) { @use_up(id) }
   }
 

@@ -143,3 +143,31 @@ test "a setting is kept for a method of an object that was made before it" {
 
     """
 }
+
+test "a seed is kept for an unfamiliar library" {
+  source = """
+    import random
+    import plant
+    random.seed(1)
+    t = plant.simulate()
+    """
+
+  expect printed(source) == """
+    # Where t comes from
+    #
+    # Its value after line 4 of report.py needs 4 of the 4 statements.
+    #
+    # Inputs:
+    #   random numbers  line 3  random.seed()
+    #   from elsewhere  line 4  plant.simulate()
+    #
+    # Unknown calls, assumed to change what they receive:
+    #   line 3  random.seed
+
+    import random  # line 1
+    import plant  # line 2
+    random.seed(1)  # line 3
+    t = plant.simulate()  # line 4 <- t
+
+    """
+}

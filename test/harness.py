@@ -60,7 +60,8 @@ def total():
     return globals().get("RATE", 0) + sum(RATES.values()) + sum(each.rate for each in [SITE, *SITES.values(), *PITS])
 """
 CALC = """
-import config
+import config, random, sys
+def simulate(): return random.random(), "numpy" in sys.modules and sys.modules["numpy"].random.rand()
 AT_IMPORT = config.total()
 def __getattr__(name):
     if name == "LIVE": return config.total()
@@ -73,6 +74,7 @@ class Meter:
     def read(self, n=1): return run(n)
     def __call__(self): return run(1)
     def __sub__(self, other): return Meter()
+    def simulate(self): return simulate()
     def twin(self): return Meter()
 METER = Meter()
 def meters(): return [Meter()]
@@ -80,10 +82,23 @@ def install(rows): rows.append(Meter())
 def configure(options): config.configure(options)
 """
 
+# These stand in for the parts of numpy and scipy that draw random numbers.
+NUMPY = """
+import random as python_random, sys, types
+own = python_random.Random(0)
+random = sys.modules["numpy.random"] = types.SimpleNamespace(
+    seed=own.seed, rand=own.random, shuffle=own.shuffle, get_state=own.getstate, set_state=own.setstate)
+def array(rows): return types.SimpleNamespace(sample=lambda: own.choice(rows))
+"""
+SCIPY = """
+import numpy, types
+stats = types.SimpleNamespace(norm=types.SimpleNamespace(rvs=numpy.random.rand))
+"""
+
 
 class Libraries:
     """Runs each library's code when it's first imported."""
-    sources = {"vendor": VENDOR, "config": CONFIG, "calc": CALC}
+    sources = {"vendor": VENDOR, "config": CONFIG, "calc": CALC, "numpy": NUMPY, "scipy": SCIPY}
 
     def find_spec(self, name, path, target=None):
         return importlib.util.spec_from_loader(name, self) if name in self.sources else None

@@ -68,10 +68,23 @@ METHOD_CALLS = filled(
           "list(itertools.starmap(read, [[1]]))", "(lambda each: each.read())(meter)"],
 ) + ["import calc\nmeter = calc.Meter()\nfor _ in 'ab':\n    t = meter.read()\n    $set"]
 
+# A generator is seeded, and the script may draw from it before the library does.
+SEEDINGS = filled("$seed", "$draw", seed=[
+    "random.seed(1)", "from random import seed\nseed(a=len([1]))", "random.setstate(random.Random(1).getstate())",
+    "def start():\n    return random.seed(1)\nstarted = start()",
+], draw=["None", "n = random.random()", "random.shuffle([1, 2])", "ns = [random.gauss() for _ in 'ab']",
+         "ns = list(itertools.starmap(random.random, [[]]))"],
+) + filled("random.seed(1)", "import numpy as np, scipy", "$seed", "$draw", seed=[
+    "np.random.seed(1)", "from numpy.random import seed\nseed(1)", "np.random.set_state(random.Random(1).getstate())",
+], draw=["None", "n = np.random.rand()", "n = np.array([1, 2]).sample()", "n = scipy.stats.norm.rvs()"])
+SIMULATIONS = ["import random\nimport calc\n$set\nt = calc.simulate()",
+               "import random\nimport calc\nmeter = calc.Meter()\n$set\nt = meter.simulate()"]
+
 # Each pair is what's around a setting, and the setting.
 PAIRS = ([(USES[0], setting) for setting in SETTINGS + PART_SETTINGS]
          + [(use, setting) for use in USES for setting in ["config.RATE = 2", "config.configure({'rate': 2})"]]
-         + [(use, setting) for use in METHOD_CALLS for setting in ["config.RATE = 2", "calc.configure({'rate': 2})"]])
+         + [(use, setting) for use in METHOD_CALLS for setting in ["config.RATE = 2", "calc.configure({'rate': 2})"]]
+         + [(use, seeding) for use in SIMULATIONS for seeding in SEEDINGS])
 
 
 def script_of(use, setting):

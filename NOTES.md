@@ -3,7 +3,6 @@
 ## Open questions about the spec
 - **Should these be followed too?** Each can give a wrong figure with no warning. Following the first
   three would keep nearly every earlier library call for every figure.
-  - `random.seed(1)` and then `plant.simulate()`. It does know the seed behind `sample`.
   - A library that changes an object in a call whose result is used. After `meter = plant.Meter()`,
     `old = plant.set_rate(3)` isn't kept for `meter.read()`.
   - A file that only unknown code opens, if no extension is seen in its name, as in
@@ -43,7 +42,8 @@
    opens it, and no extension is seen in its name.
 9. A setting made before my figure's use of an unfamiliar library is in the shortened script,
    whichever such library it was made through. README.md says what those words mean.
-10. A figure that uses no unfamiliar library keeps nothing on account of rule 9.
+10. A figure that uses no unfamiliar library keeps nothing on account of rule 9, or of a seeding
+    that only such a library would see.
 
 ## Other rules
 - A figure in a loop or a helper means all the values that it has there. One that's a list or another
@@ -90,6 +90,8 @@
   call that receives such an object counts as a call of its methods.
 - A call's result also goes unused in statements such as `await f()`, `a and f()` and
   `[f(x) for x in xs]`. One that's assigned, returned or tested is used.
+- `setstate` and `set_state` count as seedings. A seeding keeps the draws before it too, as it does for
+  any figure that's drawn.
 - A name that the script never defines is taken for an unfamiliar library, and so is a module that
   `import_module` is given a worked-out name for. dotenv is in src/known.stet, so it's familiar.
 - Once the script redirects `sys.stdout` or `sys.stderr`, what it prints there is followed.

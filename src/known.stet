@@ -292,6 +292,14 @@ pub table random_source_of(method: Str) -> Str? {
   _                 => none
 }
 
+// Whether a function decides the random numbers that its library gives from then on.
+pub fn is_seeding(name: Str) -> Bool {
+  name is "random.seed" | "random.setstate" | "numpy.random.seed" | "numpy.random.set_state"
+}
+
+// Whether a function outside numpy.random draws from it.
+pub fn draws_from_numpy(name: Str) -> Bool { name.starts_with("scipy.") and name.ends_with(".rvs") }
+
 // A builtin function or method with such a name may make one file's name out of another's.
 pub fn may_respell_file(name: Str) -> Bool {
   name is "str" | "format" | "format_map" | "strftime" | "join" | "replace" | "lower" | "upper"

@@ -23,7 +23,10 @@ fn discarded_calls(script: Script) -> Set<ExprId> {
 
 fn Tracer.note_setting(edit self) { @memory.store(@record_of(:unfamiliar_settings), none, Set()) }
 
-fn Tracer.rely_on_settings(edit self) { @memory.rely_on_changes(@record_of(:unfamiliar_settings)) }
+fn Tracer.rely_on_settings(edit self) {
+  @memory.rely_on_changes(@record_of(:unfamiliar_settings))
+  for state in @seeded { @memory.rely_on_changes(state) }  // Each draw is one of its changes.
+}
 
 // A library's state becomes one with each object that meets it in an unknown call. So the state
 // can't tell `config.SITES["north"]` from `read_csv(config.PATH)`. This mark goes with the first.
@@ -69,8 +72,12 @@ fn Tracer.follow_settings(edit self, name: Str, invocation: Invocation) -> Value
     return @call_unfamiliar(if parts.size > 2 { parts[parts.size - 1] } else { "" }, invocation)
   }
 
-  if known.assigns_to_argument(name) and not @is_vouched_for(invocation) {
-    @note_assigned(invocation.argument(0))
+  if not @is_vouched_for(invocation) {
+    if known.assigns_to_argument(name) { @note_assigned(invocation.argument(0)) }
+    if known.is_seeding(name) and @seeded.add(@library_state(name)) { @memory.note_growth() }
+    if known.draws_from_numpy(name) and @seeded.has(@library_state("numpy.random")) {
+      @note_setting()
+    }
   }
 
   if known.may_give_part(name) { @mark_from(invocation.all()) } else { Set() }

@@ -64,3 +64,25 @@ test "a setting isn't kept for the methods of an object that no unfamiliar libra
 
   expect mistakes("x", source, Assumptions { read_only: ["show"] }) == []
 }
+
+test "a library only gets the draws from a generator that's been seeded" {
+  source = """
+    import random, numpy, scipy.stats, calc
+    numpy.random.rand()  # drop
+    scipy.stats.norm.rvs()  # drop
+    random.seed(1)
+    first = random.random()
+    wet = calc.simulate()
+    second = random.random()  # drop
+    numpy.random.seed(1)  # drop
+    x = wet + 1
+    """
+
+  expect mistakes("x", source) == []
+}
+
+test "a seed isn't kept if it's vouched for, or if only familiar libraries follow" {
+  seeding = dropped("import random\nrandom.seed(1)\nfirst = random.random()")
+  expect mistakes("x", "{seeding}\nimport pandas\nx = pandas.read_csv('ore.csv').sum()") == []
+  expect mistakes("x", "{seeding}\nx = simulate()", Assumptions { read_only: ["seed"] }) == []
+}

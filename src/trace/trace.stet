@@ -75,6 +75,7 @@ type Tracer {
   watchers: Value = Set(),  // the classes that may run code when another is made
   swallowers: Value = Set(),  // the managers from contextlib that may swallow an error
   views: Value = Set(),  // the results of calls that the user vouched for
+  seeded: Value = Set(),  // the states of the libraries whose random numbers have been seeded
   files: Map<Text, ObjectId> = Map(),  // those that may be written, by their names' endings
   unclosed: Map<ObjectId, StepId> = Map(),  // the streams that write, and where each was opened
   files_given_away: Value = Set(),  // those whose names unknown code has had

@@ -171,3 +171,31 @@ test "a seed is kept for an unfamiliar library" {
 
     """
 }
+
+test "a query isn't listed as a file" {
+  source = """
+    import sqlite3
+    con = sqlite3.connect("mine.db")
+    rows = con.execute("select t.wet from trips t order by t.day").fetchall()
+    t = len(rows)
+    """
+
+  expect printed(source) == """
+    # Where t comes from
+    #
+    # Its value after line 4 of report.py needs 4 of the 4 statements.
+    #
+    # Inputs:
+    #   file  line 2  mine.db
+    #
+    # Unknown calls, assumed to change what they receive:
+    #   line 3  con.execute
+    #   line 3  (...).fetchall
+
+    import sqlite3  # line 1
+    con = sqlite3.connect("mine.db")  # line 2
+    rows = con.execute("select t.wet from trips t order by t.day").fetchall()  # line 3
+    t = len(rows)  # line 4 <- t
+
+    """
+}

@@ -1,5 +1,7 @@
 import ./marked { slice_of }
+import ./slice
 import ./syntax { Python }
+import ./trace/trace { Assumptions }
 
 fn listed(source: Str) -> List<Text> {
   slice_of(Python.parse(source), "x").inputs
@@ -131,4 +133,59 @@ test "a setting is an input however it arrives, and whatever looks at it" {
   )
   source = "import settings\nfrom settings import CUTOFF\nx = {look.replace("$", setting)}"
   expect listed(source).has("outside 3 settings.CUTOFF")
+}
+
+fn listed_files(source: Str, read_only: List<Text> = []) -> List<Text> {
+  script = Python.parse(source)
+  figure = slice.Figure { name: "x", line: source.lines().size }
+  slice.of(script, figure, Assumptions { read_only }).inputs
+    .filter(input => input.kind is :file)
+    .map(input => input.label())
+}
+
+test "a query isn't listed as a file, however it's written and whatever gets it" {
+  query = each(
+    `"select t.wet from trips t order by t.day"`,
+    `"SELECT * FROM trips.csv"`,
+    `"with a as (Select*From(b)) table a order by a.day"`,
+    `"""select\n  wet\nfrom\n  mine.trips"""`,
+    `("select wet " "from mine.trips")`,
+    `f"select {column} from trips t order by t.day"`,
+    `f"select wet from {column} t where {1} order by t.day"`,
+    `f"select * from {name}"`,
+    `f"select * from {name!s}"`,
+    `("select %s from mine.trips" % column)`,
+    `"select {} from mine.trips".format(column)`,
+  )
+  passed = each("$", "[$]", "sql=$", "$.strip()", "str($)", "'explain ' + $", `f'{$}'`)
+    .replace("$", "query")
+  call = each("db.run", "db.connect().run", "pandas.read_sql")
+  source =
+    "import db, pandas\ncolumn, name = 'wet', 'trips.csv'\nquery = {query}\nx = {call}({passed})"
+  expect listed_files(source) == []
+  expect listed_files(source, read_only: ["run", "read_sql"]) == []
+}
+
+test "a name is only a query if it has the word select, and later the word from" {
+  name = each(
+    "select.csv",
+    "from select.csv",
+    "selected from pit.csv",
+    "preselect from pit.csv",
+    "select_from_pit.csv",
+    "select fromage.csv",
+    "select from2.csv",
+    "select ñfrom.csv",
+  )
+  expect listed_files("x = load('{name}')") == [name]
+  expect listed_files("x = load(f'\{folder}/{name}')") == [".../{name}"]
+}
+
+test "a file is still listed if a query names it too, or if it's known to be opened" {
+  expect listed_files("a = 'ore.csv'\nx = run(f'select * from \{a}'), load(f'\{a}')")
+    == ["...ore.csv"]
+
+  opener = each("open", "pandas.read_csv", "sqlite3.connect")
+  expect listed_files("import pandas, sqlite3\nx = {opener}('select from pit.db')")
+    == ["select from pit.db"]
 }

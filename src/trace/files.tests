@@ -87,3 +87,9 @@ test "making a folder doesn't join the files that are written later" {
   source = "import os\nos.mkdir('out')\nopen('out/b.txt', 'w')  # drop\nx = open('a.txt').read()"
   expect mistakes("x", source) == []
 }
+
+test "a query may read the file that it ends with" {
+  query = each("'select * from ore.csv'", `f'select * from {name}'`)
+  source = "name = 'ore.csv'\nopen(name, 'w').write('5')\nx = run({query})"
+  expect mistakes("x", source) == []
+}

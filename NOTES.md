@@ -68,7 +68,9 @@
 - A loop over a library's data, such as `sys.stdin`, may use it up, unless its name is in capitals.
 - Files are told apart by how their names end. Unknown code is taken to use a file if it's given a
   name with an extension, even inside a list or through `format`, or if it's a method such as `to_csv`
-  or `read_text`. Any text that ends like a name counts, even an e-mail address or `order by t.day`.
+  or `read_text`. Any text that ends like a name counts, even an e-mail address.
+- A query isn't listed, but an earlier write to the file that it ends with is still kept. What's given to
+  `open`, `sqlite3.connect` or a known reader is a file whatever its words.
 - Unpacking a zip or tar archive may write any file.
 - Assigning or deleting a variable that has a file open for writing is taken to close that file.
 - A class statement is an unknown call of that class if `__init_subclass__`, `__set_name__`, a

@@ -62,6 +62,14 @@ A script alone doesn't show what its libraries share, so simple rules decide.
 So `utils.log("done")` is a setting too, and brings in all that it prints. **If a logging helper keeps
 too much, `--read-only utils.log` is the cure,** since a call that it names isn't a setting.
 
+## Files and queries
+Text that ends like a file's name is listed as a file when unknown code is given it. But a string or
+f-string that's written with the word `select`, and later the word `from`, in any case, is a query. It
+isn't listed as a file, even if it names one.
+
+Each string is judged by itself. So in `query + " order by t.day"` the second is still listed as a file,
+and so is a statement with no `select`, such as `delete from mine.trips`.
+
 ## How sure it is
 **Proved**
 - A statement is kept exactly when the figure needs it, by the dependencies that were found. Finding

@@ -59,6 +59,7 @@ pub fn Kind.is_container(self) -> Bool { self is :sequence | :tuple | :mapping }
 // What an object was made by, which tells it apart from others of its kind.
 pub type Origin =
   | anywhere
+  | query                 // for the ending of one
   | expression(Int, Int)  // in one call
   | decoration(Int, Int)  // a decorator's expression, applied in one call
   | statement(Fact)

@@ -17,7 +17,9 @@ fn Tracer.evaluate(edit self, id: ExprId) -> Value {
     :formatted(parts) => {
       pieces = @evaluate_each(parts)
       _ = @compute(union_of(pieces))
-      @endings(pieces.last() else scalar())
+      written =
+        parts.map(part => if @script.expressions[part] is :string(text) { text } else { "" })
+      @endings(pieces.last() else scalar(), of_query: reads_as_query(written.join(" ")))
     }
     :operator(operator, parts) => @operate(operator, @evaluate_each(parts), origin)
     :subscript(container, key) => {

@@ -4,16 +4,43 @@
 part of trace
 
 // What a string may be once something unknown is put before it.
-fn Tracer.endings(edit self, value: Value) -> Value {
+fn Tracer.endings(edit self, value: Value, of_query: Bool = false) -> Value {
   var found = Value()
   for id in value {
     found.add(match @memory.kind(id) {
-      :text(text) | :ending(text) => @memory.make(:ending(text), :anywhere)
+      :text(text) | :ending(text) => @new_ending(text, of_query or @is_query(id))
       else => scalar_id
     })
   }
 
   found
+}
+
+fn Tracer.new_ending(edit self, text: Str, of_query: Bool) -> ObjectId {
+  id = @memory.make(:ending(text), if of_query { :query } else { :anywhere })
+  if of_query { @query_endings.add(id) }
+  id
+}
+
+// Whether a text has the word `select`, and later the word `from`.
+fn reads_as_query(text: Str) -> Bool {
+  var has_select = false
+  for word in text.split_in(name_enders) {
+    if has_select and word.equals_no_case_ascii("from") { return true }
+    if word.equals_no_case_ascii("select") { has_select = true }
+  }
+
+  false
+}
+
+fn Tracer.is_query(self, id: ObjectId) -> Bool {
+  @query_endings.has(id) or (@memory.kind(id) is :text(text) and reads_as_query(text))
+}
+
+// For a name that unknown code is given. A query may read the file that it ends with, but it isn't
+// listed as one.
+fn Tracer.note_given_file(edit self, name: ObjectId) {
+  if not @is_query(name) { @note_named(:file, only(name)) }
 }
 
 // Spells these strings as `Path` does, to which `./a` and `a/` are both `a`.
@@ -48,7 +75,7 @@ fn Tracer.respelled(edit self, strings: Value) -> Value {
   var found = scalar()
   for id in strings.filter(each => @looks_like_file(each)) {
     extension = @file_ending(id).cut_last('.').1 else panic("it looks like a file")
-    found.add(@memory.make(:ending(".{extension}"), :anywhere))
+    found.add(@new_ending(".{extension}", @is_query(id)))
   }
 
   found
@@ -102,11 +129,11 @@ fn Tracer.move_file(edit self, from: Value, to: Value, origin: Origin) {
 // Connections to databases whose names aren't known may all be to the same one.
 fn Tracer.connect(edit self, library: Str, invocation: Invocation) -> Value {
   names = invocation.argument(0).union(invocation.keyword("database"))
-  unclear =
-    names.filter(id => not @looks_like_file(id) and @memory.kind(id) is not :text(":memory:"))
+  files = names.filter(id => @memory.kind(id) is not :text(":memory:"))
+  if not files.is_empty() { @note_named(:file, files) }
+  unclear = files.filter(id => not @looks_like_file(id))
   if unclear.is_empty() { return @call_foreign(invocation, Set()) }
   @read_files(unclear)
-  @note_named(:file, unclear)
   @call_foreign(invocation, only(@library_state(library)))
 }
 

@@ -79,6 +79,7 @@ type Tracer {
   files: Map<Text, ObjectId> = Map(),  // those that may be written, by their names' endings
   unclosed: Map<ObjectId, StepId> = Map(),  // the streams that write, and where each was opened
   files_given_away: Value = Set(),  // those whose names unknown code has had
+  query_endings: Value = Set(),
   regions: List<Region> = [],
   attempts: List<Attempt> = [],
   fatal_risks: List<Fact> = [],  // what may have led to each running handler that ends the script

@@ -139,7 +139,7 @@ fn Tracer.entangle(edit self, value: Value, origin: Origin) -> ObjectId {
       :scalar | :library(_) | :cell | :data_mark => {}
       :text(_) | :ending(_) => if @looks_like_file(id) {
         @read_files(only(id))
-        if not opened.has(id) { @note_named(:file, only(id)) }
+        if not opened.has(id) { @note_given_file(id) }
         files = @files_named(only(id))
         @files_given_away.add_all(files)
         waiting.extend(files.keys())
@@ -244,7 +244,7 @@ fn Tracer.call_read_only(edit self, received: Value, origin: Origin) -> Value {
   reached = @inspect(received.union(@items(received.filter(id => @memory.kind(id).is_lazy()))))
   for name in reached.filter(id => @looks_like_file(id)) {
     @read_files(only(name))
-    @note_named(:file, only(name))
+    @note_given_file(name)
   }
 
   parts = @mutable_part(reached)

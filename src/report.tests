@@ -199,3 +199,10 @@ test "a query isn't listed as a file" {
 
     """
 }
+
+test "the heading names a call that may open a file with no extension" {
+  expect printed("import pandas\nt = pandas.read_stata('trips')").contains("pandas.read_stata()")
+
+  source = "import plant\nmeter = plant.Meter()\nt = meter.load('trips')"
+  expect printed(source, read_only: ["load"]).contains("meter.load()")
+}

@@ -40,6 +40,7 @@ def install(rows): rows.append(Meter())
 class Meter:
     rate = 1
     def weigh(self): return scale
+    def tally(self, name): return load(name)
     def query(self, expr):
         caller = __import__("sys")._getframe(1)
         return eval(expr.replace("@", ""), caller.f_globals, caller.f_locals)
@@ -82,23 +83,28 @@ def install(rows): rows.append(Meter())
 def configure(options): config.configure(options)
 """
 
-# These stand in for the parts of numpy and scipy that draw random numbers.
+# These stand in for some parts of real libraries that draw random numbers or open files.
 NUMPY = """
 import random as python_random, sys, types
 own = python_random.Random(0)
 random = sys.modules["numpy.random"] = types.SimpleNamespace(
     seed=own.seed, rand=own.random, shuffle=own.shuffle, get_state=own.getstate, set_state=own.setstate)
 def array(rows): return types.SimpleNamespace(sample=lambda: own.choice(rows))
+def memmap(name): return open(name).read()
+fromregex = memmap
+def DataSource(): return types.SimpleNamespace(open=memmap)
 """
 SCIPY = """
 import numpy, types
 stats = types.SimpleNamespace(norm=types.SimpleNamespace(rvs=numpy.random.rand))
+io = types.SimpleNamespace(loadmat=numpy.memmap, whosmat=numpy.memmap)
 """
+PANDAS = "from numpy import memmap as read_stata, memmap as read_excel, memmap as HDFStore"
 
 
 class Libraries:
     """Runs each library's code when it's first imported."""
-    sources = {"vendor": VENDOR, "config": CONFIG, "calc": CALC, "numpy": NUMPY, "scipy": SCIPY}
+    sources = {"vendor": VENDOR, "config": CONFIG, "calc": CALC, "numpy": NUMPY, "scipy": SCIPY, "pandas": PANDAS}
 
     def find_spec(self, name, path, target=None):
         return importlib.util.spec_from_loader(name, self) if name in self.sources else None
@@ -111,7 +117,8 @@ class Libraries:
 
 
 # These are in the folder when a script starts.
-FILES = {"ore.csv": "1,2\n3,4\n", "more.csv": "5\n", "wet.txt": "66", "dry.txt": "777", "spare.txt": "8888"}
+FILES = {"ore.csv": "1,2\n3,4\n", "more.csv": "5\n", "wet.txt": "66", "dry.txt": "777", "spare.txt": "8888",
+         "trips": "[pit]"}
 
 
 def in_parallel(check, cases):
@@ -196,7 +203,7 @@ def run_here(lines, at, name):
     def audit(event, details):
         if event != "open" or details[2] & os.O_ACCMODE == os.O_WRONLY:
             return
-        file = os.path.normpath(str(details[0]))
+        file = os.path.normpath(os.fsdecode(details[0]) if isinstance(details[0], bytes) else str(details[0]))
         if os.path.isfile(file) and not os.path.isabs(file):
             stack = traceback.walk_stack(sys._getframe())
             callers = [line for frame, line in stack if frame.f_code.co_filename == "script"]

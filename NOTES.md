@@ -6,8 +6,8 @@
   - A library that changes an object in a call whose result is used. After `meter = plant.Meter()`,
     `old = plant.set_rate(3)` isn't kept for `meter.read()`.
   - A file that only unknown code opens, if no extension is seen in its name, as in
-    `plant.load(sys.argv[1])` or a name from JSON or `split`. The file isn't listed, and an earlier
-    write to it is left out. So is the writing of a module that's then imported.
+    `plant.load(sys.argv[1])` or a name from JSON or `split`. The heading names the call, but an
+    earlier write to the file is left out. So is the writing of a module that's then imported.
   - A log, a log's handler or recorded warnings that are read back, or what unknown code prints.
     Following them would keep every logging call for such a figure.
   - Code that runs by itself: `__del__`, a thread or a signal handler between statements, and the
@@ -39,7 +39,8 @@
 6. A step is shown as shared exactly when both figures need it.
 7. My script is never run and never changed.
 8. Every file that the shortened script reads is in the list of inputs, unless only unknown code
-   opens it, and no extension is seen in its name.
+   opens it. When unknown code opens a file whose name it was given, even without an extension, the
+   heading names that file or that call. A name inside a query is the one exception.
 9. A setting made before my figure's use of an unfamiliar library is in the shortened script,
    whichever such library it was made through. README.md says what those words mean.
 10. A figure that uses no unfamiliar library keeps nothing on account of rule 9, or of a seeding
@@ -71,6 +72,9 @@
   or `read_text`. Any text that ends like a name counts, even an e-mail address.
 - A query isn't listed, but an earlier write to the file that it ends with is still kept. What's given to
   `open`, `sqlite3.connect` or a known reader is a file whatever its words.
+- A call that's named in place of its file is listed as "from elsewhere" or among the unknown calls.
+  A familiar library's call is only added if src/known.stet takes it for a reader. For an item or an
+  attribute that opens a file, as `store["trips"]` may, it's the call that made the object.
 - Unpacking a zip or tar archive may write any file.
 - Assigning or deleting a variable that has a file open for writing is taken to close that file.
 - A class statement is an unknown call of that class if `__init_subclass__`, `__set_name__`, a

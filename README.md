@@ -63,9 +63,11 @@ So `utils.log("done")` is a setting too, and brings in all that it prints. **If 
 too much, `--read-only utils.log` is the cure,** since a call that it names isn't a setting.
 
 ## Files and queries
-Text that ends like a file's name is listed as a file when unknown code is given it. But a string or
-f-string that's written with the word `select`, and later the word `from`, in any case, is a query. It
-isn't listed as a file, even if it names one.
+Text that ends like a file's name is listed as a file when unknown code is given it. If no extension is
+in sight, as in `plant.load("trips")`, the heading names the call instead.
+
+A string or f-string that's written with the word `select`, and later the word `from`, in any case, is
+a query. It isn't listed as a file, even if it names one.
 
 Each string is judged by itself. So in `query + " order by t.day"` the second is still listed as a file,
 and so is a statement with no `select`, such as `delete from mine.trips`.
@@ -106,6 +108,7 @@ scripts in test/ run an original and its shortened form in Python, and compare t
 | known_table.py | The table in src/known.stet. It calls about 1,200 functions and 600 methods, and writes a script for each effect that it sees. |
 | cases.py | The small scripts in test/*_cases.txt, on objects, classes, docstrings, files and libraries' settings. |
 | combinations.py | Families of small scripts, such as each spelling of a file's name with each reader and writer. |
+| named_files.py | That the heading names the file or the call, when unknown code opens a file with no extension. |
 | shared_files.py | That what's said of two figures' files agrees with the files that Python opens. |
 
 The first seven take a first seed and a count, for a longer search:

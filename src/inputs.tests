@@ -189,3 +189,24 @@ test "a file is still listed if a query names it too, or if it's known to be ope
   expect listed_files("import pandas, sqlite3\nx = {opener}('select from pit.db')")
     == ["select from pit.db"]
 }
+
+test "a call isn't listed as a reader if it can't be given a file, or if its file is listed" {
+  call = each(
+    "pandas.to_datetime('2026-03-01')",
+    "pandas.read_sql('select wet from trips', pandas.DataFrame())",
+    "pandas.read_stata('trips.dta')",
+    "pandas.DataFrame().groupby('pit')",
+    "sorted('ab', key=pandas.Series().get)",
+    "meter.read()",
+    "meter.read(100)",
+    "meter.read('trips.csv')",
+  )
+  script = Python.parse("import pandas, plant\nmeter = plant.Meter()\nx = meter, {call}")
+  cut = slice.of(
+    script,
+    slice.Figure { name: "x", line: 3 },
+    Assumptions { read_only: ["read", "groupby"] },
+  )
+  expect cut.inputs.filter(input => input.kind is :outside).map(input => input.label())
+    == ["plant.Meter()"]
+}

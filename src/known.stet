@@ -251,6 +251,26 @@ pub fn is_saving_method(name: Str) -> Bool {
   name is "save" | "to_csv" | "to_excel" | "to_json" | "to_parquet" | "to_pickle"
 }
 
+// How the names of the forgetful functions that may open a file begin.
+const forgetful_readers = """
+  pandas.read_ pandas.io. pandas.HDFStore pandas.ExcelWriter numpy.memmap numpy.fromregex
+  numpy.recfrom numpy.rec.fromfile numpy.DataSource numpy.lib.format. numpy.lib.npyio. scipy.io.
+  scipy.sparse.load_npz openpyxl.open openpyxl.reader. openpyxl.drawing.image. xlrd. io.open_code
+  pathlib.Path.read_ pathlib.Path.open sqlite3.Connection sqlite3.dbapi2.
+  """
+
+// Whether a function that's traced as unknown code may open a file.
+pub fn may_open_file(name: Str) -> Bool {
+  if behavior_of(name) is not :forgetful { return source_of(name) is none }
+  forgetful_readers.words().any(start => name.starts_with(start))
+}
+
+// The same, for a method of a familiar library's object, as the script spells its call.
+pub fn is_reading_method(callee: Str) -> Bool {
+  method = callee.cut_last('.').1 else callee
+  ["read", "load", "open"].any(start => method.starts_with(start))
+}
+
 // Whether a library's settings only affect its charts.
 pub fn only_draws(name: Str) -> Bool { state_of(name) is "matplotlib" | "seaborn" }
 

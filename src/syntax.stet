@@ -107,6 +107,9 @@ pub fn Script.dotted_name(self, id: ExprId) -> Text? {
   }
 }
 
+// How a function is shown to the user, as `a.b.c` or `(...).c`.
+pub fn Script.spelling(self, id: ExprId) -> Text { @dotted_name(id) else "(...).{@last_name(id)}" }
+
 // Returns the `c` of `c`, `b.c` or `b.c(d)`, and nothing for any other expression.
 pub fn Script.last_name(self, id: ExprId) -> Text {
   match @expressions[id] {

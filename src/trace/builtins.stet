@@ -10,7 +10,7 @@ fn Tracer.call_library(edit self, name: Str, invocation: Invocation) -> Value {
   match known.behavior_of(name) {
     :unknown => @call_remembering(name, invocation)
     :configuring => @configure(name, invocation)
-    :forgetful => @call_foreign(invocation, Set())
+    :forgetful => @call_foreign(invocation, Set(), name)
     :computing if @is_redirected(name) =>
       @call_stream_method(@library_state(name), name.cut_last('.').1 else name, invocation)
     :computing => @call_computing(name, invocation)
@@ -64,8 +64,14 @@ fn Tracer.call_library(edit self, name: Str, invocation: Invocation) -> Value {
       repeated = if invocation.keyword("repeat").is_empty() { Value() } else { invocation.all() }
       @new_iterator(:zipped, Invocation { ..invocation, spread: invocation.spread.union(repeated) })
     }
-    :mapping => @new_iterator(:mapped, invocation)
-    :filtering => @new_iterator(:filtered, invocation)
+    :mapping => {
+      @note_called_back(invocation, none)
+      @new_iterator(:mapped, invocation)
+    }
+    :filtering => {
+      @note_called_back(invocation, none)
+      @new_iterator(:filtered, invocation)
+    }
     :advancing => @items(first).union(invocation.argument(1))
     :opening =>
       @open_file(first.union(invocation.keyword("file")), invocation.argument(1), invocation)
@@ -136,7 +142,10 @@ fn Tracer.call_library(edit self, name: Str, invocation: Invocation) -> Value {
     :typing => @type_of(invocation)
     :reflecting if name == "builtins.vars" and not invocation.positional.is_empty() =>
       @call_unknown(invocation.all(), origin)
-    :reflecting => @reflect(invocation, may_assign: name != "builtins.eval")
+    :reflecting => {
+      if name is "builtins.eval" | "builtins.exec" { @note_unknown_call(invocation) }
+      @reflect(invocation, may_assign: name != "builtins.eval")
+    }
     :importing => @import_by_name(name, invocation)
     :prompting => {
       @inspect(invocation.all())
@@ -233,6 +242,7 @@ fn Tracer.print(edit self, arguments: Value, destination: Value) -> Value {
 
 // Compares items with each other, by a `key` if there is one, and returns them.
 fn Tracer.ranked(edit self, items: Value, invocation: Invocation) -> Value {
+  @note_called_back(invocation, "key")
   key = invocation.keyword("key")
   is_keyed = not key.is_empty() and not key.has(scalar_id) and invocation.keywords.has("key")
   @inspect(@call_back(key, items).union(if is_keyed { Set() } else { items }))

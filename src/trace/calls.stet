@@ -84,10 +84,9 @@ fn Tracer.evaluate_call(edit self, id: ExprId, is_result_used: Bool) -> Value {
     return @invoke(function, Invocation { origin: @origin(id) })
   }
 
-  spelling = @script.dotted_name(callee) else "(...).{@script.last_name(callee)}"
   @invoke(function, Invocation {
     ..@evaluate_arguments(arguments, @origin(id)),
-    callee: spelling,
+    callee: @script.spelling(callee),
     is_result_used,
     is_discarded: @discarded_calls.has(id),
   })

@@ -42,7 +42,13 @@ fn Tracer.note_library_call(edit self, name: Str, invocation: Invocation) {
 }
 
 // A call that the script makes of code that isn't known. It may read a file that it's given.
-fn Tracer.call_foreign(edit self, invocation: Invocation, others: Value) -> Value {
+// `function` is its full name, unless it's a method.
+fn Tracer.call_foreign(
+  edit self,
+  invocation: Invocation,
+  others: Value,
+  function: Text? = none,
+) -> Value {
   @give_descriptions(invocation.all())
   var received = invocation.all().union(others)
   names = received.filter(id => @looks_like_file(id))
@@ -50,16 +56,61 @@ fn Tracer.call_foreign(edit self, invocation: Invocation, others: Value) -> Valu
     received = received.difference(names).union(@files_named(names))  // These aren't inputs.
   }
 
-  result = if @is_vouched_for(invocation) {
+  is_vouched_for = @is_vouched_for(invocation)
+  may_change = not is_vouched_for and not @mutable_part(@as_data(received)).is_empty()
+  result = if is_vouched_for {
     @call_read_only(received, invocation.origin)
   } else {
-    if not @mutable_part(@as_data(received)).is_empty() { @note_unknown_call(invocation) }
     @call_unknown(received, invocation.origin)
   }
 
   // The result stands for all that the call received, and it may run a method of any of that.
-  if @memory.has_unfamiliar(result) { @rely_on_settings() }
+  is_unfamiliar = @memory.has_unfamiliar(result)
+  if is_unfamiliar { @rely_on_settings() }
+
+  if may_change and not invocation.callee.is_empty() {
+    @note_unknown_call(invocation)
+  } else if @may_get_unlisted_name(invocation) {
+    if function is some(name) {
+      if is_unfamiliar or known.may_open_file(name) { @note_reader(name) }
+    } else if is_vouched_for and (is_unfamiliar or known.is_reading_method(invocation.callee)) {
+      @note_reader(invocation.callee)
+    }
+  }
+
   result
+}
+
+// Names a call in place of the file that it may open.
+fn Tracer.note_reader(edit self, function: Str) { @note(:input(:outside, :whole("{function}()"))) }
+
+// A call's arguments as they're written, unless a library makes it.
+fn Tracer.written_arguments(self, invocation: Invocation) -> List<Argument>? {
+  :expression(id, _) = invocation.origin else return none
+  if @script.expressions[id] is :call(_, arguments) { arguments } else { none }
+}
+
+// Whether a call may be given a file's name that has no extension in sight.
+fn Tracer.may_get_unlisted_name(self, invocation: Invocation) -> Bool {
+  has_only_numbers = @written_arguments(invocation) is some(arguments)
+    and arguments.all(argument => {
+      @script.expressions[argument.value] is :constant(text) and not text.starts_with("b")
+    })
+
+  not has_only_numbers and invocation.all().any(id => {
+    not (@looks_like_file(id) or @is_query(id) or @memory.kind(id).is_callable())
+  })
+}
+
+// For an argument that Python calls, as `meter.load` in `map(meter.load, names)`. It's the first,
+// unless it has a keyword.
+fn Tracer.note_called_back(edit self, invocation: Invocation, keyword: Text?) {
+  function = if keyword is some(name) { invocation.keyword(name) } else { invocation.argument(0) }
+  if not function.any(id => @memory.kind(id) is :opaque) { return }
+  arguments = @written_arguments(invocation) else return
+  argument = arguments.first_where(each => each.keyword == keyword) else return
+  callee = @script.spelling(argument.value)
+  if @memory.has_unfamiliar(function) or known.is_reading_method(callee) { @note_reader(callee) }
 }
 
 fn Tracer.note_unknown_call(edit self, invocation: Invocation) {

@@ -265,7 +265,7 @@ fn Tracer.call_read_only(edit self, received: Value, origin: Origin) -> Value {
 // The library's state changes, and later calls may read the objects that this one had.
 fn Tracer.call_remembering(edit self, name: Str, invocation: Invocation) -> Value {
   state = @library_state(name)
-  if @is_vouched_for(invocation) { return @call_foreign(invocation, only(state)) }
+  if @is_vouched_for(invocation) { return @call_foreign(invocation, only(state), name) }
   if not invocation.is_result_used { @note_unknown_call(invocation) }
 
   // The name may have been given one of the script's own functions.

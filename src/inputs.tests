@@ -1,4 +1,4 @@
-import ./marked { slice_of }
+import ./marked { listed_files, slice_of }
 import ./slice
 import ./syntax { Python }
 import ./trace/trace { Assumptions }
@@ -133,14 +133,6 @@ test "a setting is an input however it arrives, and whatever looks at it" {
   )
   source = "import settings\nfrom settings import CUTOFF\nx = {look.replace("$", setting)}"
   expect listed(source).has("outside 3 settings.CUTOFF")
-}
-
-fn listed_files(source: Str, read_only: List<Text> = []) -> List<Text> {
-  script = Python.parse(source)
-  figure = slice.Figure { name: "x", line: source.lines().size }
-  slice.of(script, figure, Assumptions { read_only }).inputs
-    .filter(input => input.kind is :file)
-    .map(input => input.label())
 }
 
 test "a query isn't listed as a file, however it's written and whatever gets it" {

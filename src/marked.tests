@@ -13,6 +13,15 @@ fn figure_in(script: Script, name: Str) -> Figure {
 
 pub fn slice_of(script: Script, name: Str) -> Slice { slice.of(script, figure_in(script, name)) }
 
+// The files behind `x` on the last line.
+pub fn listed_files(source: Str, read_only: List<Text> = []) -> List<Text> {
+  script = Python.parse(source)
+  figure = slice.Figure { name: "x", line: source.lines().size }
+  slice.of(script, figure, Assumptions { read_only }).inputs
+    .filter(input => input.kind is :file)
+    .map(input => input.label())
+}
+
 // A coarse trace is tried too, which has to keep at least as much.
 pub fn mistakes(name: Str, source: Str, assumptions: Assumptions = Assumptions {}) -> List<Text> {
   script = Python.parse(source)

@@ -206,3 +206,38 @@ test "the heading names a call that may open a file with no extension" {
   source = "import plant\nmeter = plant.Meter()\nt = meter.load('trips')"
   expect printed(source, read_only: ["load"]).contains("meter.load()")
 }
+
+test "workbooks that are read are inputs, and one that's saved isn't" {
+  source = """
+    import sys
+    import openpyxl
+    import pandas as pd
+    trips = pd.read_excel(sys.argv[1])
+    book = openpyxl.load_workbook(sys.argv[2])
+    trips.to_excel("copy.xlsx")
+    t = len(trips) + len(book.sheetnames)
+    """
+
+  expect printed(source) == """
+    # Where t comes from
+    #
+    # Its value after line 7 of report.py needs 7 of the 7 statements.
+    #
+    # Inputs:
+    #   file          line 4  (a name worked out for line 4)
+    #   file          line 5  (a name worked out for line 5)
+    #   command line  line 4  sys.argv
+    #
+    # Unknown calls, assumed to change what they receive:
+    #   line 6  trips.to_excel
+
+    import sys  # line 1
+    import openpyxl  # line 2
+    import pandas as pd  # line 3
+    trips = pd.read_excel(sys.argv[1])  # line 4
+    book = openpyxl.load_workbook(sys.argv[2])  # line 5
+    trips.to_excel("copy.xlsx")  # line 6
+    t = len(trips) + len(book.sheetnames)  # line 7 <- t
+
+    """
+}

@@ -1,4 +1,4 @@
-import ../marked { mistakes }
+import ../marked { listed_files, mistakes }
 
 test "a file that's written and read back carries its influence, and other files don't" {
   expect mistakes(
@@ -92,4 +92,34 @@ test "a query may read the file that it ends with" {
   query = each("'select * from ore.csv'", `f'select * from {name}'`)
   source = "name = 'ore.csv'\nopen(name, 'w').write('5')\nx = run({query})"
   expect mistakes("x", source) == []
+}
+
+// These are written out, and not taken from known.stet, so that a name can't be lost from there
+// unnoticed.
+const readers = """
+  pandas.read_csv pandas.read_excel pandas.read_json pandas.read_table pandas.read_parquet
+  pandas.read_pickle pandas.read_fwf pandas.read_feather pandas.read_hdf pandas.read_xml
+  pandas.ExcelFile numpy.load numpy.loadtxt numpy.genfromtxt numpy.fromfile openpyxl.load_workbook
+  xlrd.open_workbook
+  """
+const saving_methods = "save to_csv to_excel to_json to_parquet to_pickle"
+
+expect Set.of(known.Behavior.loading.names.words().list()) == Set.of(readers.words().list())
+
+test "each reader's file is listed, however it's named, and earlier writes to it are kept" {
+  reader = each(readers.words().list())
+  start = "import sys, {reader.cut('.').0}"
+  expect listed_files("{start}\nx = {reader}(sys.argv[1])") == ["(a name worked out for line 2)"]
+  expect listed_files("{start}\nx = {reader}('trips')") == ["trips"]
+  expect mistakes("x", "{start}\nopen('trips', 'w').write('5')\nx = {reader}('trips')") == []
+
+  // Reading a file doesn't change it.
+  expect mistakes("x", "{start}\n{reader}('a.xlsx')  # drop\nx = {reader}('a.xlsx')") == []
+}
+
+test "each saving method writes its file, however it's named, and doesn't make it an input" {
+  method = each(saving_methods.words().list())
+  start = "import pandas\nore = pandas.DataFrame()"
+  expect listed_files("{start}\nore.{method}('copy.xlsx')\nx = len(ore)") == []
+  expect mistakes("x", "{start}\nore.{method}('copy')\nx = open('copy').read()") == []
 }

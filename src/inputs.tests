@@ -189,6 +189,7 @@ test "a call isn't listed as a reader if it can't be given a file, or if its fil
     "pandas.read_stata('trips.dta')",
     "pandas.DataFrame().groupby('pit')",
     "sorted('ab', key=pandas.Series().get)",
+    "list(map(pandas.isna, [meter]))",
     "meter.read()",
     "meter.read(100)",
     "meter.read('trips.csv')",

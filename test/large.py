@@ -56,6 +56,13 @@ for at in range(SECTIONS * 5 // 2):
 short = cut("data frames", frames + ["figure = ore.sum()"], "figure")
 assert "moly" not in short and "print" not in short
 
+plant = ["import config", "import calc", "import fuel", "meter = calc.Meter()"]
+for at in range(SECTIONS * 5 // 2):
+    plant += [f"config.RATES['pit{at}'] = {at}", f"config.log('pit{at}')", f"diesel = fuel.load('diesel{at}.csv')",
+              f"print(diesel.total() * config.SITES['pit{at}'].rate)"]
+short = cut("settings", plant + ["figure = meter.read()"], "figure")
+assert kept(short) == 4 + SECTIONS * 5 and "diesel" not in short
+
 doubling = ["x = [0]", "def f0(a): a[0] += 1"]
 doubling += [f"def f{at}(a): f{at - 1}(a); f{at - 1}(a)" for at in range(1, 41)]
 short = cut("a trillion calls", doubling + ["other = 1", "f40(x)", "figure = x[0]"], "figure")

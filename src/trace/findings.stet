@@ -58,6 +58,7 @@ fn Tracer.call_foreign(
 
   is_vouched_for = @is_vouched_for(invocation)
   may_change = not is_vouched_for and not @mutable_part(@as_data(received)).is_empty()
+  if may_change { @note_unknown_call(invocation) }
   result = if is_vouched_for {
     @call_read_only(received, invocation.origin)
   } else {
@@ -68,14 +69,15 @@ fn Tracer.call_foreign(
   is_unfamiliar = @memory.has_unfamiliar(result)
   if is_unfamiliar { @rely_on_settings() }
 
-  if may_change and not invocation.callee.is_empty() {
-    @note_unknown_call(invocation)
-  } else if @may_get_unlisted_name(invocation) {
-    if function is some(name) {
-      if is_unfamiliar or known.may_open_file(name) { @note_reader(name) }
-    } else if is_vouched_for and (is_unfamiliar or known.is_reading_method(invocation.callee)) {
-      @note_reader(invocation.callee)
-    }
+  // A call that isn't in the list of unknown ones may still have to be named for its file.
+  is_listed = may_change and not invocation.callee.is_empty()
+  may_read = (is_vouched_for and is_unfamiliar) or match function {
+    some(name) => known.may_open_file(name)
+    none => is_vouched_for and known.is_reading_method(invocation.callee)
+  }
+
+  if may_read and not is_listed and @may_get_unlisted_name(invocation) {
+    @note_reader(function else invocation.callee)
   }
 
   result

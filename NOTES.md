@@ -1,41 +1,19 @@
 # Notes
 
 ## Open questions about the spec
-- **Should these be followed too?** Each can give a wrong figure with no warning. Following the first
-  three would keep nearly every earlier library call for every figure.
-  - A library that changes an object in a call whose result is used. After `meter = plant.Meter()`,
-    `old = plant.set_rate(3)` isn't kept for `meter.read()`.
-  - A file that only unknown code opens, if no extension is seen in its name, as in
-    `plant.load(sys.argv[1])` or a name from JSON or `split`. The heading names the call, but an
-    earlier write to the file is left out. So is the writing of a module that's then imported.
-  - A log, a log's handler or recorded warnings that are read back, or what unknown code prints.
-    Following them would keep every logging call for such a figure.
-  - Code that runs by itself: `__del__`, a thread or a signal handler between statements, and the
-    closing of a file that a list or an attribute lets go of.
-  - A library that reaches into the script, other than by pandas's `@name`, a name that's put into
-    `builtins`, and a figure that reads the script's own source, line numbers or stack.
-  - `a += b` using b up, or `a - b` sharing a set's items, where both come from unknown code.
-    Following them would tie together all the columns in a formula.
-- **Is the figure the value before its line, or after?** After. For a line that opens a block, it's
-  the value once that header has run, and before the block does.
-- **Does a library remember things between calls?** The spec only speaks of the objects that an
-  unknown call receives. We take it that one may, so `plant.set_rate(3)` is kept for a later
-  `plant.convert(x)`, and so is any other earlier call of `plant`. That can keep too much, which is
-  safer than keeping too little.
-- **Is a setting for all of Python behind every figure?** Yes, behind every later one. So
-  `time.tzset()`, `sys.setrecursionlimit(…)`, decimal's precision and the locale are kept even for a
-  figure that doesn't use them. A change to `os.environ` is kept for any later import or library call.
-- **Is `if bad: sys.exit()` a controlling condition?** Yes, if it can come before the figure. So are
-  `assert` and `raise`. `--no-checks` leaves them out.
-- **Is a constant an input?** Yes, if it's assigned by a statement of its own. One that's written
-  inside a formula or a call is only seen in the shortened script.
+None.
 
 ## Rules that must always hold
-1. Nothing that can change my figure is left out: the shortened script gives the same value.
+1. Nothing that can change my figure is left out: the shortened script gives the same value. The
+   exceptions are limits A to G below, a check that `--no-checks` leaves out, and a change that's made
+   by a call which `--read-only` names.
 2. Kept statements are my own, word for word, in their original order.
 3. The shortened script always parses.
-4. Every condition that controls a kept statement is kept too.
-5. An unknown call that receives a relevant object is assumed to change it.
+4. Every condition that controls a kept statement is kept too. The exceptions are the checks that
+   `--no-checks` leaves out, an accidental error outside a `try`, and one in code that runs by itself (E).
+   A condition's own value has the exceptions of rule 1.
+5. An unknown call that receives a relevant object is assumed to change it. The exceptions are a call
+   that `--read-only` names, a file with no extension (C), a log (D), and two operators (G).
 6. A step is shown as shared exactly when both figures need it.
 7. My script is never run and never changed.
 8. Every file that the shortened script reads is in the list of inputs, unless only unknown code
@@ -46,7 +24,33 @@
 10. A figure that uses no unfamiliar library keeps nothing on account of rule 9, or of a seeding
     that only such a library would see.
 
+### Stated limits
+These aren't followed, and each can give a wrong figure with no warning.
+- **A. Shared state** that the rules on settings don't reach. README.md lists those cases.
+- **B. A call whose result is used** and that changes an object without being given it. After
+  `meter = plant.Meter()`, `old = plant.set_rate(3)` isn't kept for `meter.read()`.
+- **C. A write to a file with no extension** in sight, where unknown code writes or reads it, as in
+  `plant.load(sys.argv[1])`. The same goes for the writing of a module that's then imported.
+- **D. A log,** a log's handler or recorded warnings that are read back, or what unknown code prints.
+- **E. Code that runs by itself:** `__del__`, a thread or a signal handler between statements, and the
+  closing of a file that a list or an attribute lets go of.
+- **F. A library that reaches into the script,** other than by pandas's `@name`, a name that's put into
+  `builtins`, and a figure that reads the script's own source, line numbers or stack.
+- **G. Two operators:** `a += b` using b up, or `a - b` sharing a set's items, where both come from
+  unknown code.
+
 ## Other rules
+- A figure is the value after its line. For a line that opens a block, it's the value once that header
+  has run, and before the block does.
+- A library may remember things between calls. So any earlier call of `plant` is kept for a later
+  `plant.convert(x)`.
+- A setting for all of Python is behind every later figure. So `time.tzset()`,
+  `sys.setrecursionlimit(…)`, decimal's precision and the locale are kept even for a figure that doesn't
+  use them. A change to `os.environ` is kept for any later import or library call.
+- `if bad: sys.exit()` is a controlling condition if it can come before the figure. So are `assert` and
+  `raise`.
+- A constant is an input if it's assigned by a statement of its own. One that's written inside a formula
+  or a call is only seen in the shortened script.
 - A figure in a loop or a helper means all the values that it has there. One that's a list or another
   object includes everything inside it.
 - Any line of a statement names it. Of several statements on one line, the last is meant.
@@ -84,14 +88,16 @@
 - `--no-checks` may let the script reach the figure more often than the original did.
 - What a `--read-only` call returns may be a part of what it received or of its library, so the option
   can keep a statement that's left out without it.
-- `eval`, `exec`, `globals()` and `locals()` are taken to use every variable in sight.
+- `eval`, `exec`, `globals()` and `locals()` are taken to use every variable in sight. The first two
+  are listed as unknown calls.
 - A script with too many chains of calls is traced more coarsely, keeps more, and says so.
 - Syntax that's newer than Python 3.11 is refused.
 - A library's call that's given only numbers and strings, and whose result isn't used, may change any
   object that the library has had. That includes `utils.log("done")`, unless `--read-only` names it,
   but not matplotlib's or seaborn's calls.
-- A library's data is what's reached from it by attributes, items, loops, a dictionary's methods,
-  `getattr`, `vars` or a shallow copy. `setattr` and `delattr` count as assigning and deleting.
+- A library's data is what's reached from it by attributes, items, loops, `get`, `values`, `items`, or
+  Python's own `getattr`, `vars`, `copy.copy` and their like. A container that unknown code has had
+  with such data in it counts too. `setattr` and `delattr` count as assigning and deleting.
 - An object that an unfamiliar library has been given counts as one that it made, and any unknown
   call that receives such an object counts as a call of its methods.
 - A call's result also goes unused in statements such as `await f()`, `a and f()` and

@@ -45,7 +45,7 @@ It exits with 1 if the script isn't valid Python or has no such figure, 2 for a 
 file that can't be read, and 3 if the output couldn't be written.
 
 When in doubt it keeps a statement. But it can't see everything that libraries do out of sight, and
-gives no warning of that. [NOTES.md](NOTES.md) starts with those cases, and says what it assumes.
+gives no warning of that. [NOTES.md](NOTES.md) has those limits, and says what it assumes.
 
 ## Settings
 A script alone doesn't show what its libraries share, so simple rules decide.
@@ -61,6 +61,19 @@ A script alone doesn't show what its libraries share, so simple rules decide.
 
 So `utils.log("done")` is a setting too, and brings in all that it prints. **If a logging helper keeps
 too much, `--read-only utils.log` is the cure,** since a call that it names isn't a setting.
+
+These are the rules' limits. Each can give a wrong figure with no warning:
+- A call whose result is used isn't a setting, as in `old = config.set_rate(3)` or
+  `return config.load(name)`. It's only kept for later uses of its own library. Nor does another library
+  see the random numbers that such a call draws.
+- What a call returns isn't its library's data, so `config.current().rate = 2` and `meter.reset()`
+  aren't settings. Nor is `RATES |= more`, `heapq.heappush(config.QUEUE, 1)`, or anything that's done
+  through `sys.modules`, `__import__` or `exec`.
+- An object that was made earlier sees a setting when a method is called, but not for `meter.rate`,
+  `meter[0]`, an operator, a loop or a `with`.
+- A familiar library's options aren't kept for an unfamiliar one, as with `pandas.set_option` and
+  `calc.run()`, or the other way round.
+- Libraries are known by name, so a module of your own that's called `statistics` is taken for Python's.
 
 ## Files and queries
 Text that ends like a file's name is listed as a file when unknown code is given it. If no extension is
@@ -93,8 +106,8 @@ and so is a statement with no `select`, such as `delete from mine.trips`.
 **Only tested**
 
 That the shortened script gives the figure the same value is only tested, and so is all that goes into
-it: jumps, exceptions and exits that control a figure, and what an unknown call may change. The
-scripts in test/ run an original and its shortened form in Python, and compare them.
+it: jumps, exceptions and exits that control a figure, what an unknown call may change, and which
+settings are kept. The scripts in test/ run an original and its shortened form in Python, and compare them.
 
 | Script | What it tries |
 |-|-|
@@ -126,5 +139,6 @@ test/large.py times long and tangled scripts. A plain 2,000-line report takes un
 
 ## The code
 src/syntax.py is all the Python. src/trace/ follows the script and notes what needs what, helped by
-the table of library functions in src/known.stet. src/needs.stet works backward from the figure, and
+the table of library functions in src/known.stet. src/trace/settings.stet has the rules on settings.
+src/needs.stet works backward from the figure, and
 src/excerpt.stet and src/report.stet write the result.

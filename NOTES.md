@@ -23,6 +23,8 @@ None.
    whichever such library it was made through. README.md says what those words mean.
 10. A figure that uses no unfamiliar library keeps nothing on account of rule 9, or of a seeding
     that only such a library would see.
+11. Rules 1 to 10 hold for a formula as they do for a variable, with no more exceptions.
+12. A listed figure gets the same answer by its number as by its formula.
 
 ### Stated limits
 These aren't followed, and each can give a wrong figure with no warning.
@@ -42,6 +44,23 @@ These aren't followed, and each can give a wrong figure with no warning.
 ## Other rules
 - A figure is the value after its line. For a line that opens a block, it's the value once that header
   has run, and before the block does.
+- A formula is traced as a statement just after its line would be, so what it uses up or changes in one
+  turn of a loop counts for the next.
+- A formula's own inputs and unknown calls are listed on the line that its statement has in the shortened
+  script, whichever of that statement's lines was typed.
+- A variable in a formula has a value if it may have one on any path to the line. So does a name that the
+  script uses and never defines, and any name after `import *`.
+- A name alone is a plain variable, which the script has to mention even if it's built in.
+- A formula is refused with exit 2 before the script is read. `async for` in a list counts as `await`.
+- An argument such as `-ore:12`, with one dash and a line, is a formula and not an option.
+- If Python would take the heading's first line for an encoding, as with `open(name, encoding=CODE)`,
+  `# coding: utf-8` is put above it.
+- Only an f-string is a formatted string, so `print("%d t" % ore)` shows the whole of `"%d t" % ore`.
+- The printing call is `builtins.print`, or `print` where the script doesn't assign or import that name.
+- Of several statements on one line, only the last has figures that can be asked for or listed.
+- Any string's text can be a label, even a key, one in a comprehension, or the `ore=` of `f"{ore=}"`.
+- A listed formula loses its comments. A tab or another character that can't be shown is respelled,
+  with the same meaning.
 - A library may remember things between calls. So any earlier call of `plant` is kept for a later
   `plant.convert(x)`.
 - A setting for all of Python is behind every later figure. So `time.tzset()`,

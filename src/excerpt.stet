@@ -2,7 +2,7 @@
 import ./syntax { Clause, Script, Step, StepId }
 
 // The figure's statement, which is pointed out whether or not it's kept.
-pub data Mark { step: StepId, name: Text }
+pub data Mark { step: StepId, formula: Text }
 
 type Line =
   | statement(StepId)
@@ -88,7 +88,7 @@ pub spec fn is_quoted(step: Step, text: Str) -> Bool {
 fn line_text(script: Script, depth: [Size], mark: Mark, line: Line) -> Text {
   claim if line is :statement(id) { is_quoted(script.steps[id], result) }
 
-  pointer = " <- {mark.name}"
+  pointer = " <- {mark.formula}"
   match line {
     :opener(id, keyword) => indent(depth[id] - 1) + keyword
     :stand_in(id) if id == mark.step =>

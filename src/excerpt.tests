@@ -1,7 +1,7 @@
 import ./syntax { Python }
 
 fn cut(source: Str, kept: [StepId], marked: StepId) -> Text {
-  write(Python.parse(source), Set.of(kept), Mark { step: marked, name: "x" })
+  write(Python.parse(source), Set.of(kept), Mark { step: marked, formula: "x" })
 }
 
 test "each statement says where it was, and keeps its comment" {
@@ -68,7 +68,7 @@ test "any choice of statements reads back as those statements, in their places" 
     }
   }
 
-  again = Python.parse(write(script, kept, Mark { step: 0, name: "x" }))
+  again = Python.parse(write(script, kept, Mark { step: 0, formula: "x" }))
   expect places(again).filter(((source, _, _)) => source != ["pass"])
     == kept.keys().sorted().map(id => places(script)[id])
 }

@@ -197,7 +197,7 @@ test "a call isn't listed as a reader if it can't be given a file, or if its fil
   script = Python.parse("import pandas, plant\nmeter = plant.Meter()\nx = meter, {call}")
   cut = slice.of(
     script,
-    slice.Figure { name: "x", line: 3 },
+    slice.Figure { formula: "x", line: 3 },
     Assumptions { read_only: ["read", "groupby"] },
   )
   expect cut.inputs.filter(input => input.kind is :outside).map(input => input.label())

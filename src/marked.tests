@@ -8,7 +8,7 @@ import ./trace/trace { Assumptions }
 fn figure_in(script: Script, name: Str) -> Figure {
   last = script.steps[script.steps.size - 1]
   chosen = script.steps.first_where(step => step.comment.contains("here")) else last
-  Figure { name, line: chosen.line }
+  Figure { formula: name, line: chosen.line }
 }
 
 pub fn slice_of(script: Script, name: Str) -> Slice { slice.of(script, figure_in(script, name)) }
@@ -16,7 +16,7 @@ pub fn slice_of(script: Script, name: Str) -> Slice { slice.of(script, figure_in
 // The files behind `x` on the last line.
 pub fn listed_files(source: Str, read_only: List<Text> = []) -> List<Text> {
   script = Python.parse(source)
-  figure = slice.Figure { name: "x", line: source.lines().size }
+  figure = slice.Figure { formula: "x", line: source.lines().size }
   slice.of(script, figure, Assumptions { read_only }).inputs
     .filter(input => input.kind is :file)
     .map(input => input.label())

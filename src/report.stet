@@ -18,7 +18,7 @@ pub fn shortened(script: Script, file_name: Str, cut: Slice) -> Text {
 
   // Python takes `coding:` in the first two lines for an encoding, so the file's name comes later.
   heading = [
-    "Where {cut.figure.name} comes from",
+    "Where {cut.figure.formula} comes from",
     "",
     "Its value after line {cut.figure.line} of {file_name} needs {cut.kept.size.with_commas()} of the "
       + "{script.steps.size.with_noun("statement", "statements")}.",
@@ -27,7 +27,7 @@ pub fn shortened(script: Script, file_name: Str, cut: Slice) -> Text {
     + section("Inputs", input_rows(cut.inputs))
     + assumptions(cut.unknown_calls)
 
-  body = excerpt.write(script, cut.kept, Mark { step: cut.step, name: cut.figure.name })
+  body = excerpt.write(script, cut.kept, Mark { step: cut.step, formula: cut.figure.formula })
   text = "{as_comment(heading)}\n{body}"
   _ = Python.parse(text) catch e { panic("the shortened script doesn't parse: {e.message}") }
   text

@@ -3,7 +3,7 @@ import ./trace/trace { Assumptions }
 // All that's printed for `t` on a script's last line.
 fn printed(source: Str, read_only: List<Text> = []) -> Text {
   script = Python.parse(source)
-  figure = slice.Figure { name: "t", line: source.lines().size }
+  figure = slice.Figure { formula: "t", line: source.lines().size }
   shortened(script, "report.py", slice.of(script, figure, Assumptions { read_only }))
 }
 

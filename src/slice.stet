@@ -7,10 +7,10 @@ import ./syntax { Script, StepId }
 import ./trace/trace { Assumptions, Question, Trace }
 
 // A variable, just after the statement on a line has run.
-pub data Figure { name: Text, line: Int }
+pub data Figure { formula: Text, line: Int }
 
 pub Figure is Shown {
-  fn text(self) -> Text { "{@name}:{@line}" }
+  fn text(self) -> Text { "{@formula}:{@line}" }
 }
 
 pub Figure is FromText {
@@ -19,7 +19,7 @@ pub Figure is FromText {
   fn read(text: Str) -> Figure? {
     (name, digits) = text.cut(':')
     line = try (try digits).to_int()
-    if name.is_empty() { none } else { Figure { name, line } }
+    if name.is_empty() { none } else { Figure { formula: name, line } }
   }
 }
 
@@ -80,7 +80,7 @@ pub fn of(
   step = script.steps.find_last_where(each => each.first_line <= figure.line <= each.last_line)
     else fail BadFigure { figure, problem: :no_statement }
 
-  name = unicode.nfkc(figure.name)  // Python reads `nº` as `no`.
+  name = unicode.nfkc(figure.formula)  // Python reads `nº` as `no`.
   found = scopes.of(script)
   traced = trace.of(
     script,

@@ -9,21 +9,21 @@ test "a figure that isn't in the script is refused" {
     ("c", 1, Problem.no_value),
     ("d", 6, Problem.no_value),
   ] {
-    figure = Figure { name, line }
+    figure = Figure { formula: name, line }
     expect of(script, figure) fails BadFigure { problem: found, .. } and found == problem
   }
 }
 
 test "any line of a statement names it, and a line's last statement is the one meant" {
   script = Python.parse("a = (1 +\n  2)\nb = 1; b = a\n")
-  expect of(script, Figure { name: "a", line: 2 }).kept == Set.of([0])
-  expect of(script, Figure { name: "b", line: 3 }).kept == Set.of([0, 2])
+  expect of(script, Figure { formula: "a", line: 2 }).kept == Set.of([0])
+  expect of(script, Figure { formula: "b", line: 3 }).kept == Set.of([0, 2])
 }
 
 test "a figure can be named as the script spells it, and by a decorator's line" {
   script = Python.parse("nº_viajes = 1\n@cache\ndef f(): pass\n")
-  expect of(script, Figure { name: "nº_viajes", line: 1 }).kept == Set.of([0])
-  expect of(script, Figure { name: "f", line: 2 }).step == 1
+  expect of(script, Figure { formula: "nº_viajes", line: 1 }).kept == Set.of([0])
+  expect of(script, Figure { formula: "f", line: 2 }).step == 1
 }
 
 test "each line of each kind of statement names it" {
@@ -41,7 +41,7 @@ test "each line of each kind of statement names it" {
     first = 2 + before.count("\n")
     last = first + statement.count("\n")
     for line in first..=last {
-      expect script.steps[of(script, Figure { name: "a", line }).step].last_line == last
+      expect script.steps[of(script, Figure { formula: "a", line }).step].last_line == last
     }
   }
 }

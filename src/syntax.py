@@ -1,6 +1,7 @@
 """The Python side of syntax.stet: reads a script with ast, and never runs it."""
 import ast
 import bisect
+import contextlib
 import importlib.util
 import io
 import re
@@ -12,17 +13,59 @@ from stet import (Action, Argument, Clause, Comprehension, ComprehensionLoop, En
                   InvalidPython, Parameter, ParameterKind, Product, Script, Signature, Step, WithItem)
 
 LAYOUT = (tokenize.NL, tokenize.INDENT, tokenize.DEDENT, tokenize.ENDMARKER)
+NOT_IN_A_FORMULA = {ast.NamedExpr: ":=", ast.Yield: "yield", ast.YieldFrom: "yield", ast.Await: "await"}
 
 
 def parse(source):
+    text, tree = read_script(source)
+    with deep_recursion():
+        converter = Converter(Source(text))
+        body = converter.block(tree.body, None, Clause.body)
+        return Script(converter.steps, converter.expressions, body)
+
+
+def parse_formula(text, first_id):
+    tree = read_formula(text)
+    with deep_recursion():
+        converter = Converter(None, first_id)
+        converter.expression(tree)
+        return converter.expressions
+
+
+def read_script(source):
+    with refusing_mistakes():
+        # Python lets a lone CR end a line, but decode_source doesn't when it looks for the encoding.
+        text = importlib.util.decode_source(re.sub(rb"\r\n?", b"\n", source))
+        tree = ast.parse(text)
+        # Some mistakes, such as a `nonlocal` with nothing to refer to, only show in compiling.
+        compile(text, "script", "exec", dont_inherit=True)
+    return text, tree
+
+
+def read_formula(text):
+    if "\n" in text or "\r" in text:
+        raise InvalidPython(None, "a formula has to be on one line")
+    with refusing_mistakes():
+        tree = ast.parse(text, mode="eval").body
+        for node in ast.walk(tree):
+            if type(node) in NOT_IN_A_FORMULA:
+                raise SyntaxError(f"a formula can't hold {NOT_IN_A_FORMULA[type(node)]}")
+        compile(text, "formula", "eval", dont_inherit=True)
+    if any(token.type == tokenize.COMMENT for token in tokens_of(text)):
+        raise InvalidPython(None, "a formula can't hold a comment")
+    return tree
+
+
+def tokens_of(text):
+    return tokenize.generate_tokens(io.StringIO(text).readline)
+
+
+@contextlib.contextmanager
+def refusing_mistakes():
     try:
         with warnings.catch_warnings():
             warnings.simplefilter("ignore")
-            # Python lets a lone CR end a line, but decode_source doesn't when it looks for the encoding.
-            text = importlib.util.decode_source(re.sub(rb"\r\n?", b"\n", source))
-            tree = ast.parse(text)
-            # Some mistakes, such as a `nonlocal` with nothing to refer to, only show in compiling.
-            compile(text, "script", "exec", dont_inherit=True)
+            yield
     except SyntaxError as error:
         raise InvalidPython(error.lineno or None, error.msg) from None
     except (ValueError, LookupError) as error:
@@ -30,13 +73,14 @@ def parse(source):
     except (RecursionError, MemoryError):
         raise InvalidPython(None, "it's nested too deeply for Python") from None
 
-    # The converter takes a few calls for each level that Python allows.
+
+@contextlib.contextmanager
+def deep_recursion():
+    """Going through a tree takes a few calls for each level that Python allows."""
     limit = sys.getrecursionlimit()
     sys.setrecursionlimit(limit * 20)
     try:
-        converter = Converter(Source(text))
-        body = converter.block(tree.body, None, Clause.body)
-        return Script(converter.steps, converter.expressions, body)
+        yield
     finally:
         sys.setrecursionlimit(limit)
 
@@ -48,7 +92,7 @@ class Source:
         self.lines = text.split("\n")
         self.comments = {}
         self.logical_lines = [[]]
-        for token in tokenize.generate_tokens(io.StringIO(text).readline):
+        for token in tokens_of(text):
             if token.type == tokenize.COMMENT:
                 self.comments[token.start[0]] = token.string[1:].strip()
             elif token.type == tokenize.NEWLINE:
@@ -97,8 +141,9 @@ class Source:
 
 
 class Converter:
-    def __init__(self, source):
+    def __init__(self, source, first_id=0):
         self.source = source
+        self.first_id = first_id
         self.steps = []
         self.expressions = []
 
@@ -220,7 +265,7 @@ class Converter:
 
     def add(self, expression):
         self.expressions.append(expression)
-        return len(self.expressions) - 1
+        return self.first_id + len(self.expressions) - 1
 
     def name(self, text):
         return self.add(Expr.name_(text))

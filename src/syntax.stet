@@ -93,6 +93,12 @@ pub fn Script.block(self, parent: StepId, clause: Clause) -> List<StepId> {
   @steps[parent].children.filter(child => @steps[child].clause == clause)
 }
 
+// Returns the script with one more expression, which is in none of its statements.
+pub fn Script.with_formula(self, text: Str) -> (Script, ExprId) {
+  expressions = @expressions + Python.parse_formula(text, @expressions.size)
+  (Script { ..self, expressions }, expressions.size - 1)
+}
+
 pub fn Script.name_at(self, id: ExprId) -> Str {
   :name(name) = @expressions[id] else panic("the expression is a name")
   name
@@ -163,4 +169,8 @@ pub port Python {
   // Fails unless Python can compile the source, which it never runs. The source is in UTF-8, or in
   // the encoding that it declares.
   parse(source: [u8]) readonly -> Script fails InvalidPython
+
+  // Fails unless the text is one expression on one line, with no comment, `:=`, `yield` or `await`.
+  // Its parts are numbered from `first_id`, and the last of them is the whole.
+  parse_formula(text: Str, first_id: ExprId) readonly -> List<Expr> fails InvalidPython
 }

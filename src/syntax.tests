@@ -41,3 +41,43 @@ test "what Python can't compile is refused" {
 test "odd constants are read" {
   expect sources(`a = '\ud800', 0x` + "f".repeat(5000)).size == 1
 }
+
+test "a formula's parts come after the script's, and it adds no statement" {
+  script = Python.parse("a = 1")
+  (whole, formula) = script.with_formula("mill.rate")
+  expect whole.dotted_name(formula) == "mill.rate"
+  expect whole.steps == script.steps and whole.expressions[..2] == script.expressions
+}
+
+test "a formula is one expression on one line, with no comment, :=, yield or await" {
+  text = each(
+    "",
+    "a +",
+    "a = 1",
+    "a; b",
+    "a) + (b",
+    "*a",
+    "class",
+    "f(a=1, a=2)",
+    "(a +\nb)",
+    "(a +\rb)",
+    "a # dry",
+    "(a := 1)",
+    "[b := a for a in c]",
+    `f"{(a := 1)}"`,
+    "(yield)",
+    "(yield from a)",
+    "lambda: (yield)",
+    "await a",
+    "(await a for a in b)",
+    "[a async for a in b]",
+    "(".repeat(500) + "a" + ")".repeat(500),
+    "a" + " + a".repeat(50_000),
+  )
+  expect Python.parse_formula(text, 0) fails InvalidPython { .. }
+}
+
+test "what only looks like those is allowed in a formula" {
+  text = each(`a["#"]`, `a[":="]`, `f"{a:=5}"`, "yields + awaited", "a, b", `"\d"`, "a is 1")
+  expect not Python.parse_formula(text, 0).is_empty()
+}

@@ -1,10 +1,10 @@
-// wherefrom SCRIPT NAME:LINE [NAME:LINE] [-o FILE] [--no-checks] [--read-only NAME]...
+// wherefrom SCRIPT FORMULA:LINE [FORMULA:LINE] [-o FILE] [--no-checks] [--read-only NAME]...
 import cli
 import io
 import system
 import ./report
-import ./slice { Figure, Slice }
-import ./syntax { Python, Script }
+import ./slice { BadFigure, Figure, Slice }
+import ./syntax { InvalidPython, Python, Script }
 import ./trace/trace { Assumptions }
 
 // The script is never changed: the one file that's written has been found to be another.
@@ -22,7 +22,7 @@ claim before io.save_or_print(out, _) {
 }
 
 // Cuts a Python script down to the statements that can influence one figure, such as tonnage:120,
-// which is the variable tonnage just after line 120. The script isn't run.
+// which is the variable tonnage just after line 120, or 'kpi["ore"] / 2:120'. The script isn't run.
 // Given a second figure, it lists the steps that the two share.
 data Options {
   script: cli.File,
@@ -35,7 +35,7 @@ data Options {
 
 Options is cli.Cli {
   script as "SCRIPT",
-  figure as "NAME:LINE",
+  figure as "FORMULA:LINE",
   second as "SECOND",
   out as "-o --out FILE",
   read_only as "--read-only NAME"
@@ -43,6 +43,7 @@ Options is cli.Cli {
 
 table Cause    | exit_code: u8 {
   bad_question | 1
+  bad_formula  | 2
   bad_file     | 2
   lost_output  | 3
 }
@@ -57,14 +58,28 @@ fn read_script(file: cli.File) -> Script {
   }
 }
 
+fn check_formula(figure: Figure) {
+  _ = Python.parse_formula(figure.formula, 0) catch e {
+    fail Failure { cause: :bad_formula, message: "{figure}: {e.message}" }
+  }
+}
+
 fn cut(script: Script, figure: Figure, options: Options) -> Slice {
   assumptions = Assumptions { passes_checks: options.no_checks, read_only: options.read_only }
   slice.of(script, figure, assumptions) catch e {
-    fail Failure { cause: :bad_question, message: "{e.figure}: {e.problem.message}" }
+    match e {
+      BadFigure(bad) => fail Failure {
+        cause: :bad_question,
+        message: "{figure}: {bad.problem.message}",
+      }
+      InvalidPython(_) => panic("the formula has been checked")
+    }
   }
 }
 
 fn answer(options: Options) -> Text {
+  check_formula(options.figure)
+  if options.second is some(figure) { check_formula(figure) }
   script = read_script(options.script)
   first = cut(script, options.figure, options)
   match options.second {

@@ -105,7 +105,23 @@ pub fn of(script: Script) -> Scopes {
     else => false
   })
 
-  resolve(script, survey.mentions, survey.scopes)
+  tie_nonlocals(script, resolve(script, survey.mentions, survey.scopes))
+}
+
+// An expression that's worked out just after a statement, but is no part of the script.
+pub data Formula {
+  whole: ExprId,
+  declarations: List<StepId>,  // the `global` and `nonlocal` statements that its names rely on
+}
+
+pub fn Scopes.add_formula(edit self, script: Script, whole: ExprId, step: StepId) -> Formula {
+  tie_count = @ties.size
+  var survey = Survey { scopes: self }
+  survey.visit(script, [whole], Place { step, scope: @around_step[step] })
+  self = resolve(script, survey.mentions, survey.scopes)
+
+  // It's the formula that needs these, and not the statement before it.
+  Formula { whole, declarations: @ties.split_off(tie_count).map(tie => tie.1) }
 }
 
 fn resolve(script: Script, mentions: [Mention], take found: Scopes) -> Scopes {
@@ -133,7 +149,11 @@ fn resolve(script: Script, mentions: [Mention], take found: Scopes) -> Scopes {
     }
   }
 
-  // A `nonlocal` doesn't compile unless a function around it still assigns the name.
+  found
+}
+
+// A `nonlocal` doesn't compile unless a function around it still assigns the name.
+fn tie_nonlocals(script: Script, take found: Scopes) -> Scopes {
   for id, step in script.steps {
     :declare_nonlocal(names) = step.action else continue
     for name in names {

@@ -1,12 +1,11 @@
 // Chooses the statements that can influence a figure.
-import unicode
 import ./inputs { Input }
 import ./needs { Fact, Rule }
 import ./scopes { Scopes }
 import ./syntax { Script, StepId }
-import ./trace/trace { Assumptions, Question, Trace }
+import ./trace/trace { Assumptions, Question, Subject, Trace }
 
-// A variable, just after the statement on a line has run.
+// A variable or another expression, just after the statement on a line has run.
 pub data Figure { formula: Text, line: Int }
 
 pub Figure is Shown {
@@ -14,12 +13,12 @@ pub Figure is Shown {
 }
 
 pub Figure is FromText {
-  misfit = "must be a variable and a line, as in tonnage:120"
+  misfit = "must be a formula and a line, as in tonnage:120"
 
   fn read(text: Str) -> Figure? {
-    (name, digits) = text.cut(':')
+    (typed, digits) = text.cut_last(':')
     line = try (try digits).to_int()
-    if name.is_empty() { none } else { Figure { formula: name, line } }
+    if typed.is_blank() { none } else { Figure { formula: typed.trim(), line } }
   }
 }
 
@@ -80,12 +79,17 @@ pub fn of(
   step = script.steps.find_last_where(each => each.first_line <= figure.line <= each.last_line)
     else fail BadFigure { figure, problem: :no_statement }
 
-  name = unicode.nfkc(figure.formula)  // Python reads `nº` as `no`.
-  found = scopes.of(script)
+  (extended, whole) = script.with_formula(figure.formula)
+  var found = scopes.of(extended)
+  subject: Subject = match extended.expressions[whole] {
+    :name(name) => :variable(name)
+    else => :formula(found.add_formula(extended, whole, step))
+  }
+
   traced = trace.of(
-    script,
+    extended,
     found,
-    Question { name, step, assumptions },
+    Question { subject, step, assumptions },
     work_limit else trace.usual_work_limit(script),
   )
   match traced.outcome {

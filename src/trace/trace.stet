@@ -1,5 +1,6 @@
 // Follows every path through a script without running it, and notes what each statement needs.
 part variables
+part figure
 part steps
 part expressions
 part objects
@@ -24,14 +25,16 @@ import ../memory {
   Code, Flavor, Kind, Memory, ObjectId, Origin, Value, Wrapper, only, scalar, scalar_id, union_of,
 }
 import ../needs { Fact, Rule }
-import ../scopes { Scopes, ScopeId, VariableId, module_scope }
+import ../scopes { Formula, Scopes, ScopeId, VariableId, module_scope }
 import ../syntax {
   Argument, Clause, Comprehension, Entry, ExprId, Import, Script, Signature, StepId, WithItem,
   listed,
 }
 
-// The variable that's asked about, just after a statement.
-pub data Question { name: Text, step: StepId, assumptions: Assumptions }
+pub type Subject = variable(Text) | formula(Formula)
+
+// What's asked about, just after a statement.
+pub data Question { subject: Subject, step: StepId, assumptions: Assumptions }
 
 // What the user vouches for, to get a shorter script.
 pub data Assumptions {
@@ -170,37 +173,3 @@ fn Tracer.tie_statements(edit self, goal: Fact) {
 fn Tracer.frame(self) -> edit Frame { @frames[@frames.size - 1] }
 fn Tracer.current(self) -> Fact { @memory.ledger.current }
 fn Tracer.switch_to(edit self, fact: Fact) { @memory.ledger.current = fact }
-
-// Reads the figure, if this is its statement. The statement itself is only kept if it has a part in
-// the value, or else `print(copper, moly)` would bring all of moly into copper's script.
-fn Tracer.look_at_figure(edit self, id: StepId) {
-  if id != @question.step { return }
-  run = @current()
-  look = @memory.ledger.fact(:figure, run)
-  @memory.ledger.need(@calls[0].fact, look)
-  @switch_to(look)
-  @memory.ledger.rely_on(@calls[@frame().call].fact)
-
-  // A header can't be replaced by `pass`.
-  step = @script.steps[id]
-  @memory.ledger.rely_on(if step.children.is_empty() { step.parent else no_fact } else { id })
-  @rely_on_jumps()
-  @memory.rely_on_changes(@record_of(:recoveries))
-  if not @question.assumptions.passes_checks { @rely_on_checks() }
-
-  // These libraries' settings change what plain arithmetic and formatting give.
-  for library in ["decimal", "locale"] { @inspect(only(@library_state(library))) }
-  @inspect(@memory.load_rest(@record_of(:settings)))
-
-  if @outcome is :never_reached { @outcome = :no_value }
-  (known, declarations) = @scopes.look_up(@script, @question.name, @scopes.around_step[id])
-  for declaration in declarations { @memory.ledger.rely_on(declaration) }
-  if known is some(variable) {
-    @rely_on_own_description(@question.name)
-    value = @read_variable(variable)
-    @inspect(value)
-    if not value.is_empty() { @outcome = :answered }
-  }
-
-  @switch_to(run)
-}

@@ -110,7 +110,7 @@ fn Tracer.write_variable(edit self, id: VariableId, given: Value) {
   if variable.is_captured
       or @is_coarse()
       or @scopes.is_reflective
-      or variable.name == @question.name {
+      or (@question.subject is :variable(name) and variable.name == name) {
     @memory.store(@cell_of(id), none, value)
   }
 

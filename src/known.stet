@@ -354,6 +354,27 @@ pub fn is_builtin(name: Str) -> Bool {
   builtins.words().has(name) or ["Error", "Warning", "__"].any(ending => name.ends_with(ending))
 }
 
+// Those that `is_builtin` only guesses by their endings, or leaves out.
+const other_builtins = """
+  ArithmeticError AssertionError AttributeError BaseExceptionGroup BlockingIOError BrokenPipeError
+  BufferError BytesWarning ChildProcessError ConnectionAbortedError ConnectionError
+  ConnectionRefusedError ConnectionResetError DeprecationWarning EOFError EncodingWarning
+  EnvironmentError FileExistsError FileNotFoundError FloatingPointError FutureWarning IOError
+  ImportError ImportWarning IndentationError IndexError InterruptedError IsADirectoryError KeyError
+  LookupError MemoryError ModuleNotFoundError NameError NotADirectoryError NotImplementedError
+  OSError OverflowError PendingDeprecationWarning PermissionError ProcessLookupError RecursionError
+  ReferenceError ResourceWarning RuntimeError RuntimeWarning StopAsyncIteration SyntaxError
+  SyntaxWarning SystemError TabError TimeoutError TypeError UnboundLocalError UnicodeDecodeError
+  UnicodeEncodeError UnicodeError UnicodeTranslateError UnicodeWarning UserWarning ValueError
+  Warning WindowsError ZeroDivisionError __annotations__ __build_class__ __builtins__ __cached__
+  __class__ __debug__ __doc__ __file__ __import__ __loader__ __module__ __name__ __package__
+  __qualname__ __spec__ copyright credits license
+  """
+
+pub fn is_surely_builtin(name: Str) -> Bool {
+  builtins.words().has(name) or other_builtins.words().has(name)
+}
+
 expect behavior_of("numpy.linalg.norm") == :forgetful
   and behavior_of("numpy.random.seed") == :unknown
 

@@ -70,7 +70,7 @@ fn cut(script: Script, figure: Figure, options: Options) -> Slice {
     match e {
       BadFigure(bad) => fail Failure {
         cause: :bad_question,
-        message: "{figure}: {bad.problem.message}",
+        message: "{figure}: {bad.problem.message()}",
       }
       InvalidPython(_) => panic("the formula has been checked")
     }

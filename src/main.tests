@@ -198,3 +198,8 @@ test "a bad formula is refused before anything else is looked at" with scenarios
   expect ask("a = (", ["litres +:9"]) == refusal(2, "litres +:9: invalid syntax")
   expect ask(cost_report, [" :9"]).exit_code == 2
 }
+
+test "a formula's variable that has no value is named" with scenarios {
+  expect ask(cost_report, ["cost(liters) / 2:9"])
+    == refusal(1, "cost(liters) / 2:9: the variable liters has no value on that line")
+}

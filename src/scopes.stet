@@ -111,17 +111,29 @@ pub fn of(script: Script) -> Scopes {
 // An expression that's worked out just after a statement, but is no part of the script.
 pub data Formula {
   whole: ExprId,
-  declarations: List<StepId>,  // the `global` and `nonlocal` statements that its names rely on
+  variables: List<VariableId>,      // those that it uses, apart from its own lambdas' and loops'
+  new_variables: List<VariableId>,  // those among them that the script never mentions
+  declarations: List<StepId>,       // the `global` and `nonlocal` statements that its names rely on
 }
 
 pub fn Scopes.add_formula(edit self, script: Script, whole: ExprId, step: StepId) -> Formula {
-  tie_count = @ties.size
+  (scope_count, variable_count, tie_count) = (@all.size, @variables.size, @ties.size)
   var survey = Survey { scopes: self }
   survey.visit(script, [whole], Place { step, scope: @around_step[step] })
   self = resolve(script, survey.mentions, survey.scopes)
 
   // It's the formula that needs these, and not the statement before it.
-  Formula { whole, declarations: @ties.split_off(tie_count).map(tie => tie.1) }
+  declarations = @ties.split_off(tie_count).map(tie => tie.1)
+  variables = survey.mentions
+    .map(mention => @variable_at[mention.id])
+    .filter(id => @variables[id].scope < scope_count)
+
+  Formula {
+    whole,
+    variables,
+    new_variables: variables.filter(id => id >= variable_count),
+    declarations,
+  }
 }
 
 fn resolve(script: Script, mentions: [Mention], take found: Scopes) -> Scopes {

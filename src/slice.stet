@@ -33,10 +33,15 @@ pub data Slice {
 
 pub data UnknownCall { line: Int, callee: Text }
 
-pub table Problem | message: Str {
-  no_statement    | "there's no statement on that line"
-  never_reached   | "the script never reaches that line"
-  no_value        | "no variable of that name has a value on that line"
+pub type Problem = no_statement | never_reached | no_value | unset(Text)
+
+pub fn Problem.message(self) -> Text {
+  match self {
+    :no_statement => "there's no statement on that line"
+    :never_reached => "the script never reaches that line"
+    :no_value => "no variable of that name has a value on that line"
+    :unset(name) => "the variable {name} has no value on that line"
+  }
 }
 
 pub data BadFigure { figure: Figure, problem: Problem }
@@ -96,6 +101,7 @@ pub fn of(
     :answered => {}
     :never_reached => fail BadFigure { figure, problem: :never_reached }
     :no_value => fail BadFigure { figure, problem: :no_value }
+    :unset(name) => fail BadFigure { figure, problem: :unset(name) }
   }
 
   from_trace(script, found, figure, step, traced)

@@ -45,3 +45,62 @@ test "each line of each kind of statement names it" {
     }
   }
 }
+
+// What's wrong with a formula on the line that says `pass`.
+fn problem_with(source: Str, formula: Str) -> Problem? {
+  at = source.lines().find_where(line => line.contains("pass")) else panic("there's a pass")
+  _ = of(Python.parse(source), Figure { formula, line: at + 1 }) catch BadFigure(e) {
+    return e.problem
+  }
+
+  none
+}
+
+test "a variable has no value if it's unknown, assigned later, deleted or out of sight" {
+  source = each(
+    "a = 1\npass",
+    "a = 1\npass\nNAME = 2",
+    "a = NAME = 1\ndel NAME\npass",
+    "a = 1\nNAME: int\npass",
+    "a = 1\ndef f(NAME): return NAME\nf(1)\npass",
+    "a = NAME = 1\ndef f():\n  pass\n  NAME = 2\nf()",
+    "a = 1\ndef f():\n  global NAME\n  NAME = 2\npass\nf()",
+    "a = 1\nclass A:\n  NAME = 2\n  def f(self):\n    pass\nA().f()",
+    "a = 1\npass\nfrom plant import *",
+  )
+  name = each("b", "gradeError", "__total__")
+  formula =
+    each("a + NAME", "a or NAME.rate", "[NAME for _ in []]", "lambda: NAME", `f"{a:{NAME}}"`)
+  expect problem_with(source.replace("NAME", name), formula.replace("NAME", name)) == :unset(name)
+}
+
+test "a variable has a value if it may have one there" {
+  source = each(
+    "if input(): NAME = 1\npass",
+    "for _ in 'ab':\n  pass\n  NAME = 1",
+    "def f():\n  pass\nNAME = 1\nf()",
+    "def f(NAME):\n  pass",
+    "from plant import *\npass",
+    "exec(input())\npass",
+    "print(NAME)\npass",
+  )
+  name = each("b", "gradeError")
+  expect problem_with(source.replace("NAME", name), "{name} + 1") is none
+}
+
+test "built-in names, keys, attributes and a formula's own variables aren't checked" {
+  formula = each(
+    "len(a)",
+    "(KeyError, __file__)",
+    "a['b'].c",
+    "[b for b in a]",
+    "(lambda b: b)(1)",
+    "2",
+    "f() + t",
+  )
+  expect problem_with("a = \{}\ndef f():\n  global t\n  t = 1\npass", formula) is none
+}
+
+test "a name alone still has to be one that the script mentions" {
+  expect problem_with("from plant import *\npass", each("sum", "rate")) == :no_value
+}

@@ -47,6 +47,33 @@ fn Tracer.look_at_variable(edit self, name: Str) {
 // Traces a formula as a statement that assigned it would be traced.
 fn Tracer.work_out(edit self, formula: Formula) -> Value {
   for declaration in formula.declarations { @memory.ledger.rely_on(declaration) }
-  @outcome = :answered
-  @evaluate(formula.whole)
+  value = @evaluate(formula.whole)
+  @check_variables(formula)  // A helper that it has just called may have set one.
+  value
+}
+
+// Finding whether a variable has a value doesn't make the figure rely on it.
+fn Tracer.check_variables(edit self, formula: Formula) {
+  look = @current()
+  @switch_to(no_fact)
+  for id in formula.variables {
+    if not @read_variable(id).is_empty() { @with_values.add(id) }
+  }
+
+  @switch_to(look)
+  @outcome = match formula.variables.first_where(id => not @with_values.has(id)) {
+    some(id) => :unset(@scopes.variables[id].name)
+    none => :answered
+  }
+}
+
+// A formula's names are judged strictly, since a slip such as `gradeError` has to be refused.
+fn Tracer.is_builtin(self, id: VariableId) -> Bool {
+  name = @scopes.variables[id].name
+  is_in_formula = @question.subject is :formula(formula) and formula.variables.has(id)
+  if is_in_formula { known.is_surely_builtin(name) } else { known.is_builtin(name) }
+}
+
+fn Tracer.is_only_in_formula(self, id: VariableId) -> Bool {
+  @question.subject is :formula(formula) and formula.new_variables.has(id)
 }

@@ -42,7 +42,11 @@ pub data Assumptions {
   read_only: List<Text> = [],   // unknown functions and methods that change nothing
 }
 
-pub type Outcome = answered | never_reached | no_value
+pub type Outcome =
+  | answered
+  | never_reached
+  | no_value
+  | unset(Text)  // a variable in the formula has no value
 
 // The statements that the figure needs are those that `rules` lead to from `goal`.
 pub data Trace {
@@ -66,6 +70,7 @@ type Tracer {
   discarded_calls: Set<ExprId>,
   traced_this_pass: Set<Fact> = Set(),
   outcome: Outcome = :never_reached,
+  with_values: Set<VariableId> = Set(),  // the formula's variables that have had one at its line
   calls: List<Call> = [],
   calls_by_site: Map<(Origin, ObjectId?), CallId> = Map(),
   frames: List<Frame> = [],

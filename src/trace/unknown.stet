@@ -107,7 +107,7 @@ fn Tracer.import_by_name(edit self, function: Str, invocation: Invocation) -> Va
 fn Tracer.run_import_all(edit self, module: Str) {
   @load_module(module)
   for name, variable in copy @scopes.all[module_scope].variables {
-    if not known.is_builtin(name) {
+    if not @is_builtin(variable) {
       @maybe_write_variable(variable, @library_member("{module}.{name}"))
     } else if @scopes.is_unassigned(variable) {
       @maybe_write_variable(variable, Set())
@@ -119,9 +119,11 @@ fn Tracer.run_import_all(edit self, module: Str) {
 fn Tracer.bind_builtins(edit self) {
   has_import_all = @script.steps.any(step => step.action is :import_all(_))
   for name, variable in copy @scopes.all[module_scope].variables {
-    if known.is_builtin(name) {
+    if @is_builtin(variable) {
       @write_variable(variable, @library("builtins.{name}"))
-    } else if @scopes.is_unassigned(variable) and not has_import_all {
+    } else if @scopes.is_unassigned(variable)
+        and not has_import_all
+        and not @is_only_in_formula(variable) {
       @write_variable(variable, @library(name))
     }
   }
@@ -287,8 +289,8 @@ fn Tracer.call_remembering(edit self, name: Str, invocation: Invocation) -> Valu
 fn Tracer.reflect(edit self, invocation: Invocation, may_assign: Bool) -> Value {
   var cells = Value(), scope: ScopeId? = @calls[@frame().call].scope
   while scope is some(at) {
-    for name, variable in copy @scopes.all[at].variables {
-      if not (known.is_builtin(name) and @scopes.is_unassigned(variable)) {
+    for _, variable in copy @scopes.all[at].variables {
+      if not (@is_builtin(variable) and @scopes.is_unassigned(variable)) {
         cells.add(@cell_of(variable))
       }
     }

@@ -17,12 +17,12 @@ pub fn shortened(script: Script, file_name: Str, cut: Slice) -> Text {
   }
 
   // Python takes `coding:` in the first two lines for an encoding, so the file's name comes later.
-  heading = [
-    "Where {cut.figure.formula} comes from",
-    "",
-    "Its value after line {cut.figure.line} of {file_name} needs {cut.kept.size.with_commas()} of the "
-      + "{script.steps.size.with_noun("statement", "statements")}.",
-  ]
+  heading = title_lines(cut.figure.formula)
+    + [
+      "",
+      "Its value after line {cut.figure.line} of {file_name} needs {cut.kept.size.with_commas()} of the "
+        + "{script.steps.size.with_noun("statement", "statements")}.",
+    ]
     + warning(cut.is_coarse)
     + section("Inputs", input_rows(cut.inputs))
     + assumptions(cut.unknown_calls)
@@ -31,6 +31,21 @@ pub fn shortened(script: Script, file_name: Str, cut: Slice) -> Text {
   text = "{as_comment(heading)}\n{body}"
   _ = Python.parse(text) catch e { panic("the shortened script doesn't parse: {e.message}") }
   text
+}
+
+// A formula such as `open(name, encoding=CODE)` would declare an encoding, unless one came first.
+fn title_lines(formula: Str) -> List<Text> {
+  title = "Where {formula} comes from"
+  if declares_encoding(title) { ["coding: utf-8", title] } else { [title] }
+}
+
+fn declares_encoding(comment: Str) -> Bool {
+  (_, some(rest)) = comment.cut_text("coding") else return false
+  names_one = rest.get(0) is some(':' | '=')
+    and rest[1..].trim_start().get(0) is some(first)
+    and (first.is_letter() or first.is_digit() or first is '-' | '_' | '.')
+
+  names_one or declares_encoding(rest)
 }
 
 // Returns a listing of the steps and inputs that two figures share, and then of each one's own.

@@ -241,3 +241,27 @@ test "workbooks that are read are inputs, and one that's saved isn't" {
 
     """
 }
+
+fn heading_for(formula: Str) -> List<Text> {
+  script = Python.parse("CODE = 'año'\ncoding = \{}")
+  cut = slice.of(script, slice.Figure { formula, line: 2 })
+  text = shortened(script, "report.py", cut)
+  expect Python.parse(text).steps[0].source == ["CODE = 'año'"]
+  text.lines().first_items(2).map(line => "{line}")
+}
+
+test "a formula in the heading isn't taken for an encoding" {
+  formula = each(
+    "open('a', encoding=CODE)",
+    "open(CODE, encoding=coding)",
+    "CODE + 'coding: latin-1'",
+    "CODE[coding:  -1]",
+    "CODE + 'coding, coding=.'",
+  )
+  expect heading_for(formula) == ["# coding: utf-8", "# Where {formula} comes from"]
+}
+
+test "no encoding is declared where Python wouldn't find one" {
+  formula = each("open(CODE, encoding='latin-1')", "CODE == coding", "CODE + 'coding=ñ'")
+  expect heading_for(formula)[0] == "# Where {formula} comes from"
+}

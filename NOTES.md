@@ -52,7 +52,6 @@ These aren't followed, and each can give a wrong figure with no warning.
   script uses and never defines, and any name after `import *`.
 - A name alone is a plain variable, which the script has to mention even if it's built in.
 - A formula is refused with exit 2 before the script is read. `async for` in a list counts as `await`.
-- An argument such as `-ore:12`, with one dash and a line, is a formula and not an option.
 - If Python would take the heading's first line for an encoding, as with `open(name, encoding=CODE)`,
   `# coding: utf-8` is put above it.
 - Only an f-string is a formatted string, so `print("%d t" % ore)` shows the whole of `"%d t" % ore`.

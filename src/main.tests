@@ -203,3 +203,9 @@ test "a formula's variable that has no value is named" with scenarios {
   expect ask(cost_report, ["cost(liters) / 2:9"])
     == refusal(1, "cost(liters) / 2:9: the variable liters has no value on that line")
 }
+
+test "a formula that starts with a minus sign follows -- or a space" with scenarios {
+  answered = ask(cost_report, ["--", "-litres:9"])
+  expect answered.stdout.starts_with("# Where -litres comes from\n")
+  expect ask(cost_report, [" -litres:9"]) == answered
+}

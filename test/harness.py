@@ -1,6 +1,6 @@
 """Runs the built program, and has Python itself judge what it writes.
 
-A script is a list of lines, and a figure is a variable just after lines[at].
+A script is a list of lines, and a figure is a variable or a formula just after lines[at].
 """
 import ast
 import collections
@@ -246,7 +246,7 @@ def check_structure(lines, short):
     """The shortened script has to be made of the original's statements, in their order and their blocks."""
     origins = {0: 0}
     for at, line in enumerate(short, 1):
-        if found := re.fullmatch(r"( *[^ #].*)  # line (\d+)( <- \w+)?", line):
+        if found := re.fullmatch(r"( *[^ #].*)  # line (\d+)( <- .+)?", line):
             origin = int(found[2])
             assert found[1] == lines[origin - 1] or found[1].strip() == "pass" and found[3], f"{line} was reworded"
             assert origin > max(origins.values()), f"{line} is out of order"
@@ -269,7 +269,7 @@ def shorten(lines, at, name, *options):
 
 def kept_lines(short):
     """The numbers of the original lines that were kept, leaving out a `pass` that stands for the figure's."""
-    found = [re.fullmatch(r" *([^ #].*)  # line (\d+)( <- \w+)?", line) for line in short]
+    found = [re.fullmatch(r" *([^ #].*)  # line (\d+)( <- .+)?", line) for line in short]
     return {int(each[2]) for each in found if each and not (each[1] == "pass" and each[3])}
 
 

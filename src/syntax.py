@@ -10,9 +10,11 @@ import tokenize
 import warnings
 
 from stet import (Action, Argument, Clause, Comprehension, ComprehensionLoop, Entry, Expr, Import,
-                  InvalidPython, Parameter, ParameterKind, Product, Script, Signature, Step, WithItem)
+                  InvalidPython, Parameter, ParameterKind, Product, Script, ShownFigure, Signature, Step, WithItem)
 
 LAYOUT = (tokenize.NL, tokenize.INDENT, tokenize.DEDENT, tokenize.ENDMARKER)
+BLOCKS = [("body", Clause.body), ("cases", Clause.body), ("handlers", Clause.handlers),
+          ("orelse", Clause.otherwise), ("finalbody", Clause.cleanup)]
 NOT_IN_A_FORMULA = {ast.NamedExpr: ":=", ast.Yield: "yield", ast.YieldFrom: "yield", ast.Await: "await"}
 
 
@@ -30,6 +32,18 @@ def parse_formula(text, first_id):
         converter = Converter(None, first_id)
         converter.expression(tree)
         return converter.expressions
+
+
+def shown_figures(source, with_own_print):
+    text, tree = read_script(source)
+    whole, with_own_print = Source(text), set(with_own_print)
+    found = []
+    with refusing_mistakes(), deep_recursion():
+        for index, node in enumerate(statements(tree.body)):
+            finder = FigureFinder(index in with_own_print)
+            finder.visit(node, whole, counts=True)
+            found.append(finder.figures)
+    return found
 
 
 def read_script(source):
@@ -111,6 +125,12 @@ class Source:
         lines[0] = lines[0][start[1]:]
         return "\n".join(lines)
 
+    def span(self, node):
+        return self.position(node.lineno, node.col_offset), self.position(node.end_lineno, node.end_col_offset)
+
+    def text_of(self, node):
+        return self.between(*self.span(node))
+
     def logical_line(self, node):
         return self.logical_lines[bisect.bisect_right(self.first_lines, node.lineno) - 1]
 
@@ -131,8 +151,7 @@ class Source:
 
     def spans(self, node):
         if not hasattr(node, "body") and not isinstance(node, ast.Match):
-            return [(self.position(node.lineno, node.col_offset),
-                     self.position(node.end_lineno, node.end_col_offset))]
+            return [self.span(node)]
         decorators = [self.logical_line(each) for each in getattr(node, "decorator_list", [])]
         return [(tokens[0].start, tokens[-1].end) for tokens in decorators] + [self.header_span(node)]
 
@@ -155,8 +174,7 @@ class Converter:
         self.steps.append(None)  # A parent comes before its children.
         action = self.action(node)
         children = []
-        for field, part in [("body", Clause.body), ("cases", Clause.body), ("handlers", Clause.handlers),
-                            ("orelse", Clause.otherwise), ("finalbody", Clause.cleanup)]:
+        for field, part in BLOCKS:
             children += self.block(getattr(node, field, []), index, part)
 
         spans = self.source.spans(node)
@@ -285,7 +303,7 @@ class Converter:
             case ast.Name():
                 return Expr.name_(node.id)
             case ast.Constant(value=str(text)):
-                return Expr.string(text.encode(errors="backslashreplace").decode())
+                return Expr.string(valid_text(text))
             case ast.Constant(value=int(number)) if number.bit_length() > 64:
                 return Expr.constant(hex(number))  # Python refuses to print a huge one in decimal.
             case ast.Constant():
@@ -355,5 +373,127 @@ def comparison_name(operators):
     return "Is" if all(isinstance(each, (ast.Is, ast.IsNot)) for each in operators) else "Compare"
 
 
+def valid_text(text):
+    return text.encode(errors="backslashreplace").decode()
+
+
 def unsupported(node):
     return InvalidPython(node.lineno, f"{type(node).__name__} is newer than the Python 3.11 syntax that's supported")
+
+
+def statements(nodes):
+    """Each statement, in the order of the steps."""
+    for node in nodes:
+        yield node
+        for field, _ in BLOCKS:
+            yield from statements(getattr(node, field, []))
+
+
+class FigureFinder:
+    """Goes through one statement from left to right. Where no figure `counts`, a string can still be a label."""
+
+    def __init__(self, has_own_print):
+        self.has_own_print = has_own_print
+        self.label = ""
+        self.figures = []
+
+    def visit(self, node, source, counts):
+        match node:
+            case ast.Constant(value=str(text)):
+                self.label = " ".join(valid_text(text).split()) or self.label
+            case ast.JoinedStr():
+                self.visit_formatted(node, source, counts)
+            case _:
+                counts = counts and not isinstance(node, HIDES_FIGURES)
+                printed = self.printed_by(node) if counts else set()
+                for part in parts_of(node):
+                    if not (part in printed and self.add(part, source.text_of(part))):
+                        self.visit(part, source, counts)
+
+    def visit_formatted(self, node, source, counts):
+        fields = fields_in(source.text_of(node))
+        for part in node.values:
+            if isinstance(part, ast.Constant):
+                self.visit(part, source, counts)
+                continue
+            field = next(fields, "")
+            if not (counts and self.add(part.value, field)):
+                self.visit(ast.parse(f"({field})", mode="eval").body, Source(f"({field})"), counts)
+
+    def printed_by(self, node):
+        match node:
+            case ast.Call(func=ast.Name("print")) if self.has_own_print:
+                return set()
+            case ast.Call(func=ast.Name("print") | ast.Attribute(ast.Name("builtins"), "print")):
+                return set(filter(is_shown_whole, node.args))
+        return set()
+
+    def add(self, node, text):
+        """Returns False for what would be refused as a formula."""
+        formula = formula_for(node, text)
+        if formula is not None:
+            self.figures.append(ShownFigure(self.label, formula))
+            self.label = ""
+        return formula is not None
+
+
+HIDES_FIGURES = (ast.Lambda, ast.ListComp, ast.SetComp, ast.DictComp, ast.GeneratorExp)
+
+
+def is_shown_whole(argument):
+    match argument:
+        case ast.Starred() | ast.Constant(value=str()):
+            return False
+    return not any(isinstance(each, ast.JoinedStr) for each in ast.walk(argument))
+
+
+def parts_of(node):
+    """What's directly inside a node, from left to right, apart from its blocks."""
+    parts = []
+    for child in ast.iter_child_nodes(node):
+        if not isinstance(child, (ast.stmt, ast.ExceptHandler, ast.match_case)):
+            parts += [child] if hasattr(child, "lineno") else parts_of(child)
+    return sorted(parts, key=lambda part: (part.lineno, part.col_offset))
+
+
+STRING_OR_COMMENT = re.compile(r"""#[^\n]*|(\w*)('{3}|"{3}|'|")((?:\\.|[^\\])*?)\2""", re.DOTALL)
+IN_A_FIELD = re.compile(r"""('{3}|"{3}|'|").*?\1|[!=<>]=|[][(){}!:=]""", re.DOTALL)
+BRACE = re.compile("[{}]")
+
+
+def fields_in(strings):
+    """The expression of each field in a run of strings, as it's written. Python 3.11 doesn't know where they are."""
+    for prefix, _, body in STRING_OR_COMMENT.findall(strings):
+        if "f" not in prefix.lower():
+            continue
+        if "r" not in prefix.lower():
+            body = re.sub(r"\\\\|\\N\{.*?\}", " ", body)  # The braces of \N{DEGREE SIGN} aren't a field.
+        at = open_fields = 0
+        while brace := BRACE.search(body, at):
+            at = brace.end()
+            if not open_fields and body[at:at + 1] == brace[0]:
+                at += 1
+            elif brace[0] == "}":
+                open_fields -= 1
+            else:
+                start, at = at, end_of_expression(body, at)
+                if not open_fields:  # Any other is in a format.
+                    yield body[start:at].strip()
+                open_fields += 1
+
+
+def end_of_expression(body, start):
+    depth = 0
+    for found in IN_A_FIELD.finditer(body, start):
+        if depth == 0 and found[0] in ("!", ":", "=", "}"):
+            return found.start()
+        depth += (found[0] in ("(", "[", "{")) - (found[0] in (")", "]", "}"))
+    raise SyntaxError("an f-string is newer than the Python 3.11 syntax that's supported")
+
+
+def formula_for(node, text):
+    """Spells an expression so that it can be typed as a formula, or returns None if it would be refused."""
+    with contextlib.suppress(InvalidPython):
+        read_formula(text)
+        return text
+    return None

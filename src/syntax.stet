@@ -163,6 +163,9 @@ pub fn listed(id: ExprId?) -> List<ExprId> {
   if id is some(only) { [only] } else { [] }
 }
 
+// A value that a statement prints or formats, and the string that comes before it.
+pub data ShownFigure { label: Text, formula: Text }
+
 pub data InvalidPython { line: Int?, message: Text }
 
 pub port Python {
@@ -173,4 +176,9 @@ pub port Python {
   // Fails unless the text is one expression on one line, with no comment, `:=`, `yield` or `await`.
   // Its parts are numbered from `first_id`, and the last of them is the whole.
   parse_formula(text: Str, first_id: ExprId) readonly -> List<Expr> fails InvalidPython
+
+  // The figures of each of the script's steps, from left to right. Each is a valid formula.
+  // `with_own_print` has the steps where `print` isn't Python's.
+  shown_figures(source: [u8], with_own_print: [StepId]) readonly -> List<List<ShownFigure>>
+    fails InvalidPython
 }

@@ -75,3 +75,21 @@ test "a label is the last text that isn't blank, since the figure before" {
   expect labels(`out["ore"] = f"{a}" "b" f"c{d=}{{{e}"`) == ["ore", "bcd=", "\{"]
   expect labels(`print(*[f"{a} pit{a:>3}" for a in b], c, "\ud800", d)`) == ["pit", `\ud800`]
 }
+
+test "a formula that spans lines is put on one, without its comments" {
+  source = """
+    print(round(
+              kpi["ore"]  # wet
+              * 1_000,  2
+          ), a + \\
+          b, f'''\{c
+          if d else e}''')
+    """
+  expect formulas(source) == [`round(kpi["ore"] * 1_000,  2)`, "a + b", "c if d else e"]
+}
+
+test "what can't be typed or shown as it's written is respelled" {
+  expect formulas("print(len('''a\nb'''), len('c\\\nd'), e.split(\"\t\"), g\t+ 1)")
+    == [`len('a\nb')`, "len('cd')", `e.split('\t')`, "g + 1"]
+  expect formulas(`f"{a for a in b} {*c, d}"`) == ["(a for a in b)", "(*c, d)"]
+}

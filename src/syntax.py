@@ -491,9 +491,34 @@ def end_of_expression(body, start):
     raise SyntaxError("an f-string is newer than the Python 3.11 syntax that's supported")
 
 
+# A list would show another character in place of each of these.
+UNPRINTABLE = re.compile("[\x00-\x1f\x7f-\x9f\u061c\u200e\u200f\u2028-\u202e\u2066-\u2069]")
+
+
 def formula_for(node, text):
     """Spells an expression so that it can be typed as a formula, or returns None if it would be refused."""
     with contextlib.suppress(InvalidPython):
-        read_formula(text)
-        return text
+        spelling = on_one_line(text) if "\n" in text else text
+        if not UNPRINTABLE.search(spelling) and ast.dump(read_formula(spelling)) == ast.dump(node):
+            return spelling
+
+    # The script's spelling won't do, as for a string of several lines, or a generator with no brackets.
+    with contextlib.suppress(InvalidPython, ValueError):
+        spelling = ast.unparse(node)
+        read_formula(spelling)
+        return spelling
     return None
+
+
+def on_one_line(text):
+    """Joins the lines of an expression, without their comments. A string's own lines aren't joined."""
+    tokens = [token for token in tokens_of(f"({text})")
+              if token.type not in (*LAYOUT, tokenize.COMMENT, tokenize.NEWLINE)]
+    joined = ""
+    for before, token in zip(tokens, tokens[1:-1]):
+        if before.end[0] == token.start[0]:
+            joined += " " * (token.start[1] - before.end[1])
+        elif before.string not in ("(", "[", "{") and token.string not in (")", "]", "}"):
+            joined += " "
+        joined += token.string
+    return joined

@@ -1,8 +1,10 @@
-// wherefrom SCRIPT FORMULA:LINE [FORMULA:LINE] [-o FILE] [--no-checks] [--read-only NAME]...
+// wherefrom SCRIPT FIGURE [FIGURE] [-o FILE] [--no-checks] [--read-only NAME]...
 import cli
 import io
 import system
 import ./report
+import ./request { Request }
+import ./shown { Figures }
 import ./slice { BadFigure, Figure, Slice }
 import ./syntax { InvalidPython, Python, Script }
 import ./trace/trace { Assumptions }
@@ -21,13 +23,14 @@ claim before io.save_or_print(out, _) {
   }
 }
 
-// Cuts a Python script down to the statements that can influence one figure, such as tonnage:120,
-// which is the variable tonnage just after line 120, or 'kpi["ore"] / 2:120'. The script isn't run.
+// Cuts a Python script down to the statements that can influence one figure. The script isn't run.
+// A figure is a formula just after a line, such as tonnage:120 or 'kpi["ore"] / 2:120', or a
+// number, such as 120.2 for the second figure that line 120 shows.
 // Given a second figure, it lists the steps that the two share.
 data Options {
   script: cli.File,
-  figure: Figure,
-  second: Figure?,
+  figure: Request,
+  second: Request?,
   out: cli.File?,         // write to FILE, and not to standard output
   no_checks: Bool,        // leave out asserts, raises and exits that only stop the script early
   read_only: List<Text>,  // trust that unknown calls of NAME change nothing
@@ -35,7 +38,7 @@ data Options {
 
 Options is cli.Cli {
   script as "SCRIPT",
-  figure as "FORMULA:LINE",
+  figure as "FIGURE",
   second as "SECOND",
   out as "-o --out FILE",
   read_only as "--read-only NAME"
@@ -50,23 +53,49 @@ table Cause    | exit_code: u8 {
 
 data Failure { cause: Cause, message: Text }
 
-fn read_script(file: cli.File) -> Script {
-  source = io.read(file.path()) catch e { fail Failure { cause: :bad_file, message: "{e}" } }
-  Python.parse(source) catch e {
-    place = if e.line is some(line) { "{file}, line {line}" } else { "{file}" }
-    fail Failure { cause: :bad_question, message: "{place}: {e.message}" }
-  }
+data ScriptFile { name: Text, source: List<u8>, script: Script }
+
+fn invalid_script(name: Str, mistake: InvalidPython) -> Failure {
+  place = if mistake.line is some(line) { "{name}, line {line}" } else { "{name}" }
+  Failure { cause: :bad_question, message: "{place}: {mistake.message}" }
 }
 
-fn check_formula(figure: Figure) {
+fn read_script(file: cli.File) -> ScriptFile {
+  source = io.read(file.path()) catch e { fail Failure { cause: :bad_file, message: "{e}" } }
+  script = Python.parse(source) catch e { fail invalid_script("{file}", e) }
+  ScriptFile { name: "{file}", source, script }
+}
+
+fn shown_in(file: ScriptFile) -> Figures {
+  shown.of(file.source, file.script) catch e { fail invalid_script(file.name, e) }
+}
+
+fn check_formula(request: Request?) {
+  some(:written(figure)) = request else return
   _ = Python.parse_formula(figure.formula, 0) catch e {
     fail Failure { cause: :bad_formula, message: "{figure}: {e.message}" }
   }
 }
 
-fn cut(script: Script, figure: Figure, options: Options) -> Slice {
+fn figure_for(file: ScriptFile, request: Request) -> Figure {
+  number = match request {
+    :written(figure) => return figure
+    :numbered(number) => number
+  }
+
+  figures = shown_in(file)
+  formula = shown.formula_at(file.script, figures, number) else {
+    reason = report.no_such_figure(file.script, figures, number)
+    fail Failure { cause: :bad_question, message: "{number}: {reason}" }
+  }
+
+  Figure { formula, line: number.line }
+}
+
+fn cut(file: ScriptFile, request: Request, options: Options) -> Slice {
+  figure = figure_for(file, request)
   assumptions = Assumptions { passes_checks: options.no_checks, read_only: options.read_only }
-  slice.of(script, figure, assumptions) catch e {
+  slice.of(file.script, figure, assumptions) catch e {
     match e {
       BadFigure(bad) => fail Failure {
         cause: :bad_question,
@@ -79,12 +108,12 @@ fn cut(script: Script, figure: Figure, options: Options) -> Slice {
 
 fn answer(options: Options) -> Text {
   check_formula(options.figure)
-  if options.second is some(figure) { check_formula(figure) }
-  script = read_script(options.script)
-  first = cut(script, options.figure, options)
+  check_formula(options.second)
+  file = read_script(options.script)
+  first = cut(file, options.figure, options)
   match options.second {
-    none => report.shortened(script, "{options.script}", first)
-    some(figure) => report.compared(script, "{options.script}", first, cut(script, figure, options))
+    none => report.shortened(file.script, file.name, first)
+    some(second) => report.compared(file.script, file.name, first, cut(file, second, options))
   }
 }
 

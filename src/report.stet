@@ -4,6 +4,7 @@ import unicode
 import ./comparison
 import ./excerpt { Mark }
 import ./inputs { Input }
+import ./shown { Figures, Number }
 import ./slice { Slice, UnknownCall }
 import ./syntax { Clause, Python, Script, StepId }
 
@@ -68,6 +69,15 @@ pub fn compared(script: Script, file_name: Str, first: Slice, second: Slice) -> 
     + unsure_inputs(second, of_second.unsure)
 
   lines.map(line => printf.replace_control_chars(line) + "\n").join("")
+}
+
+// Says why a number names no figure, and which figures its statement has.
+pub fn no_such_figure(script: Script, figures: Figures, number: Number) -> Text {
+  step = script.step_on(number.line) else return slice.Problem.no_statement.message()
+  rows = shown.rows_of(script, figures, step)
+  if rows.is_empty() { return "that statement shows no figure" }
+  "that statement shows {rows.size.with_noun("figure", "figures")}: "
+    + rows.map(row => "{row.number} is {row.formula}").join("; ")
 }
 
 fn step_rows(script: Script, depths: [Size], ids: [StepId]) -> List<List<Text>> {

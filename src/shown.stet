@@ -21,3 +21,31 @@ fn has_own_print(script: Script, found: Scopes, step: StepId) -> Bool {
       and imports.any(each => each.binds == "builtins.print")
   })
 }
+
+// `94.2` is the second figure of the statement that line 94 names, and `94` is its only one.
+pub data Number { line: Int, position: Int? }
+
+pub Number is Shown {
+  fn text(self) -> Text {
+    if @position is some(position) { "{@line}.{position}" } else { "{@line}" }
+  }
+}
+
+pub fn formula_at(script: Script, figures: Figures, number: Number) -> Text? {
+  own = figures[try script.step_on(number.line)]
+  match number.position {
+    some(position) => own.get(position - 1)?.formula
+    none => if own is [only] { only.formula } else { none }
+  }
+}
+
+pub data Row { number: Number, label: Text, formula: Text }
+
+// One statement's figures, numbered by its first line.
+pub fn rows_of(script: Script, figures: Figures, step: StepId) -> List<Row> {
+  List.filled_by(figures[step].size, at => Row {
+    number: Number { line: script.steps[step].first_line, position: at + 1 },
+    label: figures[step][at].label,
+    formula: figures[step][at].formula,
+  })
+}

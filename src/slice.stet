@@ -12,16 +12,6 @@ pub Figure is Shown {
   fn text(self) -> Text { "{@formula}:{@line}" }
 }
 
-pub Figure is FromText {
-  misfit = "must be a formula and a line, as in tonnage:120"
-
-  fn read(text: Str) -> Figure? {
-    (typed, digits) = text.cut_last(':')
-    line = try (try digits).to_int()
-    if typed.is_blank() { none } else { Figure { formula: typed.trim(), line } }
-  }
-}
-
 pub data Slice {
   figure: Figure,
   step: StepId,
@@ -80,10 +70,7 @@ pub fn of(
   claim if succeeds { keeps_headers(script, result.kept) }
   claim if succeeds { keeps_header_of(script, result.step, result.kept) }
 
-  // Of several statements on one line, the last has the line's final value.
-  step = script.steps.find_last_where(each => each.first_line <= figure.line <= each.last_line)
-    else fail BadFigure { figure, problem: :no_statement }
-
+  step = script.step_on(figure.line) else fail BadFigure { figure, problem: :no_statement }
   (extended, whole) = script.with_formula(figure.formula)
   var found = scopes.of(extended)
   subject: Subject = match extended.expressions[whole] {

@@ -93,6 +93,11 @@ pub fn Script.block(self, parent: StepId, clause: Clause) -> List<StepId> {
   @steps[parent].children.filter(child => @steps[child].clause == clause)
 }
 
+// The statement that a line names. Of several on one line, the last has the line's final value.
+pub fn Script.step_on(self, line: Int) -> StepId? {
+  @steps.find_last_where(step => step.first_line <= line <= step.last_line)
+}
+
 // Returns the script with one more expression, which is in none of its statements.
 pub fn Script.with_formula(self, text: Str) -> (Script, ExprId) {
   expressions = @expressions + Python.parse_formula(text, @expressions.size)

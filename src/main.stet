@@ -1,4 +1,5 @@
 // wherefrom SCRIPT FIGURE [FIGURE] [-o FILE] [--no-checks] [--read-only NAME]...
+// wherefrom SCRIPT --list [-o FILE]
 import cli
 import io
 import system
@@ -29,12 +30,13 @@ claim before io.save_or_print(out, _) {
 // Given a second figure, it lists the steps that the two share.
 data Options {
   script: cli.File,
-  figure: Request,
+  figure: Request?,
   second: Request?,
-  out: cli.File?,         // write to FILE, and not to standard output
-  no_checks: Bool,        // leave out asserts, raises and exits that only stop the script early
+  list: Bool,  // in place of a figure, list those that the script shows, with their numbers
+  out: cli.File?,  // write to FILE, and not to standard output
+  no_checks: Bool,  // leave out asserts, raises and exits that only stop the script early
   read_only: List<Text>,  // trust that unknown calls of NAME change nothing
-}
+} where list == (figure is none), "give either a figure or --list"
 
 Options is cli.Cli {
   script as "SCRIPT",
@@ -110,7 +112,10 @@ fn answer(options: Options) -> Text {
   check_formula(options.figure)
   check_formula(options.second)
   file = read_script(options.script)
-  first = cut(file, options.figure, options)
+  request =
+    options.figure else return report.listing(file.name, shown.listed(file.script, shown_in(file)))
+
+  first = cut(file, request, options)
   match options.second {
     none => report.shortened(file.script, file.name, first)
     some(second) => report.compared(file.script, file.name, first, cut(file, second, options))

@@ -300,3 +300,48 @@ test "a number has its formula's answer, with the line that was typed" with scen
   expect ask(script, ["5"]) == ask(script, ["b * 2:5"])
   expect ask(script, ["6"]) == refusal(1, "6: that statement shows no figure")
 }
+
+test "the figures that a script shows are listed" with scenarios {
+  script = """
+    kpi = \{"ore": 590, "waste": 280}
+    pits = ["north", "south"]
+    width = 8
+    lines = [f"  Ore  moved: \{kpi['ore']:>\{width},} t, waste \{kpi['waste']!r}"]
+    print("Strip ratio:",
+          round(kpi["waste"] / kpi["ore"], 2), len(pits), sep="  ")
+    print(", ".join(f"\{pit} pit" for pit in pits))
+    print(*lines)
+    for pit in pits:
+        print("Pit", f" \{pit.title()}", sum(kpi[k] for k in kpi))
+    """
+
+  expect ask(script, ["--list"]).stdout == """
+    Figures in report.py:
+      4.1   Ore moved:    kpi['ore']
+      4.2   t, waste      kpi['waste']
+      5.1   Strip ratio:  round(kpi["waste"] / kpi["ore"], 2)
+      5.2                 len(pits)
+      10.1  Pit           pit.title()
+      10.2                sum(kpi[k] for k in kpi)
+
+    """
+}
+
+test "a list has what can be asked for, by first lines, whether or not it's reached"
+    with scenarios {
+  script = "print(a); print(b)\nif f'\{c}': print(d)\n@e(f'\{g}')\ndef h():\n  return\n  print(\ni); print(j)"
+  expect ask(script, ["--list"]).stdout
+    == "Figures in report.py:\n  1.1    b\n  2.1    d\n  3.1    g\n  6.1    i\n  7.1    j\n"
+}
+
+test "--list can be saved, ignores the other options, and takes no figure" with scenarios {
+  with_tool(() => {
+    expect run_command("in.py --list --no-checks --read-only a -o out.txt") == CommandResult {}
+    expect read_file("out.txt") == "Figures in in.py: none\n"
+    expect run_command("in.py --list -o in.py") == refusal(2, "--out would overwrite the script")
+    expect run_command("bad.py --list") == refusal(1, "bad.py, line 2: unmatched ')'")
+    for arguments in ["in.py", "in.py --list ore:1", "in.py 1 2 --list"] {
+      expect run_command(arguments) == refusal(2, "give either a figure or --list (see --help)")
+    }
+  })
+}

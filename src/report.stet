@@ -68,7 +68,13 @@ pub fn compared(script: Script, file_name: Str, first: Slice, second: Slice) -> 
     + section("Inputs only for {second.figure}", input_rows(of_second.own))
     + unsure_inputs(second, of_second.unsure)
 
-  lines.map(line => printf.replace_control_chars(line) + "\n").join("")
+  as_text(lines)
+}
+
+// Returns a table of the figures that can be asked for by number.
+pub fn listing(file_name: Str, rows: [shown.Row]) -> Text {
+  cells: List<List<Text>> = rows.map(row => ["{row.number}", row.label, row.formula])
+  as_text(titled_table("Figures in {file_name}", cells))
 }
 
 // Says why a number names no figure, and which figures its statement has.
@@ -94,14 +100,20 @@ fn step_rows(script: Script, depths: [Size], ids: [StepId]) -> List<List<Text>> 
   rows
 }
 
+fn as_text(lines: [Text]) -> Text {
+  lines.map(line => printf.replace_control_chars(line) + "\n").join("")
+}
+
 fn as_comment(lines: [Text]) -> Text {
   lines.map(line => "# {printf.replace_control_chars(line)}".trim_end() + "\n").join("")
 }
 
 // A title and a table, after a blank line.
-fn section(title: Str, rows: [List<Text>]) -> List<Text> {
-  if rows.is_empty() { return ["", "{title}: none"] }
-  ["", "{title}:"] + unicode.format_table(rows, []).lines().map(line => "  {line}")
+fn section(title: Str, rows: [List<Text>]) -> List<Text> { [""] + titled_table(title, rows) }
+
+fn titled_table(title: Str, rows: [List<Text>]) -> List<Text> {
+  if rows.is_empty() { return ["{title}: none"] }
+  ["{title}:"] + unicode.format_table(rows, []).lines().map(line => "  {line}")
 }
 
 fn input_rows(inputs: [Input]) -> List<List<Text>> {

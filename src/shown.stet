@@ -49,3 +49,31 @@ pub fn rows_of(script: Script, figures: Figures, step: StepId) -> List<Row> {
     formula: figures[step][at].formula,
   })
 }
+
+// Every figure that can be asked for by number. A statement's can't if its line names a later one.
+pub fn listed(script: Script, figures: Figures) -> List<Row> {
+  // A listed number stands for the formula that's listed with it.
+  claim every row in result { formula_at(script, figures, row.number) == row.formula }
+
+  // Whatever a statement's first line and a position stand for is listed under that number.
+  claim every id, step in script.steps {
+    if script.step_on(step.first_line) == id {
+      every at, figure in figures[id] {
+        result.has(Row {
+          number: Number { line: step.first_line, position: at + 1 },
+          label: figure.label,
+          formula: figure.formula,
+        })
+      }
+    }
+  }
+
+  var rows = List<Row>()
+  for id, step in script.steps {
+    if not figures[id].is_empty() and script.step_on(step.first_line) == id {
+      rows.append(rows_of(script, figures, id))
+    }
+  }
+
+  rows
+}

@@ -8,16 +8,20 @@ import time
 SECTIONS = 200 * int(sys.argv[1] if sys.argv[1:] else 1)
 
 
-def cut(title, lines, name):
-    """Returns the shortened script for a variable on the last line that mentions it."""
+def ask(title, lines, argument):
     with open("large.py", "w") as file:
         file.write("\n".join(lines))
-    line = max(at for at, text in enumerate(lines, 1) if name in text)
     start = time.monotonic()
-    done = subprocess.run([os.environ["PROGRAM"], "large.py", f"{name}:{line}"], capture_output=True, text=True)
+    done = subprocess.run([os.environ["PROGRAM"], "large.py", argument], capture_output=True, text=True)
     assert done.returncode == 0, f"{title}: {done.stderr}"
     print(f"{title}: {len(lines)} lines in {time.monotonic() - start:.1f} s", flush=True)
     return done.stdout
+
+
+def cut(title, lines, name):
+    """Returns the shortened script for a variable on the last line that mentions it."""
+    line = max(at for at, text in enumerate(lines, 1) if name in text)
+    return ask(title, lines, f"{name}:{line}")
 
 
 def kept(short):
@@ -49,6 +53,11 @@ assert kept(short) == 19 and short.count("#   file ") == 1
 short = cut("a report's sum", HELPERS + report + ["whole = sum(totals.values())"], "whole")
 assert short.count("#   file ") == SECTIONS
 
+printed = HELPERS + report + [f"print(f'Pit {at}: {{dry(totals[\"pit{at}\"]):,.0f}} t')" for at in range(SECTIONS)]
+assert ask("a report's list", printed, "--list").count("\n") == 1 + 2 * SECTIONS
+short = ask("a report's figure by number", printed, str(len(printed)))
+assert kept(short) == 16 and short.count("#   file ") == 1
+
 frames = ["import pandas as pd", "ore = pd.read_csv('ore.csv')", "moly = pd.read_csv('moly.csv')"]
 for at in range(SECTIONS * 5 // 2):
     for frame in ("ore", "moly"):
@@ -75,6 +84,8 @@ nested = ["figure = 0"] + [" " * at + f"for i{at} in [1]:" for at in range(20)] 
 assert value(cut("nested loops", nested, "figure"), "figure") == 1
 
 assert value(cut("a long sum", ["figure = " + " + ".join(["1"] * 2000)], "figure"), "figure") == 2000
+assert kept(ask("a long formula", ["a = 1", "print(" + " +\n".join(["a"] * 2000) + ")"], "2")) == 1
 
 ladder = ["a = 700", "if not a: figure = 0"] + [f"elif a == {at}: figure = {at}" for at in range(900)]
 assert value(cut("a long elif", ladder + ["figure"], "figure"), "figure") == 700
+assert ask("a long elif's list", ladder + ["else: print(figure)"], "--list").endswith("903.1    figure\n")

@@ -9,9 +9,23 @@ Building needs Python 3.11 or later and a C compiler. Keep the `.foreign` folder
 
     stet release -o out/wherefrom
 
-A figure is a variable and a line: `copper:43` is `copper` just after line 43 has run.
+Start from the number on paper. `--list` gives each figure that the script shows, with its number, the
+text that's printed before it, and its formula.
 
-    out/wherefrom example/report.py copper:43
+    out/wherefrom example/report.py --list
+
+    Figures in example/report.py:
+      15.1            name
+      15.2  :         len(rows)
+      43.1  Cu        copper
+      43.2  t, Mo     moly
+      43.3  t, waste  waste
+      43.4  t,        diesel / hours
+
+Then ask for one by its number. `43.1` is the first figure on line 43. If a statement shows only one,
+its line alone is enough.
+
+    out/wherefrom example/report.py 43.1
 
 That prints a script, which starts like this. Each statement says which line it came from, and `<-`
 marks the figure.
@@ -28,6 +42,11 @@ marks the figure.
 
     import csv  # line 2
 
+A figure can also be typed as a formula and a line. `copper:43` is `copper` just after line 43 has run,
+which is the same as `43.1`. [Formulas and numbers](#formulas-and-numbers) has the rules.
+
+    out/wherefrom example/report.py 'metal["copper"] / hours:43'
+
 With a second figure, it lists the steps and inputs that they share, and then each one's own:
 
     out/wherefrom example/report.py copper:43 waste:43
@@ -37,15 +56,35 @@ figure could have the same file, it's listed as one that "may or may not be shar
 
 | Option | |
 |-|-|
+| `--list` | Takes the place of a figure, and lists those that can be asked for by number. It ignores every option but `-o`. |
 | `-o FILE` | Writes to FILE. |
 | `--no-checks` | Leaves out what only decides whether the script gets as far as the figure, such as an `assert` or an `if bad: sys.exit()`. It helps most when all the work is inside one `try`. |
 | `--read-only NAME` | Trusts that unknown calls of NAME, such as `head` or `plant.show`, change nothing. A shortened script's heading lists the calls that were assumed to change something. It can be repeated. |
 
-It exits with 1 if the script isn't valid Python or has no such figure, 2 for a bad command line or a
-file that can't be read, and 3 if the output couldn't be written.
+It exits with 1 if the script isn't valid Python or has no such figure, 2 for a bad command line or
+formula or a file that can't be read, and 3 if the output couldn't be written.
 
 When in doubt it keeps a statement. But it can't see everything that libraries do out of sight, and
 gives no warning of that. [NOTES.md](NOTES.md) has those limits, and says what it assumes.
+
+## Formulas and numbers
+A formula is any expression on one line, with no comment, `:=`, `yield` or `await`. It means the values
+that it would have if a statement worked it out just after the line. Only what that statement would
+need is kept, and the formula's own inputs and unknown calls are listed on that line. Each variable in it
+has to have a value there, or be built in, but its keys and attributes aren't checked.
+
+Put `--` before a formula that starts with a minus sign, as in `-- -ore:12`, or it's read as an option.
+
+A statement *shows* each field of its f-strings, without the format. It also shows each positional
+argument of Python's `print`, unless that's a plain string, is starred or holds an f-string. Nothing counts
+inside a comprehension, a lambda, a format or another figure, nor does what couldn't be typed as a formula.
+A block's header is a statement apart from its body. Figures are numbered from left to right, and a number
+gets the same answer as its formula does with that line.
+
+There are two limits:
+- A figure that's written out another way, as to a spreadsheet's cell, needs its formula typed.
+- A formula that uses something up means its value after the line, which may not be the printed one.
+  For `print(rows.pop())`, it's the row that a second `pop` would give.
 
 ## Settings
 A script alone doesn't show what its libraries share, so simple rules decide.
@@ -98,6 +137,9 @@ and so is a statement with no `select`, such as `delete from mine.trips`.
   printing the list, are only tested.
 - A step is sorted as shared exactly when it's kept for both figures, and an input when it's listed
   for both under the same full name. Which others may be shared, and printing the lists, are only tested.
+- Each number in `--list` stands for the formula that's listed with it, and every figure that was found in
+  a statement is listed if the statement's first line names it. Finding the figures, their labels and their
+  spellings, and printing the list, are only tested.
 
 **Checked on every run**
 - Python compiles the shortened script before it's written.
@@ -113,6 +155,8 @@ settings are kept. The scripts in test/ run an original and its shortened form i
 |-|-|
 | same_value.py | Random scripts. The kept statements also have to stay in their order and their blocks. |
 | coarse.py | The same, made so tangled that the coarser trace is used. |
+| formulas.py | Random formulas in random scripts. Each also has to keep and list what a statement that assigned it would. |
+| shown.py | That `--list` has the labels and formulas that random statements were built from, and that a number gets its formula's answer. |
 | files.py | Random scripts that write files and read them back. Each file that the shortened script reads has to be listed as an input, by its name or its line. Where all have names, those files alone have to be enough. |
 | layouts.py | Random scripts with statements and strings of several lines, semicolons, one-line blocks, tabs, comments and other encodings. Every character below the heading is checked. |
 | two_figures.py | That the lists for two random figures agree with their two shortened scripts. |
@@ -124,7 +168,7 @@ settings are kept. The scripts in test/ run an original and its shortened form i
 | named_files.py | That the heading names the file or the call, when unknown code opens a file with no extension. |
 | shared_files.py | That what's said of two figures' files agrees with the files that Python opens. |
 
-The first seven take a first seed and a count, for a longer search:
+The first nine take a first seed and a count, for a longer search:
 
     stet build
     PROGRAM=$PWD/tmp/main test/files.py 1000 5000
@@ -138,7 +182,8 @@ tried on stand-ins.
 test/large.py times long and tangled scripts. A plain 2,000-line report takes under a second.
 
 ## The code
-src/syntax.py is all the Python. src/trace/ follows the script and notes what needs what, helped by
-the table of library functions in src/known.stet. src/trace/settings.stet has the rules on settings.
-src/needs.stet works backward from the figure, and
-src/excerpt.stet and src/report.stet write the result.
+src/syntax.py is all the Python. It reads the script and a formula, and finds the figures that each
+statement shows, which src/shown.stet numbers. src/trace/ follows the script and notes what needs what,
+helped by the table of library functions in src/known.stet. src/trace/settings.stet has the rules on
+settings. src/needs.stet works backward from the figure, and src/excerpt.stet and src/report.stet write
+the result.

@@ -5,6 +5,9 @@ cp "$(dirname "$0")"/../example/* .
 "$PROGRAM" report.py copper:43 -o short.py
 grep -q 'needs 22 of the 34 statements' short.py
 "$PROGRAM" report.py copper:43 waste:43 | grep -q 'share 16 steps'
+"$PROGRAM" report.py --list | grep -q '^  43.1  Cu        copper$'
+"$PROGRAM" report.py 43.1 | cmp - short.py
+"$PROGRAM" report.py 'metal["copper"] / hours:43' | grep -q 'pass  # line 43 <- metal\["copper"\] / hours'
 
 # The figure is the same, even without the file that it doesn't come from.
 expected=$(python3 -c 'import report; print(report.copper)' | tail -n 1)

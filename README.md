@@ -138,8 +138,8 @@ and so is a statement with no `select`, such as `delete from mine.trips`.
 - A step is sorted as shared exactly when it's kept for both figures, and an input when it's listed
   for both under the same full name. Which others may be shared, and printing the lists, are only tested.
 - Each number in `--list` stands for the formula that's listed with it, and every figure that was found in
-  a statement is listed if the statement's first line names it. Finding the figures, their labels and their
-  spellings, and printing the list, are only tested.
+  a statement is listed if the statement's first line names it. Which statement a line names, finding
+  the figures with their labels and spellings, and printing the list, are only tested.
 
 **Checked on every run**
 - Python compiles the shortened script before it's written.

@@ -1,7 +1,10 @@
 # Notes
 
 ## Open questions about the spec
-None.
+- **Should an output header go even when the figure depends on it?** The ticket gives no exception, but
+  rules 1, 3, 4 and 5 would break: without its header, a kept `section(out, rows)` crashes, and a file
+  that's read back gives another value. So the header stays in those cases, and running that shortened
+  script still overwrites the file. README.md lists them.
 
 ## Rules that must always hold
 1. Nothing that can change my figure is left out: the shortened script gives the same value. The
@@ -25,6 +28,9 @@ None.
     that only such a library would see.
 11. Rules 1 to 10 hold for a formula as they do for a variable, with no more exceptions.
 12. A listed figure gets the same answer by its number as by its formula.
+13. A statement from an output header's block stays under the same conditions and loops as in my script.
+    README.md says what an output header is.
+14. Leaving out output headers changes no answer for a script that has none.
 
 ### Stated limits
 These aren't followed, and each can give a wrong figure with no warning.
@@ -44,6 +50,13 @@ These aren't followed, and each can give a wrong figure with no warning.
 ## Other rules
 - A figure is the value after its line. For a line that opens a block, it's the value once that header
   has run, and before the block does.
+- An output header is kept only where a plain statement that opened its files would be. One that's kept
+  is a step like any other, in the count and in two figures' lists.
+- The built-in call that opens a file is `open` where the script doesn't assign or import that name, or
+  the `open` that it imports from `builtins`. `io.open`, a variable that holds `open`, and `async with`
+  make no output header.
+- An f-string isn't a plain mode, and a string after a starred argument has no known position.
+- In two figures' lists, a step from a block whose header is gone gets that header's `else:` or `finally:`.
 - A formula is traced as a statement just after its line would be, so what it uses up or changes in one
   turn of a loop counts for the next.
 - A formula's own inputs and unknown calls are listed on the line that its statement has in the shortened

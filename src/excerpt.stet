@@ -20,8 +20,16 @@ pub table opener(clause: Clause) -> Str? {
   _          => none
 }
 
+// The statement in whose place this one stands, which is itself unless its header is left out.
+pub fn place_of(script: Script, id: StepId, kept: Set<StepId>) -> StepId {
+  var place = id
+  while script.steps[place].parent is some(parent) and not kept.has(parent) { place = parent }
+  place
+}
+
 // Whether a block that's kept would be left empty without a `pass` in place of this statement.
-fn fills_a_gap(script: Script, id: StepId, kept: Set<StepId>, marked: StepId) -> Bool {
+// `filled` has the places where something stands already.
+fn fills_a_gap(script: Script, id: StepId, kept: Set<StepId>, filled: Set<StepId>) -> Bool {
   step = script.steps[id]
   parent = step.parent else return false
   is_first = script.steps[parent].children.first_where(child => {
@@ -32,8 +40,7 @@ fn fills_a_gap(script: Script, id: StepId, kept: Set<StepId>, marked: StepId) ->
   is_required =
     step.clause is :body or (step.clause is :cleanup and script.block(parent, :handlers).is_empty())
 
-  is_required
-    and not script.block(parent, step.clause).any(each => kept.has(each) or each == marked)
+  is_required and not script.block(parent, step.clause).any(each => filled.has(each))
 }
 
 fn lay_out(script: Script, kept: Set<StepId>, marked: StepId) -> List<Line> {
@@ -41,13 +48,15 @@ fn lay_out(script: Script, kept: Set<StepId>, marked: StepId) -> List<Line> {
   claim result.filter_map(line => line.kept_step())
     == range_list(0, script.steps.size).filter(id => kept.has(id))
 
+  filled = Set.of((kept.keys() + [marked]).map(id => place_of(script, id, kept)))
   var lines = List<Line>(), opened = Set<(StepId?, Clause)>()
-  for id, step in script.steps {
+  for id in 0..script.steps.size {
     invariant lines.filter_map(line => line.kept_step())
       == range_list(0, id).filter(each => kept.has(each))
 
-    if not kept.has(id) and id != marked and not fills_a_gap(script, id, kept, marked) { continue }
-    if opener(step.clause) is some(keyword) and opened.add((step.parent, step.clause)) {
+    if not kept.has(id) and id != marked and not fills_a_gap(script, id, kept, filled) { continue }
+    place = script.steps[place_of(script, id, kept)]
+    if opener(place.clause) is some(keyword) and opened.add((place.parent, place.clause)) {
       lines.push(:opener(id, keyword))
     }
 
@@ -57,13 +66,13 @@ fn lay_out(script: Script, kept: Set<StepId>, marked: StepId) -> List<Line> {
   lines
 }
 
-// How many levels each statement is indented.
-pub fn depths(script: Script) -> List<Size> {
+// How many levels each statement is indented. `indents` says whether a header adds one.
+pub fn depths(script: Script, indents: fn(StepId) -> Bool) -> List<Size> {
   var found = List<Size>()
   for step in script.steps {
     found.push(match step.parent {
       none => 0
-      some(parent) if step.clause is :handlers | :else_if => found[parent]
+      some(parent) if step.clause is :handlers | :else_if or not indents(parent) => found[parent]
       some(parent) => found[parent] + 1
     })
   }
@@ -104,13 +113,13 @@ fn line_text(script: Script, depth: [Size], mark: Mark, line: Line) -> Text {
   }
 }
 
-// `kept` has to hold the parent of each of its statements, and of the marked one.
+// `kept` has to hold every header around its statements and the marked one, except for a `with`.
 pub fn write(script: Script, kept: Set<StepId>, mark: Mark) -> Text {
   claim every id, step in script.steps {
     if kept.has(id) { is_quoted(step, result) }
   }
 
-  depth = depths(script)
+  depth = depths(script, header => kept.has(header))
   lay_out(script, kept, mark.step).map(line => line_text(script, depth, mark, line)).join("\n")
     + "\n"
 }

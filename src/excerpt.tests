@@ -29,6 +29,30 @@ test "a string's later lines aren't indented" {
     == "if a:  # line 1\n    x = '''b\n c'''  # line 2 <- x\n"
 }
 
+test "a block stands in the place of a header that's left out" {
+  source = "if a:\n with b:\n  with c:\n   with d:\n    x = 1  # dry\n  y = 2\n"
+  expect cut(source, [0, 4], 5)
+    == "if a:  # line 1\n    x = 1  # line 5: dry\n    pass  # line 6 <- x\n"
+  expect cut(source, [0, 2, 4], 4)
+    == "if a:  # line 1\n    with c:  # line 3\n        x = 1  # line 5 <- x: dry\n"
+  expect cut(source, [0, 5], 1) == "if a:  # line 1\n    pass  # line 2 <- x\n    y = 2  # line 6\n"
+  expect cut(source, [0], 4) == "if a:  # line 1\n    pass  # line 5 <- x\n"
+  expect cut(source, [0], 0) == "if a:  # line 1 <- x\n    pass\n"
+}
+
+test "the else or finally above a header that's left out is written once" {
+  (header, keyword) = each(("if a:", "else:"), ("for a in b:", "else:"), ("try:", "finally:"))
+  expect cut("{header} c\n{keyword}\n with d: x = 1\n with e: y = 2\n z = 3", [0, 3, 5], 6) == """
+    {header}  # line 1
+        pass
+    {keyword}
+        x = 1  # line 3
+        y = 2  # line 4
+        pass  # line 5 <- x
+
+    """
+}
+
 const every_block = """
   @d
   def f(a):

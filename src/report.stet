@@ -52,19 +52,19 @@ fn declares_encoding(comment: Str) -> Bool {
 // Returns a listing of the steps and inputs that two figures share, and then of each one's own.
 pub fn compared(script: Script, file_name: Str, first: Slice, second: Slice) -> Text {
   steps = comparison.of(script.steps.size, first.kept, second.kept)
-  depths = excerpt.depths(script)
+  both = first.kept.intersection(second.kept)
   of_first = comparison.of_inputs(first.inputs, second.inputs)
   of_second = comparison.of_inputs(second.inputs, first.inputs)
   lines = [
     "In {file_name}, {first.figure} and {second.figure} share {steps.shared.size.with_noun("step", "steps")}.",
   ]
     + warning(first.is_coarse or second.is_coarse)
-    + section("Shared steps", step_rows(script, depths, steps.shared))
+    + section("Shared steps", step_rows(script, steps.shared, both))
     + section("Shared inputs", input_rows(of_first.shared))
-    + section("Steps only for {first.figure}", step_rows(script, depths, steps.only_first))
+    + section("Steps only for {first.figure}", step_rows(script, steps.only_first, first.kept))
     + section("Inputs only for {first.figure}", input_rows(of_first.own))
     + unsure_inputs(first, of_first.unsure)
-    + section("Steps only for {second.figure}", step_rows(script, depths, steps.only_second))
+    + section("Steps only for {second.figure}", step_rows(script, steps.only_second, second.kept))
     + section("Inputs only for {second.figure}", input_rows(of_second.own))
     + unsure_inputs(second, of_second.unsure)
 
@@ -86,12 +86,15 @@ pub fn no_such_figure(script: Script, figures: Figures, number: Number) -> Text 
     + rows.map(row => "{row.number} is {row.formula}").join("; ")
 }
 
-fn step_rows(script: Script, depths: [Size], ids: [StepId]) -> List<List<Text>> {
+// Steps are indented as in the whole script, even below a header that isn't kept.
+fn step_rows(script: Script, ids: [StepId], kept: Set<StepId>) -> List<List<Text>> {
+  depths = excerpt.depths(script, _ => true)
   var rows = List<List<Text>>(), opened = Set<(StepId?, Clause)>()
   for id in ids {
-    step = script.steps[id]
-    if excerpt.opener(step.clause) is some(keyword) and opened.add((step.parent, step.clause)) {
-      rows.push(["", excerpt.indent(depths[id] - 1) + keyword])
+    at = excerpt.place_of(script, id, kept)
+    (step, place) = (script.steps[id], script.steps[at])
+    if excerpt.opener(place.clause) is some(keyword) and opened.add((place.parent, place.clause)) {
+      rows.push(["", excerpt.indent(depths[at] - 1) + keyword])
     }
 
     rows.push(["line {step.line}", excerpt.indent(depths[id]) + inputs.summary(step.source)])

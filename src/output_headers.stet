@@ -1,0 +1,58 @@
+// Finds the `with` headers that only open files for writing. They're judged by how they're written.
+import ./scopes { Scopes }
+import ./syntax { Argument, ExprId, Script, StepId }
+
+pub fn of(script: Script, found: Scopes) -> Set<StepId> {
+  // A condition or a loop is never taken for one.
+  claim every id, step in script.steps {
+    if result.has(id) { step.action is :with_block(_) }
+  }
+
+  var headers = Set<StepId>()
+  for id, step in script.steps {
+    if step.action is :with_block(items)
+        and not step.source[0].starts_with("async")
+        and items.all(item => opens_output(script, found, item.manager)) {
+      headers.add(id)
+    }
+  }
+
+  headers
+}
+
+fn opens_output(script: Script, found: Scopes, manager: ExprId) -> Bool {
+  :call(callee, arguments) = script.expressions[manager] else return false
+  given = mode_among(arguments) else return false
+  :string(mode) = script.expressions[given] else return false
+  only_writes(mode) and is_builtin_open(script, found, callee)
+}
+
+fn only_writes(mode: Str) -> Bool {
+  mode.bytes.any(letter => letter is 'w' | 'a' | 'x') and not mode.has('+')
+}
+
+fn mode_among(arguments: [Argument]) -> ExprId? {
+  match arguments {
+    [name, mode, ..] if not (name.is_spread or mode.is_spread) and mode.keyword is none =>
+      mode.value
+    else => arguments.first_where(argument => argument.keyword == "mode")?.value
+  }
+}
+
+fn is_builtin_open(script: Script, found: Scopes, callee: ExprId) -> Bool {
+  match script.expressions[callee] {
+    :attribute(owner, "open") => only_names(script, found, owner, "builtins")
+    else => only_names(script, found, callee, "builtins.open")
+  }
+}
+
+// Whether an expression is a variable that never has anything but this part of Python.
+fn only_names(script: Script, found: Scopes, id: ExprId, full_name: Str) -> Bool {
+  at = found.variable_at.get(id) else return false
+  variable = found.variables[at]
+  if found.is_unassigned(at) { return "builtins.{variable.name}" == full_name }
+  not variable.is_shared and variable.binders.all(binder => {
+    script.steps[binder].action is :imports(imports)
+      and imports.all(each => found.variable_at[each.target] != at or each.binds == full_name)
+  })
+}

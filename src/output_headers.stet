@@ -2,11 +2,15 @@
 import ./scopes { Scopes }
 import ./syntax { Argument, ExprId, Script, StepId }
 
+pub spec fn are_all_withs(script: Script, headers: Set<StepId>) -> Bool {
+  every id, step in script.steps {
+    if headers.has(id) { step.action is :with_block(_) }
+  }
+}
+
 pub fn of(script: Script, found: Scopes) -> Set<StepId> {
   // A condition or a loop is never taken for one.
-  claim every id, step in script.steps {
-    if result.has(id) { step.action is :with_block(_) }
-  }
+  claim are_all_withs(script, result)
 
   var headers = Set<StepId>()
   for id, step in script.steps {

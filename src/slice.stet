@@ -1,6 +1,7 @@
 // Chooses the statements that can influence a figure.
 import ./inputs { Input }
 import ./needs { Fact, Rule }
+import ./output_headers
 import ./scopes { Scopes }
 import ./syntax { Script, StepId }
 import ./trace/trace { Assumptions, Question, Subject, Trace }
@@ -16,6 +17,7 @@ pub data Slice {
   figure: Figure,
   step: StepId,
   kept: Set<StepId>,
+  outputs: Set<StepId>,  // the script's output headers, kept or not
   inputs: List<Input>,
   unknown_calls: List<UnknownCall>,  // those that were assumed to change something
   is_coarse: Bool,                   // it may keep much more than is needed
@@ -36,27 +38,65 @@ pub fn Problem.message(self) -> Text {
 
 pub data BadFigure { figure: Figure, problem: Problem }
 
-pub spec fn keeps_headers(script: Script, kept: Set<StepId>) -> Bool {
-  every id, step in script.steps {
-    if kept.has(id) and step.parent is some(parent) { kept.has(parent) }
+pub spec fn keeps_headers(script: Script, outputs: Set<StepId>, kept: Set<StepId>) -> Bool {
+  every id in 0..script.steps.size {
+    if kept.has(id) { keeps_header_of(script, outputs, id, kept) }
   }
 }
 
-// Whether these facts have all that the trace says the figure needs, and every block around it.
-spec fn is_enough(facts: Set<Fact>, script: Script, step: StepId, traced: Trace) -> Bool {
+// Whether these facts have all that the trace says the figure needs, and the blocks around it.
+spec fn is_enough(
+  facts: Set<Fact>,
+  script: Script,
+  outputs: Set<StepId>,
+  step: StepId,
+  traced: Trace,
+) -> Bool {
   facts.has(traced.goal)
     and needs.obeys(facts, traced.rules)
-    and keeps_headers(script, facts)
-    and keeps_header_of(script, step, facts)
+    and keeps_headers(script, outputs, facts)
+    and can_be_marked(script, outputs, step, facts)
 }
 
-pub spec fn keeps_header_of(script: Script, id: StepId, kept: Set<StepId>) -> Bool {
-  if script.steps.get(id)?.parent is some(parent) { kept.has(parent) } else { true }
+pub spec fn keeps_header_of(
+  script: Script,
+  outputs: Set<StepId>,
+  id: StepId,
+  kept: Set<StepId>,
+) -> Bool {
+  if required_header(script, outputs, id) is some(header) { kept.has(header) } else { true }
 }
 
-spec fn is_needed(fact: Fact, script: Script, step: StepId, traced: Trace) -> Bool {
+// An output header isn't kept for its block's sake, but what's around it is.
+pub spec fn required_header(script: Script, outputs: Set<StepId>, id: StepId) -> StepId? {
+  claim if result is some(header) { 0 <= header < id < script.steps.size }
+  decreases max(id, 0)
+
+  parent = try script.steps.get(id)?.parent
+  if outputs.has(parent) { required_header(script, outputs, parent) } else { parent }
+}
+
+// Whether there's a place for the figure's statement. No header but an output one can become
+// `pass`.
+pub spec fn can_be_marked(
+  script: Script,
+  outputs: Set<StepId>,
+  id: StepId,
+  kept: Set<StepId>,
+) -> Bool {
+  is_header = script.steps.get(id) is some(step) and not step.children.is_empty()
+  keeps_header_of(script, outputs, id, kept) and (kept.has(id) or outputs.has(id) or not is_header)
+}
+
+spec fn is_needed(
+  fact: Fact,
+  script: Script,
+  outputs: Set<StepId>,
+  step: StepId,
+  traced: Trace,
+) -> Bool {
   every facts: Set<Fact> {
-    if is_enough(facts, script, step, traced) { facts.has(fact) }
+    if is_enough(facts, script, outputs, step, traced) { facts.has(fact) }
   }
 }
 
@@ -67,8 +107,13 @@ pub fn of(
   work_limit: Int? = none,
 ) -> Slice {
   // Every `if`, loop or other block around a kept statement is kept too, or around the figure's.
-  claim if succeeds { keeps_headers(script, result.kept) }
-  claim if succeeds { keeps_header_of(script, result.step, result.kept) }
+  // Only an output header may be missing, and that's always a `with`.
+  claim if succeeds { keeps_headers(script, result.outputs, result.kept) }
+  claim if succeeds {
+    can_be_marked(script, result.outputs, result.step, result.kept)
+  }
+
+  claim if succeeds { output_headers.are_all_withs(script, result.outputs) }
 
   step = script.step_on(figure.line) else fail BadFigure { figure, problem: :no_statement }
   (extended, whole) = script.with_formula(figure.formula)
@@ -96,25 +141,29 @@ pub fn of(
 
 fn from_trace(script: Script, found: Scopes, figure: Figure, step: StepId, traced: Trace) -> Slice {
   claim result.step == step
-  claim keeps_headers(script, result.kept) and keeps_header_of(script, step, result.kept)
+  claim keeps_headers(script, result.outputs, result.kept)
+  claim can_be_marked(script, result.outputs, step, result.kept)
+  claim output_headers.are_all_withs(script, result.outputs)
 
   // A statement is kept exactly when the figure can't do without it.
   claim every id in 0..script.steps.size {
-    result.kept.has(id) == is_needed(id, script, step, traced)
+    result.kept.has(id) == is_needed(id, script, result.outputs, step, traced)
   }
 
   // No input that the trace saw behind the figure is missing from the list.
   claim every note in traced.notes {
-    if is_needed(note.fact, script, step, traced) and note.finding is :input(kind, name) {
+    if is_needed(note.fact, script, result.outputs, step, traced)
+        and note.finding is :input(kind, name) {
       inputs.lists(result.inputs, kind, name)
     }
   }
 
-  facts = needed_facts(script, step, traced)
+  outputs = output_headers.of(script, found)
+  facts = needed_facts(script, outputs, step, traced)
   kept = facts.filter(fact => fact < script.steps.size)
   (outside, unknown_calls) = sort_notes(script, traced.notes.filter(note => facts.has(note.fact)))
   listed = inputs.arrange(outside + inputs.constants(script, found, kept))
-  Slice { figure, step, kept, inputs: listed, unknown_calls, is_coarse: traced.is_coarse }
+  Slice { figure, step, kept, outputs, inputs: listed, unknown_calls, is_coarse: traced.is_coarse }
 }
 
 fn sort_notes(script: Script, notes: [trace.Note]) -> (List<Input>, List<UnknownCall>) {
@@ -134,29 +183,49 @@ fn sort_notes(script: Script, notes: [trace.Note]) -> (List<Input>, List<Unknown
   (outside, calls.keys().sorted_by(call => call.line))
 }
 
-fn needed_facts(script: Script, step: StepId, traced: Trace) -> Set<Fact> {
-  claim is_enough(result, script, step, traced)
-  claim every fact in result { is_needed(fact, script, step, traced) }
+fn needed_facts(script: Script, outputs: Set<StepId>, step: StepId, traced: Trace) -> Set<Fact> {
+  claim is_enough(result, script, outputs, step, traced)
+  claim every fact in result { is_needed(fact, script, outputs, step, traced) }
 
-  needs.needed(traced.goal, traced.rules + header_rules(script, step, traced.goal))
+  needs.needed(traced.goal, traced.rules + header_rules(script, outputs, step, traced.goal))
 }
 
-fn header_rules(script: Script, figure_step: StepId, goal: Fact) -> List<Rule> {
+fn header_rules(
+  script: Script,
+  outputs: Set<StepId>,
+  figure_step: StepId,
+  goal: Fact,
+) -> List<Rule> {
   claim every facts: Set<Fact> {
     if facts.has(goal) {
       needs.obeys(facts, result)
-        == (keeps_headers(script, facts) and keeps_header_of(script, figure_step, facts))
+        == (keeps_headers(script, outputs, facts)
+          and can_be_marked(script, outputs, figure_step, facts))
     }
   }
 
   var rules = List<Rule>()
-  if script.steps[figure_step].parent is some(parent) {
-    rules.push(Rule { when: goal, also: goal, then: parent })
+  if not script.steps[figure_step].children.is_empty() and not outputs.has(figure_step) {
+    rules.push(Rule { when: goal, also: goal, then: figure_step })
   }
 
-  for id, step in script.steps {
-    if step.parent is some(parent) { rules.push(Rule { when: id, also: id, then: parent }) }
+  if header_around(script, outputs, figure_step) is some(header) {
+    rules.push(Rule { when: goal, also: goal, then: header })
+  }
+
+  for id in 0..script.steps.size {
+    if header_around(script, outputs, id) is some(header) {
+      rules.push(Rule { when: id, also: id, then: header })
+    }
   }
 
   rules
+}
+
+// The nearest header around a statement that isn't an output header.
+fn header_around(script: Script, outputs: Set<StepId>, id: StepId) -> StepId? {
+  claim result == required_header(script, outputs, id)
+
+  parent = try script.steps[id].parent
+  if outputs.has(parent) { header_around(script, outputs, parent) } else { parent }
 }

@@ -1,3 +1,4 @@
+import ./marked { mistakes }
 import ./syntax { Python }
 
 test "a figure that isn't in the script is refused" {
@@ -103,4 +104,54 @@ test "built-in names, keys, attributes and a formula's own variables aren't chec
 
 test "a name alone still has to be one that the script mentions" {
   expect problem_with("from plant import *\npass", each("sum", "rate")) == :no_value
+}
+
+test "an output header stays if a kept statement or the figure uses its file" {
+  header = "with open('report.txt', 'w') as out:"
+  expect mistakes("x", "x = [1, 2]\n{header}\n  print(x.pop(), file=out)") == []
+  expect mistakes("x", "x = [1, 2]\n{header}\n  plant.show(x, out)") == []
+  expect mistakes("x", "def f(to):\n  x = 1  # here\n{header}\n  f(out)") == []
+  expect mistakes(each("out", "out.name"), "{header}  # here\n  out.write('5')  # drop") == []
+}
+
+test "an output header stays if its file may be read back" {
+  reading = each("open('a.txt').read()", "open(input()).read()", "plant.load('a.txt')")
+  source = "with open('a.txt', 'w'):\n  print()  # drop\nx = {reading}"
+  expect mistakes("x", source) == []
+  expect mistakes("x", "import os\nwith open('a.txt', 'a'):\n  x = os.listdir()") == []
+}
+
+test "an output header stays if working out its name may change the figure" {
+  name = each("x.pop()", "(x := 'b.txt')", "plant.name(x)")
+  expect mistakes("x", "x = ['a.txt']\nwith open({name}, 'w'):\n  print(x)  # drop") == []
+}
+
+test "an output header stays in a try that recovers from its failure" {
+  attempt = "try:\n  with open('a.txt', 'x'):"
+  expect mistakes("x", "x = 1  # drop\n{attempt}\n    x = 2\nexcept OSError:\n  x = 3\nx  # drop")
+    == []
+
+  // Here it only decides whether the figure is reached.
+  start = "x = 1\n{attempt}"
+  rest = "\n    pass  # here, drop\nexcept OSError:\n  print()  # drop"
+  expect mistakes("x", "{start}{rest}") == []
+  expect mistakes("x", "{start}  # drop{rest}", Assumptions { passes_checks: true }) == []
+  expect mistakes("x", "{start}  # drop{rest}\n  raise") == []
+}
+
+test "an output header isn't kept for a jump or a check in its block, or for its variable's name" {
+  expect mistakes(
+    "x",
+    """
+      x = 0
+      for wet in [300, 0]:
+        with open("report.txt", "a") as f:  # drop
+          if not wet:
+            f.write("no load")  # drop
+            continue
+          assert wet > 0
+        with open("grade.txt") as f:
+          x += wet * float(f.read())
+      """,
+  ) == []
 }

@@ -242,8 +242,37 @@ def line_of(node):
     return node.pattern.lineno if isinstance(node, ast.match_case) else getattr(node, "lineno", 0)
 
 
+def output_headers(source):
+    """Their lines, in a script that has no `open` of its own."""
+    def only_writes(manager):
+        match manager:
+            case ast.Call(ast.Name("open"), positional, keywords):
+                modes = positional[1:2] + [each.value for each in keywords if each.arg == "mode"]
+                return any(re.fullmatch("'[bt]?[wax][bt]?'", ast.unparse(mode)) for mode in modes)
+        return False
+
+    return {node.lineno for node in ast.walk(ast.parse(source))
+            if isinstance(node, ast.With) and all(only_writes(item.context_expr) for item in node.items)}
+
+
+def flattened(lines, headers):
+    """Moves each of these headers' blocks out of it. `headers` maps a line to the statement to put there."""
+    moved = list(lines)
+    for line, statement in headers.items():
+        moved[line - 1] = re.match(" *", lines[line - 1]).group() + statement
+    for node in ast.walk(ast.parse("\n".join(lines))):
+        if isinstance(node, ast.With) and node.lineno in headers:
+            block = slice(node.lineno, node.end_lineno)
+            moved[block] = [line.removeprefix("    ") for line in moved[block]]
+    return moved
+
+
 def check_structure(lines, short):
-    """The shortened script has to be made of the original's statements, in their order and their blocks."""
+    """The shortened script has to be made of the original's statements, in their order and their blocks.
+
+    The block of an output header that's left out has to stand in its place.
+    """
+    lines = flattened(lines, dict.fromkeys(output_headers("\n".join(lines)) - kept_lines(short), "pass"))
     origins = {0: 0}
     for at, line in enumerate(short, 1):
         if found := re.fullmatch(r"( *[^ #].*)  # line (\d+)( <- .+)?", line):

@@ -14,9 +14,6 @@ fn Tracer.look_at_figure(edit self, id: StepId) {
   // This comes first, since a helper that a formula calls may raise or make a setting.
   worked_out = if @question.subject is :formula(formula) { @work_out(formula) } else { Value() }
 
-  // A header can't be replaced by `pass`.
-  step = @script.steps[id]
-  @memory.ledger.rely_on(if step.children.is_empty() { step.parent else no_fact } else { id })
   @rely_on_jumps()
   @memory.rely_on_changes(@record_of(:recoveries))
   if not @question.assumptions.passes_checks { @rely_on_checks() }

@@ -58,6 +58,11 @@ assert ask("a report's list", printed, "--list").count("\n") == 1 + 2 * SECTIONS
 short = ask("a report's figure by number", printed, str(len(printed)))
 assert kept(short) == 16 and short.count("#   file ") == 1
 
+written = [line for at in range(SECTIONS)
+           for line in ["with open('report.txt', 'a') as out:"] + ["    " + each for each in section(at)]]
+short = cut("a report with output headers", HELPERS + written + ["figure = totals['pit7']"], "figure")
+assert kept(short) == 17 and "report.txt" not in short
+
 frames = ["import pandas as pd", "ore = pd.read_csv('ore.csv')", "moly = pd.read_csv('moly.csv')"]
 for at in range(SECTIONS * 5 // 2):
     for frame in ("ore", "moly"):

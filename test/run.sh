@@ -28,3 +28,10 @@ for link in hard.py soft.py; do
   "$PROGRAM" $link x:2 -o writes.py 2>&1 | grep -q 'would overwrite the script'
 done
 cmp writes.py before.py
+
+# Running a shortened script leaves the finished report as it is.
+printf 'ore = 590\nwith open("informe.txt", "w") as out:\n    print(ore, file=out)\n' > informe.py
+python3 informe.py
+"$PROGRAM" informe.py 3 -o check.py
+test "$(python3 -c 'import check; print(check.ore)')" = 590
+test "$(cat informe.txt)" = 590

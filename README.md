@@ -42,6 +42,9 @@ marks the figure.
 
     import csv  # line 2
 
+**A shortened script may still write files, so it's best run in a copy of the folder.** The line that opens
+your report for writing is usually left out, but [not always](#output-headers).
+
 A figure can also be typed as a formula and a line. `copper:43` is `copper` just after line 43 has run,
 which is the same as `43.1`. [Formulas and numbers](#formulas-and-numbers) has the rules.
 
@@ -86,6 +89,27 @@ There are two limits:
 - A formula that uses something up means its value after the line, which may not be the printed one.
   For `print(rows.pop())`, it's the row that a second `pop` would give.
 
+## Output headers
+An *output header* is a `with` header such as `with open("informe.txt", "w") as out:`. Every item in it has
+to be a call of Python's built-in `open`, with or without `as`. Each one's mode has to be a plain string,
+by position or as `mode=`, that has `w`, `a` or `x` and no `+`.
+
+The shortened script leaves it out, with whatever only it needs, such as the statements that work out the
+report's name. What's kept of its block stands in its place, and a marked `pass` does if the figure is on
+the header's own line. With two figures, it isn't listed or counted as a step.
+
+**An output header stays if the figure may depend on it,** and the shortened script then still writes that
+file. That's so when:
+- A kept statement or the figure uses the open file, as in `print(rows.pop(), file=out)`, or in
+  `section(out, rows)` for a figure inside `section`.
+- The file may be read, or a folder listed, on the way to the figure. Files are told apart by how their names
+  end, so `f"{month}.txt"` may be `grade.txt`, and `sys.argv[1]` may be any file.
+- The header may change something that the figure needs, as in `open(names.pop(), "w")`.
+- It's in a `try` that recovers, where its failure could change the figure or skip it.
+
+Any other header is kept whenever something in its block is. That includes one that also opens a file for
+reading, one whose mode is a variable, and one that opens its file another way, as `path.open("w")` does.
+
 ## Settings
 A script alone doesn't show what its libraries share, so simple rules decide.
 
@@ -129,7 +153,8 @@ and so is a statement with no `select`, such as `delete from mine.trips`.
 - A statement is kept exactly when the figure needs it, by the dependencies that were found. Finding
   them, which is most of the code, is only tested.
 - The header of every `if`, loop or other block around a kept statement, or around the figure's, is
-  kept. Reading those blocks from the script is only tested.
+  kept, unless it was taken for an output header. Only a `with` is ever taken for one. Reading those blocks
+  from the script, and telling which `with` is an output header, are only tested.
 - The kept statements are laid out once each, in their original order, and the text of each is in the
   shortened script word for word. Cutting that text out of the script, and writing the lines in that
   order with their indents, are only tested.
@@ -158,6 +183,7 @@ settings are kept. The scripts in test/ run an original and its shortened form i
 | formulas.py | Random formulas in random scripts. Each also has to keep and list what a statement that assigned it would. |
 | shown.py | That `--list` has the labels and formulas that random statements were built from, and that a number gets its formula's answer. |
 | files.py | Random scripts that write files and read them back. Each file that the shortened script reads has to be listed as an input, by its name or its line. Where all have names, those files alone have to be enough. |
+| output_headers.py | Random scripts with output headers. Each also has to get the answer that it would if plain statements opened those files. |
 | layouts.py | Random scripts with statements and strings of several lines, semicolons, one-line blocks, tabs, comments and other encodings. Every character below the heading is checked. |
 | two_figures.py | That the lists for two random figures agree with their two shortened scripts. |
 | options.py | That `--no-checks` loses no value, and that a truthful `--read-only` changes none. |
@@ -168,7 +194,7 @@ settings are kept. The scripts in test/ run an original and its shortened form i
 | named_files.py | That the heading names the file or the call, when unknown code opens a file with no extension. |
 | shared_files.py | That what's said of two figures' files agrees with the files that Python opens. |
 
-The first nine take a first seed and a count, for a longer search:
+The first ten take a first seed and a count, for a longer search:
 
     stet build
     PROGRAM=$PWD/tmp/main test/files.py 1000 5000
@@ -185,5 +211,5 @@ test/large.py times long and tangled scripts. A plain 2,000-line report takes un
 src/syntax.py is all the Python. It reads the script and a formula, and finds the figures that each
 statement shows, which src/shown.stet numbers. src/trace/ follows the script and notes what needs what,
 helped by the table of library functions in src/known.stet. src/trace/settings.stet has the rules on
-settings. src/needs.stet works backward from the figure, and src/excerpt.stet and src/report.stet write
-the result.
+settings, and src/output_headers.stet finds the output headers. src/needs.stet works backward from the
+figure, and src/excerpt.stet and src/report.stet write the result.

@@ -150,21 +150,25 @@ and so is a statement with no `select`, such as `delete from mine.trips`.
 
 ## How sure it is
 **Proved**
-- A statement is kept exactly when the figure needs it, by the dependencies that were found. Finding
-  them, which is most of the code, is only tested.
-- The header of every `if`, loop or other block around a kept statement, or around the figure's, is
-  kept, unless it was taken for an output header. Only a `with` is ever taken for one. Reading those blocks
-  from the script, and telling which `with` is an output header, are only tested.
-- The kept statements are laid out once each, in their original order, and the text of each is in the
-  shortened script word for word. Cutting that text out of the script, and writing the lines in that
-  order with their indents, are only tested.
-- Every input from outside that was found behind the figure is in its list. Finding the inputs, and
-  printing the list, are only tested.
-- A step is sorted as shared exactly when it's kept for both figures, and an input when it's listed
-  for both under the same full name. Which others may be shared, and printing the lists, are only tested.
-- Each number in `--list` stands for the formula that's listed with it, and every figure that was found in
-  a statement is listed if the statement's first line names it. Which statement a line names, finding
-  the figures with their labels and spellings, and printing the list, are only tested.
+
+The program first reads the script and finds its blocks, dependencies, inputs and figures. **That finding is
+most of the code, and is only tested.** So is printing the lists. The proofs cover what's done in between:
+
+- A statement is kept exactly when the dependencies that were found say that the figure needs it.
+- Every `if`, loop or other header around a kept statement, or around the figure's, is kept too, unless it was
+  taken for an output header. Only a `with` is ever taken for one, but which ones is only tested.
+- The kept statements are put in their original order, once each, and the text of each is in the shortened
+  script word for word. Cutting that text out of your script is only tested. So is writing it out in that
+  order, with the indents and the `else:` and `finally:` lines that put each statement in its block.
+- Every file or other outside input that was found behind the figure has its name in the list of inputs. The
+  line that's given for it, the inputs that are "fixed in script" and the list of unknown calls are only tested.
+- With two figures, a step is shared exactly when it's kept for both. An input is shared exactly when both
+  list it under the same full name, and a constant has to be on the same line too. Only names are compared,
+  so `trips.csv` is shared even if the script changes folder between two reads of it. Which inputs "may or may
+  not be shared" is only tested.
+- Each number in `--list` stands for the formula beside it. Every figure that was found is listed, unless its
+  statement's first line is taken to mean another statement, as when two share a line. Which statement a line
+  means, and reading the number that you type, are only tested.
 
 **Checked on every run**
 - Python compiles the shortened script before it's written.

@@ -125,3 +125,111 @@ These are stated or look deliberate, but could hurt a user. I saw each one.
   `os.chdir("north")` for one figure, and after `os.chdir("../south")` for the other.
 - **A listed figure may not be the printed one.** `print(rows.pop())` on `[1, 2, 3]` prints 3, and the answer
   explains 2. README.md says so, but the output doesn't.
+
+## 2027-01-08, a second review, at 2e0d4de
+
+**What I tried.** About 140 small scripts, each run in Python, and beside its shortened form where it has one:
+`--read-only`, `--no-checks`, where files' names are kept, slices, pairs, settings, databases and context managers.
+Nineteen odd layouts, odd figures on the command line, and the program piped into itself. Twenty more kinds of large
+script, such as long tables and `elif` chains, none over 13 s. The code hasn't changed, so the bugs above still stand.
+
+### Bugs, worst first
+The numbers go on from the first review's. The output has no warning in any of them.
+
+**10. A list that's cut with a named `slice` loses its changes, so the figure is wrong.** Ask for `x:5`.
+
+    WEEK = slice(0, 2)
+    days = [{"t": 10}, {"t": 20}, {"t": 30}]
+    for day in days[WEEK]:
+        day["t"] *= 0.5
+    x = sum(day["t"] for day in days)
+
+Right: 45.0, by rule 1, which `days[0:2]` gets. Seen: only lines 2 and 5 are kept, and they give 60. After
+`week = daily[WEEK]`, a `week.sort()` or `week.remove(max(week))` is left out too.
+
+**11. Two figures are said to share files that they don't, and labels are listed as files.** Ask for `x:3 y:2`.
+
+    FILES = ["north.csv", "south.csv"]
+    y = len(open(FILES[0]).readlines())
+    x = len(open(FILES[1]).readlines())
+
+Right: no file is shared, or at most they "may or may not be". Seen: both are under "Shared inputs", and neither
+figure has one of its own. So it is for `A, B = ["north.csv", "south.csv"]` and for a dataclass
+`Cfg("north.csv", "south.csv")`. With `dict(n="north.csv", s="south.csv", enc="utf-8")`, `utf-8` is a shared file too.
+
+With `PITS = {"north.csv": "Rajo Norte", "south.csv": "Rajo Sur"}`, take a figure from `open(name)` in
+`for name, label in PITS.items():`. Its files are given as `Rajo Norte`, `Rajo Sur` and "a name worked out".
+
+**12. A truthful `--read-only` changes the figure.** `plant.cap(ts)` is `sum(t.cap for t in ts)`, and changes
+nothing. Ask for `x:6 --read-only plant.cap`.
+
+    import plant
+    class Truck:
+        cap = 200
+    class Big(Truck):
+        cap = 300
+    x = plant.cap([Truck(), Big()]) / Truck.cap
+
+Right: 2.5, as without the option, since rule 1 only excuses a change that the call makes. Seen: line 5 is left out,
+and it gives 2.0. A method that the call uses is lost too, which crashes. In `plant.run([dry], 100)`, the body of
+`dry` becomes `pass`. `--read-only getattr` and `--read-only hasattr` lose a property or a method in the same way.
+
+**13. A change to a dictionary that's been given to a library is lost for another library.** `calc.run()` is
+`10 * config.RATES["cu"]`. Ask for `x:5`.
+
+    import config, calc
+    rates = {"cu": 1}
+    config.RATES = rates
+    rates["cu"] = 2
+    x = calc.run()
+
+Right: 20, by rules 1 and 9. None of README.md's limits is this case. Seen: line 4 is left out, and it gives 10.
+So it does with `config.use(rates)` on line 3. An `importlib.reload(config)` before `calc.run()` is lost too.
+
+**14. `dict(rows)` loses the step that cleaned its keys,** if the rows came from `split`, `csv.reader` or JSON.
+Unlike bug 5, it takes no class. Ask for `x:4`.
+
+    rows = [line.split(",") for line in ["ca-01,10", "CA-01,20"]]
+    for row in rows:
+        row[0] = row[0].upper()
+    x = len(dict(rows))
+
+Right: 1, by rule 1. Seen: lines 2 and 3 are left out, and it gives 2. The keys from its `items()` are wrong too.
+
+**15. A file that's named by a keyword loses its name.** For two cells of
+`wb = openpyxl.load_workbook(filename="plan.xlsx")`, the right answer is that `plan.xlsx` is a shared input. Seen:
+"Shared inputs: none", and each figure has "a name worked out for line 2" that "may or may not be shared".
+`codecs.open(filename=…)`, `os.listdir(path=…)` and `os.getenv(key=…)` lose their names too.
+
+**16. A valid script panics.** Make it with `printf 'if True:\n    ore = 1\n  \\\n\nprint(ore)\n'`, which has a stray
+backslash on line 3, and ask for `5`. Right: a shortened script, since Python runs it and prints 1. Seen: a traceback
+and exit 101, as for `--list`.
+
+**17. Smaller cases against rule 1:**
+- `site.addsitedir("libs")` is left out before an import from there, which then crashes.
+- A database `m.db` that the script fills is lost for `sqlite3.connect("file:m.db?mode=ro", uri=True)`, which crashes.
+- `from typing import ClassVar` is left out for a dataclass with `rate: "ClassVar[float]" = 2` and then
+  `a: float = 1`, so `T(5).a` gives 1 for 5.
+- A class loses the method that makes `isinstance` true of a `@runtime_checkable` protocol.
+- `len([n for n in dir() if n.startswith("pit_")])` loses those variables, and gives 0 for 2.
+- `rows[0][None].pop()` is left out, on the extra cells of a `csv.DictReader` row.
+
+### For the owner to decide
+- **A shortened script can empty one of its own inputs,** which can't be made again as a report can. For `x:6`, it
+  keeps line 3, as README.md says, but not line 5. Running it cut the running total in `acum.json` to 0 bytes.
+  A loop over `fileinput.input("north.csv", inplace=True)` does the same, since its `print` is left out.
+
+      import glob, json
+      acum = json.load(open("acum.json"))
+      with open("acum.json", "w") as out:
+          acum["t"] += len(glob.glob("*.csv"))
+          json.dump(acum, out)
+      x = acum["t"]
+
+- **A correction by hand isn't listed as an input.** `ore += 1250` and `tons["south"] = 0` are kept, but neither is
+  "fixed in script", and nor is `SKIP = frozenset({"b"})`. The list then has only the CSV.
+- **A database that's attached isn't listed.** With `c.execute("attach 'lab.db' as lab")` on one in memory, it says
+  "Inputs: none", and leaves out the script's earlier writes to `lab.db`.
+- **`--no-checks` can give a script that never ends,** if a `while True:` is only left by `sys.exit()`.
+- **A pandas option isn't kept for a table that was read before it.** `pd.set_option("mode.use_inf_as_na", True)`
+  is left out between `read_csv` and `df.grade.mean()`. No limit says so. Without pandas, I couldn't see the figure.

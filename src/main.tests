@@ -528,6 +528,8 @@ test "a header that may read a file stays" with scenarios {
     #   file             line 4  totals.dat
     #   fixed in script  line 1  ore = 590
     #   fixed in script  line 2  MODE = "w"
+    #
+    # Warning: running this may change or delete files (line 3, line 4, line 5).
 
     ore = 590  # line 1
     MODE = "w"  # line 2
@@ -585,6 +587,42 @@ test "an output header's own inputs and unknown calls aren't listed" with scenar
     # Inputs: none
 
     x = 0 * int()  # line 4 <- x
+
+    """
+}
+
+test "the heading warns of the kept statements that may change files" with scenarios {
+  script = """
+    import glob, json, shutil
+    shutil.rmtree("old")
+    acum = json.load(open("acum.json"))
+    with open("acum.json", "w") as out:
+        acum["t"] += len(glob.glob("*/*.csv"))
+        json.dump(acum, out)
+    with open("report.txt", "w") as out:
+        print(acum["t"], file=out)
+    """
+
+  expect ask(script, ["8"]).stdout == """
+    # Where acum["t"] comes from
+    #
+    # Its value after line 8 of report.py needs 5 of the 8 statements.
+    #
+    # Inputs:
+    #   file            line 3  acum.json
+    #   folder listing  line 5  */*.csv
+    #
+    # Unknown calls, assumed to change what they receive:
+    #   line 2  shutil.rmtree
+    #
+    # Warning: running this may change or delete files (line 2, line 4).
+
+    import glob, json, shutil  # line 1
+    shutil.rmtree("old")  # line 2
+    acum = json.load(open("acum.json"))  # line 3
+    with open("acum.json", "w") as out:  # line 4
+        acum["t"] += len(glob.glob("*/*.csv"))  # line 5
+    pass  # line 8 <- acum["t"]
 
     """
 }

@@ -230,6 +230,8 @@ test "workbooks that are read are inputs, and one that's saved isn't" {
     #
     # Unknown calls, assumed to change what they receive:
     #   line 6  trips.to_excel
+    #
+    # Warning: running this may change or delete files (line 6).
 
     import sys  # line 1
     import openpyxl  # line 2

@@ -180,8 +180,10 @@ def wherefrom(source, *arguments):
 
 
 # A figure's values, whether anything raised, whether nothing did so by accident, and each file that
-# was opened for reading, with the position of the line that did it.
-Run = collections.namedtuple("Run", "values has_raised is_deliberate files_read")
+# was opened for reading, with the position of the line that did it. Last come the positions of the
+# lines that changed a file, other than through one of the libraries above.
+Run = collections.namedtuple("Run", "values has_raised is_deliberate files_read changers")
+CHANGES = ["os.remove", "os.rename", "os.link", "os.symlink", "os.rmdir", "os.truncate"]
 
 
 def run(lines, at, name, files=FILES):
@@ -191,7 +193,7 @@ def run(lines, at, name, files=FILES):
 def run_here(lines, at, name):
     indent = re.match(" *", lines[at]).group()
     source = "\n".join(lines[:at + 1] + [f"{indent}record({name})"] + lines[at + 1:])
-    values, errors, files_read = [], [], set()
+    values, errors, files_read, changers = [], [], set(), set()
     sys.meta_path.insert(0, Libraries())
 
     def watch(frame, event, details):
@@ -200,6 +202,19 @@ def run_here(lines, at, name):
                 errors.append(str(details[1]))
         return watch
 
+    def position(line):
+        return line - 1 - (line > at + 1)
+
+    def audit_changes(event, details):
+        is_change = event in CHANGES or event == "open" and details[2] & os.O_ACCMODE != os.O_RDONLY
+        if not is_change or isinstance(details[0], int):  # A number is a file that's already open.
+            return
+        for frame, line in traceback.walk_stack(sys._getframe()):
+            if frame.f_code.co_filename == "<string>":
+                return
+            if frame.f_code.co_filename == "script" and frame.f_code.co_name not in ("<lambda>", "<genexpr>"):
+                return changers.add(position(line))
+
     def audit(event, details):
         if event != "open" or details[2] & os.O_ACCMODE == os.O_WRONLY:
             return
@@ -207,16 +222,17 @@ def run_here(lines, at, name):
         if os.path.isfile(file) and not os.path.isabs(file):
             stack = traceback.walk_stack(sys._getframe())
             callers = [line for frame, line in stack if frame.f_code.co_filename == "script"]
-            files_read.update((file, line - 1 - (line > at + 1)) for line in callers[:1])
+            files_read.update((file, position(line)) for line in callers[:1])
 
     code = compile(source, "script", "exec")
     sys.addaudithook(audit)
+    sys.addaudithook(audit_changes)
     sys.settrace(watch)
     sys.stdin, sys.stdout, sys.stderr = io.StringIO("1\n2\n3\n"), io.StringIO(), io.StringIO()
     with contextlib.suppress(Exception, SystemExit):
         exec(code, {"record": lambda value: values.append(shown(value)), "__name__": "__main__"})
     sys.settrace(None)
-    return Run(values, bool(errors), set(errors) <= {"stop"}, files_read)
+    return Run(values, bool(errors), set(errors) <= {"stop"}, files_read, changers)
 
 
 def shown(value):
@@ -315,8 +331,18 @@ def inputs_of(short):
     return table([line[2:] for line in short], "Inputs")
 
 
+def warned_lines(short):
+    found = re.fullmatch(r"# Warning: running this may change or delete files \((.+)\)\.", short[short.index("") - 1])
+    return [int(each.removeprefix("line ")) for each in found[1].split(", ")] if found else []
+
+
 def rerun(short, name, files=FILES):
-    return run(short, next(at for at, line in enumerate(short) if line.endswith(f" <- {name}")), name, files)
+    """Runs a shortened script. Whatever the test is about, its heading has to give each line that changes a file."""
+    done = run(short, next(at for at, line in enumerate(short) if line.endswith(f" <- {name}")), name, files)
+    for at in done.changers:
+        line = int(re.search(r"  # line (\d+)", "\n".join(short[at:]))[1])
+        assert line in warned_lines(short), f"line {line} changed a file with no warning"
+    return done
 
 
 def check_values(original, short, name, files=FILES):

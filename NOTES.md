@@ -1,10 +1,7 @@
 # Notes
 
 ## Open questions about the spec
-- **Should an output header go even when the figure depends on it?** The ticket gives no exception, but
-  rules 1, 3, 4 and 5 would break: without its header, a kept `section(out, rows)` crashes, and a file
-  that's read back gives another value. So the header stays in those cases, and running that shortened
-  script still overwrites the file. README.md lists them.
+None.
 
 ## Rules that must always hold
 1. Nothing that can change my figure is left out: the shortened script gives the same value. The
@@ -31,6 +28,8 @@
 13. A statement from an output header's block stays under the same conditions and loops as in my script.
     README.md says what an output header is.
 14. Leaving out output headers changes no answer for a script that has none.
+15. If a shortened script changes or deletes a file in one of the ways that README.md lists, its heading
+    gives the line. That warning changes nothing that's kept.
 
 ### Stated limits
 These aren't followed, and each can give a wrong figure with no warning.
@@ -50,6 +49,10 @@ These aren't followed, and each can give a wrong figure with no warning.
 ## Other rules
 - A figure is the value after its line. For a line that opens a block, it's the value once that header
   has run, and before the block does.
+- The warning also counts removing a folder, making a link or a temporary file, and opening a log's file
+  or a `shelve`. A mode that's worked out may write. So may anything unknown that's called `save`, and an
+  unknown object's `rename` or `replace` if its one argument may be a name.
+- The warning gives a lambda's or a generator expression's change on the line that runs it.
 - An output header is kept only where a plain statement that opened its files would be. One that's kept
   is a step like any other, in the count and in two figures' lists.
 - The built-in call that opens a file is `open` where the script doesn't assign or import that name, or

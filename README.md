@@ -42,8 +42,9 @@ marks the figure.
 
     import csv  # line 2
 
-**A shortened script may still write files, so it's best run in a copy of the folder.** The line that opens
-your report for writing is usually left out, but [not always](#output-headers).
+**A shortened script may still change or delete files, even its own inputs, so it's best run in a copy of the
+folder.** Its heading ends with [a warning](#the-warning) that gives the lines. The line that opens your report
+for writing is usually left out, but [not always](#output-headers).
 
 A figure can also be typed as a formula and a line. `copper:43` is `copper` just after line 43 has run,
 which is the same as `43.1`. [Formulas and numbers](#formulas-and-numbers) has the rules.
@@ -88,6 +89,25 @@ There are two limits:
 - A figure that's written out another way, as to a spreadsheet's cell, needs its formula typed.
 - A formula that uses something up means its value after the line, which may not be the printed one.
   For `print(rows.pop())`, it's the row that a second `pop` would give.
+
+## The warning
+If a kept statement or the formula may write, move or delete a file, the heading ends like this. Two figures'
+lists have no warning.
+
+    # Warning: running this may change or delete files (line 2, line 4).
+
+It covers:
+- Opening a file other than just to read it, or editing one in place with `fileinput`.
+- A saving method such as `to_excel`, `save` or `savefig`. src/known.stet lists them.
+- The standard calls that write, copy, move or delete files, such as `os.remove`, `shutil.copy`,
+  `path.write_text` and an archive's `extractall`.
+
+Writing to a file that's already open doesn't count, nor does making a folder.
+
+**There's no warning of whatever else a library, a database or another program does,** as in
+`plant.export("a.csv")`, `con.execute("delete …")` or `os.system("rm …")`. Nor is there for a call that's hidden by
+`getattr`, `eval`, `exec` or `__import__`. For an object from unknown code, it also misses a method that's passed
+on, as in `map(trips.to_csv, names)`, and `path.open(mode)` with a mode that's worked out.
 
 ## Output headers
 An *output header* is a `with` header such as `with open("informe.txt", "w") as out:`. Every item in it has
@@ -162,6 +182,7 @@ most of the code, and is only tested.** So is printing the lists. The proofs cov
   order, with the indents and the `else:` and `finally:` lines that put each statement in its block.
 - Every file or other outside input that was found behind the figure has its name in the list of inputs. The
   line that's given for it, the inputs that are "fixed in script" and the list of unknown calls are only tested.
+- Every line that was found to change a file on the way to the figure is among the warning's lines.
 - With two figures, a step is shared exactly when it's kept for both. An input is shared exactly when both
   list it under the same full name, and a constant has to be on the same line too. Only names are compared,
   so `trips.csv` is shared even if the script changes folder between two reads of it. Which inputs "may or may
@@ -196,6 +217,7 @@ settings are kept. The scripts in test/ run an original and its shortened form i
 | cases.py | The small scripts in test/*_cases.txt, on objects, classes, docstrings, files and libraries' settings. |
 | combinations.py | Families of small scripts, such as each spelling of a file's name with each reader and writer. |
 | named_files.py | That the heading names the file or the call, when unknown code opens a file with no extension. |
+| file_changes.py | That the warning gives just the lines on which Python sees a file being changed. Every other script here checks that none is missing, whenever it runs a shortened script. |
 | shared_files.py | That what's said of two figures' files agrees with the files that Python opens. |
 
 The first ten take a first seed and a count, for a longer search:
@@ -215,5 +237,6 @@ test/large.py times long and tangled scripts. A plain 2,000-line report takes un
 src/syntax.py is all the Python. It reads the script and a formula, and finds the figures that each
 statement shows, which src/shown.stet numbers. src/trace/ follows the script and notes what needs what,
 helped by the table of library functions in src/known.stet. src/trace/settings.stet has the rules on
-settings, and src/output_headers.stet finds the output headers. src/needs.stet works backward from the
-figure, and src/excerpt.stet and src/report.stet write the result.
+settings, src/trace/file_changes.stet finds the lines for the warning, and src/output_headers.stet finds the
+output headers. src/needs.stet works backward from the figure, and src/excerpt.stet and src/report.stet write
+the result.

@@ -174,6 +174,29 @@ pub table PathMethod | names: Str {
   removing_folder    | "rmdir"
 }
 
+// When a function may write, move or delete a file. This only decides the warning.
+pub table FileChange | names: Str {
+  always             | """
+    os.remove os.unlink os.rmdir os.removedirs os.truncate os.rename os.renames os.replace os.link
+    os.symlink shutil.copy shutil.copy2 shutil.copyfile shutil.copytree shutil.move shutil.rmtree
+    shutil.make_archive shutil.unpack_archive tempfile.mkstemp tempfile.NamedTemporaryFile
+    tempfile.TemporaryFile urllib.request.urlretrieve logging.FileHandler
+    logging.handlers.RotatingFileHandler logging.handlers.TimedRotatingFileHandler
+    logging.handlers.WatchedFileHandler
+    """
+
+  // These only read unless their mode says otherwise, and the next write unless it does.
+  by_mode            | """
+    builtins.open io.open io.FileIO codecs.open gzip.open gzip.GzipFile bz2.open bz2.BZ2File lzma.open
+    lzma.LZMAFile zipfile.ZipFile tarfile.open tarfile.TarFile tarfile.TarFile.open dbm.open wave.open
+    """
+  by_default         | "shelve.open pandas.HDFStore numpy.memmap"
+
+  by_flags           | "os.open"
+  in_place           | "fileinput.input fileinput.FileInput"
+  by_filename        | "logging.basicConfig"
+}
+
 // The names that bring something other than a file into the script.
 table Source   | kind: InputKind | names: Str {
   environment  | :environment    | "os.environ os.getenv"
@@ -200,6 +223,8 @@ const behaviors: Map<Text, Behavior> = by_name(Behavior.all, row => row.names)
 const methods: Map<Text, Method> = by_name(Method.all, row => row.names)
 
 const path_methods: Map<Text, PathMethod> = by_name(PathMethod.all, row => row.names)
+
+const file_changes: Map<Text, FileChange> = by_name(FileChange.all, row => row.names)
 
 const sources: Map<Text, Source> = by_name(Source.all, row => row.names)
 
@@ -238,6 +263,7 @@ pub fn may_be_iterator(name: Str) -> Bool {
 pub fn source_of(name: Str) -> InputKind? { look_up(sources, name)?.kind }
 pub fn method_of(name: Str) -> Method { methods.get(name) else :other }
 pub fn path_method_of(name: Str) -> PathMethod? { path_methods.get(name) }
+pub fn file_change_of(name: Str) -> FileChange? { file_changes.get(name) }
 
 // An unknown method with such a name, as in pandas, calls a function that it's given and then
 // forgets it.
@@ -250,6 +276,20 @@ pub fn is_applying_method(name: Str) -> Bool {
 pub fn is_saving_method(name: Str) -> Bool {
   name is "save" | "to_csv" | "to_excel" | "to_json" | "to_parquet" | "to_pickle"
 }
+
+// The warning covers more functions and methods than those.
+pub fn may_save(name: Str) -> Bool {
+  is_saving_method(name)
+    or name is "to_feather" | "to_hdf" | "to_html" | "to_latex" | "to_markdown" | "to_orc"
+      | "to_stata" | "to_string" | "to_xml" | "tofile" | "savefig" | "savetxt" | "savez"
+      | "savez_compressed" | "savemat" | "save_npz" | "ExcelWriter"
+}
+
+// What they call their first argument.
+pub const target_keywords: List<Text> = [
+  "path", "path_or_buf", "path_or_buffer", "buf", "excel_writer", "file", "filename", "file_name",
+  "fname", "fp",
+]
 
 // How the names of the forgetful functions that may open a file begin.
 const forgetful_readers = """

@@ -626,3 +626,10 @@ test "the heading warns of the kept statements that may change files" with scena
 
     """
 }
+
+test "two figures' lists get no warning" with scenarios {
+  script = "a = open('a.txt', 'w')\nb = a.write('5')"
+  expect ask(script, ["b:2"]).stdout.contains("Warning")
+  compared = ask(script, ["a:1", "b:2"]).stdout
+  expect compared.contains("share 1 step") and not compared.contains("Warning")
+}

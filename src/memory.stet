@@ -136,6 +136,9 @@ pub fn Memory.root(self, id: ObjectId) -> ObjectId {
 pub fn Memory.roots(self, value: Value) -> Value { Set.of(value.map(id => @root(id))) }
 pub fn Memory.kind(self, id: ObjectId) -> Kind { @objects[@root(id)].kind }
 
+// Its kind before any unknown code had it.
+pub fn Memory.made_as(self, id: ObjectId) -> Kind { @objects[id].kind }
+
 pub fn Memory.functions_of(self, code: Code) -> Value {
   var found = Value()
   for id, object in @objects {

@@ -27,6 +27,7 @@ pub fn shortened(script: Script, file_name: Str, cut: Slice) -> Text {
     + warning(cut.is_coarse)
     + section("Inputs", input_rows(cut.inputs))
     + assumptions(cut.unknown_calls)
+    + file_warning(cut.file_changes)
 
   body = excerpt.write(script, cut.kept, Mark { step: cut.step, formula: cut.figure.formula })
   text = "{as_comment(heading)}\n{body}"
@@ -132,6 +133,12 @@ fn assumptions(calls: [UnknownCall]) -> List<Text> {
   if calls.is_empty() { return [] }
   rows: List<List<Text>> = calls.map(call => ["line {call.line}", call.callee])
   section("Unknown calls, assumed to change what they receive", rows)
+}
+
+fn file_warning(lines: [Int]) -> List<Text> {
+  if lines.is_empty() { return [] }
+  places = lines.map(line => "line {line}").join(", ")
+  ["", "Warning: running this may change or delete files ({places})."]
 }
 
 fn warning(is_coarse: Bool) -> List<Text> {

@@ -68,6 +68,22 @@ pub fn Scopes.is_unassigned(self, id: VariableId) -> Bool {
   @variables[id].binders.is_empty() and not @variables[id].is_shared
 }
 
+// The expressions that a variable is given by `=` or `with`. Any other expression stands for
+// itself, and so does a variable that may get its value in another way.
+pub fn Scopes.sources_of(self, script: Script, id: ExprId) -> List<ExprId> {
+  at = @variable_at.get(id) else return [id]
+  if @variables[at].is_shared or @is_unassigned(at) { return [id] }
+  @variables[at].binders.map(binder => match script.steps[binder].action {
+    :assign([target], value) if @variable_at.get(target) == at => value
+    :with_block(items) => {
+      item =
+        items.last_where(each => each.target is some(target) and @variable_at.get(target) == at)
+      item?.manager else id
+    }
+    else => id
+  })
+}
+
 fn Scopes.declare(edit self, name: Str, scope: ScopeId) -> ignorable VariableId {
   if @all[scope].variables.get(name) is some(known) { return known }
   id = @variables.size

@@ -20,6 +20,7 @@ pub data Slice {
   outputs: Set<StepId>,  // the script's output headers, kept or not
   inputs: List<Input>,
   unknown_calls: List<UnknownCall>,  // those that were assumed to change something
+  file_changes: List<Int>,           // the lines that may write, move or delete a file
   is_coarse: Bool,                   // it may keep much more than is needed
 }
 
@@ -158,12 +159,42 @@ fn from_trace(script: Script, found: Scopes, figure: Figure, step: StepId, trace
     }
   }
 
+  // Nor is any line that it saw changing a file missing from those for the warning.
+  claim every note in traced.notes {
+    if is_needed(note.fact, script, result.outputs, step, traced)
+        and note.finding is :file_change
+        and script.steps.get(note.step) is some(changer) {
+      result.file_changes.has(changer.line)
+    }
+  }
+
   outputs = output_headers.of(script, found)
   facts = needed_facts(script, outputs, step, traced)
   kept = facts.filter(fact => fact < script.steps.size)
-  (outside, unknown_calls) = sort_notes(script, traced.notes.filter(note => facts.has(note.fact)))
+  notes = traced.notes.filter(note => facts.has(note.fact))
+  (outside, unknown_calls) = sort_notes(script, notes)
   listed = inputs.arrange(outside + inputs.constants(script, found, kept))
-  Slice { figure, step, kept, outputs, inputs: listed, unknown_calls, is_coarse: traced.is_coarse }
+  Slice {
+    figure,
+    step,
+    kept,
+    outputs,
+    inputs: listed,
+    unknown_calls,
+    file_changes: changing_lines(script, notes),
+    is_coarse: traced.is_coarse,
+  }
+}
+
+fn changing_lines(script: Script, notes: [trace.Note]) -> List<Int> {
+  claim every line: Int {
+    result.has(line) == any note in notes {
+      note.finding is :file_change and script.steps.get(note.step)?.line == line
+    }
+  }
+
+  changes = notes.filter(note => note.finding is :file_change)
+  Set.of(changes.map(note => script.steps[note.step].line)).keys().sorted()
 }
 
 fn sort_notes(script: Script, notes: [trace.Note]) -> (List<Input>, List<UnknownCall>) {
@@ -177,6 +208,7 @@ fn sort_notes(script: Script, notes: [trace.Note]) -> (List<Input>, List<Unknown
     match note.finding {
       :input(kind, name) => outside.push(Input { kind, name, line })
       :unknown_call(callee) => calls.add(UnknownCall { line, callee })
+      :file_change => {}
     }
   }
 

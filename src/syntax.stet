@@ -138,6 +138,20 @@ pub fn Script.mentions_attribute(self, name: Str) -> Bool {
   })
 }
 
+// Those that the script imports anything from.
+pub fn Script.packages(self) -> Set<Text> {
+  var found = Set<Text>()
+  for step in @steps {
+    match step.action {
+      :imports(imports) => for each in imports { found.add(each.path.cut('.').0) }
+      :import_all(module) => found.add(module.cut('.').0)
+      else => {}
+    }
+  }
+
+  found
+}
+
 pub fn Script.strings(self) -> List<Text> {
   @expressions.filter_map(expression => if expression is :string(text) { text } else { none })
 }

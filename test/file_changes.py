@@ -28,8 +28,9 @@ ARCHIVES = filled("$make", "$use", make=[
 
 PATHS = filled("path = $path", "path.$call", path=[
     "Path(NAME)", "Path('.') / NAME", "Path.cwd() / NAME", "vendor.same(Path(NAME))", "next(Path().glob('wet*'))",
-], call=["write_text('5')", "write_bytes(b'5')", "touch()", "unlink()", "rename('old')", "replace(target='a.txt')",
-         "with_name('a').symlink_to(NAME)", "read_text()", "exists()", "with_name('a').mkdir()", "name.replace('w', 'd')"])
+], call=["write_text('5')", "write_bytes(b'5')", "unlink()", "rename('old')", "replace(target='a.txt')",
+         "with_name('a').touch()", "with_name('a').symlink_to(NAME)", "read_text()", "exists()",
+         "with_name('a').mkdir()", "name.replace('w', 'd')"])
 
 OTHERS = [
     "os.remove(NAME)", "os.unlink(path=NAME)", "os.truncate(NAME, 0)", "os.mkdir('a')\nos.rmdir('a')",

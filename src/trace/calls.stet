@@ -30,7 +30,8 @@ data Invocation {
   is_discarded: Bool = false,   // true then too, and for `await f()` or `a and f()` as a statement
 }
 
-fn Invocation.all(self) -> Value { union_of(@positional + @keywords.values() + [@spread]) }
+fn Invocation.values(self) -> List<Value> { @positional + @keywords.values() + [@spread] }
+fn Invocation.all(self) -> Value { union_of(@values()) }
 
 fn Invocation.argument(self, position: Int) -> Value { @positional.get(position) else @spread }
 
@@ -96,6 +97,7 @@ fn Tracer.invoke(edit self, callee: Value, invocation: Invocation) -> Value {
   var found = Value()
   for id in @memory.roots(callee) {
     @check_work()
+    @note_file_change(id, invocation)
     found.add_all(match @memory.kind(id) {
       :function(code, enclosing) => @call_function(id, code, enclosing, invocation)
       :library(name) => @follow_settings(name, invocation).union(@call_library(name, invocation))

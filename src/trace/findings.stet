@@ -1,7 +1,7 @@
 // Notes where the script takes something in from outside, and where a call's effect was assumed.
 part of trace
 
-pub type Finding = input(InputKind, inputs.Name) | unknown_call(Text)
+pub type Finding = input(InputKind, inputs.Name) | unknown_call(Text) | file_change
 
 // It counts only if `fact` turns out to be needed.
 pub data Note { fact: Fact, step: StepId, finding: Finding }
@@ -50,6 +50,7 @@ fn Tracer.call_foreign(
   function: Text? = none,
 ) -> Value {
   @give_descriptions(invocation.all())
+  @note_passed_file_changes(invocation)
   var received = invocation.all().union(others)
   names = received.filter(id => @looks_like_file(id))
   if not names.is_empty() and known.is_saving_method(invocation.callee.cut_last('.').1 else "") {

@@ -12,6 +12,7 @@ part iterators
 part builtins
 part methods
 part files
+part file_changes
 part errors
 part classes
 part descriptions
@@ -68,6 +69,7 @@ type Tracer {
   lists_subclasses: Bool,  // so a class is changed by each that's made from it
   reshapes_classes: Bool,  // so none is followed field by field
   discarded_calls: Set<ExprId>,
+  packages: Set<Text>,
   traced_this_pass: Set<Fact> = Set(),
   outcome: Outcome = :never_reached,
   with_values: Set<VariableId> = Set(),  // the formula's variables that have had one at its line
@@ -115,6 +117,7 @@ fn follow(script: Script, found: Scopes, question: Question, work_limit: Int?) -
     lists_subclasses: script.mentions_attribute("__subclasses__"),
     reshapes_classes: reshapes_classes(script),
     discarded_calls: discarded_calls(script),
+    packages: script.packages(),
   }
 
   goal = tracer.memory.ledger.fact(:call, 0)

@@ -1,0 +1,191 @@
+// Notes the calls that may write, move or delete a file, for the warning in a shortened script's
+// heading. Nothing here reads or changes an object, so it has no part in what's kept.
+part of trace
+
+fn Tracer.note_file_change(edit self, callee: ObjectId, invocation: Invocation) {
+  may_change = match @memory.kind(callee) {
+    :library(name) => @function_changes_files(name, invocation)
+    :method(receiver, name) => @method_changes_files(receiver, name, invocation)
+    :opaque =>
+      @stored_methods(invocation).any(name => @method_changes_files(callee, name, invocation))
+    else => false
+  }
+
+  if may_change { @note(:file_change) }
+}
+
+// Unknown code may call an argument with those that follow it, as `partial(os.remove, name)` does.
+fn Tracer.note_passed_file_changes(edit self, invocation: Invocation) {
+  for at, value in invocation.values() {
+    for id in value.filter(each => @memory.kind(each) is :library(_) | :method(_, _)) {
+      @note_file_change(id, invocation.passed_on(at + 1))
+    }
+  }
+}
+
+fn Invocation.passed_on(self, skipped: Int) -> Invocation {
+  positional = @positional.last_items(max(@positional.size - skipped, 0))
+  Invocation { ..self, origin: :anywhere, positional }
+}
+
+fn Tracer.function_changes_files(self, name: Str, invocation: Invocation) -> Bool {
+  change = known.file_change_of(name) else return @member_changes_files(name, invocation)
+  named = invocation.keyword("mode").union(invocation.keyword("flag"))
+  modes = if invocation.keywords.has("mode") { named } else { named.union(invocation.argument(1)) }
+  match change {
+    :always => true
+    :by_mode => @may_write(modes) and not @is_given_open_file(invocation)
+    :by_default => modes.is_empty() or @may_write(modes)
+    :by_flags => invocation.argument(1)
+      .union(invocation.keyword("flags"))
+      .any(id => @memory.kind(id) is not :library("os.O_RDONLY"))
+    :in_place => not invocation.argument(1).union(invocation.keyword("inplace")).is_empty()
+      and not (@written_argument(invocation, 1, ["inplace"]) is some(given)
+        and @is_written_as(given, ["False", "0"]))
+    :by_filename => not invocation.keyword("filename").is_empty()
+  }
+}
+
+// A library's name may end with a method, as `config.REPORT.unlink` and `pathlib.Path.unlink` do.
+fn Tracer.member_changes_files(self, name: Str, invocation: Invocation) -> Bool {
+  (owner, some(method)) = name.cut_last('.') else return false
+  if owner.starts_with("pathlib.") and method == "open" {
+    return @function_changes_files("builtins.open", invocation)
+  }
+
+  @saves(method, invocation)
+    or (owner.starts_with("pathlib.") and known.path_method_of(method) is some(:moving))
+    or (owner.has('.') and @unknown_path_changes_files(method, invocation))
+}
+
+fn Tracer.method_changes_files(
+  self,
+  receiver: ObjectId,
+  name: Str,
+  invocation: Invocation,
+) -> Bool {
+  if @memory.kind(receiver).is_immutable() { return @path_changes_files(name, invocation) }
+  @memory.kind(receiver) is :opaque
+    and (@saves(name, invocation)
+      or @unpacks(name, invocation)
+      or @writes_xml(name, invocation)
+      or @unknown_path_changes_files(name, invocation))
+}
+
+// A mode that's worked out may be any. A tar archive's `r:xz` only reads.
+fn Tracer.may_write(self, modes: Value) -> Bool {
+  modes.any(id => {
+    :text(mode) = @memory.kind(id) else return true
+    mode.has('+') or not mode.has('r')
+  })
+}
+
+fn Tracer.path_changes_files(self, method: Str, invocation: Invocation) -> Bool {
+  match known.path_method_of(method) {
+    some(:opening) => @may_write(invocation.argument(0).union(invocation.keyword("mode")))
+    some(:writing | :removing | :removing_folder) => true
+    some(:moving) => method is not "rename" | "replace" or @is_given_new_name(invocation)
+    else => false
+  }
+}
+
+// Strings, dates and tables have a `replace` or a `rename` too. Theirs take more arguments, or else
+// a dictionary, a function or a label.
+fn Tracer.is_given_new_name(self, invocation: Invocation) -> Bool {
+  invocation.positional.size <= 1
+    and invocation.keywords.keys().all(keyword => keyword == "target")
+    and union_of(invocation.positional + invocation.keywords.values())
+      .any(id => match @memory.made_as(id) {
+        :text(_) => @looks_like_file(id) or @packages.has("pathlib")
+        :mapping | :function(_, _) => false
+        else => true
+      })
+}
+
+// As `path_changes_files`, for an object that may be anything. An archive's `open` takes a name and
+// not a mode.
+fn Tracer.unknown_path_changes_files(self, method: Str, invocation: Invocation) -> Bool {
+  first = invocation.argument(0)
+  has_mode = first.is_empty() or first.any(id => @memory.kind(id) is :text(text) and is_mode(text))
+  @path_changes_files(method, invocation) and (method != "open" or has_mode)
+}
+
+fn is_mode(text: Str) -> Bool { text.bytes.all(letter => "rwaxbt+".has(letter)) }
+
+// With nowhere to write to, a method such as `to_csv` returns its text.
+fn Tracer.saves(self, method: Str, invocation: Invocation) -> Bool {
+  if not known.may_save(method) { return false }
+  has_target = not invocation.argument(0).is_empty()
+    or known.target_keywords.any(keyword => invocation.keywords.has(keyword))
+
+  (has_target or method == "save") and not @is_given_open_file(invocation)
+}
+
+// pandas has these methods too, for a column's strings.
+fn Tracer.unpacks(self, method: Str, invocation: Invocation) -> Bool {
+  method is "extract" | "extractall"
+    and (@packages.has("zipfile") or @packages.has("tarfile"))
+    and not (@written_owner(invocation) is some(owner) and @script.last_name(owner) == "str")
+}
+
+// A tree's `write` takes a name, and an open file's takes text.
+fn Tracer.writes_xml(self, method: Str, invocation: Invocation) -> Bool {
+  method == "write"
+    and (@packages.has("xml") or @packages.has("lxml"))
+    and not (@written_owner(invocation) is some(owner) and @is_written_as(owner, not_names))
+    and not @is_given_open_file(invocation)
+}
+
+const not_names: List<Text> = ["None", "open", "StringIO", "BytesIO", "ExcelWriter", "ZipFile"]
+
+// Whether a call is sure to be given no name to write to. Once unknown code has had an open file,
+// only the script's words may tell it from a name.
+fn Tracer.is_given_open_file(self, invocation: Invocation) -> Bool {
+  target = invocation.argument(0)
+  is_stream = not target.is_empty()
+    and target.all(id => @memory.made_as(id) is :stream | :library("sys.stdout" | "sys.stderr"))
+
+  is_stream
+    or (@written_argument(invocation, 0, known.target_keywords) is some(given)
+      and @is_written_as(given, not_names))
+}
+
+// Whether an expression is sure to be one of these constants, or a call of one of these names.
+fn Tracer.is_written_as(self, id: ExprId, forms: [Text]) -> Bool {
+  @scopes.sources_of(@script, id).all(source => match @script.expressions[source] {
+    :constant(text) => forms.has(text)
+    :call(callee, _) => forms.has(@script.last_name(callee))
+    else => false
+  })
+}
+
+fn Tracer.written_argument(
+  self,
+  invocation: Invocation,
+  position: Int,
+  keywords: [Text],
+) -> ExprId? {
+  for at, argument in try @written_arguments(invocation) {
+    is_meant = if argument.keyword is some(name) { keywords.has(name) } else { at == position }
+    if is_meant and not argument.is_spread { return argument.value }
+  }
+
+  none
+}
+
+fn Tracer.written_owner(self, invocation: Invocation) -> ExprId? {
+  callee = try @written_callee(invocation)
+  if @script.expressions[callee] is :attribute(owner, _) { owner } else { none }
+}
+
+fn Tracer.written_callee(self, invocation: Invocation) -> ExprId? {
+  :expression(id, _) = invocation.origin else return none
+  if @script.expressions[id] is :call(callee, _) { callee } else { none }
+}
+
+// The methods that a called variable may have, as after `write = trips.to_csv`.
+fn Tracer.stored_methods(self, invocation: Invocation) -> List<Text> {
+  callee = @written_callee(invocation) else return []
+  @scopes.sources_of(@script, callee)
+    .filter_map(id => if @script.expressions[id] is :attribute(_, name) { name } else { none })
+}

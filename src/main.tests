@@ -633,3 +633,30 @@ test "two figures' lists get no warning" with scenarios {
   compared = ask(script, ["a:1", "b:2"]).stdout
   expect compared.contains("share 1 step") and not compared.contains("Warning")
 }
+
+test "a dictionary of rows keeps the step that cleaned its keys" with scenarios {
+  script = """
+    import csv
+    rows = list(csv.reader(open("fleet.csv")))
+    for row in rows:
+        row[0] = row[0].upper()
+    waste = 280
+    fleet = len(dict(rows))
+    """
+
+  expect ask(script, ["fleet:6"]).stdout == """
+    # Where fleet comes from
+    #
+    # Its value after line 6 of report.py needs 5 of the 6 statements.
+    #
+    # Inputs:
+    #   file  line 2  fleet.csv
+
+    import csv  # line 1
+    rows = list(csv.reader(open("fleet.csv")))  # line 2
+    for row in rows:  # line 3
+        row[0] = row[0].upper()  # line 4
+    fleet = len(dict(rows))  # line 6 <- fleet
+
+    """
+}

@@ -73,6 +73,22 @@ def joined():
 
 
 @family
+def pairs():
+    """A dictionary that's made from pairs reads each of them, wherever they came from."""
+    start = "import collections, copy, csv, json, re, vendor\nlines = ['a,1', 'A,2']\nrows = $rows"
+    rows = ["[['a', 1], ['A', 2]]", "[line.split(',') for line in lines]", "list(csv.reader(lines))",
+            "json.loads('[[\"a\", 1], [\"A\", 2]]')", "[re.split(',', line) for line in lines]",
+            "[line.split(',')[:2] for line in lines]", "[line[0].split() + [1] for line in lines]",
+            "[copy.deepcopy([line[0], 1]) for line in lines]", "[vendor.same([line[0], 1]) for line in lines]",
+            "''.split()\nrows += csv.reader(lines)"]
+    return filled(start, "for row in rows:", "    row[0] = row[0].upper()", "$make", "t = len(made)", rows=rows,
+                  make=["made = dict(rows)", "made = collections.OrderedDict(iter(rows))", "made = dict(*[rows])",
+                        "made = collections.defaultdict(int, rows)", "made = {}\nmade.update(rows)",
+                        "made = {}\nmade |= rows", "made = dict([iter(row) for row in rows])",
+                        "made = dict([(cell for cell in row) for row in rows])"])
+
+
+@family
 def file_names():
     """A file is written and then read, and one of the two spells its name in another way."""
     names = ["'%s.txt' % 'wet'", "'{}.txt'.format('wet')", "'{a}.txt'.format_map({'a': 'wet'})", "'%s/wet.txt' % '.'",

@@ -85,6 +85,7 @@ data Object {
   // the script's code that an opaque object may run, or a defaultdict's factory
   callbacks: Value = Set(),
   is_unfamiliar: Bool = false,  // an unfamiliar library may have made this opaque object, or a part
+  is_loose: Bool = false,       // this mapping may really be a list, as anything that's parsed may
 }
 
 pub type Memory {
@@ -189,6 +190,16 @@ pub fn Memory.make_unfamiliar(edit self, value: Value) {
     object.is_unfamiliar = true
     @growth += 1
   }
+}
+
+pub fn Memory.is_dictionary(self, id: ObjectId) -> Bool {
+  @kind(id) is :mapping and not @objects[id].is_loose
+}
+
+pub fn Memory.make_loose(edit self, origin: Origin) -> ignorable ObjectId {
+  id = @make(:mapping, origin)
+  if not replace(edit @objects[id].is_loose, true) { @growth += 1 }
+  id
 }
 
 // Returns the slot's object and key. An opaque object has no fields of its own.

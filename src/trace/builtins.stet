@@ -211,7 +211,7 @@ fn Tracer.call_computing(edit self, name: Str, invocation: Invocation) -> Value 
 
 // Lists and dictionaries of numbers and strings, nested in any way, as from JSON.
 fn Tracer.plain_data(edit self, origin: Origin) -> Value {
-  id = @memory.make(:mapping, origin)
+  id = @memory.make_loose(origin)
   value = only(id).union(scalar())
   @memory.fill(id, none, value)
   value
@@ -267,9 +267,13 @@ fn Tracer.entries(edit self, invocation: Invocation) -> Value {
 }
 
 fn Tracer.entries_in(edit self, sources: Value) -> Value {
-  items = @items(sources)
-  pairs = items.filter(id => @memory.kind(id) is :tuple | :sequence | :instance(_))
-  items.union(@items(pairs))
+  dictionaries = sources.filter(id => @memory.is_dictionary(id))
+  pairs = @items(sources.difference(dictionaries))
+
+  // A pair from unknown code is read, and not used up.
+  unknown = pairs.filter(id => @memory.kind(id) is :opaque | :library(_))
+  parts = @items(pairs.difference(unknown)).union(@load_item(unknown, scalar()))
+  union_of([@items(dictionaries), pairs, parts])
 }
 
 fn Tracer.new_defaultdict(edit self, invocation: Invocation) -> Value {

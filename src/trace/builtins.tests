@@ -63,6 +63,11 @@ test "a length doesn't depend on what's inside the items" {
   expect mistakes("x", "rows = [[1]]\nrows[0].append(2)  # drop\nx = len(rows)") == []
 }
 
+test "copying a dictionary doesn't take its values for pairs" {
+  value = each(("\{}", "['a'] = 1"), ("[]", ".append(1)"))
+  expect mistakes("x", "d = \{1: {value.0}}\nd[1]{value.1}  # drop\nx = len(dict(d))") == []
+}
+
 test "a method that's kept in a variable still changes its list" {
   expect mistakes("x", "x = []\nadd = x.append\nadd(1)\nx  # drop") == []
 }

@@ -47,7 +47,7 @@ fn Tracer.produce(edit self, id: ObjectId, flavor: Flavor, source_count: Int) ->
     :plain => all
     :parsed => {
       @inspect(all)
-      @new_object(:mapping, origin, scalar())
+      @new_loose(origin, scalar())
     }
     :paired => @pair_of(@memory.load_field(id, position_key(0)), origin)
     :numbered => @new_positioned(:tuple, origin, [scalar(), all])

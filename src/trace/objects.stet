@@ -12,6 +12,12 @@ fn Tracer.new_object(edit self, kind: Kind, origin: Origin, contents: Value) -> 
   only(id)
 }
 
+// Makes an object that may be a list or a dictionary.
+fn Tracer.new_loose(edit self, origin: Origin, contents: Value) -> Value {
+  @memory.make_loose(origin)
+  @new_object(:mapping, origin, contents)
+}
+
 fn position_key(position: Int) -> Text { "#{position}" }
 
 // Makes an object that keeps its parts apart.
@@ -265,6 +271,10 @@ fn Tracer.copy_of(edit self, containers: Value, origin: Origin) -> Value {
   if containers.is_empty() { return Set() }
   kind: Kind = if containers.any(id => @memory.kind(id) is :mapping) { :mapping } else { :sequence }
   @inherit_factories(@memory.make(kind, origin), containers)
+  if kind is :mapping and not containers.all(id => @memory.is_dictionary(id)) {
+    @memory.make_loose(origin)
+  }
+
   @new_object(kind, origin, @items(containers))
 }
 

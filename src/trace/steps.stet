@@ -142,7 +142,7 @@ fn Tracer.run_branch(edit self, id: StepId, run: Fact, test: ExprId) {
 
 fn Tracer.run_match(edit self, id: StepId, run: Fact, subject: ExprId) {
   parts = @inspect_attributes(@evaluate(subject)).union(scalar())
-  captured = parts.union(@new_object(:mapping, @origin(subject), parts))
+  captured = parts.union(@new_loose(@origin(subject), parts))
   @finish(id)
 
   var after = State {}

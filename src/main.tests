@@ -660,3 +660,31 @@ test "a dictionary of rows keeps the step that cleaned its keys" with scenarios 
 
     """
 }
+
+test "a change of folder is kept for a library that opens its own file" with scenarios {
+  script = """
+    import os
+    import plant
+    os.chdir("enero")
+    n = len(plant.load())
+    os.chdir("..")
+    """
+
+  expect ask(script, ["n:4"]).stdout == """
+    # Where n comes from
+    #
+    # Its value after line 4 of report.py needs 4 of the 5 statements.
+    #
+    # Inputs:
+    #   from elsewhere  line 4  plant.load()
+    #
+    # Unknown calls, assumed to change what they receive:
+    #   line 3  os.chdir
+
+    import os  # line 1
+    import plant  # line 2
+    os.chdir("enero")  # line 3
+    n = len(plant.load())  # line 4 <- n
+
+    """
+}

@@ -61,13 +61,14 @@ def total():
     return globals().get("RATE", 0) + sum(RATES.values()) + sum(each.rate for each in [SITE, *SITES.values(), *PITS])
 """
 CALC = """
-import config, random, sys
+import config, os, random, sys
+def total(): return config.total() + (os.path.basename(os.getcwd()) == "enero")
 def simulate(): return random.random(), "numpy" in sys.modules and sys.modules["numpy"].random.rand()
-AT_IMPORT = config.total()
+AT_IMPORT = total()
 def __getattr__(name):
-    if name == "LIVE": return config.total()
+    if name == "LIVE": return total()
     raise AttributeError(name)
-def run(n): return n * config.total()
+def run(n): return n * total()
 class Totals:
     def __getitem__(self, n): return run(n)
 TOTALS = Totals()

@@ -11,7 +11,7 @@ from combinations import filled
 from harness import check_cases, check_values, in_parallel, kept_lines, run, seeds, shorten, showing
 from random_scripts import Topic, random_figures, random_script
 
-START = "import asyncio, copy, functools, importlib, itertools, operator, config, vendor"
+START = "import asyncio, contextlib, copy, functools, importlib, itertools, operator, os, config, vendor"
 SETTINGS = [
     # An attribute or an item is assigned or deleted.
     "config.RATE = 2", "config.RATE += 1", "config.RATE: int = 2", "a, config.RATE = 1, 2", "del config.RATE",
@@ -80,11 +80,21 @@ SEEDINGS = filled("$seed", "$draw", seed=[
 SIMULATIONS = ["import random\nimport calc\n$set\nt = calc.simulate()",
                "import random\nimport calc\nmeter = calc.Meter()\n$set\nt = meter.simulate()"]
 
+NEW_FOLDER = "MONTH = os.path.abspath('enero')\nos.mkdir(MONTH)"
+FOLDER_CHANGES = [
+    "os.chdir(MONTH)", "moved = os.chdir(path='enero')", "os.fchdir(os.open('enero', os.O_RDONLY))",
+    "from os import chdir as enter\nenter('enero')", "list(map(os.chdir, ['enero']))",
+    "def enter():\n    return os.chdir('enero')\nenter()", "contextlib.chdir('enero').__enter__()",
+    "stack, month = contextlib.ExitStack(), contextlib.chdir('enero')\nstack.enter_context(month)",
+]
+
 # Each pair is what's around a setting, and the setting.
 PAIRS = ([(USES[0], setting) for setting in SETTINGS + PART_SETTINGS]
          + [(use, setting) for use in USES for setting in ["config.RATE = 2", "config.configure({'rate': 2})"]]
          + [(use, setting) for use in METHOD_CALLS for setting in ["config.RATE = 2", "calc.configure({'rate': 2})"]]
-         + [(use, seeding) for use in SIMULATIONS for seeding in SEEDINGS])
+         + [(use, seeding) for use in SIMULATIONS for seeding in SEEDINGS]
+         + [(f"{NEW_FOLDER}\n{use}", FOLDER_CHANGES[0]) for use in USES[1:] + METHOD_CALLS]
+         + [(f"{NEW_FOLDER}\n{USES[0]}", change) for change in FOLDER_CHANGES])
 
 
 def script_of(use, setting):
@@ -133,10 +143,24 @@ def check_read_only():
         check_values(run(lines, at, "t"), shorten(lines, at, "t", "--read-only", name), "t")
 
 
+def check_familiar_readers(change):
+    """They see a change of folder too, even if their file has no extension."""
+    for source in filled(START, "import configparser, fileinput, pandas", NEW_FOLDER,
+                         "print('[month]', file=open('enero/trips', 'w'))", "parser = configparser.ConfigParser()",
+                         change, "t = $read", "pass",
+                         read=["open('trips').read()", "pandas.read_stata('trips')", "list(fileinput.input('trips'))",
+                               "parser.read('trips'), parser.sections()"]):
+        lines = source.splitlines()
+        original = run(lines, len(lines) - 1, "t")
+        assert "month" in str(original.values)
+        check_values(original, shorten(lines, len(lines) - 1, "t"), "t")
+
+
 if __name__ == "__main__":
     check_part_of_python()
     idle = [pair for pair, matters in zip(PAIRS, in_parallel(has_effect, PAIRS)) if not matters]
     assert not idle, f"these settings don't change the figure: {idle}"
     check_cases([script_of(*pair) for pair in PAIRS])
     check_read_only()
+    in_parallel(check_familiar_readers, FOLDER_CHANGES)
     print(f"{len(in_parallel(check_random, seeds(60)))} random scripts kept their values")

@@ -20,7 +20,8 @@ None.
    opens it. When unknown code opens a file whose name it was given, even without an extension, the
    heading names that file or that call. A name inside a query is the one exception.
 9. A setting made before my figure's use of an unfamiliar library is in the shortened script,
-   whichever such library it was made through. README.md says what those words mean.
+   whichever such library it was made through. So is a change of folder. README.md says what those
+   words mean.
 10. A figure that uses no unfamiliar library keeps nothing on account of rule 9, or of a seeding
     that only such a library would see.
 11. Rules 1 to 10 hold for a formula as they do for a variable, with no more exceptions.

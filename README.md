@@ -139,8 +139,8 @@ A script alone doesn't show what its libraries share, so simple rules decide.
   of its data, as `config.RATE = 2` does. So is one that calls one of its functions, or a method of its
   data, and doesn't use the result, as `config.load("site.ini")` does. What it's given doesn't matter.
 - A setting is kept for every later import or use of any unfamiliar library, and for every later
-  method call on an object that one made. So is a seeding of `random` or `numpy.random`, with the
-  script's draws since then.
+  method call on an object that one made. So is a change of folder, and so is a seeding of `random` or
+  `numpy.random`, with the script's draws since then.
 
 So `utils.log("done")` is a setting too, and brings in all that it prints. **If a logging helper keeps
 too much, `--read-only utils.log` is the cure,** since a call that it names isn't a setting.
@@ -212,7 +212,7 @@ settings are kept. The scripts in test/ run an original and its shortened form i
 | layouts.py | Random scripts with statements and strings of several lines, semicolons, one-line blocks, tabs, comments and other encodings. Every character below the heading is checked. |
 | two_figures.py | That the lists for two random figures agree with their two shortened scripts. |
 | options.py | That `--no-checks` loses no value, and that a truthful `--read-only` changes none. |
-| settings.py | Each way to make a setting or a seeding, and to use a library or its object after it, and random scripts that do both. |
+| settings.py | Each way to make a setting, a seeding or a change of folder, and to use a library or its object after it, and random scripts that do both. |
 | known_table.py | The table in src/known.stet. It calls about 1,200 functions and 600 methods, and writes a script for each effect that it sees. |
 | cases.py | The small scripts in test/*_cases.txt, on objects, classes, docstrings, files and libraries' settings. |
 | combinations.py | Families of small scripts, such as each spelling of a file's name with each reader and writer. |

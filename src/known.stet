@@ -90,8 +90,8 @@ pub table Behavior | names: Str {
   connecting       | "sqlite3.connect"
   archiving        | "zipfile.ZipFile tarfile.open tarfile.TarFile"
   changing_files   | """
-    os.chdir os.mkdir os.makedirs os.rmdir os.removedirs os.remove os.unlink os.truncate os.utime
-    os.system os.popen shutil subprocess
+    os.chdir os.fchdir os.mkdir os.makedirs os.rmdir os.removedirs os.remove os.unlink os.truncate
+    os.utime os.system os.popen shutil subprocess
     """
   moving_files     | """
     os.rename os.renames os.replace os.link os.symlink shutil.copy shutil.copy2 shutil.copyfile
@@ -174,7 +174,7 @@ pub table PathMethod | names: Str {
   removing_folder    | "rmdir"
 }
 
-// When a function may write, move or delete a file. This only decides the warning.
+// When a function may write, move or delete a file.
 pub table FileChange | names: Str {
   always             | """
     os.remove os.unlink os.rmdir os.removedirs os.truncate os.rename os.renames os.replace os.link
@@ -310,6 +310,14 @@ pub fn is_reading_method(callee: Str) -> Bool {
   method = callee.cut_last('.').1 else callee
   ["read", "load", "open"].any(start => method.starts_with(start))
 }
+
+// Whether one of the familiar functions that's traced as unknown code looks in the working folder.
+pub fn looks_in_folder(name: Str) -> Bool {
+  file_change_of(name) is some(:by_mode | :by_default | :by_flags | :in_place)
+    or (behavior_of(name) is :forgetful and may_open_file(name))
+}
+
+pub fn changes_folder(name: Str) -> Bool { name is "os.chdir" | "os.fchdir" | "contextlib.chdir" }
 
 // Whether a library's settings only affect its charts.
 pub fn only_draws(name: Str) -> Bool { state_of(name) is "matplotlib" | "seaborn" }

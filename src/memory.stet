@@ -72,7 +72,7 @@ pub type Origin =
   | derived(ObjectId)   // from another object
 
 // What's noted about the run as a whole.
-pub type Record = stops | recoveries | thrown | wrapped | settings | unfamiliar_settings
+pub type Record = stops | recoveries | thrown | wrapped | settings | unfamiliar_settings | folder
 
 data Slot { id: Int, history: Fact = no_fact, holds: Value = Set(), merges_seen: Int = 0 }
 

@@ -25,7 +25,22 @@ fn Tracer.note_setting(edit self) { @memory.store(@record_of(:unfamiliar_setting
 
 fn Tracer.rely_on_settings(edit self) {
   @memory.rely_on_changes(@record_of(:unfamiliar_settings))
+  @rely_on_folder()
   for state in @seeded { @memory.rely_on_changes(state) }  // Each draw is one of its changes.
+}
+
+fn Tracer.working_folder(edit self) -> ObjectId { @memory.make(:opaque, :record(:folder)) }
+fn Tracer.rely_on_folder(edit self) { @memory.rely_on_changes(@working_folder()) }
+
+fn Tracer.change_folder(edit self, function: Str, origin: Origin) {
+  if function != "contextlib.chdir" { return @use_up(@working_folder()) }
+  @note_setting()
+
+  // A `with` is kept for its block, but any other call that gets this manager may enter it.
+  if ["enter_context", "__enter__"].any(name => @script.mentions_attribute(name)) {
+    @read_files(scalar())
+    _ = @entangle(@write_files(scalar()).union(only(@working_folder())), origin)
+  }
 }
 
 // A library's state becomes one with each object that meets it in an unknown call. So the state
@@ -74,11 +89,13 @@ fn Tracer.follow_settings(edit self, name: Str, invocation: Invocation) -> Value
 
   if not @is_vouched_for(invocation) {
     if known.assigns_to_argument(name) { @note_assigned(invocation.argument(0)) }
+    if known.changes_folder(name) { @change_folder(name, invocation.origin) }
     if known.is_seeding(name) and @seeded.add(@library_state(name)) { @memory.note_growth() }
     if known.draws_from_numpy(name) and @seeded.has(@library_state("numpy.random")) {
       @note_setting()
     }
   }
 
+  if known.looks_in_folder(name) { @rely_on_folder() }
   if known.may_give_part(name) { @mark_from(invocation.all()) } else { Set() }
 }

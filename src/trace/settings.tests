@@ -86,3 +86,11 @@ test "a seed isn't kept if it's vouched for, or if only familiar libraries follo
   expect mistakes("x", "{seeding}\nimport pandas\nx = pandas.read_csv('ore.csv').sum()") == []
   expect mistakes("x", "{seeding}\nx = simulate()", Assumptions { read_only: ["seed"] }) == []
 }
+
+test "a change of folder is dropped wherever a setting would be" {
+  change =
+    dropped(each("import os\nos.chdir('a')", "import contextlib\nwith contextlib.chdir('a'): pass"))
+  expect mistakes("x", "{change}\nimport math, pandas\nx = pandas.Series([math.pi]).sum()") == []
+  expect mistakes("x", "import calc\nwet = calc.run()\n{change}\nx = wet") == []
+  expect mistakes("x", "{change}\nx = calc.run()", Assumptions { read_only: ["chdir"] }) == []
+}

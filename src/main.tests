@@ -688,3 +688,29 @@ test "a change of folder is kept for a library that opens its own file" with sce
 
     """
 }
+
+test "a list that's cut with a named slice keeps its changes" with scenarios {
+  script = """
+    WEEK = slice(0, 2)
+    days = [\{"t": 10}, \{"t": 20}, \{"t": 30}]
+    for day in days[WEEK]:
+        day["t"] *= 0.5
+    x = sum(day["t"] for day in days)
+    """
+
+  expect ask(script, ["x:5"]).stdout == """
+    # Where x comes from
+    #
+    # Its value after line 5 of report.py needs 5 of the 5 statements.
+    #
+    # Inputs:
+    #   fixed in script  line 2  days = [\{"t": 10}, \{"t": 20}, \{"t": 30}]
+
+    WEEK = slice(0, 2)  # line 1
+    days = [\{"t": 10}, \{"t": 20}, \{"t": 30}]  # line 2
+    for day in days[WEEK]:  # line 3
+        day["t"] *= 0.5  # line 4
+    x = sum(day["t"] for day in days)  # line 5 <- x
+
+    """
+}

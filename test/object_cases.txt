@@ -36,3 +36,10 @@ def count(seen=[], /, **others):
     return len(seen)
 count(seen=2)
 t = count()
+
+# A named slice gives a list, and not an item.
+WEEK = slice(0, 3)
+daily = [5, 9, 7, 1]
+week = daily[WEEK]
+week.remove(max(week))
+t = sum(week)

@@ -89,6 +89,23 @@ def pairs():
 
 
 @family
+def slices():
+    """A slice cuts a list, however the script came by either of them."""
+    start = "import calendar, collections, csv, itertools, numpy, vendor"
+    cuts = ["slice(0, 2)", "{'a': slice(2)}['a']", "next(itertools.starmap(slice, [(0, 2)]))", "vendor.WEEK",
+            "vendor.week()", "numpy.s_[:2]"]
+    return (filled(start, "cut = $cut", "day = [1]", "days = [day, [2], [3]]", "$use", cut=cuts,
+                   use=["for each in days[cut]:\n    each.append(5)\nt = day", "days[cut][0].append(5)\nt = day",
+                        "t = days[cut]\nt.reverse()", "t = []\ndays[cut] = [t]\ndays[0].append(5)",
+                        "t = []\ndays[cut] += [t]\ndays[2].append(5)", "del days[cut]\nt = days",
+                        "rest = iter('ab')\ndays[cut] = rest\nt = list(rest)"])
+            + filled(start, "cut = $cut", "t = $whole[cut]", "t.remove(max(t))", cut=cuts,
+                     whole=["[1, 2, 3]", "'a b c'.split()", "next(csv.reader(['1,2,3']))", "calendar.month_name"])
+            + filled(start, "cut = $cut", "t = []", "$whole[cut][0].append(5)", cut=cuts,
+                     whole=["(t, 1)", "collections.namedtuple('Pair', 'a b')(t, 1)"]))
+
+
+@family
 def file_names():
     """A file is written and then read, and one of the two spells its name in another way."""
     names = ["'%s.txt' % 'wet'", "'{}.txt'.format('wet')", "'{a}.txt'.format_map({'a': 'wet'})", "'%s/wet.txt' % '.'",

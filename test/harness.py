@@ -22,6 +22,8 @@ import traceback
 VENDOR = """
 scale = 1
 feed = iter("123")
+WEEK = slice(0, 2)
+def week(): return WEEK
 def set_scale(n):
     global scale
     scale = n
@@ -93,6 +95,7 @@ random = sys.modules["numpy.random"] = types.SimpleNamespace(
 def array(rows): return types.SimpleNamespace(sample=lambda: own.choice(rows))
 def memmap(name): return open(name).read()
 fromregex = memmap
+s_ = type("Slicer", (), {"__getitem__": lambda self, key: key})()
 def DataSource(): return types.SimpleNamespace(open=memmap)
 """
 SCIPY = """

@@ -105,6 +105,8 @@ These aren't followed, and each can give a wrong figure with no warning.
 - An unknown call may change all that its arguments lead to, including a method's object, and may
   call the script's functions among them, then or later. pandas's `apply` and its like only call
   them at once.
+- A key may be a slice if it's from an unfamiliar library. So may one from any library, if the script
+  mentions `slice`, numpy's `s_` or pandas's `slice_indexer`.
 - A loop over a library's data, such as `sys.stdin`, may use it up, unless its name is in capitals.
 - Files are told apart by how their names end. Unknown code is taken to use a file if it's given a
   name with an extension, even inside a list or through `format`, or if it's a method such as `to_csv`

@@ -138,6 +138,14 @@ pub fn Script.mentions_attribute(self, name: Str) -> Bool {
   })
 }
 
+// Whether a variable or an attribute has one of these names.
+pub fn Script.mentions_any(self, names: [Str]) -> Bool {
+  @expressions.any(expression => match expression {
+    :name(found) | :attribute(_, found) => names.has(found)
+    else => false
+  })
+}
+
 // Those that the script imports anything from.
 pub fn Script.packages(self) -> Set<Text> {
   var found = Set<Text>()

@@ -24,7 +24,8 @@ fn Tracer.evaluate(edit self, id: ExprId) -> Value {
     :operator(operator, parts) => @operate(operator, @evaluate_each(parts), origin)
     :subscript(container, key) => {
       (held, keys) = (@evaluate(container), @evaluate(key))
-      if @is_slice(key) { @load_slice(held, origin) } else { @load_item(held, keys) }
+      if @is_slice(key) { return @load_slice(held, origin) }
+      @load_item(held, keys).union(@load_slice(@lists_cut_by(keys, held), origin))
     }
     :choice(test, options) => {
       if test is some(condition) { @test(condition) }
@@ -91,8 +92,10 @@ fn Tracer.assign(edit self, target: ExprId, value: Value) {
     }
     :starred(part) => @assign(part, @new_object(:sequence, @origin(target), value))
     :subscript(container, key) => {
-      stored = if @is_slice(key) { @items(value) } else { value }
-      @store_item(@evaluate(container), @evaluate(key), stored, @origin(target))
+      (held, keys) = (@evaluate(container), @evaluate(key))
+      var stored = if @is_slice(key) { @items(value) } else { value }
+      if not @lists_cut_by(keys, held).is_empty() { stored.add_all(@items(value)) }
+      @store_item(held, keys, stored, @origin(target))
     }
     :attribute(owner, name) => @store_attribute(@evaluate(owner), name, value, @origin(target))
     else => panic("Python compiled the assignment")

@@ -81,10 +81,16 @@ fn Tracer.respelled(edit self, strings: Value) -> Value {
   found
 }
 
+// What's used as a name isn't a list, though `names[key]` alone might be.
+fn Tracer.possible_names(self, value: Value) -> Value {
+  names = value.filter(id => @memory.kind(id) is not :sequence)
+  if names.is_empty() { scalar() } else { names }
+}
+
 // The files that may have been written, and may have one of these names.
 fn Tracer.files_like(self, names: Value) -> Value {
   var found = Value()
-  for name in if names.is_empty() { scalar() } else { names } {
+  for name in @possible_names(names) {
     ending = @file_ending(name)
     for other, file in @files {
       if other.ends_with(ending) or ending.ends_with(other) { found.add(file) }
@@ -101,7 +107,7 @@ fn Tracer.read_files(edit self, names: Value) {
 // The objects to change in order to write to these names.
 fn Tracer.files_named(edit self, names: Value) -> Value {
   var found = Value()
-  for name in if names.is_empty() { scalar() } else { names } {
+  for name in @possible_names(names) {
     ending = @file_ending(name)
     file = @memory.make(:opaque, :file(ending))
     @files[ending] = file

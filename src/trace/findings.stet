@@ -12,7 +12,7 @@ fn Tracer.note(edit self, finding: Finding) {
 
 // Notes an input for each name that a file or an environment variable may have.
 fn Tracer.note_named(edit self, kind: InputKind, names: Value) {
-  for id in if names.is_empty() { scalar() } else { names } {
+  for id in @possible_names(names) {
     @note(:input(kind, match @memory.kind(id) {
       :text(name) => :whole(name)
       // Beside a name that may be anything, a guess at its extension says nothing more.

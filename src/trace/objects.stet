@@ -169,6 +169,21 @@ fn Tracer.inherit_factories(edit self, heir: ObjectId, originals: Value) {
   }
 }
 
+// The containers that a key may cut, and not index, though it isn't written with a colon.
+fn Tracer.lists_cut_by(self, key: Value, containers: Value) -> Value {
+  may_be_slice = @memory.has_unfamiliar(key) or key.any(id => match @memory.kind(id) {
+    :library(name) => known.behavior_of(name) is :unknown
+    else => @makes_slices and not @memory.kind(id).is_immutable()
+  })
+
+  if not may_be_slice { return Set() }
+  containers.filter(id => match @memory.kind(id) {
+    :opaque => false  // Any part of it is itself.
+    :library(name) => known.behavior_of(name) is not :unknown
+    else => not @memory.is_dictionary(id)
+  })
+}
+
 fn Tracer.load_slice(edit self, container: Value, origin: Origin) -> Value {
   // A known library's table, such as `calendar.month_name`, can't change, but a slice of it can.
   is_table = container.any(id => {

@@ -1,4 +1,4 @@
-import ../marked { mistakes }
+import ../marked { listed_files, mistakes }
 
 test "a change through another name for the same object is kept" {
   expect mistakes(
@@ -87,4 +87,8 @@ test "a copy has its own items, but shares what's inside them" {
 
 test "a loop that may not run leaves its variable as it was" {
   expect mistakes("x", "x = 1\nfor x in []:\n  y = x  # drop\nx  # drop") == []
+}
+
+test "a key that may be a slice adds no file" {
+  expect listed_files("import config\nx = open(['a.csv'][config.PIT]).read()") == ["a.csv"]
 }

@@ -68,6 +68,7 @@ type Tracer {
   work_limit: Int?,
   lists_subclasses: Bool,  // so a class is changed by each that's made from it
   reshapes_classes: Bool,  // so none is followed field by field
+  makes_slices: Bool,      // so any object from unknown code may be one
   discarded_calls: Set<ExprId>,
   packages: Set<Text>,
   traced_this_pass: Set<Fact> = Set(),
@@ -116,6 +117,7 @@ fn follow(script: Script, found: Scopes, question: Question, work_limit: Int?) -
     work_limit,
     lists_subclasses: script.mentions_attribute("__subclasses__"),
     reshapes_classes: reshapes_classes(script),
+    makes_slices: script.mentions_any(["slice", "s_", "slice_indexer"]),
     discarded_calls: discarded_calls(script),
     packages: script.packages(),
   }

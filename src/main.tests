@@ -714,3 +714,40 @@ test "a list that's cut with a named slice keeps its changes" with scenarios {
 
     """
 }
+
+test "two files whose names are in one list may or may not be shared" with scenarios {
+  script = """
+    FILES = ["north.csv", "south.csv"]
+    y = len(open(FILES[0]).readlines())
+    x = len(open(FILES[1]).readlines())
+    """
+
+  expect ask(script, ["y:2", "x:3"]).stdout == """
+    In report.py, y:2 and x:3 share 1 step.
+
+    Shared steps:
+      line 1  FILES = ["north.csv", "south.csv"]
+
+    Shared inputs:
+      fixed in script  line 1  FILES = ["north.csv", "south.csv"]
+
+    Steps only for y:2:
+      line 2  y = len(open(FILES[0]).readlines())
+
+    Inputs only for y:2: none
+
+    Inputs for y:2 that may or may not be shared:
+      file  line 2  north.csv
+      file  line 2  south.csv
+
+    Steps only for x:3:
+      line 3  x = len(open(FILES[1]).readlines())
+
+    Inputs only for x:3: none
+
+    Inputs for x:3 that may or may not be shared:
+      file  line 3  north.csv
+      file  line 3  south.csv
+
+    """
+}

@@ -4,12 +4,52 @@ import itertools
 import sys
 
 sys.dont_write_bytecode = True
-from harness import in_parallel, inputs_of, rerun, shorten, table, wherefrom
+from combinations import filled
+from harness import in_parallel, inputs_of, is_listed, rerun, shorten, table, wherefrom
 
 PRELUDE = ["import os", "from pathlib import Path", "def load(pit):", "    return open(pit + '.txt').read()",
            "def fetch(name):", "    return open(name[:]).read()"]
 READS = ["open('$.txt').read()", "load('$')", "fetch('$.txt')", "open('$' + '.txt').read()",
          "(Path('.') / '$.txt').read_text()", "open(os.path.join('.', '$.txt')).read()", "open('./$.txt').read()"]
+
+# Each way to keep two names together, and to take out the first and the second.
+HOLDERS = [
+    ("F = ['wet.txt', 'dry.txt']", "F[0]", "F[1]"), ("F = ('wet.txt', 'dry.txt')", "F[0]", "F[1]"),
+    ("A, B = ['wet.txt', 'dry.txt']", "A", "B"), ("F = dict(a='wet.txt', b='dry.txt', c='utf-8')", "F['a']", "F['b']"),
+    ("F = {1: 'wet.txt', 2: 'dry.txt'}", "F[1]", "F[2]"), ("F = {'a': 'wet.txt', 'b': 'dry.txt'}", "F['a']", "F['b']"),
+    ("@dataclasses.dataclass\nclass Pits:\n    a: str\n    b: str\nF = Pits('wet.txt', 'dry.txt')", "F.a", "F.b"),
+    ("F = collections.namedtuple('Pits', 'a b')('wet.txt', 'dry.txt')", "F.a", "F.b"),
+    ("def pick(n):\n    return 'dry.txt' if n else 'wet.txt'", "pick(0)", "pick(1)"),
+    ("def pick(n):\n    name = 'wet.txt'\n    for _ in range(n):\n        name = 'dry.txt'\n    return name",
+     "pick(0)", "pick(1)"),
+    ("F = ['wet.txt', 'trips']", "F[0]", "F[1]"), ("F = ['wet.txt', 'dry.txt'[:]]", "F[0]", "F[1]"),
+]
+READERS = ["open($name).read()", "Path($name).read_text()", "whole($name)", "vendor.load($name)",
+           "vendor.load_all([$name])", "pandas.read_excel($name)", "''.join(map(whole, [$name]))",
+           "''.join(whole(each) for each in [$name])"]
+HELD_PRELUDE = ("import collections, dataclasses, pandas, vendor\nfrom pathlib import Path\n"
+                "def whole(name):\n    return open(name).read()")
+
+
+def failure_of_held(case):
+    """A file is only shared if both figures open it, and then it's neither one's own."""
+    (holder, *names), reader = case
+    first, second = filled(reader, name=names)
+    lines = [*HELD_PRELUDE.splitlines(), *holder.splitlines(), f"a = {first}", f"b = {second}", f"c = {first}", "d = a * 2"]
+    places = dict(zip("abcd", range(len(lines) - 4, len(lines))))
+    options = ["--read-only", "load", "--read-only", "load_all"]  # Or else one call is kept for the next.
+    opened = {name: {file for file, _ in rerun(shorten(lines, at, name, *options), name).files_read}
+              for name, at in places.items()}
+    for other in "bcd":
+        figures = [f"{name}:{places[name] + 1}" for name in ("a", other)]
+        printed, both = wherefrom(lines, *figures, *options), opened["a"] & opened[other]
+        shared, *own = ([text for kind, _, text in table(printed, title) if kind == "file"]
+                        for title in ["Shared inputs"] + [f"Inputs only for {figure}" for figure in figures])
+
+        # a and d come from the very same read.
+        is_right = both <= set(shared) if other == "d" else set(shared) <= both
+        if not is_right or any(is_listed(file, sum(own, [])) for file in both):
+            return f"{case}: {figures} both open {both}, and are said to share {shared}"
 
 
 def failure_of(reads):
@@ -34,7 +74,8 @@ def failure_of(reads):
 if __name__ == "__main__":
     pairs = [(first.replace("$", "wet"), second.replace("$", pit))
              for first, second, pit in itertools.product(READS, READS, ["wet", "dry"])]
-    failures = list(filter(None, in_parallel(failure_of, pairs)))
+    held = list(itertools.product(HOLDERS, READERS))
+    failures = list(filter(None, in_parallel(failure_of, pairs) + in_parallel(failure_of_held, held)))
     if failures:
-        sys.exit("\n".join(failures + [f"{len(failures)} of {len(pairs)} pairs failed"]))
-    print(f"nothing untrue was said of {len(pairs)} pairs of files")
+        sys.exit("\n".join(failures + [f"{len(failures)} of {len(pairs + held)} pairs failed"]))
+    print(f"nothing untrue was said of {len(pairs + held)} pairs of files")

@@ -31,6 +31,7 @@ None.
 14. Leaving out output headers changes no answer for a script that has none.
 15. If a shortened script changes or deletes a file in one of the ways that README.md lists, its heading
     gives the line. That warning changes nothing that's kept.
+16. Keeping two files' names together never makes them shared. Both figures have to come from the one read.
 
 ### Stated limits
 These aren't followed, and each can give a wrong figure with no warning.
@@ -96,7 +97,11 @@ These aren't followed, and each can give a wrong figure with no warning.
 - `total = 0` and `rows = []` aren't listed as inputs. An input from outside is listed once, with the
   first line that uses it. One whose name is worked out is listed for each line.
 - Of two figures' files, folders and environment variables, only those that both name in full, and
-  alike, are shown as shared. Others whose names could end alike "may or may not be shared".
+  alike, are shown as shared. Others whose names could end alike "may or may not be shared". One of a
+  read's several names is still a figure's own if the other has no file that could be it.
+- A figure comes from each read in its shortened script, even one that's only kept as an earlier unknown
+  call. Each call of a helper makes its own reads, and so does each formula. In a coarse trace, a
+  helper's read with several names is never shown as shared.
 - Outside a `try`, an accidental error isn't a condition. The shortened script may get past a line
   where the original would crash.
 - Inside a `try` that recovers, a kept statement needs every one before it that may raise.

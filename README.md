@@ -58,6 +58,10 @@ With a second figure, it lists the steps and inputs that they share, and then ea
 Where the script works a file's name out, only its ending is known, as in `...trips.csv`. If the other
 figure could have the same file, it's listed as one that "may or may not be shared".
 
+Names that are kept together in a list, a tuple, a dataclass or `dict(…)` often aren't told apart. So
+`open(FILES[0])` is listed with every string in `FILES`, and each "may or may not be shared". They're shared if both
+figures come from that very read, as with one loop over the list.
+
 | Option | |
 |-|-|
 | `--list` | Takes the place of a figure, and lists those that can be asked for by number. It ignores every option but `-o`. |
@@ -184,9 +188,9 @@ most of the code, and is only tested.** So is printing the lists. The proofs cov
   line that's given for it, the inputs that are "fixed in script" and the list of unknown calls are only tested.
 - Every line that was found to change a file on the way to the figure is among the warning's lines.
 - With two figures, a step is shared exactly when it's kept for both. An input is shared exactly when both
-  list it under the same full name, and a constant has to be on the same line too. Only names are compared,
-  so `trips.csv` is shared even if the script changes folder between two reads of it. Which inputs "may or may
-  not be shared" is only tested.
+  list it under the same full name, and each was found to have it from a read with no other name, or both from
+  the same read. A constant has to be on the same line too. Folders aren't compared, so `trips.csv` is shared even
+  if the script changes folder between two reads of it. Which inputs "may or may not be shared" is only tested.
 - Each number in `--list` stands for the formula beside it. Every figure that was found is listed, unless its
   statement's first line is taken to mean another statement, as when two share a line. Which statement a line
   means, and reading the number that you type, are only tested.

@@ -46,12 +46,14 @@ fn in_order(step_count: Size, ids: Set<StepId>) -> List<StepId> {
 pub data SortedInputs { shared: List<Input>, unsure: List<Input>, own: List<Input> }
 
 // The same file on two lines is one input, but two constants that are spelled alike aren't. A name
-// that's worked out may be another for each figure, even on the same line.
+// that's worked out may be another for each figure, even on the same line, and so may one of
+// several.
 pub spec fn is_among(input: Input, others: [Input]) -> Bool {
   input.name is :whole(_) and any other in others {
     other.kind == input.kind
       and other.name == input.name
       and (input.kind is not :constant or other.line == input.line)
+      and any ground in input.grounds { other.grounds.has(ground) }
   }
 }
 
@@ -72,16 +74,17 @@ pub fn of_inputs(all: [Input], others: [Input]) -> SortedInputs {
   }
 }
 
-type Identities = Set<(inputs.InputKind, inputs.Name, Int?)>
+type Identities = Set<((inputs.InputKind, inputs.Name, Int?), inputs.Ground)>
 
 fn is_in(input: Input, known: Identities) -> Bool {
-  input.name is :whole(_) and known.has(input.identity())
+  input.name is :whole(_)
+    and input.grounds.any(ground => known.has((input.identity(), copy ground)))
 }
 
 fn identities(all: [Input]) -> Identities {
   claim every input: Input { is_in(input, result) == is_among(input, all) }
 
-  Set.of(all.map(input => input.identity()))
+  Set.of(all.flat_map(input => input.grounds.map(ground => (input.identity(), ground))))
 }
 
 expect of(5, Set.of([3, 0, 1]), Set.of([4, 3, 0]))

@@ -18,7 +18,14 @@ pub table InputKind | title: Str {
 // Of a name that the script works out, only the ending is known, and that may be empty.
 pub type Name = whole(Text) | ending(Text)
 
-pub data Input { kind: InputKind, name: Name, line: Int }
+pub data Site { step: StepId, expression: ExprId? }
+
+// What two figures need to have in common, besides a name, to be sure that they share an input.
+pub type Ground =
+  | only_name         // a read that can have no other name
+  | read(List<Site>)  // this very read, and the calls that led to it
+
+pub data Input { kind: InputKind, name: Name, line: Int, grounds: List<Ground> = [:only_name] }
 
 pub fn Input.label(self) -> Text {
   match @name {

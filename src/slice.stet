@@ -179,11 +179,29 @@ fn from_trace(script: Script, found: Scopes, figure: Figure, step: StepId, trace
     step,
     kept,
     outputs,
-    inputs: listed,
+    inputs: with_grounds(listed, traced.reads.filter(each => facts.has(each.fact))),
     unknown_calls,
     file_changes: changing_lines(script, notes),
     is_coarse: traced.is_coarse,
   }
+}
+
+// An input that no read names, such as the clock, stays as it is.
+fn with_grounds(listed: [Input], reads: [trace.Read]) -> List<Input> {
+  claim every input in listed { inputs.lists(result, input.kind, input.name) }
+
+  var found = Map<(inputs.InputKind, inputs.Name), Set<inputs.Ground>>()
+  for each in reads {
+    for name in each.names {
+      edit grounds = found.get_or_insert((each.kind, name), Set())
+      if each.ground is some(ground) { grounds.add(ground) }
+    }
+  }
+
+  listed.map(input => Input {
+    ..input,
+    grounds: found.get((input.kind, input.name))?.keys() else input.grounds,
+  })
 }
 
 fn changing_lines(script: Script, notes: [trace.Note]) -> List<Int> {

@@ -84,7 +84,7 @@ fn Tracer.call_library(edit self, name: Str, invocation: Invocation) -> Value {
     }
     :probing => {
       @read_files(first)
-      @note_named(:file, first)
+      @note_named(:file, first, invocation.origin)
       @compute(invocation.all())
     }
     :browsing if invocation.all().any(id => @memory.kind(id).is_callable()) =>
@@ -92,7 +92,7 @@ fn Tracer.call_library(edit self, name: Str, invocation: Invocation) -> Value {
     :browsing => @parse(invocation).union(@browse(first, invocation))
     :loading => {
       @read_files(first)
-      @note_named(:file, first)
+      @note_named(:file, first, invocation.origin)
       @call_unknown(invocation.all().filter(id => not @looks_like_file(id)), origin)
     }
     :connecting => @connect(name, invocation)

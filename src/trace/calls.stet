@@ -9,6 +9,7 @@ data Call {
   scope: ScopeId,
   fact: Fact,
   caller: CallId? = none,
+  site: Site? = none,         // where it's made, unless it stands for all of a function's calls
   enclosing: CallId? = none,  // the call whose variables it can see
   function: ObjectId? = none,
   is_inline: Bool = false,  // it runs where it's written, as a list comprehension does
@@ -173,7 +174,8 @@ fn Tracer.find_call(edit self, key: (Origin, ObjectId?), call: Call) -> CallId {
   id = @calls_by_site.get_or_insert(key, @calls.size)
   if id == @calls.size {
     fact = @memory.ledger.fact(:call, id)
-    @calls.push(Call { ..call, fact, caller: @frame().call })
+    site = if key.0 is :anywhere { none } else { @site_of(key.0) }
+    @calls.push(Call { ..call, fact, caller: @frame().call, site })
   }
 
   id

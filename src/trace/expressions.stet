@@ -25,7 +25,7 @@ fn Tracer.evaluate(edit self, id: ExprId) -> Value {
     :subscript(container, key) => {
       (held, keys) = (@evaluate(container), @evaluate(key))
       if @is_slice(key) { return @load_slice(held, origin) }
-      @load_item(held, keys).union(@load_slice(@lists_cut_by(keys, held), origin))
+      @load_item(held, keys, origin).union(@load_slice(@lists_cut_by(keys, held), origin))
     }
     :choice(test, options) => {
       if test is some(condition) { @test(condition) }

@@ -9,6 +9,7 @@ fn Tracer.look_at_figure(edit self, id: StepId) {
   look = @memory.ledger.fact(:figure, run)
   @memory.ledger.need(@calls[0].fact, look)
   @switch_to(look)
+  @frame().is_at_figure = true
   @memory.ledger.rely_on(@calls[@frame().call].fact)
 
   // This comes first, since a helper that a formula calls may raise or make a setting.
@@ -27,6 +28,7 @@ fn Tracer.look_at_figure(edit self, id: StepId) {
     :formula(_) => @inspect(worked_out)
   }
 
+  @frame().is_at_figure = false
   @switch_to(run)
 }
 

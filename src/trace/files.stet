@@ -40,7 +40,7 @@ fn Tracer.is_query(self, id: ObjectId) -> Bool {
 // For a name that unknown code is given. A query may read the file that it ends with, but it isn't
 // listed as one.
 fn Tracer.note_given_file(edit self, name: ObjectId) {
-  if not @is_query(name) { @note_named(:file, only(name)) }
+  if not @is_query(name) { @list_names(:file, only(name)) }
 }
 
 // Spells these strings as `Path` does, to which `./a` and `a/` are both `a`.
@@ -126,7 +126,7 @@ fn Tracer.write_files(edit self, names: Value) -> ignorable Value {
 
 // Renames, copies or links a file. Writing to either name may then change what the other has.
 fn Tracer.move_file(edit self, from: Value, to: Value, origin: Origin) {
-  @note_named(:file, from)
+  @note_named(:file, from, origin)
   @read_files(scalar())
   @write_files(scalar())
   _ = @entangle(@files_named(from).union(@files_named(to)), origin)
@@ -136,7 +136,7 @@ fn Tracer.move_file(edit self, from: Value, to: Value, origin: Origin) {
 fn Tracer.connect(edit self, library: Str, invocation: Invocation) -> Value {
   names = invocation.argument(0).union(invocation.keyword("database"))
   files = names.filter(id => @memory.kind(id) is not :text(":memory:"))
-  if not files.is_empty() { @note_named(:file, files) }
+  if not files.is_empty() { @note_named(:file, files, invocation.origin) }
   unclear = files.filter(id => not @looks_like_file(id))
   if unclear.is_empty() { return @call_foreign(invocation, Set()) }
   @read_files(unclear)
@@ -147,7 +147,7 @@ fn Tracer.connect(edit self, library: Str, invocation: Invocation) -> Value {
 fn Tracer.open_archive(edit self, library: Str, invocation: Invocation) -> Value {
   if not @is_write_only(invocation.argument(1).union(invocation.keyword("mode"))) {
     @read_files(invocation.argument(0))
-    @note_named(:file, invocation.argument(0))
+    @note_named(:file, invocation.argument(0), invocation.origin)
   }
 
   archive = @call_remembering(library, invocation)
@@ -158,7 +158,7 @@ fn Tracer.open_archive(edit self, library: Str, invocation: Invocation) -> Value
 // An iterator over a folder, which may not look there until it's used.
 fn Tracer.browse(edit self, folder: Value, invocation: Invocation) -> Value {
   @read_files(scalar())
-  @note_named(:folder, folder)
+  @note_named(:folder, folder, invocation.origin)
   any_file = @memory.make(:stream, invocation.origin)
   @memory.fill(any_file, "name", scalar())
   sources: List<Value> = [@parse(invocation), only(any_file)]
@@ -177,7 +177,7 @@ fn Tracer.open_file(edit self, names: Value, mode: Value, invocation: Invocation
   @inspect(invocation.all())
   @read_files(names)
   modes = mode.union(invocation.keyword("mode"))
-  if not @is_write_only(modes) { @note_named(:file, names) }
+  if not @is_write_only(modes) { @note_named(:file, names, invocation.origin) }
   stream = @memory.make(:stream, invocation.origin)
   @memory.fill(stream, "name", @endings(names))
   if not @is_read_only(modes) {
@@ -268,7 +268,7 @@ fn Tracer.call_path_method(
     :listing => return @browse(only(path), invocation)
     :reading => {
       @read_files(only(path))
-      @note_named(:file, only(path))
+      @note_named(:file, only(path), invocation.origin)
     }
     :writing => @write_files(only(path))
 

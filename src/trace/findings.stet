@@ -11,7 +11,12 @@ fn Tracer.note(edit self, finding: Finding) {
 }
 
 // Notes an input for each name that a file or an environment variable may have.
-fn Tracer.note_named(edit self, kind: InputKind, names: Value) {
+fn Tracer.note_named(edit self, kind: InputKind, names: Value, origin: Origin) {
+  @note_read(kind, names, origin, :opened)
+  @list_names(kind, names)
+}
+
+fn Tracer.list_names(edit self, kind: InputKind, names: Value) {
   for id in @possible_names(names) {
     @note(:input(kind, match @memory.kind(id) {
       :text(name) => :whole(name)
@@ -32,7 +37,7 @@ fn Tracer.note_library_call(edit self, name: Str, invocation: Invocation) {
 
   source: InputKind? = if is_for_today { :clock } else { known.source_of(name) }
   match source {
-    some(:environment) => @note_named(:environment, invocation.argument(0))
+    some(:environment) => @note_named(:environment, invocation.argument(0), invocation.origin)
     some(kind) => @note(:input(kind, :whole("{name.trim_prefix("builtins.")}()")))
     none => if known.behavior_of(name) is :unknown | :changing_files | :moving_files
         and invocation.is_result_used {
@@ -57,6 +62,7 @@ fn Tracer.call_foreign(
     received = received.difference(names).union(@files_named(names))  // These aren't inputs.
   }
 
+  @note_argument_names(invocation, names.intersection(received))
   is_vouched_for = @is_vouched_for(invocation)
   may_change = not is_vouched_for and not @mutable_part(@as_data(received)).is_empty()
   if may_change { @note_unknown_call(invocation) }

@@ -122,11 +122,11 @@ fn Tracer.item_at(edit self, value: Value, position: Int) -> Value {
   found
 }
 
-fn Tracer.load_item(edit self, given: Value, key: Value) -> Value {
+fn Tracer.load_item(edit self, given: Value, key: Value, origin: Origin = :anywhere) -> Value {
   @inspect(key)
   environment = @library("os.environ")
   if given == environment {
-    @note_named(:environment, key)
+    @note_named(:environment, key, origin)
     @rely_on_environment()
     return scalar()
   }

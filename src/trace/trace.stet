@@ -17,9 +17,10 @@ part errors
 part classes
 part descriptions
 part findings
+part reads
 part effort
 
-import ../inputs { InputKind }
+import ../inputs { InputKind, Site }
 import ../known
 import ../ledger { no_fact }
 import ../memory {
@@ -55,10 +56,11 @@ pub data Trace {
   goal: Fact,
   rules: List<Rule>,
   notes: List<Note>,
+  reads: List<Read>,
   is_coarse: Bool,
 }
 
-data Frame { call: CallId, state: State, step: StepId = 0 }
+data Frame { call: CallId, state: State, step: StepId = 0, is_at_figure: Bool = false }
 
 type Tracer {
   script: read Script,
@@ -97,6 +99,7 @@ type Tracer {
   cleanups: List<Fact> = [],     // the recovery of each running `finally`
   loop_heads: Map<Fact, State> = Map(),
   notes: Set<Note> = Set(),
+  readings: Map<ReadKey, Reading> = Map(),
 }
 
 // `work_limit` is how much the fine trace may take before it's given up for a coarse one.
@@ -138,6 +141,7 @@ fn follow(script: Script, found: Scopes, question: Question, work_limit: Int?) -
     goal,
     rules: tracer.memory.ledger.all_rules(),
     notes: tracer.notes.keys(),
+    reads: tracer.all_reads(),
     is_coarse: tracer.is_coarse(),
   }
 }

@@ -173,6 +173,8 @@ fn Tracer.entangle(edit self, value: Value, origin: Origin) -> ObjectId {
     }
   }
 
+  @note_reached_names(seen, origin)
+
   // Any attribute of a function may now be a part of the whole, which has the later changes.
   for id in seen {
     if @memory.kind(id) is :function(_, _) and not @memory.load_rest(id).has(@memory.root(whole)) {
@@ -249,6 +251,7 @@ fn Tracer.call_read_only(edit self, received: Value, origin: Origin) -> Value {
     @note_given_file(name)
   }
 
+  @note_reached_names(reached, origin)
   parts = @mutable_part(reached)
   result = @new_object(:opaque, origin, parts.filter(id => not @memory.kind(id).is_callable()))
   @until_stable((edit tracer) => {

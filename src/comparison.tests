@@ -1,0 +1,39 @@
+import ./slice { Figure }
+import ./syntax { Python }
+
+// The names that two formulas on the last line share, apart from constants.
+fn shared_by(
+  source: Str,
+  first: Str = "a",
+  second: Str = "b",
+  work_limit: Int? = none,
+) -> List<Text> {
+  (script, line) = (Python.parse(source), source.lines().size)
+  own = slice.of(script, Figure { formula: first, line }, work_limit: work_limit).inputs
+  theirs = slice.of(script, Figure { formula: second, line }, work_limit: work_limit).inputs
+  of_inputs(own, theirs).shared
+    .filter(input => input.kind is :file | :folder | :environment)
+    .map(input => input.label())
+}
+
+const with_names = "import os\nF = ['n.csv', 's.csv']\ndef load(name): return open(name).read()"
+
+test "names that are kept together are only shared through one read" {
+  reader = each("load", "os.listdir", "os.getenv", "os.path.getsize")
+  expect shared_by("{with_names}\na = {reader}(F[0]); b = {reader}(F[1])") == []
+  expect shared_by("{with_names}\na = {reader}('n.csv')\nb = {reader}(F[1])") == []
+  expect shared_by("{with_names}\npass", "{reader}(F[0])", "{reader}(F[1])") == []
+  expect shared_by("{with_names}\nfor name in F:\n  got = {reader}(name)\n  a = got\n  b = got")
+    == ["n.csv", "s.csv"]
+}
+
+test "a file that each figure is sure to read is shared, whatever else they may read" {
+  expect shared_by("{with_names}\na = load(F[0]) + load('n.csv')\nb = load(F[1]) + load('n.csv')")
+    == ["n.csv"]
+  expect shared_by("a = open('n.csv').read()\nb = merge('n.csv', 's.csv', 5)") == ["n.csv"]
+  expect shared_by("import os\na = os.environ['N'] + os.environ['S']\nb = os.getenv('N')") == ["N"]
+}
+
+test "a coarse trace doesn't take all of a helper's reads for one" {
+  expect shared_by("{with_names}\na = load(F[0])\nb = load(F[1])", work_limit: -1) == []
+}

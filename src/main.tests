@@ -751,3 +751,31 @@ test "two files whose names are in one list may or may not be shared" with scena
 
     """
 }
+
+test "a dictionary's keys are listed as files, and not its labels" with scenarios {
+  script = """
+    PITS = \{"north.csv": "Rajo Norte", "south.csv": "Rajo Sur"}
+    trips = 0
+    for name, label in PITS.items():
+        trips += len(open(name).readlines())
+    print(trips)
+    """
+
+  expect ask(script, ["5"]).stdout == """
+    # Where trips comes from
+    #
+    # Its value after line 5 of report.py needs 4 of the 5 statements.
+    #
+    # Inputs:
+    #   file             line 4  north.csv
+    #   file             line 4  south.csv
+    #   fixed in script  line 1  PITS = \{"north.csv": "Rajo Norte", "south.csv": "Rajo Sur"}
+
+    PITS = \{"north.csv": "Rajo Norte", "south.csv": "Rajo Sur"}  # line 1
+    trips = 0  # line 2
+    for name, label in PITS.items():  # line 3
+        trips += len(open(name).readlines())  # line 4
+    pass  # line 5 <- trips
+
+    """
+}

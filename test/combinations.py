@@ -219,6 +219,29 @@ def keys():
 
 
 @family
+def looped_keys():
+    """A loop gets each key, whether it's a string or an object, however that came to be one."""
+    return filled("import collections, copy, json, vendor", "class Box:", "    rate = 1", "box, tons = Box(), {}", "$use",
+                  use=["new = 'a'\n$make\nfor key in ['b', *made]:\n    tons[key] = 5\nt = tons.get('a')",
+                       "new = box\n$make\nfor key in made:\n    key.rate = 5\nt = box.rate"],
+                  make=["made = {new: 1}", "made = {}\nmade[new] = 1", "made = {}\nmade.setdefault(new)",
+                        "made = {}\nmade.update({new: 1})", "made = {}\nmade |= [[new, 1]]", "made = dict([iter([new, 1])])",
+                        "made = dict(a=1)", "made = dict(**{new: 1})", "made = dict(['a1'])", "made = dict(*[{new: 1}])",
+                        "made = {each: 1 for each in [new]}", "made = {**{new: 1}}", "made = {**vendor.same({new: 1})}",
+                        "made = dict(vendor.same({new: 1}))", "made = (lambda **named: named)(a=1)",
+                        "made = collections.defaultdict(int)\nmade[new]", "made = collections.defaultdict(int)\n'%(a)s' % made",
+                        "made = collections.Counter([new])", "made = collections.Counter()\nmade.update([new])",
+                        "made = dict(collections.Counter([new]))", "made = dict(collections.Counter([new]).most_common())",
+                        "made = collections.Counter({new: 1}) + collections.Counter()", "made = copy.deepcopy({new: 1})",
+                        "made = json.loads('{}')\nmade[new] = 1", "made = dict(json.loads('{\"a\": 1}'))",
+                        "made = json.loads('[]')\nmade += {new: 1}\nmade = [made[0]]", "made = {1: new}.values()",
+                        "whole = {}\nmade = whole.keys()\nwhole[new] = 1", "made = {}.keys() | {}.keys()\nmade.add(new)",
+                        "whole = {}\nmade = whole.keys()\nvendor.same(whole)[new] = 1", "made = {}.keys() | {1: new}.values()",
+                        "whole = {}\nmade = vendor.same(whole.keys())\nwhole[new] = 1", "made = {new: 1}.keys().mapping",
+                        "match {new: 1}:\n    case {**made}:\n        None"])
+
+
+@family
 def new_lists():
     """A list that comes from a known library, in a way that known_table.py doesn't try, can change."""
     return filled("import calendar, collections, csv, operator, sys", "from pathlib import Path",

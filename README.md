@@ -222,6 +222,7 @@ settings are kept. The scripts in test/ run an original and its shortened form i
 | combinations.py | Families of small scripts, such as each spelling of a file's name with each reader and writer. |
 | named_files.py | That the heading names the file or the call, when unknown code opens a file with no extension. |
 | file_changes.py | That the warning gives just the lines on which Python sees a file being changed. Every other script here checks that none is missing, whenever it runs a shortened script. |
+| dictionary_files.py | That the files which are named for a dictionary's keys, or for its values, are those that Python opens. |
 | shared_files.py | That what's said of two figures' files agrees with the files that Python opens. |
 
 The first ten take a first seed and a count, for a longer search:

@@ -148,7 +148,8 @@ pub table Method | names: Str {
   defaulting     | "setdefault"
   popping        | "pop popleft"
   popping_pair   | "popitem"
-  viewing        | "keys values"
+  viewing_keys   | "keys"
+  viewing_values | "values"
   pairing        | "items"
   ranking        | "most_common"
   copying        | "copy union intersection difference symmetric_difference"
@@ -367,6 +368,13 @@ pub fn is_seeding(name: Str) -> Bool {
 
 // Whether a function outside numpy.random draws from it.
 pub fn draws_from_numpy(name: Str) -> Bool { name.starts_with("scipy.") and name.ends_with(".rvs") }
+
+pub fn has_common_extension(name: Str) -> Bool {
+  name.cut_last('.').1 is some(
+    "csv" | "dat" | "db" | "gz" | "ini" | "json" | "parquet" | "toml" | "tsv" | "txt" | "xls"
+      | "xlsm" | "xlsx" | "xml" | "yaml" | "zip"
+  )
+}
 
 // A builtin function or method with such a name may make one file's name out of another's.
 pub fn may_respell_file(name: Str) -> Bool {

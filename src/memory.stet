@@ -28,6 +28,7 @@ pub type Kind =
   | sequence      // a list, a set or a deque
   | tuple
   | mapping
+  | view(Side, ObjectId)    // of a mapping
   | cell                    // a variable, or a call's arguments or result
   | library(Text)           // a module or a part of one, by its dotted name
   | data_mark               // it says that the rest of the value is an unfamiliar library's data
@@ -44,6 +45,7 @@ pub type Kind =
   | function(Code, Int)  // with the call that defined it
 
 pub type Flavor = plain | numbered | zipped | mapped | filtered | paired | parsed
+pub type Side = keys | values
 pub type Wrapper = property | static_method | class_method
 pub type Code = step(Int) | expression(Int)
 
@@ -54,7 +56,7 @@ pub fn Kind.is_callable(self) -> Bool {
   self is :function(_, _) | :bound(_, _) | :class(_) | :method(_, _)
 }
 
-pub fn Kind.is_container(self) -> Bool { self is :sequence | :tuple | :mapping }
+pub fn Kind.is_container(self) -> Bool { self is :sequence | :tuple | :mapping | :view(_, _) }
 
 // What an object was made by, which tells it apart from others of its kind.
 pub type Origin =
@@ -85,7 +87,8 @@ data Object {
   // the script's code that an opaque object may run, or a defaultdict's factory
   callbacks: Value = Set(),
   is_unfamiliar: Bool = false,  // an unfamiliar library may have made this opaque object, or a part
-  is_loose: Bool = false,       // this mapping may really be a list, as anything that's parsed may
+  is_loose: Bool = false,       // this mapping may be a Counter, or a list, as what's parsed may
+  keys: Value = Set(),          // all that a mapping may have, unless it's loose
 }
 
 pub type Memory {
@@ -200,6 +203,15 @@ pub fn Memory.make_loose(edit self, origin: Origin) -> ignorable ObjectId {
   id = @make(:mapping, origin)
   if not replace(edit @objects[id].is_loose, true) { @growth += 1 }
   id
+}
+
+pub fn Memory.keys(self, id: ObjectId) -> Value { @objects[id].keys }
+
+pub fn Memory.add_keys(edit self, id: ObjectId, keys: Value) {
+  @objects_handled += keys.size
+  for key in keys {
+    if @objects[id].keys.add(key) { @growth += 1 }
+  }
 }
 
 // Returns the slot's object and key. An opaque object has no fields of its own.

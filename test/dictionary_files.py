@@ -13,7 +13,7 @@ FILES, LABELS = ["'wet.txt'", "'dry.txt'"], ["'Rajo Norte'", "'rajo.sur'"]
 MAKERS = [
     "pits = {$a: $A, $b: $B}", "pits = {}\npits[$a] = $A\npits.setdefault($b, $B)", "pits = dict([($a, $A), ($b, $B)])",
     "pits = dict(zip([$a, $b], [$A, $B]))", "pits = {key: value for key, value in [($a, $A), ($b, $B)]}",
-    "pits = {value: key for key, value in {$A: $a, $B: $b}.items()}", "pits = {**{$a: $A}, $b: $B}",
+    "pits = {**{$a: $A}, $b: $B}",
     "pits = {$a: $A} | {$b: $B}", "pits = {$a: $A}\npits |= {$b: $B}", "pits = {$a: $A}\npits.update([($b, $B)])",
     "pits = {$a: $A, $b: $B}.copy()", "pits = copy.deepcopy({$a: $A, $b: $B})", "pits = dict({$a: $A, $b: $B}.items())",
     "pits = collections.OrderedDict({$a: $A, $b: $B})\npits.move_to_end($a)",
@@ -22,7 +22,8 @@ MAKERS = [
 KEY_LOOPS = ["name in pits", "name, _ in pits.items()", "name in pits.keys()", "name in sorted(pits)",
              "_, (name, _) in enumerate(sorted(pits.items()))", "name in [*pits]", "name in pits.keys() | set()",
              "name, _ in [pits.popitem(), pits.popitem()]"]
-VALUE_LOOPS = ["name in pits.values()", "_, name in pits.items()", "name in map(pits.get, pits)"]
+VALUE_LOOPS = ["name in pits.values()", "_, name in pits.items()", "name in map(pits.get, pits)",
+               "name in {value: key for key, value in pits.items()}"]
 
 
 def scripts(makers, loops, keys, values):
@@ -44,7 +45,7 @@ def failure_of(case):
 if __name__ == "__main__":
     of_keys = (scripts(MAKERS, KEY_LOOPS[:2], FILES, LABELS) + scripts(MAKERS[:1], KEY_LOOPS, FILES, LABELS)
                + scripts(MAKERS[:5], KEY_LOOPS[:2], FILES, ["('Norte', 1)", "{'label': 'Sur'}"])
-               + filled(START, "t = vendor.load_all($keys)", "pass", keys=["list($pits)", "$pits.keys()"],
+               + filled(START, "t = vendor.load_all($keys)", "pass", keys=["$pits", "list($pits)", "$pits.keys()"],
                         pits=["{'wet.txt': 'Rajo Norte'}"]))
     of_values = scripts(MAKERS, VALUE_LOOPS[:1], LABELS, FILES) + scripts(MAKERS[:1], VALUE_LOOPS, LABELS, FILES)
 

@@ -65,7 +65,8 @@ fn Tracer.load_attribute(edit self, owner: Value, spelling: Str) -> Value {
       :instance(class) => @instance_attribute(id, class, name)
       :super(owner_id) => @super_attribute(owner_id, name)
       :function(_, _) => @members(@wrapped_functions().union(only(id)), name).union(scalar())
-      :sequence | :tuple | :mapping => @method(id, name)
+      :view(_, mapping) if name == "mapping" => only(mapping)
+      :sequence | :tuple | :mapping | :view(_, _) => @method(id, name)
       :iterator(:parsed, _) => @items(only(id))  // A CSV reader's `fieldnames` reads a row.
       :stream => {
         @memory.rely_on_changes(id)

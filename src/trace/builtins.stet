@@ -50,7 +50,10 @@ fn Tracer.call_library(edit self, name: Str, invocation: Invocation) -> Value {
     :choosing => @choose(invocation)
     :listing => @new_object(:sequence, origin, @items(first.union(invocation.keyword("iterable"))))
     :sorting => @new_object(:sequence, origin, @ranked(@items(first), invocation))
-    :tabulating => @new_object(:mapping, origin, @entries(invocation).union(scalar()))
+    :tabulating => {
+      if name == "collections.Counter" { @memory.make_loose(origin) }
+      @new_object(:mapping, origin, scalar()).union(@new_mapping(origin, @entries(invocation)))
+    }
     :defaulting => @new_defaultdict(invocation)
     :deep_copying if invocation.all() != first => @call_foreign(invocation, Set())
     :deep_copying => @deep_copy(first, origin)
@@ -260,26 +263,10 @@ fn Tracer.choose(edit self, invocation: Invocation) -> Value {
   @ranked(options, invocation).union(invocation.keyword("default"))
 }
 
-// The keys and values that `dict(…)` or `update(…)` takes from dictionaries, pairs and keywords.
-fn Tracer.entries(edit self, invocation: Invocation) -> Value {
-  found = @entries_in(union_of(invocation.positional).union(invocation.spread))
-  union_of([found, invocation.spread] + invocation.keywords.values())
-}
-
-fn Tracer.entries_in(edit self, sources: Value) -> Value {
-  dictionaries = sources.filter(id => @memory.is_dictionary(id))
-  pairs = @items(sources.difference(dictionaries))
-
-  // A pair from unknown code is read, and not used up.
-  unknown = pairs.filter(id => @memory.kind(id) is :opaque | :library(_))
-  parts = @items(pairs.difference(unknown)).union(@load_item(unknown, scalar()))
-  union_of([@items(dictionaries), pairs, parts])
-}
-
 fn Tracer.new_defaultdict(edit self, invocation: Invocation) -> Value {
   others = invocation.positional.last_items(max(invocation.positional.size - 1, 0))
   id = @memory.make(:mapping, invocation.origin)
-  @memory.fill(id, none, @entries(Invocation { ..invocation, positional: others }))
+  @memory.fill(id, none, @take_keys(id, @entries(Invocation { ..invocation, positional: others })))
   for factory in invocation.argument(0) { @memory.add_callback(id, factory) }
   only(id)
 }
@@ -288,7 +275,14 @@ fn Tracer.new_defaultdict(edit self, invocation: Invocation) -> Value {
 fn Tracer.deep_copy(edit self, value: Value, origin: Origin) -> Value {
   parts = @inspect(value)
   shared = parts.filter(id => not @memory.kind(id).is_container()).difference(@data_mark())
-  copied = @plain_data(origin).union(shared)
-  @inherit_factories(@memory.make(:mapping, origin), parts)
-  @new_object(:mapping, origin, copied).union(copied)
+  id = @memory.make(:mapping, origin)
+  for part in parts.filter(each => @memory.kind(each).is_container()) {
+    @memory.add_keys(id, @memory.keys(part))
+    if not @memory.is_dictionary(part) { @memory.make_loose(origin) }
+  }
+
+  copied = union_of([only(id), scalar(), shared])
+  @inherit_factories(id, parts)
+  @memory.fill(id, none, copied)
+  if value.all(each => @memory.is_dictionary(each)) { only(id) } else { copied }
 }

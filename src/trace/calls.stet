@@ -56,7 +56,7 @@ fn Tracer.evaluate_arguments(edit self, arguments: [Argument], origin: Origin) -
     if argument.keyword is some(name) {
       invocation.keywords[name] = value
     } else if argument.is_spread and not @has_star([argument.value]) {
-      values = @items(value)
+      values = @values_in(value)
       invocation.spread.add_all(values)
       invocation.keywords.get_or_insert(any_keyword, Set()).add_all(values)
     } else if has_spread {
@@ -269,11 +269,10 @@ fn Tracer.pass_arguments(
         others = invocation.positional.last_items(max(invocation.positional.size - taken, 0))
         @new_object(:tuple, origin, union_of(others).union(invocation.spread))
       }
-      :other_keywords => @new_object(
-        :mapping,
-        origin,
-        union_of(invocation.keywords.values()).union(invocation.spread),
-      )
+      :other_keywords => @new_mapping(origin, Entries {
+        keys: scalar(),
+        values: union_of(invocation.keywords.values()).union(invocation.spread),
+      })
     }
 
     @memory.fill(@arguments_of(call), position_key(position), value)
@@ -382,6 +381,11 @@ fn Tracer.run_comprehension(
       for test in each.tests { tracer.test(test) }
     }
 
-    tracer.memory.fill(made, none, tracer.evaluate_all(comprehension.results))
+    held = match tracer.evaluate_each(comprehension.results) {
+      [keys, values] => tracer.take_keys(made, Entries { keys, values })
+      results => union_of(results)
+    }
+
+    tracer.memory.fill(made, none, held)
   })
 }

@@ -73,10 +73,10 @@ fn Tracer.evaluate_mapping(edit self, entries: [Entry], origin: Origin) -> Value
   for entry in entries {
     if entry.key is some(given) {
       (key, value) = (@evaluate(given), @evaluate(entry.value))
-      held = @mutable_part(key).union(value)
+      held = @take_keys(id, Entries { keys: key, values: value })
       for name in @keys_of(key) { @memory.fill(id, name, held) }
     } else {
-      @memory.fill(id, none, @items(@evaluate(entry.value)))
+      @memory.fill(id, none, @take_keys(id, @entries_of(@evaluate(entry.value))))
     }
   }
 

@@ -43,6 +43,26 @@ fn Tracer.note_given_file(edit self, name: ObjectId) {
   if not @is_query(name) { @list_names(:file, only(name)) }
 }
 
+// The keys of a dictionary that unknown code is given, if they may name files. Most, like
+// `font.size`, don't, so only those with a common extension are listed.
+fn Tracer.read_keys_as_files(edit self, id: ObjectId, origin: Origin) -> Value {
+  keys = @memory.keys(id)
+  @note_reached_names(keys, origin)
+  names = keys.filter(key => @looks_like_file(key))
+  for name in names {
+    @read_files(only(name))
+    if known.has_common_extension(@file_ending(name)) { @note_given_file(name) }
+  }
+
+  names
+}
+
+fn Tracer.give_files_away(edit self, names: Value) -> Value {
+  files = @files_named(names)
+  @files_given_away.add_all(files)
+  files
+}
+
 // Spells these strings as `Path` does, to which `./a` and `a/` are both `a`.
 fn Tracer.as_paths(edit self, value: Value) -> Value {
   var found = value.filter(id => @memory.kind(id) is not :text(_))

@@ -123,3 +123,11 @@ test "each saving method writes its file, however it's named, and doesn't make i
   expect listed_files("{start}\nore.{method}('copy.xlsx')\nx = len(ore)") == []
   expect mistakes("x", "{start}\nore.{method}('copy')\nx = open('copy').read()") == []
 }
+
+test "unknown code may open a dictionary's keys, but an option's name isn't listed as a file" {
+  pits = each(`{"a.grd": 1}`, `{name: 1 for name in ["a.grd"]}`, "dict([('a.grd', 1)]).keys()")
+  source = "open('a.grd', 'w').write('5')\nx = load({pits})"
+  expect mistakes("x", source) == []
+  expect mistakes("x", source, Assumptions { read_only: ["load"] }) == []
+  expect listed_files(`x = load({"font.size": 9, "north.csv": "Rajo Norte"})`) == ["north.csv"]
+}

@@ -117,13 +117,16 @@ fn Tracer.call_container_method(
   (first, second) = (invocation.argument(0), invocation.argument(1))
   match method {
     :adding => @change(id, invocation.all())
-    :extending if @memory.kind(id) is :mapping => @change(id, @entries(invocation))
+    :extending if @memory.kind(id) is :mapping => @change(id, @take_keys(id, @entries(invocation)))
     :extending => @change(id, @items(invocation.all()))
     :removing => {
       @inspect(@items(receiver).union(invocation.all()))
       @change(id, Set())
     }
-    :reordering => @change(id, @ranked(@items(receiver), invocation))
+    :reordering => {
+      _ = @ranked(@items(receiver), invocation)
+      @change(id, Set())
+    }
     :getting => @look_up_key(id, first).union(second).union(scalar())
     :defaulting => {
       @store_item(receiver, first, second.union(scalar()), origin)
@@ -134,7 +137,9 @@ fn Tracer.call_container_method(
       @store_item(receiver, first, Set(), origin)
       found.union(second)
     }
-    :viewing => receiver
+    :viewing_keys | :viewing_values if @memory.kind(id) is not :mapping => Set()
+    :viewing_keys => only(@memory.make(:view(:keys, id), :anywhere))
+    :viewing_values => only(@memory.make(:view(:values, id), :anywhere))
     :pairing => @new_iterator(:paired, Invocation { origin, positional: [receiver] })
     :popping_pair => {
       _ = @change(id, Set())
@@ -159,11 +164,4 @@ fn Tracer.look_up_key(edit self, id: ObjectId, key: Value) -> Value {
   var found = Value()
   for name in @keys_of(key) { found.add_all(@memory.load(id, name)) }
   found
-}
-
-// A key and its value. A key can't be a list or a dictionary.
-fn Tracer.pair_of(edit self, mappings: Value, origin: Origin) -> Value {
-  values = @items(mappings)
-  keys = values.filter(id => @memory.kind(id) is not :sequence | :mapping).union(scalar())
-  @new_positioned(:tuple, origin, [keys, values])
 }

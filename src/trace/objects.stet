@@ -51,7 +51,7 @@ fn Tracer.contents(edit self, id: ObjectId) -> Value {
     :sequence | :tuple | :mapping | :iterator(_, _) | :generator(_, _) | :stream | :instance(_) =>
       @memory.load(id, none)
     :opaque => @touch(id)
-    :method(receiver, _) => only(receiver)
+    :method(receiver, _) | :view(_, receiver) => only(receiver)
   }
 }
 
@@ -59,7 +59,9 @@ fn Tracer.contents(edit self, id: ObjectId) -> Value {
 fn Tracer.glance(edit self, value: Value) {
   for id in @as_data(value) {
     inside = @as_data(@contents(id))  // A set's size turns on any input that's in it.
-    if @memory.kind(id) is :iterator(:paired, _) { @glance(inside) }  // as in `len(totals.items())`
+
+    // As in `len(totals.items())`.
+    if @memory.kind(id) is :iterator(:paired, _) | :view(_, _) { @glance(inside) }
   }
 }
 
@@ -84,7 +86,9 @@ fn Tracer.items(edit self, value: Value) -> Value {
     found.add_all(match @memory.kind(id) {
       :scalar | :text(_) | :ending(_) => scalar()
       :sequence | :tuple | :instance(_) => @memory.load(id, none)
-      :mapping => @memory.load(id, none).union(scalar())
+      :mapping => @keys_in(id)
+      :view(:keys, mapping) => @items(only(mapping))
+      :view(:values, mapping) => @values_in(only(mapping))
       :data_mark => @part_of_data()
       :opaque => {
         if iterators.has(id) { @memory.store(id, none, Set()) }
@@ -204,11 +208,12 @@ fn Tracer.load_slice(edit self, container: Value, origin: Origin) -> Value {
 fn Tracer.store_item(edit self, container: Value, key: Value, value: Value, origin: Origin) {
   @inspect(key)
   @note_assigned(container)
+  entry = Entries { keys: key, values: value }
   for id in @as_data(container) {
     match @memory.kind(id) {
       :opaque => _ = @call_unknown(only(id).union(key).union(value), origin)
       :mapping => {
-        held = @mutable_part(key).union(value)
+        held = @take_keys(id, entry)
         for name in @keys_of(key) { @memory.store(id, name, held) }
       }
       :sequence => {
@@ -247,6 +252,8 @@ fn Tracer.operate(edit self, operator: Str, given: [Value], origin: Origin) -> V
     @endings(operands[operands.size - 1])
   } else if operator is "Mod" | "Format" {
     @respelled(union_of(reached))
+  } else if operator == "BitOr" and all.all(id => @memory.kind(id).is_container()) {
+    Value()
   } else {
     scalar()
   }
@@ -284,13 +291,13 @@ fn Tracer.operate(edit self, operator: Str, given: [Value], origin: Origin) -> V
 // A new container with the items of these ones.
 fn Tracer.copy_of(edit self, containers: Value, origin: Origin) -> Value {
   if containers.is_empty() { return Set() }
-  kind: Kind = if containers.any(id => @memory.kind(id) is :mapping) { :mapping } else { :sequence }
-  @inherit_factories(@memory.make(kind, origin), containers)
-  if kind is :mapping and not containers.all(id => @memory.is_dictionary(id)) {
-    @memory.make_loose(origin)
+  if not containers.any(id => @memory.kind(id) is :mapping) {
+    return @new_object(:sequence, origin, @items(containers))
   }
 
-  @new_object(kind, origin, @items(containers))
+  @inherit_factories(@memory.make(:mapping, origin), containers)
+  if not containers.all(id => @memory.is_dictionary(id)) { @memory.make_loose(origin) }
+  @new_mapping(origin, @entries_of(containers))
 }
 
 // As in `a += b`, which changes a list but replaces a number.
@@ -308,11 +315,11 @@ fn Tracer.operate_in_place(
     _ = @contents(id)
     @memory.store(id, none, match @memory.kind(id) {
       :sequence => @items(right)
-      :mapping => @entries_in(right)
+      :mapping => @take_keys(id, @entries_in(right))
       else => {
         // An opaque operand is usually a number or a column, which adding doesn't use up.
         looped = right.filter(each => @memory.kind(each) is not :opaque | :library(_))
-        @mutable_part(@entries_in(looped)).union(right)
+        @mutable_part(@take_keys(id, @entries_in(looped))).union(right)
       }
     })
   }

@@ -74,7 +74,8 @@ fn Tracer.note_assigned(edit self, owner: Value) {
 fn Tracer.call_unfamiliar(edit self, method: Str, invocation: Invocation) -> Value {
   @rely_on_settings()
   if invocation.is_discarded and not @is_vouched_for(invocation) { @note_setting() }
-  gives_part = known.method_of(method) is :getting | :defaulting | :viewing | :pairing
+  gives_part =
+    known.method_of(method) is :getting | :defaulting | :viewing_keys | :viewing_values | :pairing
   if gives_part { @data_mark() } else { Set() }
 }
 

@@ -4,6 +4,7 @@ part figure
 part steps
 part expressions
 part objects
+part dictionaries
 part calls
 part attributes
 part unknown

@@ -142,11 +142,9 @@ fn Tracer.entangle(edit self, value: Value, origin: Origin) -> ObjectId {
       :text(_) | :ending(_) => if @looks_like_file(id) {
         @read_files(only(id))
         if not opened.has(id) { @note_given_file(id) }
-        files = @files_named(only(id))
-        @files_given_away.add_all(files)
-        waiting.extend(files.keys())
+        waiting.extend(@give_files_away(only(id)).keys())
       }
-      :method(receiver, _) => waiting.push(receiver)
+      :method(receiver, _) | :view(_, receiver) => waiting.push(receiver)
       :wrapped(_, inner) | :super(inner) => waiting.push(inner)
       :bound(_, _) | :generator(_, _) => @memory.add_callback(whole, id)
       :function(_, _) => {
@@ -168,6 +166,10 @@ fn Tracer.entangle(edit self, value: Value, origin: Origin) -> ObjectId {
         marks.add_all(@mark_from(contents))
         waiting.extend(contents.keys())
         if @memory.kind(id) is :mapping { waiting.extend(@memory.callbacks(id).keys()) }
+        for key in @read_keys_as_files(id, origin) {
+          waiting.extend(@give_files_away(only(key)).keys())
+        }
+
         whole = @memory.merge(whole, id)
       }
     }
@@ -246,6 +248,7 @@ fn Tracer.is_vouched_for(self, invocation: Invocation) -> Bool {
 // the functions among that.
 fn Tracer.call_read_only(edit self, received: Value, origin: Origin) -> Value {
   reached = @inspect(received.union(@items(received.filter(id => @memory.kind(id).is_lazy()))))
+  for id in reached { _ = @read_keys_as_files(id, origin) }
   for name in reached.filter(id => @looks_like_file(id)) {
     @read_files(only(name))
     @note_given_file(name)

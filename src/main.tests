@@ -779,3 +779,31 @@ test "a dictionary's keys are listed as files, and not its labels" with scenario
 
     """
 }
+
+test "a seed is kept for a draw from scipy" with scenarios {
+  script = """
+    import numpy
+    import scipy.stats
+    numpy.random.seed(1)
+    t = scipy.stats.norm.rvs()
+    """
+
+  expect ask(script, ["t:4"]).stdout == """
+    # Where t comes from
+    #
+    # Its value after line 4 of report.py needs 4 of the 4 statements.
+    #
+    # Inputs:
+    #   random numbers  line 3  numpy.random.seed()
+    #   random numbers  line 4  scipy.stats.norm.rvs()
+    #
+    # Unknown calls, assumed to change what they receive:
+    #   line 3  numpy.random.seed
+
+    import numpy  # line 1
+    import scipy.stats  # line 2
+    numpy.random.seed(1)  # line 3
+    t = scipy.stats.norm.rvs()  # line 4 <- t
+
+    """
+}

@@ -100,7 +100,13 @@ def DataSource(): return types.SimpleNamespace(open=memmap)
 """
 SCIPY = """
 import numpy, types
-stats = types.SimpleNamespace(norm=types.SimpleNamespace(rvs=numpy.random.rand))
+class Spread:
+    def __call__(self, *given): return self
+    def rvs(self, *given): return numpy.random.rand()
+    resample = rvs
+draw = Spread().rvs
+stats = types.SimpleNamespace(norm=Spread(), gaussian_kde=Spread(), bootstrap=draw, permutation_test=draw)
+optimize = types.SimpleNamespace(differential_evolution=draw)
 io = types.SimpleNamespace(loadmat=numpy.memmap, whosmat=numpy.memmap)
 """
 PANDAS = "from numpy import memmap as read_stata, memmap as read_excel, memmap as HDFStore"

@@ -8,7 +8,7 @@ import sys
 
 sys.dont_write_bytecode = True
 from combinations import filled
-from harness import check_cases, check_values, in_parallel, kept_lines, run, seeds, shorten, showing
+from harness import check_cases, check_values, in_parallel, inputs_of, kept_lines, run, seeds, shorten, showing
 from random_scripts import Topic, random_figures, random_script
 
 START = "import asyncio, contextlib, copy, functools, importlib, itertools, operator, os, config, vendor"
@@ -79,6 +79,12 @@ SEEDINGS = filled("$seed", "$draw", seed=[
 ], draw=["None", "n = np.random.rand()", "n = np.array([1, 2]).sample()", "n = scipy.stats.norm.rvs()"])
 SIMULATIONS = ["import random\nimport calc\n$set\nt = calc.simulate()",
                "import random\nimport calc\nmeter = calc.Meter()\n$set\nt = meter.simulate()"]
+
+# Each of these draws from numpy's generator.
+DRAWS = ["np.random.rand()", "np.array(range(999)).sample()", "scipy.stats.norm.rvs()", "stats.norm.rvs([1, 2])",
+         "stats.norm(0, 1).rvs()", "list(map(stats.norm.rvs, [1]))", "functools.partial(stats.norm.rvs, 1)()",
+         "list(map(stats.norm(0, 1).rvs, [1]))", "stats.gaussian_kde([1]).resample()", "stats.bootstrap([1], sum)",
+         "stats.permutation_test([1])", "scipy.optimize.differential_evolution(abs)"]
 
 NEW_FOLDER = "MONTH = os.path.abspath('enero')\nos.mkdir(MONTH)"
 FOLDER_CHANGES = [
@@ -156,11 +162,22 @@ def check_familiar_readers(change):
         check_values(original, shorten(lines, len(lines) - 1, "t"), "t")
 
 
+def check_draw(draw):
+    """A figure that's drawn needs the seeding and the draws since, and is listed as random."""
+    for earlier, last in [("None", draw), (DRAWS[0], draw), (draw, DRAWS[0])]:
+        lines = ["import functools, numpy as np, scipy", "from scipy import stats", "np.random.seed(1)", f"n = {earlier}",
+                 f"t = {last}"]
+        original, short = run(lines, 4, "t"), shorten(lines, 4, "t")
+        check_values(original, short, "t")
+        assert original.values and ("random numbers", 5) in [row[:2] for row in inputs_of(short)]
+
+
 if __name__ == "__main__":
     check_part_of_python()
     idle = [pair for pair, matters in zip(PAIRS, in_parallel(has_effect, PAIRS)) if not matters]
     assert not idle, f"these settings don't change the figure: {idle}"
     check_cases([script_of(*pair) for pair in PAIRS])
     check_read_only()
+    in_parallel(check_draw, DRAWS[1:])
     in_parallel(check_familiar_readers, FOLDER_CHANGES)
     print(f"{len(in_parallel(check_random, seeds(60)))} random scripts kept their values")

@@ -146,6 +146,8 @@ These aren't followed, and each can give a wrong figure with no warning.
   call that receives such an object counts as a call of its methods.
 - A call's result also goes unused in statements such as `await f()`, `a and f()` and
   `[f(x) for x in xs]`. One that's assigned, returned or tested is used.
+- scipy's `rvs`, `bootstrap` and their like draw from `numpy.random`, even with a `random_state`, and are listed
+  as random numbers. So do the methods `sample` and `rvs`, and `resample` in a script that uses `gaussian_kde`.
 - `setstate` and `set_state` count as seedings. A seeding keeps the draws before it too, as it does for
   any figure that's drawn.
 - A name that the script never defines is taken for an unfamiliar library, and so is a module that

@@ -233,8 +233,8 @@ The first ten take a first seed and a count, for a longer search:
 known_table.py only sees what a call does with up to three simple arguments, and a setting only if
 another call of the same module shows it. It doesn't call logging, or anything that runs a program or
 ends one. No test runs pandas, numpy, scipy, openpyxl, xlrd or yaml. For each of their readers and saving
-methods, src/trace/files.tests checks what's listed and kept. pandas's `query` and numpy's seed are
-tried on stand-ins.
+methods, src/trace/files.tests checks what's listed and kept. pandas's `query`, numpy's seed and
+scipy's draws are tried on stand-ins.
 
 test/large.py times long and tangled scripts. A plain 2,000-line report takes under a second.
 

@@ -261,7 +261,10 @@ pub fn may_be_iterator(name: Str) -> Bool {
   last != last.upper_ascii() and source_of(name) is not some(:environment | :command_line)
 }
 
-pub fn source_of(name: Str) -> InputKind? { look_up(sources, name)?.kind }
+pub fn source_of(name: Str) -> InputKind? {
+  if draws_from_numpy(name) { :random } else { look_up(sources, name)?.kind }
+}
+
 pub fn method_of(name: Str) -> Method { methods.get(name) else :other }
 pub fn path_method_of(name: Str) -> PathMethod? { path_methods.get(name) }
 pub fn file_change_of(name: Str) -> FileChange? { file_changes.get(name) }
@@ -355,10 +358,11 @@ pub fn may_give_part(name: Str) -> Bool {
 }
 
 // The library whose random numbers an unknown method with such a name may draw.
-pub table random_source_of(method: Str) -> Str? {
-  "sample" or "rvs" => "numpy.random"
-  "samples"         => "random"
-  _                 => none
+pub table random_source_of(method: Str, uses_kde: Bool) -> Str? {
+  "sample" or "rvs" | _    => "numpy.random"
+  "resample"        | true => "numpy.random"  // pandas's doesn't draw.
+  "samples"         | _    => "random"
+  _                 | _    => none
 }
 
 // Whether a function decides the random numbers that its library gives from then on.
@@ -366,8 +370,15 @@ pub fn is_seeding(name: Str) -> Bool {
   name is "random.seed" | "random.setstate" | "numpy.random.seed" | "numpy.random.set_state"
 }
 
+const scipy_draws = """
+  rvs bootstrap permutation_test monte_carlo_test goodness_of_fit differential_evolution
+  basinhopping dual_annealing kmeans kmeans2 rand random
+  """
+
 // Whether a function outside numpy.random draws from it.
-pub fn draws_from_numpy(name: Str) -> Bool { name.starts_with("scipy.") and name.ends_with(".rvs") }
+pub fn draws_from_numpy(name: Str) -> Bool {
+  name.starts_with("scipy.") and scipy_draws.words().has(name.cut_last('.').1 else name)
+}
 
 pub fn has_common_extension(name: Str) -> Bool {
   name.cut_last('.').1 is some(
@@ -389,6 +400,7 @@ pub fn state_of(name: Str) -> Text {
     return "os.environ"
   }
 
+  if draws_from_numpy(name) { return "numpy.random" }
   if name == "pathlib.Path.cwd" { return "os" }
   parts = name.split('.').list()
   is_apart = parts[0] is "sys" | "builtins"

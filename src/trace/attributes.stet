@@ -54,6 +54,7 @@ fn Tracer.load_attribute(edit self, owner: Value, spelling: Str) -> Value {
         @library_member("{library}.{name}")
       }
       :data_mark => @part_of_data()
+      :opaque if name == "rvs" => @touch(id).union(@library("scipy.stats.rv_frozen.rvs"))
       :opaque => @touch(id)
       :instance(class) if name == "__class__" => only(class)
       :function(_, _) if name == "__wrapped__" => @wrapped_functions().union(@memory.load(id, name))

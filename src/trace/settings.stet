@@ -92,9 +92,7 @@ fn Tracer.follow_settings(edit self, name: Str, invocation: Invocation) -> Value
     if known.assigns_to_argument(name) { @note_assigned(invocation.argument(0)) }
     if known.changes_folder(name) { @change_folder(name, invocation.origin) }
     if known.is_seeding(name) and @seeded.add(@library_state(name)) { @memory.note_growth() }
-    if known.draws_from_numpy(name) and @seeded.has(@library_state("numpy.random")) {
-      @note_setting()
-    }
+    if known.draws_from_numpy(name) { @use_up(@library_state(name)) }
   }
 
   if known.looks_in_folder(name) { @rely_on_folder() }

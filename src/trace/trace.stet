@@ -72,6 +72,7 @@ type Tracer {
   lists_subclasses: Bool,  // so a class is changed by each that's made from it
   reshapes_classes: Bool,  // so none is followed field by field
   makes_slices: Bool,      // so any object from unknown code may be one
+  uses_kde: Bool,
   discarded_calls: Set<ExprId>,
   packages: Set<Text>,
   traced_this_pass: Set<Fact> = Set(),
@@ -122,6 +123,7 @@ fn follow(script: Script, found: Scopes, question: Question, work_limit: Int?) -
     lists_subclasses: script.mentions_attribute("__subclasses__"),
     reshapes_classes: reshapes_classes(script),
     makes_slices: script.mentions_any(["slice", "s_", "slice_indexer"]),
+    uses_kde: script.mentions_any(["gaussian_kde"]),
     discarded_calls: discarded_calls(script),
     packages: script.packages(),
   }

@@ -48,7 +48,10 @@ fn Tracer.is_redirected(edit self, name: Str) -> Bool {
 fn Tracer.library_data(edit self, name: Str) -> ObjectId {
   @memory.count_work(20)
   if @is_redirected(name) { return @library_state(name) }
-  if known.behavior_of(name) is not :unknown { return scalar_id }
+  if known.behavior_of(name) is not :unknown and not known.draws_from_numpy(name) {
+    return scalar_id
+  }
+
   @note_library_data(name)
   @library_state(name)
 }

@@ -807,3 +807,11 @@ test "a seed is kept for a draw from scipy" with scenarios {
 
     """
 }
+
+test "a formula that starts with -o isn't taken for the output file" with scenarios {
+  with_tool(() => {
+    refused = run_command("in.py ore:2 -ore:2")
+    expect refused.exit_code == 2 and refused.stdout == "" and refused.stderr.contains("put --")
+    expect read_file("re:2") is none
+  })
+}

@@ -815,3 +815,26 @@ test "a formula that starts with -o isn't taken for the output file" with scenar
     expect read_file("re:2") is none
   })
 }
+
+test "no formula that starts with a minus sign writes a file" with scenarios {
+  with_tool(() => {
+    for formula in ["-ore:4", "-ore / 2:04", "-ore[:1]:4", "-moly:4", "--ore:4"] {
+      typed = shlex.join([formula])
+      for around in ["in.py $", "in.py $ ore:1", "$ in.py --list", "in.py ore:1 -o out.py $ --"] {
+        refused = run_command(around.replace("$", typed))
+        expect refused.exit_code == 2 and refused.stdout == ""
+        expect read_file("./{formula[2..]}") is none and read_file("out.py") is none
+      }
+
+      expect run_command("in.py ore:1 -- {typed}").stdout.starts_with("In in.py, ore:1 and -")
+    }
+  })
+}
+
+test "an output file can still be named like a figure" with scenarios {
+  option = each("-o re:2", "--out re:2", "--out=re:2", "-ore:2.py", "-ore:")
+  with_tool(() => {
+    expect run_command("in.py copper:4 {option}") == CommandResult {}
+    expect read_file("re:{option.cut(':').1 else ""}") == shortened
+  })
+}

@@ -81,7 +81,8 @@ that it would have if a statement worked it out just after the line. Only what t
 need is kept, and the formula's own inputs and unknown calls are listed on that line. Each variable in it
 has to have a value there, or be built in, but its keys and attributes aren't checked.
 
-Put `--` before a formula that starts with a minus sign, as in `-- -ore:12`, or it's read as an option.
+Put `--` before a formula that starts with a minus sign, as in `-- -ore:12`, or it's read as an option. An option
+that starts with `-o` and ends with a colon and digits is refused, so write `-o re:2` for a file of that name.
 
 A statement *shows* each field of its f-strings, without the format. It also shows each positional
 argument of Python's `print`, unless that's a plain string, is starred or holds an f-string. Nothing counts

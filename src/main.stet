@@ -137,7 +137,23 @@ fn run(options: Options) {
   }
 }
 
+// `-ore:2` would be read as `-o re:2`.
+fn hides_formula(option: Str) -> Bool {
+  (_, some(line)) = option.cut_last(':') else return false
+  option.starts_with("-o") and not line.is_empty() and line.bytes.all(digit => digit.is_digit())
+}
+
 fn main() -> u8 {
+  for argument in Env.args() {
+    if argument == "--" { break }
+    if hides_formula(argument) {
+      return io.report(
+        2,
+        "wherefrom: put -- before a formula that starts with -o, or a space between -o and its file",
+      )
+    }
+  }
+
   options = cli.read<Options>("wherefrom") catch e { return cli.report(e) }
   run(options) catch failure {
     return io.report(failure.cause.exit_code, "wherefrom: {system.unquoted_line(failure.message)}")

@@ -99,9 +99,9 @@ These aren't followed, and each can give a wrong figure with no warning.
 - Of two figures' files, folders and environment variables, only those that both name in full, and
   alike, are shown as shared. Others whose names could end alike "may or may not be shared". One of a
   read's several names is still a figure's own if the other has no file that could be it.
-- A figure comes from each read in its shortened script, even one that's only kept as an earlier unknown
-  call. Each call of a helper makes its own reads, and so does each formula. In a coarse trace, a
-  helper's read with several names is never shown as shared.
+- A figure comes from each read in its shortened script, except an unknown call with several names of which
+  one may be read elsewhere too. Each call of a helper makes its own reads, and so does each formula. In a
+  coarse trace, a helper's read with several names is never shown as shared.
 - Outside a `try`, an accidental error isn't a condition. The shortened script may get past a line
   where the original would crash.
 - Inside a `try` that recovers, a kept statement needs every one before it that may raise.

@@ -37,3 +37,18 @@ test "a file that each figure is sure to read is shared, whatever else they may 
 test "a coarse trace doesn't take all of a helper's reads for one" {
   expect shared_by("{with_names}\na = load(F[0])\nb = load(F[1])", work_limit: -1) == []
 }
+
+test "an unknown call isn't a shared read just because it may have changed the other's file" {
+  first = each("plant.load(F[0])", "sqlite3.connect(F[0])")
+  second = each("plant.load(F[1])", "sqlite3.connect(F[1])", "load(F[1])", "load('s.csv')")
+  expect shared_by("import sqlite3\n{with_names}\na = {first}\nb = {second}") == []
+}
+
+test "nor is it if one variable has each name in turn" {
+  expect shared_by("{with_names}\nn = F[0]\na = plant.load(n)\nn = F[1]\nb = plant.load(n)") == []
+}
+
+test "one loop of unknown calls is still shared" {
+  turn = "  plant.check(name)\n  rows = plant.load(name)\n  a = rows[0]\n  b = rows[1]"
+  expect shared_by("{with_names}\nfor name in F:\n{turn}") == ["n.csv", "s.csv"]
+}

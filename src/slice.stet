@@ -190,14 +190,7 @@ fn from_trace(script: Script, found: Scopes, figure: Figure, step: StepId, trace
 fn with_grounds(listed: [Input], reads: [trace.Read]) -> List<Input> {
   claim every input in listed { inputs.lists(result, input.kind, input.name) }
 
-  var found = Map<(inputs.InputKind, inputs.Name), Set<inputs.Ground>>()
-  for each in reads {
-    for name in each.names {
-      edit grounds = found.get_or_insert((each.kind, name), Set())
-      if each.ground is some(ground) { grounds.add(ground) }
-    }
-  }
-
+  found = trace.grounds_by_name(reads)
   listed.map(input => Input {
     ..input,
     grounds: found.get((input.kind, input.name))?.keys() else input.grounds,

@@ -37,12 +37,15 @@ def failure_of_held(case):
     first, second = filled(reader, name=names)
     lines = [*HELD_PRELUDE.splitlines(), *holder.splitlines(), f"a = {first}", f"b = {second}", f"c = {first}", "d = a * 2"]
     places = dict(zip("abcd", range(len(lines) - 4, len(lines))))
-    options = ["--read-only", "load", "--read-only", "load_all"]  # Or else one call is kept for the next.
+    options = ["--read-only", "load", "--read-only", "load_all"]  # Or else each figure's script makes both calls.
     opened = {name: {file for file, _ in rerun(shorten(lines, at, name, *options), name).files_read}
               for name, at in places.items()}
-    for other in "bcd":
+
+    # Names that are told apart are like those written out: without the options, b comes from a's unknown call too.
+    is_told_apart = holder.startswith("F = {'a'")
+    for other, given in [("b", options), ("c", options), ("d", options)] + [("b", [])] * (not is_told_apart):
         figures = [f"{name}:{places[name] + 1}" for name in ("a", other)]
-        printed, both = wherefrom(lines, *figures, *options), opened["a"] & opened[other]
+        printed, both = wherefrom(lines, *figures, *given), opened["a"] & opened[other]
         shared, *own = ([text for kind, _, text in table(printed, title) if kind == "file"]
                         for title in ["Shared inputs"] + [f"Inputs only for {figure}" for figure in figures])
 

@@ -3,18 +3,28 @@
 part of trace
 
 // It counts only if `fact` turns out to be needed.
-pub data Read { fact: Fact, kind: InputKind, names: List<inputs.Name>, ground: inputs.Ground? }
+pub data Read {
+  fact: Fact,
+  kind: InputKind,
+  names: List<inputs.Name>,
+  ground: inputs.Ground?,
+  choice: Choice,
+  is_by_unknown_code: Bool,
+}
+
+// Where a read's name was chosen: in its own statement, or in one that assigned it to a variable.
+pub data Choice { source: Fact, variable: VariableId? = none }
 
 // Which of a call's names are meant.
 type Naming = opened | given | argument(Int)
 
 data ReadKey { fact: Fact, origin: Origin, kind: InputKind, naming: Naming }
-data Reading { call: CallId, site: Site?, names: Value = Set() }
+data Reading { call: CallId, site: Site?, choice: Choice, names: Value = Set() }
 
 // A loop's turns, and a path's methods, each come here with just some of the names.
 fn Tracer.note_read(edit self, kind: InputKind, names: Value, origin: Origin, naming: Naming) {
   key = ReadKey { fact: @current(), origin, kind, naming }
-  reading = Reading { call: @frame().call, site: @site_of(origin) }
+  reading = Reading { call: @frame().call, site: @site_of(origin), choice: @choice_at(origin) }
   @readings.get_or_insert(key, reading).names.add_all(@possible_names(names))
 }
 
@@ -39,6 +49,20 @@ fn Tracer.site_of(self, origin: Origin) -> Site? {
   Site { step: @frame().step, expression: if origin is :expression(id, _) { id } else { none } }
 }
 
+fn Tracer.choice_at(self, origin: Origin) -> Choice {
+  for argument in @written_arguments(Invocation { origin }) else [] {
+    id = @scopes.variable_at.get(argument.value) else continue
+    variable = @scopes.variables[id]
+    if variable.scope != @calls[@frame().call].scope { continue }
+    binding = @frame().state.variables.get(variable.position) else continue
+    if binding.holds.any(each => @looks_like_file(each)) {
+      return Choice { source: binding.source, variable: id }
+    }
+  }
+
+  Choice { source: @current() }
+}
+
 fn Tracer.ground_for(self, reading: Reading) -> inputs.Ground? {
   if reading.names.size == 1 { return :only_name }
   var sites: List<Site> = [try reading.site], call = reading.call
@@ -58,5 +82,30 @@ fn Tracer.all_reads(self) -> List<Read> {
       if @memory.kind(id) is :text(name) { inputs.Name.whole(name) } else { none }
     }),
     ground: @ground_for(reading),
+    choice: reading.choice,
+    is_by_unknown_code: @readings.has(ReadKey { ..key, naming: :given }),
   })
+}
+
+// `reads` has those that one figure needs.
+pub fn grounds_by_name(reads: [Read]) -> Map<(InputKind, inputs.Name), Set<inputs.Ground>> {
+  var choices = Map<inputs.Name, Set<Choice>>()
+  for each in reads {
+    for name in each.names { choices.get_or_insert(name, Set()).add(each.choice) }
+  }
+
+  var found = Map<(InputKind, inputs.Name), Set<inputs.Ground>>()
+  for each in reads {
+    // Unknown code may only be kept because one of its names could be another read's.
+    may_be_incidental = each.is_by_unknown_code
+      and each.ground is some(:read(_))
+      and each.names.any(name => choices[name].size > 1)
+
+    for name in each.names {
+      edit grounds = found.get_or_insert((each.kind, name), Set())
+      if each.ground is some(ground) and not may_be_incidental { grounds.add(ground) }
+    }
+  }
+
+  found
 }

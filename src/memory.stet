@@ -71,6 +71,7 @@ pub type Origin =
   | variable(Int, Int)  // in one call
   | arguments(Int)      // of one call
   | result(Int)         // of one call
+  | cut(ObjectId)       // from a list
   | derived(ObjectId)   // from another object
 
 // What's noted about the run as a whole.

@@ -77,6 +77,12 @@ for at in range(SECTIONS * 5 // 2):
 short = cut("settings", plant + ["figure = meter.read()"], "figure")
 assert kept(short) == 4 + SECTIONS * 5 and "diesel" not in short
 
+columns = ["import config, csv", "rows = list(csv.DictReader(open('trips.csv')))"]
+for at in range(SECTIONS * 5):
+    columns += ["for row in rows:", f"    row[config.DRY{at}] = row[config.WET{at}]"]
+short = cut("keys that may be slices", columns + ["figure = rows"], "figure")
+assert kept(short) == 3 + SECTIONS * 10 and "too tangled" not in short
+
 doubling = ["x = [0]", "def f0(a): a[0] += 1"]
 doubling += [f"def f{at}(a): f{at - 1}(a); f{at - 1}(a)" for at in range(1, 41)]
 short = cut("a trillion calls", doubling + ["other = 1", "f40(x)", "figure = x[0]"], "figure")

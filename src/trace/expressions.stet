@@ -22,11 +22,7 @@ fn Tracer.evaluate(edit self, id: ExprId) -> Value {
       @endings(pieces.last() else scalar(), of_query: reads_as_query(written.join(" ")))
     }
     :operator(operator, parts) => @operate(operator, @evaluate_each(parts), origin)
-    :subscript(container, key) => {
-      (held, keys) = (@evaluate(container), @evaluate(key))
-      if @is_slice(key) { return @load_slice(held, origin) }
-      @load_item(held, keys, origin).union(@load_slice(@lists_cut_by(keys, held), origin))
-    }
+    :subscript(container, key) => @evaluate_subscript(container, key, origin)
     :choice(test, options) => {
       if test is some(condition) { @test(condition) }
       value = @evaluate_all(options)
@@ -66,6 +62,16 @@ fn Tracer.is_slice(self, id: ExprId) -> Bool { @script.expressions[id] is :slice
 
 fn Tracer.has_star(self, ids: [ExprId]) -> Bool {
   ids.any(id => @script.expressions[id] is :starred(_))
+}
+
+fn Tracer.evaluate_subscript(edit self, container: ExprId, key: ExprId, origin: Origin) -> Value {
+  (held, keys) = (@evaluate(container), @evaluate(key))
+  lists = @lists_cut_by(keys, held)
+  if @is_slice(key) or (not lists.is_empty() and @is_written_as(key, ["slice"])) {
+    return @load_slice(held, origin)
+  }
+
+  @load_item(held, keys, origin).union(@possible_cuts(lists))
 }
 
 fn Tracer.evaluate_mapping(edit self, entries: [Entry], origin: Origin) -> Value {

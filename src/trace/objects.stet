@@ -188,6 +188,14 @@ fn Tracer.lists_cut_by(self, key: Value, containers: Value) -> Value {
   })
 }
 
+// Most such keys aren't slices, so one object stands for all that they may cut from a list.
+fn Tracer.possible_cuts(edit self, lists: Value) -> Value {
+  var found = lists.filter(id => @cuts.has(id))
+  for id in lists.difference(found) { found.add_all(@load_slice(only(id), :cut(id))) }
+  @cuts.add_all(found)
+  found
+}
+
 fn Tracer.load_slice(edit self, container: Value, origin: Origin) -> Value {
   // A known library's table, such as `calendar.month_name`, can't change, but a slice of it can.
   is_table = container.any(id => {

@@ -92,3 +92,16 @@ test "a loop that may not run leaves its variable as it was" {
 test "a key that may be a slice adds no file" {
   expect listed_files("import config\nx = open(['a.csv'][config.PIT]).read()") == ["a.csv"]
 }
+
+test "each named slice gives a list of its own" {
+  source = """
+    FIRST = slice(0, 7)
+    SECOND = slice(7, 14)  # drop
+    days = [[1], [2]]
+    x = days[FIRST]
+    x.pop()
+    days[SECOND].pop()  # drop
+    """
+
+  expect mistakes("x", source) == []
+}

@@ -21,9 +21,9 @@ MAKERS = [
 ]
 KEY_LOOPS = ["name in pits", "name, _ in pits.items()", "name in pits.keys()", "name in sorted(pits)",
              "_, (name, _) in enumerate(sorted(pits.items()))", "name in [*pits]", "name in pits.keys() | set()",
-             "name, _ in [pits.popitem(), pits.popitem()]"]
+             "name, _ in [pits.popitem(), pits.popitem()]", "name in [pair[0] for pair in pits.items()]"]
 VALUE_LOOPS = ["name in pits.values()", "_, name in pits.items()", "name in map(pits.get, pits)",
-               "name in {value: key for key, value in pits.items()}"]
+               "name in {value: key for key, value in pits.items()}", "name in [pair[1] for pair in pits.items()]"]
 
 
 def scripts(makers, loops, keys, values):

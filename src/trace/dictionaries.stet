@@ -25,7 +25,9 @@ fn Tracer.pair_of(edit self, mappings: Value, origin: Origin) -> Value {
     keys = keys.filter(id => @memory.kind(id) is not :sequence | :mapping).union(scalar())
   }
 
-  @new_positioned(:tuple, origin, [keys, @values_in(mappings)])
+  pair = @new_positioned(:tuple, origin, [keys, @values_in(mappings)])
+  @pairs.add_all(pair)
+  pair
 }
 
 fn Tracer.entries_of(edit self, mappings: Value) -> Entries {

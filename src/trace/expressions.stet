@@ -71,7 +71,12 @@ fn Tracer.evaluate_subscript(edit self, container: ExprId, key: ExprId, origin: 
     return @load_slice(held, origin)
   }
 
-  @load_item(held, keys, origin).union(@possible_cuts(lists))
+  is_pair = held.all(id => @pairs.has(id) and @memory.kind(id) is :tuple)
+  match @script.expressions[key] {
+    :constant("0") if is_pair => @item_at(held, 0)
+    :constant("1") if is_pair => @item_at(held, 1)
+    else => @load_item(held, keys, origin).union(@possible_cuts(lists))
+  }
 }
 
 fn Tracer.evaluate_mapping(edit self, entries: [Entry], origin: Origin) -> Value {

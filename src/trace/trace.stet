@@ -87,6 +87,7 @@ type Tracer {
   called_back: Map<(ObjectId, Fact), Int> = Map(),
   advancing: Value = Set(),
   records: Value = Set(),  // the classes whose constructors store their arguments
+  pairs: Value = Set(),  // the tuples of a dictionary's key and its value
   cuts: Value = Set(),  // what keys that may be slices have given
   watchers: Value = Set(),  // the classes that may run code when another is made
   swallowers: Value = Set(),  // the managers from contextlib that may swallow an error

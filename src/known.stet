@@ -276,6 +276,10 @@ pub fn is_applying_method(name: Str) -> Bool {
     | "sort_values"
 }
 
+pub fn parses_arguments(method: Str) -> Bool {
+  method.starts_with("parse_") and method.ends_with("_args")
+}
+
 // An unknown method with such a name writes to its first argument, however that name is worked out.
 pub fn is_saving_method(name: Str) -> Bool {
   name is "save" | "to_csv" | "to_excel" | "to_json" | "to_parquet" | "to_pickle"

@@ -7,7 +7,7 @@ from combinations import filled
 from harness import in_parallel, run, shorten, warned_lines
 
 START = """\
-import bz2, codecs, csv, fileinput, functools, gzip, io, json, logging, lzma, os, pickle, shutil, sqlite3
+import argparse, bz2, codecs, csv, fileinput, functools, gzip, io, json, logging, lzma, os, pickle, shutil, sqlite3
 import subprocess, sys, tarfile, tempfile, vendor, zipfile
 from pathlib import Path
 from xml.etree import ElementTree
@@ -43,6 +43,8 @@ OTHERS = [
     *filled("list(fileinput.$read(NAME$more))", read=["input", "FileInput"],
             more=["", ", True", ", inplace=1", ", inplace=False", ", **{'inplace': True}", ", encoding='ascii'"]),
     "logging.FileHandler(NAME)", "logging.basicConfig(filename=NAME)", "logging.basicConfig(level=10)",
+    *filled("parser = argparse.ArgumentParser()", "parser.add_argument('a', type=argparse.FileType($mode))",
+            "parser.parse_args([NAME])", mode=["", "'r'", "'w'"]),
     "tree = ElementTree.ElementTree(ElementTree.Element('a'))\ntree.write(NAME)",
 
     # The function is reached in another way.

@@ -3,6 +3,11 @@
 part of trace
 
 fn Tracer.note_file_change(edit self, callee: ObjectId, invocation: Invocation) {
+  if @memory.kind(callee) is :library("argparse.FileType")
+      and @may_write(invocation.argument(0).union(invocation.keyword("mode"))) {
+    @has_output_argument = true
+  }
+
   may_change = match @memory.kind(callee) {
     :library(name) => @function_changes_files(name, invocation)
     :method(receiver, name) => @method_changes_files(receiver, name, invocation)
@@ -67,6 +72,7 @@ fn Tracer.method_changes_files(
   if @memory.kind(receiver).is_immutable() { return @path_changes_files(name, invocation) }
   @memory.kind(receiver) is :opaque
     and (@saves(name, invocation)
+      or (@has_output_argument and known.parses_arguments(name))
       or @unpacks(name, invocation)
       or @writes_xml(name, invocation)
       or @unknown_path_changes_files(name, invocation))

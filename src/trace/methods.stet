@@ -24,7 +24,7 @@ fn Tracer.call_method(edit self, receiver: ObjectId, name: Str, invocation: Invo
     return @apply(receiver, invocation)
   }
 
-  if name.starts_with("parse_") and name.ends_with("_args") {
+  if known.parses_arguments(name) {
     @inspect(only(@library_state("sys.argv")))  // argparse reads it.
   }
 

@@ -96,6 +96,7 @@ type Tracer {
   files: Map<Text, ObjectId> = Map(),  // those that may be written, by their names' endings
   unclosed: Map<ObjectId, StepId> = Map(),  // the streams that write, and where each was opened
   files_given_away: Value = Set(),  // those whose names unknown code has had
+  has_output_argument: Bool = false,  // so argparse may open a file for writing
   query_endings: Value = Set(),
   regions: List<Region> = [],
   attempts: List<Attempt> = [],

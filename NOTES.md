@@ -5,20 +5,20 @@ None.
 
 ## Rules that must always hold
 1. Nothing that can change my figure is left out: the shortened script gives the same value. The
-   exceptions are limits A to G below, a check that `--no-checks` leaves out, and a change that's made
+   exceptions are limits A to J below, a check that `--no-checks` leaves out, and a change that's made
    by a call which `--read-only` names.
 2. Kept statements are my own, word for word, in their original order.
 3. The shortened script always parses.
 4. Every condition that controls a kept statement is kept too. The exceptions are the checks that
-   `--no-checks` leaves out, an accidental error outside a `try`, and one in code that runs by itself (E).
-   A condition's own value has the exceptions of rule 1.
+   `--no-checks` leaves out, an accidental error outside a `try`, one in code that runs by itself (E), and
+   an exit inside a library (J). A condition's own value has the exceptions of rule 1.
 5. An unknown call that receives a relevant object is assumed to change it. The exceptions are a call
    that `--read-only` names, a file with no extension (C), a log (D), and two operators (G).
 6. A step is shown as shared exactly when both figures need it.
 7. My script is never run and never changed.
 8. Every file that the shortened script reads is in the list of inputs, unless only unknown code
    opens it. When unknown code opens a file whose name it was given, even without an extension, the
-   heading names that file or that call. A name inside a query is the one exception.
+   heading names that file or that call. A name inside SQL, as in `attach 'lab.db'`, is the one exception.
 9. A setting made before my figure's use of an unfamiliar library is in the shortened script,
    whichever such library it was made through. So is a change of folder. README.md says what those
    words mean.
@@ -34,26 +34,34 @@ None.
 16. Keeping two files' names together never makes them shared. Both figures have to come from the one read.
 
 ### Stated limits
-These aren't followed, and each can give a wrong figure with no warning.
+These aren't followed, and each can give a wrong figure or a crash with no warning.
 - **A. Shared state** that the rules on settings don't reach. README.md lists those cases.
 - **B. A call whose result is used** and that changes an object without being given it. After
   `meter = plant.Meter()`, `old = plant.set_rate(3)` isn't kept for `meter.read()`.
 - **C. A write to a file with no extension** in sight, where unknown code writes or reads it, as in
-  `plant.load(sys.argv[1])`. The same goes for the writing of a module that's then imported.
+  `plant.load(sys.argv[1])`. The same goes for the writing of a module that's then imported, and of a
+  database that's read by `attach` or a `file:` address. A change of folder can be lost too, for a familiar
+  call that src/known.stet doesn't take for a reader, as in `ElementTree.parse("trips")`.
 - **D. A log,** a log's handler or recorded warnings that are read back, or what unknown code prints.
 - **E. Code that runs by itself:** `__del__`, a thread or a signal handler between statements, and the
   closing of a file that a list or an attribute lets go of.
 - **F. A library that reaches into the script,** other than by pandas's `@name`, a name that's put into
-  `builtins`, and a figure that reads the script's own source, line numbers or stack.
+  `builtins`, and a figure that reads the script's own source, line numbers, stack or `dir()`.
 - **G. Two operators:** `a += b` using b up, or `a - b` sharing a set's items, where both come from
   unknown code.
+- **H. Parts of the script's classes that only Python uses:** what makes two objects equal in a set or as keys,
+  `A.register(B)`, a method that a protocol's `isinstance` looks for, and a `"ClassVar"` in quotes. A call
+  that `--read-only` names also loses the class attributes and methods that it uses, and functions in a list.
+- **I. An object that's reached in an odd way:** in a `Counter`'s key that `tuple(…)` made, as an `assert`'s
+  message, as a `DictReader` row's extra cells, or as `sys.stdin` through `fileinput.input()`.
+- **J. An exit inside a library,** as with argparse's `error`. The shortened script goes on past it.
 
 ## Other rules
 - A figure is the value after its line. For a line that opens a block, it's the value once that header
   has run, and before the block does.
 - The warning also counts removing a folder, making a link or a temporary file, and opening a log's file
-  or a `shelve`. A mode that's worked out may write. So may anything unknown that's called `save`, and an
-  unknown object's `rename` or `replace` if its one argument may be a name.
+  or a `shelve`. A mode that's worked out may write, as may `**options`. So may anything unknown that's
+  called `save`, and an unknown object's `rename` or `replace` if its one argument may be a name.
 - The warning gives a lambda's or a generator expression's change on the line that runs it.
 - An output header is kept only where a plain statement that opened its files would be. One that's kept
   is a step like any other, in the count and in two figures' lists.
@@ -86,7 +94,7 @@ These aren't followed, and each can give a wrong figure with no warning.
 - `if bad: sys.exit()` is a controlling condition if it can come before the figure. So are `assert` and
   `raise`.
 - A constant is an input if it's assigned by a statement of its own. One that's written inside a formula
-  or a call is only seen in the shortened script.
+  or a call is only seen in the shortened script, and so are `ore += 1250` and `tons["south"] = 0`.
 - A figure in a loop or a helper means all the values that it has there. One that's a list or another
   object includes everything inside it.
 - Any line of a statement names it. Of several statements on one line, the last is meant.
@@ -129,13 +137,14 @@ These aren't followed, and each can give a wrong figure with no warning.
   metaclass or a base from an unknown library may run for it, or if the script uses `__subclasses__`.
 - Docstrings and bare annotations are left out, unless a kept statement names `__doc__` or
   `__annotations__`, or gives unknown code a function or a class. Every kept definition then keeps its own.
-- `--no-checks` may let the script reach the figure more often than the original did.
+- `--no-checks` may let the script reach the figure more often than the original did, or never end if a loop
+  is only left by an exit.
 - What a `--read-only` call returns may be a part of what it received or of its library, so the option
   can keep a statement that's left out without it.
 - `eval`, `exec`, `globals()` and `locals()` are taken to use every variable in sight. The first two
   are listed as unknown calls.
 - A script with too many chains of calls is traced more coarsely, keeps more, and says so.
-- Syntax that's newer than Python 3.11 is refused.
+- Syntax that's newer than Python 3.11 is refused. A backslash on a line of its own can make the program panic.
 - A library's call that's given only numbers and strings, and whose result isn't used, may change any
   object that the library has had. That includes `utils.log("done")`, unless `--read-only` names it,
   but not matplotlib's or seaborn's calls.

@@ -72,8 +72,8 @@ figures come from that very read, as with one loop over the list.
 It exits with 1 if the script isn't valid Python or has no such figure, 2 for a bad command line or
 formula or a file that can't be read, and 3 if the output couldn't be written.
 
-When in doubt it keeps a statement. But it can't see everything that libraries do out of sight, and
-gives no warning of that. [NOTES.md](NOTES.md) has those limits, and says what it assumes.
+When in doubt it keeps a statement. But it can't see everything that libraries, or Python itself, do out of
+sight, and gives no warning of that. [NOTES.md](NOTES.md) has those limits, and says what it assumes.
 
 ## Formulas and numbers
 A formula is any expression on one line, with no comment, `:=`, `yield` or `await`. It means the values
@@ -107,7 +107,8 @@ It covers:
 - The standard calls that write, copy, move or delete files, such as `os.remove`, `shutil.copy`,
   `path.write_text` and an archive's `extractall`.
 
-Writing to a file that's already open doesn't count, nor does making a folder.
+Writing to a file that's already open doesn't count, nor does making a folder. The lines that would fill an emptied
+file, or write a deleted one again, are often left out.
 
 **There's no warning of whatever else a library, a database or another program does,** as in
 `plant.export("a.csv")`, `con.execute("delete …")` or `os.system("rm …")`. Nor is there for a call that's hidden by
@@ -128,9 +129,12 @@ file. That's so when:
 - A kept statement or the figure uses the open file, as in `print(rows.pop(), file=out)`, or in
   `section(out, rows)` for a figure inside `section`.
 - The file may be read, or a folder listed, on the way to the figure. Files are told apart by how their names
-  end, so `f"{month}.txt"` may be `grade.txt`, and `sys.argv[1]` may be any file.
-- The header may change something that the figure needs, as in `open(names.pop(), "w")`.
-- It's in a `try` that recovers, where its failure could change the figure or skip it.
+  end, so `f"{month}.txt"` may be `grade.txt`, and `sys.argv[1]` may be any file. So may a name from `format`,
+  `%` or `strftime`. A kept call such as `os.makedirs` or `os.chdir` counts as reading every file.
+- The header may change something that the figure needs, as in `open(names.pop(), "w")`, or with a call of
+  `locale`. That includes a file whose name unknown code has had, such as an argparse default.
+- It's in a `try` that recovers, or in a `with` that runs your own code, where its failure could change the figure
+  or skip it.
 
 Any other header is kept whenever something in its block is. That includes one that also opens a file for
 reading, one whose mode is a variable, and one that opens its file another way, as `path.open("w")` does.
@@ -157,10 +161,12 @@ These are the rules' limits. Each can give a wrong figure with no warning:
 - What a call returns isn't its library's data, so `config.current().rate = 2` and `meter.reset()`
   aren't settings. Nor is `RATES |= more`, `heapq.heappush(config.QUEUE, 1)`, or anything that's done
   through `sys.modules`, `__import__` or `exec`.
+- An import that's only made for its effect isn't a setting, nor is `importlib.reload` or `site.addsitedir`. Nor is a
+  later change to what a library was given, as with `rates["cu"] = 2` after `config.RATES = rates`.
 - An object that was made earlier sees a setting when a method is called, but not for `meter.rate`,
   `meter[0]`, an operator, a loop or a `with`.
 - A familiar library's options aren't kept for an unfamiliar one, as with `pandas.set_option` and
-  `calc.run()`, or the other way round.
+  `calc.run()`, or the other way round. Nor are they kept for a table that was read before them.
 - Libraries are known by name, so a module of your own that's called `statistics` is taken for Python's.
 
 ## Files and queries
@@ -172,6 +178,11 @@ a query. It isn't listed as a file, even if it names one.
 
 Each string is judged by itself. So in `query + " order by t.day"` the second is still listed as a file,
 and so is a statement with no `select`, such as `delete from mine.trips`.
+
+The list of inputs has these limits too:
+- A name that's given by a keyword, as in `load_workbook(filename="plan.xlsx")`, may be listed as "a name worked out".
+- Some uses of the clock, the working folder and the environment aren't listed, such as `time.ctime()`,
+  `default_factory=date.today`, `Path.cwd()` and `os.path.expandvars`.
 
 ## How sure it is
 **Proved**
@@ -191,7 +202,8 @@ most of the code, and is only tested.** So is printing the lists. The proofs cov
 - With two figures, a step is shared exactly when it's kept for both. An input is shared exactly when both
   list it under the same full name, and each was found to have it from a read with no other name, or both from
   the same read. A constant has to be on the same line too. Folders aren't compared, so `trips.csv` is shared even
-  if the script changes folder between two reads of it. Which inputs "may or may not be shared" is only tested.
+  if the script changes folder between two reads of it. Finding those reads is only tested, and so is which inputs
+  "may or may not be shared".
 - Each number in `--list` stands for the formula beside it. Every figure that was found is listed, unless its
   statement's first line is taken to mean another statement, as when two share a line. Which statement a line
   means, and reading the number that you type, are only tested.
@@ -222,7 +234,7 @@ settings are kept. The scripts in test/ run an original and its shortened form i
 | cases.py | The small scripts in test/*_cases.txt, on objects, classes, docstrings, files and libraries' settings. |
 | combinations.py | Families of small scripts, such as each spelling of a file's name with each reader and writer. |
 | named_files.py | That the heading names the file or the call, when unknown code opens a file with no extension. |
-| file_changes.py | That the warning gives just the lines on which Python sees a file being changed. Every other script here checks that none is missing, whenever it runs a shortened script. |
+| file_changes.py | That the warning gives just the lines on which Python sees a file being changed. The scripts that compare values also check that no line is missing. |
 | dictionary_files.py | That the files which are named for a dictionary's keys, or for its values, are those that Python opens. |
 | shared_files.py | That what's said of two figures' files agrees with the files that Python opens. |
 

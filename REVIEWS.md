@@ -1,5 +1,8 @@
 # Reviews
 
+Bugs 3, 10, 11 and 14 have since been fixed, and a shortened script now warns of the files that it may change.
+What's left of the others is among the limits in NOTES.md and README.md.
+
 ## 2027-01-08, at 8ad6de3
 
 **What I tried.** About 240 small scripts, each run in Python beside its shortened form: output headers,

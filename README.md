@@ -198,7 +198,8 @@ most of the code, and is only tested.** So is printing the lists. The proofs cov
   order, with the indents and the `else:` and `finally:` lines that put each statement in its block.
 - Every file or other outside input that was found behind the figure has its name in the list of inputs. The
   line that's given for it, the inputs that are "fixed in script" and the list of unknown calls are only tested.
-- Every line that was found to change a file on the way to the figure is among the warning's lines.
+- Every line that was found to change a file on the way to the figure is among the warning's lines. Which calls
+  change files is only tested, and so is printing the warning.
 - With two figures, a step is shared exactly when it's kept for both. An input is shared exactly when both
   list it under the same full name, and each was found to have it from a read with no other name, or both from
   the same read. A constant has to be on the same line too. Folders aren't compared, so `trips.csv` is shared even

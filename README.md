@@ -236,6 +236,7 @@ settings are kept. The scripts in test/ run an original and its shortened form i
 | combinations.py | Families of small scripts, such as each spelling of a file's name with each reader and writer. |
 | named_files.py | That the heading names the file or the call, when unknown code opens a file with no extension. |
 | file_changes.py | That the warning gives just the lines on which Python sees a file being changed. The scripts that compare values also check that no line is missing. |
+| saved_files.py | That after each kind of saving call, with each mode, the listed files are just those that Python opens to read. |
 | dictionary_files.py | That the files which are named for a dictionary's keys, or for its values, are those that Python opens. |
 | shared_files.py | That what's said of two figures' files agrees with the files that Python opens. |
 
@@ -247,8 +248,8 @@ The first ten take a first seed and a count, for a longer search:
 known_table.py only sees what a call does with up to three simple arguments, and a setting only if
 another call of the same module shows it. It doesn't call logging, or anything that runs a program or
 ends one. No test runs pandas, numpy, scipy, openpyxl, xlrd or yaml. For each of their readers and saving
-methods, src/trace/files.tests checks what's listed and kept. pandas's `query`, numpy's seed and
-scipy's draws are tried on stand-ins.
+methods, src/trace/files.tests checks what's listed and kept. pandas's `query`, numpy's seed,
+scipy's draws and the saving calls are tried on stand-ins.
 
 test/large.py times long and tangled scripts. A plain 2,000-line report takes under a second.
 

@@ -1,7 +1,9 @@
 # Notes
 
 ## Open questions about the spec
-None.
+- Should `trips.to_csv("acum.csv", mode="a")` list its file? A call that may add to a file is to be "listed as today",
+  and `to_csv`, `to_json` and `save` have never had theirs listed. So they still don't, though `ExcelWriter`, `to_hdf`
+  and `open(name, "a")` do.
 
 ## Rules that must always hold
 1. Nothing that can change my figure is left out: the shortened script gives the same value. The
@@ -32,6 +34,8 @@ None.
 15. If a shortened script changes or deletes a file in one of the ways that README.md lists, its heading
     gives the line. That warning changes nothing that's kept.
 16. Keeping two files' names together never makes them shared. Both figures have to come from the one read.
+17. A file that only a known saving call writes afresh is never listed as an input, unless other unknown code is
+    given its name. README.md says which calls are known. This makes no exception to rule 8.
 
 ### Stated limits
 These aren't followed, and each can give a wrong figure or a crash with no warning.
@@ -63,6 +67,10 @@ These aren't followed, and each can give a wrong figure or a crash with no warni
   or a `shelve`. A mode that's worked out may write, as may `**options`. So may anything unknown that's
   called `save`, and an unknown object's `rename` or `replace` if its one argument may be a name.
 - The warning gives a lambda's or a generator expression's change on the line that runs it.
+- A saving call's file is its first argument, or one with a keyword such as `path` or `fname`. If two of those name
+  files, both are listed. `**options` only counts as a mode for a call that takes one, which `savefig` doesn't.
+- A saving call from an unfamiliar library is still "from elsewhere" for its result, or for another string that it's
+  given. A method that may be the script's own isn't a known saving call.
 - An output header is kept only where a plain statement that opened its files would be. One that's kept
   is a step like any other, in the count and in two figures' lists.
 - The built-in call that opens a file is `open` where the script doesn't assign or import that name, or

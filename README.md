@@ -179,7 +179,19 @@ a query. It isn't listed as a file, even if it names one.
 Each string is judged by itself. So in `query + " order by t.day"` the second is still listed as a file,
 and so is a statement with no `select`, such as `delete from mine.trips`.
 
+The file that a saving call writes afresh isn't listed on its account, nor is the call in its place. That holds
+for the saving methods and functions in src/known.stet, such as `savefig`, `to_html` and `ExcelWriter`, and for an XML
+tree's `write`. If the shortened script also reads the file, it's listed on the first line that does.
+
+A call that may add to its file does have it listed. That's so with a mode that appends or reads, with one that's worked
+out, and for `to_hdf` with no mode. The exceptions are the methods `save`, `to_csv`, `to_excel`, `to_json`,
+`to_parquet` and `to_pickle`, whose files aren't listed whatever the mode.
+
 The list of inputs has these limits too:
+- A saving call that the program doesn't know is unknown code, so the names that it's given are listed, as in
+  `plant.export("informe.xlsx")`. So is a saved name that other unknown code gets too, such as argparse or
+  `functools.partial`, and one that's passed by `*` or `**`.
+- The file that an archive, a copy or an `HDFStore` writes may be listed, as in `ZipFile("informe.zip", "w")`.
 - A name that's given by a keyword, as in `load_workbook(filename="plan.xlsx")`, may be listed as "a name worked out".
 - Some uses of the clock, the working folder and the environment aren't listed, such as `time.ctime()`,
   `default_factory=date.today`, `Path.cwd()` and `os.path.expandvars`.
@@ -257,6 +269,6 @@ test/large.py times long and tangled scripts. A plain 2,000-line report takes un
 src/syntax.py is all the Python. It reads the script and a formula, and finds the figures that each
 statement shows, which src/shown.stet numbers. src/trace/ follows the script and notes what needs what,
 helped by the table of library functions in src/known.stet. src/trace/settings.stet has the rules on
-settings, src/trace/file_changes.stet finds the lines for the warning, and src/output_headers.stet finds the
-output headers. src/needs.stet works backward from the figure, and src/excerpt.stet and src/report.stet write
-the result.
+settings, src/trace/file_changes.stet finds the lines for the warning, src/trace/saved_files.stet finds the files
+that are only saved, and src/output_headers.stet finds the output headers. src/needs.stet works backward from the
+figure, and src/excerpt.stet and src/report.stet write the result.

@@ -52,3 +52,10 @@ test "one loop of unknown calls is still shared" {
   turn = "  plant.check(name)\n  rows = plant.load(name)\n  a = rows[0]\n  b = rows[1]"
   expect shared_by("{with_names}\nfor name in F:\n{turn}") == ["n.csv", "s.csv"]
 }
+
+test "saving to one of the names doesn't make any of them shared" {
+  saving = "{with_names}\nimport pandas\nt = pandas.DataFrame()\nt.to_html('s.csv')"
+  expect shared_by("{saving}\na = load(F[0]), t\nb = load(F[1]), t") == []
+  expect shared_by("import numpy\n{with_names}\na = numpy.fromregex(F[0])\nb = numpy.savetxt(F[1])")
+    == []
+}

@@ -285,7 +285,7 @@ pub fn is_saving_method(name: Str) -> Bool {
   name is "save" | "to_csv" | "to_excel" | "to_json" | "to_parquet" | "to_pickle"
 }
 
-// The warning covers more functions and methods than those.
+// The warning and the list of inputs cover more functions and methods than those.
 pub fn may_save(name: Str) -> Bool {
   is_saving_method(name)
     or name is "to_feather" | "to_hdf" | "to_html" | "to_latex" | "to_markdown" | "to_orc"
@@ -298,6 +298,21 @@ pub const target_keywords: List<Text> = [
   "path", "path_or_buf", "path_or_buffer", "buf", "excel_writer", "file", "filename", "file_name",
   "fname", "fp",
 ]
+
+// Where those that can add to a file take their mode.
+pub table mode_position(name: Str) -> Int? {
+  "to_markdown" => 1
+  "to_hdf"      => 2
+  "ExcelWriter" => 4
+  "to_csv"      => 8
+  "to_json"     => 12
+  _             => none
+}
+
+// A method that's called through one of these takes its object first, and then its file.
+pub fn is_saving_class(name: Str) -> Bool {
+  name is "pandas.DataFrame" | "pandas.Series" | "numpy.ndarray" | "matplotlib.figure.Figure"
+}
 
 // How the names of the forgetful functions that may open a file begin.
 const forgetful_readers = """

@@ -29,6 +29,7 @@ data Invocation {
   spread: Value = Set(),        // what may go to any parameter, as from `*args`
   is_result_used: Bool = true,  // false if the call is a whole statement
   is_discarded: Bool = false,   // true then too, and for `await f()` or `a and f()` as a statement
+  saved: Int? = none,           // which of its `values` names a file that it writes afresh
 }
 
 fn Invocation.values(self) -> List<Value> { @positional + @keywords.values() + [@spread] }
@@ -99,31 +100,38 @@ fn Tracer.invoke(edit self, callee: Value, invocation: Invocation) -> Value {
   for id in @memory.roots(callee) {
     @check_work()
     @note_file_change(id, invocation)
-    found.add_all(match @memory.kind(id) {
-      :function(code, enclosing) => @call_function(id, code, enclosing, invocation)
-      :library(name) => @follow_settings(name, invocation).union(@call_library(name, invocation))
-      :data_mark => @call_unfamiliar("", invocation)
-      :opaque => @call_foreign(invocation, only(id))
-      :generator(code, call) => {
-        // Only unknown code gets here, and it may send the generator anything that it has.
-        @memory.fill(@arguments_of(call), none, invocation.all())
-        @resume(id, code, call)
-      }
-      :class(_) => @instantiate(id, invocation)
-      :bound(function, owner) => @invoke(only(function), invocation.with_self(owner))
-      :method(receiver, name) => @call_method(receiver, name, invocation)
-
-      // As from `operator.itemgetter`, or `"{}".format` with no call.
-      :scalar => {
-        @add_missing_keys(invocation.all())
-        looped = @items(invocation.all().filter(each => @memory.kind(each).is_lazy()))
-        @inspect(invocation.all().union(looped)).union(@plain_data(invocation.origin))
-      }
-      else => Value()  // Python would refuse to call it.
+    found.add_all(match @saved_argument(id, invocation) {
+      some(saved) => @call_object(id, Invocation { ..copy invocation, saved })
+      none => @call_object(id, invocation)
     })
   }
 
   found
+}
+
+fn Tracer.call_object(edit self, id: ObjectId, invocation: Invocation) -> Value {
+  match @memory.kind(id) {
+    :function(code, enclosing) => @call_function(id, code, enclosing, invocation)
+    :library(name) => @follow_settings(name, invocation).union(@call_library(name, invocation))
+    :data_mark => @call_unfamiliar("", invocation)
+    :opaque => @call_foreign(invocation, only(id))
+    :generator(code, call) => {
+      // Only unknown code gets here, and it may send the generator anything that it has.
+      @memory.fill(@arguments_of(call), none, invocation.all())
+      @resume(id, code, call)
+    }
+    :class(_) => @instantiate(id, invocation)
+    :bound(function, owner) => @invoke(only(function), invocation.with_self(owner))
+    :method(receiver, name) => @call_method(receiver, name, invocation)
+
+    // As from `operator.itemgetter`, or `"{}".format` with no call.
+    :scalar => {
+      @add_missing_keys(invocation.all())
+      looped = @items(invocation.all().filter(each => @memory.kind(each).is_lazy()))
+      @inspect(invocation.all().union(looped)).union(@plain_data(invocation.origin))
+    }
+    else => Value()  // Python would refuse to call it.
+  }
 }
 
 fn Tracer.signature(self, code: Code) -> Signature {

@@ -190,7 +190,8 @@ fn Tracer.is_read_only(self, mode: Value) -> Bool {
 }
 
 fn Tracer.is_write_only(self, mode: Value) -> Bool {
-  not mode.is_empty() and mode.all(id => @memory.kind(id) is :text("w" | "wb" | "wt" | "x"))
+  not mode.is_empty()
+    and mode.all(id => @memory.kind(id) is :text("w" | "wb" | "wt" | "x" | "xb" | "xt"))
 }
 
 fn Tracer.open_file(edit self, names: Value, mode: Value, invocation: Invocation) -> Value {

@@ -62,13 +62,17 @@ fn Tracer.call_foreign(
     received = received.difference(names).union(@files_named(names))  // These aren't inputs.
   }
 
-  @note_argument_names(invocation, names.intersection(received))
+  given = names.intersection(received)
+  saved = @follow_saved_names(invocation, given)
+  received = received.difference(saved)
+  @note_argument_names(invocation, given.difference(saved))
   is_vouched_for = @is_vouched_for(invocation)
   may_change = not is_vouched_for and not @mutable_part(@as_data(received)).is_empty()
   if may_change { @note_unknown_call(invocation) }
   result = if is_vouched_for {
     @call_read_only(received, invocation.origin)
   } else {
+    if not saved.is_empty() { received.add_all(@give_files_away(saved)) }
     @call_unknown(received, invocation.origin)
   }
 
@@ -83,7 +87,10 @@ fn Tracer.call_foreign(
     none => is_vouched_for and known.is_reading_method(invocation.callee)
   }
 
-  if may_read and not is_listed and @may_get_unlisted_name(invocation) {
+  // A familiar saving function's other strings are options, as `engine="openpyxl"` is.
+  only_saves =
+    invocation.saved is not none and function is some(name) and not known.is_unfamiliar(name)
+  if may_read and not is_listed and not only_saves and @may_get_unlisted_name(invocation) {
     @note_reader(function else invocation.callee)
   }
 
@@ -99,14 +106,16 @@ fn Tracer.written_arguments(self, invocation: Invocation) -> List<Argument>? {
   if @script.expressions[id] is :call(_, arguments) { arguments } else { none }
 }
 
-// Whether a call may be given a file's name that has no extension in sight.
+// Whether a call may be given a file's name that has no extension in sight, other than the one
+// that it saves to.
 fn Tracer.may_get_unlisted_name(self, invocation: Invocation) -> Bool {
+  saved_count = if invocation.saved is none { 0 } else { 1 }
   has_only_numbers = @written_arguments(invocation) is some(arguments)
-    and arguments.all(argument => {
+    and arguments.count(argument => {
       @script.expressions[argument.value] is :constant(text) and not text.starts_with("b")
-    })
+    }) == arguments.size - saved_count
 
-  not has_only_numbers and invocation.all().any(id => {
+  not has_only_numbers and invocation.all_but_saved().any(id => {
     not (@looks_like_file(id) or @is_query(id) or @memory.kind(id).is_callable())
   })
 }

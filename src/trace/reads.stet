@@ -15,8 +15,9 @@ pub data Read {
 // Where a read's name was chosen: in its own statement, or in one that assigned it to a variable.
 pub data Choice { source: Fact, variable: VariableId? = none }
 
-// Which of a call's names are meant.
-type Naming = opened | given | argument(Int)
+// Which of a call's names are meant. A saved one is never shared, but it may be why another call is
+// kept.
+type Naming = opened | given | argument(Int) | saved
 
 data ReadKey { fact: Fact, origin: Origin, kind: InputKind, naming: Naming }
 data Reading { call: CallId, site: Site?, choice: Choice, names: Value = Set() }
@@ -81,7 +82,7 @@ fn Tracer.all_reads(self) -> List<Read> {
     names: reading.names.filter_map(id => {
       if @memory.kind(id) is :text(name) { inputs.Name.whole(name) } else { none }
     }),
-    ground: @ground_for(reading),
+    ground: if key.naming is :saved { none } else { @ground_for(reading) },
     choice: reading.choice,
     is_by_unknown_code: @readings.has(ReadKey { ..key, naming: :given }),
   })

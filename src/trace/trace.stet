@@ -14,6 +14,7 @@ part builtins
 part methods
 part files
 part file_changes
+part saved_files
 part errors
 part classes
 part descriptions

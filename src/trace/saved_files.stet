@@ -1,0 +1,89 @@
+// Finds the file that a saving call writes afresh, which isn't an input on that call's account.
+// The call is still unknown code, so none of this changes what's kept.
+part of trace
+
+// Which of a call's `values` names such a file.
+fn Tracer.saved_argument(self, callee: ObjectId, invocation: Invocation) -> Int? {
+  match @memory.kind(callee) {
+    :library(name) => {
+      (owner, some(function)) = name.cut_last('.') else return none
+      if not known.is_saving_class(owner) { return @saved_by(function, invocation) }
+      @saved_by(function, invocation.passed_on(1))
+        .map(at => at + min(invocation.positional.size, 1))
+    }
+    :method(receiver, name) if @memory.kind(receiver) is :opaque =>
+      @saved_by_method(receiver, name, invocation)
+    :opaque => @saved_by_stored_method(callee, invocation)
+    else => none
+  }
+}
+
+fn Tracer.saved_by_method(self, receiver: ObjectId, name: Str, invocation: Invocation) -> Int? {
+  if @writes_xml(name, invocation) {
+    is_tree = @is_written_as(try @written_owner(invocation), ["ElementTree", "parse"])
+    return if is_tree { @target_of(invocation, ["file", "file_or_filename"]) } else { none }
+  }
+
+  saved = try @saved_by(name, invocation)
+  may_be_own = @runs_script_code(receiver)
+    and @scopes.all.any(scope => scope.kind is :class and scope.variables.has(name))
+
+  if may_be_own { none } else { saved }
+}
+
+// As after `write = trips.to_html`. The variable may hold nothing but saving methods.
+fn Tracer.saved_by_stored_method(self, callee: ObjectId, invocation: Invocation) -> Int? {
+  var saved: Int? = none
+  for source in @scopes.sources_of(@script, try @written_callee(invocation)) {
+    :attribute(_, name) = @script.expressions[source] else return none
+    saved = try @saved_by_method(callee, name, invocation)
+  }
+
+  saved
+}
+
+fn Tracer.saved_by(self, function: Str, invocation: Invocation) -> Int? {
+  if not known.may_save(function) or @may_add_to_file(function, invocation) { return none }
+  @target_of(invocation, known.target_keywords)
+}
+
+fn Tracer.may_add_to_file(self, function: Str, invocation: Invocation) -> Bool {
+  if invocation.keywords.get("mode") is some(mode) { return not @is_write_only(mode) }
+  position = known.mode_position(function) else return false
+  if invocation.positional.get(position) is some(mode) { return not @is_write_only(mode) }
+  function == "to_hdf" or not invocation.spread.is_empty()
+}
+
+// The first argument, or one with such a keyword. If two of those name files, either may be read.
+fn Tracer.target_of(self, invocation: Invocation, keywords: [Text]) -> Int? {
+  var places: List<Int> = if invocation.positional.is_empty() { [] } else { [0] }
+  for at, keyword in invocation.keywords.keys() {
+    if keywords.has(keyword) { places.push(invocation.positional.size + at) }
+  }
+
+  values = invocation.values()
+  if places.size > 1 {
+    places.retain(at => values[at].any(id => @looks_like_file(id)))
+  }
+
+  if places is [place] { place } else { none }
+}
+
+// Returns those of a call's names that it only saves to. It relies on their files as a read would.
+fn Tracer.follow_saved_names(edit self, invocation: Invocation, names: Value) -> Value {
+  if invocation.saved is none { return Set() }
+  saved = names.difference(invocation.all_but_saved())
+  if not saved.is_empty() {
+    @note_read(:file, saved, invocation.origin, :saved)
+    @read_files(saved)
+  }
+
+  saved
+}
+
+// All that a call is given, other than as the file that it saves afresh.
+fn Invocation.all_but_saved(self) -> Value {
+  var values = @values()
+  if @saved is some(at) { _ = values.remove(at) }
+  union_of(values)
+}

@@ -999,3 +999,100 @@ test "a saved file that's read back is listed where it's read" with scenarios {
 
     """
 }
+
+test "a loop over a dictionary's two files lists just those" with scenarios {
+  script = """
+    PITS = \{"Norte": "north.csv", "Sur": "south.csv"}
+    trips = 0
+    for pit, name in PITS.items():
+        trips += len(open(name).readlines())
+    ore = trips * 290
+    fuel = trips * 41
+    """
+
+  expect ask(script, ["ore:5"]).stdout == """
+    # Where ore comes from
+    #
+    # Its value after line 5 of report.py needs 5 of the 6 statements.
+    #
+    # Inputs:
+    #   file             line 4  north.csv
+    #   file             line 4  south.csv
+    #   fixed in script  line 1  PITS = \{"Norte": "north.csv", "Sur": "south.csv"}
+
+    PITS = \{"Norte": "north.csv", "Sur": "south.csv"}  # line 1
+    trips = 0  # line 2
+    for pit, name in PITS.items():  # line 3
+        trips += len(open(name).readlines())  # line 4
+    ore = trips * 290  # line 5 <- ore
+
+    """
+}
+
+test "two figures from that loop share just those files" with scenarios {
+  script = """
+    PITS = \{"Norte": "north.csv", "Sur": "south.csv"}
+    trips = 0
+    for name in PITS.values():
+        trips += len(open(name).readlines())
+    ore = trips * 290
+    fuel = trips * 41
+    """
+
+  expect ask(script, ["ore:5", "fuel:6"]).stdout == """
+    In report.py, ore:5 and fuel:6 share 4 steps.
+
+    Shared steps:
+      line 1  PITS = \{"Norte": "north.csv", "Sur": "south.csv"}
+      line 2  trips = 0
+      line 3  for name in PITS.values():
+      line 4      trips += len(open(name).readlines())
+
+    Shared inputs:
+      file             line 4  north.csv
+      file             line 4  south.csv
+      fixed in script  line 1  PITS = \{"Norte": "north.csv", "Sur": "south.csv"}
+
+    Steps only for ore:5:
+      line 5  ore = trips * 290
+
+    Inputs only for ore:5: none
+
+    Steps only for fuel:6:
+      line 6  fuel = trips * 41
+
+    Inputs only for fuel:6: none
+
+    """
+}
+
+test "a dictionary's value that's worked out still has its row" with scenarios {
+  script = """
+    PITS = \{"Norte": "north.csv"}
+    PITS["Sur"] = input()
+    trips = 0
+    for name in PITS.values():
+        trips += len(open(name).readlines())
+    ore = trips * 290
+    """
+
+  expect ask(script, ["ore:6"]).stdout == """
+    # Where ore comes from
+    #
+    # Its value after line 6 of report.py needs 6 of the 6 statements.
+    #
+    # Inputs:
+    #   file             line 5  (a name worked out for line 5)
+    #   file             line 5  north.csv
+    #   standard input   line 2  input()
+    #   fixed in script  line 1  PITS = \{"Norte": "north.csv"}
+
+    PITS = \{"Norte": "north.csv"}  # line 1
+    PITS["Sur"] = input()  # line 2
+    trips = 0  # line 3
+    for name in PITS.values():  # line 4
+        trips += len(open(name).readlines())  # line 5
+    ore = trips * 290  # line 6 <- ore
+
+    """
+}

@@ -134,6 +134,8 @@ These aren't followed, and each can give a wrong figure or a crash with no warni
   or `read_text`. Any text that ends like a name counts, even an e-mail address.
 - A dictionary's keys are told apart from its values, unless it's made of pairs that are lists or named tuples.
   When unknown code is given a dictionary, only a key with a common extension, such as `.csv`, is listed.
+- A name from a dictionary's `values`, `items` or `get` keeps an earlier write to any file, even where only the
+  dictionary's own names are listed. Its folders and environment variables are listed as its files are.
 - A query isn't listed, but an earlier write to the file that it ends with is still kept. What's given to
   `open`, `sqlite3.connect` or a known reader is a file whatever its words.
 - A call that's named in place of its file is listed as "from elsewhere" or among the unknown calls.

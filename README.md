@@ -187,6 +187,9 @@ A call that may add to its file does have it listed. That's so with a mode that 
 out, and for `to_hdf` with no mode. The exceptions are the methods `save`, `to_csv`, `to_excel`, `to_json`,
 `to_parquet` and `to_pickle`, whose files aren't listed whatever the mode.
 
+If every value that a dictionary is given is a name written out in full, opening its values lists just those names.
+If one is worked out, "a name worked out" is listed too.
+
 The list of inputs has these limits too:
 - A saving call that the program doesn't know is unknown code, so the names that it's given are listed, as in
   `plant.export("informe.xlsx")`. So is a saved name that other unknown code gets too, such as argparse or
@@ -249,7 +252,7 @@ settings are kept. The scripts in test/ run an original and its shortened form i
 | named_files.py | That the heading names the file or the call, when unknown code opens a file with no extension. |
 | file_changes.py | That the warning gives just the lines on which Python sees a file being changed. The scripts that compare values also check that no line is missing. |
 | saved_files.py | That after each kind of saving call, with each mode, the listed files are just those that Python opens to read. |
-| dictionary_files.py | That the files which are named for a dictionary's keys, or for its values, are those that Python opens. |
+| dictionary_files.py | That the files which are named for a dictionary's keys, or for its values, are those that Python opens, with "a name worked out" just where there is one. |
 | shared_files.py | That what's said of two figures' files agrees with the files that Python opens. |
 
 The first ten take a first seed and a count, for a longer search:

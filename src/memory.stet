@@ -21,6 +21,16 @@ pub fn union_of(values: [Value]) -> Value {
 pub const scalar_id = 0
 pub fn scalar() -> Value { only(scalar_id) }
 
+// A second scalar, which is only put in a value to be on the safe side. It keeps whatever the first
+// would, but it isn't the name of any input.
+pub const filler_id = 1
+pub fn has_scalar(value: Value) -> Bool { value.has(scalar_id) or value.has(filler_id) }
+
+// An item or an attribute of something that can't change.
+pub fn scalar_from(id: ObjectId) -> Value {
+  only(if id == filler_id { id } else { scalar_id })
+}
+
 pub type Kind =
   | scalar        // a number, a date, None or any other value that can't change
   | text(Text)    // this very string
@@ -61,6 +71,7 @@ pub fn Kind.is_container(self) -> Bool { self is :sequence | :tuple | :mapping |
 // What an object was made by, which tells it apart from others of its kind.
 pub type Origin =
   | anywhere
+  | filler
   | query                 // for the ending of one
   | expression(Int, Int)  // in one call
   | decoration(Int, Int)  // a decorator's expression, applied in one call
@@ -105,6 +116,7 @@ pub type Memory {
 pub fn Memory.new(step_count: Size) -> Memory {
   var memory = Memory { ledger: Ledger.new(step_count) }
   _ = memory.make(:scalar, :anywhere)
+  _ = memory.make(:scalar, :filler)
   memory
 }
 

@@ -48,7 +48,7 @@ fn Tracer.load_attribute(edit self, owner: Value, spelling: Str) -> Value {
       :scalar | :text(_) | :ending(_) if name == "suffixes" =>
         @new_object(:sequence, :statement(@current()), scalar())
       :text(_) | :ending(_) if name == "name" => @respelled(only(id))
-      :scalar | :text(_) | :ending(_) | :cell => scalar()
+      :scalar | :text(_) | :ending(_) | :cell => scalar_from(id)
       :library(library) => {
         @memory.rely_on_changes(@imports_of("{library}.{name}"))
         @library_member("{library}.{name}")

@@ -27,7 +27,7 @@ fn Tracer.call_library(edit self, name: Str, invocation: Invocation) -> Value {
       @print(invocation.all(), invocation.argument(1))
     :printing => {
       file = invocation.keyword("file").union(invocation.keyword("stream"))
-      is_usual = file.is_empty() or file.has(scalar_id)
+      is_usual = file.is_empty() or has_scalar(file)
       @print(invocation.all(), if is_usual { file.union(@library("sys.stdout")) } else { file })
     }
     :redirecting => {
@@ -52,7 +52,9 @@ fn Tracer.call_library(edit self, name: Str, invocation: Invocation) -> Value {
     :sorting => @new_object(:sequence, origin, @ranked(@items(first), invocation))
     :tabulating => {
       if name == "collections.Counter" { @memory.make_loose(origin) }
-      @new_object(:mapping, origin, scalar()).union(@new_mapping(origin, @entries(invocation)))
+      entries = @entries(invocation)
+      padding = @padding_for(@memory.make(:mapping, origin), entries.values)
+      @new_object(:mapping, origin, padding).union(@new_mapping(origin, entries))
     }
     :defaulting => @new_defaultdict(invocation)
     :deep_copying if invocation.all() != first => @call_foreign(invocation, Set())
@@ -247,7 +249,7 @@ fn Tracer.print(edit self, arguments: Value, destination: Value) -> Value {
 fn Tracer.ranked(edit self, items: Value, invocation: Invocation) -> Value {
   @note_called_back(invocation, "key")
   key = invocation.keyword("key")
-  is_keyed = not key.is_empty() and not key.has(scalar_id) and invocation.keywords.has("key")
+  is_keyed = not key.is_empty() and not has_scalar(key) and invocation.keywords.has("key")
   @inspect(@call_back(key, items).union(if is_keyed { Set() } else { items }))
   items
 }
@@ -281,7 +283,7 @@ fn Tracer.deep_copy(edit self, value: Value, origin: Origin) -> Value {
     if not @memory.is_dictionary(part) { @memory.make_loose(origin) }
   }
 
-  copied = union_of([only(id), scalar(), shared])
+  copied = union_of([only(id), @padding_for(id, shared), shared])
   @inherit_factories(id, parts)
   @memory.fill(id, none, copied)
   if value.all(each => @memory.is_dictionary(each)) { only(id) } else { copied }

@@ -35,7 +35,11 @@ data Invocation {
 fn Invocation.values(self) -> List<Value> { @positional + @keywords.values() + [@spread] }
 fn Invocation.all(self) -> Value { union_of(@values()) }
 
-fn Invocation.argument(self, position: Int) -> Value { @positional.get(position) else @spread }
+// What's spread may go elsewhere, and a keyword take this place, so here its filler may be a name.
+fn Invocation.argument(self, position: Int) -> Value {
+  if @positional.get(position) is some(given) { return given }
+  if @spread.has(filler_id) { @spread.union(scalar()) } else { @spread }
+}
 
 fn Invocation.keyword(self, name: Str) -> Value {
   @keywords.get(name) else @keywords.get(any_keyword) else Set()

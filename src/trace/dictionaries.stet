@@ -14,8 +14,19 @@ fn Tracer.keys_in(edit self, id: ObjectId) -> Value {
 fn Tracer.values_in(edit self, value: Value) -> Value {
   mappings = value.filter(id => @memory.kind(id) is :mapping)
   var found = @items(value.difference(mappings))
-  for id in mappings { found.add_all(@memory.load(id, none).union(scalar())) }
+  for id in mappings { found.add_all(@padded(id, @memory.load(id, none))) }
   found
+}
+
+// A mapping is taken to hold some scalar besides these values. That only counts as a name if one of
+// them is worked out, or if it may be no dictionary.
+fn Tracer.padding_for(self, mapping: ObjectId, values: Value) -> Value {
+  is_exact = @memory.is_dictionary(mapping) and not values.any(id => @memory.kind(id) is :ending(_))
+  only(if is_exact { filler_id } else { scalar_id })
+}
+
+fn Tracer.padded(self, mapping: ObjectId, values: Value) -> Value {
+  values.union(@padding_for(mapping, values))
 }
 
 // A key and its value. A key can't be a list or a dictionary.
@@ -52,7 +63,9 @@ fn Tracer.entries_in(edit self, sources: Value) -> Entries {
 
 // What `dict(…)` or `update(…)` takes from dictionaries, pairs and keywords.
 fn Tracer.entries(edit self, invocation: Invocation) -> Entries {
-  var found = @entries_in(union_of(invocation.positional).union(invocation.spread))
+  // A string has no pairs, so one that's spread is a keyword's value.
+  spread = invocation.spread.map(id => if @memory.kind(id) is :text(_) { filler_id } else { id })
+  var found = @entries_in(union_of(invocation.positional).union(Set.of(spread)))
   for name, value in invocation.keywords {
     found.keys.add(
       if name == any_keyword { scalar_id } else { @memory.make(:text(name), :anywhere) }

@@ -9,7 +9,7 @@ fn Tracer.endings(edit self, value: Value, of_query: Bool = false) -> Value {
   for id in value {
     found.add(match @memory.kind(id) {
       :text(text) | :ending(text) => @new_ending(text, of_query or @is_query(id))
-      else => scalar_id
+      else => if @is_no_name(id) { filler_id } else { scalar_id }
     })
   }
 
@@ -105,6 +105,15 @@ fn Tracer.respelled(edit self, strings: Value) -> Value {
 fn Tracer.possible_names(self, value: Value) -> Value {
   names = value.filter(id => @memory.kind(id) is not :sequence)
   if names.is_empty() { scalar() } else { names }
+}
+
+fn Tracer.is_no_name(self, id: ObjectId) -> Bool { id == filler_id or @memory.is_dictionary(id) }
+
+// The possible names that belong in the list of inputs.
+fn Tracer.listed_names(self, value: Value) -> Value {
+  if not value.has(filler_id) { return @possible_names(value) }
+  names = value.filter(id => not @is_no_name(id))
+  if names.is_empty() { names } else { @possible_names(names) }
 }
 
 // The files that may have been written, and may have one of these names.

@@ -131,3 +131,16 @@ test "unknown code may open a dictionary's keys, but an option's name isn't list
   expect mistakes("x", source, Assumptions { read_only: ["load"] }) == []
   expect listed_files(`x = load({"font.size": 9, "north.csv": "Rajo Norte"})`) == ["north.csv"]
 }
+
+const with_pits = `pits = {"Norte": "north.csv", "Sur": "south.csv"}`
+
+test "any earlier write is kept for a dictionary's files, though only those are listed" {
+  source = "{with_pits}\nopen('log.txt', 'w')\nx = [open(name).read() for name in pits.values()]"
+  expect mistakes("x", source) == []
+  expect listed_files(source) == ["north.csv", "south.csv"]
+}
+
+test "options from a dictionary don't hide a name that's given by keyword" {
+  source = `x = pandas.read_csv(filepath_or_buffer=input(), **{"sep": ";"})`
+  expect listed_files("import pandas\n{source}").has("(a name worked out for line 2)")
+}

@@ -127,9 +127,9 @@ fn Tracer.call_container_method(
       _ = @ranked(@items(receiver), invocation)
       @change(id, Set())
     }
-    :getting => @look_up_key(id, first).union(second).union(scalar())
+    :getting => @padded(id, @look_up_key(id, first).union(second))
     :defaulting => {
-      @store_item(receiver, first, second.union(scalar()), origin)
+      @store_item(receiver, first, @padded(id, second), origin)
       @look_up_key(id, first)
     }
     :popping => {

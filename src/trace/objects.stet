@@ -84,7 +84,7 @@ fn Tracer.items(edit self, value: Value) -> Value {
   for id in @as_data(value) {
     @check_work()
     found.add_all(match @memory.kind(id) {
-      :scalar | :text(_) | :ending(_) => scalar()
+      :scalar | :text(_) | :ending(_) => scalar_from(id)
       :sequence | :tuple | :instance(_) => @memory.load(id, none)
       :mapping => @keys_in(id)
       :view(:keys, mapping) => @items(only(mapping))
@@ -138,7 +138,7 @@ fn Tracer.load_item(edit self, given: Value, key: Value, origin: Origin = :anywh
   var found = Value()
   for id in @as_data(given) {
     match @memory.kind(id) {
-      :scalar | :text(_) | :ending(_) => found.add(scalar_id)
+      :scalar | :text(_) | :ending(_) => found.add_all(scalar_from(id))
       :mapping => {
         if @memory.has_callbacks(id) { @add_missing_key(id, key) }
         found.add_all(@look_up_key(id, key))

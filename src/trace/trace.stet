@@ -26,7 +26,8 @@ import ../inputs { InputKind, Site }
 import ../known
 import ../ledger { no_fact }
 import ../memory {
-  Code, Flavor, Kind, Memory, ObjectId, Origin, Value, Wrapper, only, scalar, scalar_id, union_of,
+  Code, Flavor, Kind, Memory, ObjectId, Origin, Value, Wrapper, filler_id, has_scalar, only, scalar,
+  scalar_from, scalar_id, union_of,
 }
 import ../needs { Fact, Rule }
 import ../scopes { Formula, Scopes, ScopeId, VariableId, module_scope }

@@ -34,8 +34,8 @@
 15. If a shortened script changes or deletes a file in one of the ways that README.md lists, its heading
     gives the line. That warning changes nothing that's kept.
 16. Keeping two files' names together never makes them shared. Both figures have to come from the one read.
-17. A file that only a known saving call writes afresh is never listed as an input, unless other unknown code is
-    given its name. README.md says which calls are known. This makes no exception to rule 8.
+17. A file that only a known saving call writes afresh is never listed as an input. README.md says which calls
+    are known. Rule 8 comes first, so a name that unknown code may read is still listed.
 
 ### Stated limits
 These aren't followed, and each can give a wrong figure or a crash with no warning.
@@ -68,7 +68,8 @@ These aren't followed, and each can give a wrong figure or a crash with no warni
   called `save`, and an unknown object's `rename` or `replace` if its one argument may be a name.
 - The warning gives a lambda's or a generator expression's change on the line that runs it.
 - A saving call's file is its first argument, or one with a keyword such as `path` or `fname`. If two of those name
-  files, both are listed. `**options` only counts as a mode for a call that takes one, which `savefig` doesn't.
+  files, both are listed. With neither, it's the call's only name, if that comes by `*` or `**` and isn't for `to_xml`.
+- `**options` only counts as a mode for a saving call that takes one, which `savefig` doesn't.
 - A saving call from an unfamiliar library is still "from elsewhere" for its result, or for another string that it's
   given. A method that may be the script's own isn't a known saving call.
 - An output header is kept only where a plain statement that opened its files would be. One that's kept

@@ -193,7 +193,7 @@ If one is worked out, "a name worked out" is listed too.
 The list of inputs has these limits too:
 - A saving call that the program doesn't know is unknown code, so the names that it's given are listed, as in
   `plant.export("informe.xlsx")`. So is a saved name that other unknown code gets too, such as argparse or
-  `functools.partial`, and one that's passed by `*` or `**`.
+  `functools.partial`, and one that can't be told from the call's other names, as in `to_html(*names)`.
 - The file that an archive, a copy or an `HDFStore` writes may be listed, as in `ZipFile("informe.zip", "w")`.
 - A name that's given by a keyword, as in `load_workbook(filename="plan.xlsx")`, may be listed as "a name worked out".
 - Some uses of the clock, the working folder and the environment aren't listed, such as `time.ctime()`,

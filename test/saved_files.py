@@ -102,6 +102,8 @@ def failure_of(case):
 if __name__ == "__main__":
     plain = [save.replace("$to", f"{given}'dry.txt'") for save, keyword in SAVES.items() for given in ("", f"{keyword}=")]
     spelled = filled("$save", save=["ore.to_html($to)", "pandas.ExcelWriter($to)", "pyplot.savefig($to)"], to=NAMES)
+    spelled += ["ore.to_html(*['dry.txt'])", "pyplot.savefig(**dict(fname='dry.txt', dpi=90))",
+                "(lambda *given, **style: ore.savefig(*given, **style))('dry.txt', format='png')"]
     read_back = filled("$save", "open('dry.txt')", save=plain[::2])
     vouching = [word for name in ("to_html", "to_xml", "savefig", "savetxt", "ExcelWriter") for word in ("--read-only", name)]
     cases = ([(source, []) for source in plain + spelled + read_back + MODES + READS]

@@ -44,7 +44,14 @@ fn Tracer.saved_by_stored_method(self, callee: ObjectId, invocation: Invocation)
 
 fn Tracer.saved_by(self, function: Str, invocation: Invocation) -> Int? {
   if not known.may_save(function) or @may_add_to_file(function, invocation) { return none }
-  @target_of(invocation, known.target_keywords)
+  @target_of(invocation, known.target_keywords) else @spread_target(function, invocation)
+}
+
+// As in `savefig(*given)`. The only name that `to_xml` gets may be a stylesheet's, which it reads.
+fn Tracer.spread_target(self, function: Str, invocation: Invocation) -> Int? {
+  names = invocation.all().filter(id => @looks_like_file(id))
+  is_spread = function != "to_xml" and names.size == 1 and invocation.spread.has_all(names)
+  if is_spread { invocation.values().size - 1 } else { none }
 }
 
 fn Tracer.may_add_to_file(self, function: Str, invocation: Invocation) -> Bool {
@@ -83,7 +90,14 @@ fn Tracer.follow_saved_names(edit self, invocation: Invocation, names: Value) ->
 
 // All that a call is given, other than as the file that it saves afresh.
 fn Invocation.all_but_saved(self) -> Value {
+  at = @saved else return @all()
+
+  // What `**` gives is both spread and a keyword.
   var values = @values()
-  if @saved is some(at) { _ = values.remove(at) }
+  if at == values.size - 1 and @keywords.keys().find(any_keyword) is some(keyword) {
+    values[@positional.size + keyword] = Set()
+  }
+
+  values[at] = Set()
   union_of(values)
 }

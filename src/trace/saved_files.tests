@@ -24,6 +24,7 @@ test "the names that an unknown saving call is given are listed" {
 
 test "if a call may save to either of two names, both are listed" {
   expect listed_files("{with_table}\nx.to_html('a.csv', file='b.csv')") == ["a.csv", "b.csv"]
+  expect listed_files("{with_table}\nx.to_html(*['a.csv', 'b.csv'])") == ["a.csv", "b.csv"]
   expect listed_files("{with_table}\nplant.savefig(x, path='a.png')") == []
 }
 

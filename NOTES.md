@@ -1,10 +1,5 @@
 # Notes
 
-## Open questions about the spec
-- Should `trips.to_csv("acum.csv", mode="a")` list its file? A call that may add to a file is to be "listed as today",
-  and `to_csv`, `to_json` and `save` have never had theirs listed. So they still don't, though `ExcelWriter`, `to_hdf`
-  and `open(name, "a")` do.
-
 ## Rules that must always hold
 1. Nothing that can change my figure is left out: the shortened script gives the same value. The
    exceptions are limits A to J below, a check that `--no-checks` leaves out, and a change that's made
@@ -69,6 +64,7 @@ These aren't followed, and each can give a wrong figure or a crash with no warni
 - The warning gives a lambda's or a generator expression's change on the line that runs it.
 - A saving call's file is its first argument, or one with a keyword such as `path` or `fname`. If two of those name
   files, both are listed. With neither, it's the call's only name, if that comes by `*` or `**` and isn't for `to_xml`.
+- `trips.to_csv("acum.csv", mode="a")` doesn't list its file, and a line that reads the file back does.
 - `**options` only counts as a mode for a saving call that takes one, which `savefig` doesn't.
 - A saving call from an unfamiliar library is still "from elsewhere" for its result, or for another string that it's
   given. A method that may be the script's own isn't a known saving call.

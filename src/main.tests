@@ -79,6 +79,14 @@ test "the shortened script is printed or saved" with scenarios {
   })
 }
 
+test "-o saves just what would be printed" with scenarios {
+  files = [("report.py", "wet = 600\nore = wet * 0.97\n".bytes)]
+  scenarios.run(main, autostart: false, files: files, () => {
+    expect run_command("report.py ore:2 -o short.py") == CommandResult {}
+    expect read_file("short.py") == run_command("report.py ore:2").stdout
+  })
+}
+
 test "the script is never overwritten" with scenarios {
   with_tool(() => {
     expect run_command("in.py copper:4 -o ./in.py")
@@ -108,10 +116,39 @@ test "each mistake has a message and an exit code" with scenarios {
   })
 }
 
+test "a mistake in the script is refused, even after the figure's line" with scenarios {
+  expect ask("ore = 590\nif ore > 500\n    print(ore)\n", ["ore:1"])
+    == refusal(1, "report.py, line 2: expected ':'")
+}
+
 test "a formula that starts with a minus sign follows -- or a space" with scenarios {
   answered = ask(cost_report, ["--", "-litres:9"])
   expect answered.stdout.starts_with("# Where -litres comes from\n")
   expect ask(cost_report, [" -litres:9"]) == answered
+}
+
+test "a negated figure keeps its sign in the heading and the mark" with scenarios {
+  script = """
+    plan = 600
+    ore = 590
+    waste = 80
+    loss = plan - ore
+    """
+
+  expect ask(script, ["--", "-loss:4"]).stdout == """
+    # Where -loss comes from
+    #
+    # Its value after line 4 of report.py needs 3 of the 4 statements.
+    #
+    # Inputs:
+    #   fixed in script  line 1  plan = 600
+    #   fixed in script  line 2  ore = 590
+
+    plan = 600  # line 1
+    ore = 590  # line 2
+    loss = plan - ore  # line 4 <- -loss
+
+    """
 }
 
 test "a formula that starts with -o isn't taken for the output file" with scenarios {

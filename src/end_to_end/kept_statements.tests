@@ -119,3 +119,66 @@ test "the options shorten the script" with scenarios {
     expect run_command("checked.py x:4 --no-checks --read-only show").stdout.contains("needs 1 of")
   })
 }
+
+test "--no-checks leaves out an exit, but not a handler that skips a row" with scenarios {
+  script = """
+    import csv, sys
+    rows = list(csv.DictReader(open("trips.csv")))
+    if not rows:
+        sys.exit("no trips")
+    ore = 0
+    bad = 0
+    for row in rows:
+        try:
+            wet = float(row["wet_t"])
+        except ValueError:
+            bad += 1
+            continue
+        ore += wet
+    print(ore, bad)
+    """
+
+  expect ask(script, ["14.1"]).stdout == """
+    # Where ore comes from
+    #
+    # Its value after line 14 of report.py needs 11 of the 14 statements.
+    #
+    # Inputs:
+    #   file  line 2  trips.csv
+
+    import csv, sys  # line 1
+    rows = list(csv.DictReader(open("trips.csv")))  # line 2
+    if not rows:  # line 3
+        sys.exit("no trips")  # line 4
+    ore = 0  # line 5
+    for row in rows:  # line 7
+        try:  # line 8
+            wet = float(row["wet_t"])  # line 9
+        except ValueError:  # line 10
+            continue  # line 12
+        ore += wet  # line 13
+    pass  # line 14 <- ore
+
+    """
+
+  expect ask(script, ["14.1", "--no-checks"]).stdout == """
+    # Where ore comes from
+    #
+    # Its value after line 14 of report.py needs 9 of the 14 statements.
+    #
+    # Inputs:
+    #   file  line 2  trips.csv
+
+    import csv, sys  # line 1
+    rows = list(csv.DictReader(open("trips.csv")))  # line 2
+    ore = 0  # line 5
+    for row in rows:  # line 7
+        try:  # line 8
+            wet = float(row["wet_t"])  # line 9
+        except ValueError:  # line 10
+            continue  # line 12
+        ore += wet  # line 13
+    pass  # line 14 <- ore
+
+    """
+}

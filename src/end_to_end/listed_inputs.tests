@@ -89,3 +89,34 @@ test "a dictionary's value that's worked out still has its row" with scenarios {
 
     """
 }
+
+test "the environment, the command line and the clock are inputs" with scenarios {
+  script = """
+    import os, sys
+    from datetime import date
+    moisture = float(os.environ["MOISTURE"])
+    wet = float(sys.argv[1])
+    days = date.today().day
+    who = input("Signed by: ")
+    print(wet * (1 - moisture) / days)
+    """
+
+  expect ask(script, ["7"]).stdout == """
+    # Where wet * (1 - moisture) / days comes from
+    #
+    # Its value after line 7 of report.py needs 5 of the 7 statements.
+    #
+    # Inputs:
+    #   environment   line 3  MOISTURE
+    #   command line  line 4  sys.argv
+    #   clock         line 5  datetime.date.today()
+
+    import os, sys  # line 1
+    from datetime import date  # line 2
+    moisture = float(os.environ["MOISTURE"])  # line 3
+    wet = float(sys.argv[1])  # line 4
+    days = date.today().day  # line 5
+    pass  # line 7 <- wet * (1 - moisture) / days
+
+    """
+}

@@ -162,3 +162,66 @@ test "a workbook that's added to is an input" with scenarios {
 
     """
 }
+
+test "a to_csv that appends doesn't list its file" with scenarios {
+  script = """
+    import pandas as pd
+    trips = pd.read_csv("trips.csv")
+    trips.to_csv("acum.csv", mode="a", header=False)
+    print(trips["wet_t"].sum())
+    """
+
+  expect ask(script, ["4"]).stdout == """
+    # Where trips["wet_t"].sum() comes from
+    #
+    # Its value after line 4 of report.py needs 4 of the 4 statements.
+    #
+    # Inputs:
+    #   file  line 2  trips.csv
+    #
+    # Unknown calls, assumed to change what they receive:
+    #   line 3  trips.to_csv
+    #   line 4  (...).sum
+    #
+    # Warning: running this may change or delete files (line 3).
+
+    import pandas as pd  # line 1
+    trips = pd.read_csv("trips.csv")  # line 2
+    trips.to_csv("acum.csv", mode="a", header=False)  # line 3
+    print(trips["wet_t"].sum())  # line 4 <- trips["wet_t"].sum()
+
+    """
+}
+
+test "a file that to_csv appends to is listed where it's read back" with scenarios {
+  script = """
+    import pandas as pd
+    trips = pd.read_csv("trips.csv")
+    trips.to_csv("acum.csv", mode="a", header=False)
+    year = pd.read_csv("acum.csv")
+    print(year["wet_t"].sum())
+    """
+
+  expect ask(script, ["5"]).stdout == """
+    # Where year["wet_t"].sum() comes from
+    #
+    # Its value after line 5 of report.py needs 5 of the 5 statements.
+    #
+    # Inputs:
+    #   file  line 2  trips.csv
+    #   file  line 4  acum.csv
+    #
+    # Unknown calls, assumed to change what they receive:
+    #   line 3  trips.to_csv
+    #   line 5  (...).sum
+    #
+    # Warning: running this may change or delete files (line 3).
+
+    import pandas as pd  # line 1
+    trips = pd.read_csv("trips.csv")  # line 2
+    trips.to_csv("acum.csv", mode="a", header=False)  # line 3
+    year = pd.read_csv("acum.csv")  # line 4
+    print(year["wet_t"].sum())  # line 5 <- year["wet_t"].sum()
+
+    """
+}

@@ -1,5 +1,4 @@
-import ./slice { Figure }
-import ./syntax { Python }
+import ./marked { slice_at_end }
 
 // The names that two formulas on the last line share, apart from constants.
 fn shared_by(
@@ -8,9 +7,8 @@ fn shared_by(
   second: Str = "b",
   work_limit: Int? = none,
 ) -> List<Text> {
-  (script, line) = (Python.parse(source), source.lines().size)
-  own = slice.of(script, Figure { formula: first, line }, work_limit: work_limit).inputs
-  theirs = slice.of(script, Figure { formula: second, line }, work_limit: work_limit).inputs
+  own = slice_at_end(source, first, work_limit: work_limit).inputs
+  theirs = slice_at_end(source, second, work_limit: work_limit).inputs
   of_inputs(own, theirs).shared
     .filter(input => input.kind is :file | :folder | :environment)
     .map(input => input.label())

@@ -1,7 +1,5 @@
-import ./marked { listed_files, slice_of }
-import ./slice
+import ./marked { listed_files, slice_at_end, slice_of }
 import ./syntax { Python }
-import ./trace/trace { Assumptions }
 
 fn listed(source: Str) -> List<Text> {
   slice_of(Python.parse(source), "x").inputs
@@ -194,12 +192,8 @@ test "a call isn't listed as a reader if it can't be given a file, or if its fil
     "meter.read(100)",
     "meter.read('trips.csv')",
   )
-  script = Python.parse("import pandas, plant\nmeter = plant.Meter()\nx = meter, {call}")
-  cut = slice.of(
-    script,
-    slice.Figure { formula: "x", line: 3 },
-    Assumptions { read_only: ["read", "groupby"] },
-  )
+  source = "import pandas, plant\nmeter = plant.Meter()\nx = meter, {call}"
+  cut = slice_at_end(source, "x", ["read", "groupby"])
   expect cut.inputs.filter(input => input.kind is :outside).map(input => input.label())
     == ["plant.Meter()"]
 }

@@ -13,11 +13,20 @@ fn figure_in(script: Script, name: Str) -> Figure {
 
 pub fn slice_of(script: Script, name: Str) -> Slice { slice.of(script, figure_in(script, name)) }
 
+// For a figure on the script's last line, whatever its comments say.
+pub fn slice_at_end(
+  source: Str,
+  formula: Str,
+  read_only: List<Text> = [],
+  work_limit: Int? = none,
+) -> Slice {
+  figure = Figure { formula, line: source.lines().size }
+  slice.of(Python.parse(source), figure, Assumptions { read_only }, work_limit)
+}
+
 // The files behind `x` on the last line.
 pub fn listed_files(source: Str, read_only: List<Text> = []) -> List<Text> {
-  script = Python.parse(source)
-  figure = slice.Figure { formula: "x", line: source.lines().size }
-  slice.of(script, figure, Assumptions { read_only }).inputs
+  slice_at_end(source, "x", read_only).inputs
     .filter(input => input.kind is :file)
     .map(input => input.label())
 }

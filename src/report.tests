@@ -1,10 +1,8 @@
-import ./trace/trace { Assumptions }
+import ./marked { slice_at_end }
 
 // All that's printed for `t` on a script's last line.
 fn printed(source: Str, read_only: List<Text> = []) -> Text {
-  script = Python.parse(source)
-  figure = slice.Figure { formula: "t", line: source.lines().size }
-  shortened(script, "report.py", slice.of(script, figure, Assumptions { read_only }))
+  shortened(Python.parse(source), "report.py", slice_at_end(source, "t", read_only))
 }
 
 test "a value that's set in one library is kept for another" {

@@ -1,10 +1,8 @@
-import ../slice { Figure }
-import ../syntax { Python }
+import ../marked { slice_at_end }
 
 fn warned(source: Str, formula: Str = "x", read_only: List<Text> = []) -> List<Int> {
-  (script, figure) = (Python.parse(source), Figure { formula, line: source.lines().size })
-  fine = slice.of(script, figure, Assumptions { read_only })
-  coarse = slice.of(script, figure, Assumptions { read_only }, work_limit: -1)
+  fine = slice_at_end(source, formula, read_only)
+  coarse = slice_at_end(source, formula, read_only, work_limit: -1)
   expect fine.file_changes.all(line => coarse.file_changes.has(line))
   fine.file_changes
 }

@@ -1,6 +1,4 @@
-import ../marked { listed_files, mistakes }
-import ../slice { Figure }
-import ../syntax { Python }
+import ../marked { listed_files, mistakes, slice_at_end }
 
 const with_table = "import numpy, pandas, plant\nx = pandas.DataFrame()"
 
@@ -33,9 +31,8 @@ test "a file that has to be new isn't an input" {
 }
 
 fn is_named(arguments: Str) -> Bool {
-  script = Python.parse("import plant\npage = plant.Page()\nx = page.to_html({arguments})")
-  slice.of(script, Figure { formula: "x", line: 3 }, Assumptions { read_only: ["to_html"] }).inputs
-    .any(input => input.label() == "page.to_html()")
+  source = "import plant\npage = plant.Page()\nx = page.to_html({arguments})"
+  slice_at_end(source, "x", ["to_html"]).inputs.any(input => input.label() == "page.to_html()")
 }
 
 test "an unfamiliar saving call is only named if it may be given another file" {

@@ -7,14 +7,8 @@ import random
 import sys
 
 sys.dont_write_bytecode = True
-from harness import check_values, in_parallel, kept_lines, seeds, shorten, showing
-from random_scripts import random_figures, random_script
-
-# Python never makes these calls, but the program can't tell, and gives up on following each of them.
-TANGLE = ["def knot0():", "    pass"]
-for level in range(1, 31):
-    TANGLE += [f"def knot{level}():", f"    knot{level - 1}(), knot{level - 1}()"]
-TANGLE += ["if False:", "    knot30()"]
+from harness import check_shares, check_values, kept_lines, seeds, shorten, showing
+from random_scripts import TANGLE, random_figures, random_script
 
 
 def check(seed):
@@ -34,10 +28,4 @@ def check(seed):
 
 
 if __name__ == "__main__":
-    drawn = seeds(50)
-    shares = sum(in_parallel(check, drawn), [])
-    average = sum(shares) / len(shares)
-    print(f"{len(shares)} figures kept their values, with {average:.0%} of the lines")
-
-    # Keeping everything would give the same values too.
-    assert len(shares) > len(drawn) and average < 0.8
+    check_shares(check, seeds(50), average_below=0.8)

@@ -7,24 +7,13 @@ import itertools
 import sys
 
 sys.dont_write_bytecode = True
-from harness import check_cases, in_parallel, run
+from harness import check_cases, filled, in_parallel, run
 
 FAMILIES = {}
 
 
 def family(scripts):
     FAMILIES[scripts.__name__] = scripts
-
-
-def filled(*lines, **choices):
-    """Returns a script for each way to put a choice in place of each $name. A choice may use later names."""
-    scripts = []
-    for chosen in itertools.product(*choices.values()):
-        source = "\n".join(lines)
-        for name, text in zip(choices, chosen):
-            source = source.replace(f"${name}", text)
-        scripts.append(source)
-    return list(dict.fromkeys(scripts))
 
 
 @family

@@ -6,8 +6,7 @@
 import sys
 
 sys.dont_write_bytecode = True
-from combinations import filled
-from harness import in_parallel, inputs_of, rerun, shorten
+from harness import check_each, filled, inputs_of, rerun, shorten
 
 START = "import collections, copy, json, os, pandas, re, vendor\nfrom pathlib import Path"
 FILES, LABELS = ["'wet.txt'", "'dry.txt'"], ["'Rajo Norte'", "'rajo.sur'"]
@@ -78,7 +77,5 @@ if __name__ == "__main__":
 
     # Each has the file that "a name worked out" has to stand for.
     cases = [(source, "no file") for source in of_keys + of_values] + [(source, "dry.txt") for source in vague]
-    failures = list(filter(None, in_parallel(failure_of, cases)))
-    if failures:
-        sys.exit("\n\n".join(failures + [f"{len(failures)} of {len(cases)} scripts failed"]))
+    check_each(failure_of, cases)
     print(f"{len(cases)} headings named just the files that are opened")

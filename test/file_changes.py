@@ -3,8 +3,7 @@
 import sys
 
 sys.dont_write_bytecode = True
-from combinations import filled
-from harness import in_parallel, run, shorten, warned_lines
+from harness import check_each, filled, run, shorten, warned_lines
 
 START = """\
 import argparse, bz2, codecs, csv, fileinput, functools, gzip, io, json, logging, lzma, os, pickle, shutil, sqlite3
@@ -79,7 +78,5 @@ def failure_of(source):
 
 if __name__ == "__main__":
     sources = OPENINGS + ARCHIVES + PATHS + OTHERS
-    failures = list(filter(None, in_parallel(failure_of, sources)))
-    if failures:
-        sys.exit("\n\n".join(failures + [f"{len(failures)} of {len(sources)} scripts failed"]))
+    check_each(failure_of, sources)
     print(f"{len(sources)} headings gave just the lines that change files")

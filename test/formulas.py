@@ -12,10 +12,9 @@ import re
 import sys
 
 sys.dont_write_bytecode = True
-from coarse import TANGLE
-from harness import (check_inputs, check_values, in_parallel, inputs_of, kept_lines, run, seeds, shorten, showing,
+from harness import (check_inputs, check_shares, check_values, inputs_of, kept_lines, run, seeds, shorten, showing,
                      table, wherefrom)
-from random_scripts import PRELUDE, RISKY, Topic, Writer, random_script
+from random_scripts import PRELUDE, RISKY, TANGLE, Topic, Writer, random_script
 
 FORMS = ["$I + 1", "$I * $I", "$L[:]", "($I, $L)", "$D.copy()", "$P.n", "$P.total", "$P.add($I).rows", "groups[$K]",
          'f"{$I:>{$I % 3}} {$L}"', "fn($I)", "next(it, 0)", "[v * $I for v in $L[:3]]", "vendor.grow($L) or $L",
@@ -80,10 +79,4 @@ if __name__ == "__main__":
     # Each of Python's own names can be used, though the script mentions none.
     wherefrom(["pass"], ", ".join(dir(builtins)) + ":1")
 
-    drawn = seeds(150)
-    shares = sum(in_parallel(check, drawn), [])
-    average = sum(shares) / len(shares)
-    print(f"{len(shares)} formulas kept their values, with {average:.0%} of the lines")
-
-    # Keeping everything would give the same values too.
-    assert len(shares) > len(drawn) and average < 0.5
+    check_shares(check, seeds(150), average_below=0.5)

@@ -131,15 +131,43 @@ FILES = {"ore.csv": "1,2\n3,4\n", "more.csv": "5\n", "wet.txt": "66", "dry.txt":
          "trips": "[pit]"}
 
 
+def filled(*lines, **choices):
+    """Returns a script for each way to put a choice in place of each $name. A choice may use later names."""
+    scripts = []
+    for chosen in itertools.product(*choices.values()):
+        source = "\n".join(lines)
+        for name, text in zip(choices, chosen):
+            source = source.replace(f"${name}", text)
+        scripts.append(source)
+    return list(dict.fromkeys(scripts))
+
+
 def in_parallel(check, cases):
     with multiprocessing.get_context("fork").Pool(4) as pool:
         return list(pool.imap(check, cases))
+
+
+def check_each(failure_of, cases):
+    """Ends the test with every failure. `failure_of` describes a case's, or returns None."""
+    failures = list(filter(None, in_parallel(failure_of, cases)))
+    if failures:
+        sys.exit("\n\n".join(failures + [f"{len(failures)} of {len(cases)} cases failed"]))
 
 
 def seeds(usual_count):
     """A drawn test takes FIRST_SEED and COUNT on its command line, for a longer search."""
     first, count = map(int, sys.argv[1:] or (0, usual_count))
     return range(first, first + count)
+
+
+def check_shares(check, drawn, average_below):
+    """`check` tries a seed's figures, and returns what share of the lines was kept for each."""
+    shares = sum(in_parallel(check, drawn), [])
+    average = sum(shares) / len(shares)
+    print(f"{len(shares)} figures kept their values, with {average:.0%} of the lines")
+
+    # Keeping everything would give the same values too.
+    assert len(shares) > len(drawn) and average < average_below
 
 
 @contextlib.contextmanager
@@ -405,7 +433,5 @@ def failure_of(source):
 
 
 def check_cases(sources):
-    failures = list(filter(None, in_parallel(failure_of, sources)))
-    if failures:
-        sys.exit("\n\n".join(failures + [f"{len(failures)} of {len(sources)} scripts failed"]))
+    check_each(failure_of, sources)
     print(f"{len(sources)} small scripts kept their values")

@@ -7,8 +7,7 @@ import re
 import sys
 
 sys.dont_write_bytecode = True
-from combinations import filled
-from harness import in_parallel, inputs_of, is_listed, rerun, shorten, table
+from harness import check_each, filled, inputs_of, is_listed, rerun, shorten, table
 
 START = """\
 import configparser, fileinput, functools, io, json, os, pathlib, sys, numpy, pandas, scipy, vendor
@@ -74,7 +73,5 @@ def failure_of(case):
 if __name__ == "__main__":
     cases = [(source, call, options) for read, call in READS.items() for source in filled(START, read, name=NAMES)
              for options in ([], ["--read-only", call])]
-    failures = list(filter(None, in_parallel(failure_of, cases)))
-    if failures:
-        sys.exit("\n\n".join(failures + [f"{len(failures)} of {len(cases)} scripts failed"]))
+    check_each(failure_of, cases)
     print(f"{len(cases)} headings named the file or the call")

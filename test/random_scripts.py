@@ -57,6 +57,12 @@ it = iter([1, 2, 3])
 fn = counter(0)
 """.splitlines()
 
+# Python never makes these calls, but the program can't tell, and gives up on following each of them.
+TANGLE = ["def knot0():", "    pass"]
+for level in range(1, 31):
+    TANGLE += [f"def knot{level}():", f"    knot{level - 1}(), knot{level - 1}()"]
+TANGLE += ["if False:", "    knot30()"]
+
 NAMES = {"I": ["a", "b", "c"], "L": ["xs", "ys", "zs"], "D": ["d", "e"], "P": ["pit", "other"]}
 FIGURES = sum(NAMES.values(), ["grid", "groups"])
 

@@ -10,7 +10,7 @@ import random
 import sys
 
 sys.dont_write_bytecode = True
-from harness import check_values, in_parallel, kept_lines, seeds, shorten, showing
+from harness import check_shares, check_values, kept_lines, seeds, shorten, showing
 from random_scripts import random_figures, random_script
 
 
@@ -28,10 +28,4 @@ def check(seed):
 
 
 if __name__ == "__main__":
-    drawn = seeds(200)
-    shares = sum(in_parallel(check, drawn), [])
-    average = sum(shares) / len(shares)
-    print(f"{len(shares)} figures kept their values, with {average:.0%} of the lines")
-
-    # Keeping everything would give the same values too.
-    assert len(shares) > len(drawn) and average < 0.5
+    check_shares(check, seeds(200), average_below=0.5)

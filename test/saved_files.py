@@ -3,8 +3,7 @@
 import sys
 
 sys.dont_write_bytecode = True
-from combinations import filled
-from harness import Libraries, in_parallel, inputs_of, run, shorten
+from harness import Libraries, check_each, filled, inputs_of, run, shorten
 
 # Stand-ins, with the real parameters. One that may add to its file opens it for reading too.
 Libraries.sources = Libraries.sources | {
@@ -108,7 +107,5 @@ if __name__ == "__main__":
     vouching = [word for name in ("to_html", "to_xml", "savefig", "savetxt", "ExcelWriter") for word in ("--read-only", name)]
     cases = ([(source, []) for source in plain + spelled + read_back + MODES + READS]
              + [(source, vouching) for source in plain[::2] + spelled + READS])
-    failures = list(filter(None, in_parallel(failure_of, cases)))
-    if failures:
-        sys.exit("\n\n".join(failures + [f"{len(failures)} of {len(cases)} scripts failed"]))
+    check_each(failure_of, cases)
     print(f"{len(cases)} headings listed just the files that are read")

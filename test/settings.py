@@ -7,8 +7,7 @@ import random
 import sys
 
 sys.dont_write_bytecode = True
-from combinations import filled
-from harness import check_cases, check_values, in_parallel, inputs_of, kept_lines, run, seeds, shorten, showing
+from harness import check_cases, check_values, filled, in_parallel, inputs_of, kept_lines, run, seeds, shorten, showing
 from random_scripts import Topic, random_figures, random_script
 
 START = "import asyncio, contextlib, copy, functools, importlib, itertools, operator, os, config, vendor"

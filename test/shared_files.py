@@ -4,8 +4,7 @@ import itertools
 import sys
 
 sys.dont_write_bytecode = True
-from combinations import filled
-from harness import in_parallel, inputs_of, is_listed, rerun, shorten, table, wherefrom
+from harness import check_each, filled, inputs_of, is_listed, rerun, shorten, table, wherefrom
 
 PRELUDE = ["import os", "from pathlib import Path", "def load(pit):", "    return open(pit + '.txt').read()",
            "def fetch(name):", "    return open(name[:]).read()"]
@@ -78,7 +77,6 @@ if __name__ == "__main__":
     pairs = [(first.replace("$", "wet"), second.replace("$", pit))
              for first, second, pit in itertools.product(READS, READS, ["wet", "dry"])]
     held = list(itertools.product(HOLDERS, READERS))
-    failures = list(filter(None, in_parallel(failure_of, pairs) + in_parallel(failure_of_held, held)))
-    if failures:
-        sys.exit("\n".join(failures + [f"{len(failures)} of {len(pairs + held)} pairs failed"]))
+    check_each(failure_of, pairs)
+    check_each(failure_of_held, held)
     print(f"nothing untrue was said of {len(pairs + held)} pairs of files")

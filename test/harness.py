@@ -5,7 +5,6 @@ A script is a list of lines, and a figure is a variable or a formula just after 
 import ast
 import collections
 import contextlib
-import importlib.util
 import io
 import itertools
 import multiprocessing
@@ -18,113 +17,7 @@ import sys
 import tempfile
 import traceback
 
-# Code that the program knows nothing about.
-VENDOR = """
-scale = 1
-feed = iter("123")
-WEEK = slice(0, 2)
-def week(): return WEEK
-def set_scale(n):
-    global scale
-    scale = n
-def scaled(n): return n * scale % 7
-def same(rows): return rows
-def grow(rows): rows.append(scale)
-def put(grid, rows): grid.insert(0, rows)
-def poke(pit): pit.add(1)
-def apply(function, n): return function(n)
-def load(name): return open(name).read()
-def load_all(names): return "".join(map(load, names))
-def save(name, n): open(name, "w").write(str(n))
-def meters(): return [Meter()]
-def weigher(): return Meter().weigh
-def install(rows): rows.append(Meter())
-class Meter:
-    rate = 1
-    def weigh(self): return scale
-    def tally(self, name): return load(name)
-    def query(self, expr):
-        caller = __import__("sys")._getframe(1)
-        return eval(expr.replace("@", ""), caller.f_globals, caller.f_locals)
-    eval = query
-"""
-
-# Two more, of which one has the settings and the other does the sums.
-CONFIG = """
-class Site:
-    rate = 1
-    def set(self, n): self.rate = n
-RATE, RATES, SITE, SITES, PITS = 1, {"a": 1}, Site(), {"north": Site()}, [Site()]
-def set_rate(n): globals().update(RATE=n)
-def configure(options): set_rate(options["rate"])
-def load(name): set_rate(len(open(name).read()))
-async def fetch(n): set_rate(n)
-def total():
-    return globals().get("RATE", 0) + sum(RATES.values()) + sum(each.rate for each in [SITE, *SITES.values(), *PITS])
-"""
-CALC = """
-import config, os, random, sys
-def total(): return config.total() + (os.path.basename(os.getcwd()) == "enero")
-def simulate(): return random.random(), "numpy" in sys.modules and sys.modules["numpy"].random.rand()
-AT_IMPORT = total()
-def __getattr__(name):
-    if name == "LIVE": return total()
-    raise AttributeError(name)
-def run(n): return n * total()
-class Totals:
-    def __getitem__(self, n): return run(n)
-TOTALS = Totals()
-class Meter:
-    def read(self, n=1): return run(n)
-    def __call__(self): return run(1)
-    def __sub__(self, other): return Meter()
-    def simulate(self): return simulate()
-    def twin(self): return Meter()
-METER = Meter()
-def meters(): return [Meter()]
-def install(rows): rows.append(Meter())
-def configure(options): config.configure(options)
-"""
-
-# These stand in for some parts of real libraries that draw random numbers or open files.
-NUMPY = """
-import random as python_random, sys, types
-own = python_random.Random(0)
-random = sys.modules["numpy.random"] = types.SimpleNamespace(
-    seed=own.seed, rand=own.random, shuffle=own.shuffle, get_state=own.getstate, set_state=own.setstate)
-def array(rows): return types.SimpleNamespace(sample=lambda: own.choice(rows))
-def memmap(name): return open(name).read()
-fromregex = memmap
-s_ = type("Slicer", (), {"__getitem__": lambda self, key: key})()
-def DataSource(): return types.SimpleNamespace(open=memmap)
-"""
-SCIPY = """
-import numpy, types
-class Spread:
-    def __call__(self, *given): return self
-    def rvs(self, *given): return numpy.random.rand()
-    resample = rvs
-draw = Spread().rvs
-stats = types.SimpleNamespace(norm=Spread(), gaussian_kde=Spread(), bootstrap=draw, permutation_test=draw)
-optimize = types.SimpleNamespace(differential_evolution=draw)
-io = types.SimpleNamespace(loadmat=numpy.memmap, whosmat=numpy.memmap)
-"""
-PANDAS = "from numpy import memmap as read_stata, memmap as read_excel, memmap as HDFStore"
-
-
-class Libraries:
-    """Runs each library's code when it's first imported."""
-    sources = {"vendor": VENDOR, "config": CONFIG, "calc": CALC, "numpy": NUMPY, "scipy": SCIPY, "pandas": PANDAS}
-
-    def find_spec(self, name, path, target=None):
-        return importlib.util.spec_from_loader(name, self) if name in self.sources else None
-
-    def create_module(self, spec):
-        return None
-
-    def exec_module(self, module):
-        exec(self.sources[module.__name__], vars(module))
-
+from stand_ins import Libraries
 
 # These are in the folder when a script starts.
 FILES = {"ore.csv": "1,2\n3,4\n", "more.csv": "5\n", "wet.txt": "66", "dry.txt": "777", "spare.txt": "8888",

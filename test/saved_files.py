@@ -3,39 +3,7 @@
 import sys
 
 sys.dont_write_bytecode = True
-from harness import Libraries, check_each, filled, inputs_of, run, shorten
-
-# Stand-ins, with the real parameters. One that may add to its file opens it for reading too.
-Libraries.sources = Libraries.sources | {
-    "numpy": """
-def save(file, arr): open(file, "w")
-def savetxt(fname, X, fmt=""): open(fname, "w")
-savez = savez_compressed = save
-""",
-    "scipy": """
-import numpy, types
-io = types.SimpleNamespace(savemat=lambda file_name, mdict: open(file_name, "w"))
-sparse = types.SimpleNamespace(save_npz=numpy.save)
-""",
-    "matplotlib": "import pandas\npyplot = pandas.DataFrame()",
-    "pandas": """
-def write(name, mode): open(name, "w" if mode in ("w", "wt", "xb") else "a+")
-def ExcelWriter(path, engine=None, date_format=None, datetime_format=None, mode="w"): write(path, mode)
-class DataFrame:
-    def to_html(self, buf): write(buf, "w")
-    def to_feather(self, path): write(path, "w")
-    def to_csv(self, path_or_buf): write(path_or_buf, "w")
-    def tofile(self, file): write(file, "w")
-    def savefig(self, fname, **style): write(fname, "w")
-    def to_markdown(self, buf, mode="wt"): write(buf, mode)
-    def to_hdf(self, path_or_buf, key, mode="a"): write(path_or_buf, mode)
-    def to_xml(self, path_or_buffer=None, stylesheet=None):
-        if stylesheet: open(stylesheet)
-        if path_or_buffer: write(path_or_buffer, "w")
-    to_latex = to_string = to_html
-    to_orc = to_stata = to_parquet = to_feather
-""",
-}
+from harness import check_each, filled, inputs_of, run, shorten
 
 START = """\
 import os, numpy, pandas, scipy, vendor

@@ -1,5 +1,11 @@
 #!/usr/bin/env python3
-"""Runs the built program on long, deep and tangled scripts. Give it a number to scale the long ones."""
+"""Runs the built program on long, deep and tangled scripts.
+
+    large.py [SCALE]
+
+SCALE multiplies the length of the long ones, but their checks don't hold at every size. At 3 it fails,
+since "keys that may be slices" then takes more work than a fine trace is allowed, and gets the coarse one.
+"""
 import os
 import subprocess
 import sys

@@ -229,6 +229,9 @@ const file_changes: Map<Text, FileChange> = by_name(FileChange.all, row => row.n
 
 const sources: Map<Text, Source> = by_name(Source.all, row => row.names)
 
+// The `c` of `a.b.c`, or of `c`.
+pub fn last_part(name: Str) -> Str { name.cut_last('.').1 else name }
+
 // Looks up a dotted name, or else the longest start of it that's listed.
 fn look_up<T: Copy>(index: Map<Text, T>, name: Str) -> T? {
   var start = name
@@ -257,7 +260,7 @@ pub fn takes_exit_code(name: Str) -> Bool {
 
 // Whether a library's data may be used up, as `sys.stdin` is. A name in capitals is a constant.
 pub fn may_be_iterator(name: Str) -> Bool {
-  last = name.cut_last('.').1 else name
+  last = last_part(name)
   last != last.upper_ascii() and source_of(name) is not some(:environment | :command_line)
 }
 
@@ -330,7 +333,7 @@ pub fn may_open_file(name: Str) -> Bool {
 
 // The same, for a method of a familiar library's object, as the script spells its call.
 pub fn is_reading_method(callee: Str) -> Bool {
-  method = callee.cut_last('.').1 else callee
+  method = last_part(callee)
   ["read", "load", "open"].any(start => method.starts_with(start))
 }
 
@@ -396,7 +399,7 @@ const scipy_draws = """
 
 // Whether a function outside numpy.random draws from it.
 pub fn draws_from_numpy(name: Str) -> Bool {
-  name.starts_with("scipy.") and scipy_draws.words().has(name.cut_last('.').1 else name)
+  name.starts_with("scipy.") and scipy_draws.words().has(last_part(name))
 }
 
 pub fn has_common_extension(name: Str) -> Bool {

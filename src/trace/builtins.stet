@@ -12,7 +12,7 @@ fn Tracer.call_library(edit self, name: Str, invocation: Invocation) -> Value {
     :configuring => @configure(name, invocation)
     :forgetful => @call_foreign(invocation, Set(), name)
     :computing if @is_redirected(name) =>
-      @call_stream_method(@library_state(name), name.cut_last('.').1 else name, invocation)
+      @call_stream_method(@library_state(name), known.last_part(name), invocation)
     :computing => @call_computing(name, invocation)
     :looking_up => @compute(invocation.all())
       .union(@mutable_part(invocation.all()))
@@ -204,7 +204,7 @@ fn Tracer.compute_text(edit self, function: Str, arguments: Value) -> Value {
 
 // A name such as `str.join` or `os.sep.split` is really a method.
 fn Tracer.call_computing(edit self, name: Str, invocation: Invocation) -> Value {
-  method = name.cut_last('.').1 else name
+  method = known.last_part(name)
   if known.method_of(method) is :joining | :formatting | :parsing | :unknown {
     return @call_scalar_method(scalar_id, method, invocation)
   }

@@ -94,8 +94,8 @@ fn Tracer.looks_like_file(self, id: ObjectId) -> Bool {
 fn Tracer.respelled(edit self, strings: Value) -> Value {
   var found = scalar()
   for id in strings.filter(each => @looks_like_file(each)) {
-    extension = @file_ending(id).cut_last('.').1 else panic("it looks like a file")
-    found.add(@new_ending(".{extension}", @is_query(id)))
+    extension = ".{known.last_part(@file_ending(id))}"
+    found.add(@new_ending(extension, @is_query(id)))
   }
 
   found

@@ -58,7 +58,9 @@ fn Tracer.call_foreign(
   @note_passed_file_changes(invocation)
   var received = invocation.all().union(others)
   names = received.filter(id => @looks_like_file(id))
-  if not names.is_empty() and known.is_saving_method(invocation.callee.cut_last('.').1 else "") {
+  if not names.is_empty()
+      and invocation.callee.has('.')
+      and known.is_saving_method(known.last_part(invocation.callee)) {
     received = received.difference(names).union(@files_named(names))  // These aren't inputs.
   }
 

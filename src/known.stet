@@ -2,7 +2,7 @@
 // `builtins.len`.
 
 import ./inputs { InputKind }
-import ./python_modules
+import ./python_names
 
 pub table Behavior | names: Str {
   // It may change what it's given, and its library may remember the call.
@@ -348,12 +348,9 @@ pub fn changes_folder(name: Str) -> Bool { name is "os.chdir" | "os.fchdir" | "c
 // Whether a library's settings only affect its charts.
 pub fn only_draws(name: Str) -> Bool { state_of(name) is "matplotlib" | "seaborn" }
 
-// dotenv is known to `state_of`. The rest are Python's, but `is_builtin` doesn't list them.
-const also_familiar =
-  "dotenv __main__ BaseExceptionGroup StopAsyncIteration copyright credits license"
-
+// dotenv has no behavior, but it's known to `state_of`.
 const familiar: Set<Text> =
-  libraries_of("{python_modules.names} {behaviors.keys().join(" ")} {also_familiar}")
+  libraries_of("{python_names.libraries} {behaviors.keys().join(" ")} dotenv")
 
 fn libraries_of(names: Str) -> Set<Text> {
   var found = Set<Text>()
@@ -429,40 +426,6 @@ pub fn state_of(name: Str) -> Text {
     or name.starts_with("os.environ")
     or name.starts_with("numpy.random")
   parts.first_items(if is_apart { 2 } else { 1 }).join(".")
-}
-
-const builtins = """
-  abs aiter all anext any ascii bin bool breakpoint bytearray bytes callable chr classmethod compile
-  complex delattr dict dir divmod enumerate eval exec exit filter float format frozenset getattr
-  globals hasattr hash help hex id input int isinstance issubclass iter len list locals map max
-  memoryview min next object oct open ord pow print property quit range repr reversed round set
-  setattr slice sorted staticmethod str sum super tuple type vars zip Ellipsis NotImplemented
-  Exception BaseException ExceptionGroup StopIteration SystemExit KeyboardInterrupt GeneratorExit
-  """
-
-pub fn is_builtin(name: Str) -> Bool {
-  builtins.words().has(name) or ["Error", "Warning", "__"].any(ending => name.ends_with(ending))
-}
-
-// Those that `is_builtin` only guesses by their endings, or leaves out.
-const other_builtins = """
-  ArithmeticError AssertionError AttributeError BaseExceptionGroup BlockingIOError BrokenPipeError
-  BufferError BytesWarning ChildProcessError ConnectionAbortedError ConnectionError
-  ConnectionRefusedError ConnectionResetError DeprecationWarning EOFError EncodingWarning
-  EnvironmentError FileExistsError FileNotFoundError FloatingPointError FutureWarning IOError
-  ImportError ImportWarning IndentationError IndexError InterruptedError IsADirectoryError KeyError
-  LookupError MemoryError ModuleNotFoundError NameError NotADirectoryError NotImplementedError
-  OSError OverflowError PendingDeprecationWarning PermissionError ProcessLookupError RecursionError
-  ReferenceError ResourceWarning RuntimeError RuntimeWarning StopAsyncIteration SyntaxError
-  SyntaxWarning SystemError TabError TimeoutError TypeError UnboundLocalError UnicodeDecodeError
-  UnicodeEncodeError UnicodeError UnicodeTranslateError UnicodeWarning UserWarning ValueError
-  Warning WindowsError ZeroDivisionError __annotations__ __build_class__ __builtins__ __cached__
-  __class__ __debug__ __doc__ __file__ __import__ __loader__ __module__ __name__ __package__
-  __qualname__ __spec__ copyright credits license
-  """
-
-pub fn is_surely_builtin(name: Str) -> Bool {
-  builtins.words().has(name) or other_builtins.words().has(name)
 }
 
 expect behavior_of("numpy.linalg.norm") == :forgetful

@@ -66,11 +66,10 @@ fn Tracer.check_variables(edit self, formula: Formula) {
   }
 }
 
-// A formula's names are judged strictly, since a slip such as `gradeError` has to be refused.
 fn Tracer.is_builtin(self, id: VariableId) -> Bool {
   name = @scopes.variables[id].name
   is_in_formula = @question.subject is :formula(formula) and formula.variables.has(id)
-  if is_in_formula { known.is_surely_builtin(name) } else { known.is_builtin(name) }
+  if is_in_formula { python_names.is_builtin(name) } else { python_names.looks_builtin(name) }
 }
 
 fn Tracer.is_only_in_formula(self, id: VariableId) -> Bool {

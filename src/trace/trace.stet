@@ -30,6 +30,7 @@ import ../memory {
   scalar_from, scalar_id, union_of,
 }
 import ../needs { Fact, Rule }
+import ../python_names
 import ../scopes { Formula, Scopes, ScopeId, VariableId, module_scope }
 import ../syntax {
   Argument, Clause, Comprehension, Entry, ExprId, Import, Script, Signature, StepId, WithItem,

@@ -156,39 +156,6 @@ fn Tracer.is_given_open_file(self, invocation: Invocation) -> Bool {
       and @is_written_as(given, not_names))
 }
 
-// Whether an expression is sure to be one of these constants, or a call of one of these names.
-fn Tracer.is_written_as(self, id: ExprId, forms: [Text]) -> Bool {
-  @scopes.sources_of(@script, id).all(source => match @script.expressions[source] {
-    :constant(text) => forms.has(text)
-    :call(callee, _) => forms.has(@script.last_name(callee))
-    else => false
-  })
-}
-
-fn Tracer.written_argument(
-  self,
-  invocation: Invocation,
-  position: Int,
-  keywords: [Text],
-) -> ExprId? {
-  for at, argument in try @written_arguments(invocation) {
-    is_meant = if argument.keyword is some(name) { keywords.has(name) } else { at == position }
-    if is_meant and not argument.is_spread { return argument.value }
-  }
-
-  none
-}
-
-fn Tracer.written_owner(self, invocation: Invocation) -> ExprId? {
-  callee = try @written_callee(invocation)
-  if @script.expressions[callee] is :attribute(owner, _) { owner } else { none }
-}
-
-fn Tracer.written_callee(self, invocation: Invocation) -> ExprId? {
-  :expression(id, _) = invocation.origin else return none
-  if @script.expressions[id] is :call(callee, _) { callee } else { none }
-}
-
 // The methods that a called variable may have, as after `write = trips.to_csv`.
 fn Tracer.stored_methods(self, invocation: Invocation) -> List<Text> {
   callee = @written_callee(invocation) else return []

@@ -102,12 +102,6 @@ fn Tracer.call_foreign(
 // Names a call in place of the file that it may open.
 fn Tracer.note_reader(edit self, function: Str) { @note(:input(:outside, :whole("{function}()"))) }
 
-// A call's arguments as they're written, unless a library makes it.
-fn Tracer.written_arguments(self, invocation: Invocation) -> List<Argument>? {
-  :expression(id, _) = invocation.origin else return none
-  if @script.expressions[id] is :call(_, arguments) { arguments } else { none }
-}
-
 // Whether a call may be given a file's name that has no extension in sight, other than the one
 // that it saves to.
 fn Tracer.may_get_unlisted_name(self, invocation: Invocation) -> Bool {

@@ -6,6 +6,7 @@ part expressions
 part objects
 part dictionaries
 part calls
+part written
 part attributes
 part unknown
 part settings

@@ -123,7 +123,7 @@ fn Tracer.call_library(edit self, name: Str, invocation: Invocation) -> Value {
     }
     :swallowing => {
       manager = @call_unknown(invocation.all(), origin)
-      @swallowers.add_all(manager)
+      @roles.swallowers.add_all(manager)
       manager
     }
     :exiting => {
@@ -137,7 +137,7 @@ fn Tracer.call_library(edit self, name: Str, invocation: Invocation) -> Value {
     :naming_fields => {
       @inspect(invocation.all().union(@items(invocation.all())))
       class = @new_object(:class(none), origin, @items(invocation.keyword("defaults")))
-      @records.add_all(class)
+      @roles.records.add_all(class)
       class
     }
     :property => @wrap_member(:property, invocation)

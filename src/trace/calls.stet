@@ -95,7 +95,7 @@ fn Tracer.evaluate_call(edit self, id: ExprId, is_result_used: Bool) -> Value {
     ..@evaluate_arguments(arguments, @origin(id)),
     callee: @script.spelling(callee),
     is_result_used,
-    is_discarded: @discarded_calls.has(id),
+    is_discarded: @survey.discarded_calls.has(id),
   })
 }
 
@@ -351,8 +351,8 @@ fn Tracer.call_around(edit self, id: StepId) {
   parent = @script.steps[id].parent else return
   @call_around(parent)
   :define_function(target, signature, _) = @script.steps[parent].action else return
-  if @outcome is :never_reached { @called_from_outside.add(parent) }
-  if not @called_from_outside.has(parent) { return }
+  if @figure.outcome is :never_reached { @figure.called_from_outside.add(parent) }
+  if not @figure.called_from_outside.has(parent) { return }
 
   var invocation = Invocation { origin: @origin(target) }
   for parameter in signature.parameters {

@@ -39,16 +39,16 @@ fn Tracer.run_class(edit self, id: StepId, run: Fact) {
   script_bases = bases.all().filter(base => @memory.kind(base) is :class(_))
   @memory.fill(@bases_of(class), none, script_bases)
   if bases.all().any(base => @memory.kind(base) is :library("typing.NamedTuple")) {
-    @records.add(class)
+    @roles.records.add(class)
   }
 
   if not given.is_empty() or not decorators.is_empty() { @tie_fields(id) }
 
   members = @run_class_body(id, run)
-  var is_plain = not @reshapes_classes
+  var is_plain = not @survey.reshapes_classes
     and bases.keywords.is_empty()
     and bases.all().all(base => @is_plain_base(base))
-  var is_watched = @lists_subclasses
+  var is_watched = @survey.lists_subclasses
     or bases.keyword("metaclass").has_any(script_bases)
     or bases.all().any(base => @may_watch(base))
   for name, binding in members {
@@ -66,7 +66,7 @@ fn Tracer.run_class(edit self, id: StepId, run: Fact) {
       or members.has("__set_name__")
       or bases.all().any(base => @memory.kind(base) is :library("builtins.type"))
       or union_of(bases.positional).any(base => @memory.kind(base) is :library("abc.ABCMeta")) {
-    if @watchers.add(class) { @memory.note_growth() }
+    if @roles.watchers.add(class) { @memory.note_growth() }
   }
 
   @switch_to(run)
@@ -92,7 +92,7 @@ fn Tracer.tie_fields(edit self, class: StepId) {
 
 // As `dataclass` does, which gives the class a constructor.
 fn Tracer.make_record(edit self, class: ObjectId) {
-  @records.add(class)
+  @roles.records.add(class)
 
   // A class that's been handed over to the rules for unknown code is its opaque object's callback.
   for each in @memory.callbacks(class).union(only(class)) {
@@ -113,13 +113,13 @@ fn Tracer.may_watch(self, base: ObjectId) -> Bool {
   }
 }
 
-fn Tracer.has_watcher(self, id: ObjectId) -> Bool { @memory.callbacks(id).has_any(@watchers) }
+fn Tracer.has_watcher(self, id: ObjectId) -> Bool { @memory.callbacks(id).has_any(@roles.watchers) }
 
 // Where the bases that come from libraries keep their subclasses, if the script ever asks.
 fn Tracer.subclass_lists(edit self, bases: Value) -> Value {
   var found = Value()
   for base in bases {
-    if @lists_subclasses and @memory.kind(base) is :library(name) {
+    if @survey.lists_subclasses and @memory.kind(base) is :library(name) {
       found.add(@library_state(name))
     }
   }
@@ -218,7 +218,9 @@ fn Tracer.class_attribute(edit self, owner: ObjectId, class: ObjectId, name: Str
   @bind_members(@members(@lineage(class, name), name), owner, class)
 }
 
-fn Tracer.is_record(edit self, class: ObjectId) -> Bool { @lineage(class, "").has_any(@records) }
+fn Tracer.is_record(edit self, class: ObjectId) -> Bool {
+  @lineage(class, "").has_any(@roles.records)
+}
 
 fn Tracer.instance_attribute(edit self, id: ObjectId, class: ObjectId, name: Str) -> Value {
   // A record's positional arguments may be any of its fields, but aren't its methods.

@@ -37,7 +37,7 @@ fn Tracer.pair_of(edit self, mappings: Value, origin: Origin) -> Value {
   }
 
   pair = @new_positioned(:tuple, origin, [keys, @values_in(mappings)])
-  @pairs.add_all(pair)
+  @roles.pairs.add_all(pair)
   pair
 }
 

@@ -11,14 +11,16 @@ data TooMuchWork {}
 // A few seconds' worth, in the units of `Memory.work`, and more for a long script.
 pub fn usual_work_limit(script: Script) -> Int { 50_000_000 + 5_000 * script.steps.size }
 
-fn Tracer.is_coarse(self) -> Bool { @work_limit is none }
+fn Tracer.is_coarse(self) -> Bool { @effort.work_limit is none }
 
 fn Tracer.check_work(self) {
-  if @work_limit is some(limit) and @memory.work() > limit { fail TooMuchWork {} }
+  if @effort.work_limit is some(limit) and @memory.work() > limit { fail TooMuchWork {} }
 }
 
 // Whether to trace the work that a fact stands for, which a coarse trace does once in each pass.
-fn Tracer.is_due(edit self, fact: Fact) -> Bool { not @is_coarse() or @traced_this_pass.add(fact) }
+fn Tracer.is_due(edit self, fact: Fact) -> Bool {
+  not @is_coarse() or @effort.traced_this_pass.add(fact)
+}
 
 // Whether to stop repeating something. A coarse trace leaves that to its next pass.
 fn Tracer.is_settled(self, version: Int) -> Bool { @is_coarse() or @memory.version() == version }

@@ -26,7 +26,7 @@ fn Tracer.record_of(edit self, record: memory.Record) -> ObjectId {
 }
 
 fn Tracer.open_attempt(edit self, place: Fact, recovers: Bool, catches: [Text]) {
-  @attempts.push(Attempt {
+  @control.attempts.push(Attempt {
     place,
     depth: @frames.size,
     arrivals: @frame().state,
@@ -36,7 +36,7 @@ fn Tracer.open_attempt(edit self, place: Fact, recovers: Bool, catches: [Text]) 
 }
 
 fn Tracer.close_attempt(edit self) -> Attempt {
-  attempt = @attempts.pop() else panic("an attempt is open")
+  attempt = @control.attempts.pop() else panic("an attempt is open")
   if attempt.recovers {
     @switch_to(@recovery(attempt.place))
     @memory.store(@record_of(:recoveries), none, Set())
@@ -46,14 +46,14 @@ fn Tracer.close_attempt(edit self) -> Attempt {
 }
 
 fn Tracer.rely_on_risks(edit self) {
-  for at in 0..@attempts.size {
-    recovery = @recovery(@attempts[at].place)
-    @memory.ledger.need_if_both(@current(), recovery, @attempts[at].risks)
+  for at in 0..@control.attempts.size {
+    recovery = @recovery(@control.attempts[at].place)
+    @memory.ledger.need_if_both(@current(), recovery, @control.attempts[at].risks)
   }
 }
 
 fn Tracer.note_risk(edit self) {
-  for edit attempt in @attempts {
+  for edit attempt in @control.attempts {
     attempt.risks = @memory.ledger.chain(:risk, attempt.place, attempt.risks)
   }
 }
@@ -85,32 +85,32 @@ fn Tracer.may_raise(self, id: StepId) -> Bool {
 // Notes a deliberate stop. One in a handler that always ends the script only words a crash better.
 fn Tracer.note_stop(edit self, exception: Str) {
   is_general = exception is not "SystemExit" | "KeyboardInterrupt"
-  catcher = @attempts.find_last_where(attempt => attempt.catches.any(name => {
+  catcher = @control.attempts.find_last_where(attempt => attempt.catches.any(name => {
     name == exception or name == "BaseException" or (name == "Exception" and is_general)
   }))
 
   // In a coarse trace, this also stands for runs that are outside the blocks which are open now.
   if catcher is some(at) and not @is_coarse() {
-    edit attempt = @attempts[at]
+    edit attempt = @control.attempts[at]
     attempt.stops = @memory.ledger.chain(:stop, attempt.place, attempt.stops)
-  } else if @fatal_risks.is_empty() or @is_coarse() {
+  } else if @control.fatal_risks.is_empty() or @is_coarse() {
     @memory.store(@record_of(:stops), none, Set())
   }
 }
 
 // In a `finally`, or a handler that ends the script, the figure has a value despite a crash.
 fn Tracer.rely_on_pending_errors(edit self) {
-  for fact in @fatal_risks + @cleanups { @memory.ledger.rely_on(fact) }
+  for fact in @control.fatal_risks + @control.cleanups { @memory.ledger.rely_on(fact) }
 }
 
 // What decides whether the script gets as far as the figure, apart from conditions and jumps.
 fn Tracer.rely_on_checks(edit self) {
   @memory.rely_on_changes(@record_of(:stops))
   @rely_on_pending_errors()
-  for at in 0..@attempts.size {
-    @memory.ledger.rely_on(@attempts[at].stops)
-    if @attempts[at].recovers and @attempts[at].depth == @frames.size {
-      @memory.ledger.rely_on(@recovery(@attempts[at].place))
+  for at in 0..@control.attempts.size {
+    @memory.ledger.rely_on(@control.attempts[at].stops)
+    if @control.attempts[at].recovers and @control.attempts[at].depth == @frames.size {
+      @memory.ledger.rely_on(@recovery(@control.attempts[at].place))
     }
   }
 }
@@ -170,13 +170,13 @@ fn Tracer.run_try(edit self, id: StepId, run: Fact) {
   goes_on = @frame().state.is_reachable
   attempt = @close_attempt()
   @frame().state = attempt.arrivals
-  @cleanups.push(@recovery(attempt.place))
+  @control.cleanups.push(@recovery(attempt.place))
   @run_block(cleanup)
-  _ = @cleanups.pop()
+  _ = @control.cleanups.pop()
 
   // A `break` or a `continue` comes through here on its way.
   edit state = @frames[@frames.size - 1].state
-  for edit region in reverse @regions {
+  for edit region in reverse @control.regions {
     if region.kind is :function { break }
     if region.depth == @frames.size and region.arrivals.is_reachable {
       region.arrivals.join(edit @memory, state, region.place)
@@ -224,16 +224,16 @@ fn Tracer.run_handler(edit self, id: StepId, risks: Fact) {
 
   // Without its last statement, the handler would hide the error.
   @memory.ledger.need(id, body[body.size - 1])
-  @fatal_risks.push(risks)
+  @control.fatal_risks.push(risks)
   @run_block(body)
-  _ = @fatal_risks.pop()
+  _ = @control.fatal_risks.pop()
   @frame().state = State {}
 }
 
 // Traces a block that runs or not according to whether these statements raised.
 fn Tracer.run_after_risks(edit self, ids: [StepId], run: Fact, risks: Fact) {
   @open_region(:after_risks, run)
-  @regions[@regions.size - 1].latest_jump = risks
+  @control.regions[@control.regions.size - 1].latest_jump = risks
   @run_block(ids)
   _ = @close_region()
 }
@@ -243,7 +243,7 @@ fn Tracer.run_with(edit self, id: StepId, run: Fact, items: [WithItem]) {
   for item in items {
     manager = @as_data(@evaluate(item.manager))
     for each in manager {
-      if @unclosed.has(each) { @use_stream(each) }
+      if @files.unclosed.has(each) { @use_stream(each) }
       @note_closed(each)
     }
 
@@ -254,7 +254,7 @@ fn Tracer.run_with(edit self, id: StepId, run: Fact, items: [WithItem]) {
       @call_unknown(unknown, @origin(item.manager)).union(manager)
     }
 
-    swallowers = @memory.roots(@swallowers)
+    swallowers = @memory.roots(@roles.swallowers)
     active.add_all(unknown.filter(each => {
       @memory.has_callbacks(each) or swallowers.has(@memory.root(each))
     }))

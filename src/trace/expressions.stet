@@ -71,7 +71,7 @@ fn Tracer.evaluate_subscript(edit self, container: ExprId, key: ExprId, origin: 
     return @load_slice(held, origin)
   }
 
-  is_pair = held.all(id => @pairs.has(id) and @memory.kind(id) is :tuple)
+  is_pair = held.all(id => @roles.pairs.has(id) and @memory.kind(id) is :tuple)
   match @script.expressions[key] {
     :constant("0") if is_pair => @item_at(held, 0)
     :constant("1") if is_pair => @item_at(held, 1)

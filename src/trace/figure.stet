@@ -33,14 +33,14 @@ fn Tracer.look_at_figure(edit self, id: StepId) {
 }
 
 fn Tracer.look_at_variable(edit self, name: Str) {
-  if @outcome is :never_reached { @outcome = :no_value }
+  if @figure.outcome is :never_reached { @figure.outcome = :no_value }
   (known, declarations) = @scopes.look_up(@script, name, @scopes.around_step[@question.step])
   for declaration in declarations { @memory.ledger.rely_on(declaration) }
   variable = known else return
   @rely_on_own_description(name)
   value = @read_variable(variable)
   @inspect(value)
-  if not value.is_empty() { @outcome = :answered }
+  if not value.is_empty() { @figure.outcome = :answered }
 }
 
 // Traces a formula as a statement that assigned it would be traced.
@@ -56,11 +56,11 @@ fn Tracer.check_variables(edit self, formula: Formula) {
   look = @current()
   @switch_to(no_fact)
   for id in formula.variables {
-    if not @read_variable(id).is_empty() { @with_values.add(id) }
+    if not @read_variable(id).is_empty() { @figure.with_values.add(id) }
   }
 
   @switch_to(look)
-  @outcome = match formula.variables.first_where(id => not @with_values.has(id)) {
+  @figure.outcome = match formula.variables.first_where(id => not @figure.with_values.has(id)) {
     some(id) => :unset(@scopes.variables[id].name)
     none => :answered
   }

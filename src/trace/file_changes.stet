@@ -5,7 +5,7 @@ part of trace
 fn Tracer.note_file_change(edit self, callee: ObjectId, invocation: Invocation) {
   if @memory.kind(callee) is :library("argparse.FileType")
       and @may_write(invocation.argument(0).union(invocation.keyword("mode"))) {
-    @has_output_argument = true
+    @files.has_output_argument = true
   }
 
   may_change = match @memory.kind(callee) {
@@ -72,7 +72,7 @@ fn Tracer.method_changes_files(
   if @memory.kind(receiver).is_immutable() { return @path_changes_files(name, invocation) }
   @memory.kind(receiver) is :opaque
     and (@saves(name, invocation)
-      or (@has_output_argument and known.parses_arguments(name))
+      or (@files.has_output_argument and known.parses_arguments(name))
       or @unpacks(name, invocation)
       or @writes_xml(name, invocation)
       or @unknown_path_changes_files(name, invocation))
@@ -102,7 +102,7 @@ fn Tracer.is_given_new_name(self, invocation: Invocation) -> Bool {
     and invocation.keywords.keys().all(keyword => keyword == "target")
     and union_of(invocation.positional + invocation.keywords.values())
       .any(id => match @memory.made_as(id) {
-        :text(_) => @looks_like_file(id) or @packages.has("pathlib")
+        :text(_) => @looks_like_file(id) or @survey.packages.has("pathlib")
         :mapping | :function(_, _) => false
         else => true
       })
@@ -130,14 +130,14 @@ fn Tracer.saves(self, method: Str, invocation: Invocation) -> Bool {
 // pandas has these methods too, for a column's strings.
 fn Tracer.unpacks(self, method: Str, invocation: Invocation) -> Bool {
   method is "extract" | "extractall"
-    and (@packages.has("zipfile") or @packages.has("tarfile"))
+    and (@survey.packages.has("zipfile") or @survey.packages.has("tarfile"))
     and not (@written_owner(invocation) is some(owner) and @script.last_name(owner) == "str")
 }
 
 // A tree's `write` takes a name, and an open file's takes text.
 fn Tracer.writes_xml(self, method: Str, invocation: Invocation) -> Bool {
   method == "write"
-    and (@packages.has("xml") or @packages.has("lxml"))
+    and (@survey.packages.has("xml") or @survey.packages.has("lxml"))
     and not (@written_owner(invocation) is some(owner) and @is_written_as(owner, not_names))
     and not @is_given_open_file(invocation)
 }

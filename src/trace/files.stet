@@ -18,7 +18,7 @@ fn Tracer.endings(edit self, value: Value, of_query: Bool = false) -> Value {
 
 fn Tracer.new_ending(edit self, text: Str, of_query: Bool) -> ObjectId {
   id = @memory.make(:ending(text), if of_query { :query } else { :anywhere })
-  if of_query { @query_endings.add(id) }
+  if of_query { @files.query_endings.add(id) }
   id
 }
 
@@ -34,7 +34,7 @@ fn reads_as_query(text: Str) -> Bool {
 }
 
 fn Tracer.is_query(self, id: ObjectId) -> Bool {
-  @query_endings.has(id) or (@memory.kind(id) is :text(text) and reads_as_query(text))
+  @files.query_endings.has(id) or (@memory.kind(id) is :text(text) and reads_as_query(text))
 }
 
 // For a name that unknown code is given. A query may read the file that it ends with, but it isn't
@@ -59,7 +59,7 @@ fn Tracer.read_keys_as_files(edit self, id: ObjectId, origin: Origin) -> Value {
 
 fn Tracer.give_files_away(edit self, names: Value) -> Value {
   files = @files_named(names)
-  @files_given_away.add_all(files)
+  @files.given_away.add_all(files)
   files
 }
 
@@ -121,7 +121,7 @@ fn Tracer.files_like(self, names: Value) -> Value {
   var found = Value()
   for name in @possible_names(names) {
     ending = @file_ending(name)
-    for other, file in @files {
+    for other, file in @files.by_ending {
       if other.ends_with(ending) or ending.ends_with(other) { found.add(file) }
     }
   }
@@ -139,7 +139,7 @@ fn Tracer.files_named(edit self, names: Value) -> Value {
   for name in @possible_names(names) {
     ending = @file_ending(name)
     file = @memory.make(:opaque, :file(ending))
-    @files[ending] = file
+    @files.by_ending[ending] = file
     found.add(file)
   }
 
@@ -148,7 +148,7 @@ fn Tracer.files_named(edit self, names: Value) -> Value {
 
 // Unknown code may already have the file by another spelling, so those are changed too.
 fn Tracer.write_files(edit self, names: Value) -> ignorable Value {
-  files = @files_named(names).union(@files_like(names).intersection(@files_given_away))
+  files = @files_named(names).union(@files_like(names).intersection(@files.given_away))
   for file in files { @use_up(file) }
   files
 }
@@ -212,7 +212,7 @@ fn Tracer.open_file(edit self, names: Value, mode: Value, invocation: Invocation
   @memory.fill(stream, "name", @endings(names))
   if not @is_read_only(modes) {
     @memory.fill(stream, none, @write_files(names))
-    @unclosed[stream] = @frame().step
+    @files.unclosed[stream] = @frame().step
   }
 
   only(stream)
@@ -220,16 +220,16 @@ fn Tracer.open_file(edit self, names: Value, mode: Value, invocation: Invocation
 
 // A file is only taken to be closed by the block that opened it, since another may be skipped.
 fn Tracer.note_closed(edit self, stream: ObjectId) {
-  opened_at = @unclosed.get(stream) else return
+  opened_at = @files.unclosed.get(stream) else return
   (opener, closer) = (@script.steps[opened_at], @script.steps[@frame().step])
   if opener.parent == closer.parent and opener.clause == closer.clause {
-    _ = @unclosed.swap_remove(stream)
+    _ = @files.unclosed.swap_remove(stream)
   }
 }
 
 // Python closes a file once no variable has it, which writes out what was still in its buffer.
 fn Tracer.release_files(edit self, variable: VariableId) {
-  if @unclosed.is_empty() { return }
+  if @files.unclosed.is_empty() { return }
 
   // Finding what the variable had doesn't make this statement rely on it.
   run = @current()
@@ -240,7 +240,7 @@ fn Tracer.release_files(edit self, variable: VariableId) {
   }
 
   @switch_to(run)
-  for id in held.intersection(@memory.roots(Set.of(@unclosed.keys()))) {
+  for id in held.intersection(@memory.roots(Set.of(@files.unclosed.keys()))) {
     // One that unknown code has had is the same object as its file.
     if @memory.kind(id) is :stream { @use_stream(id) } else { @use_up(id) }
   }

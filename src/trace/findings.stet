@@ -7,7 +7,7 @@ pub type Finding = input(InputKind, inputs.Name) | unknown_call(Text) | file_cha
 pub data Note { fact: Fact, step: StepId, finding: Finding }
 
 fn Tracer.note(edit self, finding: Finding) {
-  @notes.add(Note { fact: @current(), step: @frame().step, finding })
+  @findings.notes.add(Note { fact: @current(), step: @frame().step, finding })
 }
 
 // Notes an input for each name that a file or an environment variable may have.

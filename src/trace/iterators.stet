@@ -20,12 +20,12 @@ fn Tracer.advance(edit self, id: ObjectId, flavor: Flavor, source_count: Int) ->
   produced = @memory.make(:cell, :derived(id))
 
   // After `rows = filter(f, rows)` in a loop, an iterator is among its own sources.
-  if @advancing.add(id) {
+  if @in_use.advancing.add(id) {
     @on_use(
       id,
       (edit tracer) => tracer.memory.fill(produced, none, tracer.produce(id, flavor, source_count)),
     )
-    _ = @advancing.swap_remove(id)
+    _ = @in_use.advancing.swap_remove(id)
   }
 
   @memory.load(produced, none)

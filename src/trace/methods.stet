@@ -28,7 +28,7 @@ fn Tracer.call_method(edit self, receiver: ObjectId, name: Str, invocation: Invo
     @inspect(only(@library_state("sys.argv")))  // argparse reads it.
   }
 
-  if known.random_source_of(name, @uses_kde) is some(generator) {
+  if known.random_source_of(name, @survey.uses_kde) is some(generator) {
     @note_library_data(generator)
     @use_up(@library_state(generator))
   }

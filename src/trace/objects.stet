@@ -177,7 +177,7 @@ fn Tracer.inherit_factories(edit self, heir: ObjectId, originals: Value) {
 fn Tracer.lists_cut_by(self, key: Value, containers: Value) -> Value {
   may_be_slice = @memory.has_unfamiliar(key) or key.any(id => match @memory.kind(id) {
     :library(name) => known.behavior_of(name) is :unknown
-    else => @makes_slices and not @memory.kind(id).is_immutable()
+    else => @survey.makes_slices and not @memory.kind(id).is_immutable()
   })
 
   if not may_be_slice { return Set() }
@@ -190,9 +190,9 @@ fn Tracer.lists_cut_by(self, key: Value, containers: Value) -> Value {
 
 // Most such keys aren't slices, so one object stands for all that they may cut from a list.
 fn Tracer.possible_cuts(edit self, lists: Value) -> Value {
-  var found = lists.filter(id => @cuts.has(id))
+  var found = lists.filter(id => @roles.cuts.has(id))
   for id in lists.difference(found) { found.add_all(@load_slice(only(id), :cut(id))) }
-  @cuts.add_all(found)
+  @roles.cuts.add_all(found)
   found
 }
 
@@ -319,7 +319,10 @@ fn Tracer.operate_in_place(
   objects = @as_data(left)
   changed = objects.filter(id => @memory.kind(id) is :sequence | :mapping | :opaque)
   for id in changed {
-    if @runs_script_code(id) or @views.has(id) { _ = @call_unknown(only(id).union(right), origin) }
+    if @runs_script_code(id) or @roles.views.has(id) {
+      _ = @call_unknown(only(id).union(right), origin)
+    }
+
     _ = @contents(id)
     @memory.store(id, none, match @memory.kind(id) {
       :sequence => @items(right)

@@ -26,7 +26,7 @@ data Reading { call: CallId, site: Site?, choice: Choice, names: Value = Set() }
 fn Tracer.note_read(edit self, kind: InputKind, names: Value, origin: Origin, naming: Naming) {
   key = ReadKey { fact: @current(), origin, kind, naming }
   reading = Reading { call: @frame().call, site: @site_of(origin), choice: @choice_at(origin) }
-  @readings.get_or_insert(key, reading).names.add_all(@listed_names(names))
+  @findings.readings.get_or_insert(key, reading).names.add_all(@listed_names(names))
 }
 
 // Unknown code may use any one of the strings that it can reach.
@@ -76,7 +76,7 @@ fn Tracer.ground_for(self, reading: Reading) -> inputs.Ground? {
 }
 
 fn Tracer.all_reads(self) -> List<Read> {
-  @readings.map((key, reading) => Read {
+  @findings.readings.map((key, reading) => Read {
     fact: key.fact,
     kind: key.kind,
     names: reading.names.filter_map(id => {
@@ -84,7 +84,7 @@ fn Tracer.all_reads(self) -> List<Read> {
     }),
     ground: if key.naming is :saved { none } else { @ground_for(reading) },
     choice: reading.choice,
-    is_by_unknown_code: @readings.has(ReadKey { ..key, naming: :given }),
+    is_by_unknown_code: @findings.readings.has(ReadKey { ..key, naming: :given }),
   })
 }
 

@@ -26,7 +26,7 @@ fn Tracer.note_setting(edit self) { @memory.store(@record_of(:unfamiliar_setting
 fn Tracer.rely_on_settings(edit self) {
   @memory.rely_on_changes(@record_of(:unfamiliar_settings))
   @rely_on_folder()
-  for state in @seeded { @memory.rely_on_changes(state) }  // Each draw is one of its changes.
+  for state in @roles.seeded { @memory.rely_on_changes(state) }  // Each draw is one of its changes.
 }
 
 fn Tracer.working_folder(edit self) -> ObjectId { @memory.make(:opaque, :record(:folder)) }
@@ -91,7 +91,7 @@ fn Tracer.follow_settings(edit self, name: Str, invocation: Invocation) -> Value
   if not @is_vouched_for(invocation) {
     if known.assigns_to_argument(name) { @note_assigned(invocation.argument(0)) }
     if known.changes_folder(name) { @change_folder(name, invocation.origin) }
-    if known.is_seeding(name) and @seeded.add(@library_state(name)) { @memory.note_growth() }
+    if known.is_seeding(name) and @roles.seeded.add(@library_state(name)) { @memory.note_growth() }
     if known.draws_from_numpy(name) { @use_up(@library_state(name)) }
   }
 

@@ -15,20 +15,23 @@ data Region {
 
 fn Tracer.open_region(edit self, kind: RegionKind, run: Fact) {
   place = @memory.ledger.fact(:exit, run, Int(kind))
-  @regions.push(Region { kind, place, depth: @frames.size })
+  @control.regions.push(Region { kind, place, depth: @frames.size })
 }
 
-fn Tracer.close_region(edit self) -> Region { @regions.pop() else panic("a region is open") }
+fn Tracer.close_region(edit self) -> Region {
+  @control.regions.pop() else panic("a region is open")
+}
 
 fn Tracer.rely_on_jumps(edit self) {
-  for region in @regions { @memory.ledger.rely_on(region.latest_jump) }
+  for region in @control.regions { @memory.ledger.rely_on(region.latest_jump) }
   @rely_on_risks()
 }
 
 fn Tracer.jump_out_of(edit self, kind: RegionKind) {
-  at = @regions.find_last_where(region => region.kind == kind) else panic("Python compiled it")
+  at = @control.regions.find_last_where(region => region.kind == kind)
+    else panic("Python compiled it")
   state = replace(edit @frame().state, State {})
-  edit region = @regions[at]
+  edit region = @control.regions[at]
   region.latest_jump = @memory.ledger.current
   region.arrivals.join(edit @memory, state, region.place)
 }
@@ -215,7 +218,7 @@ fn Tracer.run_loop(
 // don't multiply the work.
 fn Tracer.return_to_head(edit self, run: Fact) {
   edit state = @frames[@frames.size - 1].state
-  edit head = @loop_heads.get_or_insert(run, State {})
+  edit head = @control.loop_heads.get_or_insert(run, State {})
   if head.join(edit @memory, state, run) { @memory.note_growth() }
   state = copy head
 }

@@ -1,4 +1,5 @@
 // Follows every path through a script without running it, and notes what each statement needs.
+part tracer
 part variables
 part figure
 part steps
@@ -65,52 +66,6 @@ pub data Trace {
   is_coarse: Bool,
 }
 
-data Frame { call: CallId, state: State, step: StepId = 0, is_at_figure: Bool = false }
-
-type Tracer {
-  script: read Script,
-  scopes: read Scopes,
-  question: Question,
-  memory: Memory,
-  work_limit: Int?,
-  lists_subclasses: Bool,  // so a class is changed by each that's made from it
-  reshapes_classes: Bool,  // so none is followed field by field
-  makes_slices: Bool,      // so any object from unknown code may be one
-  uses_kde: Bool,
-  discarded_calls: Set<ExprId>,
-  packages: Set<Text>,
-  traced_this_pass: Set<Fact> = Set(),
-  outcome: Outcome = :never_reached,
-  with_values: Set<VariableId> = Set(),  // the formula's variables that have had one at its line
-  calls: List<Call> = [],
-  calls_by_site: Map<(Origin, ObjectId?), CallId> = Map(),
-  frames: List<Frame> = [],
-  called_from_outside: Set<StepId> = Set(),
-  calling_back: List<ObjectId> = [],
-  // the version when an object last did so, by run
-  called_back: Map<(ObjectId, Fact), Int> = Map(),
-  advancing: Value = Set(),
-  records: Value = Set(),  // the classes whose constructors store their arguments
-  pairs: Value = Set(),  // the tuples of a dictionary's key and its value
-  cuts: Value = Set(),  // what keys that may be slices have given
-  watchers: Value = Set(),  // the classes that may run code when another is made
-  swallowers: Value = Set(),  // the managers from contextlib that may swallow an error
-  views: Value = Set(),  // the results of calls that the user vouched for
-  seeded: Value = Set(),  // the states of the libraries whose random numbers have been seeded
-  files: Map<Text, ObjectId> = Map(),  // those that may be written, by their names' endings
-  unclosed: Map<ObjectId, StepId> = Map(),  // the streams that write, and where each was opened
-  files_given_away: Value = Set(),  // those whose names unknown code has had
-  has_output_argument: Bool = false,  // so argparse may open a file for writing
-  query_endings: Value = Set(),
-  regions: List<Region> = [],
-  attempts: List<Attempt> = [],
-  fatal_risks: List<Fact> = [],  // what may have led to each running handler that ends the script
-  cleanups: List<Fact> = [],     // the recovery of each running `finally`
-  loop_heads: Map<Fact, State> = Map(),
-  notes: Set<Note> = Set(),
-  readings: Map<ReadKey, Reading> = Map(),
-}
-
 // `work_limit` is how much the fine trace may take before it's given up for a coarse one.
 pub fn of(script: Script, found: Scopes, question: Question, work_limit: Int) -> Trace {
   follow(script, found, question, work_limit) catch TooMuchWork(_) {
@@ -125,14 +80,9 @@ fn follow(script: Script, found: Scopes, question: Question, work_limit: Int?) -
     script,
     scopes: found,
     question,
+    survey: survey_of(script),
     memory: Memory.new(script.steps.size),
-    work_limit,
-    lists_subclasses: script.mentions_attribute("__subclasses__"),
-    reshapes_classes: reshapes_classes(script),
-    makes_slices: script.mentions_any(["slice", "s_", "slice_indexer"]),
-    uses_kde: script.mentions_any(["gaussian_kde"]),
-    discarded_calls: discarded_calls(script),
-    packages: script.packages(),
+    effort: Effort { work_limit },
   }
 
   goal = tracer.memory.ledger.fact(:call, 0)
@@ -147,17 +97,17 @@ fn follow(script: Script, found: Scopes, question: Question, work_limit: Int?) -
   }
 
   Trace {
-    outcome: tracer.outcome,
+    outcome: tracer.figure.outcome,
     goal,
     rules: tracer.memory.ledger.all_rules(),
-    notes: tracer.notes.keys(),
+    notes: tracer.findings.notes.keys(),
     reads: tracer.all_reads(),
     is_coarse: tracer.is_coarse(),
   }
 }
 
 fn Tracer.run_script(edit self) {
-  @traced_this_pass.clear()
+  @effort.traced_this_pass.clear()
   @frames = [Frame { call: 0, state: @empty_state(module_scope) }]
   @switch_to(@calls[0].fact)
   @bind_builtins()
@@ -193,7 +143,3 @@ fn Tracer.tie_statements(edit self, goal: Fact) {
     }
   }
 }
-
-fn Tracer.frame(self) -> edit Frame { @frames[@frames.size - 1] }
-fn Tracer.current(self) -> Fact { @memory.ledger.current }
-fn Tracer.switch_to(edit self, fact: Fact) { @memory.ledger.current = fact }

@@ -204,20 +204,20 @@ fn Tracer.share_class(edit self, class: ObjectId, opaque: ObjectId) {
 // Reads an opaque object, and returns what any part of it may be. Any use of it may run the
 // script's functions that it has been given.
 fn Tracer.touch(edit self, id: ObjectId) -> Value {
-  is_calling_back = @calling_back.any(other => @memory.root(other) == @memory.root(id))
+  is_calling_back = @in_use.calling_back.any(other => @memory.root(other) == @memory.root(id))
   use = (@memory.root(id), @current())
 
   // A coarse trace doesn't run them until they teach nothing, so it can't skip its next pass.
-  is_done = not @is_coarse() and @called_back.get(use) == @memory.version()
+  is_done = not @is_coarse() and @in_use.called_back.get(use) == @memory.version()
   if @memory.has_callbacks(id) and not is_calling_back and not is_done {
-    @calling_back.push(id)
+    @in_use.calling_back.push(id)
     @on_use(id, (edit tracer) => {
       results = tracer.run_callbacks(id, :statement(tracer.current()))
       _ = tracer.entangle(results.union(only(id)), :derived(id))
     })
 
-    _ = @calling_back.pop()
-    @called_back[use] = @memory.version()
+    _ = @in_use.calling_back.pop()
+    @in_use.called_back[use] = @memory.version()
   }
 
   @memory.load(id, none).union(only(@memory.root(id)))
@@ -268,7 +268,7 @@ fn Tracer.call_read_only(edit self, received: Value, origin: Origin) -> Value {
     }))
   })
 
-  @views.add_all(result)
+  @roles.views.add_all(result)
   if @memory.has_unfamiliar(reached) { @memory.make_unfamiliar(result) }
   result.union(parts.filter(id => @memory.kind(id) is not :opaque))
 }

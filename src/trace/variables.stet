@@ -118,7 +118,7 @@ fn Tracer.write_variable(edit self, id: VariableId, given: Value) {
 
   binding = Frozen.of(Binding { source: @current(), holds: value })
   position = variable.position
-  for edit attempt in @attempts {
+  for edit attempt in @control.attempts {
     if attempt.depth == @frames.size {
       attempt.arrivals.admit(edit @memory, position, binding, attempt.place)
     }

@@ -1,4 +1,5 @@
 // Finds the `with` headers that only open files for writing. They're judged by how they're written.
+import ./file_modes
 import ./scopes { Scopes }
 import ./syntax { Argument, ExprId, Script, StepId }
 
@@ -28,11 +29,7 @@ fn opens_output(script: Script, found: Scopes, manager: ExprId) -> Bool {
   :call(callee, arguments) = script.expressions[manager] else return false
   given = mode_among(arguments) else return false
   :string(mode) = script.expressions[given] else return false
-  only_writes(mode) and is_builtin_open(script, found, callee)
-}
-
-fn only_writes(mode: Str) -> Bool {
-  mode.bytes.any(letter => letter is 'w' | 'a' | 'x') and not mode.has('+')
+  file_modes.is_for_output(mode) and is_builtin_open(script, found, callee)
 }
 
 fn mode_among(arguments: [Argument]) -> ExprId? {

@@ -4,7 +4,7 @@ part of trace
 
 fn Tracer.note_file_change(edit self, callee: ObjectId, invocation: Invocation) {
   if @memory.kind(callee) is :library("argparse.FileType")
-      and @may_write(invocation.argument(0).union(invocation.keyword("mode"))) {
+      and not @leaves_unchanged(invocation.argument(0).union(invocation.keyword("mode"))) {
     @files.has_output_argument = true
   }
 
@@ -39,8 +39,8 @@ fn Tracer.function_changes_files(self, name: Str, invocation: Invocation) -> Boo
   modes = if invocation.keywords.has("mode") { named } else { named.union(invocation.argument(1)) }
   match change {
     :always => true
-    :by_mode => @may_write(modes) and not @is_given_open_file(invocation)
-    :by_default => modes.is_empty() or @may_write(modes)
+    :by_mode => not @leaves_unchanged(modes) and not @is_given_open_file(invocation)
+    :by_default => modes.is_empty() or not @leaves_unchanged(modes)
     :by_flags => invocation.argument(1)
       .union(invocation.keyword("flags"))
       .any(id => @memory.kind(id) is not :library("os.O_RDONLY"))
@@ -78,17 +78,10 @@ fn Tracer.method_changes_files(
       or @unknown_path_changes_files(name, invocation))
 }
 
-// A mode that's worked out may be any. A tar archive's `r:xz` only reads.
-fn Tracer.may_write(self, modes: Value) -> Bool {
-  modes.any(id => {
-    :text(mode) = @memory.kind(id) else return true
-    mode.has('+') or not mode.has('r')
-  })
-}
-
 fn Tracer.path_changes_files(self, method: Str, invocation: Invocation) -> Bool {
   match known.path_method_of(method) {
-    some(:opening) => @may_write(invocation.argument(0).union(invocation.keyword("mode")))
+    some(:opening) =>
+      not @leaves_unchanged(invocation.argument(0).union(invocation.keyword("mode")))
     some(:writing | :removing | :removing_folder) => true
     some(:moving) => method is not "rename" | "replace" or @is_given_new_name(invocation)
     else => false
@@ -112,11 +105,10 @@ fn Tracer.is_given_new_name(self, invocation: Invocation) -> Bool {
 // not a mode.
 fn Tracer.unknown_path_changes_files(self, method: Str, invocation: Invocation) -> Bool {
   first = invocation.argument(0)
-  has_mode = first.is_empty() or first.any(id => @memory.kind(id) is :text(text) and is_mode(text))
+  has_mode = first.is_empty()
+    or first.any(id => @memory.kind(id) is :text(text) and file_modes.is_spelled_as_mode(text))
   @path_changes_files(method, invocation) and (method != "open" or has_mode)
 }
-
-fn is_mode(text: Str) -> Bool { text.bytes.all(letter => "rwaxbt+".has(letter)) }
 
 // With nowhere to write to, a method such as `to_csv` returns its text.
 fn Tracer.saves(self, method: Str, invocation: Invocation) -> Bool {

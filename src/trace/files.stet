@@ -174,7 +174,7 @@ fn Tracer.connect(edit self, library: Str, invocation: Invocation) -> Value {
 
 // Unpacking an archive may write any file.
 fn Tracer.open_archive(edit self, library: Str, invocation: Invocation) -> Value {
-  if not @is_write_only(invocation.argument(1).union(invocation.keyword("mode"))) {
+  if not @starts_afresh(invocation.argument(1).union(invocation.keyword("mode"))) {
     @read_files(invocation.argument(0))
     @note_named(:file, invocation.argument(0), invocation.origin)
   }
@@ -194,23 +194,27 @@ fn Tracer.browse(edit self, folder: Value, invocation: Invocation) -> Value {
   @new_iterator(:plain, Invocation { origin: invocation.origin, positional: sources })
 }
 
-fn Tracer.is_read_only(self, mode: Value) -> Bool {
-  mode.all(id => @memory.kind(id) is :text("r" | "rb" | "rt"))
+// A mode that's worked out may be any, and one that isn't given only reads.
+fn Tracer.starts_afresh(self, modes: Value) -> Bool {
+  not modes.is_empty() and @all_strings(modes, file_modes.starts_afresh)
 }
 
-fn Tracer.is_write_only(self, mode: Value) -> Bool {
-  not mode.is_empty()
-    and mode.all(id => @memory.kind(id) is :text("w" | "wb" | "wt" | "x" | "xb" | "xt"))
+fn Tracer.is_plain_read(self, modes: Value) -> Bool {
+  @all_strings(modes, file_modes.is_plain_read)
+}
+
+fn Tracer.leaves_unchanged(self, modes: Value) -> Bool {
+  @all_strings(modes, file_modes.leaves_unchanged)
 }
 
 fn Tracer.open_file(edit self, names: Value, mode: Value, invocation: Invocation) -> Value {
   @inspect(invocation.all())
   @read_files(names)
   modes = mode.union(invocation.keyword("mode"))
-  if not @is_write_only(modes) { @note_named(:file, names, invocation.origin) }
+  if not @starts_afresh(modes) { @note_named(:file, names, invocation.origin) }
   stream = @memory.make(:stream, invocation.origin)
   @memory.fill(stream, "name", @endings(names))
-  if not @is_read_only(modes) {
+  if not @is_plain_read(modes) {
     @memory.fill(stream, none, @write_files(names))
     @files.unclosed[stream] = @frame().step
   }
@@ -328,8 +332,7 @@ fn Tracer.call_as_path(edit self, name: Str, invocation: Invocation) -> Value {
 
   // Other things have an `open` too, which takes a name and not a mode.
   is_path_like = method is :reading | :writing | :listing | :removing
-    or (method is :opening
-      and invocation.argument(0).all(id => { @memory.kind(id) is :text(mode) and mode.size <= 3 }))
+    or (method is :opening and @all_strings(invocation.argument(0), file_modes.may_be_mode))
 
   if is_path_like { @call_path_method(scalar_id, method, invocation) } else { Set() }
 }

@@ -31,6 +31,11 @@ fn Tracer.mutable_part(self, value: Value) -> Value {
   value.filter(id => not @memory.kind(id).is_immutable())
 }
 
+// Whether all that a value may be is a string that's written out, and that passes the test.
+fn Tracer.all_strings(self, value: Value, passes: fn(Str) -> Bool) -> Bool {
+  value.all(id => @memory.kind(id) is :text(text) and passes(text))
+}
+
 // The strings that a value may be, or a single none if it may be anything else.
 fn Tracer.keys_of(self, value: Value) -> List<Text?> {
   if not 1 <= value.size <= most_keys_told_apart { return [none] }

@@ -55,9 +55,9 @@ fn Tracer.spread_target(self, function: Str, invocation: Invocation) -> Int? {
 }
 
 fn Tracer.may_add_to_file(self, function: Str, invocation: Invocation) -> Bool {
-  if invocation.keywords.get("mode") is some(mode) { return not @is_write_only(mode) }
+  if invocation.keywords.get("mode") is some(mode) { return not @starts_afresh(mode) }
   position = known.mode_position(function) else return false
-  if invocation.positional.get(position) is some(mode) { return not @is_write_only(mode) }
+  if invocation.positional.get(position) is some(mode) { return not @starts_afresh(mode) }
   function == "to_hdf" or not invocation.spread.is_empty()
 }
 

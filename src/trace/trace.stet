@@ -24,6 +24,7 @@ part findings
 part reads
 part effort
 
+import ../file_modes
 import ../inputs { InputKind, Site }
 import ../known
 import ../ledger { no_fact }

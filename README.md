@@ -103,7 +103,7 @@ lists have no warning.
 
 It covers:
 - Opening a file other than just to read it, or editing one in place with `fileinput`.
-- A saving method such as `to_excel`, `save` or `savefig`. src/known.stet lists them.
+- A saving method such as `to_excel`, `save` or `savefig`. src/savers.stet lists them.
 - The standard calls that write, copy, move or delete files, such as `os.remove`, `shutil.copy`,
   `path.write_text` and an archive's `extractall`.
 
@@ -180,7 +180,7 @@ Each string is judged by itself. So in `query + " order by t.day"` the second is
 and so is a statement with no `select`, such as `delete from mine.trips`.
 
 The file that a saving call writes afresh isn't listed on its account, nor is the call in its place. That holds
-for the saving methods and functions in src/known.stet, such as `savefig`, `to_html` and `ExcelWriter`, and for an XML
+for the saving methods and functions in src/savers.stet, such as `savefig`, `to_html` and `ExcelWriter`, and for an XML
 tree's `write`. If the shortened script also reads the file, it's listed on the first line that does.
 
 A call that may add to its file does have it listed. That's so with a mode that appends or reads, with one that's worked

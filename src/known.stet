@@ -1,8 +1,9 @@
 // What's known about Python's own functions and about common libraries. A builtin is named as in
-// `builtins.len`.
+// `builtins.len`. The calls that save a file are in savers.stet.
 
 import ./inputs { InputKind }
 import ./python_names
+import ./savers
 
 pub table Behavior | names: Str {
   // It may change what it's given, and its library may remember the call.
@@ -283,43 +284,9 @@ pub fn parses_arguments(method: Str) -> Bool {
   method.starts_with("parse_") and method.ends_with("_args")
 }
 
-// An unknown method with such a name writes to its first argument, however that name is worked out.
-pub fn is_saving_method(name: Str) -> Bool {
-  name is "save" | "to_csv" | "to_excel" | "to_json" | "to_parquet" | "to_pickle"
-}
-
-// The warning and the list of inputs cover more functions and methods than those.
-pub fn may_save(name: Str) -> Bool {
-  is_saving_method(name)
-    or name is "to_feather" | "to_hdf" | "to_html" | "to_latex" | "to_markdown" | "to_orc"
-      | "to_stata" | "to_string" | "to_xml" | "tofile" | "savefig" | "savetxt" | "savez"
-      | "savez_compressed" | "savemat" | "save_npz" | "ExcelWriter"
-}
-
-// What they call their first argument.
-pub const target_keywords: List<Text> = [
-  "path", "path_or_buf", "path_or_buffer", "buf", "excel_writer", "file", "filename", "file_name",
-  "fname", "fp",
-]
-
-// Where those that can add to a file take their mode.
-pub table mode_position(name: Str) -> Int? {
-  "to_markdown" => 1
-  "to_hdf"      => 2
-  "ExcelWriter" => 4
-  "to_csv"      => 8
-  "to_json"     => 12
-  _             => none
-}
-
-// A method that's called through one of these takes its object first, and then its file.
-pub fn is_saving_class(name: Str) -> Bool {
-  name is "pandas.DataFrame" | "pandas.Series" | "numpy.ndarray" | "matplotlib.figure.Figure"
-}
-
 // How the names of the forgetful functions that may open a file begin.
-const forgetful_readers = """
-  pandas.read_ pandas.io. pandas.HDFStore pandas.ExcelWriter numpy.memmap numpy.fromregex
+const forgetful_readers: Text = """
+  pandas.read_ pandas.io. pandas.HDFStore {savers.reader_names} numpy.memmap numpy.fromregex
   numpy.recfrom numpy.rec.fromfile numpy.DataSource numpy.lib.format. numpy.lib.npyio. scipy.io.
   scipy.sparse.load_npz openpyxl.open openpyxl.reader. openpyxl.drawing.image. xlrd. io.open_code
   pathlib.Path.read_ pathlib.Path.open sqlite3.Connection sqlite3.dbapi2.

@@ -112,11 +112,11 @@ fn Tracer.unknown_path_changes_files(self, method: Str, invocation: Invocation) 
 
 // With nowhere to write to, a method such as `to_csv` returns its text.
 fn Tracer.saves(self, method: Str, invocation: Invocation) -> Bool {
-  if not known.may_save(method) { return false }
+  saver = savers.named(method) else return false
   has_target = not invocation.argument(0).is_empty()
-    or known.target_keywords.any(keyword => invocation.keywords.has(keyword))
+    or savers.target_keywords.any(keyword => invocation.keywords.has(keyword))
 
-  (has_target or method == "save") and not @is_given_open_file(invocation)
+  (has_target or saver.has_own_file) and not @is_given_open_file(invocation)
 }
 
 // pandas has these methods too, for a column's strings.
@@ -144,7 +144,7 @@ fn Tracer.is_given_open_file(self, invocation: Invocation) -> Bool {
     and target.all(id => @memory.made_as(id) is :stream | :library("sys.stdout" | "sys.stderr"))
 
   is_stream
-    or (@written_argument(invocation, 0, known.target_keywords) is some(given)
+    or (@written_argument(invocation, 0, savers.target_keywords) is some(given)
       and @is_written_as(given, not_names))
 }
 

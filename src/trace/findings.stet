@@ -60,7 +60,7 @@ fn Tracer.call_foreign(
   names = received.filter(id => @looks_like_file(id))
   if not names.is_empty()
       and invocation.callee.has('.')
-      and known.is_saving_method(known.last_part(invocation.callee)) {
+      and savers.exports_data(known.last_part(invocation.callee)) {
     received = received.difference(names).union(@files_named(names))  // These aren't inputs.
   }
 

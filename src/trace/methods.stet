@@ -35,7 +35,7 @@ fn Tracer.call_method(edit self, receiver: ObjectId, name: Str, invocation: Invo
 
   if known.is_reading_method(name) and @may_get_unlisted_name(invocation) { @rely_on_folder() }
 
-  files = if known.is_saving_method(name) { @files_named(invocation.argument(0)) } else { Set() }
+  files = if savers.exports_data(name) { @files_named(invocation.argument(0)) } else { Set() }
   queried = if name is "query" | "eval" { @queried(invocation) } else { Set() }
   others = union_of([files, queried, only(receiver)])
   @call_as_path(name, invocation).union(@call_foreign(invocation, others))

@@ -7,7 +7,7 @@ fn Tracer.saved_argument(self, callee: ObjectId, invocation: Invocation) -> Int?
   match @memory.kind(callee) {
     :library(name) => {
       (owner, some(function)) = name.cut_last('.') else return none
-      if not known.is_saving_class(owner) { return @saved_by(function, invocation) }
+      if not savers.is_class(owner) { return @saved_by(function, invocation) }
       @saved_by(function, invocation.passed_on(1))
         .map(at => at + min(invocation.positional.size, 1))
     }
@@ -43,22 +43,23 @@ fn Tracer.saved_by_stored_method(self, callee: ObjectId, invocation: Invocation)
 }
 
 fn Tracer.saved_by(self, function: Str, invocation: Invocation) -> Int? {
-  if not known.may_save(function) or @may_add_to_file(function, invocation) { return none }
-  @target_of(invocation, known.target_keywords) else @spread_target(function, invocation)
+  saver = try savers.named(function)
+  if @may_add_to_file(saver, invocation) { return none }
+  @target_of(invocation, savers.target_keywords) else @spread_target(saver, invocation)
 }
 
-// As in `savefig(*given)`. The only name that `to_xml` gets may be a stylesheet's, which it reads.
-fn Tracer.spread_target(self, function: Str, invocation: Invocation) -> Int? {
+// As in `savefig(*given)`.
+fn Tracer.spread_target(self, saver: Saver, invocation: Invocation) -> Int? {
   names = invocation.all().filter(id => @looks_like_file(id))
-  is_spread = function != "to_xml" and names.size == 1 and invocation.spread.has_all(names)
+  is_spread = not saver.reads_another_file and names.size == 1 and invocation.spread.has_all(names)
   if is_spread { invocation.values().size - 1 } else { none }
 }
 
-fn Tracer.may_add_to_file(self, function: Str, invocation: Invocation) -> Bool {
+fn Tracer.may_add_to_file(self, saver: Saver, invocation: Invocation) -> Bool {
   if invocation.keywords.get("mode") is some(mode) { return not @starts_afresh(mode) }
-  position = known.mode_position(function) else return false
+  position = saver.mode_position else return false
   if invocation.positional.get(position) is some(mode) { return not @starts_afresh(mode) }
-  function == "to_hdf" or not invocation.spread.is_empty()
+  saver.appends_by_default or not invocation.spread.is_empty()
 }
 
 // The first argument, or one with such a keyword. If two of those name files, either may be read.

@@ -34,6 +34,7 @@ import ../memory {
 }
 import ../needs { Fact, Rule }
 import ../python_names
+import ../savers { Saver }
 import ../scopes { Formula, Scopes, ScopeId, VariableId, module_scope }
 import ../syntax {
   Argument, Clause, Comprehension, Entry, ExprId, Import, Script, Signature, StepId, WithItem,

@@ -53,6 +53,11 @@ fn Invocation.with_self(self, owner: ObjectId) -> Invocation {
   Invocation { ..self, positional: [only(owner)] + @positional }
 }
 
+fn Invocation.passed_on(self, skipped: Int) -> Invocation {
+  positional = @positional.last_items(max(@positional.size - skipped, 0))
+  Invocation { ..self, origin: :anywhere, positional }
+}
+
 fn Tracer.evaluate_arguments(edit self, arguments: [Argument], origin: Origin) -> Invocation {
   var invocation = Invocation { origin }, has_spread = false
   for argument in arguments {
@@ -99,12 +104,36 @@ fn Tracer.evaluate_call(edit self, id: ExprId, is_result_used: Bool) -> Value {
   })
 }
 
+// What a call is of, as far as a name can tell what it does to files.
+type Callee =
+  | function(Text)  // of a library, by its full name
+  | method(ObjectId, Text)
+  | other
+
+// An opaque object may be any method that the called variable is given, as by
+// `write = trips.to_csv`.
+fn Tracer.callees(self, id: ObjectId, invocation: Invocation) -> List<Callee> {
+  match @memory.kind(id) {
+    :library(name) => [:function(name)]
+    :method(receiver, name) => [:method(receiver, name)]
+    :opaque => {
+      written = @written_callee(invocation) else return []
+      @scopes.sources_of(@script, written).map(source => match @script.expressions[source] {
+        :attribute(_, name) => Callee.method(id, name)
+        else => Callee.other
+      })
+    }
+    else => []
+  }
+}
+
 fn Tracer.invoke(edit self, callee: Value, invocation: Invocation) -> Value {
   var found = Value()
   for id in @memory.roots(callee) {
     @check_work()
-    @note_file_change(id, invocation)
-    found.add_all(match @saved_argument(id, invocation) {
+    callees = @callees(id, invocation)
+    @note_file_change(callees, invocation)
+    found.add_all(match @saved_argument(callees, invocation) {
       some(saved) => @call_object(id, Invocation { ..copy invocation, saved })
       none => @call_object(id, invocation)
     })

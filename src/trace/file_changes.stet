@@ -2,19 +2,18 @@
 // heading. Nothing here reads or changes an object, so it has no part in what's kept.
 part of trace
 
-fn Tracer.note_file_change(edit self, callee: ObjectId, invocation: Invocation) {
-  if @memory.kind(callee) is :library("argparse.FileType")
+// It's enough that one of the possible callees may change a file.
+fn Tracer.note_file_change(edit self, callees: [Callee], invocation: Invocation) {
+  if callees is [:function("argparse.FileType")]
       and not @leaves_unchanged(invocation.argument(0).union(invocation.keyword("mode"))) {
     @files.has_output_argument = true
   }
 
-  may_change = match @memory.kind(callee) {
-    :library(name) => @function_changes_files(name, invocation)
+  may_change = callees.any(callee => match callee {
+    :function(name) => @function_changes_files(name, invocation)
     :method(receiver, name) => @method_changes_files(receiver, name, invocation)
-    :opaque =>
-      @stored_methods(invocation).any(name => @method_changes_files(callee, name, invocation))
-    else => false
-  }
+    :other => false
+  })
 
   if may_change { @note(:file_change) }
 }
@@ -23,14 +22,10 @@ fn Tracer.note_file_change(edit self, callee: ObjectId, invocation: Invocation) 
 fn Tracer.note_passed_file_changes(edit self, invocation: Invocation) {
   for at, value in invocation.values() {
     for id in value.filter(each => @memory.kind(each) is :library(_) | :method(_, _)) {
-      @note_file_change(id, invocation.passed_on(at + 1))
+      passed = invocation.passed_on(at + 1)
+      @note_file_change(@callees(id, passed), passed)
     }
   }
-}
-
-fn Invocation.passed_on(self, skipped: Int) -> Invocation {
-  positional = @positional.last_items(max(@positional.size - skipped, 0))
-  Invocation { ..self, origin: :anywhere, positional }
 }
 
 fn Tracer.function_changes_files(self, name: Str, invocation: Invocation) -> Bool {
@@ -146,11 +141,4 @@ fn Tracer.is_given_open_file(self, invocation: Invocation) -> Bool {
   is_stream
     or (@written_argument(invocation, 0, savers.target_keywords) is some(given)
       and @is_written_as(given, not_names))
-}
-
-// The methods that a called variable may have, as after `write = trips.to_csv`.
-fn Tracer.stored_methods(self, invocation: Invocation) -> List<Text> {
-  callee = @written_callee(invocation) else return []
-  @scopes.sources_of(@script, callee)
-    .filter_map(id => if @script.expressions[id] is :attribute(_, name) { name } else { none })
 }

@@ -2,23 +2,28 @@
 // The call is still unknown code, so none of this changes what's kept.
 part of trace
 
-// Which of a call's `values` names such a file.
-fn Tracer.saved_argument(self, callee: ObjectId, invocation: Invocation) -> Int? {
-  match @memory.kind(callee) {
-    :library(name) => {
-      (owner, some(function)) = name.cut_last('.') else return none
-      if not savers.is_class(owner) { return @saved_by(function, invocation) }
-      @saved_by(function, invocation.passed_on(1))
-        .map(at => at + min(invocation.positional.size, 1))
+// Which of a call's `values` names such a file. Every possible callee has to save one.
+fn Tracer.saved_argument(self, callees: [Callee], invocation: Invocation) -> Int? {
+  var saved: Int? = none
+  for callee in callees {
+    saved = match callee {
+      :function(name) => try @saved_by_function(name, invocation)
+      :method(receiver, name) => try @saved_by_method(receiver, name, invocation)
+      :other => return none
     }
-    :method(receiver, name) if @memory.kind(receiver) is :opaque =>
-      @saved_by_method(receiver, name, invocation)
-    :opaque => @saved_by_stored_method(callee, invocation)
-    else => none
   }
+
+  saved
+}
+
+fn Tracer.saved_by_function(self, name: Str, invocation: Invocation) -> Int? {
+  (owner, some(function)) = name.cut_last('.') else return none
+  if not savers.is_class(owner) { return @saved_by(function, invocation) }
+  @saved_by(function, invocation.passed_on(1)).map(at => at + min(invocation.positional.size, 1))
 }
 
 fn Tracer.saved_by_method(self, receiver: ObjectId, name: Str, invocation: Invocation) -> Int? {
+  if @memory.kind(receiver) is not :opaque { return none }
   if @writes_xml(name, invocation) {
     is_tree = @is_written_as(try @written_owner(invocation), ["ElementTree", "parse"])
     return if is_tree { @target_of(invocation, ["file", "file_or_filename"]) } else { none }
@@ -29,17 +34,6 @@ fn Tracer.saved_by_method(self, receiver: ObjectId, name: Str, invocation: Invoc
     and @scopes.all.any(scope => scope.kind is :class and scope.variables.has(name))
 
   if may_be_own { none } else { saved }
-}
-
-// As after `write = trips.to_html`. The variable may hold nothing but saving methods.
-fn Tracer.saved_by_stored_method(self, callee: ObjectId, invocation: Invocation) -> Int? {
-  var saved: Int? = none
-  for source in @scopes.sources_of(@script, try @written_callee(invocation)) {
-    :attribute(_, name) = @script.expressions[source] else return none
-    saved = try @saved_by_method(callee, name, invocation)
-  }
-
-  saved
 }
 
 fn Tracer.saved_by(self, function: Str, invocation: Invocation) -> Int? {

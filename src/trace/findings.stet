@@ -46,61 +46,18 @@ fn Tracer.note_library_call(edit self, name: Str, invocation: Invocation) {
   }
 }
 
-// A call that the script makes of code that isn't known. It may read a file that it's given.
-// `function` is its full name, unless it's a method.
-fn Tracer.call_foreign(
-  edit self,
-  invocation: Invocation,
-  others: Value,
-  function: Text? = none,
-) -> Value {
-  @give_descriptions(invocation.all())
-  @note_passed_file_changes(invocation)
-  var received = invocation.all().union(others)
-  names = received.filter(id => @looks_like_file(id))
-  if not names.is_empty()
-      and invocation.callee.has('.')
-      and savers.exports_data(known.last_part(invocation.callee)) {
-    received = received.difference(names).union(@files_named(names))  // These aren't inputs.
-  }
-
-  given = names.intersection(received)
-  saved = @follow_saved_names(invocation, given)
-  received = received.difference(saved)
-  @note_argument_names(invocation, given.difference(saved))
-  is_vouched_for = @is_vouched_for(invocation)
-  may_change = not is_vouched_for and not @mutable_part(@as_data(received)).is_empty()
-  if may_change { @note_unknown_call(invocation) }
-  result = if is_vouched_for {
-    @call_read_only(received, invocation.origin)
-  } else {
-    if not saved.is_empty() { received.add_all(@give_files_away(saved)) }
-    @call_unknown(received, invocation.origin)
-  }
-
-  // The result stands for all that the call received, and it may run a method of any of that.
-  is_unfamiliar = @memory.has_unfamiliar(result)
-  if is_unfamiliar { @rely_on_settings() }
-
-  // A call that isn't in the list of unknown ones may still have to be named for its file.
-  is_listed = may_change and not invocation.callee.is_empty()
-  may_read = (is_vouched_for and is_unfamiliar) or match function {
-    some(name) => known.may_open_file(name)
-    none => is_vouched_for and known.is_reading_method(invocation.callee)
-  }
-
-  // A familiar saving function's other strings are options, as `engine="openpyxl"` is.
-  only_saves =
-    invocation.saved is not none and function is some(name) and not known.is_unfamiliar(name)
-  if may_read and not is_listed and not only_saves and @may_get_unlisted_name(invocation) {
-    @note_reader(function else invocation.callee)
-  }
-
-  result
-}
-
 // Names a call in place of the file that it may open.
 fn Tracer.note_reader(edit self, function: Str) { @note(:input(:outside, :whole("{function}()"))) }
+
+// The same, but only if the call may be given a file that isn't listed.
+fn Tracer.note_possible_reader(edit self, invocation: Invocation, function: Text?) {
+  // A familiar saving function's other strings are options, as `engine="openpyxl"` is.
+  if invocation.saved is not none and function is some(name) and not known.is_unfamiliar(name) {
+    return
+  }
+
+  if @may_get_unlisted_name(invocation) { @note_reader(function else invocation.callee) }
+}
 
 // Whether a call may be given a file's name that has no extension in sight, other than the one
 // that it saves to.

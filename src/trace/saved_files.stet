@@ -1,5 +1,5 @@
 // Finds the file that a saving call writes afresh, which isn't an input on that call's account.
-// The call is still unknown code, so none of this changes what's kept.
+// The call is still traced as unknown code.
 part of trace
 
 // Which of a call's `values` names such a file. Every possible callee has to save one.
@@ -71,16 +71,28 @@ fn Tracer.target_of(self, invocation: Invocation, keywords: [Text]) -> Int? {
   if places is [place] { place } else { none }
 }
 
-// Returns those of a call's names that it only saves to. It relies on their files as a read would.
-fn Tracer.follow_saved_names(edit self, invocation: Invocation, names: Value) -> Value {
-  if invocation.saved is none { return Set() }
-  saved = names.difference(invocation.all_but_saved())
-  if not saved.is_empty() {
-    @note_read(:file, saved, invocation.origin, :saved)
-    @read_files(saved)
+// What unknown code gets from a call. Each name among `objects` is listed, so a saved one isn't
+// there.
+data Received { objects: Value, saved_names: Value = Set() }
+
+fn Tracer.set_saved_names_apart(edit self, invocation: Invocation, take given: Value) -> Received {
+  // This goes by how the call is spelled, so it holds for `np.save` too, but not for a bare `save`.
+  is_export = invocation.callee.has('.') and savers.exports_data(known.last_part(invocation.callee))
+  if not is_export and invocation.saved is none { return Received { objects: given } }
+  may_be_read = if is_export { Value() } else { invocation.all_but_saved() }
+  saved = given.filter(id => @looks_like_file(id) and not may_be_read.has(id))
+  if saved.is_empty() { return Received { objects: given } }
+
+  // An export gets its files in place of their names, and so is among the heading's unknown calls.
+  others = given.difference(saved)
+  if is_export {
+    return Received { objects: others.union(@files_named(saved)) }
   }
 
-  saved
+  // Any other call has to keep just what it would if it had got the names.
+  @note_read(:file, saved, invocation.origin, :saved)
+  @read_files(saved)
+  Received { objects: others, saved_names: saved }
 }
 
 // All that a call is given, other than as the file that it saves afresh.

@@ -29,6 +29,11 @@ fn Tracer.rely_on_settings(edit self) {
   for state in @roles.seeded { @memory.rely_on_changes(state) }  // Each draw is one of its changes.
 }
 
+// An unknown call's result stands for all that it received, and it may run a method of any of that.
+fn Tracer.rely_on_settings_for(edit self, result: Value) {
+  if @memory.has_unfamiliar(result) { @rely_on_settings() }
+}
+
 fn Tracer.working_folder(edit self) -> ObjectId { @memory.make(:opaque, :record(:folder)) }
 fn Tracer.rely_on_folder(edit self) { @memory.rely_on_changes(@working_folder()) }
 

@@ -10,6 +10,7 @@ part calls
 part written
 part attributes
 part unknown
+part unknown_calls
 part settings
 part iterators
 part builtins

@@ -243,10 +243,6 @@ fn Tracer.call_unknown(edit self, received: Value, origin: Origin) -> Value {
   @touch(@entangle(received, origin))
 }
 
-fn Tracer.is_vouched_for(self, invocation: Invocation) -> Bool {
-  @question.assumptions.read_only.any(name => ".{invocation.callee}".ends_with(".{name}"))
-}
-
 // The result may still be a part of what the call received, or a view of it, and the call may run
 // the functions among that.
 fn Tracer.call_read_only(edit self, received: Value, origin: Origin) -> Value {
@@ -271,27 +267,6 @@ fn Tracer.call_read_only(edit self, received: Value, origin: Origin) -> Value {
   @roles.views.add_all(result)
   if @memory.has_unfamiliar(reached) { @memory.make_unfamiliar(result) }
   result.union(parts.filter(id => @memory.kind(id) is not :opaque))
-}
-
-// The library's state changes, and later calls may read the objects that this one had.
-fn Tracer.call_remembering(edit self, name: Str, invocation: Invocation) -> Value {
-  state = @library_state(name)
-  if @is_vouched_for(invocation) { return @call_foreign(invocation, only(state), name) }
-  if not invocation.is_result_used { @note_unknown_call(invocation) }
-
-  // The name may have been given one of the script's own functions.
-  result = @call_foreign(invocation, if @memory.has_callbacks(state) { only(state) } else { Set() })
-  if known.is_unfamiliar(name) { @memory.make_unfamiliar(result) }
-  earlier = @inspect(only(state))
-
-  // A call that's given nothing to change, and whose result isn't used, may change any of them.
-  is_for_effect = not invocation.is_result_used and @mutable_part(invocation.all()).is_empty()
-  if is_for_effect and not known.only_draws(name) {
-    for id in earlier.filter(each => @memory.kind(each) is :opaque) { @use_up(id) }
-  }
-
-  @memory.store(state, none, result)
-  result
 }
 
 // `eval` and its like are unknown calls that receive every variable in sight.

@@ -59,9 +59,9 @@ fn Tracer.load_attribute(edit self, owner: Value, spelling: Str) -> Value {
       :instance(class) if name == "__class__" => only(class)
       :function(_, _) if name == "__wrapped__" => @wrapped_functions().union(@memory.load(id, name))
       :function(_, _) if exposes_workings(name) =>
-        @call_unknown(@memory.load(id, none).union(only(id)), :derived(id))
+        @hand_over(@memory.load(id, none).union(only(id)), :derived(id))
       :class(_) | :instance(_) | :super(_) if exposes_workings(name) =>
-        @call_unknown(only(id), :derived(id))
+        @hand_over(only(id), :derived(id))
       :class(_) => @class_attribute(id, id, name)
       :instance(class) => @instance_attribute(id, class, name)
       :super(owner_id) => @super_attribute(owner_id, name)
@@ -74,7 +74,7 @@ fn Tracer.load_attribute(edit self, owner: Value, spelling: Str) -> Value {
         @method(id, name).union(scalar())
       }
       :iterator(_, _) | :generator(_, _) | :method(_, _) | :bound(_, _) | :wrapped(_, _) =>
-        @call_unknown(only(id), :derived(id))
+        @hand_over(only(id), :derived(id))
     })
   }
 
@@ -130,8 +130,8 @@ fn Tracer.store_attribute(edit self, owner: Value, name: Str, value: Value, orig
       :function(_, _) | :class(_) | :instance(_) if not exposes_workings(name) =>
         @memory.store(id, short_name(name), value)
       :library(library) =>
-        _ = @call_unknown(only(@library_state("{library}.{name}")).union(value), origin)
-      else => _ = @call_unknown(only(id).union(value), origin)
+        _ = @hand_over(only(@library_state("{library}.{name}")).union(value), origin)
+      else => _ = @hand_over(only(id).union(value), origin)
     }
   }
 }

@@ -8,9 +8,9 @@ fn Tracer.call_library(edit self, name: Str, invocation: Invocation) -> Value {
   @memory.rely_on_changes(@library_state(name))
   if not name.starts_with("builtins.") { @rely_on_environment() }
   match known.behavior_of(name) {
-    :unknown => @call_remembering(name, invocation)
+    :unknown => @call_stateful_library(name, invocation)
     :configuring => @configure(name, invocation)
-    :forgetful => @call_foreign(invocation, Set(), name)
+    :forgetful => @call_unknown_code(invocation, Set(), name)
     :computing if @is_redirected(name) =>
       @call_stream_method(@library_state(name), known.last_part(name), invocation)
     :computing => @call_computing(name, invocation)
@@ -20,7 +20,7 @@ fn Tracer.call_library(edit self, name: Str, invocation: Invocation) -> Value {
     :picking => @ranked(@items(invocation.all()), invocation).union(scalar())
     :summarizing => @compute(invocation.all().union(@items(invocation.all())))
     :parsing | :dumping | :reading_rows | :writing_rows if @has_own_object(invocation) =>
-      @call_foreign(invocation, Set())
+      @call_unknown_code(invocation, Set())
     :parsing => @parse(invocation)
     :scanning => @scan(invocation)
     :printing if name == "pprint.pprint" and invocation.positional.size > 1 =>
@@ -32,7 +32,7 @@ fn Tracer.call_library(edit self, name: Str, invocation: Invocation) -> Value {
     }
     :redirecting => {
       stream = @library_state(name.replace("contextlib.redirect_", "sys."))
-      @call_unknown(invocation.all().union(only(stream)), origin)
+      @hand_over(invocation.all().union(only(stream)), origin)
     }
     :dumping => {
       @inspect(@call_back(invocation.keyword("default"), @inspect(invocation.all())))
@@ -57,10 +57,10 @@ fn Tracer.call_library(edit self, name: Str, invocation: Invocation) -> Value {
       @new_object(:mapping, origin, padding).union(@new_mapping(origin, entries))
     }
     :defaulting => @new_defaultdict(invocation)
-    :deep_copying if invocation.all() != first => @call_foreign(invocation, Set())
+    :deep_copying if invocation.all() != first => @call_unknown_code(invocation, Set())
     :deep_copying => @deep_copy(first, origin)
     :iterating if name == "builtins.iter" and invocation.positional.size == 2 => {
-      @call_unknown(invocation.all(), origin)  // It calls its first argument.
+      @hand_over(invocation.all(), origin)  // It calls its first argument.
     }
     :iterating => @new_iterator(:plain, invocation)
     :numbering => @new_iterator(:numbered, invocation)
@@ -93,26 +93,26 @@ fn Tracer.call_library(edit self, name: Str, invocation: Invocation) -> Value {
       @compute(invocation.all())
     }
     :browsing if invocation.all().any(id => @memory.kind(id).is_callable()) =>
-      @call_foreign(invocation, @browse(first, invocation))
+      @call_unknown_code(invocation, @browse(first, invocation))
     :browsing => @parse(invocation).union(@browse(first, invocation))
     :loading => {
       @read_files(first)
       @note_named(:file, first, invocation.origin)
-      @call_unknown(invocation.all().filter(id => not @looks_like_file(id)), origin)
+      @hand_over(invocation.all().filter(id => not @looks_like_file(id)), origin)
     }
     :connecting => @connect(name, invocation)
     :archiving => @open_archive(name, invocation)
     :changing_files => {
       @read_files(scalar())
       @write_files(scalar())
-      @call_remembering(name, invocation)
+      @call_stateful_library(name, invocation)
     }
     :moving_files => {
       @move_file(first, invocation.argument(1), origin)
-      @call_remembering(name, invocation)
+      @call_stateful_library(name, invocation)
     }
     :reading_rows if invocation.keywords.has("restkey") or invocation.positional.size > 2 => {
-      @call_foreign(invocation, Set())  // A row may then hold a list.
+      @call_unknown_code(invocation, Set())  // A row may then hold a list.
     }
     :reading_rows => @new_iterator(:parsed, invocation)
     :writing_rows => {
@@ -122,7 +122,7 @@ fn Tracer.call_library(edit self, name: Str, invocation: Invocation) -> Value {
       @new_object(:stream, origin, first.union(invocation.keyword("f")))
     }
     :swallowing => {
-      manager = @call_unknown(invocation.all(), origin)
+      manager = @hand_over(invocation.all(), origin)
       @roles.swallowers.add_all(manager)
       manager
     }
@@ -146,7 +146,7 @@ fn Tracer.call_library(edit self, name: Str, invocation: Invocation) -> Value {
     :super => @call_super(invocation)
     :typing => @type_of(invocation)
     :reflecting if name == "builtins.vars" and not invocation.positional.is_empty() =>
-      @call_unknown(invocation.all(), origin)
+      @hand_over(invocation.all(), origin)
     :reflecting => {
       if name is "builtins.eval" | "builtins.exec" { @note_unknown_call(invocation) }
       @reflect(invocation, may_assign: name != "builtins.eval")
@@ -176,7 +176,7 @@ fn Tracer.has_own_object(self, invocation: Invocation) -> Bool {
 }
 
 fn Tracer.configure(edit self, name: Str, invocation: Invocation) -> Value {
-  result = @call_remembering(name, invocation)
+  result = @call_stateful_library(name, invocation)
   settings = @record_of(:settings)
 
   // Many scripts ignore warnings, which only matters if an earlier setting made them errors.

@@ -146,8 +146,8 @@ fn Tracer.call_object(edit self, id: ObjectId, invocation: Invocation) -> Value 
   match @memory.kind(id) {
     :function(code, enclosing) => @call_function(id, code, enclosing, invocation)
     :library(name) => @follow_settings(name, invocation).union(@call_library(name, invocation))
-    :data_mark => @call_unfamiliar("", invocation)
-    :opaque => @call_foreign(invocation, only(id))
+    :data_mark => @follow_unfamiliar_settings("", invocation)
+    :opaque => @call_unknown_code(invocation, only(id))
     :generator(code, call) => {
       // Only unknown code gets here, and it may send the generator anything that it has.
       @memory.fill(@arguments_of(call), none, invocation.all())

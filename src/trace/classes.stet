@@ -73,7 +73,7 @@ fn Tracer.run_class(edit self, id: StepId, run: Fact) {
   parts = bases.all().difference(script_bases).union(only(class))
   value = if is_watched {
     // A metaclass, `__init_subclass__` or `__set_name__` gets the class as soon as it's made.
-    @call_unknown(parts.union(@subclass_lists(bases.all())), :derived(class))
+    @hand_over(parts.union(@subclass_lists(bases.all())), :derived(class))
   } else if is_plain {
     only(class)
   } else {
@@ -315,7 +315,7 @@ fn Tracer.inspect_attributes(edit self, value: Value) -> ignorable Value {
 
 fn Tracer.wrap_member(edit self, wrapper: Wrapper, invocation: Invocation) -> Value {
   if invocation.positional.size != 1 or not invocation.keywords.is_empty() {
-    return @call_unknown(invocation.all(), invocation.origin)
+    return @hand_over(invocation.all(), invocation.origin)
   }
 
   var found = Value()
@@ -331,7 +331,7 @@ fn Tracer.wrap_member(edit self, wrapper: Wrapper, invocation: Invocation) -> Va
 
 // As `type(value)`. A builtin type is taken as a constant.
 fn Tracer.type_of(edit self, invocation: Invocation) -> Value {
-  if invocation.positional.size != 1 { return @call_unknown(invocation.all(), invocation.origin) }
+  if invocation.positional.size != 1 { return @hand_over(invocation.all(), invocation.origin) }
   objects = @as_data(invocation.positional[0])
   Set.of(objects.map(id => match @memory.kind(id) {
     :instance(class) => class

@@ -251,7 +251,7 @@ fn Tracer.run_with(edit self, id: StepId, run: Fact, items: [WithItem]) {
     entered = if unknown.is_empty() {
       manager
     } else {
-      @call_unknown(unknown, @origin(item.manager)).union(manager)
+      @hand_over(unknown, @origin(item.manager)).union(manager)
     }
 
     swallowers = @memory.roots(@roles.swallowers)

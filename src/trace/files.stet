@@ -167,9 +167,9 @@ fn Tracer.connect(edit self, library: Str, invocation: Invocation) -> Value {
   files = names.filter(id => @memory.kind(id) is not :text(":memory:"))
   if not files.is_empty() { @note_named(:file, files, invocation.origin) }
   unclear = files.filter(id => not @looks_like_file(id))
-  if unclear.is_empty() { return @call_foreign(invocation, Set()) }
+  if unclear.is_empty() { return @call_unknown_code(invocation, Set()) }
   @read_files(unclear)
-  @call_foreign(invocation, only(@library_state(library)))
+  @call_unknown_code(invocation, only(@library_state(library)))
 }
 
 // Unpacking an archive may write any file.
@@ -179,9 +179,9 @@ fn Tracer.open_archive(edit self, library: Str, invocation: Invocation) -> Value
     @note_named(:file, invocation.argument(0), invocation.origin)
   }
 
-  archive = @call_remembering(library, invocation)
+  archive = @call_stateful_library(library, invocation)
   if not ["extract", "extractall"].any(name => @script.mentions_attribute(name)) { return archive }
-  @call_unknown(archive.union(@write_files(scalar())), invocation.origin)
+  @hand_over(archive.union(@write_files(scalar())), invocation.origin)
 }
 
 // An iterator over a folder, which may not look there until it's used.
@@ -257,7 +257,7 @@ fn Tracer.use_stream(edit self, id: ObjectId) {
     kind = @memory.kind(next)
     if not seen.add(next) or kind.is_immutable() or kind is :data_mark { continue }
     if kind is not :stream {
-      _ = @call_unknown(only(next), :derived(next))
+      _ = @hand_over(only(next), :derived(next))
       continue
     }
 

@@ -11,7 +11,7 @@ fn Tracer.call_method(edit self, receiver: ObjectId, name: Str, invocation: Invo
     return @call_scalar_method(receiver, name, invocation)
   }
 
-  if kind is :data_mark { return @call_unfamiliar(name, invocation) }
+  if kind is :data_mark { return @follow_unfamiliar_settings(name, invocation) }
   if kind is :stream and not name.starts_with("_") and known.method_of(name) is not :unknown {
     return @call_stream_method(receiver, name, invocation)
   }
@@ -38,7 +38,7 @@ fn Tracer.call_method(edit self, receiver: ObjectId, name: Str, invocation: Invo
   files = if savers.exports_data(name) { @files_named(invocation.argument(0)) } else { Set() }
   queried = if name is "query" | "eval" { @queried(invocation) } else { Set() }
   others = union_of([files, queried, only(receiver)])
-  @call_as_path(name, invocation).union(@call_foreign(invocation, others))
+  @call_as_path(name, invocation).union(@call_unknown_code(invocation, others))
 }
 
 // Reads the variables that a pandas query names, as in `grade > @cutoff`. One that's put together
@@ -71,7 +71,7 @@ fn Tracer.apply(edit self, receiver: ObjectId, invocation: Invocation) -> Value 
     spread: invocation.all().difference(functions),
   }
 
-  result = @call_foreign(others, only(receiver))
+  result = @call_unknown_code(others, only(receiver))
   if functions.is_empty() { return result }
 
   @until_stable((edit tracer) => {
@@ -99,7 +99,7 @@ fn Tracer.call_scalar_method(
       @add_missing_keys(arguments)
       @compute_text(name, @inspect_attributes(arguments))
     }
-    :unknown => @call_foreign(invocation, Set())
+    :unknown => @call_unknown_code(invocation, Set())
     :parsing => @parse(invocation)
     :scanning => @scan(invocation)
     :other | :copying => @compute_text(name, arguments)
@@ -149,7 +149,7 @@ fn Tracer.call_container_method(
     :copying => @copy_of(receiver.union(invocation.all()), origin)
     :comparing => @compute(receiver.union(@items(invocation.all())))
     :other => @compute(receiver.union(invocation.all()))
-    :unknown => @call_foreign(invocation, receiver)
+    :unknown => @call_unknown_code(invocation, receiver)
     :joining | :formatting | :parsing | :scanning => Set()  // Only a string has it.
   }
 }

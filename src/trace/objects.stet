@@ -224,7 +224,7 @@ fn Tracer.store_item(edit self, container: Value, key: Value, value: Value, orig
   entry = Entries { keys: key, values: value }
   for id in @as_data(container) {
     match @memory.kind(id) {
-      :opaque => _ = @call_unknown(only(id).union(key).union(value), origin)
+      :opaque => _ = @hand_over(only(id).union(key).union(value), origin)
       :mapping => {
         held = @take_keys(id, entry)
         for name in @keys_of(key) { @memory.store(id, name, held) }
@@ -259,7 +259,7 @@ fn Tracer.operate(edit self, operator: Str, given: [Value], origin: Origin) -> V
   if operator == "Mod" { @add_missing_keys(operands[operands.size - 1]) }
 
   all = union_of(operands)
-  if all.any(id => @runs_script_code(id)) { return @call_unknown(all, origin) }
+  if all.any(id => @runs_script_code(id)) { return @hand_over(all, origin) }
 
   var found = if operator is "Add" | "Div" {
     @endings(operands[operands.size - 1])
@@ -325,7 +325,7 @@ fn Tracer.operate_in_place(
   changed = objects.filter(id => @memory.kind(id) is :sequence | :mapping | :opaque)
   for id in changed {
     if @runs_script_code(id) or @roles.views.has(id) {
-      _ = @call_unknown(only(id).union(right), origin)
+      _ = @hand_over(only(id).union(right), origin)
     }
 
     _ = @contents(id)

@@ -76,7 +76,7 @@ fn Tracer.note_assigned(edit self, owner: Value) {
 
 // What a call of an unfamiliar library's function, or of its data's method, has to do with
 // settings. Returns any mark that the result needs.
-fn Tracer.call_unfamiliar(edit self, method: Str, invocation: Invocation) -> Value {
+fn Tracer.follow_unfamiliar_settings(edit self, method: Str, invocation: Invocation) -> Value {
   @rely_on_settings()
   if invocation.is_discarded and not @is_vouched_for(invocation) { @note_setting() }
   gives_part =
@@ -90,7 +90,10 @@ fn Tracer.follow_settings(edit self, name: Str, invocation: Invocation) -> Value
   if known.is_unfamiliar(name) {
     // `config.SITES.get` is a method, but `config.get` isn't.
     parts = name.split('.').list()
-    return @call_unfamiliar(if parts.size > 2 { parts[parts.size - 1] } else { "" }, invocation)
+    return @follow_unfamiliar_settings(
+      if parts.size > 2 { parts[parts.size - 1] } else { "" },
+      invocation,
+    )
   }
 
   if not @is_vouched_for(invocation) {

@@ -1,4 +1,4 @@
-// Calls into code that isn't in the script, and the objects that such code has had.
+// Libraries, and the objects that are handed over to code that isn't in the script.
 //
 // An unknown call may change anything that it can reach, store any of it in any other part, and
 // return any of it. So all of that becomes one opaque object.
@@ -96,7 +96,7 @@ fn Tracer.import_by_name(edit self, function: Str, invocation: Invocation) -> Va
         @library_member(module)
       }
       none => {
-        module = @call_remembering(function, invocation)
+        module = @call_stateful_library(function, invocation)
         @memory.make_unfamiliar(module)  // It may be any library.
         module.union(@part_of_data())
       }
@@ -239,13 +239,15 @@ fn Tracer.run_callbacks(edit self, id: ObjectId, origin: Origin) -> Value {
   results
 }
 
-fn Tracer.call_unknown(edit self, received: Value, origin: Origin) -> Value {
+// Lets unknown code have these objects, and returns what it may give back. There may be no call in
+// the script, as for an operator. `call_unknown_code` is for one that the heading may have to name.
+fn Tracer.hand_over(edit self, received: Value, origin: Origin) -> Value {
   @touch(@entangle(received, origin))
 }
 
 // The result may still be a part of what the call received, or a view of it, and the call may run
 // the functions among that.
-fn Tracer.call_read_only(edit self, received: Value, origin: Origin) -> Value {
+fn Tracer.hand_over_read_only(edit self, received: Value, origin: Origin) -> Value {
   reached = @inspect(received.union(@items(received.filter(id => @memory.kind(id).is_lazy()))))
   for id in reached { _ = @read_keys_as_files(id, origin) }
   for name in reached.filter(id => @looks_like_file(id)) {
@@ -282,7 +284,7 @@ fn Tracer.reflect(edit self, invocation: Invocation, may_assign: Bool) -> Value 
     scope = @scopes.all[at].parent
   }
 
-  result = @call_unknown(@members(cells, none).union(invocation.all()), invocation.origin)
+  result = @hand_over(@members(cells, none).union(invocation.all()), invocation.origin)
   if may_assign {
     for cell in cells { @memory.store(cell, none, result) }
   }

@@ -3,7 +3,7 @@ part of trace
 
 // `others` is what the code gets besides the arguments, such as a method's object. `function` is
 // its full name, if the heading may have to give that in place of a file.
-fn Tracer.call_foreign(
+fn Tracer.call_unknown_code(
   edit self,
   invocation: Invocation,
   others: Value,
@@ -30,7 +30,7 @@ fn Tracer.call_vouched_for(
   received: Received,
   function: Text?,
 ) -> Value {
-  result = @call_read_only(received.objects, invocation.origin)
+  result = @hand_over_read_only(received.objects, invocation.origin)
   @rely_on_settings_for(result)
   may_read = @memory.has_unfamiliar(result) or match function {
     some(name) => known.may_open_file(name)
@@ -53,7 +53,7 @@ fn Tracer.call_assuming_changes(
     received.objects.add_all(@give_files_away(received.saved_names))
   }
 
-  result = @call_unknown(received.objects, invocation.origin)
+  result = @hand_over(received.objects, invocation.origin)
   @rely_on_settings_for(result)
 
   // A call that isn't in the list of unknown ones may still have to be named for its file.
@@ -66,13 +66,14 @@ fn Tracer.call_assuming_changes(
 }
 
 // The library's state changes, and later calls may read the objects that this one had.
-fn Tracer.call_remembering(edit self, name: Str, invocation: Invocation) -> Value {
+fn Tracer.call_stateful_library(edit self, name: Str, invocation: Invocation) -> Value {
   state = @library_state(name)
-  if @is_vouched_for(invocation) { return @call_foreign(invocation, only(state), name) }
+  if @is_vouched_for(invocation) { return @call_unknown_code(invocation, only(state), name) }
   if not invocation.is_result_used { @note_unknown_call(invocation) }
 
   // The name may have been given one of the script's own functions.
-  result = @call_foreign(invocation, if @memory.has_callbacks(state) { only(state) } else { Set() })
+  result =
+    @call_unknown_code(invocation, if @memory.has_callbacks(state) { only(state) } else { Set() })
   if known.is_unfamiliar(name) { @memory.make_unfamiliar(result) }
   earlier = @inspect(only(state))
 

@@ -84,6 +84,11 @@ fn Tracer.load_attribute(edit self, owner: Value, spelling: Str) -> Value {
 // Those that `functools.wraps` has had. Any function may have been given their attributes.
 fn Tracer.wrapped_functions(edit self) -> Value { @memory.load_rest(@record_of(:wrapped)) }
 
+fn Tracer.call_wraps(edit self, functions: Value) -> Value {
+  @memory.fill(@record_of(:wrapped), none, functions)
+  @library(known.identity)
+}
+
 fn Tracer.method(edit self, receiver: ObjectId, name: Str) -> Value {
   only(@memory.make(:method(receiver, name), :anywhere))
 }

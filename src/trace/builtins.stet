@@ -2,165 +2,100 @@
 part of trace
 
 fn Tracer.call_library(edit self, name: Str, invocation: Invocation) -> Value {
-  origin = invocation.origin
-  first = invocation.argument(0)
   @note_library_call(name, invocation)
   @memory.rely_on_changes(@library_state(name))
   if not name.starts_with("builtins.") { @rely_on_environment() }
-  match known.behavior_of(name) {
+  behavior = known.behavior_of(name)
+  if @is_unusual_call(behavior, invocation) { return @call_unknown_code(invocation, Set()) }
+  @call_by_behavior(behavior, name, invocation)
+}
+
+// Whether a known function's arguments may make it do more than its behavior says.
+fn Tracer.is_unusual_call(self, behavior: known.Behavior, invocation: Invocation) -> Bool {
+  match behavior {
+    // A row may then hold a list.
+    :reading_rows if invocation.keywords.has("restkey") or invocation.positional.size > 2 => true
+    :parsing | :dumping | :reading_rows | :writing_rows => @has_own_object(invocation)
+    :deep_copying => invocation.all() != invocation.argument(0)
+    else => false
+  }
+}
+
+fn Tracer.call_by_behavior(
+  edit self,
+  behavior: known.Behavior,
+  name: Str,
+  invocation: Invocation,
+) -> Value {
+  origin = invocation.origin
+  first = invocation.argument(0)
+  match behavior {
     :unknown => @call_stateful_library(name, invocation)
     :configuring => @configure(name, invocation)
     :forgetful => @call_unknown_code(invocation, Set(), name)
-    :computing if @is_redirected(name) =>
-      @call_stream_method(@library_state(name), known.last_part(name), invocation)
+    :reflecting => @call_reflecting(name, invocation)
+    :importing => @import_by_name(name, invocation)
+
+    // Numbers and text
     :computing => @call_computing(name, invocation)
-    :looking_up => @compute(invocation.all())
-      .union(@mutable_part(invocation.all()))
-      .union(invocation.all().filter(id => @looks_like_file(id)))
+    :looking_up => @compute_or_default(invocation.all())
     :picking => @ranked(@items(invocation.all()), invocation).union(scalar())
     :summarizing => @compute(invocation.all().union(@items(invocation.all())))
-    :parsing | :dumping | :reading_rows | :writing_rows if @has_own_object(invocation) =>
-      @call_unknown_code(invocation, Set())
-    :parsing => @parse(invocation)
-    :scanning => @scan(invocation)
-    :printing if name == "pprint.pprint" and invocation.positional.size > 1 =>
-      @print(invocation.all(), invocation.argument(1))
-    :printing => {
-      file = invocation.keyword("file").union(invocation.keyword("stream"))
-      is_usual = file.is_empty() or has_scalar(file)
-      @print(invocation.all(), if is_usual { file.union(@library("sys.stdout")) } else { file })
-    }
-    :redirecting => {
-      stream = @library_state(name.replace("contextlib.redirect_", "sys."))
-      @hand_over(invocation.all().union(only(stream)), origin)
-    }
-    :dumping => {
-      @inspect(@call_back(invocation.keyword("default"), @inspect(invocation.all())))
-      @print(invocation.all(), invocation.argument(1).union(invocation.keyword("fp")))
-    }
-    :measuring => {
-      @glance(invocation.all())
-      scalar()
-    }
+    :measuring => @measure(invocation.all())
     :arithmetic => @operate("Sub", [invocation.all()], origin)
-    :summing => {
-      terms = @items(first).union(invocation.argument(1)).union(invocation.keyword("start"))
-      @operate("Add", [terms], origin).union(scalar()).union(invocation.argument(1))
-    }
+    :summing => @add_up(first, invocation)
     :choosing => @choose(invocation)
+    :parsing => @parse(invocation)
+
+    // Containers
     :listing => @new_object(:sequence, origin, @items(first.union(invocation.keyword("iterable"))))
     :sorting => @new_object(:sequence, origin, @ranked(@items(first), invocation))
-    :tabulating => {
-      if name == "collections.Counter" { @memory.make_loose(origin) }
-      entries = @entries(invocation)
-      padding = @padding_for(@memory.make(:mapping, origin), entries.values)
-      @new_object(:mapping, origin, padding).union(@new_mapping(origin, entries))
-    }
+    :tabulating => @tabulate(name, invocation)
     :defaulting => @new_defaultdict(invocation)
-    :deep_copying if invocation.all() != first => @call_unknown_code(invocation, Set())
     :deep_copying => @deep_copy(first, origin)
-    :iterating if name == "builtins.iter" and invocation.positional.size == 2 => {
-      @hand_over(invocation.all(), origin)  // It calls its first argument.
-    }
-    :iterating => @new_iterator(:plain, invocation)
+
+    // Iterators
+    :iterating => @iterate(name, invocation)
     :numbering => @new_iterator(:numbered, invocation)
-    :zipping => {
-      if name == "itertools.product" { _ = @items(invocation.all()) }  // It reads them at once.
-      repeated = if invocation.keyword("repeat").is_empty() { Value() } else { invocation.all() }
-      @new_iterator(:zipped, Invocation { ..invocation, spread: invocation.spread.union(repeated) })
-    }
-    :mapping => {
-      @note_called_back(invocation, none)
-      @new_iterator(:mapped, invocation)
-    }
-    :filtering => {
-      @note_called_back(invocation, none)
-      @new_iterator(:filtered, invocation)
-    }
+    :zipping => @zip(name, invocation)
+    :mapping => @new_calling_iterator(:mapped, invocation)
+    :filtering => @new_calling_iterator(:filtered, invocation)
+    :scanning => @scan(invocation)
     :advancing => @items(first).union(invocation.argument(1))
+
+    // Streams
+    :printing => @call_printing(name, invocation)
+    :dumping => @dump(invocation)
+    :redirecting => @redirect(name, invocation)
+    :prompting => @prompt(invocation.all())
+    :reading_rows => @new_iterator(:parsed, invocation)
+    :writing_rows => @new_row_writer(first, invocation)
+
+    // Files
     :opening =>
       @open_file(first.union(invocation.keyword("file")), invocation.argument(1), invocation)
-    :naming => {
-      @inspect(invocation.all())
-      is_whole =
-        invocation.positional.size == 1 and first.all(id => @memory.kind(id).is_immutable())
-      if not is_whole { return @endings(invocation.last_argument()) }
-      if name == "pathlib.Path" { @as_paths(first) } else { first }
-    }
-    :probing => {
-      @read_files(first)
-      @note_named(:file, first, invocation.origin)
-      @compute(invocation.all())
-    }
-    :browsing if invocation.all().any(id => @memory.kind(id).is_callable()) =>
-      @call_unknown_code(invocation, @browse(first, invocation))
-    :browsing => @parse(invocation).union(@browse(first, invocation))
-    :loading => {
-      @read_files(first)
-      @note_named(:file, first, invocation.origin)
-      @hand_over(invocation.all().filter(id => not @looks_like_file(id)), origin)
-    }
+    :naming => @make_path(name, first, invocation)
+    :probing => @probe_file(first, invocation)
+    :browsing => @call_browsing(first, invocation)
+    :loading => @load_file(first, invocation)
     :connecting => @connect(name, invocation)
     :archiving => @open_archive(name, invocation)
-    :changing_files => {
-      @read_files(scalar())
-      @write_files(scalar())
-      @call_stateful_library(name, invocation)
-    }
-    :moving_files => {
-      @move_file(first, invocation.argument(1), origin)
-      @call_stateful_library(name, invocation)
-    }
-    :reading_rows if invocation.keywords.has("restkey") or invocation.positional.size > 2 => {
-      @call_unknown_code(invocation, Set())  // A row may then hold a list.
-    }
-    :reading_rows => @new_iterator(:parsed, invocation)
-    :writing_rows => {
-      @inspect(invocation.all())
-      columns = invocation.argument(1).union(invocation.keyword("fieldnames"))
-      @memory.fill(@memory.make(:stream, origin), "columns", columns)
-      @new_object(:stream, origin, first.union(invocation.keyword("f")))
-    }
-    :swallowing => {
-      manager = @hand_over(invocation.all(), origin)
-      @roles.swallowers.add_all(manager)
-      manager
-    }
-    :exiting => {
-      @note_stop("SystemExit")
-      scalar()
-    }
-    :recording => {
-      for class in first { @make_record(class) }
-      if first.is_empty() { @library(name) } else { first }  // As in `@dataclass(frozen=True)`.
-    }
-    :naming_fields => {
-      @inspect(invocation.all().union(@items(invocation.all())))
-      class = @new_object(:class(none), origin, @items(invocation.keyword("defaults")))
-      @roles.records.add_all(class)
-      class
-    }
+    :changing_files => @call_changing_files(name, invocation)
+    :moving_files => @call_moving_file(name, first, invocation)
+
+    // Errors and exits
+    :swallowing => @new_swallower(invocation)
+    :exiting => @call_exiting()
+
+    // Classes and decorators
+    :recording => @call_dataclass(name, first)
+    :naming_fields => @new_named_tuple(invocation)
     :property => @wrap_member(:property, invocation)
     :static_method => @wrap_member(:static_method, invocation)
     :class_method => @wrap_member(:class_method, invocation)
     :super => @call_super(invocation)
     :typing => @type_of(invocation)
-    :reflecting if name == "builtins.vars" and not invocation.positional.is_empty() =>
-      @hand_over(invocation.all(), origin)
-    :reflecting => {
-      if name is "builtins.eval" | "builtins.exec" { @note_unknown_call(invocation) }
-      @reflect(invocation, may_assign: name != "builtins.eval")
-    }
-    :importing => @import_by_name(name, invocation)
-    :prompting => {
-      @inspect(invocation.all())
-      @use_up(@library_state("sys.stdin"))
-      scalar()
-    }
-    :wrapping => {
-      @memory.fill(@record_of(:wrapped), none, first)
-      @library(known.identity)
-    }
+    :wrapping => @call_wraps(first)
     :unchanging => first
   }
 }
@@ -202,9 +137,13 @@ fn Tracer.compute_text(edit self, function: Str, arguments: Value) -> Value {
   if known.may_respell_file(function) { @respelled(arguments) } else { result }
 }
 
-// A name such as `str.join` or `os.sep.split` is really a method.
 fn Tracer.call_computing(edit self, name: Str, invocation: Invocation) -> Value {
   method = known.last_part(name)
+  if @is_redirected(name) {
+    return @call_stream_method(@library_state(name), method, invocation)
+  }
+
+  // A name such as `str.join` or `os.sep.split` is really a method.
   if known.method_of(method) is :joining | :formatting | :parsing | :unknown {
     return @call_scalar_method(scalar_id, method, invocation)
   }
@@ -212,6 +151,22 @@ fn Tracer.call_computing(edit self, name: Str, invocation: Invocation) -> Value 
   // As in `locale.atof(text, convert)`.
   functions = invocation.all().filter(id => @memory.kind(id) is :function(_, _) | :bound(_, _))
   @compute_text(method, invocation.all()).union(@call_back(functions, scalar()))
+}
+
+fn Tracer.compute_or_default(edit self, arguments: Value) -> Value {
+  @compute(arguments)
+    .union(@mutable_part(arguments))
+    .union(arguments.filter(id => @looks_like_file(id)))
+}
+
+fn Tracer.measure(edit self, arguments: Value) -> Value {
+  @glance(arguments)
+  scalar()
+}
+
+fn Tracer.add_up(edit self, source: Value, invocation: Invocation) -> Value {
+  terms = @items(source).union(invocation.argument(1)).union(invocation.keyword("start"))
+  @operate("Add", [terms], invocation.origin).union(scalar()).union(invocation.argument(1))
 }
 
 // Lists and dictionaries of numbers and strings, nested in any way, as from JSON.
@@ -245,6 +200,32 @@ fn Tracer.print(edit self, arguments: Value, destination: Value) -> Value {
   scalar()
 }
 
+fn Tracer.call_printing(edit self, name: Str, invocation: Invocation) -> Value {
+  if name == "pprint.pprint" and invocation.positional.size > 1 {
+    return @print(invocation.all(), invocation.argument(1))
+  }
+
+  file = invocation.keyword("file").union(invocation.keyword("stream"))
+  is_usual = file.is_empty() or has_scalar(file)
+  @print(invocation.all(), if is_usual { file.union(@library("sys.stdout")) } else { file })
+}
+
+fn Tracer.dump(edit self, invocation: Invocation) -> Value {
+  @inspect(@call_back(invocation.keyword("default"), @inspect(invocation.all())))
+  @print(invocation.all(), invocation.argument(1).union(invocation.keyword("fp")))
+}
+
+fn Tracer.redirect(edit self, name: Str, invocation: Invocation) -> Value {
+  stream = @library_state(name.replace("contextlib.redirect_", "sys."))
+  @hand_over(invocation.all().union(only(stream)), invocation.origin)
+}
+
+fn Tracer.prompt(edit self, arguments: Value) -> Value {
+  @inspect(arguments)
+  @use_up(@library_state("sys.stdin"))
+  scalar()
+}
+
 // Compares items with each other, by a `key` if there is one, and returns them.
 fn Tracer.ranked(edit self, items: Value, invocation: Invocation) -> Value {
   @note_called_back(invocation, "key")
@@ -263,14 +244,6 @@ fn Tracer.choose(edit self, invocation: Invocation) -> Value {
   }
 
   @ranked(options, invocation).union(invocation.keyword("default"))
-}
-
-fn Tracer.new_defaultdict(edit self, invocation: Invocation) -> Value {
-  others = invocation.positional.last_items(max(invocation.positional.size - 1, 0))
-  id = @memory.make(:mapping, invocation.origin)
-  @memory.fill(id, none, @take_keys(id, @entries(Invocation { ..invocation, positional: others })))
-  for factory in invocation.argument(0) { @memory.add_callback(id, factory) }
-  only(id)
 }
 
 // Only containers are really copied. Anything else inside them is taken to be shared.

@@ -102,6 +102,18 @@ fn Tracer.make_record(edit self, class: ObjectId) {
   }
 }
 
+fn Tracer.call_dataclass(edit self, name: Str, classes: Value) -> Value {
+  for class in classes { @make_record(class) }
+  if classes.is_empty() { @library(name) } else { classes }  // As in `@dataclass(frozen=True)`.
+}
+
+fn Tracer.new_named_tuple(edit self, invocation: Invocation) -> Value {
+  @inspect(invocation.all().union(@items(invocation.all())))
+  class = @new_object(:class(none), invocation.origin, @items(invocation.keyword("defaults")))
+  @roles.records.add_all(class)
+  class
+}
+
 // Whether a base or a metaclass may run some code for each class that's made from it.
 fn Tracer.may_watch(self, base: ObjectId) -> Bool {
   match @memory.kind(base) {

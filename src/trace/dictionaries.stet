@@ -86,3 +86,20 @@ fn Tracer.take_keys(edit self, id: ObjectId, entries: Entries) -> Value {
 fn Tracer.new_mapping(edit self, origin: Origin, entries: Entries) -> Value {
   @new_object(:mapping, origin, @take_keys(@memory.make(:mapping, origin), entries))
 }
+
+// As `dict(…)` or `Counter(…)`.
+fn Tracer.tabulate(edit self, name: Str, invocation: Invocation) -> Value {
+  origin = invocation.origin
+  if name == "collections.Counter" { @memory.make_loose(origin) }
+  entries = @entries(invocation)
+  padding = @padding_for(@memory.make(:mapping, origin), entries.values)
+  @new_object(:mapping, origin, padding).union(@new_mapping(origin, entries))
+}
+
+fn Tracer.new_defaultdict(edit self, invocation: Invocation) -> Value {
+  others = invocation.positional.last_items(max(invocation.positional.size - 1, 0))
+  id = @memory.make(:mapping, invocation.origin)
+  @memory.fill(id, none, @take_keys(id, @entries(Invocation { ..invocation, positional: others })))
+  for factory in invocation.argument(0) { @memory.add_callback(id, factory) }
+  only(id)
+}

@@ -98,6 +98,11 @@ fn Tracer.note_stop(edit self, exception: Str) {
   }
 }
 
+fn Tracer.call_exiting(edit self) -> Value {
+  @note_stop("SystemExit")
+  scalar()
+}
+
 // In a `finally`, or a handler that ends the script, the figure has a value despite a crash.
 fn Tracer.rely_on_pending_errors(edit self) {
   for fact in @control.fatal_risks + @control.cleanups { @memory.ledger.rely_on(fact) }
@@ -236,6 +241,13 @@ fn Tracer.run_after_risks(edit self, ids: [StepId], run: Fact, risks: Fact) {
   @control.regions[@control.regions.size - 1].latest_jump = risks
   @run_block(ids)
   _ = @close_region()
+}
+
+// As `contextlib.suppress(…)`.
+fn Tracer.new_swallower(edit self, invocation: Invocation) -> Value {
+  manager = @hand_over(invocation.all(), invocation.origin)
+  @roles.swallowers.add_all(manager)
+  manager
 }
 
 fn Tracer.run_with(edit self, id: StepId, run: Fact, items: [WithItem]) {

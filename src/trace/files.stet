@@ -76,6 +76,14 @@ fn Tracer.as_paths(edit self, value: Value) -> Value {
   found
 }
 
+// As `Path(…)` or `os.path.join(…)`.
+fn Tracer.make_path(edit self, function: Str, first: Value, invocation: Invocation) -> Value {
+  @inspect(invocation.all())
+  is_whole = invocation.positional.size == 1 and first.all(id => @memory.kind(id).is_immutable())
+  if not is_whole { return @endings(invocation.last_argument()) }
+  if function == "pathlib.Path" { @as_paths(first) } else { first }
+}
+
 fn Tracer.file_ending(self, id: ObjectId) -> Text {
   (:text(name) | :ending(name)) = @memory.kind(id) else return ""
   (name.split_in(ascii_set("/\\")).last() else "").lower_ascii()
@@ -161,6 +169,32 @@ fn Tracer.move_file(edit self, from: Value, to: Value, origin: Origin) {
   _ = @entangle(@files_named(from).union(@files_named(to)), origin)
 }
 
+fn Tracer.call_moving_file(edit self, library: Str, from: Value, invocation: Invocation) -> Value {
+  @move_file(from, invocation.argument(1), invocation.origin)
+  @call_stateful_library(library, invocation)
+}
+
+fn Tracer.call_changing_files(edit self, library: Str, invocation: Invocation) -> Value {
+  @read_files(scalar())
+  @write_files(scalar())
+  @call_stateful_library(library, invocation)
+}
+
+fn Tracer.read_input(edit self, names: Value, origin: Origin) {
+  @read_files(names)
+  @note_named(:file, names, origin)
+}
+
+fn Tracer.probe_file(edit self, names: Value, invocation: Invocation) -> Value {
+  @read_input(names, invocation.origin)
+  @compute(invocation.all())
+}
+
+fn Tracer.load_file(edit self, names: Value, invocation: Invocation) -> Value {
+  @read_input(names, invocation.origin)
+  @hand_over(invocation.all().filter(id => not @looks_like_file(id)), invocation.origin)
+}
+
 // Connections to databases whose names aren't known may all be to the same one.
 fn Tracer.connect(edit self, library: Str, invocation: Invocation) -> Value {
   names = invocation.argument(0).union(invocation.keyword("database"))
@@ -175,8 +209,7 @@ fn Tracer.connect(edit self, library: Str, invocation: Invocation) -> Value {
 // Unpacking an archive may write any file.
 fn Tracer.open_archive(edit self, library: Str, invocation: Invocation) -> Value {
   if not @starts_afresh(invocation.argument(1).union(invocation.keyword("mode"))) {
-    @read_files(invocation.argument(0))
-    @note_named(:file, invocation.argument(0), invocation.origin)
+    @read_input(invocation.argument(0), invocation.origin)
   }
 
   archive = @call_stateful_library(library, invocation)
@@ -192,6 +225,15 @@ fn Tracer.browse(edit self, folder: Value, invocation: Invocation) -> Value {
   @memory.fill(any_file, "name", scalar())
   sources: List<Value> = [@parse(invocation), only(any_file)]
   @new_iterator(:plain, Invocation { origin: invocation.origin, positional: sources })
+}
+
+// As `os.listdir`, or `os.walk`, which may be given a function to call.
+fn Tracer.call_browsing(edit self, folder: Value, invocation: Invocation) -> Value {
+  if invocation.all().any(id => @memory.kind(id).is_callable()) {
+    return @call_unknown_code(invocation, @browse(folder, invocation))
+  }
+
+  @parse(invocation).union(@browse(folder, invocation))
 }
 
 // A mode that's worked out may be any, and one that isn't given only reads.
@@ -220,6 +262,13 @@ fn Tracer.open_file(edit self, names: Value, mode: Value, invocation: Invocation
   }
 
   only(stream)
+}
+
+fn Tracer.new_row_writer(edit self, file: Value, invocation: Invocation) -> Value {
+  @inspect(invocation.all())
+  columns = invocation.argument(1).union(invocation.keyword("fieldnames"))
+  @memory.fill(@memory.make(:stream, invocation.origin), "columns", columns)
+  @new_object(:stream, invocation.origin, file.union(invocation.keyword("f")))
 }
 
 // A file is only taken to be closed by the block that opened it, since another may be skipped.
@@ -300,10 +349,7 @@ fn Tracer.call_path_method(
     }
     :joining => return @endings(invocation.last_argument())
     :listing => return @browse(only(path), invocation)
-    :reading => {
-      @read_files(only(path))
-      @note_named(:file, only(path), invocation.origin)
-    }
+    :reading => @read_input(only(path), invocation.origin)
     :writing => @write_files(only(path))
 
     // A string's or a date's `replace` has other arguments.

@@ -10,6 +10,24 @@ fn Tracer.new_iterator(edit self, flavor: Flavor, invocation: Invocation) -> Val
   @new_positioned(kind, invocation.origin, invocation.positional)
 }
 
+fn Tracer.iterate(edit self, name: Str, invocation: Invocation) -> Value {
+  calls_argument = name == "builtins.iter" and invocation.positional.size == 2
+  if calls_argument { return @hand_over(invocation.all(), invocation.origin) }
+  @new_iterator(:plain, invocation)
+}
+
+fn Tracer.zip(edit self, name: Str, invocation: Invocation) -> Value {
+  if name == "itertools.product" { _ = @items(invocation.all()) }  // It reads them at once.
+  repeated = if invocation.keyword("repeat").is_empty() { Value() } else { invocation.all() }
+  @new_iterator(:zipped, Invocation { ..invocation, spread: invocation.spread.union(repeated) })
+}
+
+// As `map` or `filter`, whose first argument is a function.
+fn Tracer.new_calling_iterator(edit self, flavor: Flavor, invocation: Invocation) -> Value {
+  @note_called_back(invocation, none)
+  @new_iterator(flavor, invocation)
+}
+
 fn Tracer.use_up(edit self, id: ObjectId) {
   @memory.rely_on_changes(id)
   @memory.store(id, none, Set())

@@ -271,6 +271,15 @@ fn Tracer.hand_over_read_only(edit self, received: Value, origin: Origin) -> Val
   result.union(parts.filter(id => @memory.kind(id) is not :opaque))
 }
 
+fn Tracer.call_reflecting(edit self, name: Str, invocation: Invocation) -> Value {
+  if name == "builtins.vars" and not invocation.positional.is_empty() {
+    return @hand_over(invocation.all(), invocation.origin)
+  }
+
+  if name is "builtins.eval" | "builtins.exec" { @note_unknown_call(invocation) }
+  @reflect(invocation, may_assign: name != "builtins.eval")
+}
+
 // `eval` and its like are unknown calls that receive every variable in sight.
 fn Tracer.reflect(edit self, invocation: Invocation, may_assign: Bool) -> Value {
   var cells = Value(), scope: ScopeId? = @calls[@frame().call].scope

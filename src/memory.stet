@@ -21,15 +21,8 @@ pub fn union_of(values: [Value]) -> Value {
 pub const scalar_id = 0
 pub fn scalar() -> Value { only(scalar_id) }
 
-// A second scalar, which is only put in a value to be on the safe side. It keeps whatever the first
-// would, but it isn't the name of any input.
+// A second scalar. Only trace/filler.stet uses this, and it says what it's for.
 pub const filler_id = 1
-pub fn has_scalar(value: Value) -> Bool { value.has(scalar_id) or value.has(filler_id) }
-
-// An item or an attribute of something that can't change.
-pub fn scalar_from(id: ObjectId) -> Value {
-  only(if id == filler_id { id } else { scalar_id })
-}
 
 pub type Kind =
   | scalar        // a number, a date, None or any other value that can't change

@@ -206,7 +206,7 @@ fn Tracer.call_printing(edit self, name: Str, invocation: Invocation) -> Value {
   }
 
   file = invocation.keyword("file").union(invocation.keyword("stream"))
-  is_usual = file.is_empty() or has_scalar(file)
+  is_usual = file.is_empty() or may_be_none(file)
   @print(invocation.all(), if is_usual { file.union(@library("sys.stdout")) } else { file })
 }
 
@@ -230,7 +230,7 @@ fn Tracer.prompt(edit self, arguments: Value) -> Value {
 fn Tracer.ranked(edit self, items: Value, invocation: Invocation) -> Value {
   @note_called_back(invocation, "key")
   key = invocation.keyword("key")
-  is_keyed = not key.is_empty() and not has_scalar(key) and invocation.keywords.has("key")
+  is_keyed = not key.is_empty() and not may_be_none(key) and invocation.keywords.has("key")
   @inspect(@call_back(key, items).union(if is_keyed { Set() } else { items }))
   items
 }
@@ -256,7 +256,7 @@ fn Tracer.deep_copy(edit self, value: Value, origin: Origin) -> Value {
     if not @memory.is_dictionary(part) { @memory.make_loose(origin) }
   }
 
-  copied = union_of([only(id), @padding_for(id, shared), shared])
+  copied = union_of([only(id), @filler_for(id, shared), shared])
   @inherit_factories(id, parts)
   @memory.fill(id, none, copied)
   if value.all(each => @memory.is_dictionary(each)) { only(id) } else { copied }

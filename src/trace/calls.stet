@@ -35,10 +35,8 @@ data Invocation {
 fn Invocation.values(self) -> List<Value> { @positional + @keywords.values() + [@spread] }
 fn Invocation.all(self) -> Value { union_of(@values()) }
 
-// What's spread may go elsewhere, and a keyword take this place, so here its filler may be a name.
 fn Invocation.argument(self, position: Int) -> Value {
-  if @positional.get(position) is some(given) { return given }
-  if @spread.has(filler_id) { @spread.union(scalar()) } else { @spread }
+  @positional.get(position) else filler_as_worked_out(@spread)
 }
 
 fn Invocation.keyword(self, name: Str) -> Value {

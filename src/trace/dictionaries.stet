@@ -14,19 +14,8 @@ fn Tracer.keys_in(edit self, id: ObjectId) -> Value {
 fn Tracer.values_in(edit self, value: Value) -> Value {
   mappings = value.filter(id => @memory.kind(id) is :mapping)
   var found = @items(value.difference(mappings))
-  for id in mappings { found.add_all(@padded(id, @memory.load(id, none))) }
+  for id in mappings { found.add_all(@with_filler(id, @memory.load(id, none))) }
   found
-}
-
-// A mapping is taken to hold some scalar besides these values. That only counts as a name if one of
-// them is worked out, or if it may be no dictionary.
-fn Tracer.padding_for(self, mapping: ObjectId, values: Value) -> Value {
-  is_exact = @memory.is_dictionary(mapping) and not values.any(id => @memory.kind(id) is :ending(_))
-  only(if is_exact { filler_id } else { scalar_id })
-}
-
-fn Tracer.padded(self, mapping: ObjectId, values: Value) -> Value {
-  values.union(@padding_for(mapping, values))
 }
 
 // A key and its value. A key can't be a list or a dictionary.
@@ -63,9 +52,8 @@ fn Tracer.entries_in(edit self, sources: Value) -> Entries {
 
 // What `dict(…)` or `update(…)` takes from dictionaries, pairs and keywords.
 fn Tracer.entries(edit self, invocation: Invocation) -> Entries {
-  // A string has no pairs, so one that's spread is a keyword's value.
-  spread = invocation.spread.map(id => if @memory.kind(id) is :text(_) { filler_id } else { id })
-  var found = @entries_in(union_of(invocation.positional).union(Set.of(spread)))
+  spread = @strings_as_filler(invocation.spread)
+  var found = @entries_in(union_of(invocation.positional).union(spread))
   for name, value in invocation.keywords {
     found.keys.add(
       if name == any_keyword { scalar_id } else { @memory.make(:text(name), :anywhere) }
@@ -92,8 +80,8 @@ fn Tracer.tabulate(edit self, name: Str, invocation: Invocation) -> Value {
   origin = invocation.origin
   if name == "collections.Counter" { @memory.make_loose(origin) }
   entries = @entries(invocation)
-  padding = @padding_for(@memory.make(:mapping, origin), entries.values)
-  @new_object(:mapping, origin, padding).union(@new_mapping(origin, entries))
+  filler = @filler_for(@memory.make(:mapping, origin), entries.values)
+  @new_object(:mapping, origin, filler).union(@new_mapping(origin, entries))
 }
 
 fn Tracer.new_defaultdict(edit self, invocation: Invocation) -> Value {

@@ -9,7 +9,7 @@ fn Tracer.endings(edit self, value: Value, of_query: Bool = false) -> Value {
   for id in value {
     found.add(match @memory.kind(id) {
       :text(text) | :ending(text) => @new_ending(text, of_query or @is_query(id))
-      else => if @is_no_name(id) { filler_id } else { scalar_id }
+      else => @unknown_ending(id)
     })
   }
 
@@ -109,25 +109,10 @@ fn Tracer.respelled(edit self, strings: Value) -> Value {
   found
 }
 
-// What's used as a name isn't a list, though `names[key]` alone might be.
-fn Tracer.possible_names(self, value: Value) -> Value {
-  names = value.filter(id => @memory.kind(id) is not :sequence)
-  if names.is_empty() { scalar() } else { names }
-}
-
-fn Tracer.is_no_name(self, id: ObjectId) -> Bool { id == filler_id or @memory.is_dictionary(id) }
-
-// The possible names that belong in the list of inputs.
-fn Tracer.listed_names(self, value: Value) -> Value {
-  if not value.has(filler_id) { return @possible_names(value) }
-  names = value.filter(id => not @is_no_name(id))
-  if names.is_empty() { names } else { @possible_names(names) }
-}
-
 // The files that may have been written, and may have one of these names.
 fn Tracer.files_like(self, names: Value) -> Value {
   var found = Value()
-  for name in @possible_names(names) {
+  for name in @names_to_trace(names) {
     ending = @file_ending(name)
     for other, file in @files.by_ending {
       if other.ends_with(ending) or ending.ends_with(other) { found.add(file) }
@@ -144,7 +129,7 @@ fn Tracer.read_files(edit self, names: Value) {
 // The objects to change in order to write to these names.
 fn Tracer.files_named(edit self, names: Value) -> Value {
   var found = Value()
-  for name in @possible_names(names) {
+  for name in @names_to_trace(names) {
     ending = @file_ending(name)
     file = @memory.make(:opaque, :file(ending))
     @files.by_ending[ending] = file

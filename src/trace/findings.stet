@@ -17,11 +17,12 @@ fn Tracer.note_named(edit self, kind: InputKind, names: Value, origin: Origin) {
 }
 
 fn Tracer.list_names(edit self, kind: InputKind, names: Value) {
-  for id in @listed_names(names) {
+  for id in @names_to_list(names) {
     @note(:input(kind, match @memory.kind(id) {
       :text(name) => :whole(name)
       // Beside a name that may be anything, a guess at its extension says nothing more.
-      :ending(ending) if not (names.has(scalar_id) and ending.starts_with(".")) => :ending(ending)
+      :ending(ending) if not (may_be_worked_out(names) and ending.starts_with(".")) =>
+        :ending(ending)
       else => :ending("")
     }))
   }
@@ -69,7 +70,7 @@ fn Tracer.may_get_unlisted_name(self, invocation: Invocation) -> Bool {
     }) == arguments.size - saved_count
 
   not has_only_numbers and invocation.all_but_saved().any(id => {
-    not (id == filler_id or @looks_like_file(id) or @is_query(id) or @memory.kind(id).is_callable())
+    not (is_filler(id) or @looks_like_file(id) or @is_query(id) or @memory.kind(id).is_callable())
   })
 }
 

@@ -127,9 +127,9 @@ fn Tracer.call_container_method(
       _ = @ranked(@items(receiver), invocation)
       @change(id, Set())
     }
-    :getting => @padded(id, @look_up_key(id, first).union(second))
+    :getting => @with_filler(id, @look_up_key(id, first).union(second))
     :defaulting => {
-      @store_item(receiver, first, @padded(id, second), origin)
+      @store_item(receiver, first, @with_filler(id, second), origin)
       @look_up_key(id, first)
     }
     :popping => {

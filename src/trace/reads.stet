@@ -26,7 +26,7 @@ data Reading { call: CallId, site: Site?, choice: Choice, names: Value = Set() }
 fn Tracer.note_read(edit self, kind: InputKind, names: Value, origin: Origin, naming: Naming) {
   key = ReadKey { fact: @current(), origin, kind, naming }
   reading = Reading { call: @frame().call, site: @site_of(origin), choice: @choice_at(origin) }
-  @findings.readings.get_or_insert(key, reading).names.add_all(@listed_names(names))
+  @findings.readings.get_or_insert(key, reading).names.add_all(@names_to_list(names))
 }
 
 // Unknown code may use any one of the strings that it can reach.

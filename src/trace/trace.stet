@@ -6,6 +6,7 @@ part steps
 part expressions
 part objects
 part dictionaries
+part filler
 part calls
 part written
 part attributes
@@ -30,8 +31,8 @@ import ../inputs { InputKind, Site }
 import ../known
 import ../ledger { no_fact }
 import ../memory {
-  Code, Flavor, Kind, Memory, ObjectId, Origin, Value, Wrapper, filler_id, has_scalar, only, scalar,
-  scalar_from, scalar_id, union_of,
+  Code, Flavor, Kind, Memory, ObjectId, Origin, Value, Wrapper, filler_id, only, scalar, scalar_id,
+  union_of,
 }
 import ../needs { Fact, Rule }
 import ../python_names

@@ -54,6 +54,9 @@ fn Tracer.load_attribute(edit self, owner: Value, spelling: Str) -> Value {
         @library_member("{library}.{name}")
       }
       :data_mark => @part_of_data()
+
+      // An opaque object's attribute loses its name. If `norm(0, 1).rvs` is passed on and called
+      // later, only this name from scipy still shows that the call draws random numbers.
       :opaque if name == "rvs" => @touch(id).union(@library("scipy.stats.rv_frozen.rvs"))
       :opaque => @touch(id)
       :instance(class) if name == "__class__" => only(class)

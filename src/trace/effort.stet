@@ -11,6 +11,10 @@ data TooMuchWork {}
 // A few seconds' worth, in the units of `Memory.work`, and more for a long script.
 pub fn usual_work_limit(script: Script) -> Int { 50_000_000 + 5_000 * script.steps.size }
 
+// Looking a library's name up takes far longer than handling an object, so it counts as this many.
+// The weight is only rough, but changing it changes which scripts get the coarse trace.
+const library_lookup_work = 20
+
 fn Tracer.is_coarse(self) -> Bool { @effort.work_limit is none }
 
 fn Tracer.check_work(self) {

@@ -46,7 +46,7 @@ fn Tracer.is_redirected(edit self, name: Str) -> Bool {
 }
 
 fn Tracer.library_data(edit self, name: Str) -> ObjectId {
-  @memory.count_work(20)
+  @memory.count_work(library_lookup_work)
   if @is_redirected(name) { return @library_state(name) }
   if known.behavior_of(name) is not :unknown and not known.draws_from_numpy(name) {
     return scalar_id

@@ -38,7 +38,7 @@ These aren't followed, and each can give a wrong figure or a crash with no warni
 - **B. A call whose result is used** and that changes an object without being given it. After
   `meter = plant.Meter()`, `old = plant.set_rate(3)` isn't kept for `meter.read()`.
 - **C. A write to a file with no extension** in sight, where unknown code writes or reads it, as in
-  `plant.load(sys.argv[1])`. The same goes for the writing of a module that's then imported, and of a
+  `plant.load(sys.argv[1])` or `plant.load()`. The same goes for the writing of a module that's then imported, and of a
   database that's read by `attach` or a `file:` address. A change of folder can be lost too, for a familiar
   call that src/known.stet doesn't take for a reader, as in `ElementTree.parse("trips")`.
 - **D. A log,** a log's handler or recorded warnings that are read back, or what unknown code prints.
@@ -99,7 +99,8 @@ These aren't followed, and each can give a wrong figure or a crash with no warni
 - `if bad: sys.exit()` is a controlling condition if it can come before the figure. So are `assert` and
   `raise`.
 - A constant is an input if it's assigned by a statement of its own. One that's written inside a formula
-  or a call is only seen in the shortened script, and so are `ore += 1250` and `tons["south"] = 0`.
+  or a call is only seen in the shortened script, and so are `ore += 1250`, `tons["south"] = 0` and
+  `SKIP = frozenset({"b"})`.
 - A figure in a loop or a helper means all the values that it has there. One that's a list or another
   object includes everything inside it.
 - Any line of a statement names it. Of several statements on one line, the last is meant.
@@ -138,6 +139,7 @@ These aren't followed, and each can give a wrong figure or a crash with no warni
 - A call that's named in place of its file is listed as "from elsewhere" or among the unknown calls.
   A familiar library's call is only added if src/known.stet takes it for a reader. For an item or an
   attribute that opens a file, as `store["trips"]` may, it's the call that made the object.
+- A call such as `os.remove` or `shutil.rmtree` is kept for a later read of any file, whatever name it's given.
 - Unpacking a zip or tar archive may write any file.
 - Assigning or deleting a variable that has a file open for writing is taken to close that file.
 - A class statement is an unknown call of that class if `__init_subclass__`, `__set_name__`, a

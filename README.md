@@ -127,7 +127,8 @@ the header's own line. With two figures, it isn't listed or counted as a step.
 **An output header stays if the figure may depend on it,** and the shortened script then still writes that
 file. That's so when:
 - A kept statement or the figure uses the open file, as in `print(rows.pop(), file=out)`, or in
-  `section(out, rows)` for a figure inside `section`.
+  `section(out, rows)` for a figure inside `section`. A `print` may also be kept because it reads a `defaultdict`,
+  an `Enum` or a cached helper.
 - The file may be read, or a folder listed, on the way to the figure. Files are told apart by how their names
   end, so `f"{month}.txt"` may be `grade.txt`, and `sys.argv[1]` may be any file. So may a name from `format`,
   `%` or `strftime`. A kept call such as `os.makedirs` or `os.chdir` counts as reading every file.
@@ -195,7 +196,8 @@ The list of inputs has these limits too:
   `plant.export("informe.xlsx")`. So is a saved name that other unknown code gets too, such as argparse or
   `functools.partial`, and one that can't be told from the call's other names, as in `to_html(*names)`.
 - The file that an archive, a copy or an `HDFStore` writes may be listed, as in `ZipFile("informe.zip", "w")`.
-- A name that's given by a keyword, as in `load_workbook(filename="plan.xlsx")`, may be listed as "a name worked out".
+- A name that's given by a keyword, as in `load_workbook(filename="plan.xlsx")` or `os.getenv(key="PIT")`,
+  may be listed as "a name worked out".
 - Some uses of the clock, the working folder and the environment aren't listed, such as `time.ctime()`,
   `default_factory=date.today`, `Path.cwd()` and `os.path.expandvars`.
 

@@ -43,13 +43,20 @@ marks the figure.
     import csv  # line 2
 
 **A shortened script may still change or delete files, even its own inputs, so it's best run in a copy of the
-folder.** Its heading ends with [a warning](#the-warning) that gives the lines. The line that opens your report
-for writing is usually left out, but [not always](#output-headers).
+folder.** Its heading ends with [a warning](NOTES.md#the-warning) that gives the lines. The line that opens your report
+for writing is usually left out, but [not always](NOTES.md#output-headers).
 
 A figure can also be typed as a formula and a line. `copper:43` is `copper` just after line 43 has run,
-which is the same as `43.1`. [Formulas and numbers](#formulas-and-numbers) has the rules.
+which is the same as `43.1`. [NOTES.md](NOTES.md#figures-and-formulas) has the rules.
 
     out/wherefrom example/report.py 'metal["copper"] / hours:43'
+
+Put `--` before a formula that starts with a minus sign, as in `-- -ore:12`, or it's read as an option.
+
+There are two limits:
+- A figure that's written out another way, as to a spreadsheet's cell, needs its formula typed.
+- A formula that uses something up means its value after the line, which may not be the printed one.
+  For `print(rows.pop())`, it's the row that a second `pop` would give.
 
 With a second figure, it lists the steps and inputs that they share, and then each one's own:
 
@@ -57,10 +64,6 @@ With a second figure, it lists the steps and inputs that they share, and then ea
 
 Where the script works a file's name out, only its ending is known, as in `...trips.csv`. If the other
 figure could have the same file, it's listed as one that "may or may not be shared".
-
-Names that are kept together in a list, a tuple, a dataclass or `dict(…)` often aren't told apart. So
-`open(FILES[0])` is listed with every string in `FILES`, and each "may or may not be shared". They're shared if both
-figures come from that very read, as with one loop over the list.
 
 | Option | |
 |-|-|
@@ -74,132 +77,6 @@ formula or a file that can't be read, and 3 if the output couldn't be written.
 
 When in doubt it keeps a statement. But it can't see everything that libraries, or Python itself, do out of
 sight, and gives no warning of that. [NOTES.md](NOTES.md) has those limits, and says what it assumes.
-
-## Formulas and numbers
-A formula is any expression on one line, with no comment, `:=`, `yield` or `await`. It means the values
-that it would have if a statement worked it out just after the line. Only what that statement would
-need is kept, and the formula's own inputs and unknown calls are listed on that line. Each variable in it
-has to have a value there, or be built in, but its keys and attributes aren't checked.
-
-Put `--` before a formula that starts with a minus sign, as in `-- -ore:12`, or it's read as an option. An option
-that starts with `-o` and ends with a colon and digits is refused, so write `-o re:2` for a file of that name.
-
-A statement *shows* each field of its f-strings, without the format. It also shows each positional
-argument of Python's `print`, unless that's a plain string, is starred or holds an f-string. Nothing counts
-inside a comprehension, a lambda, a format or another figure, nor does what couldn't be typed as a formula.
-A block's header is a statement apart from its body. Figures are numbered from left to right, and a number
-gets the same answer as its formula does with that line.
-
-There are two limits:
-- A figure that's written out another way, as to a spreadsheet's cell, needs its formula typed.
-- A formula that uses something up means its value after the line, which may not be the printed one.
-  For `print(rows.pop())`, it's the row that a second `pop` would give.
-
-## The warning
-If a kept statement or the formula may write, move or delete a file, the heading ends like this. Two figures'
-lists have no warning.
-
-    # Warning: running this may change or delete files (line 2, line 4).
-
-It covers:
-- Opening a file other than just to read it, or editing one in place with `fileinput`.
-- A saving method such as `to_excel`, `save` or `savefig`. src/savers.stet lists them.
-- The standard calls that write, copy, move or delete files, such as `os.remove`, `shutil.copy`,
-  `path.write_text` and an archive's `extractall`.
-
-Writing to a file that's already open doesn't count, nor does making a folder. The lines that would fill an emptied
-file, or write a deleted one again, are often left out.
-
-**There's no warning of whatever else a library, a database or another program does,** as in
-`plant.export("a.csv")`, `con.execute("delete …")` or `os.system("rm …")`. Nor is there for a call that's hidden by
-`getattr`, `eval`, `exec` or `__import__`. For an object from unknown code, it also misses a method that's passed
-on, as in `map(trips.to_csv, names)`, and `path.open(mode)` with a mode that's worked out.
-
-## Output headers
-An *output header* is a `with` header such as `with open("informe.txt", "w") as out:`. Every item in it has
-to be a call of Python's built-in `open`, with or without `as`. Each one's mode has to be a plain string,
-by position or as `mode=`, that has `w`, `a` or `x` and no `+`.
-
-The shortened script leaves it out, with whatever only it needs, such as the statements that work out the
-report's name. What's kept of its block stands in its place, and a marked `pass` does if the figure is on
-the header's own line. With two figures, it isn't listed or counted as a step.
-
-**An output header stays if the figure may depend on it,** and the shortened script then still writes that
-file. That's so when:
-- A kept statement or the figure uses the open file, as in `print(rows.pop(), file=out)`, or in
-  `section(out, rows)` for a figure inside `section`. A `print` may also be kept because it reads a `defaultdict`,
-  an `Enum` or a cached helper.
-- The file may be read, or a folder listed, on the way to the figure. Files are told apart by how their names
-  end, so `f"{month}.txt"` may be `grade.txt`, and `sys.argv[1]` may be any file. So may a name from `format`,
-  `%` or `strftime`. A kept call such as `os.makedirs` or `os.chdir` counts as reading every file.
-- The header may change something that the figure needs, as in `open(names.pop(), "w")`, or with a call of
-  `locale`. That includes a file whose name unknown code has had, such as an argparse default.
-- It's in a `try` that recovers, or in a `with` that runs your own code, where its failure could change the figure
-  or skip it.
-
-Any other header is kept whenever something in its block is. That includes one that also opens a file for
-reading, one whose mode is a variable, and one that opens its file another way, as `path.open("w")` does.
-
-## Settings
-A script alone doesn't show what its libraries share, so simple rules decide.
-
-- A library is *unfamiliar* unless it's part of Python, is in src/known.stet, or is matplotlib or
-  seaborn.
-- A *setting* is a statement that assigns or deletes an attribute or item of an unfamiliar library or
-  of its data, as `config.RATE = 2` does. So is one that calls one of its functions, or a method of its
-  data, and doesn't use the result, as `config.load("site.ini")` does. What it's given doesn't matter.
-- A setting is kept for every later import or use of any unfamiliar library, and for every later
-  method call on an object that one made. So is a change of folder, and so is a seeding of `random` or
-  `numpy.random`, with the script's draws since then.
-
-So `utils.log("done")` is a setting too, and brings in all that it prints. **If a logging helper keeps
-too much, `--read-only utils.log` is the cure,** since a call that it names isn't a setting.
-
-These are the rules' limits. Each can give a wrong figure with no warning:
-- A call whose result is used isn't a setting, as in `old = config.set_rate(3)` or
-  `return config.load(name)`. It's only kept for later uses of its own library. Nor does another library
-  see the random numbers that such a call draws.
-- What a call returns isn't its library's data, so `config.current().rate = 2` and `meter.reset()`
-  aren't settings. Nor is `RATES |= more`, `heapq.heappush(config.QUEUE, 1)`, or anything that's done
-  through `sys.modules`, `__import__` or `exec`.
-- An import that's only made for its effect isn't a setting, nor is `importlib.reload` or `site.addsitedir`. Nor is a
-  later change to what a library was given, as with `rates["cu"] = 2` after `config.RATES = rates`.
-- An object that was made earlier sees a setting when a method is called, but not for `meter.rate`,
-  `meter[0]`, an operator, a loop or a `with`.
-- A familiar library's options aren't kept for an unfamiliar one, as with `pandas.set_option` and
-  `calc.run()`, or the other way round. Nor are they kept for a table that was read before them.
-- Libraries are known by name, so a module of your own that's called `statistics` is taken for Python's.
-
-## Files and queries
-Text that ends like a file's name is listed as a file when unknown code is given it. If no extension is
-in sight, as in `plant.load("trips")`, the heading names the call instead.
-
-A string or f-string that's written with the word `select`, and later the word `from`, in any case, is
-a query. It isn't listed as a file, even if it names one.
-
-Each string is judged by itself. So in `query + " order by t.day"` the second is still listed as a file,
-and so is a statement with no `select`, such as `delete from mine.trips`.
-
-The file that a saving call writes afresh isn't listed on its account, nor is the call in its place. That holds
-for the saving methods and functions in src/savers.stet, such as `savefig`, `to_html` and `ExcelWriter`, and for an XML
-tree's `write`. If the shortened script also reads the file, it's listed on the first line that does.
-
-A call that may add to its file does have it listed. That's so with a mode that appends or reads, with one that's worked
-out, and for `to_hdf` with no mode. The exceptions are the methods `save`, `to_csv`, `to_excel`, `to_json`,
-`to_parquet` and `to_pickle`, whose files aren't listed whatever the mode.
-
-If every value that a dictionary is given is a name written out in full, opening its values lists just those names.
-If one is worked out, "a name worked out" is listed too.
-
-The list of inputs has these limits too:
-- A saving call that the program doesn't know is unknown code, so the names that it's given are listed, as in
-  `plant.export("informe.xlsx")`. So is a saved name that other unknown code gets too, such as argparse or
-  `functools.partial`, and one that can't be told from the call's other names, as in `to_html(*names)`.
-- The file that an archive, a copy or an `HDFStore` writes may be listed, as in `ZipFile("informe.zip", "w")`.
-- A name that's given by a keyword, as in `load_workbook(filename="plan.xlsx")` or `os.getenv(key="PIT")`,
-  may be listed as "a name worked out".
-- Some uses of the clock, the working folder and the environment aren't listed, such as `time.ctime()`,
-  `default_factory=date.today`, `Path.cwd()` and `os.path.expandvars`.
 
 ## How sure it is
 **Proved**

@@ -1,5 +1,5 @@
 // Unfamiliar libraries may share anything, so a setting that's made through one is kept for every
-// later use of any of them. README.md says what counts as a setting.
+// later use of any of them. NOTES.md says what counts as a setting.
 part of trace
 
 // The calls whose results the script throws away.

@@ -13,6 +13,7 @@ grep -q 'needs 22 of the 34 statements' short.py
 expected=$(python3 -c 'import report; print(report.copper)' | tail -n 1)
 rm shifts.csv
 test "$(python3 -c 'import short; print(short.copper)')" = "$expected"
+test "$(python3 -c 'import short; print(f"Cu {short.copper:.2f} t")')" = 'Cu 3.39 t'
 
 # The script that's being cut is never run.
 printf 'open("ran", "w")\nx = 1\n' > writes.py

@@ -3,8 +3,8 @@
 
     large.py [SCALE]
 
-SCALE multiplies the length of the long ones, but their checks don't hold at every size. At 3 it fails,
-since "keys that may be slices" then takes more work than a fine trace is allowed, and gets the coarse one.
+SCALE multiplies the length of the long ones, but the checks only hold at 1. At 2 or 3 it fails, since
+"keys that may be slices" then takes more work than a fine trace is allowed, and gets the coarse one.
 """
 import os
 import subprocess
